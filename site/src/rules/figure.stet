@@ -1,0 +1,62 @@
+// A figure is one month's number, such as a count of visitors or a rate of occupancy.
+
+pub type Thousandths = Decimal(3)
+
+pub type Figure = Thousandths
+  where -999_999_999_999 <= it <= 999_999_999_999, "must be under a trillion"
+
+// What people write in a table when a month has no figure.
+const blanks: List<Text> = [
+  "", "-", "--", "–", "—", ".", "..", "...", "…", ":", "n/a", "#n/a", "na", "n.a.", "null",
+  "missing",
+]
+
+pub fn means_missing(cell: Str) -> Bool { blanks.has(cell.trim().lower_ascii().utf8_lossy()) }
+
+// Reads a number such as 41,200, $12.50 or 71.3%, and rounds it to three places. A comma has to
+// separate thousands, so that 12,5 is refused and never taken for 125.
+pub fn read(cell: Str) -> Figure? {
+  bare = cell.replace("−", "-").replace("\u{a0}", " ").replace("\u{202f}", " ").trim()
+  signed = (bare.strip_suffix("%") else bare).trim()
+  unsigned = signed.strip_prefix("-") else signed
+  (whole, fraction) = (unsigned.strip_prefix("$") else unsigned).cut('.')
+  places = fraction else ""
+  if not places.bytes.all(byte => byte.is_digit()) { return none }
+  if whole.is_empty() and places.is_empty() { return none }
+
+  ones = if whole.is_empty() { 0 } else { try read_grouped(whole) }
+  if ones > 999_999_999_999 { return none }
+  ten_thousandths = try "{places}0000".first_bytes(4).to_int()
+  size = ones * 1000 + (ten_thousandths + 5) / 10
+  Figure.of(Thousandths.units(if unsigned.size < signed.size { -size } else { size }))
+}
+
+fn read_grouped(text: Str) -> Int? {
+  spaced = text.replace(" ", ",")
+  groups = spaced.split(',').list()
+  if groups.size > 1 and (groups[0].size is not 1..=3 or groups[0].starts_with("0")) { return none }
+  if groups[1..].any(group => group.size != 3) { return none }
+  spaced.replace(",", "").parse_digits(10)
+}
+
+// Writes a figure with commas, and with only the decimal places that it needs.
+pub fn write(figure: Figure) -> Text {
+  sign = if figure.units < 0 { "-" } else { "" }
+  size = figure.units.abs()
+  whole = "{sign}{(size / 1000).with_commas()}"
+  match size % 1000 {
+    0 => whole
+    part if part % 100 == 0 => "{whole}.{part / 100}"
+    part if part % 10 == 0 => "{whole}.{(part / 10).zero_pad(2)}"
+    part => "{whole}.{part.zero_pad(3)}"
+  }
+}
+
+// The figure halfway between two others, to three significant digits if that's still between them.
+pub fn round_middle(low: Figure, high: Figure) -> Figure {
+  middle = (low.units + high.units) / 2
+  var unit = 1
+  while middle.abs() / unit >= 1000 { unit *= 10 }
+  rounded = middle / unit * unit
+  Thousandths.units(if low.units < rounded < high.units { rounded } else { middle })
+}

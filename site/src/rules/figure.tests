@@ -1,0 +1,32 @@
+expect read("41,200") == 41_200
+expect read(" 41 200 ") == 41_200
+expect read("0") == 0
+expect read("71.3%") == 71.3
+expect read("-$1,250.50") == -1250.5
+expect read("−.25") == -0.25
+expect read("72.43351") == 72.434
+
+test "text that could be misread is refused" {
+  cell = each("12,5", "0,500", "1.234,50", "1234,567", "1e5", "+-3", "--3", "$", "%", ".", "12 May")
+  expect read(cell) is none
+}
+
+test "a figure that's too large is refused" {
+  expect read("999,999,999,999") == 999_999_999_999
+  expect read(each("1,000,000,000,000", "99999999999999999999999")) is none
+}
+
+test "a blank is missing, and zero isn't" {
+  expect means_missing(each("", " ", "-", "N/A", "..", "—"))
+  expect not means_missing("0")
+}
+
+expect write(1_234_567.05) == "1,234,567.05"
+expect write(-0.5) == "-0.5"
+
+test "what's written reads back" (figure: Figure) { expect read(write(figure)) == figure }
+
+test "no cell makes the reader panic" (cell: Text) { _ = read(cell) }
+
+expect round_middle(0, 98_431) == 49_200
+expect round_middle(100_001, 100_003) == 100_002

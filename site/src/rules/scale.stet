@@ -1,0 +1,75 @@
+// How a figure becomes a pitch. A scale is a ladder of notes, whose bottom and top rungs stand for
+// two figures. Every other figure takes the nearest rung.
+import ./figure { Figure }
+import ./pitch { Cents }
+
+pub table Tuning | label: Str   | notes: Int {
+  pentatonic     | "Pentatonic" | 5
+  major          | "Major"      | 7
+  semitones      | "Semitones"  | 12
+  smooth         | "Smooth"     | 120
+}
+
+pub type Octaves = Int where 1 <= it <= 4
+
+// Where the middle of a ladder lies.
+pub table Register | label: Str | center: Cents {
+  low              | "Low"      | 6600
+  middle           | "Middle"   | 7200
+  high             | "High"     | 7800
+}
+
+pub data Span { low: Figure, high: Figure } where low <= high, "must go from low to high"
+
+pub data Ladder { tuning: Tuning, octaves: Octaves, register: Register, span: Span }
+
+// How far above the bottom note a rung is.
+fn Tuning.height(self, rung: Size) -> Int {
+  match self {
+    // Spreading the notes evenly round the octave, and rounding down to a piano's keys, gives these
+    // two scales.
+    :pentatonic => rung * 12 / 5 * 100
+    :major => (rung * 12 + 5) / 7 * 100
+    :semitones => rung * 100
+    :smooth => rung * 10
+  }
+}
+
+pub fn Ladder.top_rung(self) -> Int { @tuning.notes * @octaves }
+
+pub fn Ladder.bottom(self) -> Cents { @register.center - @octaves * 600 }
+
+pub fn Ladder.top(self) -> Cents { @register.center + @octaves * 600 }
+
+fn Ladder.rung(self, figure: Figure) -> Size {
+  claim result <= @top_rung()
+
+  if figure <= @span.low { return 0 }
+  if figure >= @span.high { return @top_rung() }
+  nearest(figure.units - @span.low.units, @span.high.units - @span.low.units, @top_rung())
+}
+
+// The whole number that's nearest to `part / whole` of `count`.
+fn nearest(part: Int, whole: Int, count: Int) -> Int { (2 * part * count + whole) / (2 * whole) }
+
+pub fn Ladder.pitch(self, figure: Figure) -> Cents {
+  claim @bottom() <= result <= @top()
+  claim if figure <= @span.low { result == @bottom() }
+  claim if figure >= @span.high and figure > @span.low { result == @top() }
+
+  @bottom() + @tuning.height(@rung(figure))
+}
+
+pub proof fn larger_is_never_lower(ladder: Ladder, smaller: Figure, larger: Figure) {
+  require smaller <= larger
+  claim ladder.pitch(smaller) <= ladder.pitch(larger)
+}
+
+// A scale would keep the rule above by playing one note for everything. So this says that it loses
+// no difference as large as one rung's share of its span.
+pub proof fn a_whole_rung_is_heard(ladder: Ladder, smaller: Figure, larger: Figure) {
+  require ladder.span.low <= smaller < larger <= ladder.span.high
+  require (larger.units - smaller.units) * ladder.top_rung()
+    >= ladder.span.high.units - ladder.span.low.units
+  claim ladder.pitch(smaller) < ladder.pitch(larger)
+}
