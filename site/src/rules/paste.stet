@@ -1,0 +1,144 @@
+// Reads monthly series from a table that's been pasted from a spreadsheet or a CSV file. It takes
+// three layouts: a row for each month, a column for each month, and a grid of years by months.
+import csv
+import ./figure
+import ./month { Month }
+import ./series { Series }
+
+pub const max_years = 50
+pub const max_series = 40
+
+// Why a table can't be read, in words for the person who pasted it.
+pub data Unreadable { reason: Text }
+
+type Rows = List<List<Text>>
+
+// One cell that should hold a figure.
+data Entry { month: Month, cell: Text }
+
+// The series have no ids yet.
+pub fn read(text: Str) -> List<Series> {
+  rows = read_rows(text)
+  if rows.is_empty() { fail Unreadable { reason: "There's nothing to read yet." } }
+  columns = transposed(rows)
+  if is_year_grid(rows) { return [read_year_grid(rows)] }
+  if is_year_grid(columns) { return [read_year_grid(columns)] }
+  read_columns(if month_count(rows[0]) > month_count(columns[0]) { columns } else { rows })
+}
+
+// Every row that this returns has the same number of cells, which is at least one.
+fn read_rows(text: Str) -> Rows {
+  separator: csv.Separator = if text.has('\t') { '\t' } else if text.has(';') { ';' } else { ',' }
+  cells = csv.rows(text, separator) catch e {
+    fail Unreadable { reason: "A quote mark is out of place on line {e.line}." }
+  }
+
+  var rows = cells.map(row => row.map(cell => Text(cell.trim())))
+  rows.retain(row => row.any(cell => not cell.is_empty()))
+  width = rows.first()?.size else 0
+  for edit row in rows {
+    // A figure such as 41,200 that has no quotes round it falls into two cells of a CSV file.
+    if row[min(width, row.size)..].any(cell => not cell.is_empty()) {
+      reason = "The row for “{row[0]}” has more cells than the first row. "
+        + "If its figures have commas, paste them straight from the spreadsheet."
+      fail Unreadable { reason }
+    }
+
+    row.truncate(width)
+    row.grow_by(width - row.size, "")
+  }
+
+  rows
+}
+
+fn transposed(rows: Rows) -> Rows {
+  List.filled_by(rows[0].size, column => rows.map(row => row[column]))
+}
+
+fn month_count(cells: [Text]) -> Int { cells.count(cell => month.read(cell) is not none) }
+
+fn is_year_grid(rows: Rows) -> Bool {
+  rows[0][1..].any(cell => month.read_name(cell) is not none)
+    and rows[1..].any(row => month.read_year(row[0]) is not none)
+}
+
+fn is_total(heading: Str) -> Bool { heading.lower_ascii().starts_with("total") }
+
+fn read_year_grid(rows: Rows) -> Series {
+  var entries = List<Entry>()
+  for row in rows[1..] {
+    for column in 1..row.size {
+      heading = rows[0][column]
+      if is_total(heading) or is_total(row[0]) { continue }
+      found = month.of(month.read_year(row[0]) else 0, month.read_name(heading) else 0)
+      entries.push(Entry {
+        month: found else fail not_a_month("{heading} {row[0]}"),
+        cell: row[column],
+      })
+    }
+  }
+
+  corner = rows[0][0]
+  is_label =
+    corner.is_empty() or corner.equals_no_case_ascii("year") or corner.equals_no_case_ascii("month")
+  gather(if is_label { "Series 1" } else { corner }, entries)
+}
+
+fn read_columns(rows: Rows) -> List<Series> {
+  has_headings = month.read(rows[0][0]) is none
+  body = rows[if has_headings { 1 } else { 0 }..].filter(row => not is_total(row[0]))
+  months = body.map(row => month.read(row[0]) else fail not_a_month(row[0]))
+
+  var found = List<Series>()
+  for column in 1..rows[0].size {
+    if body.all(row => figure.means_missing(row[column])) { continue }
+    heading = if has_headings { rows[0][column] } else { "" }
+    name = if heading.is_empty() { "Series {column}" } else { heading }
+    if found.any(other => other.name == name) {
+      fail Unreadable { reason: "Two series are called “{name}”." }
+    }
+
+    if found.size == max_series {
+      fail Unreadable { reason: "Paste at most {max_series} series at a time." }
+    }
+
+    entries = List.filled_by(body.size, at => Entry { month: months[at], cell: body[at][column] })
+    found.push(gather(name, entries))
+  }
+
+  if found.is_empty() { fail no_figures() }
+  found
+}
+
+fn gather(name: Str, entries: [Entry]) -> Series {
+  first = entries.min_by(entry => entry.month)?.month else fail no_figures()
+  var series = Series { id: 0, name, figures: Map(), first, last: first }
+  var seen = Set<Month>()
+  for entry in entries {
+    when = month.name(entry.month)
+    if seen.has(entry.month) { fail Unreadable { reason: "{when} is there twice." } }
+    seen.add(entry.month)
+    series.last = max(series.last, entry.month)
+    if figure.means_missing(entry.cell) { continue }
+    series.figures[entry.month] = figure.read(entry.cell) else fail Unreadable {
+      reason: "“{entry.cell}” isn't a figure ({name}, {when}). Write one like 1,250.5.",
+    }
+  }
+
+  if series.figures.is_empty() { fail no_figures() }
+  if series.month_count() > max_years * 12 {
+    fail Unreadable { reason: "{month.range_name(first, series.last)} is over {max_years} years." }
+  }
+
+  series
+}
+
+fn not_a_month(cell: Str) -> Unreadable {
+  Unreadable { reason: "“{cell}” isn't a month. Write one like 2024-03 or March 2024." }
+}
+
+fn no_figures() -> Unreadable {
+  Unreadable {
+    reason: "There are no figures. Put each month in one cell, and its figure in the next.",
+  }
+}

@@ -1,0 +1,68 @@
+import ./figure { Figure }
+
+// Each series as "name, first month: figures", with a dash for a month that's missing.
+fn summary(text: Str) -> List<Text> {
+  read(text).map(series => {
+    cells = List.filled_by(series.month_count(), at => {
+      series.figure(series.first + at).map(known => figure.write(known)) else "-"
+    })
+
+    "{series.name}, {month.short_name(series.first)}: {cells.join(" ")}"
+  })
+}
+
+fn reason(text: Str) -> Text {
+  _ = read(text) catch e { return e.reason }
+  "It was read."
+}
+
+test "a row for each month, from a spreadsheet" {
+  text =
+    "Month\tAir\tSea\r\nNov 2023\t41,200\t0\r\nDec 2023\t\t7\r\nJan 2024\t5\r\n\r\nTotal\t41,205\t7"
+  expect summary(text) == ["Air, Nov 2023: 41,200 - 5", "Sea, Nov 2023: 0 7 -"]
+}
+
+test "months may be out of order or left out, and headings are optional" {
+  expect summary("2024-04,4\n2024-01,\"1,000\"") == ["Series 1, Jan 2024: 1,000 - - 4"]
+}
+
+test "a column for each month" {
+  expect summary(";2024M01;2024M02\nAir;1;2\nSea;n/a;4")
+    == ["Air, Jan 2024: 1 2", "Sea, Jan 2024: - 4"]
+}
+
+test "a grid of years by months, either way round" {
+  text =
+    each("Air,Jan,Dec,Total\n2023,1,2,3\n2024,4,,4", "Air,2023,2024\nJan,1,4\nDec,2,\nTotal,3,4")
+  expect summary(text) == ["Air, Jan 2023: 1 - - - - - - - - - - 2 4 - - - - - - - - - - -"]
+}
+
+test "a mistake is named, and nothing is guessed" {
+  expect reason(" \n") == "There's nothing to read yet."
+  expect reason("Month,Air\n2024-01,41,200").starts_with("The row for “2024-01” has more cells")
+  expect reason("Month;Air\n2024-01;12,5").starts_with("“12,5” isn't a figure (Air, January 2024)")
+  expect reason("Month,Air\n2024-01,1\nSpring,2").starts_with("“Spring” isn't a month")
+  expect reason("Month,Air\n2024-01,1\nJan 2024,2") == "January 2024 is there twice."
+  expect reason("Month,Air,Air\n2024-01,1,2") == "Two series are called “Air”."
+  expect reason("Month,Air\n1924-01,1\n2024-01,2").ends_with("is over 50 years.")
+  expect reason(each("Month,Air", "2024-01\n2024-02", "Year,Jan\n2024,"))
+    .starts_with("There are no figures")
+}
+
+test "every figure and every gap reads back" (head: Figure, rest: List<Figure?>) {
+  var text = "Month\tAir\n2000-01\t{figure.write(head)}"
+  for at, cell in rest {
+    text.add("\n{month.name(2000 * 12 + 1 + at)}\t{cell.map(known => figure.write(known)) else ""}")
+  }
+
+  [series] = read(text) else panic("there's one column")
+  expect series.month_count() == rest.size + 1
+  for at, cell in rest { expect series.figure(series.first + 1 + at) == cell }
+}
+
+type Cell = blank | year | month_name | month | number | word | quote
+
+test "no arrangement of cells makes the reader panic" (rows: List<List<Cell>>) {
+  words: List<Text> = ["", "2024", "Jan", "2024-01", "5", "Total", "\""]
+  _ = reason(rows.map(row => row.map(cell => words[Int(cell)]).join(",")).join("\n"))
+}

@@ -1,0 +1,35 @@
+import ./figure { Figure }
+import ./month { Month }
+
+// Monthly figures. A month that's missing has no entry, so it can't be mistaken for zero.
+pub data Series {
+  key id: Int,
+  name: Text,
+  figures: Map<Month, Figure>,
+  // The first and the last month of the table that it came from, whether or not they have figures.
+  first: Month,
+  last: Month,
+  // What a listener should know about a month, such as a hurricane.
+  notes: Map<Month, Text> = Map(),
+  source: Text = "",
+} where first <= last
+
+pub fn Series.figure(self, month: Month) -> Figure? { @figures.get(month) }
+
+pub fn Series.month_count(self) -> Int { @last - @first + 1 }
+
+pub fn Series.missing_count(self) -> Int { @month_count() - @figures.size }
+
+// Sets a month's figure, or marks it as missing.
+pub fn Series.set(edit self, month: Month, figure: Figure?) {
+  claim @figure(month) == figure
+  claim every other: Month { other == month or @figure(other) == old @figure(other) }
+
+  if figure is some(known) {
+    @figures[month] = known
+    @first = min(@first, month)
+    @last = max(@last, month)
+  } else {
+    _ = @figures.swap_remove(month)
+  }
+}
