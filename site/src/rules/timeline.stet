@@ -1,0 +1,136 @@
+// Where the passages lie. A passage that's in another's way is pushed later, and is never covered.
+import ./passage { Content, Narration, Passage }
+
+pub type Timeline { pub readonly passages: List<Passage> }
+  // A track plays one passage at a time, so no month can be hidden under another.
+  claim every later in 0..@passages.size {
+    every earlier in 0..later {
+      @passages[earlier].track != @passages[later].track
+        or @passages[earlier].end() <= @passages[later].start
+    }
+  }
+
+// Of two passages that start together on one track, the one that's first in the list stays.
+pub fn Timeline.of(passages: [Passage]) -> Timeline {
+  Timeline { passages: pushed_apart(passages.sorted_by(passage => passage.start)) }
+}
+
+fn pushed_apart(passages: [Passage]) -> List<Passage> {
+  // Nothing is dropped, shortened or moved earlier.
+  claim result.size == passages.size
+  claim every at, passage in passages {
+    result[at] == Passage { ..passage, start: result[at].start }
+      and result[at].start >= passage.start
+  }
+
+  claim every later in 0..result.size {
+    every earlier in 0..later {
+      result[earlier].track != result[later].track or result[earlier].end() <= result[later].start
+    }
+  }
+
+  var placed = List<Passage>()
+  for passage in passages {
+    placed.push(Passage { ..passage, start: max(passage.start, free_from(placed, passage.track)) })
+  }
+
+  placed
+}
+
+// When the last of a track's passages ends.
+pub fn free_from(passages: [Passage], track: Int) -> Int {
+  claim every passage in passages { passage.track != track or passage.end() <= result }
+
+  var free = 0
+  for passage in passages {
+    if passage.track == track { free = max(free, passage.end()) }
+  }
+
+  free
+}
+
+pub Timeline is StandIn {
+  fn stand_in(self) -> List<Passage> { @passages }
+
+  fn from_stand_in(take passages: List<Passage>) -> Timeline? { Timeline.of(passages) }
+}
+
+pub fn Timeline.length(self) -> Int { @passages.map(passage => passage.end()).max() else 0 }
+
+pub fn Timeline.get(self, id: Int) -> Passage? {
+  @passages.first_where(passage => passage.id == id)
+}
+
+pub fn Timeline.in_order(self) -> List<Passage> {
+  @passages.sorted_by(passage => (passage.start, passage.track))
+}
+
+fn Timeline.next_id(self) -> Int { (@passages.map(passage => passage.id).max() else 0) + 1 }
+
+// Returns the new passage's id.
+pub fn Timeline.add(edit self, track: Int, start: Size, content: Content) -> Int {
+  id = @next_id()
+  @put(Passage { id, track, start, content })
+  id
+}
+
+// Replaces the passage that has the same id.
+pub fn Timeline.put(edit self, passage: Passage) {
+  self = Timeline.of([passage] + @passages.filter(other => other.id != passage.id))
+}
+
+pub fn Timeline.retain(edit self, keep: fn(Passage) -> Bool) {
+  self = Timeline.of(@passages.filter(keep))
+}
+
+// A narration gap takes what follows it along as it grows or shrinks, so the tracks stay in step.
+pub fn Timeline.set_content(edit self, id: Int, content: Content) {
+  passage = @get(id) else return
+  growth = if content is :narration(_) { content.length() - passage.content.length() } else { 0 }
+  others = @passages.filter(other => other.id != id).map(other => {
+    if other.start >= passage.end() { moved(other, growth) } else { other }
+  })
+
+  self = Timeline.of([Passage { ..passage, content }] + others)
+}
+
+fn moved(passage: Passage, by_ms: Int) -> Passage {
+  Passage { ..passage, start: passage.start + by_ms }
+}
+
+// Cuts a clip after this many months, and returns the id of its second part.
+pub fn Timeline.split(edit self, id: Int, months: Int) -> Int? {
+  passage = try @get(id)
+  :clip(clip) = passage.content else return none
+  (left, right) = try clip.cut(months)
+  @put(Passage { ..passage, content: :clip(left) })
+  @add(passage.track, passage.start + left.length(), :clip(right))
+}
+
+// Makes a silence on every track, as soon after `time` as the months that are sounding have ended.
+// Returns when the silence starts.
+pub fn Timeline.open_gap(edit self, time: Size, length: Size) -> Size {
+  for passage in copy @passages {
+    if passage.content is :clip(clip) {
+      _ = @split(passage.id, (time - passage.start).ceil_div(clip.pace))
+    }
+  }
+
+  ends = @passages.filter(passage => passage.start < time).map(passage => passage.end())
+  start = max(time, ends.max() else 0)
+  resumes =
+    @passages.map(passage => passage.start).filter(begins => begins >= time).min() else start
+  shift = length + max(0, start - resumes)
+  self = Timeline.of(@passages.map(other => if other.start >= time {
+    moved(other, shift)
+  } else {
+    other
+  }))
+
+  start
+}
+
+pub fn Timeline.insert_narration(edit self, time: Size, narration: Narration) -> Int {
+  start = @open_gap(time, narration.length)
+  @add(passage.narration_track, start, :narration(narration))
+}
