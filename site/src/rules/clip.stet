@@ -22,13 +22,9 @@ pub data Clip {
 } where first <= last
 
 // A hiss has no pitch, so no figure can sound like it.
-pub type Sound = tone(Cents) | hiss | tick
+pub type Sound = tone(Cents) | hiss
 
 pub data Beat { key month: Month, figure: Figure?, sound: Sound, start: Int, end: Int }
-
-pub fn Beat.pitch(self) -> Cents? {
-  if @sound is :tone(pitch) { pitch } else { none }
-}
 
 pub fn Clip.month_count(self) -> Int { @last - @first + 1 }
 

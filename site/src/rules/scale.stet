@@ -23,6 +23,32 @@ pub data Span { low: Figure, high: Figure } where low <= high, "must go from low
 
 pub data Ladder { tuning: Tuning, octaves: Octaves, register: Register, span: Span }
 
+// How a scale chooses the figures for its bottom and top rungs.
+pub type Range = fitted | from_zero | fixed(Span)
+
+pub data Scale {
+  key id: Int,
+  name: Text,
+  tuning: Tuning = :major,
+  octaves: Octaves = 2,
+  register: Register = :middle,
+  range: Range = :fitted,
+}
+
+// `figures` are all those that are played on the scale.
+pub fn Scale.ladder(self, figures: [Figure]) -> Ladder {
+  claim @range is :fixed(_) or figures.all(figure => result.span.low <= figure <= result.span.high)
+
+  (low, high) = (figures.min() else 0, figures.max() else 0)
+  span = match @range {
+    :fitted => Span { low, high }
+    :from_zero => Span { low: min(low, 0), high: max(high, 0) }
+    :fixed(chosen) => chosen
+  }
+
+  Ladder { tuning: @tuning, octaves: @octaves, register: @register, span }
+}
+
 // How far above the bottom note a rung is.
 fn Tuning.height(self, rung: Size) -> Int {
   match self {

@@ -1,0 +1,37 @@
+// Small pieces for tests, whose answers can be worked out by hand.
+import ./clip { Clip }
+import ./figure { Figure }
+import ./piece { Piece }
+import ./scale { Scale, Span }
+import ./series { Series }
+import ./track { Track }
+
+pub const january = 2024 * 12
+
+// On its scale, each whole figure from 0 to 24 is that many semitones above middle C.
+pub fn empty_piece() -> Piece {
+  Piece {
+    title: "Test",
+    scales: [
+      Scale { id: 1, name: "Shared", tuning: :semitones, range: :fixed(Span { low: 0, high: 24 }) },
+    ],
+    tracks: [Track { id: 1, voice: :pan }, Track { id: 2, voice: :pan }],
+  }
+}
+
+// Adds a series from January 2024, and a clip of it at half a second a month. Returns the clip's
+// id.
+pub fn lay(
+  edit piece: Piece,
+  name: Str,
+  figures: List<Figure?>,
+  track: Int = 1,
+  start: Size = 0,
+) -> Int {
+  last = january + figures.size - 1
+  var series = Series { id: piece.series.size + 1, name, figures: Map(), first: january, last }
+  for at, figure in figures { series.set(january + at, figure) }
+  clip = Clip { series: series.id, scale: 1, first: january, last, pace: 500 }
+  piece.series.push(series)
+  piece.timeline.add(track, start, :clip(clip))
+}

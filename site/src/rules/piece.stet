@@ -1,0 +1,108 @@
+// A piece is the whole document: the figures, the scales, the tracks and what lies on them.
+import json { Json }
+import ./figure { Figure }
+import ./passage { Content, Passage, narration_track }
+import ./scale { Ladder, Scale }
+import ./series { Series }
+import ./timeline { Timeline }
+import ./track { Track }
+
+pub const max_minutes = 10
+pub const max_tracks = 6
+
+// `least_step` is the smallest change of pitch, in cents, that the checks count as audible.
+pub table Audience | label: Str   | least_step: Int | is_stereo: Bool {
+  radio            | "Radio"      | 100             | false
+  headphones       | "Headphones" | 30              | true
+}
+
+pub type Percent = Int where 0 <= it <= 100, "must be from 0 to 100"
+
+pub data Piece {
+  title: Text = "Untitled piece",
+  series: List<Series> = [],
+  scales: List<Scale> = [Scale { id: 1, name: "Shared" }],
+  tracks: List<Track> = [Track { id: 1, voice: :pan }],
+  timeline: Timeline = Timeline.of([]),
+  audience: Audience = :radio,
+  // A change from one month to the next matters if it's at least this large.
+  matters_from: Percent = 10,
+}
+
+pub Piece is Json { is_saved = true }
+
+// Reads a piece that was saved, unless it's damaged.
+pub fn decode(text: Str) -> Piece? {
+  piece = try json.try_decode<Piece>(text)
+  if piece.is_whole() and not piece.is_too_long() { piece } else { none }
+}
+
+pub fn Piece.series_by_id(self, id: Int) -> read Series {
+  @series.first_where(series => series.id == id) else panic("a whole piece has each series")
+}
+
+pub fn Piece.scale(self, id: Int) -> read Scale {
+  @scales.first_where(scale => scale.id == id) else panic("a whole piece has each scale")
+}
+
+pub fn Piece.track(self, id: Int) -> Track {
+  @tracks.first_where(track => track.id == id) else panic("a whole piece has each track")
+}
+
+// Tracks are named by their place, from the top.
+pub fn Piece.track_name(self, id: Int) -> Text {
+  if @tracks.find_where(track => track.id == id) is some(at) {
+    "Track {at + 1}"
+  } else {
+    "Narration"
+  }
+}
+
+// Every passage on a scale gets this one ladder, which is what makes the scale shared.
+pub fn Piece.ladder(self, scale: Int) -> Ladder {
+  on_scale = @timeline.passages.filter(passage => passage.content.scale() == scale)
+  @scale(scale).ladder(on_scale.flat_map(passage => @figures_in(passage.content)))
+}
+
+pub fn Piece.figures_in(self, content: Content) -> List<Figure> {
+  match content {
+    :clip(clip) => {
+      series = @series_by_id(clip.series)
+      List.filled_by(clip.month_count(), at => series.figure(clip.first + at)).filter_map(it => it)
+    }
+    :reference(reference) => reference.figures
+    :narration(_) => []
+  }
+}
+
+pub fn Piece.is_too_long(self) -> Bool {
+  limit = max_minutes * 60_000
+  @timeline.passages.any(passage => passage.end() > limit)
+}
+
+// Whether each id is used once, and everything that a passage names is there.
+pub fn Piece.is_whole(self) -> Bool {
+  are_ids(@series.map(series => series.id))
+    and are_ids(@scales.map(scale => scale.id))
+    and are_ids(@tracks.map(track => track.id))
+    and are_ids(@timeline.passages.map(passage => passage.id))
+    and not @scales.is_empty()
+    and 1 <= @tracks.size <= max_tracks
+    and @series.all(
+      series => series.figures.all((month, _) => series.first <= month <= series.last)
+    )
+    and @timeline.passages.all(passage => @can_play(passage))
+}
+
+fn are_ids(ids: [Int]) -> Bool {
+  Set.of(ids).size == ids.size and ids.all(id => 0 < id < 1_000_000_000)
+}
+
+fn Piece.can_play(self, passage: Passage) -> Bool {
+  scale = passage.content.scale() else return passage.track == narration_track
+  if passage.content is :clip(clip) and not @series.any(series => series.id == clip.series) {
+    return false
+  }
+
+  @scales.any(other => other.id == scale) and @tracks.any(track => track.id == passage.track)
+}

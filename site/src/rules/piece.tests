@@ -1,0 +1,20 @@
+import ./sample
+
+test "a piece that's saved reads back" {
+  expect decode(json.encode(sample.piece())) == sample.piece()
+}
+
+test "a saved piece that's damaged is refused" {
+  saved = json.encode(sample.piece())
+  (good, bad) = each(
+    (`"series":3`, `"series":9`),
+    (`"scale":1`, `"scale":2`),
+    (`"track":2`, `"track":7`),
+    (`"track":0`, `"track":1`),
+    (`"id":2`, `"id":1`),
+    (`"pace":240`, `"pace":0`),
+    (`"start":0`, `"start":600000`),
+  )
+
+  expect saved.contains(good) and decode(saved.replace(good, bad)) is none
+}

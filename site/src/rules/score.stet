@@ -1,0 +1,137 @@
+// The notes that a piece comes to. What's played, drawn, checked and exported is all made from
+// these.
+import ./clip { Clip, Sound }
+import ./figure { Figure }
+import ./month { Month }
+import ./passage { Passage, Reference }
+import ./piece { Piece }
+import ./pitch { Cents }
+import ./scale
+
+// What a note stands for. `series` is an id.
+pub type Subject = month(series: Int, month: Month) | reference
+
+pub data Note {
+  passage: Int,
+  track: Int,
+  scale: Int,
+  subject: Subject,
+  figure: Figure?,
+  sound: Sound,
+  has_year_tick: Bool,
+  start: Int,
+  end: Int,
+}
+
+pub fn Note.pitch(self) -> Cents? {
+  if @sound is :tone(pitch) { pitch } else { none }
+}
+
+pub fn Note.month(self) -> Month? {
+  if @subject is :month(_, month) { month } else { none }
+}
+
+pub fn Note.series(self) -> Int? {
+  if @subject is :month(series, _) { series } else { none }
+}
+
+// Whether a note has the one sound that its scale gives its figure.
+spec fn is_true_to(note: Note, piece: Piece) -> Bool {
+  match note.figure {
+    some(figure) => note.sound == :tone(piece.ladder(note.scale).pitch(figure))
+    none => note.sound == :hiss
+  }
+}
+
+// Every note of the piece, including those on muted tracks, in order of time.
+pub fn notes(piece: Piece) -> List<Note> {
+  claim every note in result { is_true_to(note, piece) }
+  claim is_permutation(
+    result,
+    piece.timeline.passages.flat_map(passage => notes_of(piece, passage)),
+  )
+  claim every at in 1..result.size { result[at - 1].start <= result[at].start }
+
+  piece.timeline.passages
+    .flat_map(passage => notes_of(piece, passage))
+    .sorted_by(note => note.start)
+}
+
+pub fn notes_of(piece: Piece, passage: Passage) -> List<Note> {
+  claim every note in result { is_true_to(note, piece) }
+
+  // However a clip has been stretched, it has one note for each month, in order, with its figure.
+  claim if passage.content is :clip(clip) {
+    result.size == clip.last - clip.first + 1 and every at, note in result {
+      note.subject == :month(clip.series, clip.first + at)
+        and note.scale == clip.scale
+        and note.figure == piece.series_by_id(clip.series).figures.get(clip.first + at)
+        and note.start == passage.start + at * clip.pace
+        and note.end == note.start + clip.pace
+    }
+  }
+
+  match passage.content {
+    :clip(clip) => clip_notes(piece, passage, clip)
+    :reference(reference) => reference_notes(piece, passage, reference)
+    :narration(_) => []
+  }
+}
+
+fn clip_notes(piece: Piece, passage: Passage, clip: Clip) -> List<Note> {
+  beats = clip.beats(piece.series_by_id(clip.series), piece.ladder(clip.scale), passage.start)
+  beats.map(beat => Note {
+    passage: passage.id,
+    track: passage.track,
+    scale: clip.scale,
+    subject: :month(clip.series, beat.month),
+    figure: beat.figure,
+    sound: beat.sound,
+    has_year_tick: clip.has_year_ticks and month.is_january(beat.month),
+    start: beat.start,
+    end: beat.end,
+  })
+}
+
+fn reference_notes(piece: Piece, passage: Passage, reference: Reference) -> List<Note> {
+  ladder = piece.ladder(reference.scale)
+  List.filled_by(reference.figures.size, at => Note {
+    passage: passage.id,
+    track: passage.track,
+    scale: reference.scale,
+    subject: :reference,
+    figure: reference.figures[at],
+    sound: :tone(ladder.pitch(reference.figures[at])),
+    has_year_tick: false,
+    start: passage.start + at * reference.pace,
+    end: passage.start + (at + 1) * reference.pace,
+  })
+}
+
+// The brief's rules about sound, for any two notes of a piece, whatever their clips and tracks.
+pub proof fn no_note_misleads(piece: Piece, one: Note, other: Note) {
+  require notes(piece).has(one) and notes(piece).has(other)
+
+  claim if one.scale == other.scale
+      and one.figure is some(smaller)
+      and other.figure is some(larger) {
+    one.sound is :tone(lower)
+      and other.sound is :tone(higher)
+      and (smaller > larger or lower <= higher)
+  }
+
+  claim if one.figure is none and other.figure is not none { one.sound != other.sound }
+
+  if one.figure is some(smaller) and other.figure is some(larger) and smaller <= larger {
+    scale.larger_is_never_lower(piece.ladder(one.scale), smaller, larger)
+  }
+}
+
+// The notes on tracks that aren't muted.
+pub fn heard(piece: Piece, notes: [Note]) -> List<Note> {
+  notes.filter(note => not piece.track(note.track).is_muted)
+}
+
+pub fn sounding_at(notes: [Note], time: Int) -> List<Note> {
+  notes.filter(note => note.start <= time < note.end).sorted_by(note => note.track)
+}
