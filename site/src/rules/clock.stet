@@ -1,0 +1,24 @@
+// Times as people read them.
+
+// As in 1:05.
+pub fn minutes(time: Int) -> Text { "{time / 60_000}:{(time / 1000 % 60).zero_pad(2)}" }
+
+// As in 1:05.3.
+pub fn tenths(time: Int) -> Text { "{minutes(time)}.{time / 100 % 10}" }
+
+// As in 4.5 or 12.
+pub fn seconds(time: Int) -> Text {
+  rounded = (time + 50) / 100
+  if rounded % 10 == 0 { "{rounded / 10}" } else { "{rounded / 10}.{rounded % 10}" }
+}
+
+// The times to label on a ruler, at a round interval that gives no more than about `room` of them.
+pub fn marks(span: Int, room: Int) -> List<Int> {
+  step = [1000, 2000, 5000, 10_000, 30_000].first_where(it => it * room >= span) else 60_000
+  List.filled_by(span.ceil_div(step), at => at * step)
+}
+
+expect [minutes(65_999), tenths(65_399), seconds(4450), seconds(11_990)]
+  == ["1:05", "1:05.3", "4.5", "12"]
+
+expect marks(15_000, 4) == [0, 5000, 10_000]

@@ -1,0 +1,36 @@
+// What things are called, on the page and in the guide.
+import ./figure
+import ./month
+import ./passage { Content }
+import ./piece { Piece }
+
+pub fn title(piece: Piece, content: Content) -> Text {
+  match content {
+    :clip(clip) => piece.series_by_id(clip.series).name
+    :reference(_) => "Reference notes"
+    :narration(_) => "Narration"
+  }
+}
+
+pub fn detail(content: Content) -> Text {
+  match content {
+    :clip(clip) => month.range_name(clip.first, clip.last)
+    :reference(reference) => listed(reference.figures.map(figure.write))
+    :narration(narration) => if narration.script.is_blank() {
+      "No script yet"
+    } else {
+      narration.script
+    }
+  }
+}
+
+// As in "a, b and c".
+pub fn listed(items: [Text]) -> Text {
+  match items {
+    [] => ""
+    [only] => only
+    else => "{items[..items.size - 1].join(", ")} and {items[items.size - 1]}"
+  }
+}
+
+expect listed(["a", "b", "c"]) == "a, b and c" and listed(["a"]) == "a"

@@ -1,0 +1,62 @@
+.block {
+  position: absolute;
+  inset-block: 5px;
+  display: flex;
+  flex-direction: column;
+  overflow: hidden;
+  border-radius: 7px;
+  background: color-mix(in srgb, var(--hue) 13%, var(--deck));
+  box-shadow: inset 0 0 0 1px color-mix(in srgb, var(--hue) 45%, transparent);
+  font-size: 0.75rem;
+  line-height: 1.25;
+}
+
+.block-title {
+  flex: none;
+  overflow: hidden;
+  padding: 4px 7px 1px;
+  color: var(--hue);
+  font-weight: 600;
+  text-overflow: ellipsis;
+  white-space: nowrap;
+}
+
+.spoken {
+  background: #f3e9d2;
+  box-shadow: none;
+  color: #3b3322;
+}
+
+.script {
+  display: -webkit-box;
+  overflow: hidden;
+  margin: auto 7px;
+  font-family: var(--font-heading);
+  font-size: 0.8rem;
+  font-style: italic;
+  -webkit-box-orient: vertical;
+  -webkit-line-clamp: 3;
+}
+
+.roll { position: relative; flex: 1; min-height: 0; }
+.roll svg { position: absolute; width: 100%; height: calc(100% - 16px); }
+.stem { fill: var(--hue); opacity: 0.2; }
+.tone { fill: var(--hue); }
+
+.hiss {
+  stroke: #dbe7ee;
+  stroke-dasharray: 1 3;
+  stroke-width: 4;
+  vector-effect: non-scaling-stroke;
+}
+
+.year {
+  position: absolute;
+  bottom: 0;
+  padding: 0 4px 2px;
+  background: color-mix(in srgb, var(--hue) 13%, var(--deck));
+  color: var(--deck-muted);
+  font-size: 0.65rem;
+}
+
+.ticked { border-left: 2px solid var(--deck-muted); }

@@ -1,0 +1,66 @@
+// One passage, as it's drawn on its track.
+import ../rules/month
+import ../rules/naming
+import ../rules/passage { Passage }
+import ../rules/scale { Ladder }
+import ../rules/score { Note }
+import ../state/studio
+import ./colors
+
+pub fn percent(time: Int, span: Int) -> F64 { F64(time) * 100.0 / F64(span) }
+
+pub view Block(passage: Passage, span: Int) {
+  live title = naming.title(studio.piece, passage.content)
+  live detail = naming.detail(passage.content)
+  live notes = studio.notes.filter(note => note.passage == passage.id)
+
+  <div
+    class="block"
+    class.spoken={passage.content is :narration(_)}
+    style.left="{percent(passage.start, span)}%"
+    style.width="{percent(passage.content.length(), span)}%"
+    style.--hue={colors.of_series(@notes.first()?.series())}
+  >
+    if passage.content.scale() is some(scale) {
+      <span class="block-title">{@title}</span>
+      <Roll notes={@notes} ladder={studio.piece.ladder(scale)}/>
+    } else {
+      <span class="script">{@detail}</span>
+    }
+  </div>
+}
+
+// How far down a roll a pitch is drawn, out of 100.
+fn depth(pitch: Int, ladder: Ladder) -> Int {
+  4 + (ladder.top() - pitch) * 88 / (ladder.top() - ladder.bottom())
+}
+
+// The notes are drawn by their pitches and not their figures, so what looks flat is what sounds
+// flat.
+view Roll(notes: List<Note>, ladder: Ladder) {
+  <div class="roll" aria-hidden="true">
+    <svg viewBox="0 0 {notes.size} 100" preserveAspectRatio="none">
+      for at, note in notes key at {
+        left = F64(at) + 0.08
+        if note.pitch() is some(pitch) {
+          top = depth(pitch, ladder)
+          <rect class="stem" x={left} y={top} width="0.84" height={100 - top}/>
+          <rect class="tone" x={left} y={top} width="0.84" height="6"/>
+        } else {
+          <line class="hiss" x1={F64(at) + 0.5} x2={F64(at) + 0.5} y1="4" y2="100"/>
+        }
+      }
+    </svg>
+    for at, note in notes key at {
+      if note.month() is some(when) and (at == 0 or month.is_january(when)) {
+        <span
+          class="year"
+          class.ticked={note.has_year_tick}
+          style.left="{percent(at, notes.size)}%"
+        >
+          "{month.year(when)}"
+        </span>
+      }
+    }
+  </div>
+}
