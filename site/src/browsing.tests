@@ -1,10 +1,27 @@
 // Helpers for the page tests.
 import json
 import test_tabs { BrowserTab, open_tab }
+import ./rules/clip { Sound }
 import ./rules/piece { Piece }
+import ./rules/synth { Cue }
+import ./state/speaker { Speaker }
 
 pub fn open_with(piece: Piece) -> BrowserTab {
   tab = open_tab("/")
   tab.store(:local, "piece", json.encode(piece))
   tab
+}
+
+pub data FakeSpeaker {}
+
+pub FakeSpeaker is Speaker {
+  fn wake(self) -> Speaker.wake { :ready }
+  fn hush(self) {}
+  fn play(self, _cue: Cue, _delay: Int) {}
+  fn say(self, _words: Str) {}
+}
+
+// Each sound that has been sent to the speaker, with its delay.
+pub fn played() -> List<(Sound, Int)> {
+  Speaker.play.calls.map(call => (call.args.cue.sound, call.args.delay))
 }

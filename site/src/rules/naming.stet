@@ -3,6 +3,7 @@ import ./figure
 import ./month
 import ./passage { Content }
 import ./piece { Piece }
+import ./score { Note }
 
 pub fn title(piece: Piece, content: Content) -> Text {
   match content {
@@ -34,3 +35,21 @@ pub fn listed(items: [Text]) -> Text {
 }
 
 expect listed(["a", "b", "c"]) == "a, b and c" and listed(["a"]) == "a"
+
+// What a note stands for, as in "Air, March 2024".
+pub fn subject(piece: Piece, note: Note) -> Text {
+  match note.subject {
+    :month(series, when) => "{piece.series_by_id(series).name}, {month.name(when)}"
+    :reference => "Reference note"
+  }
+}
+
+pub fn amount(note: Note) -> Text {
+  note.figure.map(known => figure.write(known)) else "No figure"
+}
+
+// What the analyst has written about a note's month.
+pub fn remark(piece: Piece, note: Note) -> Text? {
+  :month(series, when) = note.subject else return none
+  piece.series_by_id(series).notes.get(when)
+}

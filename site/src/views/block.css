@@ -42,6 +42,7 @@
 .roll svg { position: absolute; width: 100%; height: calc(100% - 16px); }
 .stem { fill: var(--hue); opacity: 0.2; }
 .tone { fill: var(--hue); }
+.glow { fill: white; opacity: 0.3; }
 
 .hiss {
   stroke: #dbe7ee;

@@ -4,6 +4,7 @@ import ../rules/naming
 import ../rules/passage { Passage }
 import ../rules/scale { Ladder }
 import ../rules/score { Note }
+import ../state/player
 import ../state/studio
 import ./colors
 
@@ -38,6 +39,8 @@ fn depth(pitch: Int, ladder: Ladder) -> Int {
 // The notes are drawn by their pitches and not their figures, so what looks flat is what sounds
 // flat.
 view Roll(notes: List<Note>, ladder: Ladder) {
+  live lit = notes.find_where(note => player.sounding.has(note))
+
   <div class="roll" aria-hidden="true">
     <svg viewBox="0 0 {notes.size} 100" preserveAspectRatio="none">
       for at, note in notes key at {
@@ -50,6 +53,7 @@ view Roll(notes: List<Note>, ladder: Ladder) {
           <line class="hiss" x1={F64(at) + 0.5} x2={F64(at) + 0.5} y1="4" y2="100"/>
         }
       }
+      if @lit is some(at) { <rect class="glow" x={at} y="0" width="1" height="100"/> }
     </svg>
     for at, note in notes key at {
       if note.month() is some(when) and (at == 0 or month.is_january(when)) {

@@ -20,19 +20,27 @@
 
 .head, .lane { height: var(--lane-height); border-top: 1px solid var(--deck-line); }
 .narration-head, .narration-lane { height: var(--narration-height); }
-.ruler-head, .ruler { height: var(--ruler-height); border-top: 0; }
+.ruler-head { height: var(--ruler-height); border-top: 0; color: var(--deck-muted); font-weight: 400; }
 
 .scroller { overflow: auto hidden; }
 .sheet { position: relative; min-width: 760px; overflow: hidden; user-select: none; }
-.lane, .ruler { position: relative; }
-.ruler { background: var(--deck-raised); }
+.lane { position: relative; }
 
-.ruler span {
+.playhead {
   position: absolute;
-  bottom: 0;
-  padding: 0 5px 7px;
-  border-left: 1px solid var(--deck-muted);
-  color: var(--deck-muted);
-  font-size: 0.7rem;
-  line-height: 1;
+  inset-block: 0;
+  width: 2px;
+  background: var(--sun);
+  box-shadow: 0 0 10px var(--sun);
+  pointer-events: none;
+}
+
+.playhead::before {
+  content: "";
+  position: absolute;
+  left: -6px;
+  width: 14px;
+  height: 14px;
+  background: var(--sun);
+  clip-path: polygon(0 0, 100% 0, 100% 50%, 50% 100%, 0 50%);
 }

@@ -1,8 +1,9 @@
 // The timeline: a ruler, the narration, and a lane for each track.
-import ../rules/clock
 import ../rules/passage { narration_track }
+import ../state/player
 import ../state/studio
 import ./block { Block, percent }
+import ./ruler { Ruler }
 
 // There's always some room after the end, to drag a passage into.
 live span = max(20_000, (studio.length + 2000).ceil_div(5000) * 5000)
@@ -10,7 +11,7 @@ live span = max(20_000, (studio.length + 2000).ceil_div(5000) * 5000)
 pub view Tracks() {
   <div class="tracks">
     <div class="heads">
-      <div class="head ruler-head"></div>
+      <div class="head ruler-head">"Drag to scrub"</div>
       <div class="head narration-head">"Narration"</div>
       for track in studio.piece.tracks {
         <div class="head">{studio.piece.track_name(track.id)}</div>
@@ -18,13 +19,10 @@ pub view Tracks() {
     </div>
     <div class="scroller">
       <div class="sheet">
-        <div class="ruler">
-          for time in clock.marks(@span, 12) {
-            <span style.left="{percent(time, @span)}%">{clock.minutes(time)}</span>
-          }
-        </div>
+        <Ruler span={@span}/>
         <Lane track={narration_track}/>
         for track in studio.piece.tracks { <Lane track={track.id}/> }
+        <div class="playhead" style.left="{percent(player.playhead, @span)}%"></div>
       </div>
     </div>
   </div>

@@ -1,0 +1,130 @@
+// The playhead, which moves as the piece plays or as someone scrubs through it.
+import ../rules/score { Note }
+import ../rules/synth { Cue }
+import ./speaker { Speaker }
+import ./studio
+
+// Notes go to the speaker this far ahead, since a tab that's hidden may wake only once a second.
+const lookahead = 1500
+const longest_scrub_note = 400
+
+// A stretch that's being played. With no `until`, it runs to the end of the piece.
+data Run { number: Int, until: Int? }
+
+var position = 0
+var run: Run? = none
+
+pub var reads_narration = true
+pub var has_no_sound = false
+
+pub live playhead = min(@position, studio.length)
+pub live is_playing = @run is not none
+
+live heard = score.heard(studio.piece, studio.notes)
+pub live sounding = score.sounding_at(@heard, @playhead)
+
+// The narration that the playhead is in.
+pub live speaking = studio.piece.timeline.passages.first_where(passage => {
+  passage.content is :narration(_) and passage.start <= @playhead < passage.end()
+})
+
+// The times at which a note or a narration starts.
+live stops = (
+  @heard.map(note => note.start) + studio.piece.timeline.passages.map(passage => Int(passage.start))
+).sorted()
+
+pub fn play(from: Int, until: Int? = none) {
+  @position = from
+  @run = Run { number: (@run?.number else 0) + 1, until }
+}
+
+pub fn pause() {
+  @run = none
+  Speaker.hush()
+}
+
+// Playing goes on from the start of the note or the narration that it had stopped in.
+pub fn toggle() {
+  if @is_playing { return pause() }
+  if @playhead >= studio.length { return play(0) }
+  play(@sounding.map(note => note.start).max() else @speaking?.start else @playhead)
+}
+
+task perform {
+  run while @is_playing
+  restart on @run, studio.piece
+
+  @has_no_sound = await Speaker.wake() is :silent
+  Speaker.hush()
+  (from, began) = (@playhead, Clock.monotonic())
+  until = min(@run?.until else studio.length, studio.length)
+  var sent = from, spoken = from
+  loop {
+    now = min(from + (Clock.monotonic() - began).ms(), until)
+    horizon = min(now + lookahead, until)
+    for note in @heard.filter(note => sent <= note.start < horizon) {
+      Speaker.play(synth.cue(studio.piece, note), note.start - from)
+    }
+
+    sent = horizon
+    @position = now
+    if now == until { break }
+    if @speaking is some(passage) and passage.start >= spoken {
+      read_aloud()
+      spoken = passage.end()
+    }
+
+    await sleep(16ms)
+  }
+
+  @run = none
+}
+
+fn read_aloud() {
+  if @reads_narration and @speaking?.content is some(:narration(narration)) {
+    Speaker.say(narration.script)
+  }
+}
+
+pub fn set_reads_narration(is_on: Bool) { @reads_narration = is_on }
+
+// Moves the playhead, and sounds what's there.
+pub fn seek(time: Int) {
+  pause()
+  @position = time.clamp(0, studio.length)
+  audition(@sounding)
+}
+
+// A drag sounds a note once as it comes to it, and not again for each pixel.
+pub fn scrub(time: Int) {
+  before = copy @sounding
+  @position = time.clamp(0, studio.length)
+  if not @sounding.all(note => before.has(note)) { audition(@sounding) }
+}
+
+action audition(notes: List<Note>) {
+  restart if running
+
+  @has_no_sound = await Speaker.wake() is :silent
+  if @is_playing { return }
+  Speaker.hush()
+  for note in notes {
+    cue = synth.cue(studio.piece, note)
+    Speaker.play(Cue { ..cue, length: min(cue.length, longest_scrub_note) }, 0)
+  }
+}
+
+pub type Step = next | previous | next_passage | previous_passage | start | end
+
+pub fn step(to: Step) {
+  starts = studio.piece.timeline.in_order().map(passage => Int(passage.start))
+  current = @sounding.map(note => note.start).max() else @playhead
+  seek(match to {
+    :next => @stops.first_where(time => time > @playhead) else studio.length
+    :previous => @stops.last_where(time => time < current) else 0
+    :next_passage => starts.first_where(time => time > @playhead) else studio.length
+    :previous_passage => starts.last_where(time => time < @playhead) else 0
+    :start => 0
+    :end => studio.length
+  })
+}

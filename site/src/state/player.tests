@@ -1,0 +1,92 @@
+import test_tabs { css, wait }
+import ../browsing { FakeSpeaker, open_with, played }
+import ../rules/helpers { empty_piece, lay }
+import ../rules/passage { Narration }
+import ../rules/piece { Piece }
+
+with test_tabs, Speaker = FakeSpeaker {}
+
+fn spring() -> Piece {
+  var piece = empty_piece()
+  _ = lay(edit piece, "Air", [12, 0, none, 24, 7, 1])
+  piece
+}
+
+test "playing sounds each month once and on time, while its figure shows" {
+  tab = open_with(spring())
+  tab.click("Play")
+  wait(700ms)
+  expect tab.texts(css(".subject")) == ["Air, February 2024"] and tab.texts(css(".amount")) == ["0"]
+  wait(500ms)
+  expect tab.texts(css(".amount")) == ["No figure"] and tab.texts(css(".pitch")) == ["hiss"]
+  expect tab.attribute(css(".glow"), "x") == "2"
+  wait(3s)
+  expect played() == [
+    (:tone(7200), 0), (:tone(6000), 500), (:hiss, 1000), (:tone(8400), 1500), (:tone(6700), 2000),
+    (:tone(6100), 2500),
+  ]
+  expect tab.is_visible("Play") and tab.texts(css(".time strong")) == ["0:03.0"]
+}
+
+test "a pause cuts the sound off, and playing goes on from that month" {
+  tab = open_with(spring())
+  tab.click("Play")
+  wait(1700ms)
+  hushes = Speaker.hush.calls.size
+  tab.click("Pause")
+  expect Speaker.hush.calls.size == hushes + 1
+  wait(5s)
+  before = played().size
+  tab.click("Play")
+  wait(5s)
+  expect played()[before..] == [(:tone(8400), 0), (:tone(6700), 500), (:tone(6100), 1000)]
+}
+
+test "narration is read aloud once, unless that's turned off" {
+  var piece = spring()
+  _ = piece.timeline.insert_narration(500, Narration { script: "Then none.", length: 1000 })
+  tab = open_with(piece)
+  tab.click("Play")
+  wait(700ms)
+  expect tab.texts(css("q")) == ["Then none."]
+  wait(5s)
+  tab.click("Read narration aloud")
+  tab.click("Play")
+  wait(5s)
+  expect Speaker.say.calls.map(call => call.args.words) == ["Then none."]
+}
+
+test "the arrow keys step a month at a time, and a screen reader gets its figure" {
+  var piece = spring()
+  piece.series[0].notes[helpers.january + 2] = "A storm"
+  tab = open_with(piece)
+  tab.press_in("Playhead", "right")
+  expect tab.attribute("Playhead", "aria-valuetext") == "0, Air, February 2024"
+  tab.press("right")
+  expect tab.attribute("Playhead", "aria-valuetext") == "No figure, Air, March 2024. A storm"
+  tab.press("left")
+  tab.press("left")
+  expect played() == [(:tone(6000), 0), (:hiss, 0), (:tone(6000), 0), (:tone(7200), 0)]
+  tab.click("Play")
+  wait(600ms)
+  expect tab.attribute("Playhead", "aria-valuetext") == "Playing"
+}
+
+test "dragging along the ruler sounds each month that it comes to, until it's let go" {
+  tab = open_with(spring())
+  second = tab.bounding_box("Playhead").width / 20.0
+  tab.point_at("Playhead", 0.1 * second, 10.0)
+  tab.pointer_down()
+  for time in [0.3, 0.6, 0.9, 1.7] { tab.point_at("Playhead", time * second, 10.0) }
+  tab.pointer_up()
+  tab.point_at("Playhead", 2.2 * second, 10.0)
+  expect played() == [(:tone(7200), 0), (:tone(6000), 0), (:tone(8400), 0)]
+  expect tab.texts(css(".amount")) == ["24"]
+}
+
+test "a browser with no sound says so" {
+  tab = open_with(spring())
+  Speaker.wake.answer_next(:silent)
+  tab.click("Play")
+  expect tab.is_visible("This browser isn't playing sound.")
+}
