@@ -16,7 +16,7 @@ type Rows = List<List<Text>>
 // One cell that should hold a figure.
 data Entry { month: Month, cell: Text }
 
-// The series have no ids yet.
+// The series have no ids yet, and one that has no heading has no name.
 pub fn read(text: Str) -> List<Series> {
   rows = read_rows(text)
   if rows.is_empty() { fail Unreadable { reason: "There's nothing to read yet." } }
@@ -81,7 +81,7 @@ fn read_year_grid(rows: Rows) -> Series {
   corner = rows[0][0]
   is_label =
     corner.is_empty() or corner.equals_no_case_ascii("year") or corner.equals_no_case_ascii("month")
-  gather(if is_label { "Series 1" } else { corner }, entries)
+  gather(if is_label { "" } else { corner }, entries)
 }
 
 fn read_columns(rows: Rows) -> List<Series> {
@@ -92,9 +92,8 @@ fn read_columns(rows: Rows) -> List<Series> {
   var found = List<Series>()
   for column in 1..rows[0].size {
     if body.all(row => figure.means_missing(row[column])) { continue }
-    heading = if has_headings { rows[0][column] } else { "" }
-    name = if heading.is_empty() { "Series {column}" } else { heading }
-    if found.any(other => other.name == name) {
+    name = if has_headings { rows[0][column] } else { "" }
+    if not name.is_empty() and found.any(other => other.name == name) {
       fail Unreadable { reason: "Two series are called “{name}”." }
     }
 
@@ -121,7 +120,7 @@ fn gather(name: Str, entries: [Entry]) -> Series {
     series.last = max(series.last, entry.month)
     if figure.means_missing(entry.cell) { continue }
     series.figures[entry.month] = figure.read(entry.cell) else fail Unreadable {
-      reason: "“{entry.cell}” isn't a figure ({name}, {when}). Write one like 1,250.5.",
+      reason: "“{entry.cell}” isn't a figure ({when}). Write one like 1,250.5.",
     }
   }
 

@@ -23,7 +23,7 @@ test "a row for each month, from a spreadsheet" {
 }
 
 test "months may be out of order or left out, and headings are optional" {
-  expect summary("2024-04,4\n2024-01,\"1,000\"") == ["Series 1, Jan 2024: 1,000 - - 4"]
+  expect summary("2024-04,4\n2024-01,\"1,000\"") == [", Jan 2024: 1,000 - - 4"]
 }
 
 test "a column for each month" {
@@ -40,7 +40,7 @@ test "a grid of years by months, either way round" {
 test "a mistake is named, and nothing is guessed" {
   expect reason(" \n") == "There's nothing to read yet."
   expect reason("Month,Air\n2024-01,41,200").starts_with("The row for “2024-01” has more cells")
-  expect reason("Month;Air\n2024-01;12,5").starts_with("“12,5” isn't a figure (Air, January 2024)")
+  expect reason("Month;Air\n2024-01;12,5").starts_with("“12,5” isn't a figure (January 2024)")
   expect reason("Month,Air\n2024-01,1\nSpring,2").starts_with("“Spring” isn't a month")
   expect reason("Month,Air\n2024-01,1\nJan 2024,2") == "January 2024 is there twice."
   expect reason("Month,Air,Air\n2024-01,1,2") == "Two series are called “Air”."

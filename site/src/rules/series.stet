@@ -33,3 +33,10 @@ pub fn Series.set(edit self, month: Month, figure: Figure?) {
     _ = @figures.swap_remove(month)
   }
 }
+
+// Takes the newer table's word for each month that it covers, even if that's a blank.
+pub fn Series.update(edit self, newer: Series) {
+  for month in newer.first..=newer.last { @set(month, newer.figure(month)) }
+  @first = min(@first, newer.first)
+  @last = max(@last, newer.last)
+}

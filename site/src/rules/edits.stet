@@ -1,0 +1,114 @@
+// Changes to a piece that touch more than one of its lists. Each leaves the piece whole.
+import ./clip { Clip }
+import ./figure
+import ./passage { Content, Reference }
+import ./piece { Piece, max_tracks }
+import ./scale { Scale }
+import ./series { Series }
+import ./track { Track, Voice }
+
+const usual_pace = 300
+const longest_new_clip = 20_000
+
+fn next_id(ids: [Int]) -> Int { (ids.max() else 0) + 1 }
+
+// A series whose name is already there updates that one, for the months that it covers. A new one
+// is also laid at the end of the timeline, if there's room. Returns their ids.
+pub fn add_series(edit piece: Piece, pasted: [Series]) -> List<Int> {
+  var ids = List<Int>()
+  for series in pasted {
+    if edit piece.series.first_where(other => other.name == series.name) is some(known) {
+      known.update(series)
+      ids.push(known.id)
+      continue
+    }
+
+    id = next_id(piece.series.map(other => other.id))
+    piece.series.push(Series {
+      ..series,
+      id,
+      name: if series.name.is_empty() { "Series {id}" } else { series.name },
+    })
+
+    laid = append_clip(edit piece, id)
+    if piece.is_too_long() { remove_passage(edit piece, laid) }
+    ids.push(id)
+  }
+
+  ids
+}
+
+pub fn remove_series(edit piece: Piece, id: Int) {
+  piece.timeline.retain(passage => not (passage.content is :clip(clip) and clip.series == id))
+  piece.series.retain(series => series.id != id)
+}
+
+// Lays the whole of a series at the end of the piece, and returns the clip's id.
+pub fn append_clip(edit piece: Piece, series_id: Int) -> Int {
+  series = piece.series_by_id(series_id)
+  pace = min(usual_pace, clip.pace_for(longest_new_clip, series.month_count()))
+  whole = Clip {
+    series: series_id,
+    scale: piece.scales[0].id,
+    first: series.first,
+    last: series.last,
+    pace,
+  }
+
+  piece.timeline.add(piece.tracks[0].id, piece.timeline.length(), :clip(whole))
+}
+
+// Makes room for three notes that give a scale's bottom, middle and top. Returns their passage's
+// id.
+pub fn insert_reference(edit piece: Piece, scale: Int, track: Int, time: Size) -> Int {
+  span = piece.ladder(scale).span
+  notes = Content.reference(Reference {
+    scale,
+    figures: [span.low, figure.round_middle(span.low, span.high), span.high],
+  })
+
+  start = piece.timeline.open_gap(time, notes.length())
+  piece.timeline.add(track, start, notes)
+}
+
+pub fn remove_passage(edit piece: Piece, id: Int) {
+  piece.timeline.retain(passage => passage.id != id)
+}
+
+// A new track gets a voice that no other has, while there is one.
+pub fn add_track(edit piece: Piece) {
+  if piece.tracks.size >= max_tracks { return }
+  voice = Voice.all.first_where(voice => piece.tracks.all(track => track.voice != voice)) else :pan
+  piece.tracks.push(Track { id: next_id(piece.tracks.map(track => track.id)), voice })
+}
+
+pub fn remove_track(edit piece: Piece, id: Int) {
+  if piece.tracks.size == 1 or piece.tracks.all(track => track.id != id) { return }
+  piece.timeline.retain(passage => passage.track != id)
+  piece.tracks.retain(track => track.id != id)
+}
+
+// Moves a passage to a new scale, which is like its old one but fitted to it. Returns the scale's
+// id.
+pub fn give_own_scale(edit piece: Piece, passage_id: Int) -> Int? {
+  content = (try piece.timeline.get(passage_id)).content
+  id = next_id(piece.scales.map(scale => scale.id))
+  wanted = if content is :clip(clip) {
+    "{piece.series_by_id(clip.series).name} close-up"
+  } else {
+    "Close-up"
+  }
+
+  name = if piece.scales.any(scale => scale.name == wanted) { "{wanted} {id}" } else { wanted }
+  piece.scales.push(Scale { ..piece.scale(try content.scale()), id, name, range: :fitted })
+  piece.timeline.set_content(passage_id, content.on_scale(id))
+  id
+}
+
+pub fn can_remove_scale(piece: Piece, id: Int) -> Bool {
+  piece.scales.size > 1 and piece.timeline.passages.all(passage => passage.content.scale() != id)
+}
+
+pub fn remove_scale(edit piece: Piece, id: Int) {
+  if can_remove_scale(piece, id) { piece.scales.retain(scale => scale.id != id) }
+}

@@ -1,0 +1,71 @@
+import ./helpers { january }
+import ./passage { Narration }
+import ./paste
+import ./sample
+
+test "pasting a series again updates its months, and keeps its notes and clips" {
+  var piece = Piece {}
+  _ = add_series(edit piece, paste.read("Month,Air\n2024-01,1\n2024-02,2\n2024-03,3"))
+  piece.series[0].notes[january] = "Carnival"
+  _ = add_series(edit piece, paste.read("Month,Air\n2024-02,\n2024-03,30\n2024-04,40"))
+  [air] = piece.series else panic("there's one series")
+  expect [0, 1, 2, 3].map(at => air.figure(january + at)) == [1, none, 30, 40]
+  expect air.notes.size == 1 and piece.timeline.passages.size == 1
+}
+
+test "two series with no heading are kept apart, and laid one after the other" {
+  var piece = Piece {}
+  for _ in 0..2 {
+    _ = add_series(edit piece, paste.read("2024-01,1\n2024-02,2"))
+  }
+
+  expect piece.series.map(series => series.name) == ["Series 1", "Series 2"]
+  expect piece.timeline.passages.map(passage => passage.start) == [0, 600]
+}
+
+test "series that would make the piece too long are kept, but not laid" {
+  var piece = Piece {}
+  for _ in 0..17 {
+    _ = add_series(edit piece, paste.read("1975-01,1\n2024-12,2"))
+  }
+
+  expect piece.series.size == 17 and piece.timeline.passages.size == 16
+}
+
+type Id = Int where 0 <= it <= 9
+type Time = Int where 0 <= it <= 50_000
+
+type Edit =
+  | add_track
+  | remove_track(Id)
+  | remove_series(Id)
+  | remove_passage(Id)
+  | remove_scale(Id)
+  | own_scale(Id)
+  | split(Id, Id)
+  | narrate(Time)
+  | refer(Time)
+  | stretch(Id, Time)
+
+test "whatever is done to a piece, it stays whole" (steps: List<Edit>) {
+  var piece = sample.piece()
+  for step in steps {
+    match step {
+      :add_track => add_track(edit piece)
+      :remove_track(id) => remove_track(edit piece, id)
+      :remove_series(id) => remove_series(edit piece, id)
+      :remove_passage(id) => remove_passage(edit piece, id)
+      :remove_scale(id) => remove_scale(edit piece, id)
+      :own_scale(id) => _ = give_own_scale(edit piece, id)
+      :split(id, months) => _ = piece.timeline.split(id, months)
+      :narrate(time) =>
+        _ = piece.timeline.insert_narration(time, Narration { script: "", length: 900 })
+      :refer(time) => _ = insert_reference(edit piece, piece.scales[0].id, piece.tracks[0].id, time)
+      :stretch(id, length) => if piece.timeline.get(id) is some(passage) {
+        piece.timeline.set_content(id, passage.content.stretched(length))
+      }
+    }
+
+    expect piece.is_whole()
+  }
+}
