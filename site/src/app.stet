@@ -1,4 +1,7 @@
+import widgets/toasts
+import widgets/tooltips
 import ./state/speaker { BrowserSpeaker, Speaker }
+import ./views/masthead { Masthead }
 import ./views/tracks { Tracks }
 import ./views/transport { Transport }
 
@@ -6,7 +9,9 @@ with Speaker = BrowserSpeaker {}
 
 view Page() {
   <main class="studio">
-    <h1>"Statistics You Can Hear"</h1>
+    <Masthead/>
     <section class="deck dark" aria-label="Timeline"><Transport/><Tracks/></section>
+    <toasts.ToastList/>
+    <tooltips.Tooltips/>
   </main>
 }

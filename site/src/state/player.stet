@@ -88,10 +88,14 @@ fn read_aloud() {
 
 pub fn set_reads_narration(is_on: Bool) { @reads_narration = is_on }
 
-// Moves the playhead, and sounds what's there.
-pub fn seek(time: Int) {
+pub fn move_to(time: Int) {
   pause()
   @position = time.clamp(0, studio.length)
+}
+
+// Moves the playhead, and sounds what's there.
+pub fn seek(time: Int) {
+  move_to(time)
   audition(@sounding)
 }
 

@@ -1,0 +1,129 @@
+// Takes a pasted table, and shows how it was read before anything changes.
+import fields
+import icons { Icon }
+import uploads
+import extra/data_table
+import widgets/dialog
+import widgets/toasts
+import ../rules/edits
+import ../rules/figure
+import ../rules/month
+import ../rules/paste
+import ../rules/piece { Piece }
+import ../rules/series { Series }
+import ../state/player
+import ../state/studio
+
+const example =
+  "Month,Air arrivals,Sea arrivals\n2024-01,41200,8300\n2024-02,44950,0\n2024-03,,7100"
+
+const largest_file = 1_000_000
+
+type Reading = found(List<Series>) | problem(Text)
+
+fn read(text: Str) -> Reading {
+  found = paste.read(text) catch e { return :problem(e.reason) }
+  :found(found)
+}
+
+pub view PasteDialog(edit text: Text, on.close) {
+  live reading = read(@text)
+  live found = if @reading is :found(series) { series } else { [] }
+
+  action open(file: File) {
+    restart if running
+
+    if Files.size(file) <= largest_file and await Files.read_text(file) is some(contents) {
+      @text = contents
+    } else {
+      toasts.show(
+        "That isn't a CSV file of under 1 MB. Try copying its cells instead.",
+        kind: :warning,
+      )
+    }
+  }
+
+  fn accept(starts_over: Bool) {
+    player.pause()
+    studio.change(piece => {
+      if starts_over { piece = Piece {} }
+      _ = edits.add_series(edit piece, @found)
+    })
+
+    if starts_over { player.move_to(0) }
+    @text = ""
+    on.close()
+  }
+
+  <dialog.Dialog class="paste" aria-label="Paste figures" on.close={on.close()}>
+    <div class="stack">
+      <hgroup>
+        <h2>"Paste monthly figures"</h2>
+        <p>
+          "Copy cells from a spreadsheet, with months down the side or along the top, or a grid of "
+          "years by months. Leave a missing month blank. A 0 means zero."
+        </p>
+      </hgroup>
+      <uploads.DropZone on.files={for file in value { open(file) }}>
+        <textarea
+          aria-label="Your table"
+          autofocus
+          spellcheck="false"
+          placeholder={example}
+          value={edit @text}
+        ></textarea>
+      </uploads.DropZone>
+      <div role="status">
+        if @reading is :problem(reason) and not @text.is_blank() {
+          <p class="alert warning">{reason}</p>
+        }
+      </div>
+      if not @found.is_empty() { <Preview found={@found}/> }
+      <footer class="row">
+        <uploads.FileButton
+          class="ghost"
+          accept=".csv,.tsv,.txt"
+          multiple={false}
+          on.files={for file in value { open(file) }}
+        >
+          <Icon name={icons.file_spreadsheet}/>
+          "Open a CSV file"
+        </uploads.FileButton>
+        <button class="ghost end" on.click={on.close()}>"Cancel"</button>
+        <button disabled={@found.is_empty()} on.click={accept(true)}>"Start a new piece"</button>
+        <button class="primary" disabled={@found.is_empty()} on.click={accept(false)}>
+          "Add to this piece"
+        </button>
+      </footer>
+    </div>
+  </dialog.Dialog>
+}
+
+data Summary { place: Int, name: Text, months: Text, range: Text, missing: Int, zeros: Int }
+pub Summary is fields.Fields
+
+fn summarize(place: Int, series: Series, piece: Piece) -> Summary {
+  figures = series.figures.values()
+  is_update = piece.series.any(other => other.name == series.name)
+  name = if series.name.is_empty() { "No name" } else { series.name }
+  Summary {
+    place,
+    name: if is_update { "{name} (updates the one you have)" } else { name },
+    months: "{month.short_name(series.first)} to {month.short_name(series.last)}",
+    range: "{figure.write(figures.min() else 0)} to {figure.write(figures.max() else 0)}",
+    missing: series.missing_count(),
+    zeros: figures.count(it => it == 0),
+  }
+}
+
+view Preview(found: List<Series>) {
+  live rows = List.filled_by(found.size, at => summarize(at, found[at], studio.piece))
+  live columns = [
+    ("name", "Series"), ("months", "Months"), ("range", "Figures"), ("missing", "Missing"),
+    ("zeros", "Zeros"),
+  ].map(((field, label)) => data_table.column(field, label, sortable: false))
+  live table =
+    data_table.table(@rows, row => "{row.place}", @columns, data_table.Query { page_size: 50 })
+
+  <data_table.Table table={@table} label="What was read" style.max-height="14rem"/>
+}
