@@ -14,7 +14,7 @@
   --sun: #ffd25e;
 }
 
-body { background: light-dark(#f7f3ea, #07141c); }
+:root, body { background: light-dark(#f7f3ea, #07141c); }
 
 .studio {
   display: grid;
@@ -30,4 +30,23 @@ body { background: light-dark(#f7f3ea, #07141c); }
   border-radius: 14px;
   background: var(--deck);
   color: #eef5f8;
+}
+
+.desk {
+  display: grid;
+  grid-template-columns: minmax(0, 1fr) minmax(26rem, 34%);
+  align-items: start;
+  gap: 14px;
+}
+
+.panel {
+  padding: 14px 18px 18px;
+  border: 1px solid var(--border);
+  border-radius: 14px;
+  background: var(--card);
+}
+
+@media (width < 1000px) {
+  .studio { padding-inline: 10px; }
+  .desk { grid-template-columns: minmax(0, 1fr); }
 }

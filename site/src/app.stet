@@ -1,6 +1,7 @@
 import widgets/toasts
 import widgets/tooltips
 import ./state/speaker { BrowserSpeaker, Speaker }
+import ./views/figures { Figures }
 import ./views/masthead { Masthead }
 import ./views/tracks { Tracks }
 import ./views/transport { Transport }
@@ -11,6 +12,7 @@ view Page() {
   <main class="studio">
     <Masthead/>
     <section class="deck dark" aria-label="Timeline"><Transport/><Tracks/></section>
+    <div class="desk"><Figures/></div>
     <toasts.ToastList/>
     <tooltips.Tooltips/>
   </main>

@@ -8,6 +8,7 @@ import ./state/speaker { Speaker }
 
 pub fn open_with(piece: Piece) -> BrowserTab {
   tab = open_tab("/")
+  tab.set_frame_rate(10)
   tab.store(:local, "piece", json.encode(piece))
   tab
 }

@@ -1,4 +1,5 @@
 // The playhead, which moves as the piece plays or as someone scrubs through it.
+import ../rules/month { Month }
 import ../rules/score { Note }
 import ../rules/synth { Cue }
 import ./speaker { Speaker }
@@ -11,8 +12,13 @@ const longest_scrub_note = 400
 // A stretch that's being played. With no `until`, it runs to the end of the piece.
 data Run { number: Int, until: Int? }
 
+data Timing { from: Int, until: Int, began: MonotonicTime }
+
+fn Timing.now(self) -> Int { min(@from + (Clock.monotonic() - @began).ms(), @until) }
+
 var position = 0
 var run: Run? = none
+var clock: Timing? = none
 
 pub var reads_narration = true
 pub var has_no_sound = false
@@ -28,13 +34,14 @@ pub live speaking = studio.piece.timeline.passages.first_where(passage => {
   passage.content is :narration(_) and passage.start <= @playhead < passage.end()
 })
 
+live passage_starts = studio.piece.timeline.in_order().map(passage => Int(passage.start))
+
 // The times at which a note or a narration starts.
-live stops = (
-  @heard.map(note => note.start) + studio.piece.timeline.passages.map(passage => Int(passage.start))
-).sorted()
+live stops = (@heard.map(note => note.start) + @passage_starts).sorted()
 
 pub fn play(from: Int, until: Int? = none) {
   @position = from
+  @clock = none
   @run = Run { number: (@run?.number else 0) + 1, until }
 }
 
@@ -54,30 +61,47 @@ task perform {
   run while @is_playing
   restart on @run, studio.piece
 
+  @clock = none
   @has_no_sound = await Speaker.wake() is :silent
   Speaker.hush()
-  (from, began) = (@playhead, Clock.monotonic())
-  until = min(@run?.until else studio.length, studio.length)
-  var sent = from, spoken = from
+  timing = Timing {
+    from: @playhead,
+    until: min(@run?.until else studio.length, studio.length),
+    began: Clock.monotonic(),
+  }
+
+  @clock = timing
+  var sent = timing.from, spoken = timing.from
   loop {
-    now = min(from + (Clock.monotonic() - began).ms(), until)
-    horizon = min(now + lookahead, until)
+    @position = timing.now()
+    horizon = min(@position + lookahead, timing.until)
     for note in @heard.filter(note => sent <= note.start < horizon) {
-      Speaker.play(synth.cue(studio.piece, note), note.start - from)
+      Speaker.play(synth.cue(studio.piece, note), note.start - timing.from)
     }
 
     sent = horizon
-    @position = now
-    if now == until { break }
+    if @position == timing.until { break }
     if @speaking is some(passage) and passage.start >= spoken {
       read_aloud()
       spoken = passage.end()
     }
 
-    await sleep(16ms)
+    // Waking at the next passage lets its narration start on time.
+    next = @passage_starts.first_where(time => time > @position) else timing.until
+    await sleep(Duration.from_ms(min(min(next, timing.until) - @position, 500)))
   }
 
   @run = none
+}
+
+// A hidden tab gets no frames, which is why the sound doesn't depend on this.
+task glide {
+  run while @is_playing
+
+  loop {
+    _ = await Window.next_frame()
+    if @clock is some(timing) { @position = timing.now() }
+  }
 }
 
 fn read_aloud() {
@@ -97,6 +121,14 @@ pub fn move_to(time: Int) {
 pub fn seek(time: Int) {
   move_to(time)
   audition(@sounding)
+}
+
+// Goes to the nearest place where a month is played, if there is one.
+pub fn seek_month(series: Int, month: Month) {
+  places = @heard.filter(note => note.subject == :month(series, month))
+  note = places.min_by(note => (note.start - @playhead).abs()) else return
+  move_to(note.start)
+  audition([note])
 }
 
 // A drag sounds a note once as it comes to it, and not again for each pixel.
@@ -121,13 +153,12 @@ action audition(notes: List<Note>) {
 pub type Step = next | previous | next_passage | previous_passage | start | end
 
 pub fn step(to: Step) {
-  starts = studio.piece.timeline.in_order().map(passage => Int(passage.start))
   current = @sounding.map(note => note.start).max() else @playhead
   seek(match to {
     :next => @stops.first_where(time => time > @playhead) else studio.length
     :previous => @stops.last_where(time => time < current) else 0
-    :next_passage => starts.first_where(time => time > @playhead) else studio.length
-    :previous_passage => starts.last_where(time => time < @playhead) else 0
+    :next_passage => @passage_starts.first_where(time => time > @playhead) else studio.length
+    :previous_passage => @passage_starts.last_where(time => time < @playhead) else 0
     :start => 0
     :end => studio.length
   })

@@ -5,6 +5,7 @@ import widgets/toasts
 import ../rules/piece { Piece, decode, max_minutes }
 import ../rules/sample
 import ../rules/score
+import ../rules/series { Series }
 
 // Undo would erase what another tab has saved, so a change from there ends the history.
 live saved =
@@ -46,4 +47,10 @@ pub fn undo() {
 pub fn redo() {
   var later = copy @saved.value
   if @history.redo(edit later) { @saved.set(later) }
+}
+
+pub fn change_series(id: Int, make: fn(edit Series)) {
+  change(piece => {
+    if edit piece.series.first_where(series => series.id == id) is some(found) { make(edit found) }
+  })
 }

@@ -1,0 +1,71 @@
+import test_tabs { css, wait }
+import ../browsing { FakeSpeaker, open_with, played }
+import ../rules/figure
+import ../rules/helpers { empty_piece, lay }
+import ../rules/piece { Piece }
+import ../state/speaker { Speaker }
+
+with test_tabs, Speaker = FakeSpeaker {}
+
+// Sea comes in with Air's third month.
+fn duet() -> Piece {
+  var piece = empty_piece()
+  _ = lay(edit piece, "Air", [12, 0, none, 24])
+  _ = lay(edit piece, "Sea", [3, 4, 5], track: 2, start: 1000)
+  piece
+}
+
+test "the figures of every series that's sounding light up" {
+  tab = open_with(duet())
+  expect tab.texts(css(".figure"))[..5] == ["12", "0", "missing", "24", ""]
+  tab.click("Play")
+  wait(700ms)
+  expect tab.texts(css(".lit")) == ["0"]
+  wait(500ms)
+  expect tab.texts(css(".lit")) == ["missing", "3"]
+  wait(1s)
+  expect tab.texts(css(".lit")) == ["5"]
+}
+
+test "choosing a month sounds it, and moves the playhead there" {
+  tab = open_with(duet())
+  tab.click(css(".figure", text: "24"))
+  tab.press("left")
+  expect played() == [(:tone(8400), 0), (:hiss, 0)]
+  expect tab.texts(css(".time strong")) == ["0:01.0"] and tab.count(css(".years")) == 1
+}
+
+test "a figure can be corrected or marked missing, and a slip changes nothing" {
+  tab = open_with(duet())
+  tab.double_click(css(".figure", text: "12"))
+  tab.type(css(".years input"), "6")
+  tab.press("enter")
+  expect tab.texts(css(".amount")) == ["6"] and tab.texts(css(".pitch")) == ["F♯4"]
+  tab.double_click(css(".figure", text: "6"))
+  tab.type(css(".years input"), "1,5")
+  tab.press("enter")
+  expect tab.is_visible("“1,5” isn't a figure, so nothing was changed.")
+  tab.press("delete")
+  expect tab.texts(css(".figure"))[..4] == ["missing", "0", "missing", "24"]
+}
+
+test "removing a series takes its clips, down to an empty piece" {
+  tab = open_with(duet())
+  tab.click("Add to timeline: Air")
+  expect tab.texts(css(".block-title")) == ["Air", "Air", "Sea"]
+  tab.click("Remove Air")
+  expect tab.texts(css(".block-title")) == ["Sea"]
+  tab.click("Remove Sea")
+  expect tab.has_text(css(".empty"), "no figures yet") and tab.is_disabled("Play")
+}
+
+test "a long series scrolls to the year that's sounding" {
+  var piece = empty_piece()
+  _ = lay(edit piece, "Air", List.filled_by(360, at => some(figure.Thousandths.units(at * 1000))))
+  tab = open_with(piece)
+  tab.press_in("Playhead", "end")
+  tab.press("left")
+  wait(100ms)
+  expect tab.texts(css(".lit")) == ["359"]
+  expect tab.bounding_box(css(".lit")).overlaps(tab.bounding_box(css(".years")))
+}
