@@ -26,3 +26,12 @@ pub FakeSpeaker is Speaker {
 pub fn played() -> List<(Sound, Int)> {
   Speaker.play.calls.map(call => (call.args.cue.sound, call.args.delay))
 }
+
+pub fn saved(tab: BrowserTab) -> Piece {
+  json.decode<Piece>(tab.stored(:local, "piece") else "") catch e { panic("{e}") }
+}
+
+// The track, start and end of each passage that's been saved, in order of time.
+pub fn layout(tab: BrowserTab) -> List<(Int, Int, Int)> {
+  saved(tab).timeline.in_order().map(passage => (passage.track, Int(passage.start), passage.end()))
+}

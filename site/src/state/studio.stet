@@ -2,6 +2,7 @@
 import storage
 import extra/undo
 import widgets/toasts
+import ../rules/gesture { Gesture }
 import ../rules/piece { Piece, decode, max_minutes }
 import ../rules/sample
 import ../rules/score
@@ -13,9 +14,21 @@ live saved =
 
 var history = undo.History<Piece>.new(max_steps: 100)
 
-pub live piece = @saved.value
+var selected_id: Int? = none
+
+// The drag that's under way. It shows at once, but isn't saved until it's finished.
+var gesture: Gesture? = none
+
+pub live piece = {
+  var shown = @saved.value
+  if @gesture is some(drag) { drag.apply(edit shown) }
+  shown
+}
+
+pub live selected = @selected_id.map(id => @piece.timeline.get(id)) else none
 pub live notes = score.notes(@piece)
 pub live length = @piece.timeline.length()
+pub live saved_length = @saved.value.timeline.length()
 pub live can_undo = @history.can_undo()
 pub live can_redo = @history.can_redo()
 pub live is_unreadable = @saved.is_unreadable
@@ -32,12 +45,20 @@ pub fn change(make: fn(edit Piece)) -> ignorable Bool {
   if changed != @saved.value {
     @history.record(@saved.value)
     @saved.set(changed)
+    if @selected is none { @selected_id = none }
   }
 
   true
 }
 
-pub fn replace_piece(with_piece: Piece) { change(it => it = copy with_piece) }
+pub fn select(id: Int?) { @selected_id = id }
+
+pub fn preview(drag: Gesture?) { @gesture = drag }
+
+pub fn finish_gesture() {
+  drag = @gesture.take() else return
+  change(piece => drag.apply(edit piece))
+}
 
 pub fn undo() {
   var earlier = copy @saved.value

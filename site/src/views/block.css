@@ -3,13 +3,38 @@
   inset-block: 5px;
   display: flex;
   flex-direction: column;
+  align-items: stretch;
+  gap: 0;
+  min-width: 4px;
   overflow: hidden;
+  padding: 0;
   border-radius: 7px;
   background: color-mix(in srgb, var(--hue) 13%, var(--deck));
   box-shadow: inset 0 0 0 1px color-mix(in srgb, var(--hue) 45%, transparent);
   font-size: 0.75rem;
   line-height: 1.25;
+  text-align: left;
+  cursor: grab;
 }
+
+/* A finger scrolls the timeline, until a passage has been chosen. */
+.block[aria-pressed="true"] { outline: 2px solid white; outline-offset: 1px; touch-action: none; }
+.block:focus-visible { outline: 2px solid var(--sun); outline-offset: 1px; }
+
+.handle { position: absolute; inset: 0 0 0 auto; width: min(14px, 40%); cursor: col-resize; }
+
+.handle::after {
+  content: "";
+  position: absolute;
+  inset: calc(50% - 13px) 2px auto auto;
+  width: 4px;
+  height: 26px;
+  border-radius: 2px;
+  background: currentColor;
+  opacity: 0;
+}
+
+.block:is(:hover, [aria-pressed="true"]) .handle::after { opacity: 0.85; }
 
 .block-title {
   flex: none;

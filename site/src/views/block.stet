@@ -1,4 +1,6 @@
 // One passage, as it's drawn on its track.
+import ../rules/clock
+import ../rules/gesture { Gesture, Grip }
 import ../rules/month
 import ../rules/naming
 import ../rules/passage { Passage }
@@ -10,17 +12,46 @@ import ./colors
 
 pub fn percent(time: Int, span: Int) -> F64 { F64(time) * 100.0 / F64(span) }
 
-pub view Block(passage: Passage, span: Int) {
+const nudge = 100
+
+// What an arrow key does to a passage. With Shift, it stretches each beat by a hundredth of a
+// second.
+fn gesture_for(key: KeyEvent, passage: Passage, beats: Int) -> Gesture? {
+  if key.ctrl or key.meta or key.alt { return none }
+  grip: Grip = if key.shift { :end } else { :body }
+  step = if key.shift and beats > 0 { beats * 10 } else { nudge }
+  match key.key {
+    "ArrowLeft" => Gesture { passage: passage.id, grip, by_ms: -step }
+    "ArrowRight" => Gesture { passage: passage.id, grip, by_ms: step }
+    "ArrowUp" => Gesture { passage: passage.id, grip: :body, by_ms: 0, tracks: -1 }
+    "ArrowDown" => Gesture { passage: passage.id, grip: :body, by_ms: 0, tracks: 1 }
+    else => none
+  }
+}
+
+pub view Block(passage: Passage, span: Int, on.grab: Grip, on.nudge: Gesture) {
   live title = naming.title(studio.piece, passage.content)
   live detail = naming.detail(passage.content)
   live notes = studio.notes.filter(note => note.passage == passage.id)
 
-  <div
-    class="block"
+  fn press(event: KeyEvent) {
+    gesture = gesture_for(event, passage, @notes.size) else return
+    event.prevent_default()
+    on.nudge(gesture)
+  }
+
+  <button
+    id="passage-{passage.id}"
+    class="block plain"
     class.spoken={passage.content is :narration(_)}
+    aria-label="{@title}: {@detail}, at {clock.tenths(passage.start)}"
+    aria-pressed={studio.selected?.id == passage.id}
     style.left="{percent(passage.start, span)}%"
     style.width="{percent(passage.content.length(), span)}%"
     style.--hue={colors.of_series(@notes.first()?.series())}
+    on.pointerdown={on.grab(:body)}
+    on.click={studio.select(passage.id)}
+    on.keydown={press(event)}
   >
     if passage.content.scale() is some(scale) {
       <span class="block-title">{@title}</span>
@@ -28,7 +59,8 @@ pub view Block(passage: Passage, span: Int) {
     } else {
       <span class="script">{@detail}</span>
     }
-  </div>
+    <span class="handle" on.pointerdown={on.grab(:end)}></span>
+  </button>
 }
 
 // How far down a roll a pitch is drawn, out of 100.
@@ -41,7 +73,7 @@ fn depth(pitch: Int, ladder: Ladder) -> Int {
 view Roll(notes: List<Note>, ladder: Ladder) {
   live lit = notes.find_where(note => player.sounding.has(note))
 
-  <div class="roll" aria-hidden="true">
+  <span class="roll" aria-hidden="true">
     <svg viewBox="0 0 {notes.size} 100" preserveAspectRatio="none">
       for at, note in notes key at {
         left = F64(at) + 0.08
@@ -66,5 +98,5 @@ view Roll(notes: List<Note>, ladder: Ladder) {
         </span>
       }
     }
-  </div>
+  </span>
 }

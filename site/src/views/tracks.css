@@ -1,7 +1,7 @@
 .tracks {
   --ruler-height: 34px;
   --narration-height: 64px;
-  --lane-height: 112px;
+  --lane-height: 108px;
   display: grid;
   grid-template-columns: auto minmax(0, 1fr);
   border-top: 1px solid var(--deck-line);
@@ -18,13 +18,12 @@
   font-weight: 600;
 }
 
-.head, .lane { height: var(--lane-height); border-top: 1px solid var(--deck-line); }
-.narration-head, .narration-lane { height: var(--narration-height); }
+.head { height: var(--lane-height); border-top: 1px solid var(--deck-line); }
+.narration-head { height: var(--narration-height); }
 .ruler-head { height: var(--ruler-height); border-top: 0; color: var(--deck-muted); font-weight: 400; }
 
 .scroller { overflow: auto hidden; }
 .sheet { position: relative; min-width: 760px; overflow: hidden; user-select: none; }
-.lane { position: relative; }
 
 .playhead {
   position: absolute;

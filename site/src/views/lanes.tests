@@ -1,0 +1,74 @@
+import test_tabs { BrowserTab, css, wait }
+import ../browsing { FakeSpeaker, layout, open_with, played }
+import ../rules/helpers { empty_piece, lay }
+import ../state/speaker { Speaker }
+
+with test_tabs, Speaker = FakeSpeaker {}
+
+fn open_two_clips() -> BrowserTab {
+  var piece = empty_piece()
+  _ = lay(edit piece, "Air", [12, 0, none, 24])
+  _ = lay(edit piece, "Sea", [3, 4], start: 4000)
+  open_with(piece)
+}
+
+// Points at a time on the first or the second track. The timeline shows 20 seconds.
+fn point(tab: BrowserTab, seconds: F64, track: Int = 1) {
+  width = tab.bounding_box(css(".lanes")).width
+  tab.point_at(css(".lanes"), seconds / 20.0 * width, 10.0 + F64(track) * 108.0)
+}
+
+test "a clip is dragged to another track, snaps to an edge, and is one step to undo" {
+  tab = open_two_clips()
+  point(tab, 1.0)
+  tab.pointer_down()
+  point(tab, 4.5)
+  point(tab, 5.05, track: 2)
+  tab.pointer_up()
+  expect layout(tab) == [(1, 4000, 5000), (2, 4000, 6000)]
+  tab.click("Undo")
+  expect layout(tab) == [(1, 0, 2000), (1, 4000, 5000)] and tab.is_disabled("Undo")
+}
+
+test "a stretched clip still plays each month once, in order" {
+  tab = open_two_clips()
+  point(tab, 1.9)
+  tab.pointer_down()
+  point(tab, 4.85)
+  tab.pointer_up()
+  expect layout(tab) == [(1, 0, 5000), (1, 5000, 6000)]
+  tab.click("Play")
+  wait(7s)
+  expect played()[..5] == [
+    (:tone(7200), 0), (:tone(6000), 1250), (:hiss, 2500), (:tone(8400), 3750), (:tone(6300), 5000),
+  ]
+}
+
+test "Escape calls off a drag, even one that has changed track" {
+  tab = open_two_clips()
+  point(tab, 1.0)
+  tab.pointer_down()
+  point(tab, 9.0, track: 2)
+  expect tab.count(css("[aria-label='Track 2'] .block")) == 1
+  tab.press("escape")
+  point(tab, 10.0)
+  tab.pointer_up()
+  expect tab.count(css("[aria-label='Track 1'] .block")) == 2 and tab.is_disabled("Undo")
+}
+
+test "a click on a clip chooses it and sounds that month, without moving it" {
+  tab = open_two_clips()
+  point(tab, 1.6)
+  tab.pointer_down()
+  tab.pointer_up()
+  expect played() == [(:tone(8400), 0)] and tab.is_disabled("Undo")
+  expect tab.texts(css(".block[aria-pressed=true] .block-title")) == ["Air"]
+}
+
+test "the arrow keys move and stretch a clip, which keeps the focus" {
+  tab = open_two_clips()
+  tab.press_in("Air: January to April 2024, at 0:00.0", "down")
+  tab.press("right")
+  tab.press("shift+right")
+  expect layout(tab) == [(2, 100, 2140), (1, 4000, 5000)]
+}
