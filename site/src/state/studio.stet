@@ -75,3 +75,9 @@ pub fn change_series(id: Int, make: fn(edit Series)) {
     if edit piece.series.first_where(series => series.id == id) is some(found) { make(edit found) }
   })
 }
+
+// Makes a change that gives a new passage's id, and chooses that passage.
+pub fn add_passage(make: fn(edit Piece) -> Int?) {
+  var added: Int? = none
+  if change(piece => added = make(edit piece)) { select(added) }
+}

@@ -93,7 +93,7 @@ view SeriesFigures(series: Series, is_short: Bool) {
       <button
         class="small"
         aria-label="Add to timeline: {series.name}"
-        on.click={studio.change(piece => _ = edits.append_clip(edit piece, series.id))}
+        on.click={studio.add_passage(piece => edits.append_clip(edit piece, series.id))}
       >
         <Icon name={icons.plus}/>
         "Add to timeline"

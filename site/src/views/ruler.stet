@@ -35,7 +35,7 @@ fn press(event: KeyEvent) {
   event.prevent_default()
 }
 
-pub view Ruler(span: Int) {
+pub view Ruler(span: Int, marks: Int) {
   var is_held = false
 
   fn time_at(event: PointerEvent) -> Int {
@@ -61,7 +61,7 @@ pub view Ruler(span: Int) {
     on.pointerup={@is_held = false}
     on.pointercancel={@is_held = false}
   >
-    for time in clock.marks(span, 12) {
+    for time in clock.marks(span, marks) {
       <span style.left="{percent(time, span)}%">{clock.minutes(time)}</span>
     }
   </div>

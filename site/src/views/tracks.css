@@ -9,21 +9,12 @@
 
 .heads { width: 9.5rem; border-right: 1px solid var(--deck-line); }
 
-.head {
-  display: grid;
-  align-content: center;
-  gap: 4px;
-  padding-inline: 14px 8px;
-  font-size: 0.8rem;
-  font-weight: 600;
-}
+.ruler-head, .narration-head { display: grid; align-content: center; padding-left: 14px; }
+.ruler-head { height: var(--ruler-height); background: var(--deck-raised); color: var(--deck-muted); font-size: 0.8rem; }
+.narration-head { height: var(--narration-height); border-top: 1px solid var(--deck-line); font-size: 0.85rem; font-weight: 600; }
 
-.head { height: var(--lane-height); border-top: 1px solid var(--deck-line); }
-.narration-head { height: var(--narration-height); }
-.ruler-head { height: var(--ruler-height); border-top: 0; color: var(--deck-muted); font-weight: 400; }
-
-.scroller { overflow: auto hidden; }
-.sheet { position: relative; min-width: 760px; overflow: hidden; user-select: none; }
+#scroller { overflow: auto hidden; scrollbar-color: var(--deck-muted) var(--deck); }
+.sheet { position: relative; width: calc(max(100%, 760px) * var(--zoom)); overflow: clip; user-select: none; }
 
 .playhead {
   position: absolute;
@@ -42,4 +33,9 @@
   height: 14px;
   background: var(--sun);
   clip-path: polygon(0 0, 100% 0, 100% 50%, 50% 100%, 0 50%);
+}
+
+@media (width < 700px) {
+  .heads { width: 6.6rem; }
+  .ruler-head, .narration-head { padding-left: 6px; }
 }
