@@ -50,3 +50,15 @@
   .studio { padding-inline: 10px; }
   .desk { grid-template-columns: minmax(0, 1fr); }
 }
+
+.sidebar { display: grid; grid-template-columns: minmax(0, 1fr); gap: 14px; padding-top: 6px; }
+.sidebar [role="tabpanel"] { margin: 0; padding: 0; }
+.sidebar .stack { --gap: 12px; }
+.sidebar .row { --gap: 6px; }
+.sidebar h3 { margin: 0; font-size: 1.15rem; letter-spacing: 0; }
+
+/* A row of fields that share its width. */
+.fields { display: flex; flex-wrap: wrap; align-items: end; gap: 10px; }
+.fields > * { flex: 1 1 6.5rem; min-width: 0; }
+.fields > .broad { flex: 1.6 1 9rem; }
+.fields label { font-size: 0.87rem; }

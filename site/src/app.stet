@@ -3,6 +3,7 @@ import widgets/tooltips
 import ./state/speaker { BrowserSpeaker, Speaker }
 import ./views/figures { Figures }
 import ./views/masthead { Masthead }
+import ./views/sidebar { Sidebar }
 import ./views/tracks { Tracks }
 import ./views/transport { Transport }
 
@@ -12,7 +13,7 @@ view Page() {
   <main class="studio">
     <Masthead/>
     <section class="deck dark" aria-label="Timeline"><Transport/><Tracks/></section>
-    <div class="desk"><Figures/></div>
+    <div class="desk"><Figures/><Sidebar/></div>
     <toasts.ToastList/>
     <tooltips.Tooltips/>
   </main>

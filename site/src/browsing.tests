@@ -27,6 +27,12 @@ pub fn played() -> List<(Sound, Int)> {
   Speaker.play.calls.map(call => (call.args.cue.sound, call.args.delay))
 }
 
+// Types in a field and leaves it.
+pub fn enter(tab: BrowserTab, field: Str, text: Str) {
+  tab.type(field, text)
+  tab.press("tab")
+}
+
 pub fn saved(tab: BrowserTab) -> Piece {
   json.decode<Piece>(tab.stored(:local, "piece") else "") catch e { panic("{e}") }
 }

@@ -69,6 +69,13 @@ pub fn Clip.stretched(self, length: Int) -> Clip {
   Clip { ..self, pace: pace_for(length, @month_count()) }
 }
 
+// The same months of another series, as far as it has them, or all of it if it has none of them.
+pub fn Clip.of_series(self, series: Series) -> Clip {
+  (first, last) = (max(@first, series.first), min(@last, series.last))
+  if first <= last { return Clip { ..self, series: series.id, first, last } }
+  Clip { ..self, series: series.id, first: series.first, last: series.last }
+}
+
 // Cuts the clip in two, after this many months. It's none if either part would be empty.
 pub fn Clip.cut(self, months: Int) -> (Clip, Clip)? {
   claim (result is none) == (months <= 0 or months >= @month_count())

@@ -72,3 +72,9 @@ pub fn Passage.overlaps(self, other: Passage) -> Bool {
 pub fn Narration.time_needed(self) -> Int {
   (@script.words().list().size * 375).ceil_div(500) * 500
 }
+
+// The gap grows if the new script needs it to.
+pub fn Narration.with_script(self, script: Str) -> Narration {
+  written = Narration { ..self, script: script.trim() }
+  Narration { ..written, length: max(@length, min(written.time_needed(), longest_gap)) }
+}

@@ -40,3 +40,7 @@ pub fn Series.update(edit self, newer: Series) {
   @first = min(@first, newer.first)
   @last = max(@last, newer.last)
 }
+
+pub fn Series.set_note(edit self, month: Month, text: Str) {
+  if text.is_blank() { _ = @notes.swap_remove(month) } else { @notes[month] = text.trim() }
+}

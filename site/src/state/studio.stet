@@ -14,6 +14,12 @@ live saved =
 
 var history = undo.History<Piece>.new(max_steps: 100)
 
+pub table Panel | label: Str {
+  passage       | "Passage"
+}
+
+pub var panel = Panel.passage
+
 var selected_id: Int? = none
 
 // The drag that's under way. It shows at once, but isn't saved until it's finished.
@@ -51,7 +57,12 @@ pub fn change(make: fn(edit Piece)) -> ignorable Bool {
   true
 }
 
-pub fn select(id: Int?) { @selected_id = id }
+pub fn show(panel: Panel) { @panel = panel }
+
+pub fn select(id: Int?) {
+  @selected_id = id
+  if id is not none { @panel = :passage }
+}
 
 pub fn preview(drag: Gesture?) { @gesture = drag }
 

@@ -1,0 +1,79 @@
+import test_tabs { BrowserTab, css, wait }
+import ../browsing { FakeSpeaker, enter, layout, open_with, played }
+import ../rules/helpers { empty_piece, lay }
+import ../state/speaker { Speaker }
+
+with test_tabs, Speaker = FakeSpeaker {}
+
+fn open_on_air() -> BrowserTab {
+  var piece = empty_piece()
+  _ = lay(edit piece, "Air", [12, 0, none, 24])
+  _ = lay(edit piece, "Sea", [3, 4], start: 4000)
+  tab = open_with(piece)
+  tab.press_in("Air: January to April 2024, at 0:00.0", "enter")
+  tab
+}
+
+test "a clip is trimmed, stretched and placed by typing, and heard by itself" {
+  tab = open_on_air()
+  tab.type("From", "Feb 2024")
+  enter(tab, "Lasts (seconds)", "0.9")
+  enter(tab, "Starts at (seconds)", "3.1")
+  expect tab.texts(css(".tally")) == ["3 months, 300 ms each"]
+  tab.click("Listen")
+  wait(3s)
+  expect played() == [(:tone(6000), 0), (:hiss, 300), (:tone(8400), 600)]
+}
+
+test "a range that's turned inside out becomes one month" {
+  tab = open_on_air()
+  tab.type("To", "Feb 2024")
+  tab.type("From", "Apr 2024")
+  expect tab.is_visible("Air: April 2024, at 0:00.0")
+  tab.type("Series", "Sea")
+  expect tab.is_visible("Sea: January to February 2024, at 0:00.0")
+}
+
+test "a time that's no number or out of reach is turned down" {
+  tab = open_on_air()
+  enter(tab, "Lasts (seconds)", "soon")
+  expect tab.is_visible("“soon” isn't a number.") and tab.value("Lasts (seconds)") == "2"
+  enter(tab, "Starts at (seconds)", "599")
+  expect tab.is_visible("That would make the piece longer than 10 minutes.")
+    and tab.is_disabled("Undo")
+  enter(tab, "Lasts (seconds)", "0")
+  expect tab.value("Lasts (seconds)") == "0.24"
+}
+
+test "a note that's half typed stays with its own month" {
+  tab = open_on_air()
+  tab.type("Note on January 2024", "Carnival")
+  tab.click("Playhead")
+  tab.press_in("Playhead", "home")
+  expect tab.attribute("Playhead", "aria-valuetext") == "12, Air, January 2024. Carnival"
+}
+
+test "a new narration takes the focus, and its gap grows to fit the script" {
+  tab = open_on_air()
+  tab.click("Add narration")
+  expect tab.is_focused("Script")
+  enter(tab, "Script", "word ".repeat(16))
+  expect layout(tab) == [(0, 0, 6000), (1, 6000, 8000), (1, 10_000, 11_000)]
+}
+
+test "reference notes are edited one figure at a time" {
+  tab = open_on_air()
+  tab.click("Add reference notes")
+  tab.click("Drop the last note")
+  enter(tab, "Figure for note 1", "5")
+  tab.click("Add a note")
+  expect tab.is_visible("Reference notes: 5, 12 and 12, at 0:00.0")
+}
+
+test "a passage is duplicated and deleted" {
+  tab = open_on_air()
+  tab.click("Duplicate passage")
+  expect layout(tab) == [(1, 0, 2000), (1, 2000, 4000), (1, 4000, 5000)]
+  tab.click("Delete passage")
+  expect layout(tab) == [(1, 0, 2000), (1, 4000, 5000)] and not tab.is_visible("Delete passage")
+}
