@@ -105,6 +105,11 @@ pub fn give_own_scale(edit piece: Piece, passage_id: Int) -> Int? {
   id
 }
 
+// Replaces the scale that has the same id.
+pub fn put_scale(edit piece: Piece, changed: Scale) {
+  piece.scales = piece.scales.map(scale => if scale.id == changed.id { changed } else { scale })
+}
+
 pub fn can_remove_scale(piece: Piece, id: Int) -> Bool {
   piece.scales.size > 1 and piece.timeline.passages.all(passage => passage.content.scale() != id)
 }

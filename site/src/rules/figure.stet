@@ -52,11 +52,16 @@ pub fn write(figure: Figure) -> Text {
   }
 }
 
-// The figure halfway between two others, to three significant digits if that's still between them.
-pub fn round_middle(low: Figure, high: Figure) -> Figure {
-  middle = (low.units + high.units) / 2
+// Rounds to this many significant digits.
+pub fn about(figure: Figure, digits: Int) -> Figure {
   var unit = 1
-  while middle.abs() / unit >= 1000 { unit *= 10 }
-  rounded = middle / unit * unit
-  Thousandths.units(if low.units < rounded < high.units { rounded } else { middle })
+  while figure.units.abs() / unit >= 10.pow(digits) { unit *= 10 }
+  size = (figure.units.abs() + unit / 2) / unit * unit
+  Figure.of(Thousandths.units(if figure < 0 { -size } else { size })) else figure
+}
+
+// The figure halfway between two others, rounded if that leaves it between them.
+pub fn round_middle(low: Figure, high: Figure) -> Figure {
+  middle: Figure = Thousandths.units((low.units + high.units) / 2)
+  if low < about(middle, 3) < high { about(middle, 3) } else { middle }
 }

@@ -36,6 +36,15 @@ pub fn listed(items: [Text]) -> Text {
 
 expect listed(["a", "b", "c"]) == "a, b and c" and listed(["a"]) == "a"
 
+// The names of the series that have a clip on a scale.
+pub fn series_on(piece: Piece, scale: Int) -> List<Text> {
+  piece.series
+    .filter(series => piece.timeline.passages.any(passage => {
+      passage.content is :clip(clip) and clip.scale == scale and clip.series == series.id
+    }))
+    .map(series => series.name)
+}
+
 // What a note stands for, as in "Air, March 2024".
 pub fn subject(piece: Piece, note: Note) -> Text {
   match note.subject {

@@ -1,6 +1,6 @@
 // How a figure becomes a pitch. A scale is a ladder of notes, whose bottom and top rungs stand for
 // two figures. Every other figure takes the nearest rung.
-import ./figure { Figure }
+import ./figure { Figure, Thousandths }
 import ./pitch { Cents }
 
 pub table Tuning | label: Str   | notes: Int {
@@ -62,6 +62,11 @@ fn Tuning.height(self, rung: Size) -> Int {
 }
 
 pub fn Ladder.top_rung(self) -> Int { @tuning.notes * @octaves }
+
+// Roughly how much a figure has to grow to climb one rung.
+pub fn Ladder.step(self) -> Figure {
+  figure.about(Thousandths.units((@span.high.units - @span.low.units).ceil_div(@top_rung())), 2)
+}
 
 pub fn Ladder.bottom(self) -> Cents { @register.center - @octaves * 600 }
 

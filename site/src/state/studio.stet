@@ -16,6 +16,7 @@ var history = undo.History<Piece>.new(max_steps: 100)
 
 pub table Panel | label: Str {
   passage       | "Passage"
+  scales        | "Scales"
 }
 
 pub var panel = Panel.passage

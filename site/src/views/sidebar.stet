@@ -1,6 +1,7 @@
 import widgets/tabs
 import ../state/studio { Panel }
 import ./inspector { Inspector }
+import ./scales { Scales }
 
 pub view Sidebar() {
   <section class="panel sidebar" aria-label="Tools">
@@ -16,6 +17,7 @@ pub view Sidebar() {
     <tabs.Panel id="tools">
       match studio.panel {
         :passage => <Inspector/>
+        :scales => <Scales/>
       }
     </tabs.Panel>
   </section>

@@ -1,0 +1,129 @@
+// The scales, and what each does to the figures that are played on it.
+import icons { Icon }
+import widgets/toasts
+import ../rules/edits
+import ../rules/figure { Figure }
+import ../rules/naming
+import ../rules/pitch
+import ../rules/scale { Range, Register, Scale, Span, Tuning }
+import ../state/studio
+import ./figure_field { FigureField }
+
+table RangeChoice | label: Str {
+  fitted          | "Lowest to highest"
+  from_zero       | "From zero"
+  fixed           | "Figures I choose"
+}
+
+table choice_of(range: Range) -> RangeChoice {
+  :fitted    => :fitted
+  :from_zero => :from_zero
+  :fixed(_)  => :fixed
+}
+
+pub view Scales() {
+  <div class="stack">
+    <p class="muted">
+      "Clips that share a scale can be compared by ear, because a larger figure never gets a lower note."
+    </p>
+    for scale in studio.piece.scales { <ScaleCard scale={scale}/> }
+  </div>
+}
+
+view ScaleCard(scale: Scale) {
+  live ladder = studio.piece.ladder(scale.id)
+  live played = naming.series_on(studio.piece, scale.id)
+
+  fn set(changed: Scale) { studio.change(piece => edits.put_scale(edit piece, changed)) }
+
+  fn choose(choice: RangeChoice) {
+    range: Range = match choice {
+      :fitted => :fitted
+      :from_zero => :from_zero
+      :fixed => :fixed(@ladder.span)
+    }
+
+    set(Scale { ..scale, range })
+  }
+
+  fn fix(low: Figure, high: Figure) {
+    if low >= high {
+      return toasts.show("The top figure has to be above the bottom one.", kind: :warning)
+    }
+
+    set(Scale { ..scale, range: :fixed(Span { low, high }) })
+  }
+
+  <div class="stack scale" role="group" aria-label={scale.name}>
+    <div class="fields">
+      <label class="broad">
+        "Name"
+        <input
+          maxlength="60"
+          value={scale.name}
+          on.change={if not value.is_blank() { set(Scale { ..scale, name: value.trim() }) }}
+        />
+      </label>
+      <label class="broad">
+        "Covers"
+        <select value={choice_of(scale.range)} on.change={choose(value)}>
+          for choice in RangeChoice.all { <option value={choice.name}>{choice.label}</option> }
+        </select>
+      </label>
+    </div>
+    if scale.range is :fixed(span) {
+      <div class="fields">
+        <label>
+          "Bottom figure" <FigureField number={span.low} on.set={fix(value, span.high)}/>
+        </label>
+        <label>"Top figure" <FigureField number={span.high} on.set={fix(span.low, value)}/></label>
+      </div>
+    }
+    <Notes scale={scale} on.set={set(value)}/>
+    if not @played.is_empty() {
+      <p class="key">
+        <b>
+          "{figure.write(@ladder.span.low)} is {pitch.name(@ladder.pitch(@ladder.span.low))}, and " "{figure.write(@ladder.span.high)} is {pitch.name(@ladder.pitch(@ladder.span.high))}. "
+        </b>
+        "One step is about {figure.write(@ladder.step())}. It plays {naming.listed(@played)}."
+      </p>
+    } else {
+      <div class="row">
+        <p class="muted">"No clip uses this scale."</p>
+        <button
+          class="ghost small end"
+          disabled={not edits.can_remove_scale(studio.piece, scale.id)}
+          on.click={studio.change(piece => edits.remove_scale(edit piece, scale.id))}
+        >
+          <Icon name={icons.trash_2}/>
+          "Remove scale"
+        </button>
+      </div>
+    }
+  </div>
+}
+
+view Notes(scale: Scale, on.set: Scale) {
+  <div class="fields">
+    <label>
+      "Tuning"
+      <select value={scale.tuning} on.change={on.set(Scale { ..scale, tuning: value })}>
+        for tuning in Tuning.all { <option value={tuning.name}>{tuning.label}</option> }
+      </select>
+    </label>
+    <label>
+      "Width"
+      <select value={scale.octaves} on.change={on.set(Scale { ..scale, octaves: value })}>
+        for count in 1..=4 {
+          <option value={count}>{count.with_noun("octave", "octaves")}</option>
+        }
+      </select>
+    </label>
+    <label>
+      "Register"
+      <select value={scale.register} on.change={on.set(Scale { ..scale, register: value })}>
+        for register in Register.all { <option value={register.name}>{register.label}</option> }
+      </select>
+    </label>
+  </div>
+}
