@@ -1,7 +1,9 @@
 // Small pieces for tests, whose answers can be worked out by hand.
 import ./clip { Clip }
 import ./figure { Figure }
+import ./findings { Finding }
 import ./piece { Piece }
+import ./score
 import ./scale { Scale, Span }
 import ./series { Series }
 import ./track { Track }
@@ -34,4 +36,8 @@ pub fn lay(
   clip = Clip { series: series.id, scale: 1, first: january, last, pace: 500 }
   piece.series.push(series)
   piece.timeline.add(track, start, :clip(clip))
+}
+
+pub fn findings_of(piece: Piece) -> List<Finding> {
+  findings.all(piece, score.heard(piece, score.notes(piece)))
 }

@@ -1,6 +1,6 @@
 // What things are called, on the page and in the guide.
 import ./figure
-import ./month
+import ./month { Month }
 import ./passage { Content }
 import ./piece { Piece }
 import ./score { Note }
@@ -61,4 +61,30 @@ pub fn amount(note: Note) -> Text {
 pub fn remark(piece: Piece, note: Note) -> Text? {
   :month(series, when) = note.subject else return none
   piece.series_by_id(series).notes.get(when)
+}
+
+// As in "41,200 in March 2024".
+pub fn dated(note: Note) -> Text {
+  if note.month() is some(when) { "{amount(note)} in {month.name(when)}" } else { amount(note) }
+}
+
+// Names the months of some notes, with neighbors run together, as in "March to May 2024 and July
+// 2024".
+pub fn moments(notes: [Note]) -> Text {
+  var runs = List<(Month, Month)>()
+  for when in notes.filter_map(note => note.month()).sorted() {
+    if runs.last() is some((_, last)) and when <= last + 1 {
+      runs[runs.size - 1].1 = when
+    } else {
+      runs.push((when, when))
+    }
+  }
+
+  if runs.is_empty() { return "the reference notes" }
+  names = runs.map(((first, last)) => month.range_name(first, last))
+  if names.size <= 5 {
+    listed(names)
+  } else {
+    "{names[..4].join(", ")} and {names.size - 4} more stretches"
+  }
 }
