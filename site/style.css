@@ -12,6 +12,7 @@
   --deck-line: #22465b;
   --deck-muted: #9db6c5;
   --sun: #ffd25e;
+  --flag: #ff5d6c;
 }
 
 :root, body { background: light-dark(#f7f3ea, #07141c); }

@@ -33,10 +33,12 @@ fn tone_before(line: [Note], at: Size) -> Note? {
   none
 }
 
-pub fn Change.is_lost(self, percent: Percent, least_step: Int) -> Bool {
-  @before.figure is some(from)
-    and @after.figure is some(to)
-    and matters(from, to, percent)
+pub fn Change.matters(self, percent: Percent) -> Bool {
+  @before.figure is some(from) and @after.figure is some(to) and matters(from, to, percent)
+}
+
+fn Change.is_lost(self, percent: Percent, least_step: Int) -> Bool {
+  @matters(percent)
     and @before.sound is :tone(one)
     and @after.sound is :tone(other)
     and (other - one).abs() < least_step

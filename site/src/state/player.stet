@@ -26,8 +26,7 @@ pub var has_no_sound = false
 pub live playhead = min(@position, studio.length)
 pub live is_playing = @run is not none
 
-live heard = score.heard(studio.piece, studio.notes)
-pub live sounding = score.sounding_at(@heard, @playhead)
+pub live sounding = score.sounding_at(studio.heard, @playhead)
 
 // The narration that the playhead is in.
 pub live speaking = studio.piece.timeline.passages.first_where(passage => {
@@ -37,7 +36,7 @@ pub live speaking = studio.piece.timeline.passages.first_where(passage => {
 live passage_starts = studio.piece.timeline.in_order().map(passage => Int(passage.start))
 
 // The times at which a note or a narration starts.
-live stops = (@heard.map(note => note.start) + @passage_starts).sorted()
+live stops = (studio.heard.map(note => note.start) + @passage_starts).sorted()
 
 pub fn play(from: Int, until: Int? = none) {
   @position = from
@@ -75,7 +74,7 @@ task perform {
   loop {
     @position = timing.now()
     horizon = min(@position + lookahead, timing.until)
-    for note in @heard.filter(note => sent <= note.start < horizon) {
+    for note in studio.heard.filter(note => sent <= note.start < horizon) {
       Speaker.play(synth.cue(studio.piece, note), note.start - timing.from)
     }
 
@@ -125,7 +124,7 @@ pub fn seek(time: Int) {
 
 // Goes to the nearest place where a month is played, if there is one.
 pub fn seek_month(series: Int, month: Month) {
-  places = @heard.filter(note => note.subject == :month(series, month))
+  places = studio.heard.filter(note => note.subject == :month(series, month))
   note = places.min_by(note => (note.start - @playhead).abs()) else return
   move_to(note.start)
   audition([note])

@@ -17,9 +17,10 @@ var history = undo.History<Piece>.new(max_steps: 100)
 pub table Panel | label: Str {
   passage       | "Passage"
   scales        | "Scales"
+  checks        | "Checks"
 }
 
-pub var panel = Panel.passage
+pub var panel = Panel.checks
 
 var selected_id: Int? = none
 
@@ -34,6 +35,7 @@ pub live piece = {
 
 pub live selected = @selected_id.map(id => @piece.timeline.get(id)) else none
 pub live notes = score.notes(@piece)
+pub live heard = score.heard(@piece, @notes)
 pub live length = @piece.timeline.length()
 pub live saved_length = @saved.value.timeline.length()
 pub live can_undo = @history.can_undo()

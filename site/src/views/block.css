@@ -69,6 +69,8 @@
 .tone { fill: var(--hue); }
 .glow { fill: white; opacity: 0.3; }
 
+.flag { stroke: var(--flag); stroke-linecap: round; stroke-width: 6; vector-effect: non-scaling-stroke; }
+
 .hiss {
   stroke: #dbe7ee;
   stroke-dasharray: 1 3;

@@ -6,6 +6,7 @@ import ../rules/naming
 import ../rules/passage { Passage }
 import ../rules/scale { Ladder }
 import ../rules/score { Note }
+import ../state/checks
 import ../state/player
 import ../state/studio
 import ./colors
@@ -68,6 +69,12 @@ fn depth(pitch: Int, ladder: Ladder) -> Int {
   4 + (ladder.top() - pitch) * 88 / (ladder.top() - ladder.bottom())
 }
 
+// A flag goes above its note, or below one that's near the top.
+fn flag_depth(note: Note, ladder: Ladder) -> Int {
+  top = depth(note.pitch() else return 50, ladder)
+  if top < 20 { top + 17 } else { top - 11 }
+}
+
 // The notes are drawn by their pitches and not their figures, so what looks flat is what sounds
 // flat.
 view Roll(notes: List<Note>, ladder: Ladder) {
@@ -83,6 +90,11 @@ view Roll(notes: List<Note>, ladder: Ladder) {
           <rect class="tone" x={left} y={top} width="0.84" height="6"/>
         } else {
           <line class="hiss" x1={F64(at) + 0.5} x2={F64(at) + 0.5} y1="4" y2="100"/>
+        }
+      }
+      for at, note in notes key at {
+        if checks.flagged.has((note.passage, note.start)) {
+          <path class="flag" d="M{at}.5 {flag_depth(note, ladder)}v0"/>
         }
       }
       if @lit is some(at) { <rect class="glow" x={at} y="0" width="1" height="100"/> }

@@ -124,7 +124,11 @@ pub view YearGrid(series: Series, is_short: Bool) {
     player.seek_month(series.id, month.of(@first_year + cell.line, cell.column) else return)
   }
 
-  <div role="presentation" on.click={hear_cursor()} on.keyup={if event.key.starts_with("Arrow") { hear_cursor() }}>
+  <div
+    role="presentation"
+    on.click={hear_cursor()}
+    on.keyup={if event.key.starts_with("Arrow") { hear_cursor() }}
+  >
     <grid.Grid
       table={@table}
       cursor={@cursor}

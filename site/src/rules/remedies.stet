@@ -1,0 +1,101 @@
+// Changes that would mend a finding, to offer beside it.
+import ./edits
+import ./findings { Finding }
+import ./flattening { Change }
+import ./passage { Passage }
+import ./piece { Piece }
+import ./scale { Ladder, Octaves, Scale, Tuning }
+
+pub type Remedy =
+  | retune(Scale)
+  | own_scale
+  | refit(Scale)
+  | take_turns(after: Passage)
+  | teach
+  | clear_the_way
+  | lengthen
+
+// `changes` are all those of the piece, whether or not they're lost.
+pub fn for_finding(piece: Piece, finding: Finding, changes: [Change]) -> List<Remedy> {
+  match finding.problem {
+    :flattened(lost) => {
+      own = changes.filter(change => change.after.passage == finding.passage.id)
+      for_flattening(piece, finding.passage, piece.scale(lost[0].after.scale), own)
+    }
+    :off_scale(notes) => [:refit(Scale { ..piece.scale(notes[0].scale), range: :fitted })]
+    :masked(other, _) => [:take_turns(other)]
+    :untaught => [:teach]
+    :talked_over(_) => [:clear_the_way]
+    :rushed(narration) => if narration.time_needed() <= passage.longest_gap {
+      [:lengthen]
+    } else {
+      []
+    }
+  }
+}
+
+// Each candidate is tried on the clip's changes, and offered only if it loses fewer of them.
+fn for_flattening(piece: Piece, clip: Passage, scale: Scale, changes: [Change]) -> List<Remedy> {
+  ladder = piece.ladder(scale.id)
+  lost_now = lost_on(piece, changes, ladder)
+  var remedies = List<Remedy>()
+
+  tries = finer_ladders(ladder).map(finer => (finer, lost_on(piece, changes, finer)))
+  if tries.min_by(((finer, lost)) => (lost, finer.octaves, finer.tuning.notes))
+        is some((best, lost))
+      and lost < lost_now {
+    remedies.push(:retune(Scale { ..scale, tuning: best.tuning, octaves: best.octaves }))
+  }
+
+  close_up = Scale { ..scale, range: :fitted }.ladder(piece.figures_in(clip.content))
+  if lost_on(piece, changes, close_up) < lost_now { remedies.push(:own_scale) }
+  remedies
+}
+
+// A fourth octave reaches notes that small radios play badly, so it's never suggested.
+fn finer_ladders(ladder: Ladder) -> List<Ladder> {
+  var found = List<Ladder>()
+  for octaves in ladder.octaves..=max(3, ladder.octaves) {
+    for tuning in Tuning.all.filter(tuning => tuning.notes >= ladder.tuning.notes) {
+      found.push(Ladder { ..ladder, tuning, octaves })
+    }
+  }
+
+  found
+}
+
+fn lost_on(piece: Piece, changes: [Change], ladder: Ladder) -> Int {
+  flattening.lost(piece, changes.map(change => change.on(ladder))).size
+}
+
+pub fn Remedy.label(self) -> Text {
+  match self {
+    :retune(scale) => "Try {scale.tuning.name}, over {scale.octaves.with_noun("octave", "octaves")}"
+    :own_scale => "Give it its own scale"
+    :refit(_) => "Fit the scale to its figures"
+    :take_turns(_) => "Play them in turn"
+    :teach => "Put reference notes first"
+    :clear_the_way => "Open a gap for it"
+    :lengthen => "Lengthen the gap"
+  }
+}
+
+pub fn Remedy.apply(self, edit piece: Piece, to: Passage) {
+  match self {
+    :retune(scale) | :refit(scale) => edits.put_scale(edit piece, scale)
+    :own_scale => _ = edits.give_own_scale(edit piece, to.id)
+    :take_turns(other) => move_to_gap(edit piece, to, other.end())
+    :teach =>
+      _ = edits.insert_reference(edit piece, to.content.scale() else return, to.track, to.start)
+    :clear_the_way => move_to_gap(edit piece, to, to.start)
+    :lengthen => if to.content is :narration(narration) {
+      piece.timeline.set_content(to.id, :narration(narration.with_script(narration.script)))
+    }
+  }
+}
+
+fn move_to_gap(edit piece: Piece, moved: Passage, time: Size) {
+  edits.remove_passage(edit piece, moved.id)
+  start = piece.timeline.open_gap(time, moved.content.length())
+  _ = piece.timeline.add(moved.track, start, moved.content)
+}

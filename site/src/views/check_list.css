@@ -1,0 +1,18 @@
+#checks { outline: none; }
+.score { display: grid; gap: 4px; }
+progress { width: 100%; }
+ul { display: grid; gap: 8px; margin: 0; padding: 0; list-style: none; }
+
+li {
+  display: grid;
+  gap: 3px;
+  margin: 0;
+  padding: 9px 12px;
+  border-left: 4px solid var(--flag);
+  border-radius: 4px var(--radius) var(--radius) 4px;
+  background: color-mix(in srgb, var(--flag) 9%, transparent);
+}
+
+h4 { margin: 0; font-family: inherit; font-size: 1rem; letter-spacing: 0; text-wrap: wrap; }
+.detail { margin: 0 0 3px; font-size: 0.9rem; }
+.remedy { border: 1px solid var(--input); background: var(--card); }

@@ -1,0 +1,92 @@
+// What a listener would miss, and ways to mend it.
+import icons { Icon }
+import ../rules/clock
+import ../rules/findings { Finding }
+import ../rules/flattening { Change }
+import ../rules/piece { Audience }
+import ../rules/remedies { Remedy }
+import ../state/checks
+import ../state/player
+import ../state/studio
+
+const thresholds: List<Int> = [0, 2, 5, 10, 25, 50]
+
+pub view CheckList() {
+  live changes = flattening.changes(studio.piece, studio.heard)
+  live important = @changes.count(change => change.matters(studio.piece.matters_from))
+  live audible = @important - flattening.lost(studio.piece, @changes).size
+
+  <div class="stack" id="checks" tabindex="-1">
+    <div class="fields">
+      <label>
+        "Heard on"
+        <select
+          value={studio.piece.audience}
+          on.change={studio.change(piece => piece.audience = value)}
+        >
+          for audience in Audience.all { <option value={audience.name}>{audience.label}</option> }
+        </select>
+      </label>
+      <label>
+        "Changes that matter"
+        <select
+          value={studio.piece.matters_from}
+          on.change={studio.change(piece => piece.matters_from = value)}
+        >
+          for percent in thresholds {
+            <option value={percent}>
+              {if percent == 0 { "Every change" } else { "{percent}% or more" }}
+            </option>
+          }
+        </select>
+      </label>
+    </div>
+    <p class="score" role="status">
+      if @important == 0 {
+        "No month-to-month change is that large."
+      } else {
+        <span>
+          <b>"{@audible} of {@important}"</b>" such changes move the pitch enough to hear."
+        </span>
+        <progress aria-hidden="true" value={@audible} max={@important}></progress>
+      }
+    </p>
+    if checks.found.is_empty() {
+      <p class="alert success">"The checks found nothing to mend."</p>
+    } else {
+      <ul>
+        for at, finding in checks.found key at { <Card finding={finding} changes={@changes}/> }
+      </ul>
+    }
+  </div>
+}
+
+view Card(finding: Finding, changes: List<Change>) {
+  fn listen() {
+    (from, until) = finding.excerpt()
+    player.play(from, until: until)
+  }
+
+  fn mend(remedy: Remedy) {
+    studio.change(piece => remedy.apply(edit piece, finding.passage))
+    Window.focus("checks")
+  }
+
+  <li>
+    <h4>{finding.headline(studio.piece)}</h4>
+    <p class="detail">{finding.detail(studio.piece)}</p>
+    <div class="row">
+      <button
+        class="ghost small"
+        aria-label="Listen at {clock.minutes(finding.excerpt().0)}"
+        on.click={listen()}
+      >
+        <Icon name={icons.play}/>
+        {clock.minutes(finding.excerpt().0)}
+      </button>
+      for remedy in remedies.for_finding(studio.piece, finding, changes) key remedy.label() {
+        <button class="small remedy" on.click={mend(remedy)}>{remedy.label()}</button>
+      }
+    </div>
+  </li>
+}

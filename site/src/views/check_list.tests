@@ -1,0 +1,32 @@
+import test_tabs { BrowserTab, css, open_tab, wait }
+import ../browsing { FakeSpeaker, open_with, played }
+import ../rules/helpers { empty_piece, lay }
+import ../state/speaker { Speaker }
+
+with test_tabs, Speaker = FakeSpeaker {}
+
+test "the score and the flags follow the threshold, and the lost change can be heard" {
+  var piece = empty_piece()
+  _ = lay(edit piece, "Air", [10, 10.4, 2, 2.4, 2.4, 20])
+  tab = open_with(piece)
+  expect tab.texts(css(".score b")) == ["2 of 3"] and tab.count(css(".roll:has(.flag)")) == 1
+  expect (tab.attribute(css(".flag"), "d") else "").starts_with("M3.5 ")
+  tab.click("Listen at 0:01")
+  wait(2s)
+  expect played() == [(:tone(6200), 0), (:tone(6200), 500)]
+  tab.type("Changes that matter", "Every change")
+  expect tab.texts(css(".score b")) == ["2 of 4"]
+  tab.type("Changes that matter", "25% or more")
+  expect tab.texts(css(".score b")) == ["2 of 2"] and tab.count(css(".roll:has(.flag)")) == 0
+}
+
+test "the sample is mended in three clicks" {
+  tab = open_tab("/")
+  expect tab.texts(css("[role=tab] .badge")) == ["2"]
+  tab.double_click("Play them in turn")
+  expect tab.texts(css("#checks h4")) == ["Yacht arrivals: 11 changes can't be heard"]
+  tab.click("Give it its own scale")
+  tab.click("Put reference notes first")
+  expect tab.is_visible("The checks found nothing to mend.")
+    and tab.count(css("[role=tab] .badge")) == 0
+}
