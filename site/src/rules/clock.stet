@@ -12,6 +12,19 @@ pub fn seconds(time: Int) -> Text {
   if rounded % 10 == 0 { "{rounded / 10}" } else { "{rounded / 10}.{rounded % 10}" }
 }
 
+// As in "1 second" or "4.5 seconds".
+pub fn in_seconds(time: Int) -> Text {
+  if seconds(time) == "1" { "1 second" } else { "{seconds(time)} seconds" }
+}
+
+// As in "2 minutes 5 seconds", to the nearest second.
+pub fn in_words(time: Int) -> Text {
+  whole = max(1, (time + 500) / 1000)
+  (long, short) =
+    ((whole / 60).with_noun("minute", "minutes"), (whole % 60).with_noun("second", "seconds"))
+  if whole < 60 { short } else if whole % 60 == 0 { long } else { "{long} {short}" }
+}
+
 // The times to label on a ruler, at a round interval that gives no more than about `room` of them.
 pub fn marks(span: Int, room: Int) -> List<Int> {
   step = [1000, 2000, 5000, 10_000, 30_000].first_where(it => it * room >= span) else 60_000
@@ -22,3 +35,4 @@ expect [minutes(65_999), tenths(65_399), seconds(4450), seconds(11_990)]
   == ["1:05", "1:05.3", "4.5", "12"]
 
 expect marks(15_000, 4) == [0, 5000, 10_000]
+expect [in_words(59_600), in_words(125_000)] == ["1 minute", "2 minutes 5 seconds"]

@@ -118,7 +118,7 @@ pub fn Finding.headline(self, piece: Piece) -> Text {
   }
 }
 
-pub fn Finding.detail(self, piece: Piece) -> Text {
+pub fn Finding.detail(self) -> Text {
   match @problem {
     :flattened(changes) => {
       Change { before, after } = largest(changes)

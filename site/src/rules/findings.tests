@@ -3,7 +3,7 @@ import ./passage { Reference }
 import ./sample
 
 fn said(piece: Piece) -> List<Text> {
-  findings_of(piece).map(it => "{it.headline(piece)}. {it.detail(piece)}")
+  findings_of(piece).map(it => "{it.headline(piece)}. {it.detail()}")
 }
 
 // Its scale has been taught by the time that a second has gone.

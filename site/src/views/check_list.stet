@@ -74,7 +74,7 @@ view Card(finding: Finding, changes: List<Change>) {
 
   <li>
     <h4>{finding.headline(studio.piece)}</h4>
-    <p class="detail">{finding.detail(studio.piece)}</p>
+    <p class="detail">{finding.detail()}</p>
     <div class="row">
       <button
         class="ghost small"

@@ -1,10 +1,12 @@
 // The bar across the top, with what applies to the whole piece.
 import icons { Icon }
 import ../state/studio
+import ./guide_dialog { GuideDialog }
 import ./paste_dialog { PasteDialog }
 
 pub view Masthead() {
   var is_pasting = false
+  var shows_guide = false
 
   // This outlasts the dialog, so a stray click outside it doesn't lose a table that's half mended.
   var pasted = ""
@@ -37,6 +39,7 @@ pub view Masthead() {
       >
         <Icon name={icons.redo_2}/>
       </button>
+      <button on.click={@shows_guide = true}><Icon name={icons.book_open_text}/>"Listening guide"</button>
       <button class="primary" on.click={@is_pasting = true}>
         <Icon name={icons.clipboard_paste}/>"Paste figures"
       </button>
@@ -47,6 +50,7 @@ pub view Masthead() {
       "The piece that was saved here couldn't be read, so this is the sample."
     </p>
   }
+  if @shows_guide { <GuideDialog on.close={@shows_guide = false}/> }
   if @is_pasting {
     <PasteDialog text={edit @pasted} on.close={@is_pasting = false}/>
   }
