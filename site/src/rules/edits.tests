@@ -4,7 +4,7 @@ import ./paste
 import ./sample
 
 test "pasting a series again updates its months, and keeps its notes and clips" {
-  var piece = Piece {}
+  var piece = Piece()
   _ = add_series(edit piece, paste.read("Month,Air\n2024-01,1\n2024-02,2\n2024-03,3"))
   piece.series[0].notes[january] = "Carnival"
   _ = add_series(edit piece, paste.read("Month,Air\n2024-02,\n2024-03,30\n2024-04,40"))
@@ -14,7 +14,7 @@ test "pasting a series again updates its months, and keeps its notes and clips" 
 }
 
 test "two series with no heading are kept apart, and laid one after the other" {
-  var piece = Piece {}
+  var piece = Piece()
   for _ in 0..2 {
     _ = add_series(edit piece, paste.read("2024-01,1\n2024-02,2"))
   }
@@ -24,7 +24,7 @@ test "two series with no heading are kept apart, and laid one after the other" {
 }
 
 test "series that would make the piece too long are kept, but not laid" {
-  var piece = Piece {}
+  var piece = Piece()
   for _ in 0..17 {
     _ = add_series(edit piece, paste.read("1975-01,1\n2024-12,2"))
   }

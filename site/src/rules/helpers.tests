@@ -1,4 +1,5 @@
 // Small pieces for tests, whose answers can be worked out by hand.
+import math { tau }
 import ./clip { Clip }
 import ./figure { Figure }
 import ./findings { Finding }
@@ -13,6 +14,7 @@ pub const january = 2024 * 12
 // On its scale, each whole figure from 0 to 24 is that many semitones above middle C.
 pub fn empty_piece() -> Piece {
   Piece {
+    ..Piece(),
     title: "Test",
     scales: [
       Scale { id: 1, name: "Shared", tuning: :semitones, range: :fixed(Span { low: 0, high: 24 }) },
@@ -40,4 +42,17 @@ pub fn lay(
 
 pub fn findings_of(piece: Piece) -> List<Finding> {
   findings.all(piece, score.heard(piece, score.notes(piece)))
+}
+
+// How much of the samples' energy is at one frequency, from 0 to 1.
+pub fn share_at(samples: [F32], hertz: F64) -> F64 {
+  var sine = 0.0, cosine = 0.0, energy = 0.0
+  for at, sample in samples {
+    phase = tau * hertz * F64(at) / 44_100.0
+    sine += F64(sample) * phase.sin()
+    cosine += F64(sample) * phase.cos()
+    energy += F64(sample) * F64(sample)
+  }
+
+  2.0 * (sine * sine + cosine * cosine) / F64(samples.size) / energy
 }

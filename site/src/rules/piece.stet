@@ -23,13 +23,16 @@ pub data Piece {
   series: List<Series> = [],
   scales: List<Scale> = [Scale { id: 1, name: "Shared" }],
   tracks: List<Track> = [Track { id: 1, voice: :pan }],
-  timeline: Timeline = Timeline.of([]),
+  // This has no default, so that some other JSON file can't be read as an empty piece.
+  timeline: Timeline,
   audience: Audience = :radio,
   // A change from one month to the next matters if it's at least this large.
   matters_from: Percent = 10,
 }
 
 pub Piece is Json { is_saved = true }
+
+pub fn Piece.new() -> Piece { Piece { timeline: Timeline.of([]) } }
 
 // Reads a piece that was saved, unless it's damaged.
 pub fn decode(text: Str) -> Piece? {

@@ -37,6 +37,7 @@ const yachts_id = 3
 
 pub fn piece() -> Piece {
   var made = Piece {
+    ..Piece(),
     title: "Five years on Saint Odile",
     scales: [Scale { id: 1, name: "Visitors", tuning: :semitones, range: :from_zero }],
     tracks: [Track { id: 1, voice: :pan }, Track { id: 2, voice: :flute }],

@@ -1,21 +1,9 @@
 // These listen to the samples themselves.
+import ./helpers { share_at }
 import ./pitch { Cents }
 
 fn plain(sound: Sound, voice: Voice = :pan, length: Int = 200) -> Cue {
   Cue { sound, has_year_tick: false, voice, side: :both, level: 0.5, start: 0, length }
-}
-
-// How much of the samples' energy is at one frequency, from 0 to 1.
-pub fn share_at(samples: [F32], hertz: F64) -> F64 {
-  var sine = 0.0, cosine = 0.0, energy = 0.0
-  for at, sample in samples {
-    phase = tau * hertz * F64(at) / 44_100.0
-    sine += F64(sample) * phase.sin()
-    cosine += F64(sample) * phase.cos()
-    energy += F64(sample) * F64(sample)
-  }
-
-  2.0 * (sine * sine + cosine * cosine) / F64(samples.size) / energy
 }
 
 test "each voice sounds at its pitch" {

@@ -1,6 +1,7 @@
 // The bar across the top, with what applies to the whole piece.
 import icons { Icon }
 import ../state/studio
+import ./file_menu { AudioButton, FileMenu }
 import ./guide_dialog { GuideDialog }
 import ./paste_dialog { PasteDialog }
 
@@ -39,7 +40,11 @@ pub view Masthead() {
       >
         <Icon name={icons.redo_2}/>
       </button>
-      <button on.click={@shows_guide = true}><Icon name={icons.book_open_text}/>"Listening guide"</button>
+      <FileMenu/>
+      <AudioButton/>
+      <button on.click={@shows_guide = true}>
+        <Icon name={icons.book_open_text}/>"Listening guide"
+      </button>
       <button class="primary" on.click={@is_pasting = true}>
         <Icon name={icons.clipboard_paste}/>"Paste figures"
       </button>

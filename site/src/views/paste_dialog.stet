@@ -46,7 +46,7 @@ pub view PasteDialog(edit text: Text, on.close) {
   fn accept(starts_over: Bool) {
     player.pause()
     studio.change(piece => {
-      if starts_over { piece = Piece {} }
+      if starts_over { piece = Piece() }
       _ = edits.add_series(edit piece, @found)
     })
 

@@ -1,0 +1,42 @@
+import test_tabs { becomes_true, css }
+import ../browsing { FakeSpeaker, open_with }
+import ../rules/helpers { empty_piece, lay }
+import ./speaker { Speaker }
+
+with test_tabs, Speaker = FakeSpeaker {}
+
+fn duet() -> Piece {
+  var made = empty_piece()
+  _ = lay(edit made, "Air", [12, 0], start: 3500)
+  _ = lay(edit made, "Sea", [3], track: 2)
+  made
+}
+
+test "the audio runs the length of the piece, and leaves out a muted track" {
+  tab = open_with(duet())
+  tab.click("Mute Track 2")
+  tab.click("Download audio")
+  expect becomes_true(5s, () => tab.downloads().size == 1)
+  file = tab.downloads()[0]
+  expect file.name == "Test.wav" and file.body.size == 44 + 4500 * 1764 / 10
+  (before, during) = (file.body[44..44 + 617_400], file.body[44 + 617_400..])
+  expect before.all(byte => byte == 0) and during.any(byte => byte != 0)
+}
+
+test "a piece that's saved to a file opens again, and another file is refused" {
+  tab = open_with(duet())
+  tab.click("File")
+  tab.click("Save the piece to a file")
+  tab.add_file("mine.json", "application/json", tab.downloads()[0].body)
+  tab.add_file("other.json", "application/json", `{"name":"left-pad"}`.bytes)
+  tab.click("File")
+  tab.click("Start an empty piece")
+  expect tab.count(css(".block")) == 0 and tab.is_disabled("Download audio")
+  tab.click("File")
+  tab.type("Open a saved piece", "mine.json")
+  expect tab.texts(css(".block-title")) == ["Air", "Sea"]
+  tab.click("File")
+  tab.type("Open a saved piece", "other.json")
+  expect tab.is_visible("That isn't a piece that was saved from this page.")
+    and tab.count(css(".block")) == 2
+}
