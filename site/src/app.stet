@@ -1,5 +1,6 @@
 import widgets/toasts
 import widgets/tooltips
+import ./state/keys
 import ./state/speaker { BrowserSpeaker, Speaker }
 import ./views/figures { Figures }
 import ./views/masthead { Masthead }
@@ -10,7 +11,7 @@ import ./views/transport { Transport }
 with Speaker = BrowserSpeaker {}
 
 view Page() {
-  <main class="studio">
+  <main class="studio" on.keydown={keys.press(event)}>
     <Masthead/>
     <section class="deck dark" aria-label="Timeline"><Transport/><Tracks/></section>
     <div class="desk"><Figures/><Sidebar/></div>

@@ -1,4 +1,5 @@
 // The playhead, which moves as the piece plays or as someone scrubs through it.
+import ../rules/clip { Sound }
 import ../rules/month { Month }
 import ../rules/score { Note }
 import ../rules/synth { Cue }
@@ -137,14 +138,31 @@ pub fn scrub(time: Int) {
   if not @sounding.all(note => before.has(note)) { audition(@sounding) }
 }
 
-action audition(notes: List<Note>) {
+fn audition(notes: [Note]) { sound_now(notes.map(note => synth.cue(studio.piece, note))) }
+
+pub fn demonstrate(sound: Sound, has_year_tick: Bool = false) {
+  pause()
+  voice = studio.piece.tracks[0].voice
+  sound_now([
+    Cue {
+      sound,
+      has_year_tick,
+      voice,
+      side: :both,
+      level: 0.45,
+      start: 0,
+      length: longest_scrub_note,
+    },
+  ])
+}
+
+action sound_now(cues: List<Cue>) {
   restart if running
 
   @has_no_sound = await Speaker.wake() is :silent
   if @is_playing { return }
   Speaker.hush()
-  for note in notes {
-    cue = synth.cue(studio.piece, note)
+  for cue in cues {
     Speaker.play(Cue { ..cue, length: min(cue.length, longest_scrub_note) }, 0)
   }
 }

@@ -6,6 +6,7 @@ import ../rules/series { Series }
 import ../state/player
 import ../state/studio
 import ./colors
+import ./legend { Legend }
 import ./year_grid { YearGrid }
 
 var chosen: List<Int> = []
@@ -60,6 +61,7 @@ pub view Figures() {
         "Choose a month to hear it. Type over it to correct it, or delete it to mark it missing."
       </p>
     }
+    <Legend/>
   </section>
 }
 

@@ -69,3 +69,11 @@ test "a long series scrolls to the year that's sounding" {
   expect tab.texts(css(".lit")) == ["359"]
   expect tab.bounding_box(css(".lit")).overlaps(tab.bounding_box(css(".years")))
 }
+
+test "the legend plays each kind of sound" {
+  tab = open_with(duet())
+  tab.click("A missing month is a hiss")
+  tab.click("January starts with a tick")
+  expect Speaker.play.calls.map(call => (call.args.cue.sound, call.args.cue.has_year_tick))
+    == [(:hiss, false), (:tone(6000), true)]
+}

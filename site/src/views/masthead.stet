@@ -1,8 +1,10 @@
 // The bar across the top, with what applies to the whole piece.
 import icons { Icon }
+import ../state/keys
 import ../state/studio
 import ./file_menu { AudioButton, FileMenu }
 import ./guide_dialog { GuideDialog }
+import ./help_dialog { HelpDialog }
 import ./paste_dialog { PasteDialog }
 
 pub view Masthead() {
@@ -40,6 +42,14 @@ pub view Masthead() {
       >
         <Icon name={icons.redo_2}/>
       </button>
+      <button
+        class="icon ghost"
+        aria-label="Help"
+        data-tip="Help"
+        on.click={keys.set_shows_help(true)}
+      >
+        <Icon name={icons.circle_question_mark}/>
+      </button>
       <FileMenu/>
       <AudioButton/>
       <button on.click={@shows_guide = true}>
@@ -55,6 +65,7 @@ pub view Masthead() {
       "The piece that was saved here couldn't be read, so this is the sample."
     </p>
   }
+  if keys.shows_help { <HelpDialog on.close={keys.set_shows_help(false)}/> }
   if @shows_guide { <GuideDialog on.close={@shows_guide = false}/> }
   if @is_pasting {
     <PasteDialog text={edit @pasted} on.close={@is_pasting = false}/>

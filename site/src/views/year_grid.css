@@ -12,3 +12,6 @@ i { color: var(--muted-foreground); }
 
 /* The months share any spare room evenly. */
 .years :global(:is(col, th):not(:first-child)) { width: auto !important; }
+
+/* The cell cursor would look like a lit month, so it shows only while it's in use. */
+.years:not(:focus-within) :global(td) { outline: none; }

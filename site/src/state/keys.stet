@@ -1,0 +1,51 @@
+// The keyboard's shortcuts.
+import widgets/shortcuts { Command }
+import ./commands
+import ./player
+import ./studio
+
+pub type Action = play | undo | redo | help | narrate | refer | split | duplicate | remove
+
+pub const anywhere: List<Command<Action>> = [
+  Command { id: Action.play, label: "Play or pause", keys: "space" },
+  Command { id: Action.undo, label: "Undo", keys: "mod+z" },
+  Command { id: Action.redo, label: "Redo", keys: "mod+shift+z" },
+  Command { id: Action.help, label: "Help", keys: "?" },
+]
+
+// Single letters work only in the timeline, so that a stray one elsewhere changes nothing.
+pub const in_timeline: List<Command<Action>> = [
+  Command { id: Action.narrate, label: "Add narration", keys: "n" },
+  Command { id: Action.refer, label: "Add reference notes", keys: "r" },
+  Command { id: Action.split, label: "Split the clip", keys: "s" },
+  Command { id: Action.duplicate, label: "Duplicate the chosen passage", keys: "d" },
+  Command { id: Action.remove, label: "Delete the chosen passage", keys: "delete" },
+]
+
+var listener = shortcuts.Listener()
+
+pub var shows_help = false
+
+pub fn set_shows_help(is_shown: Bool) { @shows_help = is_shown }
+
+fn has_focus(selector: Str) -> Bool { not Window.find(selector, "").is_empty() }
+
+pub fn press(event: KeyEvent) {
+  // Space is how the keyboard presses a control, so it's left to any that has the focus.
+  if event.key == " " and has_focus(":is(button, input):focus:not(.block)") { return }
+  is_in_timeline = has_focus(":is(.lanes, .ruler):focus-within")
+  available = if is_in_timeline { anywhere + in_timeline } else { anywhere }
+  action = @listener.press(event, available) else return
+  if event.repeat and action is not (:undo | :redo) { return }
+  match action {
+    :play => player.toggle()
+    :undo => studio.undo()
+    :redo => studio.redo()
+    :help => @shows_help = true
+    :narrate => commands.add_narration()
+    :refer => commands.add_reference()
+    :split => commands.split()
+    :duplicate => commands.duplicate_selected()
+    :remove => commands.remove_selected()
+  }
+}
