@@ -13,13 +13,11 @@ const longest_new_clip = 20_000
 fn next_id(ids: [Int]) -> Int { (ids.max() else 0) + 1 }
 
 // A series whose name is already there updates that one, for the months that it covers. A new one
-// is also laid at the end of the timeline, if there's room. Returns their ids.
-pub fn add_series(edit piece: Piece, pasted: [Series]) -> List<Int> {
-  var ids = List<Int>()
+// is also laid at the end of the timeline, if there's room.
+pub fn add_series(edit piece: Piece, pasted: [Series]) {
   for series in pasted {
     if edit piece.series.first_where(other => other.name == series.name) is some(known) {
       known.update(series)
-      ids.push(known.id)
       continue
     }
 
@@ -32,10 +30,7 @@ pub fn add_series(edit piece: Piece, pasted: [Series]) -> List<Int> {
 
     laid = append_clip(edit piece, id)
     if piece.is_too_long() { remove_passage(edit piece, laid) }
-    ids.push(id)
   }
-
-  ids
 }
 
 pub fn remove_series(edit piece: Piece, id: Int) {

@@ -5,9 +5,9 @@ import ./sample
 
 test "pasting a series again updates its months, and keeps its notes and clips" {
   var piece = Piece()
-  _ = add_series(edit piece, paste.read("Month,Air\n2024-01,1\n2024-02,2\n2024-03,3"))
+  add_series(edit piece, paste.read("Month,Air\n2024-01,1\n2024-02,2\n2024-03,3"))
   piece.series[0].notes[january] = "Carnival"
-  _ = add_series(edit piece, paste.read("Month,Air\n2024-02,\n2024-03,30\n2024-04,40"))
+  add_series(edit piece, paste.read("Month,Air\n2024-02,\n2024-03,30\n2024-04,40"))
   [air] = piece.series else panic("there's one series")
   expect [0, 1, 2, 3].map(at => air.figure(january + at)) == [1, none, 30, 40]
   expect air.notes.size == 1 and piece.timeline.passages.size == 1
@@ -15,9 +15,7 @@ test "pasting a series again updates its months, and keeps its notes and clips" 
 
 test "two series with no heading are kept apart, and laid one after the other" {
   var piece = Piece()
-  for _ in 0..2 {
-    _ = add_series(edit piece, paste.read("2024-01,1\n2024-02,2"))
-  }
+  for _ in 0..2 { add_series(edit piece, paste.read("2024-01,1\n2024-02,2")) }
 
   expect piece.series.map(series => series.name) == ["Series 1", "Series 2"]
   expect piece.timeline.passages.map(passage => passage.start) == [0, 600]
@@ -25,9 +23,7 @@ test "two series with no heading are kept apart, and laid one after the other" {
 
 test "series that would make the piece too long are kept, but not laid" {
   var piece = Piece()
-  for _ in 0..17 {
-    _ = add_series(edit piece, paste.read("1975-01,1\n2024-12,2"))
-  }
+  for _ in 0..17 { add_series(edit piece, paste.read("1975-01,1\n2024-12,2")) }
 
   expect piece.series.size == 17 and piece.timeline.passages.size == 16
 }

@@ -18,7 +18,7 @@ data Entry { month: Month, cell: Text }
 
 // The series have no ids yet, and one that has no heading has no name.
 pub fn read(text: Str) -> List<Series> {
-  rows = read_rows(text)
+  rows = with_months_joined(read_rows(text))
   if rows.is_empty() { fail Unreadable { reason: "There's nothing to read yet." } }
   columns = transposed(rows)
   if is_year_grid(rows) { return [read_year_grid(rows)] }
@@ -35,6 +35,7 @@ fn read_rows(text: Str) -> Rows {
 
   var rows = cells.map(row => row.map(cell => Text(cell.trim())))
   rows.retain(row => row.any(cell => not cell.is_empty()))
+  if rows.find_where(row => not is_caption(row)) is some(top) { rows.remove_range(0, top) }
   width = rows.first()?.size else 0
   for edit row in rows {
     // A figure such as 41,200 that has no quotes round it falls into two cells of a CSV file.
@@ -49,6 +50,21 @@ fn read_rows(text: Str) -> Rows {
   }
 
   rows
+}
+
+// A line of words above the table, such as its title.
+fn is_caption(row: [Text]) -> Bool {
+  row[1..].all(cell => cell.is_empty()) and month.read(row[0]) is none
+}
+
+// Makes one column of a Year column and a Month column.
+fn with_months_joined(take rows: Rows) -> Rows {
+  [[first, second, ..], ..] = rows else return rows
+  if not (first.equals_no_case_ascii("year") and second.equals_no_case_ascii("month")) {
+    return rows
+  }
+
+  rows.map(row => ["{row[0]} {row[1]}"] + row[2..])
 }
 
 fn transposed(rows: Rows) -> Rows {
@@ -81,7 +97,12 @@ fn read_year_grid(rows: Rows) -> Series {
   corner = rows[0][0]
   is_label =
     corner.is_empty() or corner.equals_no_case_ascii("year") or corner.equals_no_case_ascii("month")
-  gather(if is_label { "" } else { corner }, entries)
+  series = gather(if is_label { "" } else { corner }, entries)
+
+  // A grid has cells for the rest of its last year, but those months aren't missing. They're to
+  // come.
+  months = series.figures.keys()
+  Series { ..series, first: months.min() else series.first, last: months.max() else series.last }
 }
 
 fn read_columns(rows: Rows) -> List<Series> {

@@ -34,7 +34,12 @@ test "a column for each month" {
 test "a grid of years by months, either way round" {
   text =
     each("Air,Jan,Dec,Total\n2023,1,2,3\n2024,4,,4", "Air,2023,2024\nJan,1,4\nDec,2,\nTotal,3,4")
-  expect summary(text) == ["Air, Jan 2023: 1 - - - - - - - - - - 2 4 - - - - - - - - - - -"]
+  expect summary(text) == ["Air, Jan 2023: 1 - - - - - - - - - - 2 4"]
+}
+
+test "a title above the table, and years and months in two columns" {
+  text = "Arrivals by air\nYear,Month,Air\n2023,12,5\n2024,Jan,6"
+  expect summary(text) == ["Air, Dec 2023: 5 6"]
 }
 
 test "a mistake is named, and nothing is guessed" {

@@ -44,13 +44,16 @@ pub view PasteDialog(edit text: Text, on.close) {
   }
 
   fn accept(starts_over: Bool) {
-    player.pause()
+    end = if starts_over { 0 } else { studio.length }
     studio.change(piece => {
       if starts_over { piece = Piece() }
-      _ = edits.add_series(edit piece, @found)
+      edits.add_series(edit piece, @found)
     })
 
-    if starts_over { player.move_to(0) }
+    // Play will begin with the new figures, if any were laid.
+    laid = studio.piece.timeline.in_order().first_where(passage => passage.start >= end)
+    studio.select(laid?.id)
+    player.move_to(laid?.start else player.playhead)
     @text = ""
     on.close()
   }

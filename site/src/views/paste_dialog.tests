@@ -50,3 +50,12 @@ test "a dropped file is read, and the preview warns of an update" {
   tab.click("Add to this piece")
   expect tab.count(css(".block-title")) == 5
 }
+
+test "figures that are added to a piece are where the playhead goes" {
+  tab = open_tab("/")
+  tab.click("Paste figures")
+  tab.type("Your table", table)
+  tab.click("Add to this piece")
+  expect tab.texts(css(".subject")) == ["Air, January 2024"]
+    and tab.texts(css(".lit")) == ["41,200"]
+}
