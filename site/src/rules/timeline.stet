@@ -130,6 +130,20 @@ pub fn Timeline.open_gap(edit self, time: Size, length: Size) -> Size {
   start
 }
 
+// Narration and reference notes opened a gap, which closes as they go unless something else is in
+// it.
+pub fn Timeline.remove(edit self, id: Int) {
+  gone = @get(id) else return
+  rest = @passages.filter(other => other.id != id)
+  closes = gone.content is not :clip(_) and rest.all(other => not other.overlaps(gone))
+  shift = if closes { -gone.content.length() } else { 0 }
+  self = Timeline.of(rest.map(other => if other.start >= gone.end() {
+    moved(other, shift)
+  } else {
+    other
+  }))
+}
+
 pub fn Timeline.insert_narration(edit self, time: Size, narration: Narration) -> Int {
   start = @open_gap(time, narration.length)
   @add(passage.narration_track, start, :narration(narration))

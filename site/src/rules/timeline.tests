@@ -42,6 +42,16 @@ test "narration cuts every track between months, and keeps them in step" {
     == [(1, 0, 300), (2, 0, 400), (0, 400, 900), (1, 900, 1800), (2, 1000, 3000)]
 }
 
+test "deleting narration closes its gap, and deleting a clip moves nothing" {
+  var timeline = Timeline.of([])
+  first = timeline.add(1, 0, year_of(100))
+  spoken = timeline.insert_narration(300, gap(1000))
+  timeline.remove(spoken)
+  expect layout(timeline) == [(1, 0, 300), (1, 300, 1200)]
+  timeline.remove(first)
+  expect layout(timeline) == [(1, 300, 1200)]
+}
+
 type Moment = Int where 0 <= it <= 4000
 
 // The months that a track plays, in the order that they're heard.

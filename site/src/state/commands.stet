@@ -49,7 +49,7 @@ pub fn add_reference() {
 
 pub fn remove_selected() {
   id = studio.selected?.id else return
-  studio.change(piece => edits.remove_passage(edit piece, id))
+  studio.change(piece => piece.timeline.remove(id))
 }
 
 // The copy goes straight after the original.

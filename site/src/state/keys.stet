@@ -22,6 +22,8 @@ pub const in_timeline: List<Command<Action>> = [
   Command { id: Action.remove, label: "Delete the chosen passage", keys: "delete" },
 ]
 
+const mac_delete = Command { id: Action.remove, label: "Delete", keys: "backspace" }
+
 var listener = shortcuts.Listener()
 
 pub var shows_help = false
@@ -34,7 +36,7 @@ pub fn press(event: KeyEvent) {
   // Space is how the keyboard presses a control, so it's left to any that has the focus.
   if event.key == " " and has_focus(":is(button, input):focus:not(.block)") { return }
   is_in_timeline = has_focus(":is(.lanes, .ruler):focus-within")
-  available = if is_in_timeline { anywhere + in_timeline } else { anywhere }
+  available = if is_in_timeline { anywhere + in_timeline + [mac_delete] } else { anywhere }
   action = @listener.press(event, available) else return
   if event.repeat and action is not (:undo | :redo) { return }
   match action {
