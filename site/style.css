@@ -1,6 +1,6 @@
 @import "stet/look";
 
-@palette { color: #0b7a75; gray: warm }
+@palette { color: #0b7a75; gray: cool }
 
 :root {
   --font-heading: "Iowan Old Style", "Palatino Linotype", Georgia, "Liberation Serif", serif;
@@ -60,6 +60,6 @@
 
 /* A row of fields that share its width. */
 .fields { display: flex; flex-wrap: wrap; align-items: end; gap: 10px; }
-.fields > * { flex: 1 1 6.5rem; min-width: 0; }
-.fields > .broad { flex: 1.6 1 9rem; }
+.fields > * { flex: 1 1 7.5rem; min-width: 0; }
+.fields > .broad { flex: 1.6 1 10rem; }
 .fields label { font-size: 0.87rem; }

@@ -140,7 +140,7 @@ pub fn Finding.detail(self) -> Text {
         clash.other
       })
 
-      "They sound too much alike in {naming.moments(own)}."
+      "They sound too much alike during {naming.moments(own)}."
     }
     :untaught => "Listeners can follow its shape, but can't tell how large its figures are."
     :talked_over(notes) =>

@@ -35,7 +35,7 @@ test "a clash is reported once, and not when a track is muted" {
   _ = lay(edit piece, "Air", [5, 5, 5, 5], start: 1000)
   _ = lay(edit piece, "Sea", [5, 6, 20, 5], track: 2, start: 1000)
   expect said(piece) == [
-    "Sea and Air mask each other. They sound too much alike in January to February 2024 and April 2024.",
+    "Sea and Air mask each other. They sound too much alike during January to February 2024 and April 2024.",
   ]
   piece.tracks[1].is_muted = true
   expect said(piece).is_empty()

@@ -3,7 +3,6 @@ import ./clip { Clip }
 import ./clock
 import ./figure
 import ./findings { Finding }
-import ./month
 import ./naming
 import ./passage { Passage }
 import ./piece { Piece }
@@ -21,10 +20,7 @@ pub fn write(piece: Piece) -> Guide {
       heading: "How to listen",
       entries: how_to_listen(piece, notes).map(text => Entry { text }),
     },
-    Section {
-      heading: "What you'll hear",
-      entries: piece.timeline.in_order().filter_map(it => describe(piece, it, notes)),
-    },
+    Section { heading: "What you'll hear", entries: running_order(piece, notes) },
     Section {
       heading: "What's hard to hear",
       entries: findings.all(piece, notes).filter_map(it => caveat(piece, it)),
@@ -87,6 +83,11 @@ fn describe_scale(piece: Piece, id: Int) -> Text {
     + "One step is about {figure.write(ladder.step())}."
 }
 
+fn running_order(piece: Piece, notes: [Note]) -> List<Entry> {
+  passages = piece.timeline.in_order().filter_map(passage => describe(piece, passage, notes))
+  (passages + remarks(piece, notes)).sorted_by(entry => entry.time else 0)
+}
+
 fn describe(piece: Piece, passage: Passage, notes: [Note]) -> Entry? {
   own = notes.filter(note => note.passage == passage.id)
   text = match passage.content {
@@ -97,7 +98,7 @@ fn describe(piece: Piece, passage: Passage, notes: [Note]) -> Entry? {
       "Reference notes for {naming.detail(passage.content)}, {setting(piece, passage, notes)}."
     :clip(clip) => {
       opening = "{naming.title(piece, passage.content)}, {naming.detail(passage.content)}, {setting(piece, passage, notes)}."
-      ([opening, pace(clip)] + shape(own) + gaps(own) + remarks(piece, own)).join(" ")
+      ([opening, pace(clip)] + shape(own) + gaps(own)).join(" ")
     }
   }
 
@@ -150,7 +151,7 @@ fn shape(notes: [Note]) -> List<Text> {
 
 // A tie names all of its months.
 fn extreme(note: Note, tones: [Note]) -> Text {
-  "{naming.amount(note)} in {naming.moments(tones.filter(other => other.figure == note.figure))}"
+  "{naming.amount(note)} for {naming.moments(tones.filter(other => other.figure == note.figure))}"
 }
 
 fn gaps(notes: [Note]) -> List<Text> {
@@ -158,7 +159,7 @@ fn gaps(notes: [Note]) -> List<Text> {
   if missing.is_empty() { [] } else { ["There's no figure for {naming.moments(missing)}."] }
 }
 
-fn remarks(piece: Piece, notes: [Note]) -> List<Text> {
+fn remarks(piece: Piece, notes: [Note]) -> List<Entry> {
   notes.filter_map(note => {
     remark = try naming.remark(piece, note)
     stop = if remark.ends_with(".") or remark.ends_with("!") or remark.ends_with("?") {
@@ -167,7 +168,7 @@ fn remarks(piece: Piece, notes: [Note]) -> List<Text> {
       "."
     }
 
-    "{month.name(try note.month())}, at {clock.minutes(note.start)}: {remark}{stop}"
+    Entry { time: note.start, text: "{naming.subject(piece, note)}: {remark}{stop}" }
   })
 }
 

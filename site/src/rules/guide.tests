@@ -21,8 +21,9 @@ test "the guide to a small piece, word for word" {
     "The scale “Shared” climbs 2 octaves, from 0 at the bottom to 24 at the top. One step is about 1.",
     "What you'll hear",
     "At 0:00. The narrator says, “Here is spring.”",
-    "At 0:02. Air, January to June 2024, on a ringing steel pan, together with Sea. It takes 3 seconds. It opens at 12 in January 2024 and closes at 7 in June 2024. Its highest is 24 in May 2024, and its lowest is 0 in February to March 2024. There's no figure for April 2024. April 2024, at 0:03: A storm.",
-    "At 0:04. Sea, January to February 2024, on a soft, held flute on the left, together with Air. It takes 1 second. It opens at 2 in January 2024 and closes at 2.4 in February 2024. Its highest is 2.4 in February 2024, and its lowest is 2 in January 2024.",
+    "At 0:02. Air, January to June 2024, on a ringing steel pan, together with Sea. It takes 3 seconds. It opens at 12 in January 2024 and closes at 7 in June 2024. Its highest is 24 for May 2024, and its lowest is 0 for February to March 2024. There's no figure for April 2024.",
+    "At 0:03. Air, April 2024: A storm.",
+    "At 0:04. Sea, January to February 2024, on a soft, held flute on the left, together with Air. It takes 1 second. It opens at 2 in January 2024 and closes at 2.4 in February 2024. Its highest is 2.4 for February 2024, and its lowest is 2 for January 2024.",
     "What's hard to hear",
     "At 0:02. Air: no reference notes come first. Listeners can follow its shape, but can't tell how large its figures are.",
     "At 0:04. Sea: 1 change can't be heard. It goes from 2 in January 2024 to 2.4 in February 2024, on the same note.",

@@ -16,7 +16,7 @@ pub fn title(piece: Piece, content: Content) -> Text {
 pub fn detail(content: Content) -> Text {
   match content {
     :clip(clip) => month.range_name(clip.first, clip.last)
-    :reference(reference) => listed(reference.figures.map(figure.write))
+    :reference(reference) => reference.figures.map(figure.write).join(", then ")
     :narration(narration) => if narration.script.is_blank() {
       "No script yet"
     } else {

@@ -80,7 +80,7 @@ fn years(series: Int, first: Int, last: Int, pace: Pace) -> Content {
 }
 
 fn say(edit made: Piece, script: Str) {
-  length = Narration { script, length: passage.shortest_gap }.time_needed()
+  length = Narration { script, length: passage.shortest_gap }.time_needed() + 500
   append(edit made, narration_track, :narration(Narration { script, length }))
 }
 

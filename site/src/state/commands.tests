@@ -34,7 +34,7 @@ test "a split cuts the top clip first, and never cuts twice in one place" {
 test "reference notes give the bottom, middle and top of the scale" {
   tab = open_duet()
   tab.click("Add reference notes")
-  expect tab.is_visible("Reference notes: 0, 12 and 24, at 0:01.0")
+  expect tab.is_visible("Reference notes: 0, then 12, then 24, at 0:01.0")
   before = played().size
   tab.click("Play")
   wait(2s)

@@ -64,7 +64,7 @@
 }
 
 .roll { position: relative; flex: 1; min-height: 0; }
-.roll svg { position: absolute; width: 100%; height: calc(100% - 16px); }
+.roll svg { position: absolute; width: 100%; height: calc(100% - 16px); overflow: visible; }
 .stem { fill: var(--hue); opacity: 0.2; }
 .tone { fill: var(--hue); }
 .glow { fill: white; opacity: 0.3; }

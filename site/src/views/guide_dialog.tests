@@ -7,7 +7,7 @@ test "the guide is shown, copied and downloaded" {
   tab.click("Listening guide")
   expect tab.texts(css("article h3"))
     == ["How to listen", "What you'll hear", "What's hard to hear", "Sources"]
-  peak = "Its highest is 73,500 in March 2023, and its lowest is 0 in April to June 2020."
+  peak = "Its highest is 73,500 for March 2023, and its lowest is 0 for April to June 2020."
   expect tab.has_text(css("article"), peak)
   tab.click("Copy")
   tab.click("Download as text")

@@ -67,7 +67,7 @@ test "reference notes are edited one figure at a time" {
   tab.click("Drop the last note")
   enter(tab, "Figure for note 1", "5")
   tab.click("Add a note")
-  expect tab.is_visible("Reference notes: 5, 12 and 12, at 0:00.0")
+  expect tab.is_visible("Reference notes: 5, then 12, then 12, at 0:00.0")
 }
 
 test "a passage is duplicated and deleted" {

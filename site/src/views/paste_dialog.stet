@@ -51,9 +51,9 @@ pub view PasteDialog(edit text: Text, on.close) {
     })
 
     // Play will begin with the new figures, if any were laid.
-    laid = studio.piece.timeline.in_order().first_where(passage => passage.start >= end)
-    studio.select(laid?.id)
-    player.move_to(laid?.start else player.playhead)
+    laid = studio.piece.timeline.in_order().filter(passage => passage.start >= end)
+    studio.select(laid.first()?.id)
+    player.move_to(laid.first()?.start else player.playhead)
     @text = ""
     on.close()
   }

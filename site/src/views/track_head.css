@@ -23,6 +23,7 @@ select {
 
 @media (width < 700px) {
   .track-head { padding-inline: 6px; }
+  select { padding-inline: 6px 22px; background-position: right 4px center; }
   .top { flex-wrap: wrap; }
   b { flex-basis: 100%; }
 }
