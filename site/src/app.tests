@@ -1,4 +1,5 @@
-import test_tabs { becomes_true, browser_only, css, open_tab }
+import test_tabs { becomes_true, css, open_tab }
+import ./rules/piece
 
 with test_tabs
 
@@ -11,10 +12,27 @@ test "a first visit opens the sample" {
 }
 
 test "the real speaker plays in a real browser" {
-  browser_only()
   tab = open_tab("/")
   tab.press_in("Playhead", "pagedown")
   tab.click("Play")
   expect becomes_true(10s, () => tab.texts(css(".amount")) == ["100,000"])
   expect tab.count(css("[role=alert]")) == 0 and tab.browser_messages().is_empty()
+}
+
+test "the page fits a phone" {
+  tab = open_tab("/")
+  tab.resize(360, 740)
+  tab.press_in(css("#passage-4"), "enter")
+  for panel in ["Passage", "Scales", "Checks"] {
+    tab.click(css("[role=tab]", showing: panel))
+    expect not tab.overflows_horizontally(css("html"))
+  }
+}
+
+test "random clicks and typing break nothing" {
+  set_time_limit(3m)
+  tab = open_tab("/")
+  tab.set_frame_rate(4)
+  tab.run_random_steps(150)
+  expect piece.decode(tab.stored(:local, "piece") else "") is not none
 }
