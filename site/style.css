@@ -35,7 +35,7 @@
 
 .desk {
   display: grid;
-  grid-template-columns: minmax(0, 1fr) minmax(26rem, 34%);
+  grid-template-columns: minmax(0, 1fr) minmax(26rem, 32%);
   align-items: start;
   gap: 14px;
 }

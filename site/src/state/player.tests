@@ -19,7 +19,7 @@ test "playing sounds each month once and on time, while its figure shows" {
   expect tab.texts(css(".subject")) == ["Air, February 2024"] and tab.texts(css(".amount")) == ["0"]
   wait(500ms)
   expect tab.texts(css(".amount")) == ["No figure"] and tab.texts(css(".pitch")) == ["hiss"]
-  expect tab.attribute(css(".glow"), "x") == "2"
+  expect (tab.attribute(css(".glow"), "style") else "").contains("left: 33.3")
   wait(3s)
   expect played() == [
     (:tone(7200), 0), (:tone(6000), 500), (:hiss, 1000), (:tone(8400), 1500), (:tone(6700), 2000),

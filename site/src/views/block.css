@@ -62,29 +62,3 @@
   -webkit-box-orient: vertical;
   -webkit-line-clamp: 3;
 }
-
-.roll { position: relative; flex: 1; min-height: 0; }
-.roll svg { position: absolute; width: 100%; height: calc(100% - 16px); overflow: visible; }
-.stem { fill: var(--hue); opacity: 0.2; }
-.tone { fill: var(--hue); }
-.glow { fill: white; opacity: 0.3; }
-
-.flag { stroke: var(--flag); stroke-linecap: round; stroke-width: 6; vector-effect: non-scaling-stroke; }
-
-.hiss {
-  stroke: #dbe7ee;
-  stroke-dasharray: 1 3;
-  stroke-width: 4;
-  vector-effect: non-scaling-stroke;
-}
-
-.year {
-  position: absolute;
-  bottom: 0;
-  padding: 0 4px 2px;
-  background: color-mix(in srgb, var(--hue) 13%, var(--deck));
-  color: var(--deck-muted);
-  font-size: 0.65rem;
-}
-
-.ticked { border-left: 2px solid var(--deck-muted); }

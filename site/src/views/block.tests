@@ -10,10 +10,19 @@ test "a clip is drawn where it plays, with each month at its pitch" {
   tab = open_with(piece)
   style = tab.attribute(css(".block"), "style") else ""
   expect style.contains("left: 25%") and style.contains("width: 10%")
-  expect tab.count(css(".tone")) == 3
-  expect tab.attribute(css(".tone[x='0.08']"), "y") == "4"
-  expect tab.attribute(css(".tone[x='1.08']"), "y") == "92"
-  expect tab.attribute(css(".tone[x='3.08']"), "y") == "48"
-  expect tab.attribute(css(".hiss"), "x1") == "2.5"
+  expect tab.attribute(css(".tones"), "d")
+    == "M0.08 4h.84v6h-.84zM1.08 92h.84v6h-.84zM3.08 48h.84v6h-.84z"
+  expect tab.attribute(css(".hisses"), "d") == "M2.5 4V100"
   expect tab.texts(css(".year.ticked")) == ["2024"]
+}
+
+test "years are labeled only as often as there's room for" {
+  var piece = empty_piece()
+  id = lay(edit piece, "Air", List.filled(60, none))
+  content = piece.timeline.get(id)?.content else panic("it was just laid")
+  piece.timeline.set_content(id, content.stretched(0))
+  tab = open_with(piece)
+  expect tab.texts(css(".year")) == ["2024", "2026", "2028"]
+  tab.click("Zoom in")
+  expect tab.texts(css(".year")) == ["2024", "2025", "2026", "2027", "2028"]
 }

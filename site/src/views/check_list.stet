@@ -46,7 +46,8 @@ pub view CheckList() {
         "No month-to-month change is that large."
       } else {
         <span>
-          <b>"{@audible} of {@important}"</b>" such changes move the pitch enough to hear."
+          <b>"{@audible.with_commas()} of {@important.with_commas()}"</b>
+          " such changes move the pitch enough to hear."
         </span>
         <progress aria-hidden="true" value={@audible} max={@important}></progress>
       }

@@ -9,15 +9,15 @@ test "the score and the flags follow the threshold, and the lost change can be h
   var piece = empty_piece()
   _ = lay(edit piece, "Air", [10, 10.4, 2, 2.4, 2.4, 20])
   tab = open_with(piece)
-  expect tab.texts(css(".score b")) == ["2 of 3"] and tab.count(css(".roll:has(.flag)")) == 1
-  expect (tab.attribute(css(".flag"), "d") else "").starts_with("M3.5 ")
+  expect tab.texts(css(".score b")) == ["2 of 3"]
+  expect tab.attribute(css(".flags"), "d") == "M3.5 73v0"
   tab.click("Listen at 0:01")
   wait(2s)
   expect played() == [(:tone(6200), 0), (:tone(6200), 500)]
   tab.type("Changes that matter", "Every change")
   expect tab.texts(css(".score b")) == ["2 of 4"]
   tab.type("Changes that matter", "25% or more")
-  expect tab.texts(css(".score b")) == ["2 of 2"] and tab.count(css(".roll:has(.flag)")) == 0
+  expect tab.texts(css(".score b")) == ["2 of 2"] and tab.attribute(css(".flags"), "d") == ""
 }
 
 test "the sample is mended in three clicks" {

@@ -15,7 +15,7 @@ const slop_pixels = 4.0
 data Grab { passage: Int, grip: Grip }
 data Press { pointer: Int, x: F64, y: F64, grab: Grab?, is_drag: Bool = false }
 
-pub view Lanes(span: Int) {
+pub view Lanes(span: Int, zoom: Int) {
   // A press bubbles up from a handle to its block and then to the lanes, and the first one wins.
   var grabbed: Grab? = none
   var press: Press? = none
@@ -91,6 +91,7 @@ pub view Lanes(span: Int) {
           <Block
             passage={passage}
             span={span}
+            zoom={zoom}
             on.grab={if @grabbed is none { @grabbed = Grab { passage: passage.id, grip: value } }}
             on.nudge={nudge(value)}
           />

@@ -23,6 +23,9 @@
   background: var(--sun);
   box-shadow: 0 0 10px var(--sun);
   pointer-events: none;
+
+  /* On a layer of its own, it moves without the clips being painted again. */
+  will-change: transform;
 }
 
 .playhead::before {

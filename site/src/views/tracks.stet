@@ -35,7 +35,7 @@ pub view Tracks() {
     <div id="scroller">
       <div class="sheet" style.--zoom={@zoom}>
         <Ruler span={@span} marks={12 * @zoom}/>
-        <Lanes span={@span}/>
+        <Lanes span={@span} zoom={@zoom}/>
         <div class="playhead" style.left="{percent(player.playhead, @span)}%"></div>
       </div>
     </div>

@@ -58,7 +58,7 @@ const year_width = 54
 // Wide enough for the longest figure, so that none is cut short.
 fn month_width(series: Series) -> data_table.Width {
   longest = series.figures.values().map(known => figure.write(known).size).max() else 0
-  max(62, 16 + longest * 7)
+  max(60, 16 + longest * 7)
 }
 
 fn columns(width: data_table.Width) -> List<data_table.Column> {
