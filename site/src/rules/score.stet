@@ -59,6 +59,9 @@ pub fn notes(piece: Piece) -> List<Note> {
 
 pub fn notes_of(piece: Piece, passage: Passage) -> List<Note> {
   claim every note in result { is_true_to(note, piece) }
+  claim every note in result {
+    note.scale == passage.content.scale() and note.track == passage.track
+  }
 
   // However a clip has been stretched, it has one note for each month, in order, with its figure.
   claim if passage.content is :clip(clip) {

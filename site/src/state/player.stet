@@ -110,7 +110,12 @@ fn read_aloud() {
   }
 }
 
-pub fn set_reads_narration(is_on: Bool) { @reads_narration = is_on }
+pub fn set_reads_narration(is_on: Bool) {
+  @reads_narration = is_on
+
+  // Starting again cuts off the voice.
+  if not is_on and @run is some(current) { play(@playhead, until: current.until) }
+}
 
 pub fn move_to(time: Int) {
   pause()

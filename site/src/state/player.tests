@@ -90,3 +90,15 @@ test "a browser with no sound says so" {
   tab.click("Play")
   expect tab.is_visible("This browser isn't playing sound.")
 }
+
+test "turning the narration off cuts it short, and the piece plays on" {
+  var piece = spring()
+  _ = piece.timeline.insert_narration(0, Narration { script: "Here is spring.", length: 3000 })
+  tab = open_with(piece)
+  tab.click("Play")
+  wait(1s)
+  hushes = Speaker.hush.calls.size
+  tab.click("Read narration aloud")
+  wait(6s)
+  expect Speaker.hush.calls.size == hushes + 1 and played().size == 6
+}

@@ -1,5 +1,6 @@
-import test_tabs { BrowserTab, css, wait }
-import ../browsing { FakeSpeaker, layout, open_with, played }
+import json
+import test_tabs { BrowserTab, css, open_blank_tab, wait }
+import ../browsing { FakeSpeaker, layout, open_with, played, saved }
 import ../rules/helpers { empty_piece, lay }
 import ../state/speaker { Speaker }
 
@@ -71,4 +72,30 @@ test "the arrow keys move and stretch a clip, which keeps the focus" {
   tab.press("right")
   tab.press("shift+right")
   expect layout(tab) == [(2, 100, 2140), (1, 4000, 5000)]
+}
+
+test "a drag that the browser takes over changes nothing" {
+  _ = open_two_clips()
+  tab = open_blank_tab()
+  tab.add_touch_screen()
+  tab.visit("/")
+  tab.tap(css("#passage-1"))
+  tab.finger_down(css(".lanes"), 40.0, 120.0)
+  tab.finger_move(css(".lanes"), 500.0, 120.0)
+  expect not tab.is_visible("Air: January to April 2024, at 0:00.0")
+  tab.cancel_touch()
+  expect tab.is_visible("Air: January to April 2024, at 0:00.0") and tab.is_disabled("Undo")
+}
+
+test "a clip that another tab deletes in the middle of a drag stays deleted" {
+  tab = open_two_clips()
+  point(tab, 1.0)
+  tab.pointer_down()
+  point(tab, 9.0)
+  var theirs = saved(tab)
+  theirs.timeline.remove(1)
+  tab.store(:local, "piece", json.encode(theirs))
+  point(tab, 10.0)
+  tab.pointer_up()
+  expect layout(tab) == [(1, 4000, 5000)]
 }
