@@ -55,3 +55,9 @@ test "a muted track, a clip with no figures and an empty piece all read sensibly
     .plain_text()
     .contains("It takes 1 second. There's no figure for January to February 2024.")
 }
+
+test "a clip of over a year gives its pace by the year" {
+  var piece = empty_piece()
+  _ = lay(edit piece, "Air", List.filled(13, none))
+  expect write(piece).plain_text().contains("A year takes 6 seconds.")
+}

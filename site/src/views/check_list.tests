@@ -30,3 +30,13 @@ test "the sample is mended in three clicks" {
   expect tab.is_visible("The checks found nothing to mend.")
     and tab.count(css("[role=tab] .badge")) == 0
 }
+
+test "a small step that the radio loses is heard on headphones" {
+  var piece = empty_piece()
+  piece.scales[0].tuning = :smooth
+  _ = lay(edit piece, "Air", [1, 1.5])
+  tab = open_with(piece)
+  expect tab.texts(css(".score b")) == ["0 of 1"]
+  tab.type("Heard on", "Headphones")
+  expect tab.texts(css(".score b")) == ["1 of 1"]
+}

@@ -77,3 +77,14 @@ test "the legend plays each kind of sound" {
   expect Speaker.play.calls.map(call => (call.args.cue.sound, call.args.cue.has_year_tick))
     == [(:hiss, false), (:tone(6000), true)]
 }
+
+test "each month opens for editing with its own figure" {
+  var piece = empty_piece()
+  _ = lay(edit piece, "Air", [1, 2, 3, 4, 5, 6, 7, 8, 9, 10, 11, 12])
+  tab = open_with(piece)
+  for number in 1..=12 {
+    tab.double_click(css(".figure", text: "{number}"))
+    expect tab.value(css(".years input")) == "{number}"
+    tab.press("escape")
+  }
+}

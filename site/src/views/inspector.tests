@@ -77,3 +77,11 @@ test "a passage is duplicated and deleted" {
   tab.click("Delete passage")
   expect layout(tab) == [(1, 0, 2000), (1, 4000, 5000)] and not tab.is_visible("Delete passage")
 }
+
+test "a clip's year ticks can be turned off" {
+  tab = open_on_air()
+  tab.press_in("Playhead", "home")
+  tab.click("Tick each January")
+  tab.press_in("Playhead", "home")
+  expect Speaker.play.calls.map(call => call.args.cue.has_year_tick) == [true, false]
+}
