@@ -60,6 +60,7 @@
 
 /* A row of fields that share its width. */
 .fields { display: flex; flex-wrap: wrap; align-items: end; gap: 10px; }
-.fields > * { flex: 1 1 7.5rem; min-width: 0; }
+.fields > * { flex: 1 1 7.2rem; min-width: 0; }
 .fields > .broad { flex: 1.6 1 10rem; }
+.fields > input { flex-basis: 5.5rem; }
 .fields label { font-size: 0.87rem; }

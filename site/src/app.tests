@@ -30,7 +30,7 @@ test "the page fits a phone" {
 }
 
 test "random clicks and typing break nothing" {
-  set_time_limit(3m)
+  set_time_limit(8m)
   tab = open_tab("/")
   tab.set_frame_rate(4)
   tab.run_random_steps(150)

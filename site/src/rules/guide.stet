@@ -97,7 +97,8 @@ fn describe(piece: Piece, passage: Passage, notes: [Note]) -> Entry? {
     :reference(_) =>
       "Reference notes for {naming.detail(passage.content)}, {setting(piece, passage, notes)}."
     :clip(clip) => {
-      opening = "{naming.title(piece, passage.content)}, {naming.detail(passage.content)}, {setting(piece, passage, notes)}."
+      what = "{naming.title(piece, passage.content)}, {naming.detail(passage.content)}"
+      opening = "{what}, {setting(piece, passage, notes)}."
       ([opening, pace(clip)] + shape(own) + gaps(own)).join(" ")
     }
   }

@@ -64,7 +64,12 @@ fn lay_out(edit made: Piece) {
     edit made,
     "The higher the note, the more visitors. None, fifty thousand, a hundred thousand.",
   )
-  append(edit made, 1, :reference(Reference { scale: 1, figures: [0, 50_000, 100_000] }))
+  append(edit made, 1, :reference(Reference {
+    scale: 1,
+    figures: [0, 50_000, 100_000],
+    pace: 1100,
+  }))
+
   say(edit made, "Five years of stay-over visitors. Listen for 2020.")
   append(edit made, 1, years(stay_over_id, 2019, 2023, 240))
   say(edit made, "Now 2023 again, with cruise ships on the flute.")

@@ -46,6 +46,8 @@
   white-space: nowrap;
 }
 
+.reference .block-title { white-space: normal; }
+
 .spoken {
   background: #f3e9d2;
   box-shadow: none;

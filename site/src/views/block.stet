@@ -44,6 +44,7 @@ pub view Block(passage: Passage, span: Int, zoom: Int, on.grab: Grip, on.nudge: 
   <button
     id="passage-{passage.id}"
     class="block plain"
+    class.reference={passage.content is :reference(_)}
     class.spoken={passage.content is :narration(_)}
     aria-label="{@title}: {@detail}, at {clock.tenths(passage.start)}"
     aria-pressed={studio.selected?.id == passage.id}

@@ -42,7 +42,9 @@ pub view CheckList() {
       </label>
     </div>
     <p class="score" role="status">
-      if @important == 0 {
+      if @changes.is_empty() {
+        "There are no changes to hear yet."
+      } else if @important == 0 {
         "No month-to-month change is that large."
       } else {
         <span>

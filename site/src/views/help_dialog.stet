@@ -15,20 +15,25 @@ pub view HelpDialog(on.close) {
         </li>
         <li>
           <b>"Arrange the clips. "</b>
-          "Drag one to move it, or drag its right edge to stretch it. Add gaps for narration, and reference notes that teach the scale."
+          "Drag one to move it, or drag its right edge to stretch it. Add gaps for narration, and "
+          "reference notes that teach the scale."
         </li>
         <li>
           <b>"Read the checks. "</b>
-          "They flag changes that a scale flattens and tracks that mask each other. They're rules of thumb, so try the piece on a listener too."
+          "They flag changes that a scale flattens and tracks that mask each other. They're rules "
+          "of thumb, so try the piece on a listener too."
         </li>
         <li>
           <b>"Take it away. "</b>
-          "Download the audio and its listening guide. Your work is kept in this browser, and is sent nowhere."
+          "Download the audio and its listening guide. Your work is kept in this browser, and is "
+          "sent nowhere."
         </li>
       </ol>
       <h3>"Without a pointer"</h3>
       <p>
-        "On the Playhead slider, the arrow keys sound one month at a time, and a screen reader gives its figure. Page Up and Page Down go by passages. On a passage, the arrows move it, and with Shift they stretch it."
+        "On the Playhead slider, the arrow keys sound one month at a time, and a screen reader "
+        "gives its figure. Page Up and Page Down go by passages. On a passage, the arrows move "
+        "it, and with Shift they stretch it."
       </p>
       <div class="columns">
         <div><h3>"Anywhere"</h3><shortcuts.Sheet commands={keys.anywhere}/></div>
