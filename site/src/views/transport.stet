@@ -37,7 +37,9 @@ pub view Transport() {
       if player.speaking?.content is some(content) {
         <div class="reading words"><span>"Narration"</span><q>{naming.detail(content)}</q></div>
       } else if studio.length == 0 {
-        <p class="quiet">"The timeline is empty. Paste some figures, or add a series from below."</p>
+        <p class="quiet">
+          "The timeline is empty. Paste some figures, or add a series from below."
+        </p>
       } else if player.sounding.is_empty() {
         <p class="quiet">"Press Play, or drag along the ruler to hear each month."</p>
       }
