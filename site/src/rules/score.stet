@@ -8,6 +8,8 @@ import ./piece { Piece }
 import ./pitch { Cents }
 import ./scale
 
+part proofs/score
+
 // What a note stands for. `series` is an id.
 pub type Subject = month(series: Int, month: Month) | reference
 
@@ -43,6 +45,32 @@ spec fn is_true_to(note: Note, piece: Piece) -> Bool {
   }
 }
 
+pub spec fn is_in_order(notes: [Note]) -> Bool {
+  every later in 0..notes.size {
+    every earlier in 0..later { notes[earlier].start <= notes[later].start }
+  }
+}
+
+// Whether each track's notes come one after another, so that none is there twice.
+pub spec fn take_turns(notes: [Note]) -> Bool {
+  every later in 0..notes.size {
+    notes[later].start < notes[later].end and every earlier in 0..later {
+      notes[earlier].track != notes[later].track or notes[earlier].end <= notes[later].start
+    }
+  }
+}
+
+pub spec fn on_track(notes: [Note], track: Int) -> [Note] {
+  notes.filter(note => note.track == track)
+}
+
+pub spec fn lies_in(note: Note, passage: Passage) -> Bool {
+  note.passage == passage.id
+    and note.track == passage.track
+    and note.scale == passage.content.scale()
+    and passage.start <= note.start < note.end <= passage.end()
+}
+
 // Every note of the piece, including those on muted tracks, in order of time.
 pub fn notes(piece: Piece) -> List<Note> {
   claim every note in result { is_true_to(note, piece) }
@@ -50,18 +78,24 @@ pub fn notes(piece: Piece) -> List<Note> {
     result,
     piece.timeline.passages.flat_map(passage => notes_of(piece, passage)),
   )
-  claim every at in 1..result.size { result[at - 1].start <= result[at].start }
+  claim is_in_order(result) and take_turns(result)
+  claim every note in result {
+    any passage in piece.timeline.passages { lies_in(note, passage) }
+  }
 
-  piece.timeline.passages
-    .flat_map(passage => notes_of(piece, passage))
-    .sorted_by(note => note.start)
+  laid = piece.timeline.passages.flat_map(passage => notes_of(piece, passage))
+  spec unsorted = laid
+  proof passages_take_turns(piece, piece.timeline.passages.size)
+  prove take_turns(unsorted)
+  sorted = laid.sorted_by(note => note.start)
+  proof permutation_all_pairs(sorted, unsorted, are_apart)
+  sorted
 }
 
 pub fn notes_of(piece: Piece, passage: Passage) -> List<Note> {
   claim every note in result { is_true_to(note, piece) }
-  claim every note in result {
-    note.scale == passage.content.scale() and note.track == passage.track
-  }
+  claim every note in result { lies_in(note, passage) }
+  claim take_turns(result)
 
   // However a clip has been stretched, it has one note for each month, in order, with its figure.
   claim if passage.content is :clip(clip) {
@@ -71,6 +105,17 @@ pub fn notes_of(piece: Piece, passage: Passage) -> List<Note> {
         and note.figure == piece.series_by_id(clip.series).figures.get(clip.first + at)
         and note.start == passage.start + at * clip.pace
         and note.end == note.start + clip.pace
+        and note.has_year_tick == (clip.has_year_ticks and (clip.first + at) % 12 == 0)
+    }
+  }
+
+  claim if passage.content is :reference(reference) {
+    result.size == reference.figures.size and every at, note in result {
+      note.subject == :reference
+        and note.figure == reference.figures[at]
+        and note.start == passage.start + at * reference.pace
+        and note.end == note.start + reference.pace
+        and not note.has_year_tick
     }
   }
 
@@ -132,6 +177,19 @@ pub proof fn no_note_misleads(piece: Piece, one: Note, other: Note) {
 
 // The notes on tracks that aren't muted.
 pub fn heard(piece: Piece, notes: [Note]) -> List<Note> {
+  claim every note in result { notes.has(note) and not piece.track(note.track).is_muted }
+  claim every note in notes { piece.track(note.track).is_muted or result.has(note) }
+
+  // A track that isn't muted is heard whole, with each note once and in order.
+  claim every track in piece.tracks {
+    if not piece.track(track.id).is_muted {
+      on_track(result, track.id) == on_track(notes, track.id)
+    }
+  }
+
+  claim if is_in_order(notes) { is_in_order(result) }
+  claim if take_turns(notes) { take_turns(result) }
+
   notes.filter(note => not piece.track(note.track).is_muted)
 }
 
