@@ -61,13 +61,51 @@ pub fn Piece.track_name(self, id: Int) -> Text {
   }
 }
 
+// Whether a passage with this content plays the figure.
+pub spec fn Piece.plays(self, content: Content, figure: Figure) -> Bool {
+  match content {
+    :clip(clip) => any month in clip.first..=clip.last {
+      @series_by_id(clip.series).figures.get(month) == figure
+    }
+    :reference(reference) => reference.figures.has(figure)
+    :narration(_) => false
+  }
+}
+
+pub spec fn Piece.plays_on(self, scale: Int, figure: Figure) -> Bool {
+  any passage in @timeline.passages {
+    passage.content.scale() == scale and @plays(passage.content, figure)
+  }
+}
+
 // Every passage on a scale gets this one ladder, which is what makes the scale shared.
 pub fn Piece.ladder(self, scale: Int) -> Ladder {
+  spec range = @scale(scale).range
+
+  // Unless its range is fixed, it covers every figure that's played on it, muted or not.
+  claim if range is :fixed(chosen) {
+    result.span == chosen
+  } else {
+    every figure: Figure {
+      if @plays_on(scale, figure) { result.span.low <= figure <= result.span.high }
+    }
+  }
+
+  // A fitted one is no wider than that.
+  claim if range is :fitted and any figure: Figure { @plays_on(scale, figure) } {
+    @plays_on(scale, result.span.low) and @plays_on(scale, result.span.high)
+  }
+
   on_scale = @timeline.passages.filter(passage => passage.content.scale() == scale)
   @scale(scale).ladder(on_scale.flat_map(passage => @figures_in(passage.content)))
 }
 
 pub fn Piece.figures_in(self, content: Content) -> List<Figure> {
+  claim every figure in result { @plays(content, figure) }
+  claim every figure: Figure {
+    if @plays(content, figure) { result.has(figure) }
+  }
+
   match content {
     :clip(clip) => {
       series = @series_by_id(clip.series)

@@ -37,7 +37,18 @@ pub data Scale {
 
 // `figures` are all those that are played on the scale.
 pub fn Scale.ladder(self, figures: [Figure]) -> Ladder {
+  claim (result.tuning, result.octaves, result.register) == (@tuning, @octaves, @register)
   claim @range is :fixed(_) or figures.all(figure => result.span.low <= figure <= result.span.high)
+
+  // A span that was wider than it had to be would flatten changes for nothing.
+  spec bottom = result.span.low
+  spec top = result.span.high
+  claim match @range {
+    :fitted => figures.is_empty() or (figures.has(bottom) and figures.has(top))
+    :from_zero =>
+      bottom <= 0 <= top and (bottom == 0 or figures.has(bottom)) and (top == 0 or figures.has(top))
+    :fixed(chosen) => result.span == chosen
+  }
 
   (low, high) = (figures.min() else 0, figures.max() else 0)
   span = match @range {

@@ -78,6 +78,10 @@ pub fn notes(piece: Piece) -> List<Note> {
     result,
     piece.timeline.passages.flat_map(passage => notes_of(piece, passage)),
   )
+  claim every note in result {
+    if note.figure is some(figure) { piece.plays_on(note.scale, figure) }
+  }
+
   claim is_in_order(result) and take_turns(result)
   claim every note in result {
     any passage in piece.timeline.passages { lies_in(note, passage) }
@@ -95,6 +99,10 @@ pub fn notes(piece: Piece) -> List<Note> {
 pub fn notes_of(piece: Piece, passage: Passage) -> List<Note> {
   claim every note in result { is_true_to(note, piece) }
   claim every note in result { lies_in(note, passage) }
+  claim every note in result {
+    if note.figure is some(figure) { piece.plays(passage.content, figure) }
+  }
+
   claim take_turns(result)
 
   // However a clip has been stretched, it has one note for each month, in order, with its figure.
@@ -173,6 +181,16 @@ pub proof fn no_note_misleads(piece: Piece, one: Note, other: Note) {
   if one.figure is some(smaller) and other.figure is some(larger) and smaller <= larger {
     scale.larger_is_never_lower(piece.ladder(one.scale), smaller, larger)
   }
+}
+
+// No figure is squashed against the end of a scale whose range the page chooses.
+pub proof fn no_note_is_off_a_fitted_scale(piece: Piece, note: Note, figure: Figure) {
+  require notes(piece).has(note) and note.figure == figure
+  require piece.scale(note.scale).range is not :fixed(_)
+
+  claim piece.ladder(note.scale).span.low <= figure <= piece.ladder(note.scale).span.high
+
+  prove piece.plays_on(note.scale, figure)
 }
 
 // The notes on tracks that aren't muted.
