@@ -84,14 +84,14 @@ pub fn Timeline.retain(edit self, keep: fn(Passage) -> Bool) {
 }
 
 // A narration gap takes what follows it along as it grows or shrinks, so the tracks stay in step.
+// The list isn't sorted again, or what's pulled back could pass a clip that plays under the gap.
 pub fn Timeline.set_content(edit self, id: Int, content: Content) {
   passage = @get(id) else return
   growth = if content is :narration(_) { content.length() - passage.content.length() } else { 0 }
-  others = @passages.filter(other => other.id != id).map(other => {
+  @passages = pushed_apart(@passages.map(other => {
+    if other.id == id { return Passage { ..other, content } }
     if other.start >= passage.end() { moved(other, growth) } else { other }
-  })
-
-  self = Timeline.of([Passage { ..passage, content }] + others)
+  }))
 }
 
 fn moved(passage: Passage, by_ms: Int) -> Passage {

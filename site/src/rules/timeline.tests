@@ -66,6 +66,15 @@ fn months_heard(timeline: Timeline, track: Int) -> List<Int> {
   months
 }
 
+test "shortening narration doesn't pull later months ahead of those that play under it" {
+  var timeline = Timeline.of([])
+  spoken = timeline.add(0, 0, :narration(gap(5000)))
+  _ = timeline.split(timeline.add(1, 4400, year_of(100)), 6)
+  timeline.set_content(spoken, :narration(gap(1000)))
+  expect months_heard(timeline, 1) == List.filled_by(12, at => january + at)
+  expect layout(timeline) == [(0, 0, 1000), (1, 4400, 5000), (1, 5000, 5600)]
+}
+
 test "gaps never lose, repeat or reorder a month, and are always silent" (
   offset: Moment,
   paces: (Pace, Pace),
