@@ -18,3 +18,8 @@ test "a saved piece that's damaged is refused" {
 
   expect saved.contains(good) and decode(saved.replace(good, bad)) is none
 }
+
+test "a saved piece in which two passages share an id is refused" {
+  saved = json.encode(sample.piece())
+  expect saved.contains(`"id":9`) and decode(saved.replace(`"id":9`, `"id":8`)) is none
+}

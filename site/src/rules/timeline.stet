@@ -2,16 +2,60 @@
 import ./passage { Content, Narration, Passage }
 
 pub type Timeline { pub readonly passages: List<Passage> }
-  // A track plays one passage at a time, so no month can be hidden under another.
+  // A track plays one passage at a time, so no month can be hidden under another. Each track's
+  // passages are listed in the order that they're heard.
   claim every later in 0..@passages.size {
     every earlier in 0..later {
       @passages[earlier].track != @passages[later].track
         or @passages[earlier].end() <= @passages[later].start
     }
   }
+  // An edit finds its passage by id, so it would lose one that shared its id with another.
+  claim @passages.all_distinct(passage => passage.id)
+
+// Whether the passage is there, whole and on its track, though it may have been pushed later.
+pub spec fn Timeline.keeps(self, passage: Passage) -> Bool {
+  any kept in @passages {
+    kept == Passage { ..passage, start: kept.start } and kept.start >= passage.start
+  }
+}
+
+// Whether the passage with one id ends before the passage with another starts.
+pub spec fn Timeline.plays_before(self, first: Int, second: Int) -> Bool {
+  every one in @passages {
+    every other in @passages {
+      if one.id == first and other.id == second { one.end() <= other.start }
+    }
+  }
+}
 
 // Of two passages that start together on one track, the one that's first in the list stays.
 pub fn Timeline.of(passages: [Passage]) -> Timeline {
+  proved require passages.all_distinct(passage => passage.id)
+
+  // Every passage is kept, and there are no others.
+  claim result.passages.size == passages.size
+  claim every passage in passages { result.keeps(passage) }
+  claim every kept in result.passages {
+    any passage in passages { passage.id == kept.id }
+  }
+
+  // Each track plays them in the order of their starts.
+  claim every i, one in passages {
+    every j, other in passages {
+      if one.track == other.track
+          and (one.start < other.start or (one.start == other.start and i < j)) {
+        result.plays_before(one.id, other.id)
+      }
+    }
+  }
+
+  // A passage is only pushed as far as the end of another on its track.
+  claim every kept in result.passages {
+    passages.has(kept)
+      or any other in result.passages { other.track == kept.track and other.end() == kept.start }
+  }
+
   Timeline { passages: pushed_apart(passages.sorted_by(passage => passage.start)) }
 }
 
@@ -29,6 +73,12 @@ fn pushed_apart(passages: [Passage]) -> List<Passage> {
     }
   }
 
+  claim every at, passage in passages {
+    result[at].start == passage.start or any earlier in 0..at {
+      result[earlier].track == passage.track and result[earlier].end() == result[at].start
+    }
+  }
+
   var placed = List<Passage>()
   for passage in passages {
     placed.push(Passage { ..passage, start: max(passage.start, free_from(placed, passage.track)) })
@@ -40,6 +90,8 @@ fn pushed_apart(passages: [Passage]) -> List<Passage> {
 // When the last of a track's passages ends.
 pub fn free_from(passages: [Passage], track: Int) -> Int {
   claim every passage in passages { passage.track != track or passage.end() <= result }
+  claim result == 0
+    or any passage in passages { passage.track == track and passage.end() == result }
 
   var free = 0
   for passage in passages {
@@ -52,7 +104,15 @@ pub fn free_from(passages: [Passage], track: Int) -> Int {
 pub Timeline is StandIn {
   fn stand_in(self) -> List<Passage> { @passages }
 
-  fn from_stand_in(take passages: List<Passage>) -> Timeline? { Timeline.of(passages) }
+  fn from_stand_in(take passages: List<Passage>) -> Timeline? {
+    var ids = Set<Int>()
+    for passage in passages {
+      if ids.has(passage.id) { return none }
+      ids.add(passage.id)
+    }
+
+    Timeline.of(passages)
+  }
 }
 
 pub fn Timeline.length(self) -> Int { @passages.map(passage => passage.end()).max() else 0 }
@@ -69,6 +129,9 @@ fn Timeline.next_id(self) -> Int { (@passages.map(passage => passage.id).max() e
 
 // Returns the new passage's id.
 pub fn Timeline.add(edit self, track: Int, start: Size, content: Content) -> Int {
+  claim @keeps(Passage { id: result, track, start, content })
+  claim every other in old @passages { other.id != result and @keeps(other) }
+
   id = @next_id()
   @put(Passage { id, track, start, content })
   id
@@ -76,6 +139,24 @@ pub fn Timeline.add(edit self, track: Int, start: Size, content: Content) -> Int
 
 // Replaces the passage that has the same id.
 pub fn Timeline.put(edit self, passage: Passage) {
+  claim @keeps(passage)
+  claim every other in old @passages { other.id == passage.id or @keeps(other) }
+  claim every kept in @passages {
+    kept.id == passage.id or any other in old @passages { other.id == kept.id }
+  }
+
+  // It may pass the others, but they don't pass each other.
+  claim every one in old @passages {
+    every other in old @passages {
+      if one.id != passage.id
+          and other.id != passage.id
+          and one.track == other.track
+          and one.start < other.start {
+        @plays_before(one.id, other.id)
+      }
+    }
+  }
+
   self = Timeline.of([passage] + @passages.filter(other => other.id != passage.id))
 }
 
