@@ -10,6 +10,47 @@ pub type Grip = body | end
 pub data Gesture { passage: Int, grip: Grip, by_ms: Int, tracks: Int = 0, snap: Int = 0 }
 
 pub fn Gesture.apply(self, edit piece: Piece) {
+  spec before = (old piece).timeline
+  claim identical(piece, Piece { ..old piece, timeline: piece.timeline })
+
+  // A stretch leaves every track with the same months, each as often and in the same order.
+  claim if @grip is :end { piece.timeline.has_months_of(before) }
+
+  // It does stretch the passage, from where it starts, to within `snap` of the length that's asked
+  // for.
+  claim if @grip is :end and before.get(@passage) is some(held) {
+    any length: Int {
+      (length - held.content.length() - @by_ms).abs() <= max(0, @snap)
+        and piece.timeline.passages.has(Passage { ..held, content: held.content.stretched(length) })
+    }
+  }
+
+  // A move changes no passage's content, adds none, and takes no other off its track.
+  claim if @grip is :body {
+    every was in before.passages {
+      any now in piece.timeline.passages {
+        (now.id, now.content) == (was.id, was.content)
+          and (was.id == @passage or now.track == was.track)
+      }
+    }
+  }
+
+  claim every now in piece.timeline.passages {
+    any was in before.passages { was.id == now.id }
+  }
+
+  // The passages that aren't held stay in order.
+  claim every one in before.passages {
+    every other in before.passages {
+      if one.id != @passage
+          and other.id != @passage
+          and one.track == other.track
+          and one.start < other.start {
+        piece.timeline.plays_before(one.id, other.id)
+      }
+    }
+  }
+
   held = piece.timeline.get(@passage) else return
   others = piece.timeline.passages.filter(other => other.id != held.id)
   edges = others.flat_map(other => [Int(other.start), other.end()])

@@ -1,5 +1,5 @@
 // A passage is anything that lies on the timeline.
-import ./clip { Clip, Pace }
+import ./clip { Clip, Pace, Played }
 import ./figure { Figure }
 
 // The id of the track that holds the narration, and nothing else.
@@ -34,6 +34,10 @@ pub fn Content.length(self) -> Int {
   }
 }
 
+pub spec fn Content.months(self) -> [Played] {
+  if self is :clip(clip) { clip.months() } else { [] }
+}
+
 pub fn Content.scale(self) -> Int? {
   match self {
     :clip(clip) => clip.scale
@@ -52,6 +56,7 @@ pub fn Content.on_scale(self, scale: Int) -> Content {
 
 pub fn Content.stretched(self, length: Int) -> Content {
   claim if self is :clip(clip) { result == :clip(clip.stretched(length)) }
+  claim result.months() == @months() and result.scale() == @scale()
 
   match self {
     :clip(clip) => :clip(clip.stretched(length))

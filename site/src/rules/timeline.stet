@@ -1,5 +1,8 @@
 // Where the passages lie. A passage that's in another's way is pushed later, and is never covered.
+import ./clip { Played }
 import ./passage { Content, Narration, Passage }
+
+part proofs/timeline
 
 pub type Timeline { pub readonly passages: List<Passage> }
   // A track plays one passage at a time, so no month can be hidden under another. Each track's
@@ -12,6 +15,17 @@ pub type Timeline { pub readonly passages: List<Passage> }
   }
   // An edit finds its passage by id, so it would lose one that shared its id with another.
   claim @passages.all_distinct(passage => passage.id)
+
+pub spec fn months_in(passages: [Passage], track: Int) -> [Played] {
+  passages.flat_map(passage => if passage.track == track { passage.content.months() } else { [] })
+}
+
+// Whether each track plays just the months that it did, as often and in the same order.
+pub spec fn Timeline.has_months_of(self, earlier: Timeline) -> Bool {
+  every track: Int {
+    months_in(@passages, track) == months_in(earlier.passages, track)
+  }
+}
 
 // Whether the passage is there, whole and on its track, though it may have been pushed later.
 pub spec fn Timeline.keeps(self, passage: Passage) -> Bool {
@@ -59,6 +73,20 @@ pub fn Timeline.of(passages: [Passage]) -> Timeline {
   Timeline { passages: pushed_apart(passages.sorted_by(passage => passage.start)) }
 }
 
+// Whether nothing overlaps on this passage's track, as far as this passage.
+spec fn is_clear_up_to(passages: [Passage], at: Int) -> Bool {
+  require 0 <= at < passages.size
+
+  every later in 0..=at {
+    every earlier in 0..later {
+      if passages[earlier].track == passages[at].track
+          and passages[later].track == passages[at].track {
+        passages[earlier].end() <= passages[later].start
+      }
+    }
+  }
+}
+
 fn pushed_apart(passages: [Passage]) -> List<Passage> {
   // Nothing is dropped, shortened or moved earlier.
   claim result.size == passages.size
@@ -77,6 +105,10 @@ fn pushed_apart(passages: [Passage]) -> List<Passage> {
     result[at].start == passage.start or any earlier in 0..at {
       result[earlier].track == passage.track and result[earlier].end() == result[at].start
     }
+  }
+
+  claim every at, passage in passages {
+    if is_clear_up_to(passages, at) { result[at] == passage }
   }
 
   var placed = List<Passage>()
@@ -167,12 +199,36 @@ pub fn Timeline.retain(edit self, keep: fn(Passage) -> Bool) {
 // A narration gap takes what follows it along as it grows or shrinks, so the tracks stay in step.
 // The list isn't sorted again, or what's pulled back could pass a clip that plays under the gap.
 pub fn Timeline.set_content(edit self, id: Int, content: Content) {
+  // That passage gets the content. The others can only move, and none passes another on its track.
+  claim @passages.size == old @passages.size
+  claim every at, was in old @passages {
+    @passages[at]
+      == if was.id == id {
+        Passage { ..was, content }
+      } else {
+        Passage { ..was, start: @passages[at].start }
+      }
+  }
+
+  // Only narration moves the other tracks.
+  claim if content is not :narration(_) and old @get(id) is some(changed) {
+    every at, was in old @passages { was.track == changed.track or @passages[at] == was }
+  }
+
+  claim if old @get(id) is some(was) and content.months() == was.content.months() {
+    @has_months_of(old self)
+  }
+
   passage = @get(id) else return
   growth = if content is :narration(_) { content.length() - passage.content.length() } else { 0 }
   @passages = pushed_apart(@passages.map(other => {
     if other.id == id { return Passage { ..other, content } }
     if other.start >= passage.end() { moved(other, growth) } else { other }
   }))
+
+  proof if content.months() == passage.content.months() {
+    same_months(@passages, (old self).passages)
+  }
 }
 
 fn moved(passage: Passage, by_ms: Int) -> Passage {
