@@ -92,6 +92,9 @@ pub fn Clip.cut(self, months: Int) -> (Clip, Clip)? {
       and left.last + 1 == right.first
       and right.last == @last
       and left.length() + right.length() == @length()
+      and left == Clip { ..self, last: left.last }
+      and right == Clip { ..self, first: @first + months }
+      and left.months() + right.months() == @months()
   }
 
   if months <= 0 or months >= @month_count() { return none }

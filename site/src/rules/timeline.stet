@@ -237,17 +237,56 @@ fn moved(passage: Passage, by_ms: Int) -> Passage {
 
 // Cuts a clip after this many months, and returns the id of its second part.
 pub fn Timeline.split(edit self, id: Int, months: Int) -> Int? {
-  passage = try @get(id)
-  :clip(clip) = passage.content else return none
+  claim @has_months_of(old self)
+
+  // The second part takes over just as the first ends, and nothing else changes.
+  claim if old @get(id) is some(whole)
+      and whole.content is :clip(clip)
+      and clip.cut(months) is some((left, right)) {
+    result is some(second)
+      and @passages.size == old @passages.size + 1
+      and @passages.has(Passage { ..whole, content: :clip(left) })
+      and @passages.has(Passage {
+        ..whole,
+        id: second,
+        start: whole.start + left.length(),
+        content: :clip(right),
+      })
+  } else {
+    result is none and identical(self, old self)
+  }
+
+  claim every other in old @passages { other.id == id or @passages.has(other) }
+
+  at = try @passages.find_where(passage => passage.id == id)
+  whole = copy @passages[at]
+  :clip(clip) = whole.content else return none
   (left, right) = try clip.cut(months)
-  @put(Passage { ..passage, content: :clip(left) })
-  @add(passage.track, passage.start + left.length(), :clip(right))
+  second = @next_id()
+  @passages[at].content = :clip(left)
+  @passages.insert(at + 1, Passage {
+    ..whole,
+    id: second,
+    start: whole.start + left.length(),
+    content: :clip(right),
+  })
+
+  proof cutting_keeps_months((old self).passages, at, @passages)
+  second
 }
 
 // Makes a silence on every track, as soon after `time` as the months that are sounding have ended.
 // Returns when the silence starts.
 pub fn Timeline.open_gap(edit self, time: Size, length: Size) -> Size {
+  claim @has_months_of(old self)
+  claim every passage in @passages { passage.end() <= result or result + length <= passage.start }
+  claim result == time
+    or (result > time
+      and any passage in @passages { passage.start < time and passage.end() == result })
+
   for passage in copy @passages {
+    invariant @has_months_of(old self)
+
     if passage.content is :clip(clip) {
       _ = @split(passage.id, (time - passage.start).ceil_div(clip.pace))
     }
@@ -258,11 +297,9 @@ pub fn Timeline.open_gap(edit self, time: Size, length: Size) -> Size {
   resumes =
     @passages.map(passage => passage.start).filter(begins => begins >= time).min() else start
   shift = length + max(0, start - resumes)
-  self = Timeline.of(@passages.map(other => if other.start >= time {
-    moved(other, shift)
-  } else {
-    other
-  }))
+  spec cut = @passages
+  @passages = @passages.map(other => if other.start >= time { moved(other, shift) } else { other })
+  proof same_months(@passages, cut)
 
   start
 }

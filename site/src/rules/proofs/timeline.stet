@@ -9,3 +9,14 @@ proof fn same_months(one: [Passage], other: [Passage]) {
 
   claim every track: Int { months_in(one, track) == months_in(other, track) }
 }
+
+proof fn cutting_keeps_months(before: [Passage], at: Int, after: [Passage]) {
+  require 0 <= at < before.size and after.size == before.size + 1
+  require after[..at] == before[..at] and after[at + 2..] == before[at + 1..]
+  require after[at].track == before[at].track and after[at + 1].track == before[at].track
+  require after[at].content.months() + after[at + 1].content.months() == before[at].content.months()
+  claim every track: Int { months_in(after, track) == months_in(before, track) }
+
+  prove before == before[..at] + [before[at]] + before[at + 1..]
+  prove after == before[..at] + [after[at]] + [after[at + 1]] + before[at + 1..]
+}
