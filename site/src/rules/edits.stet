@@ -56,6 +56,8 @@ pub fn append_clip(edit piece: Piece, series_id: Int) -> Int {
 // Makes room for three notes that give a scale's bottom, middle and top. Returns their passage's
 // id.
 pub fn insert_reference(edit piece: Piece, scale: Int, track: Int, time: Size) -> Int {
+  claim piece.timeline.has_months_of((old piece).timeline)
+
   span = piece.ladder(scale).span
   notes = Content.reference(Reference {
     scale,

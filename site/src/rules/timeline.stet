@@ -43,6 +43,27 @@ pub spec fn Timeline.plays_before(self, first: Int, second: Int) -> Bool {
   }
 }
 
+// Whether nothing on any track sounds in this stretch of time.
+pub spec fn Timeline.is_free(self, from: Int, until: Int) -> Bool {
+  every passage in @passages { passage.end() <= from or until <= passage.start }
+}
+
+spec fn are_apart(passages: [Passage]) -> Bool {
+  every one in passages {
+    every other in passages {
+      one.id == other.id or one.track != other.track or not one.overlaps(other)
+    }
+  }
+}
+
+spec fn clips_on(passages: [Passage], track: Int) -> [Passage] {
+  passages.filter(passage => passage.track == track and passage.content is :clip(_))
+}
+
+spec fn are_in_order(passages: [Passage]) -> Bool {
+  every at in 1..passages.size { passages[at - 1].start < passages[at].start }
+}
+
 // Of two passages that start together on one track, the one that's first in the list stays.
 pub fn Timeline.of(passages: [Passage]) -> Timeline {
   proved require passages.all_distinct(passage => passage.id)
@@ -70,6 +91,33 @@ pub fn Timeline.of(passages: [Passage]) -> Timeline {
       or any other in result.passages { other.track == kept.track and other.end() == kept.start }
   }
 
+  // If none is in another's way, as in a timeline that was saved, none moves.
+  claim if are_apart(passages) {
+    every passage in passages { result.passages.has(passage) }
+  }
+
+  claim every track: Int {
+    if are_in_order(clips_on(passages, track)) {
+      months_in(result.passages, track) == months_in(passages, track)
+    }
+  }
+
+  spec sorted = passages.sorted_by(passage => passage.start)
+  prove sorted.all_distinct(passage => passage.id)
+  prove if are_apart(passages) { are_apart(sorted) }
+  prove if are_apart(passages) {
+    every at in 0..sorted.size { is_clear_up_to(sorted, at) }
+  }
+
+  prove every track: Int {
+    if are_in_order(clips_on(passages, track)) {
+      months_in(sorted, track) == months_in(passages, track)
+    }
+  } by {
+    sorting_keeps_months(sorted, passages, track)
+  }
+
+  prove every passage in passages { sorted.has(passage) }
   Timeline { passages: pushed_apart(passages.sorted_by(passage => passage.start)) }
 }
 
@@ -111,11 +159,15 @@ fn pushed_apart(passages: [Passage]) -> List<Passage> {
     if is_clear_up_to(passages, at) { result[at] == passage }
   }
 
+  claim if every at in 0..passages.size { is_clear_up_to(passages, at) } { result == passages }
+  claim every track: Int { months_in(result, track) == months_in(passages, track) }
+
   var placed = List<Passage>()
   for passage in passages {
     placed.push(Passage { ..passage, start: max(passage.start, free_from(placed, passage.track)) })
   }
 
+  proof same_months(placed, passages)
   placed
 }
 
@@ -163,6 +215,13 @@ fn Timeline.next_id(self) -> Int { (@passages.map(passage => passage.id).max() e
 pub fn Timeline.add(edit self, track: Int, start: Size, content: Content) -> Int {
   claim @keeps(Passage { id: result, track, start, content })
   claim every other in old @passages { other.id != result and @keeps(other) }
+  claim if content is not :clip(_) { @has_months_of(old self) }
+
+  // Where there's room for it, nothing moves.
+  claim if old @is_free(start, start + content.length()) {
+    @passages.has(Passage { id: result, track, start, content })
+      and every other in @passages { other.id == result or (old @passages).has(other) }
+  }
 
   id = @next_id()
   @put(Passage { id, track, start, content })
@@ -189,7 +248,26 @@ pub fn Timeline.put(edit self, passage: Passage) {
     }
   }
 
-  self = Timeline.of([passage] + @passages.filter(other => other.id != passage.id))
+  claim if passage.content is not :clip(_) and old @get(passage.id) is none {
+    @has_months_of(old self)
+  }
+
+  claim if old @is_free(passage.start, passage.end()) {
+    @passages.has(passage)
+      and every other in @passages { other == passage or (old @passages).has(other) }
+  }
+
+  listed = [passage] + @passages.filter(other => other.id != passage.id)
+  prove if @get(passage.id) is none { listed == [passage] + @passages }
+  prove every track: Int {
+    if passage.content is not :clip(_) and @get(passage.id) is none {
+      clips_on(listed, track) == clips_on(@passages, track)
+        and months_in(listed, track) == months_in(@passages, track)
+    }
+  }
+
+  prove every track: Int { are_in_order(clips_on(@passages, track)) }
+  self = Timeline.of(listed)
 }
 
 pub fn Timeline.retain(edit self, keep: fn(Passage) -> Bool) {
@@ -279,7 +357,7 @@ pub fn Timeline.split(edit self, id: Int, months: Int) -> Int? {
 // Returns when the silence starts.
 pub fn Timeline.open_gap(edit self, time: Size, length: Size) -> Size {
   claim @has_months_of(old self)
-  claim every passage in @passages { passage.end() <= result or result + length <= passage.start }
+  claim @is_free(result, result + length)
   claim result == time
     or (result > time
       and any passage in @passages { passage.start < time and passage.end() == result })
@@ -319,6 +397,14 @@ pub fn Timeline.remove(edit self, id: Int) {
 }
 
 pub fn Timeline.insert_narration(edit self, time: Size, narration: Narration) -> Int {
+  claim @has_months_of(old self)
+
+  // The presenter has the air to themselves.
+  claim @get(result) is some(spoken)
+    and spoken.content == :narration(narration)
+    and spoken.start >= time
+    and every other in @passages { other.id == result or not other.overlaps(spoken) }
+
   start = @open_gap(time, narration.length)
   @add(passage.narration_track, start, :narration(narration))
 }

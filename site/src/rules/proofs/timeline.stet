@@ -20,3 +20,29 @@ proof fn cutting_keeps_months(before: [Passage], at: Int, after: [Passage]) {
   prove before == before[..at] + [before[at]] + before[at + 1..]
   prove after == before[..at] + [after[at]] + [after[at + 1]] + before[at + 1..]
 }
+
+proof fn sorting_keeps_months(sorted: [Passage], passages: [Passage], track: Int) {
+  require is_permutation(sorted, passages) and are_in_order(clips_on(passages, track))
+  require every later in 0..sorted.size {
+    every earlier in 0..later { sorted[earlier].start <= sorted[later].start }
+  }
+
+  claim months_in(sorted, track) == months_in(passages, track)
+
+  permutation_filter(
+    sorted,
+    passages,
+    passage => passage.track == track and passage.content is :clip(_),
+  )
+  permutation_sorted(
+    clips_on(sorted, track),
+    clips_on(passages, track),
+    (one, other) => one.start < other.start,
+  )
+  only_clips_have_months(sorted, track)
+  only_clips_have_months(passages, track)
+}
+
+proof fn only_clips_have_months(passages: [Passage], track: Int) {
+  claim months_in(clips_on(passages, track), track) == months_in(passages, track)
+}
