@@ -27,11 +27,15 @@ pub type Sound = tone(Cents) | hiss
 pub data Beat { key month: Month, figure: Figure?, sound: Sound, start: Int, end: Int }
 
 // All that a clip says about one of its months, apart from when it sounds and for how long.
-pub spec data Played { series: Int, scale: Int, month: Int, has_year_ticks: Bool }
+pub spec data Played { series: Int, scale: Int, month: Int, has_year_tick: Bool }
 
 pub spec fn Clip.months(self) -> [Played] {
-  range_list(@first, @last + 1)
-    .map(month => Played { series: @series, scale: @scale, month, has_year_ticks: @has_year_ticks })
+  range_list(@first, @last + 1).map(month => Played {
+    series: @series,
+    scale: @scale,
+    month,
+    has_year_tick: @has_year_ticks and month % 12 == 0,
+  })
 }
 
 pub fn Clip.month_count(self) -> Int { @last - @first + 1 }

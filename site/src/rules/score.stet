@@ -1,12 +1,14 @@
 // The notes that a piece comes to. What's played, drawn, checked and exported is all made from
 // these.
-import ./clip { Clip, Sound }
+import ./clip { Clip, Played, Sound }
 import ./figure { Figure }
 import ./month { Month }
 import ./passage { Passage, Reference }
 import ./piece { Piece }
 import ./pitch { Cents }
 import ./scale
+import ./timeline { months_in }
+import ./track { Track }
 
 part proofs/score
 
@@ -64,6 +66,15 @@ pub spec fn on_track(notes: [Note], track: Int) -> [Note] {
   notes.filter(note => note.track == track)
 }
 
+// The months that some notes stand for, in order.
+pub spec fn months_of(notes: [Note]) -> [Played] {
+  notes.flat_map(note => if note.subject is :month(series, month) {
+    [Played { series, scale: note.scale, month, has_year_tick: note.has_year_tick }]
+  } else {
+    []
+  })
+}
+
 pub spec fn lies_in(note: Note, passage: Passage) -> Bool {
   note.passage == passage.id
     and note.track == passage.track
@@ -87,12 +98,27 @@ pub fn notes(piece: Piece) -> List<Note> {
     any passage in piece.timeline.passages { lies_in(note, passage) }
   }
 
+  // Each track has the months of its clips, once each and in order.
+  claim every track: Int {
+    months_of(on_track(result, track)) == months_in(piece.timeline.passages, track)
+  }
+
   laid = piece.timeline.passages.flat_map(passage => notes_of(piece, passage))
   spec unsorted = laid
   proof passages_take_turns(piece, piece.timeline.passages.size)
   prove take_turns(unsorted)
   sorted = laid.sorted_by(note => note.start)
   proof permutation_all_pairs(sorted, unsorted, are_apart)
+  prove every track: Int { on_track(sorted, track) == on_track(unsorted, track) } by {
+    sorting_keeps_each_track(sorted, unsorted, track)
+  }
+
+  prove every track: Int {
+    months_of(on_track(unsorted, track)) == months_in(piece.timeline.passages, track)
+  } by {
+    passages_give_their_months(piece, piece.timeline.passages.size, track)
+  }
+
   sorted
 }
 
@@ -103,7 +129,7 @@ pub fn notes_of(piece: Piece, passage: Passage) -> List<Note> {
     if note.figure is some(figure) { piece.plays(passage.content, figure) }
   }
 
-  claim take_turns(result)
+  claim take_turns(result) and months_of(result) == passage.content.months()
 
   // However a clip has been stretched, it has one note for each month, in order, with its figure.
   claim if passage.content is :clip(clip) {
@@ -211,6 +237,21 @@ pub fn heard(piece: Piece, notes: [Note]) -> List<Note> {
   notes.filter(note => not piece.track(note.track).is_muted)
 }
 
+// What's played, checked and exported for a track that isn't muted is each month of each of its
+// clips, exactly once and in order. So an edit that claims `has_months_of` changes none of that.
+pub proof fn every_month_is_heard(piece: Piece, track: Track) {
+  require piece.tracks.has(track) and not piece.track(track.id).is_muted
+
+  claim if notes(piece) returns all and heard(piece, all) returns audible {
+    months_of(on_track(audible, track.id)) == months_in(piece.timeline.passages, track.id)
+  }
+}
+
 pub fn sounding_at(notes: [Note], time: Int) -> List<Note> {
+  claim every note in result { notes.has(note) and note.start <= time < note.end }
+  claim every note in notes {
+    if note.start <= time < note.end { result.has(note) }
+  }
+
   notes.filter(note => note.start <= time < note.end).sorted_by(note => note.track)
 }
