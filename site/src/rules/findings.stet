@@ -21,6 +21,8 @@ pub data Finding { passage: Passage, problem: Problem }
 
 // `notes` are those that are heard, in order of time.
 pub fn all(piece: Piece, notes: [Note]) -> List<Finding> {
+  proved require score.is_in_order(notes)
+
   lost = flattening.lost(piece, flattening.changes(piece, notes))
   clashes = masking.clashes(piece, notes)
   var found = List<Finding>()

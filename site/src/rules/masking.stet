@@ -1,6 +1,6 @@
 // Finds notes on different tracks that cover each other up.
 import ./piece { Piece }
-import ./score { Note }
+import ./score { Note, is_in_order }
 
 // Two tones blur together within about a minor third, which is the ear's critical band in this
 // range. Different voices are easier to hold apart.
@@ -11,6 +11,8 @@ const other_voice_reach = 200
 pub data Clash { one: Note, other: Note }
 
 fn masks(piece: Piece, one: Note, other: Note) -> Bool {
+  claim result == cover_each_other(piece, one, other)
+
   one.track != other.track and sound_together(one, other) and sound_alike(piece, one, other)
 }
 
@@ -35,22 +37,39 @@ fn sound_alike(piece: Piece, one: Note, other: Note) -> Bool {
   }
 }
 
-spec fn is_in_order(notes: [Note]) -> Bool {
-  every j in 0..notes.size {
-    every i in 0..j { notes[i].start <= notes[j].start }
-  }
-}
+// The rule as README.md gives it, with its own numbers, so that a slip in the code above shows.
+pub spec fn cover_each_other(piece: Piece, one: Note, other: Note) -> Bool {
+  shared = min(one.end, other.end) - max(one.start, other.start)
+  if one.track == other.track or shared <= 0 { return false }
+  if 4 * shared < one.end - one.start and 4 * shared < other.end - other.start { return false }
 
-spec fn is_covered(piece: Piece, one: Note, other: Note, found: [Clash]) -> Bool {
-  not masks(piece, one, other) or found.has(Clash { one, other })
+  first = piece.track(one.track)
+  second = piece.track(other.track)
+  are_in_opposite_ears = (first.side, second.side) is (:left, :right) | (:right, :left)
+  if piece.audience is :headphones and are_in_opposite_ears { return false }
+
+  semitones = if first.voice == second.voice { 3 } else { 2 }
+  if one.sound is :tone(a) and other.sound is :tone(b) {
+    return a - semitones * 100 < b < a + semitones * 100
+  }
+
+  one.sound is :hiss and other.sound is :hiss
 }
 
 // `notes` are in order of time, so each needs comparing only with those that start before it ends.
 pub fn clashes(piece: Piece, notes: [Note]) -> List<Clash> {
-  claim every clash in result { masks(piece, clash.one, clash.other) }
-  claim if is_in_order(notes) {
-    every i in 0..notes.size {
-      every j in i + 1..notes.size { is_covered(piece, notes[i], notes[j], result) }
+  proved require is_in_order(notes)
+  claim every clash in result {
+    notes.has(clash.one)
+      and notes.has(clash.other)
+      and cover_each_other(piece, clash.one, clash.other)
+  }
+
+  claim every i in 0..notes.size {
+    every j in i + 1..notes.size {
+      if cover_each_other(piece, notes[i], notes[j]) {
+        result.has(Clash { one: notes[i], other: notes[j] })
+      }
     }
   }
 
@@ -63,4 +82,15 @@ pub fn clashes(piece: Piece, notes: [Note]) -> List<Clash> {
   }
 
   found
+}
+
+// What a listener relies on: on the radio, two tracks that strike the same sound at once are always
+// flagged, whatever their voices, ears and paces.
+pub proof fn a_unison_always_clashes(piece: Piece, one: Note, other: Note) {
+  require piece.audience is :radio and one.track != other.track and one.sound == other.sound
+  require one.start == other.start and one.start < one.end and other.start < other.end
+  require piece.tracks.any(it => it.id == one.track)
+    and piece.tracks.any(it => it.id == other.track)
+
+  claim cover_each_other(piece, one, other)
 }

@@ -247,6 +247,17 @@ pub proof fn every_month_is_heard(piece: Piece, track: Track) {
   }
 }
 
+// The page keeps its notes in one of these, so that whatever reads them knows they're in order.
+pub type Score { pub readonly notes: List<Note>, pub readonly heard: List<Note> }
+  claim is_in_order(@heard)
+
+pub fn Score.of(piece: Piece) -> Score {
+  claim result.notes == notes(piece) and result.heard == heard(piece, result.notes)
+
+  all = notes(piece)
+  Score { heard: heard(piece, all), notes: all }
+}
+
 pub fn sounding_at(notes: [Note], time: Int) -> List<Note> {
   claim every note in result { notes.has(note) and note.start <= time < note.end }
   claim every note in notes {

@@ -2,7 +2,7 @@
 import ../rules/findings
 import ./studio
 
-pub live found = findings.all(studio.piece, studio.heard)
+pub live found = findings.all(studio.piece, studio.scored.heard)
 
 // Each note that a finding is about, by its passage and its start.
 pub live flagged =

@@ -5,7 +5,7 @@ import widgets/toasts
 import ../rules/gesture { Gesture }
 import ../rules/piece { Piece, decode, max_minutes }
 import ../rules/sample
-import ../rules/score
+import ../rules/score { Score }
 import ../rules/series { Series }
 
 // Undo would erase what another tab has saved, so a change from there ends the history.
@@ -34,8 +34,9 @@ pub live piece = {
 }
 
 pub live selected = @selected_id.map(id => @piece.timeline.get(id)) else none
-pub live notes = score.notes(@piece)
-pub live heard = score.heard(@piece, @notes)
+pub live scored = Score.of(@piece)
+pub live notes = @scored.notes
+pub live heard = @scored.heard
 pub live length = @piece.timeline.length()
 pub live saved_length = @saved.value.timeline.length()
 pub live can_undo = @history.can_undo()
