@@ -5,7 +5,10 @@ import ./masking { Clash }
 import ./naming
 import ./passage { Narration, Passage, narration_track }
 import ./piece { Piece }
-import ./score { Note }
+import ./score { Note, come_from, lies_in }
+import ./timeline { comes_first }
+
+part proofs/findings
 
 pub type Problem =
   | flattened(List<Change>)
@@ -19,27 +22,107 @@ pub type Problem =
 
 pub data Finding { passage: Passage, problem: Problem }
 
+spec fn lists_change(found: [Finding], change: Change) -> Bool {
+  any finding in found {
+    finding.passage.id == change.after.passage
+      and finding.problem is :flattened(changes)
+      and changes.has(change)
+  }
+}
+
+spec fn lists_lost_changes(found: [Finding], piece: Piece, line: [Note]) -> Bool {
+  every to in 0..line.size {
+    every from in 0..to {
+      if flattening.are_compared(line, from, to)
+          and flattening.is_too_small(Change { before: line[from], after: line[to] }, piece) {
+        lists_change(found, Change { before: line[from], after: line[to] })
+      }
+    }
+  }
+}
+
+spec fn lists_clash(found: [Finding], clash: Clash) -> Bool {
+  any finding in found {
+    finding.problem is :masked(_, clashes) and clashes.has(clash)
+  }
+}
+
 // `notes` are those that are heard, in order of time.
 pub fn all(piece: Piece, notes: [Note]) -> List<Finding> {
   proved require score.is_in_order(notes)
 
+  // Every change that's too small to hear, and every pair of notes that mask, reaches the list.
+  claim if come_from(notes, piece) {
+    every track in piece.tracks {
+      lists_lost_changes(result, piece, score.on_track(notes, track.id))
+    }
+  }
+
+  claim if come_from(notes, piece) {
+    every i in 0..notes.size {
+      every j in i + 1..notes.size {
+        if masking.cover_each_other(piece, notes[i], notes[j]) {
+          lists_clash(result, Clash { one: notes[i], other: notes[j] })
+        }
+      }
+    }
+  }
+
+  // Neither is a false alarm.
+  claim every finding in result {
+    match finding.problem {
+      :flattened(changes) => changes.size > 0
+        and every change in changes { flattening.is_too_small(change, piece) }
+      :masked(_, pairs) => pairs.size > 0
+        and every pair in pairs { masking.cover_each_other(piece, pair.one, pair.other) }
+      else => true
+    }
+  }
+
   lost = flattening.lost(piece, flattening.changes(piece, notes))
   clashes = masking.clashes(piece, notes)
+  passages = piece.timeline.in_order()
   var found = List<Finding>()
-  for passage in piece.timeline.in_order() {
+  for at, passage in passages {
+    invariant every done in 0..at { lists_changes_of(found, passages[done], lost) }
+    invariant every done in 0..at { lists_clashes_of(found, piece, passages[done], clashes) }
+    invariant every finding in found { is_drawn_from(finding.problem, lost, clashes) }
+
     problems = if passage.content is :narration(narration) {
       narration_problems(passage, narration, notes)
     } else {
       scale_problems(piece, passage, notes, lost) + masking_problems(piece, passage, clashes)
     }
 
-    for problem in problems { found.push(Finding { passage, problem }) }
+    spec earlier = found
+    found.append(problems.map(problem => Finding { passage, problem }))
+    prove every finding in earlier { found.has(finding) }
+    prove every problem in problems { found.has(Finding { passage, problem }) }
+    prove lists_changes_of(found, passage, lost)
+    prove lists_clashes_of(found, piece, passage, clashes)
+  }
+
+  prove every passage in piece.timeline.passages { lists_changes_of(found, passage, lost) }
+  prove every passage in piece.timeline.passages {
+    lists_clashes_of(found, piece, passage, clashes)
+  }
+
+  prove if come_from(notes, piece) {
+    every change in lost { lists_change(found, change) }
+  }
+
+  prove every clash in clashes {
+    if come_from(notes, piece) { lists_clash(found, clash) }
+  } by {
+    a_clash_has_two_passages(piece, clash)
   }
 
   found
 }
 
 fn narration_problems(passage: Passage, narration: Narration, notes: [Note]) -> List<Problem> {
+  claim every problem in result { problem is :talked_over(_) | :rushed(_) }
+
   var problems = List<Problem>()
   under = notes.filter(note => note.start < passage.end() and passage.start < note.end)
   if not under.is_empty() { problems.push(:talked_over(under)) }
@@ -48,6 +131,19 @@ fn narration_problems(passage: Passage, narration: Narration, notes: [Note]) -> 
 }
 
 fn scale_problems(piece: Piece, passage: Passage, notes: [Note], lost: [Change]) -> List<Problem> {
+  claim every change in lost {
+    if change.after.passage == passage.id and passage.content is not :narration(_) {
+      any problem in result { problem is :flattened(changes) and changes.has(change) }
+    }
+  }
+
+  claim every problem in result {
+    problem is not :masked(_, _)
+      and if problem is :flattened(changes) {
+        changes.size > 0 and every change in changes { lost.has(change) }
+      }
+  }
+
   scale = passage.content.scale() else return []
   var problems = List<Problem>()
   own = lost.filter(change => change.after.passage == passage.id)
@@ -68,8 +164,34 @@ fn scale_problems(piece: Piece, passage: Passage, notes: [Note], lost: [Change])
 
 // A clash is reported once, for whichever of its two passages comes in later.
 fn masking_problems(piece: Piece, passage: Passage, clashes: [Clash]) -> List<Problem> {
+  claim every other in piece.timeline.passages {
+    every clash in clashes {
+      if piece.timeline.passages.has(passage)
+          and comes_first(other, passage)
+          and other.overlaps(passage)
+          and is_between(clash, other, passage) {
+        any problem in result { problem is :masked(_, shared) and shared.has(clash) }
+      }
+    }
+  }
+
+  claim every problem in result {
+    problem is :masked(_, shared)
+      and shared.size > 0
+      and every clash in shared { clashes.has(clash) }
+  }
+
+  passages = piece.timeline.in_order()
   var problems = List<Problem>()
-  for other in piece.timeline.in_order() {
+  for at, other in passages {
+    invariant every done in 0..at {
+      every clash in clashes {
+        if passages[done].overlaps(passage) and is_between(clash, passages[done], passage) {
+          any problem in problems { problem is :masked(_, shared) and shared.has(clash) }
+        }
+      }
+    }
+
     if other.id == passage.id { break }
     if not other.overlaps(passage) { continue }
     shared = clashes.filter(clash => {

@@ -82,6 +82,12 @@ pub spec fn lies_in(note: Note, passage: Passage) -> Bool {
     and passage.start <= note.start < note.end <= passage.end()
 }
 
+pub spec fn come_from(notes: [Note], piece: Piece) -> Bool {
+  every note in notes {
+    any passage in piece.timeline.passages { lies_in(note, passage) }
+  }
+}
+
 // Every note of the piece, including those on muted tracks, in order of time.
 pub fn notes(piece: Piece) -> List<Note> {
   claim every note in result { is_true_to(note, piece) }
@@ -94,9 +100,7 @@ pub fn notes(piece: Piece) -> List<Note> {
   }
 
   claim is_in_order(result) and take_turns(result)
-  claim every note in result {
-    any passage in piece.timeline.passages { lies_in(note, passage) }
-  }
+  claim come_from(result, piece)
 
   // Each track has the months of its clips, once each and in order.
   claim every track: Int {
@@ -253,6 +257,7 @@ pub type Score { pub readonly notes: List<Note>, pub readonly heard: List<Note> 
 
 pub fn Score.of(piece: Piece) -> Score {
   claim result.notes == notes(piece) and result.heard == heard(piece, result.notes)
+  claim come_from(result.heard, piece)
 
   all = notes(piece)
   Score { heard: heard(piece, all), notes: all }

@@ -205,7 +205,17 @@ pub fn Timeline.get(self, id: Int) -> Passage? {
   @passages.first_where(passage => passage.id == id)
 }
 
+pub spec fn comes_first(one: Passage, other: Passage) -> Bool {
+  one.start < other.start or (one.start == other.start and one.track < other.track)
+}
+
 pub fn Timeline.in_order(self) -> List<Passage> {
+  claim every passage in @passages { result.has(passage) }
+  claim every passage in result { @passages.has(passage) }
+  claim every later in 0..result.size {
+    every earlier in 0..later { not comes_first(result[later], result[earlier]) }
+  }
+
   @passages.sorted_by(passage => (passage.start, passage.track))
 }
 
