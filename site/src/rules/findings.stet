@@ -5,7 +5,7 @@ import ./masking { Clash }
 import ./naming
 import ./passage { Narration, Passage, narration_track }
 import ./piece { Piece }
-import ./score { Note, come_from, lies_in }
+import ./score { Note, Score, come_from, lies_in }
 import ./timeline { comes_first }
 
 part proofs/findings
@@ -203,6 +203,39 @@ fn masking_problems(piece: Piece, passage: Passage, clashes: [Clash]) -> List<Pr
   }
 
   problems
+}
+
+// What a listener relies on, said of a clip and not of the checks' own lists. If the track isn't
+// muted, and two of its months with only missing ones between differ by enough to matter but not by
+// enough to hear, then the page says so. `from` and `to` count from the clip's first month.
+pub proof fn no_flattened_change_goes_unreported(
+  piece: Piece,
+  passage: Passage,
+  from: Int,
+  to: Int,
+) {
+  require piece.timeline.passages.has(passage) and passage.content is :clip(_)
+  require piece.tracks.any(track => track.id == passage.track)
+    and not piece.track(passage.track).is_muted
+  require score.notes_of(piece, passage) returns _
+
+  spec own = score.notes_of(piece, passage)
+
+  require 0 <= from < to < own.size and every at in from + 1..to { own[at].figure is none }
+
+  spec change = Change { before: own[from], after: own[to] }
+
+  require flattening.is_too_small(change, piece)
+
+  claim if Score.of(piece) returns scored and all(piece, scored.heard) returns found {
+    lists_change(found, change)
+  }
+
+  if Score.of(piece) returns scored and all(piece, scored.heard) returns found {
+    prove every note in own { scored.heard.has(note) }
+    prove every at in from..to { flattening.runs_into(own[at], own[at + 1]) }
+    a_run_is_listed(found, piece, score.on_track(scored.heard, passage.track), own, from, to)
+  }
 }
 
 // The notes to mark on the timeline.

@@ -101,6 +101,9 @@ pub fn notes(piece: Piece) -> List<Note> {
 
   claim is_in_order(result) and take_turns(result)
   claim come_from(result, piece)
+  claim every passage in piece.timeline.passages {
+    every note in notes_of(piece, passage) { result.has(note) }
+  }
 
   // Each track has the months of its clips, once each and in order.
   claim every track: Int {
@@ -253,11 +256,16 @@ pub proof fn every_month_is_heard(piece: Piece, track: Track) {
 
 // The page keeps its notes in one of these, so that whatever reads them knows they're in order.
 pub type Score { pub readonly notes: List<Note>, pub readonly heard: List<Note> }
-  claim is_in_order(@heard)
+  claim is_in_order(@heard) and take_turns(@heard)
 
 pub fn Score.of(piece: Piece) -> Score {
   claim result.notes == notes(piece) and result.heard == heard(piece, result.notes)
   claim come_from(result.heard, piece)
+  claim every passage in piece.timeline.passages {
+    every note in notes_of(piece, passage) {
+      piece.track(note.track).is_muted or result.heard.has(note)
+    }
+  }
 
   all = notes(piece)
   Score { heard: heard(piece, all), notes: all }

@@ -54,3 +54,30 @@ proof fn a_clash_has_two_passages(piece: Piece, clash: Clash) {
     any other in piece.timeline.passages { is_reported_for(clash, other, passage) }
   }
 }
+
+// Notes with no pause between them are neighbors on their track, since nothing else fits there.
+proof fn a_run_is_listed(
+  found: [Finding],
+  piece: Piece,
+  line: [Note],
+  run: [Note],
+  from: Int,
+  to: Int,
+) {
+  require score.take_turns(line) and every note in line { note.track == line[0].track }
+  require lists_lost_changes(found, piece, line)
+  require 0 <= from < to < run.size and every note in run { line.has(note) }
+  require every at in from..to { flattening.runs_into(run[at], run[at + 1]) }
+  require every at in from + 1..to { run[at].figure is none }
+  require flattening.is_too_small(Change { before: run[from], after: run[to] }, piece)
+  claim lists_change(found, Change { before: run[from], after: run[to] })
+
+  if line.find(run[from]) is some(first) {
+    prove every at in from..to + 1 {
+      first + at - from < line.size and line[first + at - from] == run[at]
+    }
+
+    prove every at in first..first + to - from + 1 { line[at] == run[at - first + from] }
+    prove flattening.are_compared(line, first, first + to - from)
+  }
+}
