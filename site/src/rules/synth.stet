@@ -20,8 +20,22 @@ pub data Cue {
   length: Int,
 }
 
+// Whether a cue has the note's sound, tick and time, and its track's voice and ear.
+pub spec fn is_cue_for(cue: Cue, piece: Piece, note: Note) -> Bool {
+  cue.sound == note.sound
+    and cue.has_year_tick == note.has_year_tick
+    and cue.start == note.start
+    and cue.start + cue.length == note.end
+    and cue.voice == piece.track(note.track).voice
+    and cue.side == piece.track(note.track).side
+}
+
+pub spec fn are_cues_for(cues: [Cue], piece: Piece, notes: [Note]) -> Bool {
+  cues.size == notes.size and every at, note in notes { is_cue_for(cues[at], piece, note) }
+}
+
 pub fn cue(piece: Piece, note: Note) -> Cue {
-  claim result.sound == note.sound and result.start == note.start
+  claim is_cue_for(result, piece, note)
 
   track = piece.track(note.track)
   Cue {

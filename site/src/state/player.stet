@@ -3,6 +3,7 @@ import ../rules/clip { Sound }
 import ../rules/month { Month }
 import ../rules/score { Note }
 import ../rules/synth { Cue }
+import ./feed { Feed }
 import ./speaker { Speaker }
 import ./studio
 
@@ -71,15 +72,10 @@ task perform {
   }
 
   @clock = timing
-  var sent = timing.from, spoken = timing.from
+  var feed = Feed(studio.piece, studio.scored, timing.from, timing.until), spoken = timing.from
   loop {
     @position = timing.now()
-    horizon = min(@position + lookahead, timing.until)
-    for note in studio.heard.filter(note => sent <= note.start < horizon) {
-      Speaker.play(synth.cue(studio.piece, note), note.start - timing.from)
-    }
-
-    sent = horizon
+    feed.send(@position + lookahead)
     if @position == timing.until { break }
     if @speaking is some(passage) and passage.start >= spoken {
       read_aloud()

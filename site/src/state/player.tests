@@ -28,6 +28,39 @@ test "playing sounds each month once and on time, while its figure shows" {
   expect tab.is_visible("Play") and tab.texts(css(".time strong")) == ["0:03.0"]
 }
 
+test "two long clips and a gap reach the speaker once each, in order, and ahead of time" {
+  var piece = empty_piece()
+  _ = lay(edit piece, "Air", [0, 1, 2, 3, 4, 5, 6, 7])
+  _ = lay(edit piece, "Sea", [20, none, 22], track: 2, start: 1250)
+  _ = piece.timeline.insert_narration(3000, Narration { script: "", length: 2000 })
+  tab = open_with(piece)
+  tab.click("Play")
+  expected: List<(Sound, Int)> = [
+    (:tone(6000), 0), (:tone(6100), 500), (:tone(6200), 1000), (:tone(8000), 1250),
+    (:tone(6300), 1500), (:hiss, 1750), (:tone(6400), 2000), (:tone(8200), 2250),
+    (:tone(6500), 2500), (:tone(6600), 5000), (:tone(6700), 5500),
+  ]
+  for second in 1..=7 {
+    expect played().size >= expected.count(((_, delay)) => delay < second * 1000)
+    wait(1s)
+  }
+
+  expect played() == expected
+}
+
+test "an edit while playing cuts off what was sent, and goes on from the next month" {
+  var piece = spring()
+  _ = lay(edit piece, "Sea", [3, 3, 3, 3, 3, 3], track: 2)
+  tab = open_with(piece)
+  tab.click("Play")
+  wait(1200ms)
+  (hushes, before) = (Speaker.hush.calls.size, played().size)
+  tab.click("Mute Track 2")
+  wait(5s)
+  expect Speaker.hush.calls.size == hushes + 1
+  expect played()[before..].map(it => it.0) == [:tone(8400), :tone(6700), :tone(6100)]
+}
+
 test "a pause cuts the sound off, and playing goes on from that month" {
   tab = open_with(spring())
   tab.click("Play")
