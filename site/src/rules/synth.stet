@@ -1,7 +1,7 @@
 // Makes the sound of a note. Playing, scrubbing and the exported file all use this, so they agree.
 import math { tau }
 import random
-import ./clip { Sound }
+import ./clip { Pace, Sound }
 import ./piece { Piece }
 import ./pitch
 import ./score { Note }
@@ -16,8 +16,8 @@ pub data Cue {
   voice: Voice,
   side: Side,
   level: F64,
-  start: Int,
-  length: Int,
+  start: Size,
+  length: Pace,
 }
 
 // Whether a cue has the note's sound, tick and time, and its track's voice and ear.
@@ -54,6 +54,9 @@ pub fn samples_in(time: Int) -> Int { time * sample_rate / 1000 }
 
 // Every sound dies away before its beat ends, so two months with one pitch are still heard as two.
 pub fn Cue.samples(self) -> List<F32> {
+  claim result.size == samples_in(@length)
+  claim never panics
+
   duration = F64(@length) / 1000.0 * 0.88
   hertz = if @sound is :tone(cents) { pitch.hertz(cents) } else { 0.0 }
   var noise = random.new(1), breath = 0.0, samples = List<F32>()

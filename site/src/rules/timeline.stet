@@ -199,7 +199,11 @@ pub Timeline is StandIn {
   }
 }
 
-pub fn Timeline.length(self) -> Int { @passages.map(passage => passage.end()).max() else 0 }
+pub fn Timeline.length(self) -> Int {
+  claim every passage in @passages { passage.end() <= result }
+
+  @passages.map(passage => passage.end()).max() else 0
+}
 
 pub fn Timeline.get(self, id: Int) -> Passage? {
   @passages.first_where(passage => passage.id == id)

@@ -1,10 +1,15 @@
 // Mixes a piece's cues into a WAV file, with 16-bit samples in stereo.
+import ./piece { Piece }
+import ./score { Score }
 import ./synth { Cue, sample_rate, samples_in }
 
 const bytes_per_frame = 4
+const slice_length = 4000
 
 // What comes before the samples of a recording that's this long.
 pub fn header(length: Int) -> List<u8> {
+  claim result.size == 44 and result.le32(40) == samples_in(length) * 4
+
   size = samples_in(length) * bytes_per_frame
   var bytes = List<u8>()
   bytes.extend("RIFF")
@@ -22,24 +27,131 @@ pub fn header(length: Int) -> List<u8> {
   bytes
 }
 
-// The samples from one time until another. A long piece is mixed a slice at a time.
-pub fn slice(cues: [Cue], from: Int, until: Int) -> List<u8> {
-  first = samples_in(from)
-  frames = samples_in(until) - first
-  var mix = List.filled(frames * 2, F32(0.0))
-  for cue in cues.filter(cue => cue.start < until and from < cue.start + cue.length) {
-    samples = cue.samples()
-    offset = samples_in(cue.start) - first
-    for at in max(0, -offset)..min(samples.size, frames - offset) {
-      if cue.side != :right { mix[(offset + at) * 2] += samples[at] }
-      if cue.side != :left { mix[(offset + at) * 2 + 1] += samples[at] }
-    }
+// What a recording holds in one ear at one frame. It's the sum of the cues that sound there, each
+// taken once, at the sample that it has got to.
+pub spec fn mixed(cues: [Cue], frame: Int, is_right: Bool) -> F32 {
+  cue = cues.last() else return 0.0
+  others = mixed(cues[..cues.size - 1], frame, is_right)
+  if sounds_at(cue, frame, is_right) {
+    others + cue.samples()[frame - cue.start * 441 / 10]
+  } else {
+    others
   }
+}
+
+spec fn sounds_at(cue: Cue, frame: Int, is_right: Bool) -> Bool {
+  0 <= frame - cue.start * 441 / 10 < cue.length * 441 / 10
+    and (cue.side == :both or (cue.side == :right) == is_right)
+}
+
+// Whether the bytes are the recording's 16-bit samples from one frame until another.
+pub spec fn are_frames(bytes: [u8], cues: [Cue], from: Int, until: Int) -> Bool {
+  bytes.size == (until - from) * 4 and every at in 0..(until - from) * 2 {
+    bytes.le16(at * 2) == word(mixed(cues, from + at / 2, at % 2 == 1))
+  }
+}
+
+// A piece's audio, which is mixed a slice at a time so that the page can answer meanwhile.
+pub type Recording { cues: List<Cue>, pub readonly length: Size, done: Size }
+  claim @done <= @length
+
+pub fn Recording.new(piece: Piece, scored: Score) -> Recording {
+  claim result.done == 0 and synth.are_cues_for(result.cues, piece, scored.heard)
+
+  // No note is cut off by the end of the file.
+  claim if score.come_from(scored.heard, piece) {
+    every cue in result.cues { cue.start + cue.length <= result.length }
+  }
+
+  Recording {
+    cues: scored.heard.map(note => synth.cue(piece, note)),
+    length: piece.timeline.length(),
+    done: 0,
+  }
+}
+
+// Each slice begins where the last one ended, until there's none left.
+pub fn Recording.next_slice(edit self) -> List<u8>? {
+  claim identical(self, Recording { ..old self, done: @done })
+  claim match result {
+    some(bytes) =>
+      @done > old @done and are_frames(bytes, @cues, samples_in(old @done), samples_in(@done))
+    none => old @done == @length and @done == @length
+  }
+
+  if @done == @length { return none }
+  from = @done
+  @done = min(from + slice_length, @length)
+  slice(@cues, from, @done)
+}
+
+// The samples from one time until another.
+fn slice(cues: [Cue], from: Size, until: Size) -> List<u8> {
+  claim are_frames(result, cues, samples_in(from), samples_in(until))
 
   var bytes = List<u8>()
-  for sample in mix {
-    bytes.put_le16(u16.wrap((F64(sample) * 32_767.0).to_int_clamped(-32_767, 32_767)))
-  }
+  for sample in mix(cues, from, until) { bytes.put_le16(word(sample)) }
 
   bytes
+}
+
+fn word(sample: F32) -> u16 {
+  u16.wrap((F64(sample) * 32_767.0).to_int_clamped(-32_767, 32_767))
+}
+
+// Each frame has the left ear's sample, and then the right's.
+fn mix(cues: [Cue], from: Size, until: Size) -> List<F32> {
+  claim result.size == (samples_in(until) - samples_in(from)) * 2
+  claim every at in 0..result.size {
+    identical(result[at], mixed(cues, samples_in(from) + at / 2, at % 2 == 1))
+  }
+
+  first = samples_in(from)
+  frames = samples_in(until) - first
+  var sums = List.filled(frames * 2, F32(0.0))
+  for done, cue in cues {
+    invariant sums.size == frames * 2
+    invariant every place in 0..sums.size {
+      identical(sums[place], mixed(cues[..done], first + place / 2, place % 2 == 1))
+    }
+
+    if cue.start < until and from < cue.start + cue.length { add(edit sums, cue, first) }
+  }
+
+  sums
+}
+
+// `sums` begins at the frame `first`.
+fn add(edit sums: List<F32>, cue: Cue, first: Size) {
+  require sums.size % 2 == 0
+  claim sums.size == old sums.size
+  claim every at in 0..sums.size {
+    identical(
+      sums[at],
+      if sounds_at(cue, first + at / 2, at % 2 == 1) {
+        (old sums)[at] + cue.samples()[first + at / 2 - samples_in(cue.start)]
+      } else {
+        (old sums)[at]
+      },
+    )
+  }
+
+  samples = cue.samples()
+  offset = samples_in(cue.start) - first
+  for at in max(0, -offset)..min(samples.size, sums.size / 2 - offset) {
+    invariant sums.size == old sums.size
+    invariant every place in 0..sums.size {
+      identical(
+        sums[place],
+        if place / 2 < offset + at and sounds_at(cue, first + place / 2, place % 2 == 1) {
+          (old sums)[place] + samples[place / 2 - offset]
+        } else {
+          (old sums)[place]
+        },
+      )
+    }
+
+    if cue.side != :right { sums[(offset + at) * 2] += samples[at] }
+    if cue.side != :left { sums[(offset + at) * 2 + 1] += samples[at] }
+  }
 }

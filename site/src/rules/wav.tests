@@ -1,5 +1,5 @@
 import ./helpers { empty_piece, lay }
-import ./score
+import ./track { Track }
 
 fn cues() -> List<Cue> {
   var piece = empty_piece()
@@ -31,6 +31,43 @@ test "slices join without a seam, wherever they're cut" {
   cut = each(7, 500, 1111)
   expect slice(cues(), 0, cut) + slice(cues(), cut, 1503) == slice(cues(), 0, 1503)
 }
+
+fn record(piece: Piece) -> List<u8> {
+  var recording = Recording(piece, Score.of(piece)), bytes = List<u8>()
+  while recording.next_slice() is some(slice) { bytes.extend(slice) }
+
+  bytes
+}
+
+test "a recording has each month at its own pitch, and a hiss for the one that's missing" {
+  var piece = empty_piece()
+  _ = lay(edit piece, "Air", [9, none, 21, 0], start: 2750)
+  bytes = record(piece)
+  expect bytes.size == 209_475 * 4
+  expect channel(bytes, 0, 0, 2750).all(sample => sample == 0.0)
+  for (start, hertz) in [(2750, 440.0), (3750, 880.0), (4250, 261.63)] {
+    expect helpers.share_at(channel(bytes, 0, start, start + 400), hertz) > 0.5
+  }
+
+  gap = channel(bytes, 0, 3250, 3650)
+  expect gap.any(sample => sample > 0.1) and helpers.share_at(gap, 261.63) < 0.01
+}
+
+test "an empty piece has no samples" { expect record(empty_piece()).is_empty() }
+
+test "tracks in unison don't distort, however many there are" {
+  count = each(1, 2, 3, 6)
+  var piece = Piece { ..empty_piece(), tracks: [] }
+  for id in 1..=count {
+    piece.tracks.push(Track { id, voice: :marimba })
+    _ = lay(edit piece, "Air", [12], track: id)
+  }
+
+  samples = channel(record(piece), 0, 0, 500)
+  expect samples.all(sample => sample.abs() < 0.96) and samples.any(sample => sample > 0.25)
+}
+
+expect [word(0.5), word(-1.0), word(2.0)] == [0x3fff, 0x8001, 0x7fff]
 
 test "the header gives the rate and the sizes" {
   bytes = header(1000)

@@ -4,12 +4,10 @@ import json
 import widgets/toasts
 import ../rules/guide
 import ../rules/piece { Piece }
-import ../rules/synth
-import ../rules/wav
+import ../rules/wav { Recording }
 import ./player
 import ./studio
 
-const slice_length = 4000
 const largest_piece_file = 5_000_000
 
 pub fn download_guide() {
@@ -21,13 +19,13 @@ pub fn download_guide() {
 pub action download_audio() {
   skip if running
 
-  (title, length) = (copy studio.piece.title, studio.length)
-  cues = studio.heard.map(note => synth.cue(studio.piece, note))
-  var file = Files.from_bytes("{title}.wav", "audio/wav", wav.header(length))
-  for from in 0..length by slice_length {
+  title = copy studio.piece.title
+  var recording = Recording(studio.piece, studio.scored)
+  var file = Files.from_bytes("{title}.wav", "audio/wav", wav.header(recording.length))
+  loop {
     // This lets the page draw, and answer clicks, between slices.
     await sleep(1ms)
-    samples = wav.slice(cues, from, min(from + slice_length, length))
+    samples = recording.next_slice() else break
     file = File([file, Files.from_bytes("", "", samples)], "{title}.wav", type: "audio/wav")
   }
 

@@ -23,6 +23,19 @@ test "the audio runs the length of the piece, and leaves out a muted track" {
   expect before.all(byte => byte == 0) and during.any(byte => byte != 0)
 }
 
+test "the audio is of the piece as it was, whatever is changed while it's being mixed" {
+  var long = duet()
+  _ = lay(edit long, "Yachts", [7], start: 20_000)
+  tab = open_with(long)
+  tab.click("Download audio")
+  tab.click("Mute Track 1")
+  expect tab.downloads().is_empty()
+  expect becomes_true(5s, () => tab.downloads().size == 1)
+  body = tab.downloads()[0].body
+  expect body.size == 44 + 20_500 * 1764 / 10
+    and body[44 + 20_000 * 1764 / 10..].any(byte => byte != 0)
+}
+
 test "a piece that's saved to a file opens again, and another file is refused" {
   tab = open_with(duet())
   tab.click("File")
