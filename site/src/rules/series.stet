@@ -36,6 +36,11 @@ pub fn Series.set(edit self, month: Month, figure: Figure?) {
 
 // Takes the newer table's word for each month that it covers, even if that's a blank.
 pub fn Series.update(edit self, newer: Series) {
+  claim every month: Month {
+    @figure(month)
+      == if newer.first <= month <= newer.last { newer.figure(month) } else { old @figure(month) }
+  }
+
   for month in newer.first..=newer.last { @set(month, newer.figure(month)) }
   @first = min(@first, newer.first)
   @last = max(@last, newer.last)

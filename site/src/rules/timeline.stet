@@ -367,6 +367,11 @@ pub fn Timeline.split(edit self, id: Int, months: Int) -> Int? {
   second
 }
 
+// Whether a clip plays no month that starts at this time or later.
+spec fn ends_with_its_month(passage: Passage, time: Int) -> Bool {
+  if passage.content is :clip(clip) { passage.end() - clip.pace < time } else { true }
+}
+
 // Makes a silence on every track, as soon after `time` as the months that are sounding have ended.
 // Returns when the silence starts.
 pub fn Timeline.open_gap(edit self, time: Size, length: Size) -> Size {
@@ -375,9 +380,19 @@ pub fn Timeline.open_gap(edit self, time: Size, length: Size) -> Size {
   claim result == time
     or (result > time
       and any passage in @passages { passage.start < time and passage.end() == result })
+  claim every passage in @passages {
+    if passage.start < time { ends_with_its_month(passage, time) }
+  }
 
-  for passage in copy @passages {
+  spec uncut = @passages
+  for at, passage in copy @passages {
     invariant @has_months_of(old self)
+    invariant every later in at..uncut.size { @passages.has(uncut[later]) }
+    invariant every it in @passages {
+      it.start >= time
+        or ends_with_its_month(it, time)
+        or any later in at..uncut.size { it == uncut[later] }
+    }
 
     if passage.content is :clip(clip) {
       _ = @split(passage.id, (time - passage.start).ceil_div(clip.pace))
@@ -399,6 +414,21 @@ pub fn Timeline.open_gap(edit self, time: Size, length: Size) -> Size {
 // Narration and reference notes opened a gap, which closes as they go unless something else is in
 // it.
 pub fn Timeline.remove(edit self, id: Int) {
+  // Only that passage goes. The rest can move, but don't pass each other.
+  claim every kept in @passages {
+    kept.id != id and any was in old @passages { kept == Passage { ..was, start: kept.start } }
+  }
+
+  claim every was in old @passages {
+    was.id == id or any kept in @passages { kept.id == was.id }
+  }
+
+  claim every one in old @passages {
+    every other in old @passages {
+      if one.track == other.track and one.start < other.start { @plays_before(one.id, other.id) }
+    }
+  }
+
   gone = @get(id) else return
   rest = @passages.filter(other => other.id != id)
   closes = gone.content is not :clip(_) and rest.all(other => not other.overlaps(gone))
