@@ -1,3 +1,5 @@
+import json
+import ./gesture { Gesture, Grip }
 import ./helpers { empty_piece, findings_of, lay }
 import ./passage { Narration, narration_track }
 import ./sample
@@ -30,4 +32,91 @@ test "taking the remedies one by one leaves nothing to find" {
   }
 
   expect findings_of(piece).is_empty() and piece.is_whole()
+}
+
+type Pick = Int where 0 <= it <= 11
+type Tenths = Int where -40 <= it <= 40
+
+type Step =
+  | drag(Pick, Grip, Tenths, goes_down: Bool)
+  | split(Pick, Pick)
+  | narrate(Pick)
+  | mend(Pick, Pick)
+
+// It starts with every kind of finding but a script that's too long.
+fn muddle() -> Piece {
+  var made = empty_piece()
+  _ = lay(edit made, "Air", [2, none, 2.4, 30, 0, 5])
+  _ = lay(edit made, "Sea", [3, none, -1, 24], track: 2, start: 250)
+  _ = made.timeline.add(narration_track, 1000, :narration(Narration { script: "", length: 1500 }))
+  made
+}
+
+fn take_step(edit piece: Piece, step: Step) {
+  ids = piece.timeline.passages.map(passage => passage.id)
+  match step {
+    :drag(which, grip, tenths, goes_down) => {
+      drag = Gesture {
+        passage: ids[which % ids.size],
+        grip,
+        by_ms: tenths * 100,
+        tracks: if goes_down { 1 } else { -1 },
+        snap: 120,
+      }
+
+      drag.apply(edit piece)
+    }
+    :split(which, months) => _ = piece.timeline.split(ids[which % ids.size], months % 4)
+    :narrate(time) => _ = piece.timeline.insert_narration(time * 350, Narration {
+      script: "One two three",
+      length: 500,
+    })
+    :mend(which, choice) => {
+      found = findings_of(piece)
+      if found.is_empty() { return }
+      finding = found[which % found.size]
+      remedies = offered(piece, finding)
+      if not remedies.is_empty() {
+        remedies[choice % remedies.size].apply(edit piece, finding.passage)
+      }
+    }
+  }
+}
+
+fn months_played(piece: Piece) -> List<(Int, Int)> {
+  score.notes(piece).filter_map(note => some((try note.series(), Int(try note.month())))).sorted()
+}
+
+type Steps = List<Step> where it.size <= 12
+
+test "no mix of drags, splits, gaps and remedies loses a month, or spoils what's saved" (
+  steps: Steps,
+) {
+  var made = muddle()
+  for step in steps {
+    take_step(edit made, step)
+    expect months_played(made) == months_played(muddle())
+
+    // Decoding refuses a piece that isn't whole.
+    reopened = piece.decode(json.encode(made)) else panic("it can't be opened again")
+    expect reopened.timeline.in_order() == made.timeline.in_order()
+  }
+}
+
+test "the findings name just the notes that are off their scale, or under narration" (
+  steps: Steps,
+) {
+  var made = muddle()
+  for step in steps { take_step(edit made, step) }
+
+  off_scale = findings_of(made).filter(it => it.problem is :off_scale(_)).flat_map(it => it.notes())
+  talked_over =
+    findings_of(made).filter(it => it.problem is :talked_over(_)).flat_map(it => it.notes())
+  spoken = made.timeline.passages.filter(passage => passage.track == narration_track)
+  for note in score.notes(made) {
+    is_beyond = note.figure is some(known) and not (0 <= known <= 24)
+    expect off_scale.has(note) == (is_beyond and made.scale(note.scale).range is :fixed(_))
+    expect talked_over.has(note)
+      == spoken.any(it => max(it.start, note.start) < min(it.end(), note.end))
+  }
 }
