@@ -84,9 +84,9 @@ pub fn all(piece: Piece, notes: [Note]) -> List<Finding> {
   passages = piece.timeline.in_order()
   var found = List<Finding>()
   for at, passage in passages {
+    // Each passage that's done has had its lost changes listed, and its clashes with earlier ones.
     invariant every done in 0..at { lists_changes_of(found, passages[done], lost) }
     invariant every done in 0..at { lists_clashes_of(found, piece, passages[done], clashes) }
-    invariant every finding in found { is_drawn_from(finding.problem, lost, clashes) }
 
     problems = if passage.content is :narration(narration) {
       narration_problems(passage, narration, notes)
@@ -94,18 +94,13 @@ pub fn all(piece: Piece, notes: [Note]) -> List<Finding> {
       scale_problems(piece, passage, notes, lost) + masking_problems(piece, passage, clashes)
     }
 
-    spec earlier = found
     found.append(problems.map(problem => Finding { passage, problem }))
-    prove every finding in earlier { found.has(finding) }
     prove every problem in problems { found.has(Finding { passage, problem }) }
     prove lists_changes_of(found, passage, lost)
     prove lists_clashes_of(found, piece, passage, clashes)
   }
 
   prove every passage in piece.timeline.passages { lists_changes_of(found, passage, lost) }
-  prove every passage in piece.timeline.passages {
-    lists_clashes_of(found, piece, passage, clashes)
-  }
 
   prove if come_from(notes, piece) {
     every change in lost { lists_change(found, change) }
@@ -233,7 +228,6 @@ pub proof fn no_flattened_change_goes_unreported(
 
   if Score.of(piece) returns scored and all(piece, scored.heard) returns found {
     prove every note in own { scored.heard.has(note) }
-    prove every at in from..to { flattening.runs_into(own[at], own[at + 1]) }
     a_run_is_listed(found, piece, score.on_track(scored.heard, passage.track), own, from, to)
   }
 }

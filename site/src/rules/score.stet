@@ -115,7 +115,6 @@ pub fn notes(piece: Piece) -> List<Note> {
   proof passages_take_turns(piece, piece.timeline.passages.size)
   prove take_turns(unsorted)
   sorted = laid.sorted_by(note => note.start)
-  proof permutation_all_pairs(sorted, unsorted, are_apart)
   prove every track: Int { on_track(sorted, track) == on_track(unsorted, track) } by {
     sorting_keeps_each_track(sorted, unsorted, track)
   }
@@ -222,8 +221,6 @@ pub proof fn no_note_is_off_a_fitted_scale(piece: Piece, note: Note, figure: Fig
   require piece.scale(note.scale).range is not :fixed(_)
 
   claim piece.ladder(note.scale).span.low <= figure <= piece.ladder(note.scale).span.high
-
-  prove piece.plays_on(note.scale, figure)
 }
 
 // The notes on tracks that aren't muted.

@@ -167,7 +167,6 @@ fn pushed_apart(passages: [Passage]) -> List<Passage> {
     placed.push(Passage { ..passage, start: max(passage.start, free_from(placed, passage.track)) })
   }
 
-  proof same_months(placed, passages)
   placed
 }
 
@@ -272,7 +271,6 @@ pub fn Timeline.put(edit self, passage: Passage) {
   }
 
   listed = [passage] + @passages.filter(other => other.id != passage.id)
-  prove if @get(passage.id) is none { listed == [passage] + @passages }
   prove every track: Int {
     if passage.content is not :clip(_) and @get(passage.id) is none {
       clips_on(listed, track) == clips_on(@passages, track)

@@ -110,7 +110,6 @@ fn mix(cues: [Cue], from: Size, until: Size) -> List<F32> {
   frames = samples_in(until) - first
   var sums = List.filled(frames * 2, F32(0.0))
   for done, cue in cues {
-    invariant sums.size == frames * 2
     invariant every place in 0..sums.size {
       identical(sums[place], mixed(cues[..done], first + place / 2, place % 2 == 1))
     }
@@ -139,7 +138,6 @@ fn add(edit sums: List<F32>, cue: Cue, first: Size) {
   samples = cue.samples()
   offset = samples_in(cue.start) - first
   for at in max(0, -offset)..min(samples.size, sums.size / 2 - offset) {
-    invariant sums.size == old sums.size
     invariant every place in 0..sums.size {
       identical(
         sums[place],

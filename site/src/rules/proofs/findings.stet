@@ -34,14 +34,6 @@ spec fn is_reported_for(clash: Clash, other: Passage, passage: Passage) -> Bool 
     and is_between(clash, other, passage)
 }
 
-spec fn is_drawn_from(problem: Problem, lost: [Change], clashes: [Clash]) -> Bool {
-  match problem {
-    :flattened(changes) => changes.size > 0 and every change in changes { lost.has(change) }
-    :masked(_, shared) => shared.size > 0 and every clash in shared { clashes.has(clash) }
-    else => true
-  }
-}
-
 // Notes that sound together on two tracks are in passages that overlap, and one of those comes
 // first.
 proof fn a_clash_has_two_passages(piece: Piece, clash: Clash) {
@@ -77,7 +69,6 @@ proof fn a_run_is_listed(
       first + at - from < line.size and line[first + at - from] == run[at]
     }
 
-    prove every at in first..first + to - from + 1 { line[at] == run[at - first + from] }
     prove flattening.are_compared(line, first, first + to - from)
   }
 }

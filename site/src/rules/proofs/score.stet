@@ -1,10 +1,6 @@
 // The steps behind the claims in score.stet.
 part of score
 
-spec fn are_apart(one: Note, other: Note) -> Bool {
-  one.track != other.track or one.end <= other.start or other.end <= one.start
-}
-
 // Passages on a track never overlap, and their notes lie inside them.
 proof fn passages_take_turns(piece: Piece, count: Int) {
   spec passages = piece.timeline.passages
@@ -25,7 +21,6 @@ proof fn sorting_keeps_each_track(sorted: [Note], laid: [Note], track: Int) {
   require is_permutation(sorted, laid) and is_in_order(sorted) and take_turns(laid)
   claim on_track(sorted, track) == on_track(laid, track)
 
-  permutation_filter(sorted, laid, note => note.track == track)
   permutation_sorted(
     on_track(sorted, track),
     on_track(laid, track),

@@ -17,7 +17,6 @@ proof fn cutting_keeps_months(before: [Passage], at: Int, after: [Passage]) {
   require after[at].content.months() + after[at + 1].content.months() == before[at].content.months()
   claim every track: Int { months_in(after, track) == months_in(before, track) }
 
-  prove before == before[..at] + [before[at]] + before[at + 1..]
   prove after == before[..at] + [after[at]] + [after[at + 1]] + before[at + 1..]
 }
 
@@ -29,18 +28,12 @@ proof fn sorting_keeps_months(sorted: [Passage], passages: [Passage], track: Int
 
   claim months_in(sorted, track) == months_in(passages, track)
 
-  permutation_filter(
-    sorted,
-    passages,
-    passage => passage.track == track and passage.content is :clip(_),
-  )
   permutation_sorted(
     clips_on(sorted, track),
     clips_on(passages, track),
     (one, other) => one.start < other.start,
   )
   only_clips_have_months(sorted, track)
-  only_clips_have_months(passages, track)
 }
 
 proof fn only_clips_have_months(passages: [Passage], track: Int) {
