@@ -70,6 +70,8 @@ pub fn Content.stretched(self, length: Int) -> Content {
 pub fn Passage.end(self) -> Int { @start + @content.length() }
 
 pub fn Passage.overlaps(self, other: Passage) -> Bool {
+  claim result == (max(@start, other.start) < min(@end(), other.end()))
+
   @start < other.end() and other.start < @end()
 }
 

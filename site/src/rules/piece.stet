@@ -41,14 +41,20 @@ pub fn decode(text: Str) -> Piece? {
 }
 
 pub fn Piece.series_by_id(self, id: Int) -> read Series {
+  claim result.id == id and any series in @series { identical(series, result) }
+
   @series.first_where(series => series.id == id) else panic("a whole piece has each series")
 }
 
 pub fn Piece.scale(self, id: Int) -> read Scale {
+  claim result.id == id and @scales.has(result)
+
   @scales.first_where(scale => scale.id == id) else panic("a whole piece has each scale")
 }
 
 pub fn Piece.track(self, id: Int) -> Track {
+  claim result.id == id and @tracks.has(result)
+
   @tracks.first_where(track => track.id == id) else panic("a whole piece has each track")
 }
 

@@ -205,6 +205,12 @@ pub fn Timeline.length(self) -> Int {
 }
 
 pub fn Timeline.get(self, id: Int) -> Passage? {
+  claim every passage in @passages {
+    if passage.id == id { result == passage }
+  }
+
+  claim if result is some(found) { found.id == id and @passages.has(found) }
+
   @passages.first_where(passage => passage.id == id)
 }
 
