@@ -29,30 +29,65 @@ Whatever a drag does can also be done with keys or typed in a field. Press ? for
 
 ## The rules, and what's proved
 
-These are proved of the notes that the page works out, which are what it plays, draws, checks and
-exports. The proofs say nothing about a call that panics.
+The proofs are of the functions that work out the notes, edit the timeline, run the checks, and feed
+the speaker and the WAV file. They say nothing about a call that panics, as one would on a piece that
+names a series, a scale or a track that isn't there.
+
+**The notes**
 
 - **Within a shared scale, a larger figure never gets a lower pitch.** That's for any two notes on
   the scale, whatever their clips and tracks. Two figures that are within the scale's range, and at
   least one step's share of it apart, get different pitches.
+- **Unless you fix its range, a scale covers every figure that's played on it.** One that's fitted
+  runs exactly from the lowest of them to the highest.
 - **A missing month has its own sound.** A month hisses if and only if it has no figure. Every
   figure, even zero, is a tone.
-- **Stretching a clip keeps exactly one event for each month, in order.** At any pace, a clip has one
-  note for each of its months, with that month's figure, and each starts as the last one ends.
-  Stretching changes only the pace.
-- **Two passages never overlap on one track.**
+- **A clip has exactly one event for each month, in order.** At any pace, each note has its month's
+  figure and starts as the last one ends. Each January has a tick, if the clip's ticks are on.
+- **A track that isn't muted is heard whole,** with each month of each clip once, in order, and one
+  note at a time. Nothing is heard from a muted track.
+
+**Edits**
+
+- **A stretch, a split, new narration and new reference notes leave every track with the same
+  months,** each as often and in the same order. That includes stretching or shortening narration.
+  Stretching a clip changes only its pace, though it may push others along its track.
+- **Moving or deleting a passage loses no other,** and the others keep their tracks and their order.
+  A passage that's moved keeps all its months. Where it lands is only tested.
+- **Two passages never overlap on one track, and new narration overlaps nothing on any.**
+- **Updating a series changes just the months that the newer table covers.**
+
+**The checks**
+
+- **Every change that's too small to hear is listed, and no other is called flattened.** That covers
+  any two months of a clip that's heard which have figures and only missing months between them. It
+  carries on across a split, if the two parts still touch on one track.
 - **A change that passes the check is heard the right way round.** If it matters and isn't judged
-  lost, its pitch moves in the same direction, by at least the audience's smallest step. No two
-  neighboring months with figures in a track's notes are left out of the comparison.
-- **The search for masking finds every pair of notes that the masking rule describes,** and no other.
+  lost, its pitch moves in the same direction, by at least the audience's smallest step.
+- **Every pair of heard notes that the masking rule describes is listed, and no other.** The search
+  needs its notes in order of time, and every caller is proved to give them so.
+
+These prove that the page applies the rules of thumb below, and not that those match anyone's ears.
+
+**The sound that leaves the page**
+
+- **The player's feed sends each heard note that starts in its stretch once, in order,** with its
+  sound, tick, length, voice, ear and time, as soon as it's asked for the notes up to there. That the
+  player asks in time, and starts a new feed after a pause or an edit, is only tested. So is scrubbing.
+- **The WAV file's samples hold each heard note once,** at its time and in its ear, and nothing else.
+  Its slices follow on with no gap or repeat, and the end cuts off no note. Joining them to the
+  header, rounding to 16 bits, and that six tracks don't distort are only tested.
 
 Everything else is only tested. That includes:
 
 - reading a pasted table, so that the right figure reaches each month
-- turning notes into sound. The tests measure the samples of each voice, the hiss and the WAV file
-- that drags, splits and gaps for narration lose no month
-- which changes count as mattering, and gathering what the checks find into the list on the page
-- the remedies, the guide, saving, and all that the page draws
+- what a note sounds like: its frequency, its voice, the hiss and the tick. The tests measure the
+  samples. The browser's real speaker is only tested to play without an error
+- that the page passes these functions the piece that's on the screen, and its notes
+- that an edit leaves nothing naming a series, a scale or a track that's gone. That's also checked
+  whenever a piece is opened
+- the checks for figures that are off a fixed scale, scales that aren't taught, and narration
+- the remedies, removing a track or a series, the guide, saving, and all that the page draws
 
 Nobody has yet tried it by ear or with a real screen reader.
 
@@ -61,7 +96,7 @@ Nobody has yet tried it by ear or with a real screen reader.
 - **The checks are rules of thumb,** and not measurements of hearing. A change is audible from a
   semitone on the radio, and from 30 cents on headphones. It matters from a percentage that you
   choose, and any change from zero matters. Each month is compared with the last one that had a
-  figure, until there's a pause.
+  figure, until there's a pause, or the series moves to another track or scale.
 - Two tones mask each other if they share a quarter of the shorter one's time, and are under three
   semitones apart in one voice, or under two in different voices. Two hisses do too. Opposite ears
   keep them apart on headphones, but not on the radio.
@@ -71,7 +106,10 @@ Nobody has yet tried it by ear or with a real screen reader.
   trimming a clip can retune the others. Muting one doesn't.
 - A muted track is left out of the audio, the checks and the guide.
 - A passage that's in another's way is pushed later. Narration and reference notes open a gap across
-  all the tracks, and close it when they're deleted.
+  all the tracks, and close it when they're deleted. Shortening narration pulls back what follows
+  it, but never past a clip that plays under it on the same track.
+- "Play them in turn" moves just the one clip, as a drag would. If that's half of a split clip, it can
+  land after the other half.
 - Pasting a series whose name is already there updates the months that the paste covers.
 - Figures use a decimal point, keep three places and are under a trillion. A month lasts from 0.06 to
   2 seconds. A piece has up to six tracks and ten minutes, and a paste up to 40 series of 50 years.
@@ -81,7 +119,8 @@ Nobody has yet tried it by ear or with a real screen reader.
 | In site/src | |
 |-|-|
 | rules/ | Plain types and functions, with the claims. Start with scale.stet, clip.stet and score.stet |
-| state/ | The saved piece and its history, the player, and the speaker's port |
+| rules/proofs/ | Lemmas that the claims' proofs need, and a reader doesn't |
+| state/ | The saved piece and its history, the player and its feed, and the speaker's port |
 | views/ | What's drawn, with a style sheet beside each view |
 
 It uses Stet's look, icons, data_table and its grid, undo, uploads, dialog, toasts, tabs, menus,
