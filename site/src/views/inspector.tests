@@ -85,3 +85,11 @@ test "a clip's year ticks can be turned off" {
   tab.press_in("Playhead", "home")
   expect Speaker.play.calls.map(call => call.args.cue.has_year_tick) == [true, false]
 }
+
+test "a script is kept when the next click is on another passage" {
+  tab = open_on_air()
+  tab.click("Add narration")
+  tab.type("Script", "Here is spring.")
+  tab.click(css("#passage-2"))
+  expect tab.texts(css(".script")) == ["Here is spring."]
+}
