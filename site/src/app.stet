@@ -1,9 +1,11 @@
 import widgets/toasts
 import widgets/tooltips
+import browser
 import ./state/feed
 import ./state/keys
 import ./state/player
 import ./state/speaker { BrowserSpeaker, Speaker }
+import ./state/typing
 import ./views/figures { Figures }
 import ./views/masthead { Masthead }
 import ./views/sidebar { Sidebar }
@@ -18,7 +20,7 @@ with Speaker = BrowserSpeaker {}
 view Page() {
   <main class="studio" on.keydown={keys.press(event)}>
     <Masthead/>
-    <section class="deck dark" aria-label="Timeline"><Transport/><Tracks/></section>
+    <section class="deck dark" aria-label="Timeline" on.mount={typing.leave_field_in_time(element)}><Transport/><Tracks/></section>
     <div class="desk"><Figures/><Sidebar/></div>
     <toasts.ToastList/>
     <tooltips.Tooltips/>

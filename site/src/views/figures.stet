@@ -5,12 +5,14 @@ import ../rules/edits
 import ../rules/series { Series }
 import ../state/player
 import ../state/studio
+import ../state/typing
 import ./colors
 import ./legend { Legend }
 import ./year_grid { YearGrid }
 
 var chosen: List<Int> = []
 var has_focus = false
+var is_typing = false
 
 live sounding_series = player.sounding.filter_map(note => note.series())
 
@@ -20,9 +22,10 @@ live shown: List<Series> = {
   if found.is_empty() { all[..min(1, all.size)] } else { found }
 }
 
-// The grids stay put while someone is working in them.
+// The grids stay put while someone is working in them. Playing moves them on, unless that would take
+// away a field that's being typed in.
 task follow_the_sound {
-  run while player.is_playing or not @has_focus
+  run while not @has_focus or (player.is_playing and not @is_typing)
   restart on @sounding_series
 
   if not @sounding_series.is_empty() { @chosen = @sounding_series }
@@ -33,7 +36,10 @@ pub view Figures() {
     class="panel"
     aria-label="Figures"
     tabindex="-1"
-    on.focusin={@has_focus = true}
+    on.focusin={
+      @has_focus = true
+      @is_typing = typing.is_in_a_field()
+    }
     on.focusout={@has_focus = false}
   >
     <header class="row">
