@@ -71,3 +71,29 @@ test "no arrangement of cells makes the reader panic" (rows: List<List<Cell>>) {
   words: List<Text> = ["", "2024", "Jan", "2024-01", "5", "Total", "\""]
   _ = reason(rows.map(row => row.map(cell => words[Int(cell)]).join(",")).join("\n"))
 }
+
+test "a first month that can't be read isn't taken for a heading" {
+  expect reason("Jan 2024*\t41,200\nFeb 2024\t44,950").starts_with("“Jan 2024*” isn't a month")
+}
+
+test "a figure that a comma has cut in two is noticed when the row ends in a blank" {
+  text = "Month,Air,Sea\n2024-01,41,200,\n2024-02,950,7"
+  expect reason(text).starts_with("The row for “2024-01” has more cells")
+}
+
+test "a grid of seasons doesn't put January before the November that it follows" {
+  expect reason("Air,Nov,Dec,Jan\n2023,1,2,3").starts_with("Its months run on into another year")
+}
+
+test "a grid's first and last months can be marked as missing" {
+  expect summary("Air,Jan,Feb,Mar,Apr\n2024,n/a,2,n/a,") == ["Air, Jan 2024: - 2 -"]
+}
+
+test "a semicolon in a title or a heading doesn't spoil a CSV file" {
+  expect summary("Arrivals; provisional\nMonth,\"Air; all ports\"\n2024-01,41")
+    == ["Air; all ports, Jan 2024: 41"]
+}
+
+test "a table from a web page may have no-break spaces" {
+  expect summary("Jan\u{a0}2024\t4\nFeb\u{a0}2024\t\u{a0}") == [", Jan 2024: 4 -"]
+}
