@@ -1,6 +1,6 @@
+import browser
 import widgets/toasts
 import widgets/tooltips
-import browser
 import ./state/feed
 import ./state/keys
 import ./state/player
@@ -20,7 +20,9 @@ with Speaker = BrowserSpeaker {}
 view Page() {
   <main class="studio" on.keydown={keys.press(event)}>
     <Masthead/>
-    <section class="deck dark" aria-label="Timeline" on.mount={typing.leave_field_in_time(element)}><Transport/><Tracks/></section>
+    <section class="deck dark" aria-label="Timeline" on.mount={typing.leave_field_in_time(element)}>
+      <Transport/><Tracks/>
+    </section>
     <div class="desk"><Figures/><Sidebar/></div>
     <toasts.ToastList/>
     <tooltips.Tooltips/>

@@ -97,3 +97,88 @@ test "a semicolon in a title or a heading doesn't spoil a CSV file" {
 test "a table from a web page may have no-break spaces" {
   expect summary("Jan\u{a0}2024\t4\nFeb\u{a0}2024\t\u{a0}") == [", Jan 2024: 4 -"]
 }
+
+type Layout = down | across | years_down | years_across
+type Small = Int where 0 <= it <= 5000
+type Figures = List<Small?> where it.size <= 14
+type Place = Int where 0 <= it <= 11
+
+// A series of visitors, and a way to write it down.
+data Sheet {
+  first_month: Place,
+  before: Figures,
+  known: Small,
+  after: Figures,
+  layout: Layout,
+  has_title: Bool,
+  has_headings: Bool,
+  has_no_break_spaces: Bool,
+}
+
+fn Sheet.first(self) -> Int { 2020 * 12 + @first_month }
+
+fn Sheet.cells(self) -> List<Text> {
+  (@before + [some(@known)] + @after).map(it => it.map(count => count.with_commas()) else "n/a")
+}
+
+// What `summary` should say, after the series' name.
+fn Sheet.truth(self) -> Text {
+  ", {month.short_name(@first())}: {@cells().join(" ").replace("n/a", "-")}"
+}
+
+// Each row of a grid has twelve months, from `opening`, where 0 is January.
+fn Sheet.rows(self, opening: Place = 0) -> Rows {
+  cells = @cells()
+  var rows = Rows()
+  if @layout is :down | :across {
+    if @has_headings { rows.push(["Month", "Air; all ports"]) }
+    for at, cell in cells { rows.push([month.name(@first() + at), cell]) }
+  } else {
+    rows.push(["Year"] + List.filled_by(12, at => month.names[(opening + at) % 12]))
+    for year in 2019..=2023 {
+      start = year * 12 + opening - @first()
+      rows.push(["{year}"] + List.filled_by(12, at => cells.get(start + at) else ""))
+    }
+  }
+
+  if @layout is :across | :years_across { transposed(rows) } else { rows }
+}
+
+fn Sheet.text(self, rows: Rows, separator: Str) -> Text {
+  lines = rows.map(row => {
+    row.map(cell => if cell.contains(separator) { "\"{cell}\"" } else { cell }).join(separator)
+  })
+
+  title = if @has_title and separator != ";" { "Arrivals; provisional\n" } else { "" }
+  (title + lines.join("\n")).replace(" ", if @has_no_break_spaces { "\u{a0}" } else { " " })
+}
+
+test "a series reads back in any layout, with any separator" (sheet: Sheet) {
+  [series] = summary(sheet.text(sheet.rows(), each("\t", ";", ","))) else panic("there's one")
+  expect series.ends_with(sheet.truth())
+}
+
+type Slip = footnote_on_a_label | no_corner | seasons | no_quotes
+
+test "a table that's been written carelessly is read right, or else refused" (
+  sheet: Sheet,
+  place: Place,
+) {
+  slip = each(Slip.all)
+
+  // With no headings, "January 2020,1,200" is a good table of two series.
+  var rows = Sheet { ..sheet, has_headings: sheet.has_headings or slip is :no_quotes }.rows()
+  match slip {
+    :footnote_on_a_label => rows[place % rows.size][0].add("*")
+    :no_corner => if sheet.layout is :years_down {
+      _ = rows[0].remove(0)
+      for edit row in rows[1..] { _ = row.pop() }
+    }
+    :seasons => rows = sheet.rows(opening: place)
+    :no_quotes => for edit row in rows { row.push("") }
+  }
+
+  text = sheet.text(rows, ",")
+  found = summary(if slip is :no_quotes { text.replace("\"", "") } else { text }) catch _ { return }
+  expect found.size == 1 and found[0].ends_with(sheet.truth())
+}

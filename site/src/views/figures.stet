@@ -22,8 +22,8 @@ live shown: List<Series> = {
   if found.is_empty() { all[..min(1, all.size)] } else { found }
 }
 
-// The grids stay put while someone is working in them. Playing moves them on, unless that would take
-// away a field that's being typed in.
+// The grids stay put while someone is working in them. Playing moves them on, unless that would
+// take away a field that's being typed in.
 task follow_the_sound {
   run while not @has_focus or (player.is_playing and not @is_typing)
   restart on @sounding_series
