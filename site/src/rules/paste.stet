@@ -18,17 +18,31 @@ data Entry { month: Month, cell: Text }
 
 // The series have no ids yet, and one that has no heading has no name.
 pub fn read(text: Str) -> List<Series> {
-  rows = with_months_joined(read_rows(text))
+  rows = with_months_joined(read_rows(text.replace("\u{a0}", " ")))
   if rows.is_empty() { fail Unreadable { reason: "There's nothing to read yet." } }
   columns = transposed(rows)
   if is_year_grid(rows) { return [read_year_grid(rows)] }
   if is_year_grid(columns) { return [read_year_grid(columns)] }
-  read_columns(if month_count(rows[0]) > month_count(columns[0]) { columns } else { rows })
+  (along, down) = (month_count(rows[0]), month_count(columns[0]))
+  is_across = along > down or (along == down and columns.size == 1)
+  read_columns(if is_across { columns } else { rows })
+}
+
+// A semicolon separates cells only if it sets off a month or a figure, since a title may have one.
+fn separator_of(text: Str) -> csv.Separator {
+  if text.has('\t') { return '\t' }
+  for line in text.replace("\"", "").lines().filter(line => line.has(';')) {
+    for cell in line.split(';') {
+      if month.read(cell) is not none or figure.read(cell) is not none { return ';' }
+    }
+  }
+
+  ','
 }
 
 // Every row that this returns has the same number of cells, which is at least one.
 fn read_rows(text: Str) -> Rows {
-  separator: csv.Separator = if text.has('\t') { '\t' } else if text.has(';') { ';' } else { ',' }
+  separator = separator_of(text)
   cells = csv.rows(text, separator) catch e {
     fail Unreadable { reason: "A quote mark is out of place on line {e.line}." }
   }
@@ -39,7 +53,10 @@ fn read_rows(text: Str) -> Rows {
   width = rows.first()?.size else 0
   for edit row in rows {
     // A figure such as 41,200 that has no quotes round it falls into two cells of a CSV file.
-    if row[min(width, row.size)..].any(cell => not cell.is_empty()) {
+    // What that pushes off the end of the row may be a blank.
+    extra = row[min(width, row.size)..]
+    may_be_cut = separator == ',' and not extra.is_empty() and has_cut_figure(row)
+    if may_be_cut or extra.any(cell => not cell.is_empty()) {
       reason = "The row for “{row[0]}” has more cells than the first row. "
         + "If its figures have commas, paste them straight from the spreadsheet."
       fail Unreadable { reason }
@@ -50,6 +67,14 @@ fn read_rows(text: Str) -> Rows {
   }
 
   rows
+}
+
+fn has_cut_figure(row: [Text]) -> Bool {
+  for at in 2..row.size {
+    if figure.read("{row[at - 1]},{row[at]}") is not none { return true }
+  }
+
+  false
 }
 
 // A line of words above the table, such as its title.
@@ -80,7 +105,26 @@ fn is_year_grid(rows: Rows) -> Bool {
 
 fn is_total(heading: Str) -> Bool { heading.lower_ascii().starts_with("total") }
 
+// Fails unless it's plain which year each of a grid's months is in.
+fn check_months(top_row: [Text]) {
+  numbers = top_row[1..].filter_map(heading => month.read_name(heading))
+  if month.read_name(top_row[0]) is some(corner) and not numbers.has(corner) {
+    fail Unreadable {
+      reason: "“{top_row[0]}” is in the grid's corner. Put a name or a blank there.",
+    }
+  }
+
+  // Months that fall back just once are a season, or a financial year, which could be named for
+  // either of its years.
+  if List.filled_by(numbers.size - 1, at => numbers[at + 1] < numbers[at]).count(it => it) == 1 {
+    fail Unreadable {
+      reason: "Its months run on into another year. Start the grid at January, or give each month its year.",
+    }
+  }
+}
+
 fn read_year_grid(rows: Rows) -> Series {
+  check_months(rows[0])
   var entries = List<Entry>()
   for row in rows[1..] {
     for column in 1..row.size {
@@ -99,14 +143,21 @@ fn read_year_grid(rows: Rows) -> Series {
     corner.is_empty() or corner.equals_no_case_ascii("year") or corner.equals_no_case_ascii("month")
   series = gather(if is_label { "" } else { corner }, entries)
 
-  // A grid has cells for the rest of its last year, but those months aren't missing. They're to
-  // come.
-  months = series.figures.keys()
+  // A grid has empty cells for the rest of its first and last years, which aren't missing months.
+  months = entries.filter(entry => not entry.cell.is_empty()).map(entry => entry.month)
   Series { ..series, first: months.min() else series.first, last: months.max() else series.last }
 }
 
+// A row of figures isn't one just because its month can't be read, as with "Jan 2024*".
+fn is_heading_row(row: [Text]) -> Bool {
+  if month.read(row[0]) is not none { return false }
+  is_like_a_month = row[0].bytes.any(byte => byte.is_digit()) or month.read_name(row[0]) is not none
+  not is_like_a_month
+    or row[1..].any(cell => figure.read(cell) is none and not figure.means_missing(cell))
+}
+
 fn read_columns(rows: Rows) -> List<Series> {
-  has_headings = month.read(rows[0][0]) is none
+  has_headings = is_heading_row(rows[0])
   body = rows[if has_headings { 1 } else { 0 }..].filter(row => not is_total(row[0]))
   months = body.map(row => month.read(row[0]) else fail not_a_month(row[0]))
 

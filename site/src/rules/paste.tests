@@ -145,9 +145,11 @@ fn Sheet.rows(self, opening: Place = 0) -> Rows {
 }
 
 fn Sheet.text(self, rows: Rows, separator: Str) -> Text {
-  lines = rows.map(row => {
-    row.map(cell => if cell.contains(separator) { "\"{cell}\"" } else { cell }).join(separator)
-  })
+  // One column shows no separator, so it's CSV.
+  mark = if rows[0].size == 1 { "," } else { separator }
+  lines = rows.map(
+    row => row.map(cell => if cell.contains(mark) { "\"{cell}\"" } else { cell }).join(mark)
+  )
 
   title = if @has_title and separator != ";" { "Arrivals; provisional\n" } else { "" }
   (title + lines.join("\n")).replace(" ", if @has_no_break_spaces { "\u{a0}" } else { " " })
@@ -181,4 +183,12 @@ test "a table that's been written carelessly is read right, or else refused" (
   text = sheet.text(rows, ",")
   found = summary(if slip is :no_quotes { text.replace("\"", "") } else { text }) catch _ { return }
   expect found.size == 1 and found[0].ends_with(sheet.truth())
+}
+
+test "a lone month may have its figure under it" {
+  expect summary("January 2020\n0") == [", Jan 2020: 0"]
+}
+
+test "a heading may be a year, and rows may end in a comma" {
+  expect summary("Month,2024\n2024-01,41200,") == ["2024, Jan 2024: 41,200"]
 }
