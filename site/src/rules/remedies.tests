@@ -34,6 +34,17 @@ test "taking the remedies one by one leaves nothing to find" {
   expect findings_of(piece).is_empty() and piece.is_whole()
 }
 
+test "playing the first half of a split clip in turn keeps it ahead of the second" {
+  var piece = empty_piece()
+  _ = lay(edit piece, "Air", [5, 5, 5, 5])
+  _ = piece.timeline.split(lay(edit piece, "Sea", [5, 5, 20, 20], track: 2), 2)
+  finding =
+    findings_of(piece).first_where(it => it.problem is :masked(_, _)) else panic("they mask")
+  offered(piece, finding)[0].apply(edit piece, finding.passage)
+  expect score.notes(piece).filter(note => note.track == 2).map(note => (note.figure, note.start))
+    == [(5, 2000), (5, 2500), (20, 3000), (20, 3500)]
+}
+
 type Pick = Int where 0 <= it <= 11
 type Tenths = Int where -40 <= it <= 40
 
