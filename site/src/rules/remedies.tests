@@ -114,6 +114,33 @@ test "no mix of drags, splits, gaps and remedies loses a month, or spoils what's
   }
 }
 
+// What each track plays, in the order that it's heard.
+fn lines(piece: Piece) -> List<List<score.Subject>> {
+  months = score.notes(piece).filter(note => note.subject != :reference)
+  piece.tracks.map(track => months.filter(note => note.track == track.id).map(note => note.subject))
+}
+
+test "no remedy changes which months a track plays, or their order" (steps: Steps) {
+  var made = muddle()
+  for step in steps { take_step(edit made, step) }
+
+  for finding in findings_of(made) {
+    for remedy in offered(made, finding) {
+      var mended = copy made
+      remedy.apply(edit mended, finding.passage)
+      expect lines(mended) == lines(made)
+
+      // What was put in turn has the air to itself, so it can't mask anything else either.
+      if remedy is :take_turns(_) {
+        expect mended.timeline.passages.any(it => {
+          (it.track, it.content) == (finding.passage.track, finding.passage.content)
+            and mended.timeline.passages.count(other => other.overlaps(it)) == 1
+        })
+      }
+    }
+  }
+}
+
 test "the findings name just the notes that are off their scale, or under narration" (
   steps: Steps,
 ) {
