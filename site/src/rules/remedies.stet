@@ -5,6 +5,7 @@ import ./flattening { Change }
 import ./passage { Passage }
 import ./piece { Piece }
 import ./scale { Ladder, Octaves, Scale, Tuning }
+import ./timeline
 
 pub type Remedy =
   | retune(Scale)
@@ -94,8 +95,15 @@ pub fn Remedy.apply(self, edit piece: Piece, to: Passage) {
   }
 }
 
-fn move_to_gap(edit piece: Piece, moved: Passage, time: Size) {
-  edits.remove_passage(edit piece, moved.id)
-  start = piece.timeline.open_gap(time, moved.content.length())
-  _ = piece.timeline.add(moved.track, start, moved.content)
+// Whatever the passage would pass on its track goes with it, so the months stay in order.
+fn move_to_gap(edit piece: Piece, first: Passage, time: Size) {
+  moved = piece.timeline.passages.filter(it => {
+    it.id == first.id or (it.track == first.track and first.start < it.start < time)
+  })
+
+  piece.timeline.retain(it => not moved.has(it))
+  start = piece.timeline.open_gap(time, timeline.free_from(moved, first.track) - first.start)
+  for it in moved {
+    _ = piece.timeline.add(it.track, start + it.start - first.start, it.content)
+  }
 }
