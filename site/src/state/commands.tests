@@ -41,6 +41,20 @@ test "reference notes give the bottom, middle and top of the scale" {
   expect played()[before..before + 3] == [(:tone(6000), 0), (:tone(7200), 800), (:tone(8400), 1600)]
 }
 
+test "another reference note leaves the tracks in step" {
+  tab = open_duet()
+  tab.click("Add reference notes")
+  tab.click("Add a note")
+  expect layout(tab)[2..] == [(1, 1000, 4200), (1, 4200, 5200), (2, 4200, 5200)]
+}
+
+test "a copy of narration gets a gap of its own" {
+  tab = open_duet()
+  tab.click("Add narration")
+  tab.click("Duplicate passage")
+  expect layout(tab)[2..] == [(0, 1000, 4000), (0, 4000, 7000), (1, 7000, 8000), (2, 7000, 8000)]
+}
+
 test "a track plays in its own voice and ear, and not at all when it's muted" {
   tab = open_duet()
   tab.click("Mute Track 1")
