@@ -311,6 +311,17 @@ pub fn Timeline.set_content(edit self, id: Int, content: Content) {
     every at, was in old @passages { was.track == changed.track or @passages[at] == was }
   }
 
+  // What follows narration or reference notes stays in step, unless something that plays under them
+  // stops it from being pulled back.
+  claim if content is not :clip(_) and old @get(id) is some(changed) {
+    spec more = content.length() - changed.content.length()
+    if more >= 0 or every was in old @passages { was.id == id or not was.overlaps(changed) } {
+      every at, was in old @passages {
+        @passages[at].start == was.start + if was.start >= changed.end() { more } else { 0 }
+      }
+    }
+  }
+
   claim if old @get(id) is some(was) and content.months() == was.content.months() {
     @has_months_of(old self)
   }
@@ -455,4 +466,23 @@ pub fn Timeline.insert_narration(edit self, time: Size, narration: Narration) ->
 
   start = @open_gap(time, narration.length)
   @add(passage.narration_track, start, :narration(narration))
+}
+
+// Puts a copy straight after the passage, and returns the copy's id.
+pub fn Timeline.duplicate(edit self, id: Int) -> Int? {
+  claim (result is none) == (old @get(id) is none)
+  claim if result is some(made) and old @get(id) is some(original) {
+    @get(made) is some(twin)
+      and (twin.track, twin.content) == (original.track, original.content)
+      and twin.start >= original.end()
+  }
+
+  // A copy of narration or of reference notes has the air to itself, and costs no track a month.
+  claim if result is some(made) and @get(made) is some(twin) and twin.content is not :clip(_) {
+    @has_months_of(old self)
+      and every other in @passages { other.id == made or not other.overlaps(twin) }
+  }
+
+  original = try @get(id)
+  @add(original.track, original.end(), original.content)
 }

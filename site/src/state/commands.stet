@@ -52,8 +52,7 @@ pub fn remove_selected() {
   studio.change(piece => piece.timeline.remove(id))
 }
 
-// The copy goes straight after the original.
 pub fn duplicate_selected() {
-  original = studio.selected else return
-  studio.add_passage(piece => piece.timeline.add(original.track, original.end(), original.content))
+  id = studio.selected?.id else return
+  studio.add_passage(piece => piece.timeline.duplicate(id))
 }
