@@ -292,8 +292,8 @@ pub fn Timeline.retain(edit self, keep: fn(Passage) -> Bool) {
   self = Timeline.of(@passages.filter(keep))
 }
 
-// A narration gap takes what follows it along as it grows or shrinks, so the tracks stay in step.
-// The list isn't sorted again, or what's pulled back could pass a clip that plays under the gap.
+// Narration and reference notes take what follows them along as they grow or shrink. The list isn't
+// sorted again, or what's pulled back could pass a clip that plays under the gap.
 pub fn Timeline.set_content(edit self, id: Int, content: Content) {
   // That passage gets the content. The others can only move, and none passes another on its track.
   claim @passages.size == old @passages.size
@@ -306,8 +306,8 @@ pub fn Timeline.set_content(edit self, id: Int, content: Content) {
       }
   }
 
-  // Only narration moves the other tracks.
-  claim if content is not :narration(_) and old @get(id) is some(changed) {
+  // A clip doesn't move the other tracks.
+  claim if content is :clip(_) and old @get(id) is some(changed) {
     every at, was in old @passages { was.track == changed.track or @passages[at] == was }
   }
 
@@ -327,7 +327,7 @@ pub fn Timeline.set_content(edit self, id: Int, content: Content) {
   }
 
   passage = @get(id) else return
-  growth = if content is :narration(_) { content.length() - passage.content.length() } else { 0 }
+  growth = if content is :clip(_) { 0 } else { content.length() - passage.content.length() }
   @passages = pushed_apart(@passages.map(other => {
     if other.id == id { return Passage { ..other, content } }
     if other.start >= passage.end() { moved(other, growth) } else { other }
@@ -484,5 +484,12 @@ pub fn Timeline.duplicate(edit self, id: Int) -> Int? {
   }
 
   original = try @get(id)
-  @add(original.track, original.end(), original.content)
+  Passage { track, content, .. } = original
+  start = if content is :clip(_) {
+    original.end()
+  } else {
+    @open_gap(original.end(), content.length())
+  }
+
+  @add(track, start, content)
 }
