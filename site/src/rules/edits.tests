@@ -21,6 +21,12 @@ test "two series with no heading are kept apart, and laid one after the other" {
   expect piece.timeline.passages.map(passage => passage.start) == [0, 600]
 }
 
+test "a series with no heading isn't overwritten by the one beside it" {
+  var piece = Piece()
+  add_series(edit piece, paste.read("Month,,Series 1\n2024-01,5,6"))
+  expect piece.series.map(series => series.figure(january)) == [5, 6]
+}
+
 test "series that would make the piece too long are kept, but not laid" {
   var piece = Piece()
   for _ in 0..17 { add_series(edit piece, paste.read("1975-01,1\n2024-12,2")) }

@@ -1,5 +1,5 @@
 import test_tabs { css, wait }
-import ../browsing { FakeSpeaker, open_with, played }
+import ../browsing { FakeSpeaker, enter, open_with, played }
 import ../rules/figure
 import ../rules/helpers { empty_piece, lay }
 import ../rules/piece { Piece }
@@ -47,6 +47,15 @@ test "a figure can be corrected or marked missing, and a slip changes nothing" {
   expect tab.is_visible("“1,5” isn't a figure, so nothing was changed.")
   tab.press("delete")
   expect tab.texts(css(".figure"))[..4] == ["missing", "0", "missing", "24"]
+}
+
+test "a series can't take another's name, and so its updates" {
+  tab = open_with(duet())
+  enter(tab, "Name of Air", "Sea")
+  expect tab.texts(css(".chip-button")) == ["Air", "Sea"]
+  expect tab.is_visible("Another series is called “Sea”.")
+  enter(tab, "Name of Air", " Flights ")
+  expect tab.texts(css(".chip-button")) == ["Flights", "Sea"]
 }
 
 test "removing a series takes its clips, down to an empty piece" {
