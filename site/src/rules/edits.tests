@@ -71,3 +71,31 @@ test "whatever is done to a piece, it stays whole" (steps: List<Edit>) {
     expect piece.is_whole()
   }
 }
+
+type Heading = Int where 0 <= it <= 4
+type Naming = paste(Heading, Heading) | remove(Id)
+
+fn heading(number: Heading) -> Text {
+  if number == 0 { "" } else { "Series {number}" }
+}
+
+test "each pasted column ends up in a series of its own, and a name means one series" (
+  steps: List<Naming>,
+) {
+  var piece = Piece()
+  for at, step in steps {
+    match step {
+      :paste(left, right) => if left != right or left == 0 {
+        text = "Month,{heading(left)},{heading(right)}\n2024-01,{at},{at}.5"
+        pasted = paste.read(text)
+        add_series(edit piece, pasted)
+        for column in pasted {
+          expect piece.series.count(series => series.figures == column.figures) == 1
+        }
+      }
+      :remove(id) => remove_series(edit piece, id)
+    }
+
+    expect Set.of(piece.series.map(series => series.name)).size == piece.series.size
+  }
+}
