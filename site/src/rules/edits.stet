@@ -22,15 +22,25 @@ pub fn add_series(edit piece: Piece, pasted: [Series]) {
     }
 
     id = next_id(piece.series.map(other => other.id))
-    piece.series.push(Series {
-      ..series,
-      id,
-      name: if series.name.is_empty() { "Series {id}" } else { series.name },
-    })
-
+    taken = piece.series.map(other => other.name) + pasted.map(other => other.name)
+    name = if series.name.is_empty() { spare_name(taken, id) } else { series.name }
+    piece.series.push(Series { ..series, id, name })
     laid = append_clip(edit piece, id)
     if piece.is_too_long() { remove_passage(edit piece, laid) }
   }
+}
+
+fn spare_name(taken: [Text], from: Int) -> Text {
+  var number = from
+  while taken.has("Series {number}") { number += 1 }
+  "Series {number}"
+}
+
+// Returns false if another series has that name, since a paste finds the one to update by it.
+pub fn rename_series(edit piece: Piece, id: Int, name: Str) -> Bool {
+  if piece.series.any(other => other.id != id and other.name == name) { return false }
+  if edit piece.series.first_where(series => series.id == id) is some(found) { found.name = name }
+  true
 }
 
 pub fn remove_series(edit piece: Piece, id: Int) {

@@ -73,7 +73,7 @@ test "whatever is done to a piece, it stays whole" (steps: List<Edit>) {
 }
 
 type Heading = Int where 0 <= it <= 4
-type Naming = paste(Heading, Heading) | remove(Id)
+type Naming = paste(Heading, Heading) | rename(Id, Heading) | remove(Id)
 
 fn heading(number: Heading) -> Text {
   if number == 0 { "" } else { "Series {number}" }
@@ -93,6 +93,7 @@ test "each pasted column ends up in a series of its own, and a name means one se
           expect piece.series.count(series => series.figures == column.figures) == 1
         }
       }
+      :rename(id, to) => _ = rename_series(edit piece, id, "Series {to}")
       :remove(id) => remove_series(edit piece, id)
     }
 

@@ -72,6 +72,14 @@ pub view Figures() {
 }
 
 view SeriesFigures(series: Series, is_short: Bool) {
+  fn rename(name: Str) {
+    var is_free = true
+    studio.change(piece => is_free = edits.rename_series(edit piece, series.id, name))
+    if not is_free {
+      toasts.show("Another series is called “{name}”.", kind: :warning)
+    }
+  }
+
   fn remove() {
     toasts.show("{series.name} and its clips were removed. Undo brings them back.")
     studio.change(piece => edits.remove_series(edit piece, series.id))
@@ -84,11 +92,7 @@ view SeriesFigures(series: Series, is_short: Bool) {
         aria-label="Name of {series.name}"
         maxlength="60"
         value={series.name}
-        on.change={
-          if not value.is_blank() {
-            studio.change_series(series.id, it => it.name = value.trim())
-          }
-        }
+        on.change={if not value.is_blank() { rename(value.trim()) }}
       />
       <input
         class="source"
