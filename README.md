@@ -9,6 +9,24 @@ experimental, and has been tried only in Chromium.
     stet prove          # proves the claims
     stet release        # writes the site to site/dist
 
+## Questions for the owner
+
+Each of these could mislead someone, and the brief doesn't settle it.
+
+1. **Is a dash missing, or zero?** It's read as missing, and hisses. A spreadsheet's accounting format
+   writes zero that way. The page could ask, or refuse it.
+2. **Does anyone write 41.200 for 41,200,** as in Dutch or Spanish? It's read as 41.2, which sounds
+   lower than 950. Only the preview shows it. The page could ask which mark is meant.
+3. **Should a change be checked across a pause, or from one track to another?** It isn't, so splitting
+   a clip at a flattened change and nudging one half makes the warning go. Nor is a slow climb
+   checked: 5% a month for eight months can stay on one note unflagged, if 10% is what matters.
+4. **Should the checks name every flattened change?** They count a clip's and name the largest, as the
+   guide does. The rest are dots on the timeline, which a screen reader doesn't get.
+5. **Should a muted track count toward the length?** It does, so if it runs on past the others, the
+   WAV file ends in silence and the guide gives the longer time.
+6. **Should Delete take the passage that has the focus?** It takes the chosen one, which may be another
+   after Tab, though the arrow keys move the focused one. Undo brings it back.
+
 ## Using it
 
 It opens on a sample, whose island and figures are made up. Press Play.
@@ -54,17 +72,22 @@ names a series, a scale or a track that isn't there.
   Stretching a clip changes only its pace, though it may push others along its track.
 - **Moving or deleting a passage loses no other,** and the others keep their tracks and their order.
   A passage that's moved keeps all its months. Where it lands is only tested.
-- **Two passages never overlap on one track, and new narration overlaps nothing on any.**
-- **Updating a series changes just the months that the newer table covers.**
+- **Two passages never overlap on one track, and narration that's added or copied overlaps nothing
+  on any.** Nor does a copy of reference notes.
+- **When narration or reference notes grow, all that follows moves together.** So it does when they
+  shrink, unless something plays under them. That opening and closing a gap keep the tracks in step
+  is only tested.
+- **Updating a series changes just the months that the newer table covers.** Finding the series by
+  its name is only tested.
 
 **The checks**
 
-- **Every change that's too small to hear is listed, and no other is called flattened.** That covers
+- **Every change that matters and is too small to hear is found, and no other.** That covers
   any two months of a clip that's heard which have figures and only missing months between them. It
   carries on across a split, if the two parts still touch on one track.
 - **A change that passes the check is heard the right way round.** If it matters and isn't judged
   lost, its pitch moves in the same direction, by at least the audience's smallest step.
-- **Every pair of heard notes that the masking rule describes is listed, and no other.** The search
+- **Every pair of heard notes that the masking rule describes is found, and no other.** The search
   needs its notes in order of time, and every caller is proved to give them so.
 
 These prove that the page applies the rules of thumb below, and not that those match anyone's ears.
@@ -87,7 +110,9 @@ Everything else is only tested. That includes:
 - that an edit leaves nothing naming a series, a scale or a track that's gone. That's also checked
   whenever a piece is opened
 - the checks for figures that are off a fixed scale, scales that aren't taught, and narration
-- the remedies, removing a track or a series, the guide, saving, and all that the page draws
+- the remedies, and that none reorders a track's months
+- that what's been typed in a field is saved, however it's left
+- removing a track or a series, the guide, saving, and all that the page draws
 
 Nobody has yet tried it by ear or with a real screen reader.
 
@@ -106,13 +131,19 @@ Nobody has yet tried it by ear or with a real screen reader.
   trimming a clip can retune the others. Muting one doesn't.
 - A muted track is left out of the audio, the checks and the guide.
 - A passage that's in another's way is pushed later. Narration and reference notes open a gap across
-  all the tracks, and close it when they're deleted. Shortening narration pulls back what follows
-  it, but never past a clip that plays under it on the same track.
-- "Play them in turn" moves just the one clip, as a drag would. If that's half of a split clip, it can
-  land after the other half.
-- Pasting a series whose name is already there updates the months that the paste covers.
+  all the tracks, and close it when they're deleted. Shortening either pulls back what follows it,
+  but never past a clip that plays under it on the same track.
+- "Play them in turn" moves the later clip, along with whatever it would pass on its track.
+- Pasting a series whose name is already there updates the months that the paste covers, so a series
+  can't be given another's name. A column with no figures at all is skipped.
+- A grid covers the months from its first cell that isn't empty to its last. Write n/a to mark a month
+  at either end as missing. A grid of seasons, such as November to April, is refused, since either
+  year could name a row.
+- In a CSV file, a figure with a comma needs quotes. One without them is refused if it makes its row
+  longer than the first. Otherwise it can't be told from two figures.
 - Figures use a decimal point, keep three places and are under a trillion. A month lasts from 0.06 to
   2 seconds. A piece has up to six tracks and ten minutes, and a paste up to 40 series of 50 years.
+  A pasted series that wouldn't fit in the ten minutes is kept, but isn't laid on the timeline.
 
 ## The code
 
