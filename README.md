@@ -9,23 +9,38 @@ experimental, and has been tried only in Chromium.
     stet prove          # proves the claims
     stet release        # writes the site to site/dist
 
-## Questions for the owner
+## Rules that the owner has settled
 
-Each of these could mislead someone, and the brief doesn't settle it.
+**Flattened changes.** Every flattened month is flagged, and no other.
 
-1. **Is a dash missing, or zero?** It's read as missing, and hisses. A spreadsheet's accounting format
-   writes zero that way. The page could ask, or refuse it.
-2. **Does anyone write 41.200 for 41,200,** as in Dutch or Spanish? It's read as 41.2, which sounds
-   lower than 950. Only the preview shows it. The page could ask which mark is meant.
-3. **Should a change be checked across a pause, or from one track to another?** It isn't, so splitting
-   a clip at a flattened change and nudging one half makes the warning go. Nor is a slow climb
-   checked: 5% a month for eight months can stay on one note unflagged, if 10% is what matters.
-4. **Should the checks name every flattened change?** They count a clip's and name the largest, as the
-   guide does. The rest are dots on the timeline, which a screen reader doesn't get.
-5. **Should a muted track count toward the length?** It does, so if it runs on past the others, the
-   WAV file ends in silence and the guide gives the longer time.
-6. **Should Delete take the passage that has the focus?** It takes the chosen one, which may be another
-   after Tab, though the arrow keys move the focused one. Undo brings it back.
+- Two months of a series are compared when one track plays them on one scale, with all the months
+  between them in order. Silence, narration and reference notes in between make no difference.
+  Another clip in between, on that track, ends the comparison.
+- A month is flattened when the change to it from such an earlier month matters, and every tone from
+  that month up to it is less than the audience's smallest step from its own pitch. Missing months
+  are passed over.
+- It counts once, in the clip that plays it, and is named against the latest such earlier month.
+  The dots, the tally, the remedies and the guide all go by this.
+- The checks list every flattened change in order, with both months and both figures. The guide
+  describes a clip's largest and names every flattened month, with neighbors run together.
+
+**Keys.** When a passage has the focus, every key that acts on the chosen passage acts on the focused
+one. The buttons act on the chosen one.
+
+**Length.** The WAV file, and the length that the guide gives, end with the last passage that isn't
+on a muted track. Narration counts, and nothing that's heard is cut off. The timeline keeps its full
+length.
+
+**Dashes and points.** The paste dialog asks two questions, each only of a table that raises it.
+
+- If a figure's cell holds only a dash, of any length and with or without "$", it asks whether dashes
+  mean zero or missing. Blanks, "n/a" and the other marks are always missing.
+- If a figure could have points between its thousands, as 41.200 or 1.041.200 could, it asks whether
+  points mark thousands or decimals. With thousands, a comma is the decimal mark throughout the
+  table. A cell that doesn't fit the answer is refused by name.
+- Neither has a default, and nothing can be added until each is answered. The answers cover that one
+  table, pasted or opened from a file. A figure that's typed on the page has a decimal point, and a
+  dash there is missing.
 
 ## Using it
 
@@ -120,8 +135,7 @@ Nobody has yet tried it by ear or with a real screen reader.
 
 - **The checks are rules of thumb,** and not measurements of hearing. A change is audible from a
   semitone on the radio, and from 30 cents on headphones. It matters from a percentage that you
-  choose, and any change from zero matters. Each month is compared with the last one that had a
-  figure, until there's a pause, or the series moves to another track or scale.
+  choose, and any change from zero matters.
 - Two tones mask each other if they share a quarter of the shorter one's time, and are under three
   semitones apart in one voice, or under two in different voices. Two hisses do too. Opposite ears
   keep them apart on headphones, but not on the radio.
