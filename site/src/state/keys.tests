@@ -47,3 +47,38 @@ test "the help lists the keys" {
   tab.press("?")
   expect tab.has_text(css("dialog"), "Split the clip")
 }
+
+const sea = "Sea: January to March 2024, at 0:00.0"
+
+// Air is chosen, and Sea has the focus.
+fn tab_from_air_to_sea() -> BrowserTab {
+  var piece = empty_piece()
+  _ = lay(edit piece, "Air", [12, 0, 24])
+  _ = lay(edit piece, "Sea", [3, 4, 5], track: 2)
+  tab = open_with(piece)
+  tab.click(air)
+  tab.press("tab")
+  expect tab.is_focused(sea)
+  tab
+}
+
+test "Delete takes the passage that Tab has reached, and a second press takes no other" {
+  tab = tab_from_air_to_sea()
+  for _ in 0..2 {
+    tab.press("delete")
+    expect tab.texts(css(".block-title")) == ["Air"]
+  }
+}
+
+test "D copies the passage that Tab has reached" {
+  tab = tab_from_air_to_sea()
+  tab.press("d")
+  expect tab.texts(css(".block-title")) == ["Air", "Sea", "Sea"]
+}
+
+test "the buttons act on the chosen passage, wherever Tab has been" {
+  (button, left) = each(("Delete passage", "Sea"), ("Duplicate passage", "Air, Air, Sea"))
+  tab = tab_from_air_to_sea()
+  tab.click(button)
+  expect tab.texts(css(".block-title")).join(", ") == left
+}
