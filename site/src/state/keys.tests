@@ -1,6 +1,9 @@
 import test_tabs { BrowserTab, css }
-import ../browsing { FakeSpeaker, layout, open_with }
+import ../browsing { FakeSpeaker, layout, open_with, saved }
+import ../rules/edits
 import ../rules/helpers { empty_piece, lay }
+import ../rules/passage { Narration }
+import ../rules/piece { Piece }
 import ./speaker { Speaker }
 
 with test_tabs, Speaker = FakeSpeaker {}
@@ -81,4 +84,34 @@ test "the buttons act on the chosen passage, wherever Tab has been" {
   tab = tab_from_air_to_sea()
   tab.click(button)
   expect tab.texts(css(".block-title")).join(", ") == left
+}
+
+// Sea differs from Air in its track and its scale, and the playhead can split either.
+fn crowd() -> Piece {
+  var piece = empty_piece()
+  _ = lay(edit piece, "Air", [12, 0, 24])
+  _ = edits.give_own_scale(edit piece, lay(edit piece, "Sea", [3, 4, 5], track: 2))
+  _ = piece.timeline.insert_narration(1500, Narration { script: "", length: 500 })
+  piece
+}
+
+// What a key makes of the piece, which is then put back.
+fn after_key(tab: BrowserTab, key: Str, chosen: Int, focused: Int) -> Piece {
+  tab.press_in("Playhead", "home")
+  tab.press("right")
+  tab.press_in(css("#passage-{chosen}"), "enter")
+  tab.press_in(css("#passage-{focused}"), key)
+  changed = saved(tab)
+  tab.click("Undo")
+  changed
+}
+
+test "what a key does on a passage doesn't depend on which was chosen before" {
+  set_time_limit(3m)
+  key = each((in_timeline + [mac_delete]).map(command => command.keys) + ["right", "shift+right"])
+  tab = open_with(crowd())
+  for (chosen, focused) in [(1, 2), (2, 1), (2, 3)] {
+    expected = after_key(tab, key, focused, focused)
+    expect expected != crowd() and after_key(tab, key, chosen, focused) == expected
+  }
 }
