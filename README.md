@@ -126,6 +126,7 @@ Everything else is only tested. That includes:
   whenever a piece is opened
 - the checks for figures that are off a fixed scale, scales that aren't taught, and narration
 - the remedies, and that none reorders a track's months
+- that the keys act on the passage that has the focus
 - that what's been typed in a field is saved, however it's left
 - removing a track or a series, the guide, saving, and all that the page draws
 
@@ -147,6 +148,8 @@ Nobody has yet tried it by ear or with a real screen reader.
 - A passage that's in another's way is pushed later. Narration and reference notes open a gap across
   all the tracks, and close it when they're deleted. Shortening either pulls back what follows it,
   but never past a clip that plays under it on the same track.
+- Delete, D, S and R choose the focused passage, as the arrows do, and then act. So a second Delete
+  takes nothing more. S still cuts at the playhead, and takes the top clip there if that passage isn't.
 - "Play them in turn" moves the later clip, along with whatever it would pass on its track.
 - Pasting a series whose name is already there updates the months that the paste covers, so a series
   can't be given another's name. A column with no figures at all is skipped.

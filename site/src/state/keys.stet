@@ -18,8 +18,8 @@ pub const in_timeline: List<Command<Action>> = [
   Command { id: Action.narrate, label: "Add narration", keys: "n" },
   Command { id: Action.refer, label: "Add reference notes", keys: "r" },
   Command { id: Action.split, label: "Split the clip", keys: "s" },
-  Command { id: Action.duplicate, label: "Duplicate the chosen passage", keys: "d" },
-  Command { id: Action.remove, label: "Delete the chosen passage", keys: "delete" },
+  Command { id: Action.duplicate, label: "Duplicate the passage", keys: "d" },
+  Command { id: Action.remove, label: "Delete the passage", keys: "delete" },
 ]
 
 const mac_delete = Command { id: Action.remove, label: "Delete", keys: "backspace" }
@@ -32,6 +32,12 @@ pub fn set_shows_help(is_shown: Bool) { @shows_help = is_shown }
 
 fn has_focus(selector: Str) -> Bool { not Window.find(selector, "").is_empty() }
 
+// Tab moves the focus without choosing, so a key that acts on the chosen passage does this first.
+fn choose_focused() {
+  id = studio.piece.timeline.passages.first_where(it => has_focus("#passage-{it.id}:focus"))?.id
+  if id is not none and id != studio.selected?.id { studio.select(id) }
+}
+
 pub fn press(event: KeyEvent) {
   // Space is how the keyboard presses a control, so it's left to any that has the focus.
   if event.key == " " and has_focus(":is(button, input):focus:not(.block)") { return }
@@ -39,6 +45,7 @@ pub fn press(event: KeyEvent) {
   available = if is_in_timeline { anywhere + in_timeline + [mac_delete] } else { anywhere }
   action = @listener.press(event, available) else return
   if event.repeat and action is not (:undo | :redo) { return }
+  if action is :refer | :split | :duplicate | :remove { choose_focused() }
   match action {
     :play => player.toggle()
     :undo => studio.undo()
