@@ -1,6 +1,7 @@
 import test_tabs { becomes_true, css }
 import ../browsing { FakeSpeaker, open_with }
 import ../rules/helpers { empty_piece, lay }
+import ../rules/passage { Narration, narration_track }
 import ./speaker { Speaker }
 
 with test_tabs, Speaker = FakeSpeaker {}
@@ -52,4 +53,24 @@ test "a piece that's saved to a file opens again, and another file is refused" {
   tab.type("Open a saved piece", "other.json")
   expect tab.is_visible("That isn't a piece that was saved from this page.")
     and tab.count(css(".block")) == 2
+}
+
+test "the audio and the guide end with the last passage that isn't muted, but the timeline doesn't" {
+  (has_narration, seconds) = each((false, 2), (true, 5))
+  var made = empty_piece()
+  _ = lay(edit made, "Air", [1, 5, 9, 13])
+  _ = lay(edit made, "Sea", List.filled(12, some(20)), track: 2)
+  if has_narration {
+    _ = made.timeline.add(narration_track, 2000, :narration(Narration { script: "", length: 3000 }))
+  }
+
+  tab = open_with(made)
+  tab.click("Mute Track 2")
+  tab.click("Download audio")
+  expect becomes_true(5s, () => tab.downloads().size == 1)
+  body = tab.downloads()[0].body
+  expect body.size == 44 + seconds * 176_400 and body.le32(40) == u32(seconds * 176_400)
+  expect tab.is_visible("of 0:06.0")
+  tab.click("Listening guide")
+  expect tab.has_text(css("article"), "This piece lasts {seconds} seconds.")
 }
