@@ -1,6 +1,6 @@
 import ./edits
 import ./helpers { empty_piece, january, lay }
-import ./passage { Narration }
+import ./passage { Narration, narration_track }
 
 test "the guide to a small piece, word for word" {
   var piece = empty_piece()
@@ -60,4 +60,27 @@ test "a clip of over a year gives its pace by the year" {
   var piece = empty_piece()
   _ = lay(edit piece, "Air", List.filled(13, none))
   expect write(piece).plain_text().contains("A year takes 6 seconds.")
+}
+
+type Seconds = Int where 1 <= it <= 9
+
+test "the guide gives the length of the audio, whichever tracks are muted" (
+  air: Seconds,
+  sea: Seconds,
+  spoken: Seconds?,
+) {
+  var piece = empty_piece()
+  _ = lay(edit piece, "Air", List.filled(air * 2, none))
+  _ = lay(edit piece, "Sea", List.filled(sea * 2, none), track: 2)
+  if spoken is some(length) {
+    _ = piece.timeline.add(narration_track, 0, :narration(Narration {
+      script: "",
+      length: length * 1000,
+    }))
+  }
+
+  (muted, heard) = each((0, sea), (1, air))
+  piece.tracks[muted].is_muted = true
+  seconds = max(heard, spoken else 0)
+  expect write(piece).plain_text().contains("This piece lasts {seconds} second")
 }

@@ -1,4 +1,5 @@
 // Mixes a piece's cues into a WAV file, with 16-bit samples in stereo.
+import ./passage { Passage }
 import ./piece { Piece }
 import ./score { Score }
 import ./synth { Cue, sample_rate, samples_in }
@@ -51,6 +52,10 @@ pub spec fn are_frames(bytes: [u8], cues: [Cue], from: Int, until: Int) -> Bool 
   }
 }
 
+spec fn is_on_air(piece: Piece, passage: Passage) -> Bool {
+  passage.content is :narration(_) or not piece.track(passage.track).is_muted
+}
+
 // A piece's audio, which is mixed a slice at a time so that the page can answer meanwhile.
 pub type Recording { cues: List<Cue>, pub readonly length: Size, done: Size }
   claim @done <= @length
@@ -61,6 +66,15 @@ pub fn Recording.new(piece: Piece, scored: Score) -> Recording {
   // No note is cut off by the end of the file.
   claim if score.come_from(scored.heard, piece) {
     every cue in result.cues { cue.start + cue.length <= result.length }
+  }
+
+  // Nor is narration, and there's no dead air after the last passage that's heard.
+  claim every passage in piece.timeline.passages {
+    if is_on_air(piece, passage) { passage.end() <= result.length }
+  }
+
+  claim result.length == 0 or any passage in piece.timeline.passages {
+    is_on_air(piece, passage) and passage.end() == result.length
   }
 
   Recording {
