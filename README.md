@@ -113,8 +113,10 @@ These prove that the page applies the rules of thumb below, and not that those m
   sound, tick, length, voice, ear and time, as soon as it's asked for the notes up to there. That the
   player asks in time, and starts a new feed after a pause or an edit, is only tested. So is scrubbing.
 - **The WAV file's samples hold each heard note once,** at its time and in its ear, and nothing else.
-  Its slices follow on with no gap or repeat, and the end cuts off no note. Joining them to the
-  header, rounding to 16 bits, and that six tracks don't distort are only tested.
+  Its slices follow on with no gap or repeat. Joining them to the header, rounding to 16 bits, and
+  that six tracks don't distort are only tested.
+- **The WAV file ends just as the last passage that isn't muted does,** so it cuts off no note or
+  narration that's heard. That the guide gives the same length is only tested.
 
 Everything else is only tested. That includes:
 

@@ -51,7 +51,7 @@ fn scales_heard(piece: Piece, notes: [Note]) -> List<Int> {
 
 fn how_to_listen(piece: Piece, notes: [Note]) -> List<Text> {
   if notes.is_empty() { return ["There are no notes to hear yet."] }
-  length = clock.in_words(piece.timeline.length())
+  length = clock.in_words(piece.heard_length())
   var lines: List<Text> = [
     "This piece lasts {length}. Each note is one month, and the higher the note, the larger the figure.",
   ]

@@ -122,6 +122,15 @@ pub fn Piece.figures_in(self, content: Content) -> List<Figure> {
   }
 }
 
+// How long the audio lasts. The timeline is longer if a muted track runs on past the rest.
+pub fn Piece.heard_length(self) -> Int {
+  heard = @timeline.passages.filter(passage => {
+    passage.content is :narration(_) or not @track(passage.track).is_muted
+  })
+
+  heard.map(passage => passage.end()).max() else 0
+}
+
 pub fn Piece.is_too_long(self) -> Bool {
   limit = max_minutes * 60_000
   @timeline.passages.any(passage => passage.end() > limit)

@@ -64,7 +64,8 @@ pub fn Recording.new(piece: Piece, scored: Score) -> Recording {
   claim result.done == 0 and synth.are_cues_for(result.cues, piece, scored.heard)
 
   // No note is cut off by the end of the file.
-  claim if score.come_from(scored.heard, piece) {
+  claim if score.come_from(scored.heard, piece)
+      and every note in scored.heard { not piece.track(note.track).is_muted } {
     every cue in result.cues { cue.start + cue.length <= result.length }
   }
 
@@ -79,7 +80,7 @@ pub fn Recording.new(piece: Piece, scored: Score) -> Recording {
 
   Recording {
     cues: scored.heard.map(note => synth.cue(piece, note)),
-    length: piece.timeline.length(),
+    length: piece.heard_length(),
     done: 0,
   }
 }
