@@ -1,5 +1,6 @@
-import ./helpers { empty_piece, lay }
-import ./passage { Narration }
+import ./helpers { empty_piece, findings_of, january, lay }
+import ./passage { Narration, Passage }
+import ./scale { Span }
 
 fn lost_figures(piece: Piece) -> List<(Figure?, Figure?)> {
   lost(piece, changes(piece, score.notes(piece))).map(it => (it.before.figure, it.after.figure))
@@ -37,3 +38,41 @@ test "two series are never compared with each other" {
 }
 
 expect matters(-10, -11, 10) and not matters(-10, -10.9, 10) and not matters(5, 5, 0)
+
+// Its scale runs from 0 to 24,000, so that a semitone is a thousand.
+fn in_thousands(figures: List<Figure?>) -> Piece {
+  var piece = empty_piece()
+  piece.scales[0].range = :fixed(Span { low: 0, high: 24_000 })
+  _ = lay(edit piece, "Air", figures)
+  piece
+}
+
+fn flagged(piece: Piece) -> List<Change> {
+  findings_of(piece).flat_map(it => if it.problem is :flattened(found) { found } else { [] })
+}
+
+// The two months of each change that the checks flag, where January is 1.
+fn flagged_months(piece: Piece) -> List<(Int, Int)> {
+  flagged(piece).filter_map(it => {
+    some(((try it.before.month()) - january + 1, (try it.after.month()) - january + 1))
+  })
+}
+
+test "a slow climb on one note is flagged, but not across a month that's heard" {
+  expect flagged_months(in_thousands([1000, 1060, 1120, 1190, 1260, 3000]))
+    == [(1, 3), (2, 4), (3, 5)]
+  expect flagged_months(in_thousands([1000, 5000, 1300])).is_empty()
+}
+
+test "a nudge or narration doesn't clear a warning, but another track does" {
+  var piece = in_thousands([1000, 1300])
+  expect flagged_months(piece) == [(1, 2)]
+  id = piece.timeline.split(1, 1) else panic("it has two months")
+  february = piece.timeline.get(id) else panic("it was just made")
+  piece.timeline.put(Passage { ..february, start: 510 })
+  expect flagged_months(piece) == [(1, 2)]
+  _ = piece.timeline.insert_narration(500, Narration { script: "", length: 1000 })
+  expect flagged_months(piece) == [(1, 2)]
+  piece.timeline.put(Passage { ..february, track: 2 })
+  expect flagged_months(piece).is_empty()
+}
