@@ -1,6 +1,10 @@
+import ./clip { Clip }
+import ./figure { Thousandths }
 import ./helpers { empty_piece, findings_of, january, lay }
-import ./passage { Narration, Passage }
-import ./scale { Span }
+import ./passage { Narration, Passage, Reference }
+import ./piece { Audience }
+import ./scale { Scale, Span }
+import ./series { Series }
 
 fn lost_figures(piece: Piece) -> List<(Figure?, Figure?)> {
   lost(piece, changes(piece, score.notes(piece))).map(it => (it.before.figure, it.after.figure))
@@ -75,4 +79,110 @@ test "a nudge or narration doesn't clear a warning, but another track does" {
   expect flagged_months(piece) == [(1, 2)]
   piece.timeline.put(Passage { ..february, track: 2 })
   expect flagged_months(piece).is_empty()
+}
+
+// Figures from 1 to 2.65, which are two or three semitones, in steps that mostly don't matter.
+type Level = Int where 0 <= it <= 11
+type Levels = List<Level?> where 1 <= it.size <= 6
+
+// What comes before a clip. After the first five, it carries on from the clip before.
+type Join =
+  | touch
+  | pause
+  | narration
+  | reference
+  | clip_on_other_track
+  | other_clip
+  | other_track
+  | other_scale
+  | skip
+  | repeat
+
+data Arrangement {
+  clips: List<(Join, Levels)>,
+  is_smooth: Bool,
+  audience: Audience,
+  percent: Percent,
+} where clips.size <= 6
+
+fn Arrangement.piece(self) -> Piece {
+  var piece = Piece { ..empty_piece(), audience: @audience, matters_from: @percent % 30 }
+  if @is_smooth { piece.scales[0].tuning = :smooth }
+  piece.scales.push(Scale { ..piece.scales[0], id: 2 })
+  piece.series.push(Series { id: 1, name: "Air", figures: Map(), first: january, last: january })
+  var first = january, track = 1, scale = 1
+  for (join, levels) in @clips {
+    end = piece.timeline.length()
+    match join {
+      :touch | :pause => {}
+      :narration => _ = piece.timeline.insert_narration(end, Narration { script: "", length: 500 })
+      :reference =>
+        _ = piece.timeline.add(track, end, :reference(Reference { scale, figures: [1.5, 20] }))
+      :clip_on_other_track => _ = lay(edit piece, "Sea", [1], track: 3 - track, start: end)
+      :other_clip => _ = lay(edit piece, "Sea", [none], track: track, start: end)
+      :other_track => track = 3 - track
+      :other_scale => scale = 3 - scale
+      :skip => first += 1
+      :repeat => first -= 1
+    }
+
+    for at, level in levels {
+      piece.series[0].set(first + at, level.map(it => Thousandths.units(1000 + it * 150)))
+    }
+
+    start = piece.timeline.length() + if join is :pause { 10 } else { 0 }
+    _ = piece.timeline.add(track, start, :clip(Clip {
+      series: 1,
+      scale,
+      first,
+      last: first + levels.size - 1,
+    }))
+
+    first += levels.size
+  }
+
+  piece
+}
+
+// The ticket's rule, worked out from the clips by trying every pair of months.
+fn flattened_by_the_rule(piece: Piece) -> List<Change> {
+  var found = List<Change>()
+  for track in piece.tracks {
+    clips = piece.timeline.in_order().filter(it => it.track == track.id and it.content is :clip(_))
+    played = clips.flat_map(it => score.notes_of(piece, it))
+    for to, after in played {
+      var latest: Note? = none
+      for from, before in played[..to] {
+        if flattens(piece, played[from..to + 1]) { latest = before }
+      }
+
+      if latest is some(before) { found.push(Change { before, after }) }
+    }
+  }
+
+  found.sorted_by(change => change.after.start)
+}
+
+fn flattens(piece: Piece, stretch: [Note]) -> Bool {
+  (first, last) = (stretch[0], stretch[stretch.size - 1])
+  (some(from), some(to), some(pitch)) = (first.figure, last.figure, last.pitch()) else return false
+  :month(series, opening) = first.subject else return false
+  for at, note in stretch {
+    if note.subject != :month(series, opening + at) or note.scale != first.scale { return false }
+  }
+
+  step = if piece.audience is :radio { 100 } else { 30 }
+  from != to
+    and (to.units - from.units).abs() * 100 >= from.units * piece.matters_from
+    and stretch.filter_map(note => note.pitch()).all(tone => pitch - step < tone < pitch + step)
+}
+
+test "however months are laid out, each flattened one is flagged once, in its clip, and no other" (
+  arrangement: Arrangement,
+) {
+  piece = arrangement.piece()
+  expect flagged(piece) == flattened_by_the_rule(piece)
+  for finding in findings_of(piece).filter(it => it.problem is :flattened(_)) {
+    expect finding.notes().all(note => note.passage == finding.passage.id)
+  }
 }
