@@ -97,11 +97,12 @@ names a series, a scale or a track that isn't there.
 
 **The checks**
 
-- **Every change that matters and is too small to hear is found, and no other.** That covers
-  any two months of a clip that's heard which have figures and only missing months between them. It
-  carries on across a split, if the two parts still touch on one track.
-- **A change that passes the check is heard the right way round.** If it matters and isn't judged
-  lost, its pitch moves in the same direction, by at least the audience's smallest step.
+- **Every flattened month is flagged, and no other,** in the clip that plays it, and against the
+  latest month that it's flattened against. That it's listed only once, and in order, is only tested.
+- **Two months of a clip that's heard, with only missing months between them, are always flagged**
+  if their change matters and their pitches are less than the audience's smallest step apart.
+- **A change that matters is never heard the wrong way round.** On one scale, its pitch either moves
+  by less than that step, or moves the same way as the figure.
 - **Every pair of heard notes that the masking rule describes is found, and no other.** The search
   needs its notes in order of time, and every caller is proved to give them so.
 
@@ -127,7 +128,7 @@ Everything else is only tested. That includes:
 - that an edit leaves nothing naming a series, a scale or a track that's gone. That's also checked
   whenever a piece is opened
 - the checks for figures that are off a fixed scale, scales that aren't taught, and narration
-- the remedies, and that none reorders a track's months
+- the tally, the dots, the remedies, and that no remedy reorders a track's months
 - that the keys act on the passage that has the focus
 - that what's been typed in a field is saved, however it's left
 - removing a track or a series, the guide, saving, and all that the page draws
@@ -139,6 +140,11 @@ Nobody has yet tried it by ear or with a real screen reader.
 - **The checks are rules of thumb,** and not measurements of hearing. A change is audible from a
   semitone on the radio, and from 30 cents on headphones. It matters from a percentage that you
   choose, and any change from zero matters.
+- The tally counts a month once: as lost if it's flattened, or as heard if its change from the last
+  figure matters and moves the pitch enough. A slow climb that can be heard isn't counted.
+- A remedy for flattening is offered if fewer of the clip's months would be flattened with all that
+  they're compared with on the new scale. So a clip isn't offered its own scale just because that
+  would end a comparison.
 - Two tones mask each other if they share a quarter of the shorter one's time, and are under three
   semitones apart in one voice, or under two in different voices. Two hisses do too. Opposite ears
   keep them apart on headphones, but not on the radio.

@@ -33,9 +33,11 @@ spec fn lists_change(found: [Finding], change: Change) -> Bool {
 spec fn lists_lost_changes(found: [Finding], piece: Piece, line: [Note]) -> Bool {
   every to in 0..line.size {
     every from in 0..to {
-      if flattening.are_compared(line, from, to)
-          and flattening.is_too_small(Change { before: line[from], after: line[to] }, piece) {
-        lists_change(found, Change { before: line[from], after: line[to] })
+      if flattening.is_flattened(piece, line, from, to) {
+        any latest in from..to {
+          line[latest].figure is not none
+            and lists_change(found, Change { before: line[latest], after: line[to] })
+        }
       }
     }
   }
@@ -51,10 +53,10 @@ spec fn lists_clash(found: [Finding], clash: Clash) -> Bool {
 pub fn all(piece: Piece, notes: [Note]) -> List<Finding> {
   proved require score.is_in_order(notes)
 
-  // Every change that's too small to hear, and every pair of notes that mask, reaches the list.
+  // Every flattened month, and every pair of notes that mask, reaches the list.
   claim if come_from(notes, piece) {
     every track in piece.tracks {
-      lists_lost_changes(result, piece, score.on_track(notes, track.id))
+      lists_lost_changes(result, piece, flattening.months_on(notes, track.id))
     }
   }
 
@@ -71,15 +73,17 @@ pub fn all(piece: Piece, notes: [Note]) -> List<Finding> {
   // Neither is a false alarm.
   claim every finding in result {
     match finding.problem {
-      :flattened(changes) => changes.size > 0
-        and every change in changes { flattening.is_too_small(change, piece) }
+      :flattened(changes) => changes.size > 0 and every change in changes {
+        change.after.passage == finding.passage.id
+          and flattening.is_lost_in(change, piece, flattening.months_on(notes, change.after.track))
+      }
       :masked(_, pairs) => pairs.size > 0
         and every pair in pairs { masking.cover_each_other(piece, pair.one, pair.other) }
       else => true
     }
   }
 
-  lost = flattening.lost(piece, flattening.changes(piece, notes))
+  lost = flattening.lost(piece, notes)
   clashes = masking.clashes(piece, notes)
   passages = piece.timeline.in_order()
   var found = List<Finding>()
@@ -135,7 +139,8 @@ fn scale_problems(piece: Piece, passage: Passage, notes: [Note], lost: [Change])
   claim every problem in result {
     problem is not :masked(_, _)
       and if problem is :flattened(changes) {
-        changes.size > 0 and every change in changes { lost.has(change) }
+        changes.size > 0
+          and every change in changes { lost.has(change) and change.after.passage == passage.id }
       }
   }
 
@@ -228,8 +233,13 @@ pub proof fn no_flattened_change_goes_unreported(
 
   if Score.of(piece) returns scored and all(piece, scored.heard) returns found {
     prove every note in own { scored.heard.has(note) }
-    a_run_is_listed(found, piece, score.on_track(scored.heard, passage.track), own, from, to)
+    a_run_is_listed(found, piece, flattening.months_on(scored.heard, passage.track), own, from, to)
   }
+}
+
+// One for each of the passage's flattened months, in order, if that's what was found.
+pub fn Finding.changes(self) -> List<Change> {
+  if @problem is :flattened(changes) { changes } else { [] }
 }
 
 // The notes to mark on the timeline.

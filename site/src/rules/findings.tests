@@ -66,6 +66,6 @@ test "the sample has the two faults that it's meant to" {
   piece = sample.piece()
   expect findings_of(piece).map(it => it.headline(piece)) == [
     "Cruise passengers and Stay-over visitors mask each other",
-    "Yacht arrivals: 11 changes can't be heard",
+    "Yacht arrivals: 15 changes can't be heard",
   ]
 }

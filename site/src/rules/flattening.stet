@@ -1,19 +1,30 @@
 // Finds changes in the figures that matter, but that their scale makes too small to hear.
 import ./figure { Figure }
+import ./passage { Passage }
 import ./piece { Percent, Piece }
 import ./scale { Ladder }
-import ./score { Note, on_track }
+import ./score { Note }
 
-// Two tones that a listener hears one after the other, with at most missing months between them.
+// Two tones that a listener compares.
 pub data Change { before: Note, after: Note }
 
-// Whether a listener compares two of a track's notes. Both have figures, and from one to the other
-// a series runs on one scale with no pause, through months that are all missing.
+// A track's line is the months that it plays, in order, without its reference notes.
+pub fn line_of(notes: [Note], track: Int) -> List<Note> {
+  claim result == months_on(notes, track)
+
+  notes.filter(note => note.track == track and note.subject != :reference)
+}
+
+pub spec fn months_on(notes: [Note], track: Int) -> [Note] {
+  notes.filter(note => note.track == track and note.subject is :month(_, _))
+}
+
+// Whether a listener compares two months of a line. Both have figures, and from one to the other a
+// series runs in order on one scale, however long it pauses.
 pub spec fn are_compared(line: [Note], from: Int, to: Int) -> Bool {
   0 <= from < to < line.size
     and line[from].figure is not none
     and line[to].figure is not none
-    and (every at in from + 1..to { line[at].figure is none })
     and every at in from..to { runs_into(line[at], line[at + 1]) }
 }
 
@@ -23,21 +34,55 @@ pub spec fn runs_into(note: Note, next: Note) -> Bool {
     and next_series == series
     and next_month == month + 1
     and next.scale == note.scale
-    and next.start == note.end
 }
 
-pub spec fn has_every_change(found: [Change], line: [Note]) -> Bool {
-  every to in 0..line.size {
-    every from in 0..to {
-      if are_compared(line, from, to) { found.has(Change { before: line[from], after: line[to] }) }
+// Whether the month `to` is flattened against the month `from`. The change matters, and no tone on
+// the way is far enough from the last to be told from it.
+pub spec fn is_flattened(piece: Piece, line: [Note], from: Int, to: Int) -> Bool {
+  are_compared(line, from, to)
+    and is_too_small(Change { before: line[from], after: line[to] }, piece)
+    and every at in from + 1..to {
+      line[at].sound is :hiss or sound_alike(line[at], line[to], piece)
+    }
+}
+
+pub spec fn is_too_small(change: Change, piece: Piece) -> Bool {
+  change.before.figure is some(from)
+    and change.after.figure is some(to)
+    and matters(from, to, piece.matters_from)
+    and sound_alike(change.before, change.after, piece)
+}
+
+// It takes a semitone to tell two tones apart on the radio, and 30 cents on headphones.
+spec fn sound_alike(note: Note, next: Note, piece: Piece) -> Bool {
+  needed = match piece.audience {
+    :radio => 100
+    :headphones => 30
+  }
+
+  note.sound is :tone(one) and next.sound is :tone(other) and one - needed < other < one + needed
+}
+
+// Whether a change is to a flattened month, from the latest month that it's flattened against.
+pub spec fn is_lost_in(change: Change, piece: Piece, line: [Note]) -> Bool {
+  any to in 0..line.size {
+    any from in 0..to {
+      change == Change { before: line[from], after: line[to] }
+        and is_flattened(piece, line, from, to)
+        and every later in from + 1..to { not is_flattened(piece, line, later, to) }
     }
   }
 }
 
-spec fn is_change_in(change: Change, line: [Note]) -> Bool {
-  any to in 0..line.size {
-    any from in 0..to {
-      are_compared(line, from, to) and change == Change { before: line[from], after: line[to] }
+pub spec fn has_every_loss(found: [Change], piece: Piece, line: [Note]) -> Bool {
+  every to in 0..line.size {
+    every from in 0..to {
+      if is_flattened(piece, line, from, to) {
+        any latest in from..to {
+          line[latest].figure is not none
+            and found.has(Change { before: line[latest], after: line[to] })
+        }
+      }
     }
   }
 }
@@ -53,107 +98,71 @@ pub fn matters(from: Figure, to: Figure, percent: Percent) -> Bool {
   from != to and (to.units - from.units).abs() * 100 >= from.units.abs() * percent
 }
 
-// Whether a note is the next month of the same series, on the same scale, with no pause before it.
-// That carries on across a split.
+// Whether a note is the next month of the same series, on the same scale.
 fn follows(before: Note, after: Note) -> Bool {
   before.subject is :month(series, month)
     and after.subject is :month(next_series, next_month)
-    and (series, month + 1, before.scale, before.end)
-      == (next_series, next_month, after.scale, after.start)
+    and series == next_series
+    and month + 1 == next_month
+    and before.scale == after.scale
 }
 
-// The tone that a listener compares this one with. `line` is one track's notes, in order.
-fn tone_before(line: [Note], at: Size) -> Note? {
+// The place in the line of the latest month that this one is flattened against.
+fn flattened_against(piece: Piece, line: [Note], at: Size) -> Size? {
   require at < line.size
-  claim if line[at].figure is not none {
-    every from in 0..at {
-      if are_compared(line, from, at) { result == line[from] }
-    }
+  claim if result is some(latest) { is_flattened(piece, line, latest, at) }
+  claim every from in 0..at {
+    if is_flattened(piece, line, from, at) { result is some(latest) and from <= latest }
   }
 
-  claim if line[at].figure is not none and result is some(before) {
-    any from in 0..at { are_compared(line, from, at) and before == line[from] }
-  }
-
+  to = try line[at].figure
+  pitch = try line[at].pitch()
   for earlier in reverse 0..at {
     if not follows(line[earlier], line[earlier + 1]) { return none }
-    if line[earlier].figure is not none { return line[earlier] }
+    other = line[earlier].pitch() else continue
+    if (other - pitch).abs() >= piece.audience.least_step { return none }
+    if line[earlier].figure is some(from) and matters(from, to, piece.matters_from) {
+      return earlier
+    }
   }
 
   none
 }
 
-pub fn Change.matters(self, percent: Percent) -> Bool {
-  @before.figure is some(from) and @after.figure is some(to) and matters(from, to, percent)
-}
-
-fn Change.is_lost(self, percent: Percent, least_step: Int) -> Bool {
-  @matters(percent)
-    and @before.sound is :tone(one)
-    and @after.sound is :tone(other)
-    and (other - one).abs() < least_step
-}
-
-fn changes_in(line: [Note]) -> List<Change> {
-  claim has_every_change(result, line)
-  claim every change in result { is_change_in(change, line) }
+fn lost_in(piece: Piece, line: [Note]) -> List<Change> {
+  claim has_every_loss(result, piece, line)
+  claim every change in result { is_lost_in(change, piece, line) }
 
   var found = List<Change>()
   for at, after in line {
-    if after.figure is not none and tone_before(line, at) is some(before) {
-      found.push(Change { before, after })
+    if flattened_against(piece, line, at) is some(from) {
+      found.push(Change { before: line[from], after })
     }
   }
 
   found
 }
 
-// `notes` are in order of time.
-pub fn changes(piece: Piece, notes: [Note]) -> List<Change> {
-  // No two notes that a listener compares are passed over, on any track, and no others are listed.
-  claim every track in piece.tracks { has_every_change(result, on_track(notes, track.id)) }
-  claim every change in result { is_change_in(change, on_track(notes, change.after.track)) }
+// A change for each flattened month. `notes` are in order of time.
+pub fn lost(piece: Piece, notes: [Note]) -> List<Change> {
+  // No flattened month is passed over, on any track, and no other is listed.
+  claim every track in piece.tracks { has_every_loss(result, piece, months_on(notes, track.id)) }
   claim every change in result {
-    notes.has(change.before)
-      and notes.has(change.after)
-      and change.before.scale == change.after.scale
+    is_lost_in(change, piece, months_on(notes, change.after.track))
   }
 
-  piece.tracks.flat_map(track => changes_in(notes.filter(note => note.track == track.id)))
+  claim every change in result { notes.has(change.after) and is_too_small(change, piece) }
+
+  piece.tracks.flat_map(track => lost_in(piece, line_of(notes, track.id)))
 }
 
-// A change that matters needs a semitone on the radio, and 30 cents on headphones.
-pub spec fn is_too_small(change: Change, piece: Piece) -> Bool {
-  needed = match piece.audience {
-    :radio => 100
-    :headphones => 30
-  }
-
-  change.before.figure is some(from)
-    and change.after.figure is some(to)
-    and matters(from, to, piece.matters_from)
-    and change.before.sound is :tone(one)
-    and change.after.sound is :tone(other)
-    and one - needed < other < one + needed
-}
-
-pub fn lost(piece: Piece, changes: [Change]) -> List<Change> {
-  claim every change in changes {
-    if is_too_small(change, piece) { result.has(change) }
-  }
-
-  claim every change in result { changes.has(change) and is_too_small(change, piece) }
-
-  changes.filter(change => change.is_lost(piece.matters_from, piece.audience.least_step))
-}
-
-// What a listener relies on: a rise that matters and isn't flagged is heard as a rise, by at least
-// the audience's smallest step, and likewise a fall.
+// What a listener relies on: a rise that matters and isn't too small is heard as a rise, by at
+// least the audience's smallest step, and likewise a fall.
 pub proof fn what_passes_is_heard(piece: Piece, change: Change, from: Figure, to: Figure) {
   require score.notes(piece).has(change.before) and score.notes(piece).has(change.after)
   require change.before.scale == change.after.scale
   require change.before.figure == from and change.after.figure == to
-  require matters(from, to, piece.matters_from) and lost(piece, [change]).is_empty()
+  require matters(from, to, piece.matters_from) and not is_too_small(change, piece)
 
   claim change.before.sound is :tone(one)
     and change.after.sound is :tone(other)
@@ -167,9 +176,110 @@ pub proof fn what_passes_is_heard(piece: Piece, change: Change, from: Figure, to
   score.no_note_misleads(piece, change.after, change.before)
 }
 
-// The same change, as it would sound on another ladder.
-pub fn Change.on(self, ladder: Ladder) -> Change {
-  Change { before: retuned(@before, ladder), after: retuned(@after, ladder) }
+// Whether two months are compared, and any between them are missing.
+spec fn are_neighbors(line: [Note], from: Int, to: Int) -> Bool {
+  are_compared(line, from, to) and every at in from + 1..to { line[at].figure is none }
+}
+
+spec fn has_every_step(found: [Change], line: [Note]) -> Bool {
+  every to in 0..line.size {
+    every from in 0..to {
+      if are_neighbors(line, from, to) { found.has(Change { before: line[from], after: line[to] }) }
+    }
+  }
+}
+
+spec fn is_step_in(change: Change, line: [Note]) -> Bool {
+  any to in 0..line.size {
+    any from in 0..to {
+      are_neighbors(line, from, to) and change == Change { before: line[from], after: line[to] }
+    }
+  }
+}
+
+fn tone_before(line: [Note], at: Size) -> Note? {
+  require at < line.size
+  claim if line[at].figure is not none {
+    every from in 0..at {
+      if are_neighbors(line, from, at) { result == line[from] }
+    }
+  }
+
+  claim if line[at].figure is not none and result is some(before) {
+    any from in 0..at { are_neighbors(line, from, at) and before == line[from] }
+  }
+
+  for earlier in reverse 0..at {
+    if not follows(line[earlier], line[earlier + 1]) { return none }
+    if line[earlier].figure is not none { return line[earlier] }
+  }
+
+  none
+}
+
+fn steps_in(line: [Note]) -> List<Change> {
+  claim has_every_step(result, line)
+  claim every change in result { is_step_in(change, line) }
+
+  var found = List<Change>()
+  for at, after in line {
+    if after.figure is not none and tone_before(line, at) is some(before) {
+      found.push(Change { before, after })
+    }
+  }
+
+  found
+}
+
+// The change to each month from the last one that had a figure. `notes` are in order of time.
+pub fn steps(piece: Piece, notes: [Note]) -> List<Change> {
+  // No two neighbors are passed over, on any track, and no others are listed.
+  claim every track in piece.tracks { has_every_step(result, months_on(notes, track.id)) }
+  claim every change in result { is_step_in(change, months_on(notes, change.after.track)) }
+  claim every change in result {
+    notes.has(change.before)
+      and notes.has(change.after)
+      and change.before.scale == change.after.scale
+  }
+
+  piece.tracks.flat_map(track => steps_in(line_of(notes, track.id)))
+}
+
+// Whether the change matters, and moves the pitch enough to hear.
+pub fn Change.is_heard(self, piece: Piece) -> Bool {
+  claim if @before.figure is some(from)
+      and @after.figure is some(to)
+      and @before.sound is :tone(_)
+      and @after.sound is :tone(_) {
+    result == (matters(from, to, piece.matters_from) and not is_too_small(self, piece))
+  }
+
+  @before.figure is some(from)
+    and @after.figure is some(to)
+    and matters(from, to, piece.matters_from)
+    and @before.sound is :tone(one)
+    and @after.sound is :tone(other)
+    and (other - one).abs() >= piece.audience.least_step
+}
+
+// The months of a clip, after those that run into it from the clips before.
+pub fn run_through(notes: [Note], clip: Passage) -> List<Note> {
+  line = line_of(notes, clip.track)
+  last = line.find_last_where(note => note.passage == clip.id) else return []
+  var first = last
+  while first > 0 and follows(line[first - 1], line[first]) { first -= 1 }
+  line[first..last + 1]
+}
+
+// How many of a clip's months would be flattened if its run were played on this ladder.
+pub fn count_on(piece: Piece, run: [Note], clip: Passage, ladder: Ladder) -> Int {
+  line = run.map(note => retuned(note, ladder))
+  var count = 0
+  for at, note in line {
+    if note.passage == clip.id and flattened_against(piece, line, at) is not none { count += 1 }
+  }
+
+  count
 }
 
 fn retuned(note: Note, ladder: Ladder) -> Note {

@@ -3,26 +3,27 @@ import ./figure { Thousandths }
 import ./helpers { empty_piece, findings_of, january, lay }
 import ./passage { Narration, Passage, Reference }
 import ./piece { Audience }
+import ./remedies
 import ./scale { Scale, Span }
 import ./series { Series }
 
 fn lost_figures(piece: Piece) -> List<(Figure?, Figure?)> {
-  lost(piece, changes(piece, score.notes(piece))).map(it => (it.before.figure, it.after.figure))
+  lost(piece, score.notes(piece)).map(it => (it.before.figure, it.after.figure))
 }
 
 test "a change is flagged if it matters and keeps its note" {
   var piece = empty_piece()
   _ = lay(edit piece, "Air", [2, 2.2, 2.4, 2.4, 2.7, 0, 0.001, 0])
-  expect lost_figures(piece) == [(2, 2.2), (0, 0.001), (0.001, 0)]
+  expect lost_figures(piece) == [(2, 2.2), (2, 2.4), (2, 2.4), (0, 0.001), (0.001, 0)]
 }
 
-test "the comparison reaches over a missing month and a split, but not over narration" {
+test "the comparison reaches over a missing month, a split and narration" {
   var piece = empty_piece()
   id = lay(edit piece, "Air", [2, none, 2.4])
   _ = piece.timeline.split(id, 1)
   expect lost_figures(piece) == [(2, 2.4)]
   _ = piece.timeline.insert_narration(1000, Narration { script: "", length: 1000 })
-  expect lost_figures(piece).is_empty()
+  expect lost_figures(piece) == [(2, 2.4)]
 }
 
 test "a step that headphones carry can be lost on the radio" {
@@ -51,9 +52,7 @@ fn in_thousands(figures: List<Figure?>) -> Piece {
   piece
 }
 
-fn flagged(piece: Piece) -> List<Change> {
-  findings_of(piece).flat_map(it => if it.problem is :flattened(found) { found } else { [] })
-}
+fn flagged(piece: Piece) -> List<Change> { findings_of(piece).flat_map(it => it.changes()) }
 
 // The two months of each change that the checks flag, where January is 1.
 fn flagged_months(piece: Piece) -> List<(Int, Int)> {
@@ -184,5 +183,22 @@ test "however months are laid out, each flattened one is flagged once, in its cl
   expect flagged(piece) == flattened_by_the_rule(piece)
   for finding in findings_of(piece).filter(it => it.problem is :flattened(_)) {
     expect finding.notes().all(note => note.passage == finding.passage.id)
+  }
+}
+
+fn flattened_in(piece: Piece, clip: Int) -> Int {
+  flattened_by_the_rule(piece).count(change => change.after.passage == clip)
+}
+
+test "each remedy that's offered leaves its clip with fewer flattened months" (
+  arrangement: Arrangement,
+) {
+  piece = arrangement.piece()
+  for finding in findings_of(piece).filter(it => it.problem is :flattened(_)) {
+    for remedy in remedies.for_finding(piece, finding, score.notes(piece)) {
+      var mended = copy piece
+      remedy.apply(edit mended, finding.passage)
+      expect flattened_in(mended, finding.passage.id) < flattened_in(piece, finding.passage.id)
+    }
   }
 }

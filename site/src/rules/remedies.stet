@@ -1,10 +1,11 @@
 // Changes that would mend a finding, to offer beside it.
 import ./edits
 import ./findings { Finding }
-import ./flattening { Change }
+import ./flattening
 import ./passage { Passage }
 import ./piece { Piece }
 import ./scale { Ladder, Octaves, Scale, Tuning }
+import ./score { Note }
 import ./timeline
 
 pub type Remedy =
@@ -16,12 +17,12 @@ pub type Remedy =
   | clear_the_way
   | lengthen
 
-// `changes` are all those of the piece, whether or not they're lost.
-pub fn for_finding(piece: Piece, finding: Finding, changes: [Change]) -> List<Remedy> {
+// `heard` are the piece's notes that are heard, in order of time.
+pub fn for_finding(piece: Piece, finding: Finding, heard: [Note]) -> List<Remedy> {
   match finding.problem {
     :flattened(lost) => {
-      own = changes.filter(change => change.after.passage == finding.passage.id)
-      for_flattening(piece, finding.passage, piece.scale(lost[0].after.scale), own)
+      run = flattening.run_through(heard, finding.passage)
+      for_flattening(piece, finding.passage, piece.scale(lost[0].after.scale), run)
     }
     :off_scale(notes) => [:refit(Scale { ..piece.scale(notes[0].scale), range: :fitted })]
     :masked(other, _) => [:take_turns(other)]
@@ -35,13 +36,13 @@ pub fn for_finding(piece: Piece, finding: Finding, changes: [Change]) -> List<Re
   }
 }
 
-// Each candidate is tried on the clip's changes, and offered only if it loses fewer of them.
-fn for_flattening(piece: Piece, clip: Passage, scale: Scale, changes: [Change]) -> List<Remedy> {
+// Each candidate is tried on the clip's run, and offered only if it flattens fewer of its months.
+fn for_flattening(piece: Piece, clip: Passage, scale: Scale, run: [Note]) -> List<Remedy> {
   ladder = piece.ladder(scale.id)
-  lost_now = lost_on(piece, changes, ladder)
+  lost_now = flattening.count_on(piece, run, clip, ladder)
   var remedies = List<Remedy>()
 
-  tries = finer_ladders(ladder).map(finer => (finer, lost_on(piece, changes, finer)))
+  tries = finer_ladders(ladder).map(finer => (finer, flattening.count_on(piece, run, clip, finer)))
   if tries.min_by(((finer, lost)) => (lost, finer.octaves, finer.tuning.notes))
         is some((best, lost))
       and lost < lost_now {
@@ -49,7 +50,7 @@ fn for_flattening(piece: Piece, clip: Passage, scale: Scale, changes: [Change]) 
   }
 
   close_up = Scale { ..scale, range: :fitted }.ladder(piece.figures_in(clip.content))
-  if lost_on(piece, changes, close_up) < lost_now { remedies.push(:own_scale) }
+  if flattening.count_on(piece, run, clip, close_up) < lost_now { remedies.push(:own_scale) }
   remedies
 }
 
@@ -63,10 +64,6 @@ fn finer_ladders(ladder: Ladder) -> List<Ladder> {
   }
 
   found
-}
-
-fn lost_on(piece: Piece, changes: [Change], ladder: Ladder) -> Int {
-  flattening.lost(piece, changes.map(change => change.on(ladder))).size
 }
 
 pub fn Remedy.label(self) -> Text {

@@ -6,7 +6,7 @@ import ./sample
 import ./score
 
 fn offered(piece: Piece, finding: Finding) -> List<Remedy> {
-  for_finding(piece, finding, flattening.changes(piece, score.notes(piece)))
+  for_finding(piece, finding, score.notes(piece))
 }
 
 test "the plainest tuning that helps most is offered, and a remedy that wouldn't help isn't" {
@@ -15,6 +15,14 @@ test "the plainest tuning that helps most is offered, and a remedy that wouldn't
   _ = lay(edit piece, "Air", [0, 1, 24])
   expect offered(piece, findings_of(piece)[0]).map(it => it.label())
     == ["Try major, over 2 octaves"]
+}
+
+test "a change across a pause is offered a finer scale, but not one that would only hide it" {
+  var piece = empty_piece()
+  _ = piece.timeline.split(lay(edit piece, "Air", [0.6, 1.4]), 1)
+  _ = piece.timeline.insert_narration(500, Narration { script: "", length: 1000 })
+  expect offered(piece, findings_of(piece)[1]).map(it => it.label())
+    == ["Try semitones, over 3 octaves"]
 }
 
 test "taking the remedies one by one leaves nothing to find" {

@@ -2,7 +2,7 @@
 import icons { Icon }
 import ../rules/clock
 import ../rules/findings { Finding }
-import ../rules/flattening { Change }
+import ../rules/flattening
 import ../rules/piece { Audience }
 import ../rules/remedies { Remedy }
 import ../state/checks
@@ -12,9 +12,10 @@ import ../state/studio
 const thresholds: List<Int> = [0, 2, 5, 10, 25, 50]
 
 pub view CheckList() {
-  live changes = flattening.changes(studio.piece, studio.heard)
-  live important = @changes.count(change => change.matters(studio.piece.matters_from))
-  live audible = @important - flattening.lost(studio.piece, @changes).size
+  // Each month counts once: as flattened, or as a step that matters and is heard.
+  live steps = flattening.steps(studio.piece, studio.heard)
+  live audible = @steps.count(step => step.is_heard(studio.piece))
+  live important = @audible + checks.found.sum(finding => finding.changes().size)
 
   <div class="stack" id="checks" tabindex="-1">
     <div class="fields">
@@ -42,7 +43,7 @@ pub view CheckList() {
       </label>
     </div>
     <p class="score" role="status">
-      if @changes.is_empty() {
+      if @steps.is_empty() {
         "There are no changes to hear yet."
       } else if @important == 0 {
         "No month-to-month change is that large."
@@ -58,13 +59,13 @@ pub view CheckList() {
       <p class="alert success">"The checks found nothing to mend."</p>
     } else {
       <ul>
-        for at, finding in checks.found key at { <Card finding={finding} changes={@changes}/> }
+        for at, finding in checks.found key at { <Card finding={finding}/> }
       </ul>
     }
   </div>
 }
 
-view Card(finding: Finding, changes: List<Change>) {
+view Card(finding: Finding) {
   fn listen() {
     (from, until) = finding.excerpt()
     player.play(from, until: until)
@@ -87,7 +88,7 @@ view Card(finding: Finding, changes: List<Change>) {
         <Icon name={icons.play}/>
         {clock.minutes(finding.excerpt().0)}
       </button>
-      for remedy in remedies.for_finding(studio.piece, finding, changes) key remedy.label() {
+      for remedy in remedies.for_finding(studio.piece, finding, studio.heard) key remedy.label() {
         <button class="small remedy" on.click={mend(remedy)}>{remedy.label()}</button>
       }
     </div>

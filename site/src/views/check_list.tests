@@ -9,13 +9,13 @@ test "the score and the flags follow the threshold, and the lost change can be h
   var piece = empty_piece()
   _ = lay(edit piece, "Air", [10, 10.4, 2, 2.4, 2.4, 20])
   tab = open_with(piece)
-  expect tab.texts(css(".score b")) == ["2 of 3"]
-  expect tab.attribute(css(".flags"), "d") == "M3.5 73v0"
+  expect tab.texts(css(".score b")) == ["2 of 4"]
+  expect tab.attribute(css(".flags"), "d") == "M3.5 73v0M4.5 73v0"
   tab.click("Listen at 0:01")
   wait(2s)
   expect played() == [(:tone(6200), 0), (:tone(6200), 500)]
   tab.type("Changes that matter", "Every change")
-  expect tab.texts(css(".score b")) == ["2 of 4"]
+  expect tab.texts(css(".score b")) == ["2 of 5"]
   tab.type("Changes that matter", "25% or more")
   expect tab.texts(css(".score b")) == ["2 of 2"] and tab.attribute(css(".flags"), "d") == ""
 }
@@ -24,7 +24,7 @@ test "the sample is mended in three clicks" {
   tab = open_tab("/")
   expect tab.texts(css("[role=tab] .badge")) == ["2"]
   tab.double_click("Play them in turn")
-  expect tab.texts(css("#checks h4")) == ["Yacht arrivals: 11 changes can't be heard"]
+  expect tab.texts(css("#checks h4")) == ["Yacht arrivals: 15 changes can't be heard"]
   tab.click("Give it its own scale")
   tab.click("Put reference notes first")
   expect tab.is_visible("The checks found nothing to mend.")
@@ -39,4 +39,14 @@ test "a small step that the radio loses is heard on headphones" {
   expect tab.texts(css(".score b")) == ["0 of 1"]
   tab.type("Heard on", "Headphones")
   expect tab.texts(css(".score b")) == ["1 of 1"]
+}
+
+test "a slow climb is in the tally and the dots, and has a remedy that works" {
+  var piece = empty_piece()
+  _ = lay(edit piece, "Air", [1, 1.06, 1.12, 1.19, 1.26, 3])
+  tab = open_with(piece)
+  expect tab.texts(css(".score b")) == ["1 of 4"]
+  expect tab.attribute(css(".flags"), "d") == "M2.5 77v0M3.5 77v0M4.5 77v0"
+  tab.click("Give it its own scale")
+  expect tab.texts(css(".score b")) == ["1 of 1"] and tab.attribute(css(".flags"), "d") == ""
 }

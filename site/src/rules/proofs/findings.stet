@@ -59,8 +59,11 @@ proof fn a_run_is_listed(
   require score.take_turns(line) and every note in line { note.track == line[0].track }
   require lists_lost_changes(found, piece, line)
   require 0 <= from < to < run.size and every note in run { line.has(note) }
-  require every at in from..to { flattening.runs_into(run[at], run[at + 1]) }
-  require every at in from + 1..to { run[at].figure is none }
+  require every at in from..to {
+    flattening.runs_into(run[at], run[at + 1]) and run[at].end == run[at + 1].start
+  }
+
+  require every at in from + 1..to { run[at].figure is none and run[at].sound is :hiss }
   require flattening.is_too_small(Change { before: run[from], after: run[to] }, piece)
   claim lists_change(found, Change { before: run[from], after: run[to] })
 
@@ -69,6 +72,6 @@ proof fn a_run_is_listed(
       first + at - from < line.size and line[first + at - from] == run[at]
     }
 
-    prove flattening.are_compared(line, first, first + to - from)
+    prove flattening.is_flattened(piece, line, first, first + to - from)
   }
 }
