@@ -176,7 +176,14 @@ fn remarks(piece: Piece, notes: [Note]) -> List<Entry> {
 // A script that's too long is the presenter's worry, and not the listener's.
 fn caveat(piece: Piece, finding: Finding) -> Entry? {
   if finding.problem is :rushed(_) { return none }
-  Entry { time: finding.passage.start, text: "{finding.headline(piece)}. {finding.detail()}" }
+  var text = "{finding.headline(piece)}. {finding.detail()}"
+
+  // A lone change has just been named.
+  if finding.changes().size > 1 {
+    text.add(" The flattened months are {naming.listed(naming.stretches(finding.notes()))}.")
+  }
+
+  Entry { time: finding.passage.start, text }
 }
 
 fn sources(piece: Piece, notes: [Note]) -> List<Text> {

@@ -84,3 +84,16 @@ test "the guide gives the length of the audio, whichever tracks are muted" (
   seconds = max(heard, spoken else 0)
   expect write(piece).plain_text().contains("This piece lasts {seconds} second")
 }
+
+test "the guide names every flattened month, however many stretches they make" {
+  var piece = empty_piece()
+  _ = lay(edit piece, "Air", [
+    1, 1.2, 1.4, 9, 1, 1.2, 9, 1, 1.2, 9, 1, 1.2, 9, 1, 1.2, 9, 1, 1.2, 9, 1, 1.2,
+  ])
+  expect write(piece)
+    .plain_text()
+    .contains(
+      "The flattened months are February to March 2024, June 2024, September 2024, December 2024, "
+        + "March 2025, June 2025 and September 2025.\n"
+    )
+}

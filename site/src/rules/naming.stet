@@ -68,9 +68,8 @@ pub fn dated(note: Note) -> Text {
   if note.month() is some(when) { "{amount(note)} in {month.name(when)}" } else { amount(note) }
 }
 
-// Names the months of some notes, with neighbors run together, as in "March to May 2024 and July
-// 2024".
-pub fn moments(notes: [Note]) -> Text {
+// The months of some notes, with neighbors run together, as in "March to May 2024".
+pub fn stretches(notes: [Note]) -> List<Text> {
   var runs = List<(Month, Month)>()
   for when in notes.filter_map(note => note.month()).sorted() {
     if runs.last() is some((_, last)) and when <= last + 1 {
@@ -80,8 +79,13 @@ pub fn moments(notes: [Note]) -> Text {
     }
   }
 
-  if runs.is_empty() { return "the reference notes" }
-  names = runs.map(((first, last)) => month.range_name(first, last))
+  runs.map(((first, last)) => month.range_name(first, last))
+}
+
+// As in "March to May 2024 and July 2024". A long list is cut short.
+pub fn moments(notes: [Note]) -> Text {
+  names = stretches(notes)
+  if names.is_empty() { return "the reference notes" }
   if names.size <= 5 {
     listed(names)
   } else {

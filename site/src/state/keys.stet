@@ -40,7 +40,7 @@ fn choose_focused() {
 
 pub fn press(event: KeyEvent) {
   // Space is how the keyboard presses a control, so it's left to any that has the focus.
-  if event.key == " " and has_focus(":is(button, input):focus:not(.block)") { return }
+  if event.key == " " and has_focus(":is(button, input, summary):focus:not(.block)") { return }
   is_in_timeline = has_focus(":is(.lanes, .ruler):focus-within")
   available = if is_in_timeline { anywhere + in_timeline + [mac_delete] } else { anywhere }
   action = @listener.press(event, available) else return

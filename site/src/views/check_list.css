@@ -3,7 +3,7 @@
 progress { width: 100%; }
 ul { display: grid; gap: 8px; margin: 0; padding: 0; list-style: none; }
 
-li {
+ul > li {
   display: grid;
   gap: 3px;
   margin: 0;
@@ -16,3 +16,7 @@ li {
 h4 { margin: 0; font-family: inherit; font-size: 1rem; letter-spacing: 0; text-wrap: wrap; }
 .detail { margin: 0 0 3px; font-size: 0.9rem; }
 .remedy { border: 1px solid var(--input); background: var(--card); }
+details { margin: 0 0 3px; padding: 0; border: 0; font-size: 0.9rem; }
+summary { padding-block: 2px; }
+ol { max-height: 15rem; margin: 4px 0 0; padding-inline-start: 2.6em; overflow-y: auto; }
+ol > li { margin: 0; }

@@ -3,6 +3,7 @@ import icons { Icon }
 import ../rules/clock
 import ../rules/findings { Finding }
 import ../rules/flattening
+import ../rules/naming
 import ../rules/piece { Audience }
 import ../rules/remedies { Remedy }
 import ../state/checks
@@ -79,6 +80,7 @@ view Card(finding: Finding) {
   <li>
     <h4>{finding.headline(studio.piece)}</h4>
     <p class="detail">{finding.detail()}</p>
+    if finding.changes().size > 1 { <EveryChange finding={finding}/> }
     <div class="row">
       <button
         class="ghost small"
@@ -93,4 +95,18 @@ view Card(finding: Finding) {
       }
     </div>
   </li>
+}
+
+// A long list scrolls, so it takes the focus for the keys to scroll it.
+view EveryChange(finding: Finding) {
+  live title = naming.title(studio.piece, finding.passage.content)
+
+  <details>
+    <summary>"All {finding.changes().size.with_commas()} changes"</summary>
+    <ol tabindex="0" aria-label="Changes in {@title} that can't be heard">
+      for at, change in finding.changes() key at {
+        <li>"{naming.dated(change.before)} to {naming.dated(change.after)}"</li>
+      }
+    </ol>
+  </details>
 }

@@ -1,6 +1,7 @@
 import test_tabs { BrowserTab, css, open_tab, wait }
 import ../browsing { FakeSpeaker, open_with, played }
 import ../rules/helpers { empty_piece, lay }
+import ../rules/scale { Span }
 import ../state/speaker { Speaker }
 
 with test_tabs, Speaker = FakeSpeaker {}
@@ -49,4 +50,26 @@ test "a slow climb is in the tally and the dots, and has a remedy that works" {
   expect tab.attribute(css(".flags"), "d") == "M2.5 77v0M3.5 77v0M4.5 77v0"
   tab.click("Give it its own scale")
   expect tab.texts(css(".score b")) == ["1 of 1"] and tab.attribute(css(".flags"), "d") == ""
+}
+
+test "the keyboard opens a list of every flattened change, and the guide names their months" {
+  var piece = empty_piece()
+  piece.scales[0].range = :fixed(Span { low: 0, high: 24_000 })
+  _ = lay(edit piece, "Air", [1000, 1300, 5000, 5000, 600, 900, 9000, 2000, 2400])
+  tab = open_with(piece)
+  tab.press_in("Changes that matter", "tab")
+  tab.press(each("space", "enter"))
+  tab.press("tab")
+  expect tab.is_focused("Changes in Air that can't be heard") and tab.is_visible("Play")
+  expect tab.texts(css("#checks ol li")) == [
+    "1,000 in January 2024 to 1,300 in February 2024",
+    "600 in May 2024 to 900 in June 2024",
+    "2,000 in August 2024 to 2,400 in September 2024",
+  ]
+  tab.click("Listening guide")
+  expect tab.has_text(
+    css("article"),
+    "The largest goes from 2,000 in August 2024 to 2,400 in September 2024, on the same note. "
+      + "The flattened months are February 2024, June 2024 and September 2024.",
+  )
 }
