@@ -13,6 +13,20 @@ const blanks: List<Text> = [
 
 pub fn means_missing(cell: Str) -> Bool { blanks.has(cell.trim().lower_ascii().utf8_lossy()) }
 
+// Hyphens, dashes of each length, and the minus sign.
+const dashes = "-‐‑‒–—―⸺⸻﹘﹣－−"
+
+// Whether a cell holds only a dash, with or without "$", which is how accounts write zero.
+pub fn is_dash(cell: Str) -> Bool {
+  bare = cell.replace("\u{202f}", " ").trim()
+  marks = (bare.strip_prefix("$") else bare.strip_suffix("$") else bare).trim()
+  for mark in marks.chars {
+    if not dashes.contains("{mark}") { return false }
+  }
+
+  not marks.is_empty()
+}
+
 // Reads a number such as 41,200, $12.50 or 71.3%, and rounds it to three places. A comma has to
 // separate thousands, so that 12,5 is refused and never taken for 125.
 pub fn read(cell: Str) -> Figure? {

@@ -31,3 +31,8 @@ test "no cell makes the reader panic" (cell: Text) { _ = read(cell) }
 expect round_middle(0, 98_431) == 49_200
 expect round_middle(100_001, 100_003) == 100_002
 expect about(4166.667, 2) == 4200 and about(-0.126, 2) == -0.13
+
+test "a dash may be of any length and have a dollar sign, but nothing else is one" {
+  expect ["-", "--", "---", "–", "—", "−", " $ -  ", "$—", "- $"].all(cell => is_dash(cell))
+  expect not ["", "$", "$-$", "-5", "-$5", "n/a", "..", "-%"].any(cell => is_dash(cell))
+}

@@ -1,7 +1,7 @@
 // Reads monthly series from a table that's been pasted from a spreadsheet or a CSV file. It takes
 // three layouts: a row for each month, a column for each month, and a grid of years by months.
 import csv
-import ./figure
+import ./figure { Figure }
 import ./month { Month }
 import ./series { Series }
 
@@ -16,16 +16,76 @@ type Rows = List<List<Text>>
 // One cell that should hold a figure.
 data Entry { month: Month, cell: Text }
 
-// The series have no ids yet, and one that has no heading has no name.
-pub fn read(text: Str) -> List<Series> {
+// One series' cells, whichever way they ran in the table.
+data Column { name: Text, entries: List<Entry> }
+
+// A table whose months and names have been found, but whose figures haven't been read yet.
+pub type Table { columns: List<Column>, is_grid: Bool }
+
+pub table Dashes | label: Str {
+  zero           | "Zero"
+  missing        | "Missing"
+}
+
+// What only the person who pasted a table can say of it.
+pub data Answers { dashes: Dashes? = none }
+
+pub fn read(text: Str, answers: Answers = Answers {}) -> List<Series> {
+  Table.of(text).series(answers)
+}
+
+pub fn Table.of(text: Str) -> Table {
   rows = with_months_joined(read_rows(text.replace("\u{a0}", " ")))
   if rows.is_empty() { fail Unreadable { reason: "There's nothing to read yet." } }
   columns = transposed(rows)
-  if is_year_grid(rows) { return [read_year_grid(rows)] }
-  if is_year_grid(columns) { return [read_year_grid(columns)] }
+  if is_year_grid(rows) {
+    return Table { columns: [read_year_grid(rows)], is_grid: true }
+  }
+
+  if is_year_grid(columns) {
+    return Table { columns: [read_year_grid(columns)], is_grid: true }
+  }
+
   (along, down) = (month_count(rows[0]), month_count(columns[0]))
   is_across = along > down or (along == down and columns.size == 1)
-  read_columns(if is_across { columns } else { rows })
+  Table { columns: read_columns(if is_across { columns } else { rows }), is_grid: false }
+}
+
+fn Table.first_cell(self, matches: fn(Str) -> Bool) -> Text? {
+  for column in @columns {
+    for entry in column.entries {
+      if matches(entry.cell) { return entry.cell }
+    }
+  }
+
+  none
+}
+
+pub fn Table.has_dashes(self) -> Bool { @first_cell(cell => figure.is_dash(cell)) is not none }
+
+// The series have no ids yet, and one that has no heading has no name.
+pub fn Table.series(self, answers: Answers) -> List<Series> {
+  if answers.dashes is none and @has_dashes() {
+    fail Unreadable { reason: "Say whether its dashes mean zero or missing." }
+  }
+
+  var found = List<Series>()
+  for column in @columns {
+    if column.entries.all(entry => is_missing(entry.cell, answers)) { continue }
+    if not column.name.is_empty() and found.any(other => other.name == column.name) {
+      fail Unreadable { reason: "Two series are called “{column.name}”." }
+    }
+
+    if found.size == max_series {
+      fail Unreadable { reason: "Paste at most {max_series} series at a time." }
+    }
+
+    series = gather(column, answers)
+    found.push(if @is_grid { trimmed(series, column.entries) } else { series })
+  }
+
+  if found.is_empty() { fail no_figures() }
+  found
 }
 
 // A semicolon separates cells only if it sets off a month or a figure, since a title may have one.
@@ -123,7 +183,7 @@ fn check_months(top_row: [Text]) {
   }
 }
 
-fn read_year_grid(rows: Rows) -> Series {
+fn read_year_grid(rows: Rows) -> Column {
   check_months(rows[0])
   var entries = List<Entry>()
   for row in rows[1..] {
@@ -141,9 +201,11 @@ fn read_year_grid(rows: Rows) -> Series {
   corner = rows[0][0]
   is_label =
     corner.is_empty() or corner.equals_no_case_ascii("year") or corner.equals_no_case_ascii("month")
-  series = gather(if is_label { "" } else { corner }, entries)
+  Column { name: if is_label { "" } else { corner }, entries }
+}
 
-  // A grid has empty cells for the rest of its first and last years, which aren't missing months.
+// A grid has empty cells for the rest of its first and last years, which aren't missing months.
+fn trimmed(series: Series, entries: [Entry]) -> Series {
   months = entries.filter(entry => not entry.cell.is_empty()).map(entry => entry.month)
   Series { ..series, first: months.min() else series.first, last: months.max() else series.last }
 }
@@ -152,51 +214,52 @@ fn read_year_grid(rows: Rows) -> Series {
 fn is_heading_row(row: [Text]) -> Bool {
   if month.read(row[0]) is not none { return false }
   is_like_a_month = row[0].bytes.any(byte => byte.is_digit()) or month.read_name(row[0]) is not none
-  not is_like_a_month
-    or row[1..].any(cell => figure.read(cell) is none and not figure.means_missing(cell))
+  not is_like_a_month or not row[1..].all(cell => is_like_a_figure(cell))
 }
 
-fn read_columns(rows: Rows) -> List<Series> {
+fn is_like_a_figure(cell: Str) -> Bool {
+  figure.read(cell) is not none or figure.means_missing(cell) or figure.is_dash(cell)
+}
+
+fn read_columns(rows: Rows) -> List<Column> {
   has_headings = is_heading_row(rows[0])
   body = rows[if has_headings { 1 } else { 0 }..].filter(row => not is_total(row[0]))
   months = body.map(row => month.read(row[0]) else fail not_a_month(row[0]))
 
-  var found = List<Series>()
-  for column in 1..rows[0].size {
-    if body.all(row => figure.means_missing(row[column])) { continue }
-    name = if has_headings { rows[0][column] } else { "" }
-    if not name.is_empty() and found.any(other => other.name == name) {
-      fail Unreadable { reason: "Two series are called “{name}”." }
-    }
-
-    if found.size == max_series {
-      fail Unreadable { reason: "Paste at most {max_series} series at a time." }
-    }
-
-    entries = List.filled_by(body.size, at => Entry { month: months[at], cell: body[at][column] })
-    found.push(gather(name, entries))
-  }
-
-  if found.is_empty() { fail no_figures() }
-  found
+  List.filled_by(rows[0].size - 1, column => Column {
+    name: if has_headings { rows[0][column + 1] } else { "" },
+    entries: List.filled_by(body.size, at => Entry {
+      month: months[at],
+      cell: body[at][column + 1],
+    }),
+  })
 }
 
-fn gather(name: Str, entries: [Entry]) -> Series {
-  first = entries.min_by(entry => entry.month)?.month else fail no_figures()
-  var series = Series { id: 0, name, figures: Map(), first, last: first }
+fn is_missing(cell: Str, answers: Answers) -> Bool {
+  if figure.is_dash(cell) { answers.dashes == :missing } else { figure.means_missing(cell) }
+}
+
+fn figure_in(entry: Entry) -> Figure {
+  if figure.is_dash(entry.cell) { return 0 }
+  figure.read(entry.cell) else fail Unreadable {
+    reason: "“{entry.cell}” isn't a figure ({month.name(entry.month)}). Write one like 1,250.5.",
+  }
+}
+
+fn gather(column: Column, answers: Answers) -> Series {
+  first = column.entries.min_by(entry => entry.month)?.month else fail no_figures()
+  var series = Series { id: 0, name: column.name, figures: Map(), first, last: first }
   var seen = Set<Month>()
-  for entry in entries {
-    when = month.name(entry.month)
-    if seen.has(entry.month) { fail Unreadable { reason: "{when} is there twice." } }
+  for entry in column.entries {
+    if seen.has(entry.month) {
+      fail Unreadable { reason: "{month.name(entry.month)} is there twice." }
+    }
+
     seen.add(entry.month)
     series.last = max(series.last, entry.month)
-    if figure.means_missing(entry.cell) { continue }
-    series.figures[entry.month] = figure.read(entry.cell) else fail Unreadable {
-      reason: "“{entry.cell}” isn't a figure ({when}). Write one like 1,250.5.",
-    }
+    if not is_missing(entry.cell, answers) { series.figures[entry.month] = figure_in(entry) }
   }
 
-  if series.figures.is_empty() { fail no_figures() }
   if series.month_count() > max_years * 12 {
     fail Unreadable { reason: "{month.range_name(first, series.last)} is over {max_years} years." }
   }

@@ -1,8 +1,8 @@
 import ./figure { Figure }
 
 // Each series as "name, first month: figures", with a dash for a month that's missing.
-fn summary(text: Str) -> List<Text> {
-  read(text).map(series => {
+fn summary(text: Str, answers: Answers = Answers {}) -> List<Text> {
+  read(text, answers: answers).map(series => {
     cells = List.filled_by(series.month_count(), at => {
       series.figure(series.first + at).map(known => figure.write(known)) else "-"
     })
@@ -11,8 +11,8 @@ fn summary(text: Str) -> List<Text> {
   })
 }
 
-fn reason(text: Str) -> Text {
-  _ = read(text) catch e { return e.reason }
+fn reason(text: Str, answers: Answers = Answers {}) -> Text {
+  _ = read(text, answers: answers) catch e { return e.reason }
   "It was read."
 }
 
@@ -191,4 +191,37 @@ test "a lone month may have its figure under it" {
 
 test "a heading may be a year, and rows may end in a comma" {
   expect summary("Month,2024\n2024-01,41200,") == ["2024, Jan 2024: 41,200"]
+}
+
+const as_zero = Answers { dashes: :zero }
+const as_missing = Answers { dashes: :missing }
+
+test "a dash is zero or missing as the answer says, and other marks are always missing" {
+  dash = each("-", "—", "---", " $ -  ")
+  text = "2024-05\t14,000\n2024-06\t{dash}\n2024-07\t0\n2024-08\tn/a\n2024-09\t..\n2024-10\t"
+  expect reason(text) == "Say whether its dashes mean zero or missing."
+  expect summary(text, answers: as_zero) == [", May 2024: 14,000 0 0 - - -"]
+  expect summary(text, answers: as_missing) == [", May 2024: 14,000 - 0 - - -"]
+}
+
+test "a column of dashes is a series of zeros, or else is skipped" {
+  text = "Month,Air,Sea\n2024-01,1,-\n2024-02,2,$-"
+  expect summary(text, answers: as_zero) == ["Air, Jan 2024: 1 2", "Sea, Jan 2024: 0 0"]
+  expect summary(text, answers: as_missing) == ["Air, Jan 2024: 1 2"]
+}
+
+test "a dash in a heading, a total or a negative figure raises no question" {
+  expect summary("-,Air,-\n2024-01,-5,1\nTotal,-,-") == ["Air, Jan 2024: -5", "-, Jan 2024: 1"]
+  expect summary("Air,Jan,Total\n2024,1,-") == ["Air, Jan 2024: 1"]
+}
+
+test "a first month that can't be read isn't taken for a heading because it has a dash" {
+  expect reason("Jan 2024*\t$ -\nFeb 2024\t5").starts_with("“Jan 2024*” isn't a month")
+}
+
+test "dashes follow the answer in any layout" (sheet: Sheet) {
+  text = sheet.text(sheet.rows(), each("\t", ";", ",")).replace("n/a", "$ –")
+  expect Table.of(text).has_dashes() == sheet.cells().has("n/a")
+  expect summary(text, answers: as_missing)[0].ends_with(sheet.truth())
+  expect summary(text, answers: as_zero)[0].ends_with(sheet.truth().replace("-", "0"))
 }

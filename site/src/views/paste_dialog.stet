@@ -8,7 +8,7 @@ import widgets/toasts
 import ../rules/edits
 import ../rules/figure
 import ../rules/month
-import ../rules/paste
+import ../rules/paste { Answers, Dashes, Table }
 import ../rules/piece { Piece }
 import ../rules/series { Series }
 import ../state/player
@@ -19,15 +19,27 @@ const example =
 
 const largest_file = 1_000_000
 
+type Layout = table(Table) | problem(Text)
 type Reading = found(List<Series>) | problem(Text)
 
-fn read(text: Str) -> Reading {
-  found = paste.read(text) catch e { return :problem(e.reason) }
-  :found(found)
+fn lay_out(text: Str) -> Layout {
+  laid = Table.of(text) catch e { return :problem(e.reason) }
+  :table(laid)
+}
+
+fn read(layout: Layout, answers: Answers) -> Reading {
+  match layout {
+    :table(laid) => :found(laid.series(answers) catch e { return :problem(e.reason) })
+    :problem(reason) => :problem(reason)
+  }
 }
 
 pub view PasteDialog(edit text: Text, on.close) {
-  live reading = read(@text)
+  // These are for one table, so they're dropped whenever the text changes.
+  var answers = Answers {}
+
+  live layout = lay_out(@text)
+  live reading = read(@layout, @answers)
   live found = if @reading is :found(series) { series } else { [] }
 
   action open(file: File) {
@@ -35,6 +47,7 @@ pub view PasteDialog(edit text: Text, on.close) {
 
     if Files.size(file) <= largest_file and await Files.read_text(file) is some(contents) {
       @text = contents
+      @answers = Answers {}
     } else {
       toasts.show(
         "That isn't a CSV file of under 1 MB. Try copying its cells instead.",
@@ -74,8 +87,10 @@ pub view PasteDialog(edit text: Text, on.close) {
           spellcheck="false"
           placeholder={example}
           value={edit @text}
+          on.input={@answers = Answers {}}
         ></textarea>
       </uploads.DropZone>
+      if @layout is :table(laid) { <Questions laid={laid} answers={edit @answers}/> }
       <div role="status">
         if @reading is :problem(reason) and not @text.is_blank() {
           <p class="alert warning">{reason}</p>
@@ -100,6 +115,25 @@ pub view PasteDialog(edit text: Text, on.close) {
       </footer>
     </div>
   </dialog.Dialog>
+}
+
+view Questions(laid: Table, edit answers: Answers) {
+  if laid.has_dashes() {
+    <fieldset>
+      <legend>"What does a dash mean in this table?"</legend>
+      for choice in Dashes.all {
+        <label>
+          <input
+            type="radio"
+            name="dashes"
+            checked={@answers.dashes == choice}
+            on.change={@answers.dashes = choice}
+          />
+          {choice.label}
+        </label>
+      }
+    </fieldset>
+  }
 }
 
 data Summary { place: Int, name: Text, months: Text, range: Text, missing: Int, zeros: Int }

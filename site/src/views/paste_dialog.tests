@@ -1,5 +1,6 @@
-import test_tabs { css, open_tab }
-import ../browsing { FakeSpeaker }
+import test_tabs { BrowserTab, css, open_tab, wait }
+import ../browsing { FakeSpeaker, played }
+import ../rules/clip { Sound }
 import ../state/speaker { Speaker }
 
 with test_tabs, Speaker = FakeSpeaker {}
@@ -58,4 +59,50 @@ test "figures that are added to a piece are where the playhead goes" {
   tab.click("Add to this piece")
   expect tab.texts(css(".subject")) == ["Air, January 2024"]
     and tab.texts(css(".lit")) == ["41,200"]
+}
+
+fn open_paste(text: Str) -> BrowserTab {
+  tab = open_tab("/")
+  tab.click("Paste figures")
+  tab.type("Your table", text)
+  tab
+}
+
+// Nothing is previewed, and nothing can be added.
+fn is_held(tab: BrowserTab) -> Bool {
+  tab.count(css("dialog td")) == 0
+    and tab.is_disabled("Add to this piece")
+    and tab.is_disabled("Start a new piece")
+}
+
+const summer = "Month\tSea\n2024-05\t14,000\n2024-06\t-\n2024-07\t0\n2024-08\tn/a"
+
+test "a dash is asked about, and sounds as the answer says" {
+  (meaning, missing, zeros, june) =
+    each(("Zero", "1", "2", Sound.tone(6000)), ("Missing", "2", "1", Sound.hiss))
+  tab = open_paste(summer)
+  expect is_held(tab) and tab.count(css("dialog :checked")) == 0
+  expect tab.texts(css("dialog legend")) == ["What does a dash mean in this table?"]
+  tab.click(meaning)
+  expect tab.texts(css("dialog td"))[3..] == [missing, zeros]
+  tab.click("Start a new piece")
+  tab.click("Play")
+  wait(2s)
+  expect played().map(it => it.0) == [:tone(8400), june, :tone(6000), :hiss]
+}
+
+test "an answer isn't carried over to the next table, whether it's pasted or opened" {
+  tab = open_paste(summer)
+  tab.click("Zero")
+  expect not is_held(tab)
+  if each(true, false) {
+    tab.type("Your table", "2023-01,5\n2023-02,-")
+  } else {
+    tab.add_file("next.csv", "text/csv", "2023-01,5\n2023-02,-".bytes)
+    tab.drop_files("Your table", ["next.csv"])
+  }
+
+  expect is_held(tab) and tab.count(css("dialog :checked")) == 0
+  tab.click("Missing")
+  expect tab.texts(css("dialog td"))[1..] == ["Jan 2023 to Feb 2023", "5 to 5", "1", "0"]
 }
