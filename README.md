@@ -121,7 +121,7 @@ These prove that the page applies the rules of thumb below, and not that those m
 
 Everything else is only tested. That includes:
 
-- reading a pasted table, so that the right figure reaches each month
+- reading a pasted table, so that the right figure reaches each month, and its two questions
 - what a note sounds like: its frequency, its voice, the hiss and the tick. The tests measure the
   samples. The browser's real speaker is only tested to play without an error
 - that the page passes these functions the piece that's on the screen, and its notes
@@ -166,7 +166,9 @@ Nobody has yet tried it by ear or with a real screen reader.
   year could name a row.
 - In a CSV file, a figure with a comma needs quotes. One without them is refused if it makes its row
   longer than the first. Otherwise it can't be told from two figures.
-- Figures use a decimal point, keep three places and are under a trillion. A month lasts from 0.06 to
+- Any change to the text in the paste dialog drops its answers, and so does closing it. A dash or a
+  point in a heading or a total raises no question.
+- Figures keep three places and are under a trillion. A month lasts from 0.06 to
   2 seconds. A piece has up to six tracks and ten minutes, and a paste up to 40 series of 50 years.
   A pasted series that wouldn't fit in the ten minutes is kept, but isn't laid on the timeline.
 

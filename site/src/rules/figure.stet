@@ -27,13 +27,26 @@ pub fn is_dash(cell: Str) -> Bool {
   not marks.is_empty()
 }
 
-// Reads a number such as 41,200, $12.50 or 71.3%, and rounds it to three places. A comma has to
-// separate thousands, so that 12,5 is refused and never taken for 125.
-pub fn read(cell: Str) -> Figure? {
+// What the points in a figure mark. Commas mark the other.
+pub table Points | label: Str  | example: Str {
+  thousands      | "Thousands" | "1.250,5"
+  decimals       | "Decimals"  | "1,250.5"
+}
+
+// Whether a cell could have points between its thousands, as 41.200 could and 0.125 couldn't.
+pub fn may_group_by_points(cell: Str) -> Bool {
+  cell.has('.') and read(cell, points: :thousands) is not none
+}
+
+// Reads a number such as 41,200, $12.50 or 71.3%, and rounds it to three places. The mark for
+// thousands has to separate them, so that 12,5 is refused and never taken for 125.
+pub fn read(cell: Str, points: Points = :decimals) -> Figure? {
   bare = cell.replace("−", "-").replace("\u{a0}", " ").replace("\u{202f}", " ").trim()
   signed = (bare.strip_suffix("%") else bare).trim()
   unsigned = signed.strip_prefix("-") else signed
-  (whole, fraction) = (unsigned.strip_prefix("$") else unsigned).cut('.')
+  written = unsigned.strip_prefix("$") else unsigned
+  digits = if points is :thousands { try with_marks_swapped(written) } else { Text(written) }
+  (whole, fraction) = digits.cut('.')
   places = fraction else ""
   if not places.bytes.all(byte => byte.is_digit()) { return none }
   if whole.is_empty() and places.is_empty() { return none }
@@ -43,6 +56,12 @@ pub fn read(cell: Str) -> Figure? {
   ten_thousandths = try "{places}0000".first_bytes(4).to_int()
   size = ones * 1000 + (ten_thousandths + 5) / 10
   Figure.of(Thousandths.units(if unsigned.size < signed.size { -size } else { size }))
+}
+
+// Turns 1.250,5 into 1,250.5. If spaces already set off the thousands, a point can't.
+fn with_marks_swapped(text: Str) -> Text? {
+  if text.has('.') and text.has(' ') { return none }
+  text.split(',').list().map(part => part.replace(".", ",")).join(".")
 }
 
 fn read_grouped(text: Str) -> Int? {

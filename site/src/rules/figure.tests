@@ -36,3 +36,21 @@ test "a dash may be of any length and have a dollar sign, but nothing else is on
   expect ["-", "--", "---", "–", "—", "−", " $ -  ", "$—", "- $"].all(cell => is_dash(cell))
   expect not ["", "$", "$-$", "-5", "-$5", "n/a", "..", "-%"].any(cell => is_dash(cell))
 }
+
+test "with points between the thousands, a comma is the decimal mark" {
+  (cell, figure) =
+    each(("41.200", 41_200), ("1.041.200", 1_041_200), ("-$1.250,00", -1250), ("1 250,0 %", 1250))
+  expect read(cell, points: :thousands)?.units == figure * 1000
+  expect read("41,200", points: :thousands) == 41.2
+  expect read(
+    each("68.2", "0.125", "1234.567", "1,041,200", "1,250.5", "1 041.200", "41."),
+    points: :thousands,
+  ) is none
+}
+
+test "only points that are three digits apart could be between thousands" {
+  expect may_group_by_points(each("41.200", "1.041.200", "-$1.250,50", "1.000%"))
+  expect not may_group_by_points(
+    each("0.125", ".125", "68.2", "1234.567", "41,200", "68,5", "1,041.200", "...")
+  )
+}

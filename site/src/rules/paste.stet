@@ -1,7 +1,7 @@
 // Reads monthly series from a table that's been pasted from a spreadsheet or a CSV file. It takes
 // three layouts: a row for each month, a column for each month, and a grid of years by months.
 import csv
-import ./figure { Figure }
+import ./figure { Figure, Points }
 import ./month { Month }
 import ./series { Series }
 
@@ -20,7 +20,8 @@ data Entry { month: Month, cell: Text }
 data Column { name: Text, entries: List<Entry> }
 
 // A table whose months and names have been found, but whose figures haven't been read yet.
-pub type Table { columns: List<Column>, is_grid: Bool }
+// `long_rows` are those of a CSV file that run past the first row, with only blanks.
+pub type Table { columns: List<Column>, is_grid: Bool, long_rows: Rows }
 
 pub table Dashes | label: Str {
   zero           | "Zero"
@@ -28,27 +29,25 @@ pub table Dashes | label: Str {
 }
 
 // What only the person who pasted a table can say of it.
-pub data Answers { dashes: Dashes? = none }
+pub data Answers { dashes: Dashes? = none, points: Points? = none }
 
 pub fn read(text: Str, answers: Answers = Answers {}) -> List<Series> {
   Table.of(text).series(answers)
 }
 
 pub fn Table.of(text: Str) -> Table {
-  rows = with_months_joined(read_rows(text.replace("\u{a0}", " ")))
+  (cells, long_rows) = read_rows(text.replace("\u{a0}", " "))
+  rows = with_months_joined(cells)
   if rows.is_empty() { fail Unreadable { reason: "There's nothing to read yet." } }
   columns = transposed(rows)
-  if is_year_grid(rows) {
-    return Table { columns: [read_year_grid(rows)], is_grid: true }
-  }
-
-  if is_year_grid(columns) {
-    return Table { columns: [read_year_grid(columns)], is_grid: true }
+  if is_year_grid(rows) or is_year_grid(columns) {
+    grid = read_year_grid(if is_year_grid(rows) { rows } else { columns })
+    return Table { columns: [grid], is_grid: true, long_rows }
   }
 
   (along, down) = (month_count(rows[0]), month_count(columns[0]))
   is_across = along > down or (along == down and columns.size == 1)
-  Table { columns: read_columns(if is_across { columns } else { rows }), is_grid: false }
+  Table { columns: read_columns(if is_across { columns } else { rows }), is_grid: false, long_rows }
 }
 
 fn Table.first_cell(self, matches: fn(Str) -> Bool) -> Text? {
@@ -63,15 +62,29 @@ fn Table.first_cell(self, matches: fn(Str) -> Bool) -> Text? {
 
 pub fn Table.has_dashes(self) -> Bool { @first_cell(cell => figure.is_dash(cell)) is not none }
 
+// The first figure that could have points between its thousands.
+pub fn Table.doubtful_figure(self) -> Text? {
+  @first_cell(cell => figure.may_group_by_points(cell))
+}
+
+fn Table.points(self, answers: Answers) -> Points {
+  if @doubtful_figure() is none { return :decimals }
+  answers.points
+    else fail Unreadable { reason: "Say whether its points mark thousands or decimals." }
+}
+
 // The series have no ids yet, and one that has no heading has no name.
 pub fn Table.series(self, answers: Answers) -> List<Series> {
   if answers.dashes is none and @has_dashes() {
     fail Unreadable { reason: "Say whether its dashes mean zero or missing." }
   }
 
+  points = @points(answers)
+  if @long_rows.first_where(row => has_cut_figure(row, points)) is some(row) { fail too_long(row) }
+
   var found = List<Series>()
   for column in @columns {
-    if column.entries.all(entry => is_missing(entry.cell, answers)) { continue }
+    if column.entries.all(entry => is_missing(entry.cell, answers.dashes)) { continue }
     if not column.name.is_empty() and found.any(other => other.name == column.name) {
       fail Unreadable { reason: "Two series are called “{column.name}”." }
     }
@@ -80,7 +93,7 @@ pub fn Table.series(self, answers: Answers) -> List<Series> {
       fail Unreadable { reason: "Paste at most {max_series} series at a time." }
     }
 
-    series = gather(column, answers)
+    series = gather(column, answers.dashes, points)
     found.push(if @is_grid { trimmed(series, column.entries) } else { series })
   }
 
@@ -100,8 +113,9 @@ fn separator_of(text: Str) -> csv.Separator {
   ','
 }
 
-// Every row that this returns has the same number of cells, which is at least one.
-fn read_rows(text: Str) -> Rows {
+// Returns the rows, each with the same number of cells, which is at least one, and then the long
+// rows as they were written.
+fn read_rows(text: Str) -> (Rows, Rows) {
   separator = separator_of(text)
   cells = csv.rows(text, separator) catch e {
     fail Unreadable { reason: "A quote mark is out of place on line {e.line}." }
@@ -111,27 +125,23 @@ fn read_rows(text: Str) -> Rows {
   rows.retain(row => row.any(cell => not cell.is_empty()))
   if rows.find_where(row => not is_caption(row)) is some(top) { rows.remove_range(0, top) }
   width = rows.first()?.size else 0
+  var long_rows = Rows()
   for edit row in rows {
-    // A figure such as 41,200 that has no quotes round it falls into two cells of a CSV file.
-    // What that pushes off the end of the row may be a blank.
     extra = row[min(width, row.size)..]
-    may_be_cut = separator == ',' and not extra.is_empty() and has_cut_figure(row)
-    if may_be_cut or extra.any(cell => not cell.is_empty()) {
-      reason = "The row for “{row[0]}” has more cells than the first row. "
-        + "If its figures have commas, paste them straight from the spreadsheet."
-      fail Unreadable { reason }
-    }
-
+    if extra.any(cell => not cell.is_empty()) { fail too_long(row) }
+    if separator == ',' and not extra.is_empty() { long_rows.push(row) }
     row.truncate(width)
     row.grow_by(width - row.size, "")
   }
 
-  rows
+  (rows, long_rows)
 }
 
-fn has_cut_figure(row: [Text]) -> Bool {
+// A figure such as 41,200 that has no quotes round it falls into two cells of a CSV file. What that
+// pushes off the end of the row may be a blank.
+fn has_cut_figure(row: [Text], points: Points) -> Bool {
   for at in 2..row.size {
-    if figure.read("{row[at - 1]},{row[at]}") is not none { return true }
+    if figure.read("{row[at - 1]},{row[at]}", points: points) is not none { return true }
   }
 
   false
@@ -218,7 +228,9 @@ fn is_heading_row(row: [Text]) -> Bool {
 }
 
 fn is_like_a_figure(cell: Str) -> Bool {
-  figure.read(cell) is not none or figure.means_missing(cell) or figure.is_dash(cell)
+  Points.all.any(points => figure.read(cell, points: points) is not none)
+    or figure.means_missing(cell)
+    or figure.is_dash(cell)
 }
 
 fn read_columns(rows: Rows) -> List<Column> {
@@ -235,18 +247,18 @@ fn read_columns(rows: Rows) -> List<Column> {
   })
 }
 
-fn is_missing(cell: Str, answers: Answers) -> Bool {
-  if figure.is_dash(cell) { answers.dashes == :missing } else { figure.means_missing(cell) }
+fn is_missing(cell: Str, dashes: Dashes?) -> Bool {
+  if figure.is_dash(cell) { dashes == :missing } else { figure.means_missing(cell) }
 }
 
-fn figure_in(entry: Entry) -> Figure {
+fn figure_in(entry: Entry, points: Points) -> Figure {
   if figure.is_dash(entry.cell) { return 0 }
-  figure.read(entry.cell) else fail Unreadable {
-    reason: "“{entry.cell}” isn't a figure ({month.name(entry.month)}). Write one like 1,250.5.",
+  figure.read(entry.cell, points: points) else fail Unreadable {
+    reason: "“{entry.cell}” isn't a figure ({month.name(entry.month)}). Write one like {points.example}.",
   }
 }
 
-fn gather(column: Column, answers: Answers) -> Series {
+fn gather(column: Column, dashes: Dashes?, points: Points) -> Series {
   first = column.entries.min_by(entry => entry.month)?.month else fail no_figures()
   var series = Series { id: 0, name: column.name, figures: Map(), first, last: first }
   var seen = Set<Month>()
@@ -257,7 +269,7 @@ fn gather(column: Column, answers: Answers) -> Series {
 
     seen.add(entry.month)
     series.last = max(series.last, entry.month)
-    if not is_missing(entry.cell, answers) { series.figures[entry.month] = figure_in(entry) }
+    if not is_missing(entry.cell, dashes) { series.figures[entry.month] = figure_in(entry, points) }
   }
 
   if series.month_count() > max_years * 12 {
@@ -265,6 +277,12 @@ fn gather(column: Column, answers: Answers) -> Series {
   }
 
   series
+}
+
+fn too_long(row: [Text]) -> Unreadable {
+  reason = "The row for “{row[0]}” has more cells than the first row. "
+    + "If its figures have commas, paste them straight from the spreadsheet."
+  Unreadable { reason }
 }
 
 fn not_a_month(cell: Str) -> Unreadable {

@@ -60,7 +60,7 @@ test "every figure and every gap reads back" (head: Figure, rest: List<Figure?>)
     text.add("\n{month.name(2000 * 12 + 1 + at)}\t{cell.map(known => figure.write(known)) else ""}")
   }
 
-  [series] = read(text) else panic("there's one column")
+  [series] = read(text, answers: as_decimals) else panic("there's one column")
   expect series.month_count() == rest.size + 1
   for at, cell in rest { expect series.figure(series.first + 1 + at) == cell }
 }
@@ -224,4 +224,56 @@ test "dashes follow the answer in any layout" (sheet: Sheet) {
   expect Table.of(text).has_dashes() == sheet.cells().has("n/a")
   expect summary(text, answers: as_missing)[0].ends_with(sheet.truth())
   expect summary(text, answers: as_zero)[0].ends_with(sheet.truth().replace("-", "0"))
+}
+
+const as_thousands = Answers { points: :thousands }
+const as_decimals = Answers { points: :decimals }
+
+test "points mark thousands or decimals as the answer says, all through the table" {
+  text = "Month\tAir\tSea\n2024-01\t41.200\t1,500\n2024-02\t950\t7"
+  expect reason(text) == "Say whether its points mark thousands or decimals."
+  expect summary(text, answers: as_thousands)
+    == ["Air, Jan 2024: 41,200 950", "Sea, Jan 2024: 1.5 7"]
+  expect summary(text, answers: as_decimals)
+    == ["Air, Jan 2024: 41.2 950", "Sea, Jan 2024: 1,500 7"]
+}
+
+test "a cell that doesn't fit the answer is refused by name" {
+  expect reason("2024-01\t1.041.200", answers: as_decimals)
+    == "“1.041.200” isn't a figure (January 2024). Write one like 1,250.5."
+  expect reason("2024-01\t41.200\n2024-02\t68.2", answers: as_thousands)
+    == "“68.2” isn't a figure (February 2024). Write one like 1.250,5."
+}
+
+test "a table whose points can't be between thousands needs no answer, and takes none" {
+  text =
+    "Month\t1.000s\n2024-01\t0.125\n2024-02\t68.2\n2024-03\t1234.567\n2024-04\t41,200\nTotal\t1.000"
+  expect summary(text, answers: each(Answers {}, as_thousands))
+    == ["1.000s, Jan 2024: 0.125 68.2 1,234.567 41,200"]
+}
+
+test "a careless table is still refused when its points mark thousands" {
+  expect reason("Jan 2024*\t1.041.200\nFeb 2024\t41.200", answers: as_thousands)
+    .starts_with("“Jan 2024*” isn't a month")
+  cut = "Month,Air,Sea\n2024-01,41.200,5,"
+  expect reason(cut, answers: as_thousands).starts_with("The row for “2024-01” has more cells")
+  expect summary(cut, answers: as_decimals) == ["Air, Jan 2024: 41.2", "Sea, Jan 2024: 5"]
+}
+
+test "every figure that's written the Dutch way reads back" (figures: List<Figure>) {
+  var text = "Month;Air\n2000-01;41.200"
+  for at, known in figures {
+    dutch = figure.write(known).replace(",", "_").replace(".", ",").replace("_", ".")
+    text.add("\n{month.name(2000 * 12 + 1 + at)};{dutch}")
+  }
+
+  [series] = read(text, answers: as_thousands) else panic("there's one column")
+  for at, known in figures { expect series.figure(series.first + 1 + at) == known }
+}
+
+test "points between thousands are asked about in any layout" (sheet: Sheet) {
+  rows = sheet.rows().map(row => row.map(cell => cell.replace(",", ".")))
+  text = sheet.text(rows, each("\t", ";", ","))
+  expect (Table.of(text).doubtful_figure() is not none) == sheet.cells().any(cell => cell.has(','))
+  expect summary(text, answers: as_thousands)[0].ends_with(sheet.truth())
 }

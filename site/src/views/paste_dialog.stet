@@ -6,7 +6,7 @@ import extra/data_table
 import widgets/dialog
 import widgets/toasts
 import ../rules/edits
-import ../rules/figure
+import ../rules/figure { Points }
 import ../rules/month
 import ../rules/paste { Answers, Dashes, Table }
 import ../rules/piece { Piece }
@@ -130,6 +130,22 @@ view Questions(laid: Table, edit answers: Answers) {
             on.change={@answers.dashes = choice}
           />
           {choice.label}
+        </label>
+      }
+    </fieldset>
+  }
+  if laid.doubtful_figure() is some(cell) {
+    <fieldset>
+      <legend>"What do the points mark in figures like {cell}?"</legend>
+      for choice in Points.all {
+        <label>
+          <input
+            type="radio"
+            name="points"
+            checked={@answers.points == choice}
+            on.change={@answers.points = choice}
+          />
+          "{choice.label}, as in {choice.example}"
         </label>
       }
     </fieldset>

@@ -1,5 +1,5 @@
 import test_tabs { BrowserTab, css, open_tab, wait }
-import ../browsing { FakeSpeaker, played }
+import ../browsing { FakeSpeaker, played, saved }
 import ../rules/clip { Sound }
 import ../state/speaker { Speaker }
 
@@ -105,4 +105,37 @@ test "an answer isn't carried over to the next table, whether it's pasted or ope
   expect is_held(tab) and tab.count(css("dialog :checked")) == 0
   tab.click("Missing")
   expect tab.texts(css("dialog td"))[1..] == ["Jan 2023 to Feb 2023", "5 to 5", "1", "0"]
+}
+
+const thousands = "Thousands, as in 1.250,5"
+const decimals = "Decimals, as in 1,250.5"
+
+test "points are asked about, and the preview or the refusal follows the answer" {
+  tab = open_paste("2024-01\t41.200\n2024-02\t950\n2024-03\t68,5")
+  expect is_held(tab) and tab.count(css("dialog :checked")) == 0
+  expect tab.texts(css("dialog legend")) == ["What do the points mark in figures like 41.200?"]
+  tab.click(decimals)
+  expect is_held(tab) and tab.has_text(css("dialog .alert"), "“68,5” isn't a figure")
+  tab.click(thousands)
+  expect tab.texts(css("dialog td"))[2] == "68.5 to 41,200"
+  tab.click("Start a new piece")
+  expect saved(tab).series[0].figures.values() == [41_200, 950, 68.5]
+}
+
+test "a file that raises both questions waits for both answers" {
+  (first, second) = each(("Zero", thousands), (thousands, "Zero"))
+  tab = open_paste("")
+  tab.add_file("sea.csv", "text/csv", "Maand;Zee\n2024-01;1.041.200\n2024-02;$ -".bytes)
+  tab.drop_files("Your table", ["sea.csv"])
+  tab.click(first)
+  expect is_held(tab)
+  tab.click(second)
+  expect tab.texts(css("dialog td")) == ["Zee", "Jan 2024 to Feb 2024", "0 to 1,041,200", "0", "1"]
+}
+
+test "a table with neither asks nothing" {
+  tab = open_paste("2024-01\t0.125\n2024-02\t68.2\n2024-03\t1234.567\n2024-04\t41,200")
+  expect tab.count(css("dialog fieldset")) == 0
+  tab.click("Start a new piece")
+  expect saved(tab).series[0].figures.values() == [0.125, 68.2, 1234.567, 41_200]
 }
