@@ -47,7 +47,8 @@ length.
 It opens on a sample, whose island and figures are made up. Press Play.
 
 1. **Paste figures** from a spreadsheet or a CSV file, with months down the side, along the top, or
-   in a grid of years. A blank is a missing month, and 0 is zero.
+   in a grid of years. A blank is a missing month, and 0 is zero. It asks about dashes, and about
+   points that could mark thousands.
 2. **Arrange the clips.** Drag one to move it, or its right edge to stretch it. Choose it to set its
    months and scale, or to write a note on a month. Add gaps for narration, and reference notes that
    teach the listener the scale.
@@ -157,7 +158,7 @@ Nobody has yet tried it by ear or with a real screen reader.
   all the tracks, and close it when they're deleted. Shortening either pulls back what follows it,
   but never past a clip that plays under it on the same track.
 - Delete, D, S and R choose the focused passage, as the arrows do, and then act. So a second Delete
-  takes nothing more. S still cuts at the playhead, and takes the top clip there if that passage isn't.
+  takes nothing more. S cuts at the playhead: in that passage if it's there, or else in the top clip.
 - "Play them in turn" moves the later clip, along with whatever it would pass on its track.
 - Pasting a series whose name is already there updates the months that the paste covers, so a series
   can't be given another's name. A column with no figures at all is skipped.
@@ -168,9 +169,9 @@ Nobody has yet tried it by ear or with a real screen reader.
   longer than the first. Otherwise it can't be told from two figures.
 - Any change to the text in the paste dialog drops its answers, and so does closing it. A dash or a
   point in a heading or a total raises no question.
-- Figures keep three places and are under a trillion. A month lasts from 0.06 to
-  2 seconds. A piece has up to six tracks and ten minutes, and a paste up to 40 series of 50 years.
-  A pasted series that wouldn't fit in the ten minutes is kept, but isn't laid on the timeline.
+- Figures keep three places and are under a trillion. A month lasts from 0.06 to 2 seconds. A piece
+  has up to six tracks and ten minutes, and a paste up to 40 series of 50 years. A pasted series that
+  wouldn't fit in the ten minutes is kept, but isn't laid on the timeline.
 
 ## The code
 

@@ -9,7 +9,7 @@ import ./score { Note }
 pub data Change { before: Note, after: Note }
 
 // A track's line is the months that it plays, in order, without its reference notes.
-pub fn line_of(notes: [Note], track: Int) -> List<Note> {
+fn line_of(notes: [Note], track: Int) -> List<Note> {
   claim result == months_on(notes, track)
 
   notes.filter(note => note.track == track and note.subject != :reference)
@@ -74,7 +74,8 @@ pub spec fn is_lost_in(change: Change, piece: Piece, line: [Note]) -> Bool {
   }
 }
 
-pub spec fn has_every_loss(found: [Change], piece: Piece, line: [Note]) -> Bool {
+// Whether each flattened month has a change. `is_lost_in` says which month that's from.
+spec fn has_every_loss(found: [Change], piece: Piece, line: [Note]) -> Bool {
   every to in 0..line.size {
     every from in 0..to {
       if is_flattened(piece, line, from, to) {
