@@ -42,6 +42,29 @@ length.
   table, pasted or opened from a file. A figure that's typed on the page has a decimal point, and a
   dash there is missing.
 
+**Takes.** A narration may have one recording, called a take, from the microphone or from any audio
+file that the browser can play. No recording is sent anywhere.
+
+- While it records, the page shows the script and the time, and makes no sound. It stops itself at two
+  minutes, and the microphone is on only meanwhile.
+- A take, trimmed or not, lasts from half a second to two minutes, and peaks at a thousandth of full
+  scale or more. Any other is refused, and so is one that would take the piece past ten minutes. A
+  refusal, an unreadable file, a blocked microphone or full storage says why, and changes nothing.
+- Each end is trimmed in hundredths of a second, and the trim can be taken off later.
+- When a take is added or its trim changes, the gap becomes as long as the trimmed take, rounded up to
+  a tenth of a second. It can be lengthened, but not shortened below that. The script no longer sets
+  the length, and is never flagged as rushed. Removing a take leaves the gap as it is.
+- Every take is heard once and whole, as trimmed, from the start of its gap, the same in both ears. Its
+  trimmed part peaks at 90% of full scale. Where tones play under it, both are heard and nothing
+  distorts. The browser's voice reads only narration that has no take.
+- Once any narration has a take, each that has none is flagged. So is a take whose script has changed
+  since it was made, until "Keep this take" is pressed. Neither flag goes in the guide.
+- A take goes with its narration when that's moved, copied or deleted, and a copy is trimmed
+  separately. Adding, trimming and removing are each one step of Undo, and leave every track with the
+  same months, at the same pitches, in the same order.
+- Takes survive a reload, and the piece's saved file holds them. A piece with no takes sounds just as
+  it did before there were any.
+
 ## Using it
 
 It opens on a sample, whose island and figures are made up. Press Play.
