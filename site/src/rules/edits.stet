@@ -1,10 +1,11 @@
 // Changes to a piece that touch more than one of its lists. Each leaves the piece whole.
 import ./clip { Clip }
 import ./figure
-import ./passage { Content, Reference }
+import ./passage { Content, Passage, Reference }
 import ./piece { Piece, max_tracks }
 import ./scale { Scale }
 import ./series { Series }
+import ./takes { Take }
 import ./track { Track, Voice }
 
 const usual_pace = 300
@@ -76,6 +77,30 @@ pub fn insert_reference(edit piece: Piece, scale: Int, track: Int, time: Size) -
 
   start = piece.timeline.open_gap(time, notes.length())
   piece.timeline.add(track, start, notes)
+}
+
+// Adds, trims or removes the take of the narration that has this id.
+pub fn set_take(edit piece: Piece, id: Int, recorded: Take?) {
+  spec before = (old piece).timeline
+  claim identical(piece, Piece { ..old piece, timeline: piece.timeline })
+
+  // Every track has the same months in the same order, and every scale gives them the same pitches.
+  claim piece.timeline.has_months_of(before)
+  claim every scale in piece.scales { piece.ladder(scale.id) == (old piece).ladder(scale.id) }
+
+  // That narration gets the take, and the other passages can only move.
+  claim piece.timeline.passages.size == before.passages.size
+  claim every at, was in before.passages {
+    spec now = piece.timeline.passages[at]
+    if was.id == id and was.content is :narration(narration) {
+      now == Passage { ..was, content: :narration(narration.with_take(recorded)) }
+    } else {
+      now == Passage { ..was, start: now.start }
+    }
+  }
+
+  narration = piece.narration(id) else return
+  piece.timeline.set_content(id, :narration(narration.with_take(recorded)))
 }
 
 pub fn remove_passage(edit piece: Piece, id: Int) {

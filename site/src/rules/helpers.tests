@@ -3,6 +3,7 @@ import math { tau }
 import ./clip { Clip }
 import ./figure { Figure }
 import ./findings { Finding }
+import ./passage { Narration, narration_track }
 import ./piece { Piece }
 import ./score
 import ./scale { Scale, Span }
@@ -38,6 +39,16 @@ pub fn lay(
   clip = Clip { series: series.id, scale: 1, first: january, last, pace: 500 }
   piece.series.push(series)
   piece.timeline.add(track, start, :clip(clip))
+}
+
+// Three seconds of narration, which is passage 1, and then Air and Sea together for two.
+pub fn introduced_piece() -> Piece {
+  var piece = empty_piece()
+  opening = Narration { script: "Here are the visitors.", length: 3000 }
+  _ = piece.timeline.add(narration_track, 0, :narration(opening))
+  _ = lay(edit piece, "Air", [1, 5, 9, 3], start: 3000)
+  _ = lay(edit piece, "Sea", [24, 14, 19, 16], track: 2, start: 3000)
+  piece
 }
 
 pub fn findings_of(piece: Piece) -> List<Finding> {

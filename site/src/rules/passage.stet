@@ -1,6 +1,7 @@
 // A passage is anything that lies on the timeline.
 import ./clip { Clip, Pace, Played }
 import ./figure { Figure }
+import ./takes { Take }
 
 // The id of the track that holds the narration, and nothing else.
 pub const narration_track = 0
@@ -17,8 +18,9 @@ pub const longest_gap = 120_000
 
 pub type GapLength = Int where shortest_gap <= it <= longest_gap, "must be from 0.5 to 120 seconds"
 
-// A silence for a presenter to speak in.
-pub data Narration { script: Text, length: GapLength }
+// A gap for a presenter to speak in, live or in a take. A take never overhangs its gap.
+pub data Narration { script: Text, length: GapLength, recorded: Take? = none }
+  where (recorded?.gap() else 0) <= length
 
 pub type Content = clip(Clip) | reference(Reference) | narration(Narration)
 
@@ -46,6 +48,10 @@ pub fn Content.scale(self) -> Int? {
   }
 }
 
+pub fn Content.recorded(self) -> Take? {
+  if self is :narration(narration) { narration.recorded } else { none }
+}
+
 pub fn Content.on_scale(self, scale: Int) -> Content {
   match self {
     :clip(clip) => :clip(Clip { ..clip, scale })
@@ -57,13 +63,16 @@ pub fn Content.on_scale(self, scale: Int) -> Content {
 pub fn Content.stretched(self, length: Int) -> Content {
   claim if self is :clip(clip) { result == :clip(clip.stretched(length)) }
   claim result.months() == @months() and result.scale() == @scale()
+  claim result.recorded() == @recorded()
 
   match self {
     :clip(clip) => :clip(clip.stretched(length))
     :reference(reference) =>
       :reference(Reference { ..reference, pace: clip.pace_for(length, reference.figures.size) })
-    :narration(narration) =>
-      :narration(Narration { ..narration, length: length.clamp(shortest_gap, longest_gap) })
+    :narration(narration) => {
+      least = narration.recorded?.gap() else shortest_gap
+      :narration(Narration { ..narration, length: length.clamp(least, longest_gap) })
+    }
   }
 }
 
@@ -80,8 +89,19 @@ pub fn Narration.time_needed(self) -> Int {
   (@script.words().list().size * 375).ceil_div(500) * 500
 }
 
-// The gap grows if the new script needs it to.
+// The gap grows if the new script needs it to, unless a take has set its length.
 pub fn Narration.with_script(self, script: Str) -> Narration {
+  claim result.recorded == @recorded and if @recorded is not none { result.length == @length }
+
   written = Narration { ..self, script: script.trim() }
+  if @recorded is not none { return written }
   Narration { ..written, length: max(@length, min(written.time_needed(), longest_gap)) }
+}
+
+// The gap is fitted to a take that's new or newly trimmed, and stays as it is when one is removed.
+pub fn Narration.with_take(self, recorded: Take?) -> Narration {
+  claim result.script == @script and result.recorded == recorded
+  claim result.length == if recorded is some(made) { made.gap() } else { @length }
+
+  Narration { ..self, recorded, length: recorded?.gap() else @length }
 }

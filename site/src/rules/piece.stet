@@ -1,7 +1,7 @@
 // A piece is the whole document: the figures, the scales, the tracks and what lies on them.
 import json { Json }
 import ./figure { Figure }
-import ./passage { Content, Passage, narration_track }
+import ./passage { Content, Narration, Passage, narration_track }
 import ./scale { Ladder, Scale }
 import ./series { Series }
 import ./timeline { Timeline }
@@ -56,6 +56,10 @@ pub fn Piece.track(self, id: Int) -> Track {
   claim result.id == id and @tracks.has(result)
 
   @tracks.first_where(track => track.id == id) else panic("a whole piece has each track")
+}
+
+pub fn Piece.narration(self, id: Int) -> Narration? {
+  if @timeline.get(id)?.content is some(:narration(narration)) { narration } else { none }
 }
 
 // Tracks are named by their place, from the top.
