@@ -67,3 +67,7 @@ pub fn share_at(samples: [F32], hertz: F64) -> F64 {
 
   2.0 * (sine * sine + cosine * cosine) / F64(samples.size) / energy
 }
+
+pub fn tone(hertz: F64, peak: F64, length: Int, rate: Int = 44_100) -> List<F32> {
+  List.filled_by(length * rate / 1000, at => F32(peak * (tau * hertz * F64(at) / F64(rate)).sin()))
+}

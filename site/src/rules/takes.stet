@@ -26,3 +26,22 @@ pub fn Take.gap(self) -> TakeLength {
 
   @length().ceil_div(100) * 100
 }
+
+pub table Refusal | reason: Str {
+  unreadable | "That isn't audio that this browser can play."
+  too_short | "A take has to last at least half a second."
+  too_long | "A take can't last more than two minutes."
+  too_quiet | "That's too quiet. A take has to peak at a thousandth of full scale or more."
+  negative_trim | "A trim can't be less than zero."
+}
+
+// Trims are in milliseconds, from the ends of the whole recording.
+pub fn Take.trimmed(self, start: Int, end: Int) -> Take {
+  require start % 10 == 0 and end % 10 == 0
+  claim succeeds == (start >= 0 and end >= 0 and @untrimmed - start - end >= 500)
+  claim if succeeds { result == Take { ..self, start_trim: start, end_trim: end } }
+
+  if start < 0 or end < 0 { fail Refusal.negative_trim }
+  if start > @untrimmed - shortest_take - end { fail Refusal.too_short }
+  Take { ..self, start_trim: start, end_trim: end }
+}
