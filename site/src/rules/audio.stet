@@ -127,3 +127,9 @@ pub fn Audio.peak(self, of: Take) -> Int {
 pub fn Audio.suits(self, made: Take) -> Bool {
   made.untrimmed == @length and @peak(made) >= least_peak
 }
+
+// A take's sound, unless that's been lost.
+pub fn find(shelf: Shelf, made: Take) -> Frozen<Audio>? {
+  sound = try shelf.get(made.audio)
+  if sound.suits(made) { sound } else { none }
+}

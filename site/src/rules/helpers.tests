@@ -1,14 +1,17 @@
 // Small pieces for tests, whose answers can be worked out by hand.
 import math { tau }
+import ./audio { Shelf }
 import ./clip { Clip }
 import ./figure { Figure }
 import ./findings { Finding }
 import ./passage { Narration, narration_track }
 import ./piece { Piece }
-import ./score
+import ./score { Score }
 import ./scale { Scale, Span }
 import ./series { Series }
+import ./synth { samples_in }
 import ./track { Track }
+import ./wav { Recording }
 
 pub const january = 2024 * 12
 
@@ -70,4 +73,25 @@ pub fn share_at(samples: [F32], hertz: F64) -> F64 {
 
 pub fn tone(hertz: F64, peak: F64, length: Int, rate: Int = 44_100) -> List<F32> {
   List.filled_by(length * rate / 1000, at => F32(peak * (tau * hertz * F64(at) / F64(rate)).sin()))
+}
+
+// The samples of the piece's WAV file.
+pub fn record(piece: Piece, shelf: Shelf = Map()) -> List<u8> {
+  var recording = Recording(piece, Score.of(piece), shelf), bytes = List<u8>()
+  while recording.next_slice() is some(slice) { bytes.extend(slice) }
+
+  bytes
+}
+
+// One channel's samples between two times.
+pub fn channel(bytes: [u8], side: Int, from: Int, until: Int) -> List<F32> {
+  List.filled_by(samples_in(until - from), at => {
+    word = bytes.le16((samples_in(from) + at) * 4 + side * 2) else panic("the file is too short")
+    F32(F64(i16.wrap(word)) / 32_767.0)
+  })
+}
+
+// In hundredths of full scale.
+pub fn peak_of(samples: [F32]) -> Int {
+  samples.map(sample => (F64(sample).abs() * 100.0).round().to_int_clamped(0, 999)).max() else 0
 }

@@ -1,7 +1,9 @@
-// Mixes a piece's cues into a WAV file, with 16-bit samples in stereo.
+// Mixes a piece's cues and takes into a WAV file, with 16-bit samples in stereo.
+import ./audio { Shelf }
 import ./passage { Passage }
 import ./piece { Piece }
 import ./score { Score }
+import ./speech { Speech }
 import ./synth { Cue, sample_rate, samples_in }
 
 const bytes_per_frame = 4
@@ -45,10 +47,32 @@ spec fn sounds_at(cue: Cue, frame: Int, is_right: Bool) -> Bool {
     and (cue.side == :both or (cue.side == :right) == is_right)
 }
 
+// What it holds once the takes are added to those tones. Each is taken once, in either ear.
+pub spec fn voiced(tones: F32, speeches: [Speech], frame: Int) -> F32 {
+  speech = speeches.last() else return tones
+  others = voiced(tones, speeches[..speeches.size - 1], frame)
+  if speaks_at(speech, frame) {
+    others + speech.sample(frame - speech.start * 441 / 10)
+  } else {
+    others
+  }
+}
+
+spec fn speaks_at(speech: Speech, frame: Int) -> Bool {
+  0 <= frame - speech.start * 441 / 10 < speech.made.length() * 441 / 10
+}
+
 // Whether the bytes are the recording's 16-bit samples from one frame until another.
-pub spec fn are_frames(bytes: [u8], cues: [Cue], from: Int, until: Int) -> Bool {
+pub spec fn are_frames(
+  bytes: [u8],
+  cues: [Cue],
+  speeches: [Speech],
+  from: Int,
+  until: Int,
+) -> Bool {
   bytes.size == (until - from) * 4 and every at in 0..(until - from) * 2 {
-    bytes.le16(at * 2) == word(mixed(cues, from + at / 2, at % 2 == 1))
+    bytes.le16(at * 2)
+      == word(voiced(mixed(cues, from + at / 2, at % 2 == 1), speeches, from + at / 2))
   }
 }
 
@@ -57,11 +81,26 @@ spec fn is_on_air(piece: Piece, passage: Passage) -> Bool {
 }
 
 // A piece's audio, which is mixed a slice at a time so that the page can answer meanwhile.
-pub type Recording { cues: List<Cue>, pub readonly length: Size, done: Size }
+pub type Recording {
+  cues: List<Cue>,
+  speeches: List<Speech>,
+  pub readonly length: Size,
+  done: Size,
+}
   claim @done <= @length
 
-pub fn Recording.new(piece: Piece, scored: Score) -> Recording {
+pub fn Recording.new(piece: Piece, scored: Score, shelf: Shelf) -> Recording {
   claim result.done == 0 and synth.are_cues_for(result.cues, piece, scored.heard)
+
+  // It has each take once, and all of it.
+  claim speech.are_speeches_for(result.speeches, piece, shelf)
+  claim every spoken in result.speeches { spoken.end() <= result.length }
+
+  // With no takes, it has just the tones, at their own level.
+  claim if every passage in piece.timeline.passages { passage.content.recorded() is none } {
+    result.speeches.is_empty()
+      and every at, note in scored.heard { identical(result.cues[at], synth.cue(piece, note)) }
+  }
 
   // No note is cut off by the end of the file.
   claim if score.come_from(scored.heard, piece)
@@ -78,8 +117,10 @@ pub fn Recording.new(piece: Piece, scored: Score) -> Recording {
     is_on_air(piece, passage) and passage.end() == result.length
   }
 
+  speeches = speech.all(piece, scored.heard, shelf)
   Recording {
-    cues: scored.heard.map(note => synth.cue(piece, note)),
+    cues: scored.heard.map(note => speech.make_room(synth.cue(piece, note), speeches)),
+    speeches,
     length: piece.heard_length(),
     done: 0,
   }
@@ -89,23 +130,24 @@ pub fn Recording.new(piece: Piece, scored: Score) -> Recording {
 pub fn Recording.next_slice(edit self) -> List<u8>? {
   claim identical(self, Recording { ..old self, done: @done })
   claim match result {
-    some(bytes) =>
-      @done > old @done and are_frames(bytes, @cues, samples_in(old @done), samples_in(@done))
+    some(bytes) => @done > old @done
+      and are_frames(bytes, @cues, @speeches, samples_in(old @done), samples_in(@done))
     none => old @done == @length and @done == @length
   }
 
   if @done == @length { return none }
   from = @done
   @done = min(from + slice_length, @length)
-  slice(@cues, from, @done)
+  slice(@cues, @speeches, from, @done)
 }
 
 // The samples from one time until another.
-fn slice(cues: [Cue], from: Size, until: Size) -> List<u8> {
-  claim are_frames(result, cues, samples_in(from), samples_in(until))
+fn slice(cues: [Cue], speeches: [Speech], from: Size, until: Size) -> List<u8> {
+  claim are_frames(result, cues, speeches, samples_in(from), samples_in(until))
 
-  var bytes = List<u8>()
-  for sample in mix(cues, from, until) { bytes.put_le16(word(sample)) }
+  var sums = mix(cues, from, until), bytes = List<u8>()
+  add_takes(edit sums, speeches, samples_in(from))
+  for sample in sums { bytes.put_le16(word(sample)) }
 
   bytes
 }
@@ -166,5 +208,54 @@ fn add(edit sums: List<F32>, cue: Cue, first: Size) {
 
     if cue.side != :right { sums[(offset + at) * 2] += samples[at] }
     if cue.side != :left { sums[(offset + at) * 2 + 1] += samples[at] }
+  }
+}
+
+fn add_takes(edit sums: List<F32>, speeches: [Speech], first: Size) {
+  require sums.size % 2 == 0
+  claim sums.size == old sums.size
+  claim every at in 0..sums.size {
+    identical(sums[at], voiced((old sums)[at], speeches, first + at / 2))
+  }
+
+  for done, spoken in speeches {
+    invariant sums.size == old sums.size and every place in 0..sums.size {
+      identical(sums[place], voiced((old sums)[place], speeches[..done], first + place / 2))
+    }
+
+    add_take(edit sums, spoken, first)
+  }
+}
+
+fn add_take(edit sums: List<F32>, spoken: Speech, first: Size) {
+  require sums.size % 2 == 0
+  claim sums.size == old sums.size
+  claim every at in 0..sums.size {
+    identical(
+      sums[at],
+      if speaks_at(spoken, first + at / 2) {
+        (old sums)[at] + spoken.sample(first + at / 2 - samples_in(spoken.start))
+      } else {
+        (old sums)[at]
+      },
+    )
+  }
+
+  offset = samples_in(spoken.start) - first
+  for at in max(0, -offset)..min(samples_in(spoken.made.length()), sums.size / 2 - offset) {
+    invariant every place in 0..sums.size {
+      identical(
+        sums[place],
+        if place / 2 < offset + at and speaks_at(spoken, first + place / 2) {
+          (old sums)[place] + spoken.sample(place / 2 - offset)
+        } else {
+          (old sums)[place]
+        },
+      )
+    }
+
+    sample = spoken.sample(at)
+    sums[(offset + at) * 2] += sample
+    sums[(offset + at) * 2 + 1] += sample
   }
 }

@@ -1,4 +1,4 @@
-import ./helpers { empty_piece, lay }
+import ./helpers { channel, empty_piece, lay, record }
 import ./track { Track }
 
 fn cues() -> List<Cue> {
@@ -10,16 +10,8 @@ fn cues() -> List<Cue> {
   score.notes(piece).map(note => synth.cue(piece, note))
 }
 
-// One channel's samples between two times.
-fn channel(bytes: [u8], side: Int, from: Int, until: Int) -> List<F32> {
-  List.filled_by(samples_in(until - from), at => {
-    word = bytes.le16((samples_in(from) + at) * 4 + side * 2) else panic("the file is too short")
-    F32(F64(i16.wrap(word)) / 32_767.0)
-  })
-}
-
 test "each note is in the file at its time, at its pitch and on its side" {
-  bytes = slice(cues(), 0, 1503)
+  bytes = slice(cues(), [], 0, 1503)
   expect helpers.share_at(channel(bytes, 0, 0, 400), 440.0) > 0.5
   expect helpers.share_at(channel(bytes, 0, 500, 900), 880.0) > 0.5
   expect helpers.share_at(channel(bytes, 1, 1003, 1400), 880.0) > 0.5
@@ -29,14 +21,7 @@ test "each note is in the file at its time, at its pitch and on its side" {
 
 test "slices join without a seam, wherever they're cut" {
   cut = each(7, 500, 1111)
-  expect slice(cues(), 0, cut) + slice(cues(), cut, 1503) == slice(cues(), 0, 1503)
-}
-
-fn record(piece: Piece) -> List<u8> {
-  var recording = Recording(piece, Score.of(piece)), bytes = List<u8>()
-  while recording.next_slice() is some(slice) { bytes.extend(slice) }
-
-  bytes
+  expect slice(cues(), [], 0, cut) + slice(cues(), [], cut, 1503) == slice(cues(), [], 0, 1503)
 }
 
 test "a recording has each month at its own pitch, and a hiss for the one that's missing" {

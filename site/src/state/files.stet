@@ -20,7 +20,7 @@ pub action download_audio() {
   skip if running
 
   title = copy studio.piece.title
-  var recording = Recording(studio.piece, studio.scored)
+  var recording = Recording(studio.piece, studio.scored, Map())
   var file = Files.from_bytes("{title}.wav", "audio/wav", wav.header(recording.length))
   loop {
     // This lets the page draw, and answer clicks, between slices.

@@ -1,0 +1,118 @@
+// Makes the sound of a take in its place. Playing and the exported file both use this, so they
+// agree.
+import ./audio { Audio, Shelf, is_peak }
+import ./passage { Passage }
+import ./piece { Piece }
+import ./score { Note }
+import ./synth { Cue, samples_in }
+import ./takes { Take }
+
+// A take's peak, in hundredths of full scale, by itself and with tones under it. It fades from one
+// to the other by a hundredth each millisecond.
+const full_level = 90
+const shared_level = 50
+const fade = full_level - shared_level
+
+// The tracks together peak at 0.95, so this much of them fits beside a take's 0.5.
+const share_for_tones = 0.5
+
+// `peak` is the loudest sample that the trim leaves, and `levels` is what that's brought to in each
+// millisecond.
+pub data Speech { start: Size, made: Take, audio: Frozen<Audio>, peak: Int, levels: List<Int> }
+
+pub fn Speech.end(self) -> Int { @start + @made.length() }
+
+// Whether the passage has a take, whose sound is on the shelf.
+pub fn can_speak(passage: Passage, shelf: Shelf) -> Bool {
+  passage.content.recorded() is some(made) and audio.find(shelf, made) is not none
+}
+
+// Whether it's the passage's take, as that's trimmed, from the start of the gap and inside it.
+pub spec fn is_speech_for(speech: Speech, passage: Passage, shelf: Shelf) -> Bool {
+  passage.content.recorded() == speech.made
+    and shelf.get(speech.made.audio) is some(sound)
+    and identical(speech.audio, sound)
+    and speech.start == passage.start
+    and speech.end() <= passage.end()
+    and speech.peak > 0
+    and is_peak(
+      speech.peak,
+      sound.bytes,
+      samples_in(speech.made.start_trim),
+      samples_in(speech.made.untrimmed - speech.made.end_trim),
+    )
+}
+
+// Whether there's one for each take, and no other.
+pub spec fn are_speeches_for(speeches: [Speech], piece: Piece, shelf: Shelf) -> Bool {
+  spec spoken = piece.timeline.passages.filter(passage => can_speak(passage, shelf))
+  speeches.size == spoken.size
+    and every at, passage in spoken { is_speech_for(speeches[at], passage, shelf) }
+}
+
+// The piece's takes, in order. `heard` are the notes that they may have to make room for.
+pub fn all(piece: Piece, heard: [Note], shelf: Shelf) -> List<Speech> {
+  claim are_speeches_for(result, piece, shelf)
+
+  spoken = piece.timeline.passages.filter(passage => can_speak(passage, shelf))
+  spoken.map(passage => speech_for(passage, heard, shelf))
+}
+
+fn speech_for(passage: Passage, heard: [Note], shelf: Shelf) -> Speech {
+  require can_speak(passage, shelf)
+  claim is_speech_for(result, passage, shelf)
+
+  made = passage.content.recorded() else panic("it has a take")
+  sound = audio.find(shelf, made) else panic("its sound is on the shelf")
+  Speech {
+    start: passage.start,
+    made,
+    audio: sound,
+    peak: sound.peak(made),
+    levels: levels(passage.start, made.length(), heard),
+  }
+}
+
+fn levels(start: Size, length: Size, heard: [Note]) -> List<Int> {
+  // It's never lost, always makes room for a note, and is at its full level if none is under it.
+  claim result.size == length and every level in result { 50 <= level <= 90 }
+  claim every note in heard {
+    every at in 0..length {
+      if note.start <= start + at < note.end { result[at] == 50 }
+    }
+  }
+
+  claim if every note in heard { note.end <= start or start + length <= note.start } {
+    every level in result { level == 90 }
+  }
+
+  var found = List.filled(length, full_level)
+  for note in heard {
+    (first, last) = (note.start - start, note.end - start - 1)
+    if last < 0 or length <= first { continue }
+    for at in max(0, first - fade)..min(length, last + fade) {
+      found[at] = min(found[at], shared_level + max(0, max(first - at, at - last)))
+    }
+  }
+
+  found
+}
+
+// `at` counts samples from the start of the gap.
+pub fn Speech.sample(self, at: Int) -> F32 {
+  recorded = @audio.sample(samples_in(@made.start_trim) + at)
+  F32(F64(recorded) * F64(@levels[at * 1000 / synth.sample_rate]) / (F64(@peak) * 100.0))
+}
+
+// A note that plays under a take is turned down.
+pub fn make_room(cue: Cue, speeches: [Speech]) -> Cue {
+  claim identical(result, Cue { ..cue, level: result.level })
+  claim if every speech in speeches {
+    speech.end() <= cue.start or cue.start + cue.length <= speech.start
+  } {
+    identical(result, cue)
+  }
+
+  is_under = speeches.any(it => it.start < cue.start + cue.length and cue.start < it.end())
+  if is_under { Cue { ..cue, level: cue.level * share_for_tones } } else { cue }
+}
