@@ -19,6 +19,10 @@ pub type Problem =
   | untaught
   | talked_over(List<Note>)
   | rushed(Narration)
+  // The narration has no take, though another has.
+  | unrecorded
+  // The script has changed since the take was made.
+  | misquoted
 
 pub data Finding { passage: Passage, problem: Problem }
 
@@ -86,6 +90,7 @@ pub fn all(piece: Piece, notes: [Note]) -> List<Finding> {
   lost = flattening.lost(piece, notes)
   clashes = masking.clashes(piece, notes)
   passages = piece.timeline.in_order()
+  has_takes = not piece.takes().is_empty()
   var found = List<Finding>()
   for at, passage in passages {
     // Each passage that's done has had its lost changes listed, and its clashes with earlier ones.
@@ -93,7 +98,7 @@ pub fn all(piece: Piece, notes: [Note]) -> List<Finding> {
     invariant every done in 0..at { lists_clashes_of(found, piece, passages[done], clashes) }
 
     problems = if passage.content is :narration(narration) {
-      narration_problems(passage, narration, notes)
+      narration_problems(passage, narration, notes, has_takes)
     } else {
       scale_problems(piece, passage, notes, lost) + masking_problems(piece, passage, clashes)
     }
@@ -119,13 +124,25 @@ pub fn all(piece: Piece, notes: [Note]) -> List<Finding> {
   found
 }
 
-fn narration_problems(passage: Passage, narration: Narration, notes: [Note]) -> List<Problem> {
-  claim every problem in result { problem is :talked_over(_) | :rushed(_) }
+fn narration_problems(
+  passage: Passage,
+  narration: Narration,
+  notes: [Note],
+  has_takes: Bool,
+) -> List<Problem> {
+  claim every problem in result {
+    problem is :talked_over(_) | :rushed(_) | :unrecorded | :misquoted
+  }
 
   var problems = List<Problem>()
   under = notes.filter(note => note.start < passage.end() and passage.start < note.end)
   if not under.is_empty() { problems.push(:talked_over(under)) }
-  if narration.time_needed() > narration.length { problems.push(:rushed(narration)) }
+  if narration.recorded is none {
+    if narration.time_needed() > narration.length { problems.push(:rushed(narration)) }
+    if has_takes { problems.push(:unrecorded) }
+  }
+
+  if narration.has_changed_since_take() { problems.push(:misquoted) }
   problems
 }
 
@@ -248,7 +265,7 @@ pub fn Finding.notes(self) -> List<Note> {
     :flattened(changes) => changes.map(change => change.after)
     :off_scale(notes) | :talked_over(notes) => notes
     :masked(_, clashes) => clashes.flat_map(clash => [clash.one, clash.other])
-    :untaught | :rushed(_) => []
+    :untaught | :rushed(_) | :unrecorded | :misquoted => []
   }
 }
 
@@ -276,6 +293,8 @@ pub fn Finding.headline(self, piece: Piece) -> Text {
     :untaught => "{title}: no reference notes come first"
     :talked_over(_) => "Tones play over the narration"
     :rushed(_) => "The script is too long for its gap"
+    :unrecorded => "This narration has no take"
+    :misquoted => "The script has changed since its take was made"
   }
 }
 
@@ -307,5 +326,7 @@ pub fn Finding.detail(self) -> Text {
     :talked_over(notes) =>
       "{notes.size.with_noun("note sounds", "notes sound")} while the presenter is speaking."
     :rushed(narration) => "It needs about {clock.seconds(narration.time_needed())} seconds, and has {clock.seconds(narration.length)}."
+    :unrecorded => "Other narration is recorded, so this would be {clock.in_seconds(@passage.content.length())} of dead air."
+    :misquoted => "The listening guide quotes the script, so it would misquote the take."
   }
 }

@@ -1,6 +1,9 @@
+import ./edits
 import ./helpers { empty_piece, findings_of, lay }
-import ./passage { Reference }
+import ./passage { Content, Reference }
+import ./remedies
 import ./sample
+import ./takes { Take }
 
 fn said(piece: Piece) -> List<Text> {
   findings_of(piece).map(it => "{it.headline(piece)}. {it.detail()}")
@@ -68,4 +71,55 @@ test "the sample has the two faults that it's meant to" {
     "Cruise passengers and Stay-over visitors mask each other",
     "Yacht arrivals: 15 changes can't be heard",
   ]
+}
+
+// The passages that are flagged for their narration, and why.
+fn narration_flags(piece: Piece) -> List<(Int, Problem)> {
+  found = findings_of(piece).filter(it => it.passage.track == narration_track)
+  found.map(it => (it.passage.id, it.problem))
+}
+
+fn opening(piece: Piece) -> Narration { piece.narration(1) else panic("it opens with narration") }
+
+fn record_opening(edit piece: Piece) {
+  edits.set_take(edit piece, 1, Take { audio: "a", script: opening(piece).script, untrimmed: 4230 })
+}
+
+fn rewrite_opening(edit piece: Piece, script: Str) {
+  piece.timeline.set_content(1, :narration(opening(piece).with_script(script)))
+}
+
+test "once one narration has a take, the others are flagged, until it's removed" {
+  var piece = sample.piece()
+  expect narration_flags(piece) == []
+  record_opening(edit piece)
+  expect narration_flags(piece) == [(3, :unrecorded), (5, :unrecorded), (8, :unrecorded)]
+  rewrite_opening(edit piece, "Listen.")
+  edits.set_take(edit piece, 1, none)
+  expect narration_flags(piece) == []
+}
+
+type Cure = change_back | record_again | keep
+
+test "a take whose script has changed is flagged, even after a trim, but never as rushed" {
+  var piece = helpers.introduced_piece()
+  record_opening(edit piece)
+  rewrite_opening(edit piece, "word ".repeat(40))
+  edits.set_take(edit piece, 1, opening(piece).recorded?.trimmed(100, 0))
+  piece.timeline.set_content(1, Content.narration(opening(piece)).stretched(5000))
+  expect narration_flags(piece) == [(1, :misquoted)]
+  cure = each(Cure.all)
+  match cure {
+    :change_back => rewrite_opening(edit piece, "Here are the visitors.")
+    :record_again => record_opening(edit piece)
+    :keep => {
+      finding = findings_of(piece)[0]
+      [remedy] = remedies.for_finding(piece, finding, []) else panic("it has one remedy")
+      expect remedy.label() == "Keep this take"
+      remedy.apply(edit piece, finding.passage)
+    }
+  }
+
+  expect narration_flags(piece) == []
+  expect opening(piece).length == if cure is :record_again { 4300 } else { 5000 }
 }

@@ -91,7 +91,11 @@ fn running_order(piece: Piece, notes: [Note]) -> List<Entry> {
 fn describe(piece: Piece, passage: Passage, notes: [Note]) -> Entry? {
   own = notes.filter(note => note.passage == passage.id)
   text = match passage.content {
-    :narration(narration) if narration.script.is_empty() => "A pause for narration."
+    :narration(narration) if narration.script.is_empty() => if narration.recorded is none {
+      "A pause for narration."
+    } else {
+      "The narrator speaks."
+    }
     :narration(narration) => "The narrator says, “{narration.script}”"
     _ if own.is_empty() => return none
     :reference(_) =>
@@ -173,9 +177,9 @@ fn remarks(piece: Piece, notes: [Note]) -> List<Entry> {
   })
 }
 
-// A script that's too long is the presenter's worry, and not the listener's.
+// Scripts and takes are the presenter's worry, and not the listener's.
 fn caveat(piece: Piece, finding: Finding) -> Entry? {
-  if finding.problem is :rushed(_) { return none }
+  if finding.problem is :rushed(_) | :unrecorded | :misquoted { return none }
   var text = "{finding.headline(piece)}. {finding.detail()}"
 
   // A lone change has just been named.

@@ -1,6 +1,7 @@
 import ./edits
 import ./helpers { empty_piece, january, lay }
 import ./passage { Narration, narration_track }
+import ./takes
 
 test "the guide to a small piece, word for word" {
   var piece = empty_piece()
@@ -96,4 +97,17 @@ test "the guide names every flattened month, however many stretches they make" {
       "The flattened months are February to March 2024, June 2024, September 2024, December 2024, "
         + "March 2025, June 2025 and September 2025.\n"
     )
+}
+
+test "a take with no script is said to speak, and neither flag on takes is in the guide" {
+  var piece = helpers.empty_piece()
+  made = takes.Take { audio: "a", script: "An older script.", untrimmed: 2000 }
+  for recorded in [some(made), none] {
+    silent = passage.Narration { script: "", length: 2000, recorded }
+    _ = piece.timeline.insert_narration(piece.timeline.length(), silent)
+  }
+
+  expect helpers.findings_of(piece).map(it => it.problem) == [:misquoted, :unrecorded]
+  expect write(piece).sections[1..].map(section => section.entries.map(entry => entry.text))
+    == [["The narrator speaks.", "A pause for narration."]]
 }

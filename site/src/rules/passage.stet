@@ -105,3 +105,15 @@ pub fn Narration.with_take(self, recorded: Take?) -> Narration {
 
   Narration { ..self, recorded, length: recorded?.gap() else @length }
 }
+
+pub fn Narration.has_changed_since_take(self) -> Bool {
+  @recorded is some(made) and made.script != @script
+}
+
+// Accepts the take as a reading of the script as it now stands.
+pub fn Narration.keeping_take(self) -> Narration {
+  claim not result.has_changed_since_take()
+  claim (result.script, result.length) == (@script, @length)
+
+  Narration { ..self, recorded: @recorded.map(made => Take { ..made, script: @script }) }
+}

@@ -4,6 +4,7 @@ import ./figure { Figure }
 import ./passage { Content, Narration, Passage, narration_track }
 import ./scale { Ladder, Scale }
 import ./series { Series }
+import ./takes { Take }
 import ./timeline { Timeline }
 import ./track { Track }
 
@@ -60,6 +61,10 @@ pub fn Piece.track(self, id: Int) -> Track {
 
 pub fn Piece.narration(self, id: Int) -> Narration? {
   if @timeline.get(id)?.content is some(:narration(narration)) { narration } else { none }
+}
+
+pub fn Piece.takes(self) -> List<Take> {
+  @timeline.passages.filter_map(passage => passage.content.recorded())
 }
 
 // Tracks are named by their place, from the top.

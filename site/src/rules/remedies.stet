@@ -16,6 +16,7 @@ pub type Remedy =
   | teach
   | clear_the_way
   | lengthen
+  | keep_take
 
 // `heard` are the piece's notes that are heard, in order of time.
 pub fn for_finding(piece: Piece, finding: Finding, heard: [Note]) -> List<Remedy> {
@@ -33,6 +34,8 @@ pub fn for_finding(piece: Piece, finding: Finding, heard: [Note]) -> List<Remedy
     } else {
       []
     }
+    :unrecorded => []
+    :misquoted => [:keep_take]
   }
 }
 
@@ -75,6 +78,7 @@ pub fn Remedy.label(self) -> Text {
     :teach => "Put reference notes first"
     :clear_the_way => "Open a gap for it"
     :lengthen => "Lengthen the gap"
+    :keep_take => "Keep this take"
   }
 }
 
@@ -88,6 +92,9 @@ pub fn Remedy.apply(self, edit piece: Piece, to: Passage) {
     :clear_the_way => move_to_gap(edit piece, to, to.start)
     :lengthen => if to.content is :narration(narration) {
       piece.timeline.set_content(to.id, :narration(narration.with_script(narration.script)))
+    }
+    :keep_take => if to.content is :narration(narration) {
+      piece.timeline.set_content(to.id, :narration(narration.keeping_take()))
     }
   }
 }
