@@ -67,6 +67,16 @@ pub fn Piece.takes(self) -> List<Take> {
   @timeline.passages.filter_map(passage => passage.content.recorded())
 }
 
+// The ids of the takes' sounds, once each, since a copy of a take shares its sound.
+pub fn Piece.audio_ids(self) -> List<Text> {
+  var ids = List<Text>()
+  for made in @takes() {
+    if not ids.has(made.audio) { ids.push(made.audio) }
+  }
+
+  ids
+}
+
 // Tracks are named by their place, from the top.
 pub fn Piece.track_name(self, id: Int) -> Text {
   if @tracks.find_where(track => track.id == id) is some(at) {

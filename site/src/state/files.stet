@@ -6,7 +6,9 @@ import ../rules/guide
 import ../rules/piece { Piece }
 import ../rules/wav { Recording }
 import ./player
+import ./shelf
 import ./studio
+import ./taking
 
 const largest_piece_file = 5_000_000
 
@@ -19,8 +21,10 @@ pub fn download_guide() {
 pub action download_audio() {
   skip if running
 
-  title = copy studio.piece.title
-  var recording = Recording(studio.piece, studio.scored, Map())
+  (asked, scored) = (copy studio.piece, copy studio.scored)
+  if not await shelf.has_all(asked) { return }
+  title = asked.title
+  var recording = Recording(asked, scored, shelf.sounds)
   var file = Files.from_bytes("{title}.wav", "audio/wav", wav.header(recording.length))
   loop {
     // This lets the page draw, and answer clicks, between slices.
@@ -49,6 +53,7 @@ pub action open_piece(file: File) {
 }
 
 pub fn start_over(fresh: Piece) {
+  taking.drop_pending()
   player.move_to(0)
   studio.select(none)
   studio.change(current => current = copy fresh)

@@ -43,22 +43,31 @@ pub live can_undo = @history.can_undo()
 pub live can_redo = @history.can_redo()
 pub live is_unreadable = @saved.is_unreadable
 
-// Makes a change as one step of the history. It's refused if the piece would become too long.
-pub fn change(make: fn(edit Piece)) -> ignorable Bool {
-  var changed = copy @saved.value
-  make(edit changed)
-  if changed.is_too_long() {
-    toasts.show("That would make the piece longer than {max_minutes} minutes.", kind: :warning)
+// Makes a change as one step of the history. It's refused if the piece would become too long. With
+// `unless_full`, it's also refused, in those words, if it can't be saved.
+pub fn change(make: fn(edit Piece), unless_full: Str? = none) -> ignorable Bool {
+  changed = attempt(make) else return false
+  if changed == @saved.value { return true }
+  before = copy @saved.value
+  @saved.set(changed)
+  if @saved.has_failed and unless_full is some(reason) {
+    @saved.set(before)
+    toasts.show(reason, kind: :warning)
     return false
   }
 
-  if changed != @saved.value {
-    @history.record(@saved.value)
-    @saved.set(changed)
-    if @selected is none { @selected_id = none }
-  }
-
+  @history.record(before)
+  if @selected is none { @selected_id = none }
   true
+}
+
+// What a change would make of the piece. If that's too long, it says so and gives none.
+pub fn attempt(make: fn(edit Piece)) -> Piece? {
+  var changed = copy @saved.value
+  make(edit changed)
+  if not changed.is_too_long() { return changed }
+  toasts.show("That would make the piece longer than {max_minutes} minutes.", kind: :warning)
+  none
 }
 
 pub fn show(panel: Panel) { @panel = panel }

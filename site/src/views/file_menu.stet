@@ -55,9 +55,9 @@ pub view FileMenu() {
 
 pub view AudioButton() {
   <button
-    data-tip="A WAV file of the tones, with the narration left silent for your presenter"
+    data-tip="A WAV file of the tones and the takes. Narration with no take is left silent"
     aria-busy={files.download_audio.running}
-    disabled={studio.heard.is_empty()}
+    disabled={studio.heard.is_empty() and studio.piece.takes().is_empty()}
     on.click={files.download_audio()}
   >
     <Icon name={icons.download}/>

@@ -9,6 +9,7 @@ import ../state/player
 import ../state/studio
 import ./clip_fields { ClipFields }
 import ./figure_field { FigureField }
+import ./take_fields { TakeFields }
 
 pub view Inspector() {
   if studio.selected is some(passage) {
@@ -57,6 +58,7 @@ view Settings(passage: Passage) {
         on.set={set(:reference(value))}
       />
       :narration(narration) => <NarrationFields
+        passage={passage.id}
         narration={narration}
         on.set={set(:narration(value))}
       />
@@ -146,7 +148,7 @@ view ReferenceFields(reference: Reference, on.set: Reference) {
   </div>
 }
 
-view NarrationFields(narration: Narration, on.set: Narration) {
+view NarrationFields(passage: Int, narration: Narration, on.set: Narration) {
   <label>
     "Script"
     <textarea
@@ -157,5 +159,8 @@ view NarrationFields(narration: Narration, on.set: Narration) {
       on.change={on.set(narration.with_script(value))}
     ></textarea>
   </label>
-  <p class="muted">"The gap grows to fit the script, and everything after it moves along."</p>
+  if narration.recorded is none {
+    <p class="muted">"The gap grows to fit the script, and everything after it moves along."</p>
+  }
+  <TakeFields passage={passage} narration={narration} on.set={on.set(value)}/>
 }

@@ -1,0 +1,81 @@
+// Gives a narration its take, and trims or removes it.
+import browser
+import widgets/toasts
+import ../rules/audio { Audio }
+import ../rules/edits
+import ../rules/figure { Thousandths }
+import ../rules/synth
+import ../rules/takes { Refusal, Take }
+import ./shelf
+import ./studio
+
+// The narration that a take is on its way to.
+var target: Int? = none
+
+// Its id may soon be another passage's, so the take can't wait for that.
+task abandon {
+  run while @target is some(id) and studio.piece.narration(id) is none
+
+  drop_pending()
+}
+
+pub fn drop_pending() {
+  if not add.running { return }
+  add.stop()
+  @target = none
+  toasts.show("The take wasn't added, since its narration has gone.", kind: :warning)
+}
+
+// `script` is what the narration said when the file was chosen.
+pub action add(id: Int, script: Text, file: File) {
+  queue if running
+
+  @target = id
+  sound = Frozen.of(await decode(file) catch refusal { return refuse(refusal) })
+  made = Take { audio: shelf.id_of(sound), script, untrimmed: sound.length }
+  if not sound.suits(made) { return refuse(:too_quiet) }
+  if studio.attempt(piece => edits.set_take(edit piece, id, made)) is none { return }
+  if not await shelf.put(made.audio, sound) { return toasts.show(shelf.no_room, kind: :warning) }
+  if set(id, made) {
+    toasts.show("The take was added. It lasts {in_seconds(made)}.")
+  }
+}
+
+// The browser brings it to the rate of the WAV file, at its own speed and pitch.
+fn decode(file: File) -> Audio fails Refusal {
+  context = OfflineAudioContext(length: 1, sample_rate: synth.sample_rate)
+  decoded = (await context.decode_audio_data(await file.array_buffer())) catch _ {
+    fail Refusal.unreadable
+  }
+
+  // A long file is refused before its samples are copied.
+  _ = audio.length_of(decoded.length)
+  Audio.of(List.filled_by(decoded.number_of_channels, at => decoded.get_channel_data(at).list()))
+}
+
+// Trims are in milliseconds, and are rounded to hundredths of a second.
+pub fn trim(id: Int, start: Int, end: Int) {
+  made = studio.piece.narration(id)?.recorded else return
+  sound = audio.find(shelf.sounds, made) else return
+  trimmed = made.trimmed(hundredths(start), hundredths(end)) catch refusal {
+    return refuse(refusal)
+  }
+
+  if not sound.suits(trimmed) { return refuse(:too_quiet) }
+  if trimmed != made { _ = set(id, trimmed) }
+}
+
+fn hundredths(time: Int) -> Int { (time + 5).floor_div(10) * 10 }
+
+pub fn remove(id: Int) { studio.change(piece => edits.set_take(edit piece, id, none)) }
+
+fn set(id: Int, made: Take) -> Bool {
+  studio.change(piece => edits.set_take(edit piece, id, made), unless_full: shelf.no_room)
+}
+
+fn refuse(refusal: Refusal) { toasts.show(refusal.reason, kind: :warning) }
+
+pub fn in_seconds(made: Take) -> Text {
+  time = figure.write(Thousandths.units(hundredths(made.length())))
+  if time == "1" { "1 second" } else { "{time} seconds" }
+}
