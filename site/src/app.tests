@@ -1,4 +1,5 @@
 import test_tabs { becomes_true, css, open_tab }
+import ./browsing
 import ./rules/piece
 
 with test_tabs
@@ -16,6 +17,14 @@ test "the real speaker plays in a real browser" {
   tab.press_in("Playhead", "pagedown")
   tab.click("Play")
   expect becomes_true(10s, () => tab.texts(css(".amount")) == ["100,000"])
+  expect tab.count(css("[role=alert]")) == 0 and tab.browser_messages().is_empty()
+}
+
+test "the real speaker plays a take" {
+  set_time_limit(2m)
+  tab = browsing.open_with_take()
+  tab.click("Play")
+  expect becomes_true(10s, () => tab.texts(css(".amount")) == ["1", "24"])
   expect tab.count(css("[role=alert]")) == 0 and tab.browser_messages().is_empty()
 }
 

@@ -20,12 +20,19 @@ pub FakeSpeaker is Speaker {
   fn wake(self) -> Speaker.wake { :ready }
   fn hush(self) {}
   fn play(self, _cue: Cue, _delay: Int) {}
+  fn play_take(self, _samples: [F32], _delay: Int) {}
   fn say(self, _words: Str) {}
+  fn stop_saying(self) {}
 }
 
 // Each sound that has been sent to the speaker, with its delay.
 pub fn played() -> List<(Sound, Int)> {
   Speaker.play.calls.map(call => (call.args.cue.sound, call.args.delay))
+}
+
+// The length and the delay of each take that has been sent to the speaker.
+pub fn takes_played() -> List<(Int, Int)> {
+  Speaker.play_take.calls.map(call => ((call.args.samples.size * 10).ceil_div(441), call.args.delay))
 }
 
 // Types in a field and leaves it.

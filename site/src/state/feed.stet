@@ -1,18 +1,21 @@
 // Hands a stretch of the piece to the speaker, a little ahead of the playhead.
 import ../rules/piece { Piece }
 import ../rules/score { Score }
-import ../rules/synth { Cue }
+import ../rules/speech { Speech }
+import ../rules/synth { Cue, samples_in }
 import ./speaker { Speaker }
 
 // The first `sent` cues have gone to the speaker, timed from `from`, and the rest are to come.
-pub type Feed { cues: List<Cue>, from: Int, sent: Size }
+// So are the takes that are `waiting`.
+pub type Feed { cues: List<Cue>, waiting: List<Speech>, from: Int, until: Int, sent: Size }
   claim @sent <= @cues.size
   claim every later in 0..@cues.size {
     every earlier in 0..later { @cues[earlier].start <= @cues[later].start }
   }
 
-pub fn Feed.new(piece: Piece, scored: Score, from: Int, until: Int) -> Feed {
-  claim result.from == from and result.sent == 0
+pub fn Feed.new(piece: Piece, scored: Score, speeches: [Speech], from: Int, until: Int) -> Feed {
+  claim result.from == from and result.until == until and result.sent == 0
+  claim identical(result.waiting, speeches.filter(it => max(it.start, from) < min(it.end(), until)))
   claim synth.are_cues_for(
     result.cues,
     piece,
@@ -20,7 +23,13 @@ pub fn Feed.new(piece: Piece, scored: Score, from: Int, until: Int) -> Feed {
   )
 
   notes = scored.heard.filter(note => from <= note.start < until)
-  Feed { cues: notes.map(note => synth.cue(piece, note)), from, sent: 0 }
+  Feed {
+    cues: notes.map(note => speech.make_room(synth.cue(piece, note), speeches)),
+    waiting: speeches.filter(it => max(it.start, from) < min(it.end(), until)),
+    from,
+    until,
+    sent: 0,
+  }
 }
 
 // Sends the cues that start before `horizon` and haven't gone yet.
@@ -41,4 +50,37 @@ pub fn Feed.send(edit self, horizon: Int) {
     Speaker.play(@cues[@sent], @cues[@sent].start - @from)
     @sent += 1
   }
+}
+
+// As much of a take as is in the stretch, and how long after the start of that it's heard.
+pub data Part { samples: List<F32>, delay: Int }
+
+spec fn is_part_of(part: Part, spoken: Speech, from: Int, until: Int) -> Bool {
+  spec skipped = max(0, from - spoken.start) * 441 / 10
+  part.delay == max(0, spoken.start - from)
+    and part.samples.size == min(spoken.made.length(), until - spoken.start) * 441 / 10 - skipped
+    and every at, sample in part.samples { identical(sample, spoken.sample(skipped + at)) }
+}
+
+// Gives the takes that start before `horizon`, and never gives them again. A long one takes a while
+// to make, so it's left to the caller to send, who can wait for it before starting the clock.
+pub fn Feed.takes_due(edit self, horizon: Int) -> List<Part> {
+  spec ready = (old @waiting).filter(it => it.start < horizon)
+  claim identical(self, Feed { ..old self, waiting: @waiting })
+  claim identical(@waiting, (old @waiting).filter(it => it.start >= horizon))
+  claim result.size == ready.size
+    and every at, spoken in ready { is_part_of(result[at], spoken, @from, @until) }
+
+  parts = @waiting.filter(it => it.start < horizon).map(it => part_of(it, @from, @until))
+  @waiting = @waiting.filter(it => it.start >= horizon)
+  parts
+}
+
+fn part_of(spoken: Speech, from: Int, until: Int) -> Part {
+  claim is_part_of(result, spoken, from, until)
+
+  begins = max(spoken.start, from)
+  first = samples_in(begins - spoken.start)
+  count = samples_in(min(spoken.end(), until) - spoken.start) - first
+  Part { samples: List.filled_by(count, at => spoken.sample(first + at)), delay: begins - from }
 }

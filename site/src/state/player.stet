@@ -2,8 +2,10 @@
 import ../rules/clip { Sound }
 import ../rules/month { Month }
 import ../rules/score { Note }
+import ../rules/speech
 import ../rules/synth { Cue }
-import ./feed { Feed }
+import ./feed { Feed, Part }
+import ./shelf
 import ./speaker { Speaker }
 import ./studio
 
@@ -35,6 +37,8 @@ pub live speaking = studio.piece.timeline.passages.first_where(passage => {
   passage.content is :narration(_) and passage.start <= @playhead < passage.end()
 })
 
+live is_in_a_take = @speaking is some(passage) and passage.content.recorded() is not none
+
 live passage_starts = studio.piece.timeline.in_order().map(passage => Int(passage.start))
 
 // The times at which a note or a narration starts.
@@ -64,18 +68,19 @@ task perform {
 
   @clock = none
   @has_no_sound = await Speaker.wake() is :silent
+  _ = await shelf.has_all(copy studio.piece)
+  (from, until) = (copy @playhead, min(@run?.until else studio.length, studio.length))
+  speeches = speech.all(studio.piece, studio.heard, shelf.sounds)
+  var feed = Feed(studio.piece, studio.scored, speeches, from, until), spoken = from
+  opening = feed.takes_due(from + lookahead)
   Speaker.hush()
-  timing = Timing {
-    from: @playhead,
-    until: min(@run?.until else studio.length, studio.length),
-    began: Clock.monotonic(),
-  }
-
+  timing = Timing { from, until, began: Clock.monotonic() }
   @clock = timing
-  var feed = Feed(studio.piece, studio.scored, timing.from, timing.until), spoken = timing.from
+  play_takes(opening)
   loop {
     @position = timing.now()
     feed.send(@position + lookahead)
+    play_takes(feed.takes_due(@position + lookahead))
     if @position == timing.until { break }
     if @speaking is some(passage) and passage.start >= spoken {
       read_aloud()
@@ -90,6 +95,10 @@ task perform {
   @run = none
 }
 
+fn play_takes(parts: [Part]) {
+  for part in parts { Speaker.play_take(part.samples, part.delay) }
+}
+
 // A hidden tab gets no frames, which is why the sound doesn't depend on this.
 task glide {
   run while @is_playing
@@ -101,7 +110,10 @@ task glide {
 }
 
 fn read_aloud() {
-  if @reads_narration and @speaking?.content is some(:narration(narration)) {
+  if @is_in_a_take {
+    // The voice may not have finished an earlier script.
+    Speaker.stop_saying()
+  } else if @reads_narration and @speaking?.content is some(:narration(narration)) {
     Speaker.say(narration.script)
   }
 }
@@ -109,8 +121,10 @@ fn read_aloud() {
 pub fn set_reads_narration(is_on: Bool) {
   @reads_narration = is_on
 
-  // Starting again cuts off the voice.
-  if not is_on and @run is some(current) { play(@playhead, until: current.until) }
+  // Starting again cuts off the voice, which is silent already during a take.
+  if not is_on and not @is_in_a_take and @run is some(current) {
+    play(@playhead, until: current.until)
+  }
 }
 
 pub fn move_to(time: Int) {

@@ -1,5 +1,6 @@
 import test_tabs { css, wait }
-import ../browsing { FakeSpeaker, open_with, played }
+import ../browsing { FakeSpeaker, enter, open_with, open_with_take, played, takes_played }
+import ../rules/clock
 import ../rules/helpers { empty_piece, lay }
 import ../rules/passage { Narration }
 import ../rules/piece { Piece }
@@ -143,4 +144,54 @@ test "the playhead is drawn at its time on the ruler" {
   mark = tab.bounding_box(css(".ruler span", text: "0:02"))
   expect tab.texts(css(".time strong")) == ["0:02.0"]
     and tab.bounding_box(css(".playhead")).x == mark.x
+}
+
+test "each take is played once and whole, even just after a reload, and the voice reads the rest" {
+  set_time_limit(2m)
+  tab = open_with_take()
+  tab.click("Duplicate passage")
+  enter(tab, "Trim from start (seconds)", "1")
+  tab.press_in("Playhead", "end")
+  tab.click("Add narration")
+  enter(tab, "Script", "Goodbye.")
+  tab.reload()
+  before = played().size
+  tab.click("Play")
+  wait(15s)
+  expect takes_played() == [(4230, 0), (3230, 4300)] and played()[before].1 == 7600
+  expect Speaker.say.calls.map(call => call.args.words) == ["Goodbye."]
+  samples = Speaker.play_take.calls[0].args.samples
+  expect helpers.peak_of(samples) == 90 and helpers.share_at(samples, 440.0) > 0.999
+}
+
+test "the switch leaves a take alone, an edit keeps it in step, and a pause cuts it off" {
+  set_time_limit(2m)
+  tab = open_with_take()
+  tab.click("Play")
+  wait(1s)
+  hushes = Speaker.hush.calls.size
+  tab.click("Read narration aloud")
+  expect Speaker.hush.calls.size == hushes and takes_played() == [(4230, 0)]
+  tab.click("Mute Track 2")
+  [_, (rest, 0)] = takes_played() else panic("the take goes on at once")
+  expect tab.texts(css(".time strong")) == [clock.tenths(4230 - rest)] and rest <= 3300
+  (whole, tail) = (Speaker.play_take.calls[0].args.samples, Speaker.play_take.calls[1].args.samples)
+  expect tail == whole[whole.size - tail.size..]
+  tab.click("Pause")
+  wait(5s)
+  expect Speaker.hush.calls.size == hushes + 2 and takes_played().size == 2
+  tab.click("Play")
+  expect takes_played()[2..] == [(4230, 0)]
+}
+
+test "listening to a clip under a take plays just that much of it, and both make room" {
+  set_time_limit(2m)
+  tab = open_with_take()
+  tab.press_in(css("#passage-2"), "enter")
+  enter(tab, "Starts at (seconds)", "1")
+  tab.click("Listen")
+  wait(5s)
+  expect takes_played() == [(2000, 0)]
+  expect helpers.peak_of(Speaker.play_take.calls[0].args.samples) == 50
+  expect Speaker.play.calls.map(call => call.args.cue.level) == List.filled(4, 0.2375)
 }

@@ -9,7 +9,9 @@ pub port Speaker {
   // Cuts off whatever is playing or waiting to, and starts the clock for `play` again.
   hush()
   play(cue: Cue, delay: Int)
+  play_take(samples: [F32], delay: Int)
   say(words: Str)
+  stop_saying()
 }
 
 // Everything since the last hush goes through `gate`, and is timed from `origin`.
@@ -26,6 +28,12 @@ fn open(context: AudioContext) {
   @output = Output { context, gate, origin: context.current_time + lead_seconds }
 }
 
+fn Output.start(self, buffer: AudioBuffer, delay: Int) {
+  source = AudioBufferSourceNode(@context, buffer: buffer)
+  source.connect(@gate)
+  source.start(@origin + F64(delay) / 1000.0)
+}
+
 pub data BrowserSpeaker {}
 
 pub BrowserSpeaker is Speaker {
@@ -37,7 +45,7 @@ pub BrowserSpeaker is Speaker {
   }
 
   fn hush(self) {
-    if window.supports("speechSynthesis") { window.speech_synthesis.cancel() }
+    @stop_saying()
     last = speaker.output else return
 
     // Fading in a few milliseconds avoids a click, which could be taken for a year tick.
@@ -52,14 +60,24 @@ pub BrowserSpeaker is Speaker {
       AudioBuffer(length: samples.size, number_of_channels: 2, sample_rate: synth.sample_rate)
     if cue.side != :right { buffer.copy_to_channel(samples, 0) }
     if cue.side != :left { buffer.copy_to_channel(samples, 1) }
-    source = AudioBufferSourceNode(out.context, buffer: buffer)
-    source.connect(out.gate)
-    source.start(out.origin + F64(delay) / 1000.0)
+    out.start(buffer, delay)
+  }
+
+  // The browser sends a buffer's only channel to both ears.
+  fn play_take(self, samples: [F32], delay: Int) {
+    out = speaker.output else return
+    buffer = AudioBuffer(length: samples.size, sample_rate: synth.sample_rate)
+    buffer.copy_to_channel(samples, 0)
+    out.start(buffer, delay)
   }
 
   fn say(self, words: Str) {
     if not window.supports("speechSynthesis") { return }
     window.speech_synthesis.cancel()
     window.speech_synthesis.speak(SpeechSynthesisUtterance(words))
+  }
+
+  fn stop_saying(self) {
+    if window.supports("speechSynthesis") { window.speech_synthesis.cancel() }
   }
 }
