@@ -56,10 +56,12 @@ pub fn length_of(samples: Size) -> TakeLength {
   length
 }
 
+pub fn size_in_bytes(length: TakeLength) -> Int { samples_in(length) * bytes_per_sample }
+
 // Reads the bytes of an Audio back, unless they're of a size that none has.
 pub fn Audio.from_bytes(take bytes: List<u8>) -> Audio? {
   length = try TakeLength.of(time_of(bytes.size / bytes_per_sample))
-  if bytes.size != samples_in(length) * bytes_per_sample { return none }
+  if bytes.size != size_in_bytes(length) { return none }
   outline = List.filled_by(length / 10, at => {
     peak_in(bytes, at * samples_per_hundredth, (at + 1) * samples_per_hundredth)
   })
@@ -80,7 +82,7 @@ pub fn Audio.of(channels: [List<F32>]) -> Audio {
   mixed = mixed_down(channels)
   if height(mixed) == 0.0 { fail Refusal.too_quiet }
   gain = min(loudest, 1.0) / height(mixed) * F64(full_scale)
-  var bytes = List.filled(samples_in(length) * bytes_per_sample, u8(0))
+  var bytes = List.filled(size_in_bytes(length), u8(0))
   for at, sample in mixed {
     level = (F64(sample) * gain).round().to_int_clamped(-full_scale, full_scale)
     bytes[at * bytes_per_sample] = u8.wrap(level)

@@ -1,5 +1,5 @@
-import test_tabs { becomes_true, css }
-import ../browsing { FakeSpeaker, open_with }
+import test_tabs { BrowserTab, becomes_true, css, open_tab }
+import ../browsing { FakeSpeaker, answer_to, enter, open_take, open_with, open_with_take, saved }
 import ../rules/helpers { empty_piece, lay }
 import ../rules/passage { Narration, narration_track }
 import ./speaker { Speaker }
@@ -73,4 +73,56 @@ test "the audio and the guide end with the last passage that isn't muted, but th
   expect tab.is_visible("of 0:06.0")
   tab.click("Listening guide")
   expect tab.has_text(css("article"), "This piece lasts {seconds} seconds.")
+}
+
+fn save_to_file(tab: BrowserTab) -> List<u8> {
+  before = tab.downloads().size
+  tab.click("File")
+  tab.click("Save the piece to a file")
+  expect becomes_true(5s, () => tab.downloads().size > before)
+  expect tab.downloads()[before].name == "Test.piece"
+  tab.downloads()[before].body
+}
+
+fn open_file(tab: BrowserTab, bytes: [u8]) -> Text {
+  tab.add_file("Test.piece", "application/octet-stream", bytes)
+  answer_to(tab, () => {
+    tab.click("File")
+    tab.type("Open a saved piece", "Test.piece")
+  })
+}
+
+test "a saved piece opens whole in another browser, where its trim can still be taken off" {
+  set_time_limit(3m)
+  tab = open_with_take()
+  tab.click("Duplicate passage")
+  tab.click("Duplicate passage")
+  _ = open_take(tab, browsing.tone_file(777))
+  tab.press_in(css("#passage-4"), "enter")
+  untrimmed = browsing.download_audio(tab)
+  enter(tab, "Trim from start (seconds)", "1")
+  other = open_tab("/", browser: "other")
+  expect open_file(other, save_to_file(tab)).starts_with("Opened")
+  other.reload()
+  expect browsing.download_audio(other) == browsing.download_audio(tab)
+  other.press_in(css("#passage-4"), "enter")
+  enter(other, "Trim from start (seconds)", "0")
+  expect browsing.download_audio(other) == untrimmed
+}
+
+test "a piece isn't opened if its takes are cut short or altered, or there's no room for them" {
+  set_time_limit(3m)
+  tab = open_with_take()
+  bytes = save_to_file(tab)
+  tab.click("Undo")
+  before = saved(tab)
+  var altered = copy bytes
+  altered[bytes.size - 1000] ^= 1
+  for damaged in [bytes.cut(0).0.list(), bytes[..bytes.size - 3].list(), altered] {
+    expect open_file(tab, damaged) == "That piece's takes are damaged, so it wasn't opened."
+  }
+
+  tab.set_storage_full(true)
+  expect open_file(tab, bytes) == shelf.no_room
+  expect saved(tab) == before and tab.is_enabled("Redo")
 }

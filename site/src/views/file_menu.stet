@@ -21,7 +21,7 @@ pub view FileMenu() {
       </button>
       <uploads.FileButton
         class="ghost"
-        accept=".json"
+        accept=".json,.piece"
         multiple={false}
         on.files={
           menus.close_popover()
