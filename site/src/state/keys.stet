@@ -1,5 +1,6 @@
 // The keyboard's shortcuts.
 import widgets/shortcuts { Command }
+import ./booth
 import ./commands
 import ./player
 import ./studio
@@ -39,6 +40,8 @@ fn choose_focused() {
 }
 
 pub fn press(event: KeyEvent) {
+  if booth.session is not none { return }
+
   // Space is how the keyboard presses a control, so it's left to any that has the focus.
   if event.key == " " and has_focus(":is(button, input, summary):focus:not(.block)") { return }
   is_in_timeline = has_focus(":is(.lanes, .ruler):focus-within")

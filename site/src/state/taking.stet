@@ -5,7 +5,7 @@ import ../rules/audio { Audio }
 import ../rules/edits
 import ../rules/figure { Thousandths }
 import ../rules/synth
-import ../rules/takes { Refusal, Take }
+import ../rules/takes { Refusal, Take, longest_take }
 import ./shelf
 import ./studio
 
@@ -20,18 +20,18 @@ task abandon {
 }
 
 pub fn drop_pending() {
+  @target = none
   if not add.running { return }
   add.stop()
-  @target = none
   toasts.show("The take wasn't added, since its narration has gone.", kind: :warning)
 }
 
-// `script` is what the narration said when the file was chosen.
-pub action add(id: Int, script: Text, file: File) {
+// `script` is what the narration said when the file was chosen or recorded.
+pub action add(id: Int, script: Text, file: File, is_live: Bool = false) {
   queue if running
 
   @target = id
-  sound = Frozen.of(await decode(file) catch refusal { return refuse(refusal) })
+  sound = Frozen.of(await decode(file, is_live) catch refusal { return refuse(refusal) })
   made = Take { audio: shelf.id_of(sound), script, untrimmed: sound.length }
   if not sound.suits(made) { return refuse(:too_quiet) }
   if studio.attempt(piece => edits.set_take(edit piece, id, made)) is none { return }
@@ -42,15 +42,19 @@ pub action add(id: Int, script: Text, file: File) {
 }
 
 // The browser brings it to the rate of the WAV file, at its own speed and pitch.
-fn decode(file: File) -> Audio fails Refusal {
+fn decode(file: File, is_live: Bool) -> Audio fails Refusal {
   context = OfflineAudioContext(length: 1, sample_rate: synth.sample_rate)
   decoded = (await context.decode_audio_data(await file.array_buffer())) catch _ {
-    fail Refusal.unreadable
+    // The browser can play what it has just recorded, unless that has no samples.
+    fail if is_live { Refusal.too_short } else { Refusal.unreadable }
   }
 
+  // A recording that stops itself runs a moment past the limit.
+  count = if is_live { min(decoded.length, synth.samples_in(longest_take)) } else { decoded.length }
+
   // A long file is refused before its samples are copied.
-  _ = audio.length_of(decoded.length)
-  Audio.of(List.filled_by(decoded.number_of_channels, at => decoded.get_channel_data(at).list()))
+  _ = audio.length_of(count)
+  Audio.of(List.filled_by(decoded.number_of_channels, at => decoded.get_channel_data(at).list()[..count].list()))
 }
 
 // Trims are in milliseconds, and are rounded to hundredths of a second.

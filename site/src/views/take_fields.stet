@@ -5,6 +5,7 @@ import ../rules/audio
 import ../rules/figure { Thousandths }
 import ../rules/passage { Narration }
 import ../rules/takes { Take }
+import ../state/booth
 import ../state/shelf
 import ../state/taking
 import ./figure_field { FigureField }
@@ -22,6 +23,9 @@ pub view TakeFields(passage: Int, narration: Narration, on.set: Narration) {
 
   <div class="stack" id="take" role="group" aria-label="Take" tabindex="-1">
     <div class="row">
+      <button class="small" on.click={booth.start(passage, narration.script)}>
+        <Icon name={icons.mic}/>"Record"
+      </button>
       <uploads.FileButton
         class="small"
         accept="audio/*,video/*"
