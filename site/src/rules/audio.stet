@@ -130,6 +130,17 @@ pub fn Audio.suits(self, made: Take) -> Bool {
   made.untrimmed == @length and @peak(made) >= least_peak
 }
 
+// The shape of the part that a take's trim leaves, as heights out of 100.
+pub fn Audio.bars(self, of: Take, most: Size) -> List<Int> {
+  require @suits(of)
+
+  kept = @outline[of.start_trim / 10..(@length - of.end_trim) / 10]
+  (count, peak) = (min(most, kept.size), @peak(of))
+  List.filled_by(count, at => {
+    (kept[at * kept.size / count..(at + 1) * kept.size / count].max() else 0) * 100 / peak
+  })
+}
+
 // A take's sound, unless that's been lost.
 pub fn find(shelf: Shelf, made: Take) -> Frozen<Audio>? {
   sound = try shelf.get(made.audio)

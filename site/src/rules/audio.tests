@@ -60,3 +60,9 @@ test "its bytes read back, unless some are missing" {
   audio = Audio.of([tone(440.0, 0.1, each(500, 503, 777))])
   expect Audio.from_bytes(audio.bytes) == audio and Audio.from_bytes(audio.bytes[3..]) is none
 }
+
+test "its bars follow the trim, and are measured against what that leaves" {
+  audio = Audio.of([tone(440.0, 0.8, 500) + tone(440.0, 0.0, 500) + List.filled(22_050, F32(0.25))])
+  expect audio.bars(whole(audio), 3) == [100, 0, 31]
+  expect audio.bars(whole(audio).trimmed(500, 0), 4) == [0, 0, 100, 100]
+}

@@ -10,6 +10,7 @@ import ../state/player
 import ../state/studio
 import ./colors
 import ./roll { Roll }
+import ./waveform { Waveform }
 
 pub fn percent(time: Int, span: Int) -> F64 { F64(time) * 100.0 / F64(span) }
 
@@ -33,6 +34,7 @@ fn gesture_for(key: KeyEvent, passage: Passage, beats: Int) -> Gesture? {
 pub view Block(passage: Passage, span: Int, zoom: Int, on.grab: Grip, on.nudge: Gesture) {
   live title = naming.title(studio.piece, passage.content)
   live detail = naming.detail(passage.content)
+  live state = if passage.content.recorded() is none { "" } else { ", recorded" }
   live notes = studio.notes.filter(note => note.passage == passage.id)
 
   fn press(event: KeyEvent) {
@@ -46,7 +48,7 @@ pub view Block(passage: Passage, span: Int, zoom: Int, on.grab: Grip, on.nudge: 
     class="block plain"
     class.reference={passage.content is :reference(_)}
     class.spoken={passage.content is :narration(_)}
-    aria-label="{@title}: {@detail}, at {clock.tenths(passage.start)}"
+    aria-label="{@title}{@state}: {@detail}, at {clock.tenths(passage.start)}"
     aria-pressed={studio.selected?.id == passage.id}
     style.left="{percent(passage.start, span)}%"
     style.width="{percent(passage.content.length(), span)}%"
@@ -60,6 +62,9 @@ pub view Block(passage: Passage, span: Int, zoom: Int, on.grab: Grip, on.nudge: 
       <Roll notes={@notes} ladder={studio.piece.ladder(scale)} label_time={span / zoom / 25}/>
     } else {
       <span class="script">{@detail}</span>
+      if passage.content.recorded() is some(made) {
+        <Waveform made={made} gap={passage.content.length()}/>
+      }
     }
     <span class="handle" on.pointerdown={on.grab(:end)}></span>
   </button>

@@ -26,3 +26,16 @@ test "years are labeled only as often as there's room for" {
   tab.click("Zoom in")
   expect tab.texts(css(".year")) == ["2024", "2025", "2026", "2027", "2028"]
 }
+
+test "a take is drawn across its own part of the gap, and named as recorded" {
+  set_time_limit(2m)
+  tab = browsing.open_with_take()
+  browsing.enter(tab, "Lasts (seconds)", "8.46")
+  expect tab.name_of(css("#passage-1")) == "Narration, recorded: Here are the visitors., at 0:00.0"
+  (block, wave) = (tab.bounding_box(css("#passage-1")), tab.bounding_box(css(".waveform path")))
+  expect (wave.x - block.x).abs() < 1.0 and (wave.width - block.width / 2.0).abs() < 1.0
+  expect wave.height > 15.0
+  tab.click("Remove the take")
+  expect tab.name_of(css("#passage-1")) == "Narration: Here are the visitors., at 0:00.0"
+  expect tab.count(css(".waveform")) == 0
+}

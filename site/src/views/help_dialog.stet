@@ -19,6 +19,10 @@ pub view HelpDialog(on.close) {
           "reference notes that teach the scale."
         </li>
         <li>
+          <b>"Add the presenter's voice. "</b>
+          "Choose a narration, and record its take or open an audio file. Then trim either end."
+        </li>
+        <li>
           <b>"Read the checks. "</b>
           "They flag changes that a scale flattens and tracks that mask each other. They're rules "
           "of thumb, so try the piece on a listener too."
