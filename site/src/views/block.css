@@ -66,5 +66,4 @@
 }
 
 /* With a take, the script gives up all but one line to the waveform. */
-.script:has(+ .waveform) { flex: none; margin-block: 3px 0; -webkit-line-clamp: 1; }
-.waveform { flex: 1 1 0; min-height: 0; margin-block: 2px 3px; fill: #9a5b13; }
+.recorded .script { flex: none; margin-block: 3px 0; -webkit-line-clamp: 1; }

@@ -48,6 +48,7 @@ pub view Block(passage: Passage, span: Int, zoom: Int, on.grab: Grip, on.nudge: 
     class="block plain"
     class.reference={passage.content is :reference(_)}
     class.spoken={passage.content is :narration(_)}
+    class.recorded={passage.content.recorded() is not none}
     aria-label="{@title}{@state}: {@detail}, at {clock.tenths(passage.start)}"
     aria-pressed={studio.selected?.id == passage.id}
     style.left="{percent(passage.start, span)}%"

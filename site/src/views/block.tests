@@ -34,7 +34,7 @@ test "a take is drawn across its own part of the gap, and named as recorded" {
   expect tab.name_of(css("#passage-1")) == "Narration, recorded: Here are the visitors., at 0:00.0"
   (block, wave) = (tab.bounding_box(css("#passage-1")), tab.bounding_box(css(".waveform path")))
   expect (wave.x - block.x).abs() < 1.0 and (wave.width - block.width / 2.0).abs() < 1.0
-  expect wave.height > 15.0
+  expect wave.height > 25.0 and wave.y + wave.height < block.y + block.height
   tab.click("Remove the take")
   expect tab.name_of(css("#passage-1")) == "Narration: Here are the visitors., at 0:00.0"
   expect tab.count(css(".waveform")) == 0

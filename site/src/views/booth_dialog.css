@@ -1,5 +1,5 @@
 dialog.booth { width: min(46rem, 100vw - 2rem); max-width: none; }
-.booth p { margin: 0; }
+.booth p { margin-block: 0; }
 .booth [role="timer"] { font-variant-numeric: tabular-nums; }
 .booth [role="timer"] strong { font-size: 1.4rem; }
 
