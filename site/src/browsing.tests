@@ -32,7 +32,9 @@ pub fn played() -> List<(Sound, Int)> {
 
 // The length and the delay of each take that has been sent to the speaker.
 pub fn takes_played() -> List<(Int, Int)> {
-  Speaker.play_take.calls.map(call => ((call.args.samples.size * 10).ceil_div(441), call.args.delay))
+  Speaker.play_take.calls.map(
+    call => ((call.args.samples.size * 10).ceil_div(441), call.args.delay)
+  )
 }
 
 // Types in a field and leaves it.

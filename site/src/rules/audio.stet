@@ -122,6 +122,10 @@ pub fn Audio.peak(self, of: Take) -> Int {
 
   end = @length - of.end_trim
   whole = @outline[of.start_trim / 10..end / 10].max() else 0
+  prove every at in samples_in(of.start_trim)..end / 10 * 441 { @sample(at).abs() <= whole } by {
+    prove @outline[at / 441] <= whole
+  }
+
   max(whole, peak_in(@bytes, end / 10 * samples_per_hundredth, samples_in(end)))
 }
 

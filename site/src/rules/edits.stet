@@ -8,6 +8,8 @@ import ./series { Series }
 import ./takes { Take }
 import ./track { Track, Voice }
 
+part proofs/edits
+
 const usual_pace = 300
 const longest_new_clip = 20_000
 
@@ -86,7 +88,9 @@ pub fn set_take(edit piece: Piece, id: Int, recorded: Take?) {
 
   // Every track has the same months in the same order, and every scale gives them the same pitches.
   claim piece.timeline.has_months_of(before)
-  claim every scale in piece.scales { piece.ladder(scale.id) == (old piece).ladder(scale.id) }
+  claim every scale: Int {
+    if piece.ladder(scale) returns now and (old piece).ladder(scale) returns was { now == was }
+  }
 
   // That narration gets the take, and the other passages can only move.
   claim piece.timeline.passages.size == before.passages.size
@@ -101,6 +105,13 @@ pub fn set_take(edit piece: Piece, id: Int, recorded: Take?) {
 
   narration = piece.narration(id) else return
   piece.timeline.set_content(id, :narration(narration.with_take(recorded)))
+  prove every was in before.passages { was.id != id or was.content is :narration(_) }
+  prove differ_only_in_narration(piece.timeline.passages, before.passages)
+  prove every scale: Int {
+    if piece.ladder(scale) returns now and (old piece).ladder(scale) returns was { now == was }
+  } by {
+    same_ladder(piece, old piece, scale)
+  }
 }
 
 pub fn remove_passage(edit piece: Piece, id: Int) {

@@ -103,6 +103,12 @@ pub spec fn Piece.plays_on(self, scale: Int, figure: Figure) -> Bool {
   }
 }
 
+pub spec fn Piece.figures_on(self, passages: [Passage], scale: Int) -> [Figure] {
+  passages
+    .filter(passage => passage.content.scale() == scale)
+    .flat_map(passage => @figures_in(passage.content))
+}
+
 // Every passage on a scale gets this one ladder, which is what makes the scale shared.
 pub fn Piece.ladder(self, scale: Int) -> Ladder {
   spec range = @scale(scale).range
@@ -115,6 +121,9 @@ pub fn Piece.ladder(self, scale: Int) -> Ladder {
       if @plays_on(scale, figure) { result.span.low <= figure <= result.span.high }
     }
   }
+
+  // It depends on nothing but the scale and those figures.
+  claim result == @scale(scale).ladder(@figures_on(@timeline.passages, scale))
 
   // A fitted one is no wider than that.
   claim if range is :fitted and any figure: Figure { @plays_on(scale, figure) } {

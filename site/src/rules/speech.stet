@@ -18,7 +18,15 @@ const share_for_tones = 0.5
 
 // `peak` is the loudest sample that the trim leaves, and `levels` is what that's brought to in each
 // millisecond.
-pub data Speech { start: Size, made: Take, audio: Frozen<Audio>, peak: Int, levels: List<Int> }
+pub type Speech {
+  pub readonly start: Size,
+  pub readonly made: Take,
+  audio: Frozen<Audio>,
+  peak: Int,
+  levels: List<Int>,
+}
+  claim @audio.length == @made.untrimmed and @levels.size == @made.length()
+  claim every level in @levels { shared_level <= level <= full_level }
 
 pub fn Speech.end(self) -> Int { @start + @made.length() }
 
@@ -100,6 +108,9 @@ fn levels(start: Size, length: Size, heard: [Note]) -> List<Int> {
 
 // `at` counts samples from the start of the gap.
 pub fn Speech.sample(self, at: Int) -> F32 {
+  require 0 <= at < samples_in(@made.length())
+  claim never panics
+
   recorded = @audio.sample(samples_in(@made.start_trim) + at)
   F32(F64(recorded) * F64(@levels[at * 1000 / synth.sample_rate]) / (F64(@peak) * 100.0))
 }

@@ -28,11 +28,11 @@ pub fn Take.gap(self) -> TakeLength {
 }
 
 pub table Refusal | reason: Str {
-  unreadable | "That isn't audio that this browser can play."
-  too_short | "A take has to last at least half a second."
-  too_long | "A take can't last more than two minutes."
-  too_quiet | "That's too quiet. A take has to peak at a thousandth of full scale or more."
-  negative_trim | "A trim can't be less than zero."
+  unreadable      | "That isn't audio that this browser can play."
+  too_short       | "A take has to last at least half a second."
+  too_long        | "A take can't last more than two minutes."
+  too_quiet       | "That's too quiet. A take has to peak at a thousandth of full scale or more."
+  negative_trim   | "A trim can't be less than zero."
 }
 
 // Trims are in milliseconds, from the ends of the whole recording.

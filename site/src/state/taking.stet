@@ -54,7 +54,12 @@ fn decode(file: File, is_live: Bool) -> Audio fails Refusal {
 
   // A long file is refused before its samples are copied.
   _ = audio.length_of(count)
-  Audio.of(List.filled_by(decoded.number_of_channels, at => decoded.get_channel_data(at).list()[..count].list()))
+  Audio.of(
+    List.filled_by(
+      decoded.number_of_channels,
+      at => decoded.get_channel_data(at).list()[..count].list(),
+    )
+  )
 }
 
 // Trims are in milliseconds, and are rounded to hundredths of a second.

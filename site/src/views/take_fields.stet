@@ -49,7 +49,9 @@ pub view TakeFields(passage: Int, narration: Narration, on.set: Narration) {
       if audio.find(shelf.sounds, made) is not none {
         <Trims passage={passage} made={made}/>
       } else if not shelf.is_loading {
-        <p class="alert danger">"This browser has lost the take's sound. Replace it, or remove it."</p>
+        <p class="alert danger">
+          "This browser has lost the take's sound. Replace it, or remove it."
+        </p>
       }
     }
   </div>

@@ -1,0 +1,33 @@
+// The steps behind the claims in edits.stet.
+part of edits
+
+spec fn differ_only_in_narration(these: [Passage], those: [Passage]) -> Bool {
+  these.size == those.size and every at, passage in these {
+    passage.content == those[at].content
+      or (passage.content is :narration(_) and those[at].content is :narration(_))
+  }
+}
+
+// A scale's figures don't depend on narration, or on when anything starts.
+proof fn same_figures(one: Piece, other: Piece, scale: Int, count: Int) {
+  spec (these, those) = (one.timeline.passages, other.timeline.passages)
+
+  require identical(one.series, other.series) and 0 <= count <= these.size
+  require differ_only_in_narration(these, those)
+
+  claim one.figures_on(these[..count], scale) == other.figures_on(those[..count], scale)
+
+  if count > 0 { same_figures(one, other, scale, count - 1) }
+}
+
+proof fn same_ladder(one: Piece, other: Piece, scale: Int) {
+  require identical(one.series, other.series) and identical(one.scales, other.scales)
+  require differ_only_in_narration(one.timeline.passages, other.timeline.passages)
+  claim if one.ladder(scale) returns this and other.ladder(scale) returns that { this == that }
+
+  same_figures(one, other, scale, one.timeline.passages.size)
+  prove identical(
+    one.figures_on(one.timeline.passages, scale),
+    other.figures_on(other.timeline.passages, scale),
+  )
+}
