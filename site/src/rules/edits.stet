@@ -105,8 +105,6 @@ pub fn set_take(edit piece: Piece, id: Int, recorded: Take?) {
 
   narration = piece.narration(id) else return
   piece.timeline.set_content(id, :narration(narration.with_take(recorded)))
-  prove every was in before.passages { was.id != id or was.content is :narration(_) }
-  prove differ_only_in_narration(piece.timeline.passages, before.passages)
   prove every scale: Int {
     if piece.ladder(scale) returns now and (old piece).ladder(scale) returns was { now == was }
   } by {

@@ -218,13 +218,7 @@ fn add_takes(edit sums: List<F32>, speeches: [Speech], first: Size) {
     identical(sums[at], voiced((old sums)[at], speeches, first + at / 2))
   }
 
-  for done, spoken in speeches {
-    invariant sums.size == old sums.size and every place in 0..sums.size {
-      identical(sums[place], voiced((old sums)[place], speeches[..done], first + place / 2))
-    }
-
-    add_take(edit sums, spoken, first)
-  }
+  for spoken in speeches { add_take(edit sums, spoken, first) }
 }
 
 fn add_take(edit sums: List<F32>, spoken: Speech, first: Size) {

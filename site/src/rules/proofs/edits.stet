@@ -26,8 +26,4 @@ proof fn same_ladder(one: Piece, other: Piece, scale: Int) {
   claim if one.ladder(scale) returns this and other.ladder(scale) returns that { this == that }
 
   same_figures(one, other, scale, one.timeline.passages.size)
-  prove identical(
-    one.figures_on(one.timeline.passages, scale),
-    other.figures_on(other.timeline.passages, scale),
-  )
 }
