@@ -82,6 +82,11 @@ test "the take and each of six notes under it are heard" {
   }
 }
 
+test "tones under a take are flagged, as they are under any narration" {
+  piece = under_six_tracks([0, 4, 14, 17, 21, 24])
+  expect helpers.findings_of(piece)[0].headline(piece) == "Tones play over the narration"
+}
+
 test "tones in the part of a gap that's past its take aren't turned down" {
   var piece = with_take(500)
   Gesture { passage: 1, grip: :end, by_ms: 1500 }.apply(edit piece)

@@ -1,3 +1,4 @@
+import json
 import test_tabs { BrowserTab, becomes_true, css, role, wait }
 import ../browsing { FakeSpeaker, answer_to, open_with, played, saved, tone_file }
 import ../rules/helpers { introduced_piece }
@@ -72,9 +73,24 @@ test "what was said is kept if the microphone is unplugged" with Microphone = Fa
   expect becomes_true(5s, () => length_of_take(tab) == 2000) and not tab.is_visible("Stop")
 }
 
-test "a real microphone that's blocked, or hears nothing, says so and changes nothing" {
+test "a take whose narration another tab has deleted meanwhile goes nowhere, and says so"
+    with Microphone = FakeMicrophone {} {
   set_time_limit(2m)
   tab = open_on_narration()
+  tab.click("Record")
+  wait(2s)
+  var without = introduced_piece()
+  without.timeline.remove(1)
+  tab.store(:local, "piece", json.encode(without))
+  expect answer_to(tab, () => tab.click("Stop")).contains("its narration has gone")
+  wait(2s)
+  expect saved(tab) == without and not tab.has_text(css("body"), "The take was added")
+}
+
+test "a real microphone that's blocked, or hears nothing, says so and changes nothing" {
+  set_time_limit(2m)
+  tab = browsing.open_with_take()
+  before = saved(tab)
   tab.set_allowed(:microphone, false)
   expect answer_to(tab, () => tab.click("Record")).starts_with("The microphone is blocked.")
   tab.set_allowed(:microphone, true)
@@ -85,5 +101,5 @@ test "a real microphone that's blocked, or hears nothing, says so and changes no
 
   // It records by the machine's clock and not the test's, so its silence may also be too short.
   expect becomes_true(15s, () => tab.has_text(css("body"), "A take has to"))
-  expect saved(tab) == introduced_piece() and not tab.is_visible("Stop")
+  expect saved(tab) == before and not tab.is_visible("Stop")
 }

@@ -117,6 +117,8 @@ test "full storage refuses a take and a trim" {
   expect open_take(tab, tone_file(1000)) == shelf.no_room
   expect answer_to(tab, () => enter(tab, start_field, "1")) == shelf.no_room
   expect saved(tab) == piece and tab.is_visible("The take lasts 4.23 seconds.")
+  tab.set_storage_full(false)
   tab.click("Undo")
   expect tab.is_disabled("Undo")
+  expect open_take(tab, tone_file(1000)) == "The take was added. It lasts 1 second."
 }
