@@ -75,12 +75,14 @@ It opens on a sample, whose island and figures are made up. Press Play.
 2. **Arrange the clips.** Drag one to move it, or its right edge to stretch it. Choose it to set its
    months and scale, or to write a note on a month. Add gaps for narration, and reference notes that
    teach the listener the scale.
-3. **Scrub** along the ruler, by pointer or arrow keys. Each month sounds, and its figure lights up.
-4. **Read the checks.** They flag changes that a scale flattens, tracks that mask each other, figures
-   that are off their scale, scales that are never taught, and narration that's crowded or rushed.
-   Most come with a remedy to click.
-5. **Download** the audio as a WAV file, and the listening guide as text. The browser reads narration
-   aloud while you work, but the file leaves it silent, for a presenter.
+3. **Add the presenter's voice.** Choose a narration, and record its take or open an audio file. Type
+   how much to trim from each end.
+4. **Scrub** along the ruler, by pointer or arrow keys. Each month sounds, and its figure lights up.
+5. **Read the checks.** They flag changes that a scale flattens, tracks that mask each other, figures
+   that are off their scale, scales that are never taught, and narration that's crowded, rushed,
+   without a take or changed since its take. Most come with a remedy to click.
+6. **Download** the audio as a WAV file, and the listening guide as text. The browser reads narration
+   that has no take aloud while you work, but the file leaves it silent, for a live presenter.
 
 Whatever a drag does can also be done with keys or typed in a field. Press ? for the keys.
 
@@ -116,6 +118,11 @@ names a series, a scale or a track that isn't there.
 - **When narration or reference notes grow, all that follows moves together.** So it does when they
   shrink, unless something plays under them. That opening and closing a gap keep the tracks in step
   is only tested.
+- **Adding, trimming or removing a take leaves every track with the same months, in the same order,**
+  and every scale with the same pitches. A new or trimmed take's gap is its length, rounded up to a
+  tenth of a second. A new script or a removal leaves the gap alone.
+- **A take is never longer than its gap, or trimmed to under half a second.** That's checked whenever
+  a narration or a take is made or opened, unless it's proved there.
 - **Updating a series changes just the months that the newer table covers.** Finding the series by
   its name is only tested.
 
@@ -137,14 +144,25 @@ These prove that the page applies the rules of thumb below, and not that those m
 - **The player's feed sends each heard note that starts in its stretch once, in order,** with its
   sound, tick, length, voice, ear and time, as soon as it's asked for the notes up to there. That the
   player asks in time, and starts a new feed after a pause or an edit, is only tested. So is scrubbing.
-- **The WAV file's samples hold each heard note once,** at its time and in its ear, and nothing else.
-  Its slices follow on with no gap or repeat. Joining them to the header, rounding to 16 bits, and
-  that six tracks don't distort are only tested.
+- **The feed gives out each take in its stretch once,** at its time, with just the part that's in the
+  stretch. That the player hands those to the speaker is only tested.
+- **The WAV file's samples hold each heard note once,** at its time and in its ear, **and each take
+  once,** for all of its trimmed length, from the start of its narration and in both ears. They hold
+  nothing else, and with no takes the notes keep their own level. Its slices follow on with no gap or
+  repeat. Joining them to the header, rounding to 16 bits, and that six tracks don't distort are only
+  tested.
 - **The WAV file ends just as the last passage that isn't muted does,** so it cuts off no note or
   narration that's heard. That the guide gives the same length is only tested.
 
+What's proved of takes is for those whose sound is loaded. Storing and finding it is only tested.
+
 Everything else is only tested. That includes:
 
+- what a take sounds like: reading its file, mixing its channels, starting at its trim, and bringing it
+  to 90%. Finding the peak of what the trim leaves is proved
+- that tones under a take are turned down, and that the two together don't distort
+- the refusals of a take that's too long or too quiet, recording, and the two checks on takes. The
+  tests speak into a fake microphone, and the browser's own is only tested with silence
 - reading a pasted table, so that the right figure reaches each month, and its two questions
 - what a note sounds like: its frequency, its voice, the hiss and the tick. The tests measure the
   samples. The browser's real speaker is only tested to play without an error
@@ -157,7 +175,7 @@ Everything else is only tested. That includes:
 - that what's been typed in a field is saved, however it's left
 - removing a track or a series, the guide, saving, and all that the page draws
 
-Nobody has yet tried it by ear or with a real screen reader.
+Nobody has yet tried it by ear, with a real microphone or with a real screen reader.
 
 ## Choices that the brief left open
 
@@ -192,6 +210,19 @@ Nobody has yet tried it by ear or with a real screen reader.
   longer than the first. Otherwise it can't be told from two figures.
 - Any change to the text in the paste dialog drops its answers, and so does closing it. A dash or a
   point in a heading or a total raises no question.
+- While tones play under a take, it dips to a peak of 50%, fading over 40 ms, and each of those notes
+  is halved. Elsewhere both keep their levels.
+- A file's channels are mixed into one, which peaks as high as the loudest did. One that would cancel
+  the others is turned over. The microphone's own gain control and noise filters are turned off.
+- A trim is typed in seconds, and rounded to a hundredth. A new take starts with none.
+- Play goes on from the start of the narration that it was paused in, take or no take. Scrubbing
+  doesn't sound a take.
+- Recording is in a dialog, where Escape cancels. If the microphone is unplugged, what was said is kept.
+- A piece with takes is saved as a .piece file, which is its JSON followed by each take's untrimmed
+  sound, at about 8 MB a minute. One with none is still a .json file.
+- A sound that the piece no longer has stays in the browser, for Undo, until the page is next opened.
+  If the browser loses one that it does have, the page says so, and won't download or save the piece
+  until that take is replaced or removed.
 - Figures keep three places and are under a trillion. A month lasts from 0.06 to 2 seconds. A piece
   has up to six tracks and ten minutes, and a paste up to 40 series of 50 years. A pasted series that
   wouldn't fit in the ten minutes is kept, but isn't laid on the timeline.
@@ -202,7 +233,7 @@ Nobody has yet tried it by ear or with a real screen reader.
 |-|-|
 | rules/ | Plain types and functions, with the claims. Start with scale.stet, clip.stet and score.stet |
 | rules/proofs/ | Lemmas that the claims' proofs need, and a reader doesn't |
-| state/ | The saved piece and its history, the player and its feed, and the speaker's port |
+| state/ | The saved piece and its history, the takes' sounds, the player and its feed, and the ports for the speaker and the microphone |
 | views/ | What's drawn, with a style sheet beside each view |
 
 It uses Stet's look, icons, data_table and its grid, undo, uploads, dialog, toasts, tabs, menus,
