@@ -9,6 +9,20 @@ experimental, and has been tried only in Chromium.
     stet prove          # proves the claims
     stet release        # writes the site to site/dist
 
+## An open question for the owner
+
+**May clips that share a scale play in different octaves, even if that puts a larger figure on a lower
+pitch?** The ticket for octaves asks for exactly twelve semitones, and its cases give each clip its own
+scale. The brief says that within a shared scale, a larger figure never gets a lower pitch. Where the
+two clash, the brief is kept, as *Octaves on a shared scale* says below. That has three costs:
+
+- Two clips that mask each other on one scale, as in the sample, usually need "Give it its own scale"
+  before either can move.
+- Reference notes stay at Usual, so they usually can't be added to a scale whose clip has moved, and
+  that scale stays flagged as untaught. Should they follow their scale's clips?
+- The parts of a split or copied clip share a scale, and move one at a time, so that's often refused.
+  Set the octave first. Should there be a way to move all of a scale's passages at once?
+
 ## Rules that the owner has settled
 
 **Flattened changes.** Every flattened month is flagged, and no other.
@@ -64,6 +78,18 @@ file that the browser can play. No recording is sent anywhere.
   same months, at the same pitches, in the same order.
 - Takes survive a reload, and the piece's saved file holds them. A piece with no takes sounds just as
   it did before there were any.
+
+**Octaves.** A clip's octave is Lower, Usual or Higher. New clips, and those that were saved before
+there was a choice, are at Usual. Narration and reference notes have no such setting.
+
+- At Higher, each tone is exactly twelve semitones above where it is at Usual, and at Lower it's twelve
+  below: in playing, in scrubbing, in the WAV file and wherever the page names the note. Hisses and
+  ticks don't change. The checks judge the tones as they sound.
+- A change is one step of Undo. It moves nothing in time, and changes no other passage's pitches. A clip
+  that's put back to Usual sounds exactly as it did.
+- The passage shows its octave and says it in its name, and the guide says it as it introduces the clip.
+- A clip keeps its octave when it's moved, stretched, split or copied, when its figures change, after a
+  reload and in the piece's saved file.
 
 ## Using it
 
@@ -179,6 +205,11 @@ Nobody has yet tried it by ear, with a real microphone or with a real screen rea
 
 ## Choices that the brief left open
 
+- **Octaves on a shared scale.** A change is refused if it would give a larger figure a lower pitch than
+  a smaller one on the same scale, or give one figure two pitches there. Reference notes and muted
+  tracks count. That goes for any change, such as to an octave, a figure or a scale, and the page names
+  the two notes. Otherwise clips on one scale may be in different octaves. A new clip that would break
+  the rule on the first scale is laid on a scale of its own.
 - **The checks are rules of thumb,** and not measurements of hearing. A change is audible from a
   semitone on the radio, and from 30 cents on headphones. It matters from a percentage that you
   choose, and any change from zero matters.
