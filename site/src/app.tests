@@ -38,6 +38,15 @@ test "the page fits a phone" {
   }
 }
 
+// A test can't see the arrow, so its shape was checked in a picture.
+test "on a phone, each menu of voices has room for “Steel pan” and a whole arrow" {
+  tab = open_tab("/")
+  tab.resize(390, 800)
+  (before, name, arrow) = (7.0, 58.0, 35.0)
+  widths = tab.bounding_boxes(css(".track-head select")).map(box => box.width)
+  expect widths.size == 2 and widths.all(width => width >= before + name + arrow)
+}
+
 test "random clicks and typing break nothing" {
   set_time_limit(8m)
   tab = open_tab("/")

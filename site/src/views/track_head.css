@@ -23,7 +23,9 @@ select {
 
 @media (width < 700px) {
   .track-head { padding-inline: 6px; }
-  select { padding-inline: 6px 22px; background-position: right 4px center; }
+
+  /* The look draws the arrow in two halves, so it keeps its own place, and the room for it. */
+  select { padding-inline-start: 6px; }
   .top { flex-wrap: wrap; }
   b { flex-basis: 100%; }
 }

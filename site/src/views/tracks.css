@@ -39,6 +39,6 @@
 }
 
 @media (width < 700px) {
-  .heads { width: 6.6rem; }
+  .heads { width: 7.2rem; }
   .ruler-head, .narration-head { padding-left: 6px; }
 }
