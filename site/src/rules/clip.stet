@@ -1,7 +1,7 @@
 // A clip plays a range of one series, with a beat for each month. All times are in milliseconds.
 import ./figure { Figure }
 import ./month { Month }
-import ./pitch { Cents }
+import ./pitch { Cents, Octave }
 import ./scale { Ladder }
 import ./series { Series }
 
@@ -19,6 +19,7 @@ pub data Clip {
   last: Month,
   pace: Pace = 250,
   has_year_ticks: Bool = true,
+  octave: Octave = :usual,
 } where first <= last
 
 // A hiss has no pitch, so no figure can sound like it.
@@ -27,12 +28,13 @@ pub type Sound = tone(Cents) | hiss
 pub data Beat { key month: Month, figure: Figure?, sound: Sound, start: Int, end: Int }
 
 // All that a clip says about one of its months, apart from when it sounds and for how long.
-pub spec data Played { series: Int, scale: Int, month: Int, has_year_tick: Bool }
+pub spec data Played { series: Int, scale: Int, octave: Octave, month: Int, has_year_tick: Bool }
 
 pub spec fn Clip.months(self) -> [Played] {
   range_list(@first, @last + 1).map(month => Played {
     series: @series,
     scale: @scale,
+    octave: @octave,
     month,
     has_year_tick: @has_year_ticks and month % 12 == 0,
   })
@@ -52,14 +54,19 @@ pub fn Clip.beats(self, series: Series, ladder: Ladder, start: Int) -> List<Beat
   // A month hisses if and only if it's missing. Every figure, even zero, is its own tone.
   claim every beat in result {
     beat.figure == series.figures.get(beat.month) and match beat.figure {
-      some(figure) => beat.sound == :tone(ladder.pitch(figure))
+      some(figure) => beat.sound == :tone(ladder.pitch_in(@octave, figure))
       none => beat.sound == :hiss
     }
   }
 
   List.filled_by(@month_count(), at => {
     figure = series.figure(@first + at)
-    sound: Sound = if figure is some(known) { :tone(ladder.pitch(known)) } else { :hiss }
+    sound: Sound = if figure is some(known) {
+      :tone(ladder.pitch_in(@octave, known))
+    } else {
+      :hiss
+    }
+
     begins = start + at * @pace
     Beat { month: @first + at, figure, sound, start: begins, end: begins + @pace }
   })

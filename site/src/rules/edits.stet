@@ -3,6 +3,7 @@ import ./clip { Clip }
 import ./figure
 import ./passage { Content, Passage, Reference }
 import ./piece { Piece, max_tracks }
+import ./pitch { Octave }
 import ./scale { Scale }
 import ./series { Series }
 import ./takes { Take }
@@ -110,6 +111,12 @@ pub fn set_take(edit piece: Piece, id: Int, recorded: Take?) {
   } by {
     same_ladder(piece, old piece, scale)
   }
+}
+
+// Puts the clip that has this id in an octave.
+pub fn set_octave(edit piece: Piece, id: Int, octave: Octave) {
+  :clip(clip) = (piece.timeline.get(id) else return).content else return
+  piece.timeline.set_content(id, :clip(Clip { ..clip, octave }))
 }
 
 pub fn remove_passage(edit piece: Piece, id: Int) {

@@ -285,7 +285,7 @@ pub fn count_on(piece: Piece, run: [Note], clip: Passage, ladder: Ladder) -> Int
 
 fn retuned(note: Note, ladder: Ladder) -> Note {
   if note.figure is some(figure) {
-    Note { ..note, sound: :tone(ladder.pitch(figure)) }
+    Note { ..note, sound: :tone(ladder.pitch_in(note.octave, figure)) }
   } else {
     note
   }

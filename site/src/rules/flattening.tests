@@ -3,6 +3,7 @@ import ./figure { Thousandths }
 import ./helpers { empty_piece, findings_of, january, lay }
 import ./passage { Narration, Passage, Reference }
 import ./piece { Audience }
+import ./pitch { Octave }
 import ./remedies
 import ./scale { Scale, Span }
 import ./series { Series }
@@ -84,13 +85,14 @@ test "a nudge or narration doesn't clear a warning, but another track does" {
 type Level = Int where 0 <= it <= 11
 type Levels = List<Level?> where 1 <= it.size <= 6
 
-// What comes before a clip. After the first five, it carries on from the clip before.
+// What comes before a clip. After the first six, it carries on from the clip before.
 type Join =
   | touch
   | pause
   | narration
   | reference
   | clip_on_other_track
+  | other_octave
   | other_clip
   | other_track
   | other_scale
@@ -109,7 +111,7 @@ fn Arrangement.piece(self) -> Piece {
   if @is_smooth { piece.scales[0].tuning = :smooth }
   piece.scales.push(Scale { ..piece.scales[0], id: 2 })
   piece.series.push(Series { id: 1, name: "Air", figures: Map(), first: january, last: january })
-  var first = january, track = 1, scale = 1
+  var first = january, track = 1, scale = 1, octave = Octave.usual
   for (join, levels) in @clips {
     end = piece.timeline.length()
     match join {
@@ -118,6 +120,7 @@ fn Arrangement.piece(self) -> Piece {
       :reference =>
         _ = piece.timeline.add(track, end, :reference(Reference { scale, figures: [1.5, 20] }))
       :clip_on_other_track => _ = lay(edit piece, "Sea", [1], track: 3 - track, start: end)
+      :other_octave => octave = Octave.all[(Int(octave) + 1) % 3]
       :other_clip => _ = lay(edit piece, "Sea", [none], track: track, start: end)
       :other_track => track = 3 - track
       :other_scale => scale = 3 - scale
@@ -135,6 +138,7 @@ fn Arrangement.piece(self) -> Piece {
       scale,
       first,
       last: first + levels.size - 1,
+      octave,
     }))
 
     first += levels.size

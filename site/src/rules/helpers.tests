@@ -2,10 +2,12 @@
 import math { tau }
 import ./audio { Shelf }
 import ./clip { Clip }
+import ./edits
 import ./figure { Figure }
 import ./findings { Finding }
-import ./passage { Narration, narration_track }
+import ./passage { Content, Narration, narration_track }
 import ./piece { Piece }
+import ./pitch { Octave }
 import ./score { Score }
 import ./scale { Scale, Span }
 import ./series { Series }
@@ -52,6 +54,35 @@ pub fn introduced_piece() -> Piece {
   _ = lay(edit piece, "Air", [1, 5, 9, 3], start: 3000)
   _ = lay(edit piece, "Sea", [24, 14, 19, 16], track: 2, start: 3000)
   piece
+}
+
+// Air is passage 1 and Sea is passage 2. They play together, and mask each other in January and
+// February. Each has its own scale, on which a semitone is a thousand.
+pub fn masked_piece(air: Octave = :usual, sea: Octave = :usual) -> Piece {
+  var piece = empty_piece()
+  piece.scales[0] = Scale {
+    ..piece.scales[0],
+    name: "Planes",
+    range: :fixed(Span { low: 0, high: 24_000 }),
+  }
+
+  piece.scales.push(Scale { ..piece.scales[0], id: 2, name: "Ships" })
+  _ = lay(edit piece, "Air", [0, 6000, none, 12_000])
+  _ = lay(edit piece, "Sea", [1000, 7000, 20_000, 24_000], track: 2)
+  piece.timeline.set_content(2, content_of(piece, 2).on_scale(2))
+  edits.set_octave(edit piece, 1, air)
+  edits.set_octave(edit piece, 2, sea)
+  piece
+}
+
+pub fn content_of(piece: Piece, id: Int) -> Content {
+  piece.timeline.get(id)?.content else panic("there's no passage {id}")
+}
+
+// What a track plays, as in "C4 hiss C5".
+pub fn tune(piece: Piece, track: Int) -> Text {
+  notes = score.notes(piece).filter(note => note.track == track)
+  notes.map(note => note.pitch().map(cents => pitch.name(cents)) else "hiss").join(" ")
 }
 
 pub fn findings_of(piece: Piece) -> List<Finding> {

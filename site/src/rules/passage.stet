@@ -1,6 +1,7 @@
 // A passage is anything that lies on the timeline.
 import ./clip { Clip, Pace, Played }
 import ./figure { Figure }
+import ./pitch { Octave }
 import ./takes { Take }
 
 // The id of the track that holds the narration, and nothing else.
@@ -46,6 +47,11 @@ pub fn Content.scale(self) -> Int? {
     :reference(reference) => reference.scale
     :narration(_) => none
   }
+}
+
+// Only a clip can be played in another octave.
+pub fn Content.octave(self) -> Octave {
+  if self is :clip(clip) { clip.octave } else { :usual }
 }
 
 pub fn Content.recorded(self) -> Take? {

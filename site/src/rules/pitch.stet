@@ -2,6 +2,13 @@
 
 pub type Cents = Int where 0 <= it <= 12_000
 
+// Where a clip is played, and how many cents that is above where its scale puts it.
+pub table Octave | label: Str | shift: Int {
+  lower          | "Lower"    | -1200
+  usual          | "Usual"    | 0
+  higher         | "Higher"   | 1200
+}
+
 const note_names: List<Text> = ["C", "C♯", "D", "D♯", "E", "F", "F♯", "G", "G♯", "A", "A♯", "B"]
 
 pub fn hertz(pitch: Cents) -> F64 { 440.0 * (F64(pitch - 6900) / 1200.0).exp2() }

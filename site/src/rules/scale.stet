@@ -1,7 +1,7 @@
 // How a figure becomes a pitch. A scale is a ladder of notes, whose bottom and top rungs stand for
 // two figures. Every other figure takes the nearest rung.
 import ./figure { Figure, Thousandths }
-import ./pitch { Cents }
+import ./pitch { Cents, Octave }
 
 pub table Tuning | label: Str   | notes: Int {
   pentatonic     | "Pentatonic" | 5
@@ -100,6 +100,19 @@ pub fn Ladder.pitch(self, figure: Figure) -> Cents {
   claim if figure >= @span.high and figure > @span.low { result == @top() }
 
   @bottom() + @tuning.height(@rung(figure))
+}
+
+pub fn Ladder.pitch_in(self, octave: Octave, figure: Figure) -> Cents {
+  // It's exactly twelve semitones away, even at the ends of the widest ladder.
+  claim never panics
+  claim result
+    == @pitch(figure) + match octave {
+      :lower => -12 * 100
+      :usual => 0
+      :higher => 12 * 100
+    }
+
+  @pitch(figure) + octave.shift
 }
 
 pub proof fn larger_is_never_lower(ladder: Ladder, smaller: Figure, larger: Figure) {

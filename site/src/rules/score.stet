@@ -5,7 +5,7 @@ import ./figure { Figure }
 import ./month { Month }
 import ./passage { Passage, Reference }
 import ./piece { Piece }
-import ./pitch { Cents }
+import ./pitch { Cents, Octave }
 import ./scale
 import ./timeline { months_in }
 import ./track { Track }
@@ -19,6 +19,7 @@ pub data Note {
   passage: Int,
   track: Int,
   scale: Int,
+  octave: Octave,
   subject: Subject,
   figure: Figure?,
   sound: Sound,
@@ -39,10 +40,10 @@ pub fn Note.series(self) -> Int? {
   if @subject is :month(series, _) { series } else { none }
 }
 
-// Whether a note has the one sound that its scale gives its figure.
+// Whether a note has the one sound that its scale gives its figure, in its octave.
 spec fn is_true_to(note: Note, piece: Piece) -> Bool {
   match note.figure {
-    some(figure) => note.sound == :tone(piece.ladder(note.scale).pitch(figure))
+    some(figure) => note.sound == :tone(piece.ladder(note.scale).pitch_in(note.octave, figure))
     none => note.sound == :hiss
   }
 }
@@ -69,7 +70,15 @@ pub spec fn on_track(notes: [Note], track: Int) -> [Note] {
 // The months that some notes stand for, in order.
 pub spec fn months_of(notes: [Note]) -> [Played] {
   notes.flat_map(note => if note.subject is :month(series, month) {
-    [Played { series, scale: note.scale, month, has_year_tick: note.has_year_tick }]
+    [
+      Played {
+        series,
+        scale: note.scale,
+        octave: note.octave,
+        month,
+        has_year_tick: note.has_year_tick,
+      },
+    ]
   } else {
     []
   })
@@ -79,6 +88,7 @@ pub spec fn lies_in(note: Note, passage: Passage) -> Bool {
   note.passage == passage.id
     and note.track == passage.track
     and note.scale == passage.content.scale()
+    and note.octave == passage.content.octave()
     and passage.start <= note.start < note.end <= passage.end()
 }
 
@@ -172,6 +182,7 @@ fn clip_notes(piece: Piece, passage: Passage, clip: Clip) -> List<Note> {
     passage: passage.id,
     track: passage.track,
     scale: clip.scale,
+    octave: clip.octave,
     subject: :month(clip.series, beat.month),
     figure: beat.figure,
     sound: beat.sound,
@@ -187,6 +198,7 @@ fn reference_notes(piece: Piece, passage: Passage, reference: Reference) -> List
     passage: passage.id,
     track: passage.track,
     scale: reference.scale,
+    octave: :usual,
     subject: :reference,
     figure: reference.figures[at],
     sound: :tone(ladder.pitch(reference.figures[at])),

@@ -62,7 +62,7 @@ test "a saved take reads back, unless it's damaged or overhangs its gap" {
   expect saved.contains(good) and decode(saved.replace(good, bad)) is none
 }
 
-test "a piece from before there were takes opens, and is saved as it was" {
+test "a piece from before there were takes opens, and is saved as it was but for its octave" {
   saved = `{"title":"Untitled piece","series":[{"id":1,"name":"Air","figures":[[24288,1.000]],`
     + `"first":24288,"last":24289,"notes":[],"source":""}],"scales":[{"id":1,"name":"Shared",`
     + `"tuning":"major","octaves":2,"register":"middle","range":"fitted"}],"tracks":[{"id":1,`
@@ -72,5 +72,7 @@ test "a piece from before there were takes opens, and is saved as it was" {
     + `"has_year_ticks":true}}}],"audience":"radio","matters_from":10}`
 
   piece = decode(saved) else panic("it opens")
-  expect times(piece) == [(0, 3000), (3000, 4000)] and json.encode(piece) == saved
+  expect times(piece) == [(0, 3000), (3000, 4000)]
+  expect json.encode(piece)
+    == saved.replace(`"has_year_ticks":true`, `"has_year_ticks":true,"octave":"usual"`)
 }
