@@ -68,7 +68,7 @@ pub fn Cue.samples(self) -> List<F32> {
       breath += (noise.float() * 2.0 - 1.0 - breath) * 0.45
       wave = breath * 0.6
     } else {
-      wave = timbre(@voice, tau * hertz * time, time)
+      wave = timbre(@voice, hertz, time)
     }
 
     fade = min(time / 0.006, (duration - time) / 0.02).clamp(0.0, 1.0)
@@ -80,7 +80,8 @@ pub fn Cue.samples(self) -> List<F32> {
 }
 
 // The fundamental is always the strongest partial, so a voice never suggests another octave.
-fn timbre(voice: Voice, phase: F64, time: F64) -> F64 {
+fn timbre(voice: Voice, hertz: F64, time: F64) -> F64 {
+  phase = tau * hertz * time
   match voice {
     :pan => {
       // A pan's octave blooms just after it's struck.
@@ -89,10 +90,17 @@ fn timbre(voice: Voice, phase: F64, time: F64) -> F64 {
       (0.7 * phase.sin() + overtones) * decay(time, 0.35)
     }
     :flute => (0.65 * phase.sin() + 0.08 * (2.0 * phase).sin()) * min(time / 0.03, 1.0)
-    :marimba =>
-      (0.9 * phase.sin() + 0.3 * decay(time, 0.03) * (4.0 * phase).sin()) * decay(time, 0.12)
-    :reed => 0.5 * phase.sin() + 0.22 * (3.0 * phase).sin() + 0.12 * (5.0 * phase).sin()
+    :marimba => (0.9 * phase.sin() + 0.3 * decay(time, 0.03) * high_overtone(4.0, hertz, phase))
+      * decay(time, 0.12)
+    :reed =>
+      0.5 * phase.sin() + 0.22 * (3.0 * phase).sin() + 0.12 * high_overtone(5.0, hertz, phase)
   }
+}
+
+// In the top octave, the fourth and fifth can pass half the sample rate, where they would fold back
+// as a lower tone that's out of tune.
+fn high_overtone(multiple: F64, hertz: F64, phase: F64) -> F64 {
+  if multiple * hertz < F64(sample_rate) / 2.0 { (multiple * phase).sin() } else { 0.0 }
 }
 
 // A wood block's knock, which is too short to be taken for a figure.

@@ -32,3 +32,11 @@ test "a year tick changes only the start of its note" {
   expect share_at(ticked[..400], 2900.0) > 0.1 and share_at(without[..400], 2900.0) < 0.01
   expect ticked[2000..] == without[2000..]
 }
+
+// An overtone that's too high for the sample rate would come back as a lower, unrelated tone.
+test "the highest tone has no false overtones" {
+  (voice, multiple) = each((Voice.marimba, 4.0), (Voice.reed, 5.0))
+  samples = plain(:tone(11_400), voice).samples()
+  expect share_at(samples, 5919.91) > 0.5
+  expect share_at(samples, 44_100.0 - multiple * 5919.91) < 0.0001
+}
