@@ -4,6 +4,7 @@ import ./figure
 import ./passage { Content, Passage, Reference }
 import ./piece { Piece, max_tracks }
 import ./pitch { Octave }
+import ./reversals
 import ./scale { Scale }
 import ./series { Series }
 import ./takes { Take }
@@ -52,7 +53,9 @@ pub fn remove_series(edit piece: Piece, id: Int) {
   piece.series.retain(series => series.id != id)
 }
 
-// Lays the whole of a series at the end of the piece, and returns the clip's id.
+// Lays the whole of a series at the end of the piece, and returns the clip's id. It goes on the
+// first scale, unless a clip that's in another octave there would give a larger figure a lower
+// pitch.
 pub fn append_clip(edit piece: Piece, series_id: Int) -> Int {
   series = piece.series_by_id(series_id)
   pace = min(usual_pace, clip.pace_for(longest_new_clip, series.month_count()))
@@ -64,7 +67,12 @@ pub fn append_clip(edit piece: Piece, series_id: Int) -> Int {
     pace,
   }
 
-  piece.timeline.add(piece.tracks[0].id, piece.timeline.length(), :clip(whole))
+  id = piece.timeline.add(piece.tracks[0].id, piece.timeline.length(), :clip(whole))
+  if not piece.is_too_long() and reversals.find(piece) is not none {
+    _ = give_own_scale(edit piece, id)
+  }
+
+  id
 }
 
 // Makes room for three notes that give a scale's bottom, middle and top. Returns their passage's

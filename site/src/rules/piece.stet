@@ -2,6 +2,7 @@
 import json { Json }
 import ./figure { Figure }
 import ./passage { Content, Narration, Passage, narration_track }
+import ./reversals { Truthful }
 import ./scale { Ladder, Scale }
 import ./series { Series }
 import ./takes { Take }
@@ -36,9 +37,9 @@ pub Piece is Json { is_saved = true }
 pub fn Piece.new() -> Piece { Piece { timeline: Timeline.of([]) } }
 
 // Reads a piece that was saved, unless it's damaged.
-pub fn decode(text: Str) -> Piece? {
+pub fn decode(text: Str) -> Truthful? {
   piece = try json.try_decode<Piece>(text)
-  if piece.is_whole() and not piece.is_too_long() { piece } else { none }
+  if piece.is_whole() and not piece.is_too_long() { Truthful.of(piece) } else { none }
 }
 
 pub fn Piece.series_by_id(self, id: Int) -> read Series {

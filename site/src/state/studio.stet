@@ -4,15 +4,20 @@ import extra/undo
 import widgets/toasts
 import ../rules/gesture { Gesture }
 import ../rules/piece { Piece, decode, max_minutes }
+import ../rules/reversals { Truthful }
 import ../rules/sample
 import ../rules/score { Score }
 import ../rules/series { Series }
 
 // Undo would erase what another tab has saved, so a change from there ends the history.
-live saved =
-  storage.slot("piece", sample.piece(), from_text: decode, on.outside_change: @history.clear())
+live saved = storage.slot<Truthful>(
+  "piece",
+  sample.piece(),
+  from_text: decode,
+  on.outside_change: @history.clear(),
+)
 
-var history = undo.History<Piece>.new(max_steps: 100)
+var history = undo.History<Truthful>.new(max_steps: 100)
 
 pub table Panel | label: Str {
   passage       | "Passage"
@@ -27,7 +32,7 @@ var selected_id: Int? = none
 // The drag that's under way. It shows at once, but isn't saved until it's finished.
 var gesture: Gesture? = none
 
-pub live piece = {
+pub live piece: Truthful = {
   var shown = @saved.value
   if @gesture is some(drag) { drag.apply(edit shown) }
   shown
@@ -43,7 +48,7 @@ pub live can_undo = @history.can_undo()
 pub live can_redo = @history.can_redo()
 pub live is_unreadable = @saved.is_unreadable
 
-// Makes a change as one step of the history. It's refused if the piece would become too long. With
+// Makes a change as one step of the history. It's refused if `attempt` refuses it. With
 // `unless_full`, it's also refused, in those words, if it can't be saved.
 pub fn change(make: fn(edit Piece), unless_full: Str? = none) -> ignorable Bool {
   changed = attempt(make) else return false
@@ -61,12 +66,18 @@ pub fn change(make: fn(edit Piece), unless_full: Str? = none) -> ignorable Bool 
   true
 }
 
-// What a change would make of the piece. If that's too long, it says so and gives none.
-pub fn attempt(make: fn(edit Piece)) -> Piece? {
-  var changed = copy @saved.value
+// What a change would make of the piece. If that's too long, or would give a larger figure a lower
+// pitch, it says so and gives none.
+pub fn attempt(make: fn(edit Piece)) -> Truthful? {
+  var changed: Piece = copy @saved.value
   make(edit changed)
-  if not changed.is_too_long() { return changed }
-  toasts.show("That would make the piece longer than {max_minutes} minutes.", kind: :warning)
+  if changed.is_too_long() {
+    toasts.show("That would make the piece longer than {max_minutes} minutes.", kind: :warning)
+    return none
+  }
+
+  reversal = reversals.find(changed) else return changed
+  toasts.show(reversal.excuse(changed), kind: :warning, duration: 15s)
   none
 }
 
@@ -85,12 +96,12 @@ pub fn finish_gesture() {
 }
 
 pub fn undo() {
-  var earlier = copy @saved.value
+  var earlier: Truthful = copy @saved.value
   if @history.undo(edit earlier) { @saved.set(earlier) }
 }
 
 pub fn redo() {
-  var later = copy @saved.value
+  var later: Truthful = copy @saved.value
   if @history.redo(edit later) { @saved.set(later) }
 }
 

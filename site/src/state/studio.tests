@@ -1,4 +1,7 @@
-import test_tabs { css, open_tab, role }
+import test_tabs { BrowserTab, css, open_tab, role }
+import ../browsing { answer_to, open_with, saved }
+import ../rules/edits
+import ../rules/helpers { empty_piece, lay, masked_piece }
 
 with test_tabs
 
@@ -26,4 +29,49 @@ test "work goes on when the browser has no room to save it" {
   tab.press("enter")
   expect tab.has_text(css("body"), "couldn't be saved")
   expect tab.value("Title of the piece") == "Mine"
+}
+
+// Air is at Usual and Sea is at Higher, on one scale, where all of Sea's figures are the larger.
+fn open_in_two_octaves() -> BrowserTab {
+  var made = empty_piece()
+  _ = lay(edit made, "Air", [1, 5])
+  edits.set_octave(edit made, lay(edit made, "Sea", [6, 9], track: 2), :higher)
+  open_with(made)
+}
+
+test "a paste that would give a larger figure a lower pitch is refused, and its text is kept" {
+  tab = open_in_two_octaves()
+  before = saved(tab)
+  tab.click("Paste figures")
+  tab.type("Your table", "Month,Air\n2024-01,1\n2024-02,7")
+  expect answer_to(tab, () => tab.click("Add to this piece"))
+    == "Nothing was changed, since 6 (Sea, January 2024) would sound higher than 7 (Air, February "
+      + "2024) on the scale “Shared”. To play a clip in another octave, give it its own scale."
+  expect saved(tab) == before and tab.value("Your table") == "Month,Air\n2024-01,1\n2024-02,7"
+}
+
+test "a clip in another octave can't join a scale that it would mislead on, or be mistaught" {
+  made = masked_piece(sea: :higher)
+  tab = open_with(made)
+  tab.press_in(css("#passage-2"), "enter")
+  expect answer_to(tab, () => tab.type("Scale", "Planes")).starts_with("Nothing was changed")
+  expect tab.value("Scale") == "2"
+  expect answer_to(tab, () => tab.click("Add reference notes")).ends_with(
+    "Reference notes stay at Usual, so a clip in another octave needs a scale without them."
+  )
+  expect saved(tab) == made and tab.is_disabled("Undo")
+}
+
+test "a removal that would retune a scale into misleading is refused, and isn't called done" {
+  var made = empty_piece()
+  made.scales[0].range = :fitted
+  _ = lay(edit made, "Air", [11.6, 24])
+  edits.set_octave(edit made, lay(edit made, "Sea", [0.4], start: 1000), :higher)
+  _ = lay(edit made, "Yachts", [0], track: 2)
+  tab = open_with(made)
+  remover = each("Remove Yachts", "Remove track")
+  if remover == "Remove track" { tab.click("More for Track 2") }
+  answer = answer_to(tab, () => tab.click(remover))
+  expect answer.starts_with("Nothing was changed") and tab.count(css(".toast")) == 1
+  expect saved(tab) == made
 }

@@ -81,8 +81,8 @@ view SeriesFigures(series: Series, is_short: Bool) {
   }
 
   fn remove() {
-    toasts.show("{series.name} and its clips were removed. Undo brings them back.")
-    studio.change(piece => edits.remove_series(edit piece, series.id))
+    notice = "{series.name} and its clips were removed. Undo brings them back."
+    if studio.change(piece => edits.remove_series(edit piece, series.id)) { toasts.show(notice) }
   }
 
   <div class="series" style.--hue={colors.of_series(series.id)}>

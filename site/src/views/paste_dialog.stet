@@ -58,10 +58,12 @@ pub view PasteDialog(edit text: Text, on.close) {
 
   fn accept(starts_over: Bool) {
     end = if starts_over { 0 } else { studio.length }
-    studio.change(piece => {
+    is_added = studio.change(piece => {
       if starts_over { piece = Piece() }
       edits.add_series(edit piece, @found)
     })
+
+    if not is_added { return }
 
     // Play will begin with the new figures, if any were laid.
     laid = studio.piece.timeline.in_order().filter(passage => passage.start >= end)

@@ -14,8 +14,8 @@ pub view TrackHead(track: Track) {
   }
 
   fn remove() {
-    toasts.show("{@name} and its passages were removed. Undo brings them back.")
-    studio.change(piece => edits.remove_track(edit piece, track.id))
+    notice = "{@name} and its passages were removed. Undo brings them back."
+    if studio.change(piece => edits.remove_track(edit piece, track.id)) { toasts.show(notice) }
   }
 
   <div class="track-head">
