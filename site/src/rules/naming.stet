@@ -3,6 +3,7 @@ import ./figure
 import ./month { Month }
 import ./passage { Content }
 import ./piece { Piece }
+import ./pitch { Octave }
 import ./score { Note }
 
 pub fn title(piece: Piece, content: Content) -> Text {
@@ -23,6 +24,11 @@ pub fn detail(content: Content) -> Text {
       narration.script
     }
   }
+}
+
+// As in "an octave higher". The usual octave goes without saying.
+pub fn octave(played: Octave) -> Text? {
+  if played == :usual { none } else { "an octave {played.name}" }
 }
 
 // As in "a, b and c".

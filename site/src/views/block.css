@@ -36,8 +36,30 @@
 
 .block:is(:hover, [aria-pressed="true"]) .handle::after { opacity: 0.85; }
 
+.block-head { display: flex; flex: none; align-items: baseline; }
+
+/* In a narrow clip, its word gives way before the title does, and its arrow never does. */
+.octave {
+  display: flex;
+  flex: 0 1000 auto;
+  flex-wrap: wrap;
+  align-self: end;
+  align-items: center;
+  min-width: 16px;
+  height: 16px;
+  margin-inline: 4px -3px;
+  overflow: hidden;
+  border-radius: 4px;
+  background: var(--hue);
+  color: var(--deck);
+  font-size: 0.7rem;
+  font-weight: 600;
+}
+
+.octave :global(svg) { width: 16px; height: 16px; padding: 2px; stroke-width: 3; }
+.octave span { padding-inline-end: 4px; }
+
 .block-title {
-  flex: none;
   overflow: hidden;
   padding: 4px 7px 1px;
   color: var(--hue);

@@ -1,4 +1,5 @@
 // One passage, as it's drawn on its track.
+import icons { Icon }
 import ../rules/clock
 import ../rules/gesture { Gesture, Grip }
 import ../rules/naming
@@ -34,7 +35,13 @@ fn gesture_for(key: KeyEvent, passage: Passage, beats: Int) -> Gesture? {
 pub view Block(passage: Passage, span: Int, zoom: Int, on.grab: Grip, on.nudge: Gesture) {
   live title = naming.title(studio.piece, passage.content)
   live detail = naming.detail(passage.content)
-  live state = if passage.content.recorded() is none { "" } else { ", recorded" }
+  live octave = passage.content.octave()
+  live state = if passage.content.recorded() is none {
+    naming.octave(@octave).map(words => ", {words}") else ""
+  } else {
+    ", recorded"
+  }
+
   live notes = studio.notes.filter(note => note.passage == passage.id)
 
   fn press(event: KeyEvent) {
@@ -59,7 +66,15 @@ pub view Block(passage: Passage, span: Int, zoom: Int, on.grab: Grip, on.nudge: 
     on.keydown={press(event)}
   >
     if passage.content.scale() is some(scale) {
-      <span class="block-title">{@title}</span>
+      <span class="block-head">
+        if @octave != :usual {
+          <span class="octave">
+            <Icon name={if @octave == :higher { icons.arrow_up } else { icons.arrow_down }}/>
+            <span>{@octave.label}</span>
+          </span>
+        }
+        <span class="block-title">{@title}</span>
+      </span>
       <Roll notes={@notes} ladder={studio.piece.ladder(scale)} label_time={span / zoom / 25}/>
     } else {
       <span class="script">{@detail}</span>

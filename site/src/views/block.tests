@@ -16,6 +16,19 @@ test "a clip is drawn where it plays, with each month at its pitch" {
   expect tab.texts(css(".year.ticked")) == ["2024"]
 }
 
+test "a clip shows its octave and says it in its name, and keeps its shape" {
+  tab = open_with(helpers.masked_piece())
+  expect tab.count(css(".octave")) == 0
+  shape = tab.attribute(css("#passage-2 .tones"), "d")
+  tab.press_in(css("#passage-2"), "enter")
+  (choice, words) = each(("Higher", "an octave higher"), ("Lower", "an octave lower"))
+  tab.type("Octave", choice)
+  expect tab.name_of(css("#passage-2")) == "Sea, {words}: January to April 2024, at 0:00.0"
+  expect tab.name_of(css("#passage-1")) == "Air: January to April 2024, at 0:00.0"
+  expect tab.texts(css("#passage-2 .octave")) == [choice] and tab.count(css(".octave")) == 1
+  expect tab.attribute(css("#passage-2 .tones"), "d") == shape
+}
+
 test "years are labeled only as often as there's room for" {
   var piece = empty_piece()
   id = lay(edit piece, "Air", List.filled(60, none))

@@ -1,6 +1,8 @@
 // The settings that only a clip has.
 import ../rules/clip { Clip }
+import ../rules/edits
 import ../rules/month { Month }
+import ../rules/pitch { Octave }
 import ../rules/series { Series }
 import ../state/player
 import ../state/studio
@@ -36,6 +38,15 @@ pub view ClipFields(passage: Int, clip: Clip, on.set: Clip) {
         on.change={on.set(Clip { ..clip, first: min(value, clip.first), last: value })}
       >
         for when in @months { <option value={when}>{month.short_name(when)}</option> }
+      </select>
+    </label>
+    <label>
+      "Octave"
+      <select
+        value={clip.octave}
+        on.change={studio.change(piece => edits.set_octave(edit piece, passage, value))}
+      >
+        for octave in Octave.all { <option value={octave.name}>{octave.label}</option> }
       </select>
     </label>
   </div>

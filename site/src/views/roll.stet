@@ -57,20 +57,21 @@ fn places_where(notes: [Note], matches: fn(Note) -> Bool) -> List<Int> {
 fn tone_places(notes: [Note], ladder: Ladder) -> List<(Int, Int)> {
   var places = List<(Int, Int)>()
   for at, note in notes {
-    if note.pitch() is some(pitch) { places.push((at, depth(pitch, ladder))) }
+    if depth(note, ladder) is some(top) { places.push((at, top)) }
   }
 
   places
 }
 
-// How far down a pitch is drawn, out of 100.
-fn depth(pitch: Int, ladder: Ladder) -> Int {
+// How far down a tone is drawn, out of 100. A clip has the same shape in every octave.
+fn depth(note: Note, ladder: Ladder) -> Int? {
+  pitch = (try note.pitch()) - note.octave.shift
   4 + (ladder.top() - pitch) * 88 / (ladder.top() - ladder.bottom())
 }
 
 // A flag goes above its note, or below one that's near the top.
 fn flag_depth(note: Note, ladder: Ladder) -> Int {
-  top = depth(note.pitch() else return 50, ladder)
+  top = depth(note, ladder) else return 50
   if top < 20 { top + 17 } else { top - 11 }
 }
 

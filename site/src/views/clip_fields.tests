@@ -1,0 +1,99 @@
+import test_tabs { BrowserTab, css, open_tab, wait }
+import ../browsing {
+  FakeSpeaker, answer_to, download_audio, enter, layout, open_with, played, saved,
+}
+import ../rules/helpers { channel, content_of, masked_piece, share_at, tune }
+import ../rules/piece { Piece }
+import ../state/speaker { Speaker }
+
+with test_tabs, Speaker = FakeSpeaker {}
+
+fn open_on_sea(piece: Piece = masked_piece()) -> BrowserTab {
+  tab = open_with(piece)
+  tab.press_in(css("#passage-2"), "enter")
+  tab
+}
+
+fn is_masked(tab: BrowserTab) -> Bool {
+  tab.click(css("[role=tab]", showing: "Checks"))
+  tab.has_text(css("#checks"), "Sea and Air mask each other")
+}
+
+test "a clip that's put higher by keyboard is played, scrubbed, named and downloaded so" {
+  set_time_limit(2m)
+  tab = open_on_sea()
+  expect tab.value("Octave") == "usual"
+  tab.press_in("Octave", "down")
+  expect tab.value("Octave") == "higher" and tab.is_focused("Octave")
+  expect layout(tab) == [(1, 0, 2000), (2, 0, 2000)]
+  tab.click("Play")
+  wait(3s)
+  expect played().map(((sound, _)) => sound) == [
+    :tone(7300), :tone(6000), :tone(7900), :tone(6600), :tone(9200), :hiss, :tone(9600),
+    :tone(7200),
+  ]
+  tab.press_in("Playhead", "home")
+  expect played()[8..] == [(:tone(6000), 0), (:tone(7300), 0)]
+  expect tab.texts(css(".pitch")) == ["C4", "C♯5"]
+  tab.click("Mute Track 1")
+  audio = download_audio(tab)
+  expect audio.size == 2 * 176_400
+  for at, hertz in [554.37, 783.99, 1661.22, 2093.0] {
+    expect share_at(channel(audio, 0, at * 500, at * 500 + 400), hertz) > 0.5
+  }
+}
+
+test "an octave is one step of Undo, is kept and saved, and can be put back" {
+  set_time_limit(2m)
+  tab = open_on_sea()
+  at_first = download_audio(tab)
+  tab.type("Octave", "Higher")
+  expect not is_masked(tab)
+  tab.click("Undo")
+  expect is_masked(tab) and tab.is_disabled("Undo")
+  tab.click("Redo")
+  expect not is_masked(tab)
+  tab.reload()
+  tab.click("File")
+  tab.click("Save the piece to a file")
+
+  other = open_tab("/", browser: "other")
+  other.add_file("Test.json", "application/json", tab.downloads()[1].body)
+  other.click("File")
+  _ = answer_to(other, () => other.type("Open a saved piece", "Test.json"))
+  for either in [tab, other] {
+    either.press_in(css("#passage-2"), "enter")
+    expect either.value("Octave") == "higher" and download_audio(either) != at_first
+    either.type("Octave", "Usual")
+    expect download_audio(either) == at_first
+  }
+}
+
+test "the parts of a clip that's split, stretched and copied on the page keep its octave" {
+  tab = open_on_sea(masked_piece(sea: :higher))
+  for key in ["home", "right", "right"] { tab.press_in("Playhead", key) }
+  tab.click("Split clip")
+  enter(tab, "Lasts (seconds)", "2")
+  tab.click("Duplicate passage")
+  expect tune(saved(tab), 2) == "C♯5 G5 G♯6 C7 G♯6 C7" and tab.count(css(".octave")) == 3
+}
+
+test "an octave that would mislead on a shared scale is refused, until the clip has its own" {
+  var shared = masked_piece()
+  shared.timeline.set_content(2, content_of(shared, 2).on_scale(1))
+  tab = open_on_sea(shared)
+  expect answer_to(tab, () => tab.type("Octave", "Higher"))
+    == "Nothing was changed, since 1,000 (Sea, January 2024) would sound higher than 6,000 (Air, "
+      + "February 2024) on the scale “Planes”. To play a clip in another octave, give it its own scale."
+  expect tab.value("Octave") == "usual" and saved(tab) == shared and tab.is_disabled("Undo")
+  tab.click("Give it its own scale")
+  tab.type("Octave", "Higher")
+  expect tune(saved(tab), 2) == "C5 F♯5 G♯6 C7"
+}
+
+test "narration and reference notes have no octave to set" {
+  tab = open_on_sea()
+  expect tab.is_visible("Octave")
+  tab.click(each("Add narration", "Add reference notes"))
+  expect tab.is_visible("Starts at (seconds)") and not tab.is_visible("Octave")
+}
