@@ -110,11 +110,12 @@ fn describe(piece: Piece, passage: Passage, notes: [Note]) -> Entry? {
   Entry { time: passage.start, text }
 }
 
-// The voice, the ear, the scale if there are several, and what else is playing.
+// The voice, the ear, the octave, the scale if there are several, and what else is playing.
 fn setting(piece: Piece, passage: Passage, notes: [Note]) -> Text {
   track = piece.track(passage.track)
   var text = "on {track.voice.sounds}"
   if track.side != :both { text.add(" on the {track.side.name}") }
+  if naming.octave(passage.content.octave()) is some(words) { text.add(", played {words}") }
   if scales_heard(piece, notes).size > 1 and passage.content.scale() is some(id) {
     text.add(", using the scale “{piece.scale(id).name}”")
   }

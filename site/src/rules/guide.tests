@@ -111,3 +111,15 @@ test "a take with no script is said to speak, and neither flag on takes is in th
   expect write(piece).sections[1..].map(section => section.entries.map(entry => entry.text))
     == [["The narrator speaks.", "A pause for narration."]]
 }
+
+test "the guide says which clip is played in another octave, and not of the one beside it" {
+  (piece, air, sea) = each(
+    (helpers.masked_piece(sea: :higher), "", ", played an octave higher"),
+    (helpers.masked_piece(air: :lower), ", played an octave lower", ""),
+  )
+
+  expect write(piece).sections[1].entries.map(entry => Text(entry.text.cut('.').0)) == [
+    "Air, January to April 2024, on a ringing steel pan{air}, using the scale “Planes”, together with Sea",
+    "Sea, January to April 2024, on a ringing steel pan{sea}, using the scale “Ships”, together with Air",
+  ]
+}

@@ -4,8 +4,8 @@ import widgets/toasts
 import ../rules/edits
 import ../rules/figure { Figure }
 import ../rules/naming
-import ../rules/pitch
-import ../rules/scale { Range, Register, Scale, Span, Tuning }
+import ../rules/pitch { Octave }
+import ../rules/scale { Ladder, Range, Register, Scale, Span, Tuning }
 import ../state/studio
 import ./figure_field { FigureField }
 
@@ -30,9 +30,21 @@ pub view Scales() {
   </div>
 }
 
+// As in "0 is C5, and 24 is C7, when played an octave higher. "
+fn ends(ladder: Ladder, octave: Octave) -> Text {
+  notes = [ladder.span.low, ladder.span.high].map(
+    end => "{figure.write(end)} is {pitch.name(ladder.pitch_in(octave, end))}"
+  )
+  when = naming.octave(octave).map(words => ", when played {words}") else ""
+  "{notes.join(", and ")}{when}. "
+}
+
 view ScaleCard(scale: Scale) {
   live ladder = studio.piece.ladder(scale.id)
   live played = naming.series_on(studio.piece, scale.id)
+  live octaves = Octave.all.filter(octave => studio.piece.timeline.passages.any(passage => {
+    passage.content.scale() == scale.id and passage.content.octave() == octave
+  }))
 
   fn set(changed: Scale) { studio.change(piece => edits.put_scale(edit piece, changed)) }
 
@@ -82,9 +94,7 @@ view ScaleCard(scale: Scale) {
     <Notes scale={scale} on.set={set(value)}/>
     if not @played.is_empty() {
       <p class="key">
-        <b>
-          "{figure.write(@ladder.span.low)} is {pitch.name(@ladder.pitch(@ladder.span.low))}, and " "{figure.write(@ladder.span.high)} is {pitch.name(@ladder.pitch(@ladder.span.high))}. "
-        </b>
+        for octave in @octaves { <b>{ends(@ladder, octave)}</b> }
         "One step is about {figure.write(@ladder.step())}. It plays {naming.listed(@played)}."
       </p>
     } else {

@@ -46,3 +46,17 @@ test "a clip gets a scale of its own, which can go once it's unused" {
   tab.click("Remove scale")
   expect tab.count(css(".scale")) == 1
 }
+
+test "a scale's key names its notes in each octave that it's played in" {
+  tab = open_scales()
+  tab.press_in(css("#passage-1"), "enter")
+  tab.type("Octave", "Higher")
+  tab.click("Scales")
+  higher = "0 is C5, and 24 is C7, when played an octave higher."
+  rest = "One step is about 1. It plays Air and Sea."
+  expect tab.texts(css(".key")) == ["0 is C4, and 24 is C6. {higher} {rest}"]
+  tab.press_in(css("#passage-2"), "enter")
+  tab.type("Octave", "Higher")
+  tab.click("Scales")
+  expect tab.texts(css(".key")) == ["{higher} {rest}"]
+}
