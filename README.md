@@ -206,7 +206,7 @@ Nobody has yet tried it by ear, with a real microphone or with a real screen rea
 ## Choices that the brief left open
 
 - **Octaves on a shared scale.** A change is refused if it would give a larger figure a lower pitch than
-  a smaller one on the same scale, or give one figure two pitches there. Reference notes and muted
+  a smaller one on the same scale, give one figure two pitches there, or give one pitch to figures in two octaves. Reference notes and muted
   tracks count. That goes for any change, such as to an octave, a figure or a scale, and the page names
   the two notes. Otherwise clips on one scale may be in different octaves. A new clip that would break
   the rule on the first scale is laid on a scale of its own.

@@ -5,7 +5,9 @@ import ./passage { Passage }
 import ./piece { Piece }
 import ./score { Note }
 
-// Two notes on one scale, where `higher` has the higher pitch but not the larger figure.
+// Two notes on one scale, where `higher` has the higher pitch but not the larger figure. Or else an
+// octave has brought it level with a figure that's an octave larger, so the two can't be told
+// apart.
 pub data Reversal { higher: Note, lower: Note }
 
 // The page opens, keeps and plays only these.
@@ -18,7 +20,8 @@ pub fn find(piece: Piece) -> Reversal? {
   ranked = tones.sorted_by(note => (note.scale, note.figure else 0, -height(note)))
   for at in 1..ranked.size {
     (higher, lower) = (ranked[at - 1], ranked[at])
-    if higher.scale == lower.scale and height(higher) > height(lower) {
+    is_level = height(higher) == height(lower) and higher.octave != lower.octave
+    if higher.scale == lower.scale and (height(higher) > height(lower) or is_level) {
       return Reversal { higher, lower }
     }
   }
@@ -42,12 +45,13 @@ fn mixes_octaves(passages: [Passage]) -> Bool {
 pub fn Reversal.excuse(self, piece: Piece) -> Text {
   higher = "{naming.amount(@higher)} ({naming.subject(piece, @higher)})"
   lower = "{naming.amount(@lower)} ({naming.subject(piece, @lower)})"
+  how = if @higher.sound == @lower.sound { "the same as" } else { "higher than" }
   advice = if @higher.subject is :reference or @lower.subject is :reference {
     "Reference notes stay at Usual, so a clip in another octave needs a scale without them."
   } else {
     "To play a clip in another octave, give it its own scale."
   }
 
-  "Nothing was changed, since {higher} would sound higher than {lower} on the scale "
+  "Nothing was changed, since {higher} would sound {how} {lower} on the scale "
     + "“{piece.scale(@higher.scale).name}”. {advice}"
 }

@@ -21,10 +21,16 @@ fn reversed_figures(made: Piece) -> (Figure?, Figure?)? {
 
 test "clips on one scale may be in different octaves, until a larger figure would be lower" {
   expect find(sharing([1, 5], [6, none, 9])) is none
-  expect find(sharing([13, 20], [0, 1])) is none
+  expect find(sharing([14, 20], [0, 1])) is none
   expect reversed_figures(sharing([12, 20], [0, 1])) == (some(1), some(12))
   expect reversed_figures(sharing([1, 5], [5, 9])) == (some(5), some(5))
   expect find(sharing([none], [5])) is none
+}
+
+test "an octave can't give one pitch to two figures that are far apart" {
+  made = sharing([13, 20], [0, 1])
+  expect find(made)?.excuse(made).contains("1 (Sea, February 2024) would sound the same as 13 (Air")
+    == true
 }
 
 test "muted tracks and reference notes count, and other scales don't" {
@@ -86,7 +92,9 @@ test "a reversal is found just when some two notes have one" (
   misleads = notes.any(one => notes.any(other => {
     (some(small), some(large)) = (one.figure, other.figure) else return false
     (some(first), some(second)) = (one.pitch(), other.pitch()) else return false
-    one.scale == other.scale and small <= large and second < first
+    one.scale == other.scale
+      and small <= large
+      and (second < first or (second == first and one.octave != other.octave))
   }))
 
   expect (find(made) is not none) == misleads

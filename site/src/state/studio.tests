@@ -65,7 +65,7 @@ test "a clip in another octave can't join a scale that it would mislead on, or b
 test "a removal that would retune a scale into misleading is refused, and isn't called done" {
   var made = empty_piece()
   made.scales[0].range = :fitted
-  _ = lay(edit made, "Air", [11.6, 24])
+  _ = lay(edit made, "Air", [12.6, 24])
   edits.set_octave(edit made, lay(edit made, "Sea", [0.4], start: 1000), :higher)
   _ = lay(edit made, "Yachts", [0], track: 2)
   tab = open_with(made)
