@@ -123,8 +123,33 @@ pub fn set_take(edit piece: Piece, id: Int, recorded: Take?) {
 
 // Puts the clip that has this id in an octave.
 pub fn set_octave(edit piece: Piece, id: Int, octave: Octave) {
+  spec before = (old piece).timeline
+  claim identical(piece, Piece { ..old piece, timeline: piece.timeline })
+
+  // That clip gets the octave, and nothing else changes. So nothing moves in time, and putting it
+  // back gives the piece that there was.
+  claim piece.timeline.passages.size == before.passages.size
+  claim every at, was in before.passages {
+    piece.timeline.passages[at]
+      == if was.id == id and was.content is :clip(clip) {
+        Passage { ..was, content: :clip(Clip { ..clip, octave }) }
+      } else {
+        was
+      }
+  }
+
+  // No scale is retuned, so the other passages keep their pitches.
+  claim every scale: Int {
+    if piece.ladder(scale) returns now and (old piece).ladder(scale) returns was { now == was }
+  }
+
   :clip(clip) = (piece.timeline.get(id) else return).content else return
   piece.timeline.set_content(id, :clip(Clip { ..clip, octave }))
+  prove every scale: Int {
+    if piece.ladder(scale) returns now and (old piece).ladder(scale) returns was { now == was }
+  } by {
+    same_ladder(piece, old piece, scale)
+  }
 }
 
 pub fn remove_passage(edit piece: Piece, id: Int) {

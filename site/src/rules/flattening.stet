@@ -2,6 +2,7 @@
 import ./figure { Figure }
 import ./passage { Passage }
 import ./piece { Percent, Piece }
+import ./reversals { Truthful }
 import ./scale { Ladder }
 import ./score { Note }
 
@@ -159,7 +160,7 @@ pub fn lost(piece: Piece, notes: [Note]) -> List<Change> {
 
 // What a listener relies on: a rise that matters and isn't too small is heard as a rise, by at
 // least the audience's smallest step, and likewise a fall.
-pub proof fn what_passes_is_heard(piece: Piece, change: Change, from: Figure, to: Figure) {
+pub proof fn what_passes_is_heard(piece: Truthful, change: Change, from: Figure, to: Figure) {
   require score.notes(piece).has(change.before) and score.notes(piece).has(change.after)
   require change.before.scale == change.after.scale
   require change.before.figure == from and change.after.figure == to

@@ -6,6 +6,7 @@ import ./month { Month }
 import ./passage { Passage, Reference }
 import ./piece { Piece }
 import ./pitch { Cents, Octave }
+import ./reversals { Truthful }
 import ./scale
 import ./timeline { months_in }
 import ./track { Track }
@@ -208,8 +209,9 @@ fn reference_notes(piece: Piece, passage: Passage, reference: Reference) -> List
   })
 }
 
-// The brief's rules about sound, for any two notes of a piece, whatever their clips and tracks.
-pub proof fn no_note_misleads(piece: Piece, one: Note, other: Note) {
+// The brief's rules about sound, for any two notes of a piece, whatever their clips, tracks and
+// octaves.
+pub proof fn no_note_misleads(piece: Truthful, one: Note, other: Note) {
   require notes(piece).has(one) and notes(piece).has(other)
 
   claim if one.scale == other.scale
@@ -225,6 +227,28 @@ pub proof fn no_note_misleads(piece: Piece, one: Note, other: Note) {
   if one.figure is some(smaller) and other.figure is some(larger) and smaller <= larger {
     scale.larger_is_never_lower(piece.ladder(one.scale), smaller, larger)
   }
+}
+
+// Nor does a scale lose a difference as large as one rung's share of its span.
+pub proof fn no_two_rungs_sound_alike(
+  piece: Truthful,
+  one: Note,
+  other: Note,
+  smaller: Figure,
+  larger: Figure,
+) {
+  require notes(piece).has(one) and notes(piece).has(other) and one.scale == other.scale
+  require one.figure == smaller and other.figure == larger
+
+  spec ladder = piece.ladder(one.scale)
+
+  require ladder.span.low <= smaller < larger <= ladder.span.high
+  require (larger.units - smaller.units) * ladder.top_rung()
+    >= ladder.span.high.units - ladder.span.low.units
+
+  claim one.sound != other.sound
+
+  scale.a_whole_rung_is_heard(ladder, smaller, larger)
 }
 
 // No figure is squashed against the end of a scale whose range the page chooses.

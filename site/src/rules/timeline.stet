@@ -311,6 +311,11 @@ pub fn Timeline.set_content(edit self, id: Int, content: Content) {
     every at, was in old @passages { was.track == changed.track or @passages[at] == was }
   }
 
+  // Nothing moves unless its length changes.
+  claim if old @get(id) is some(changed) and content.length() == changed.content.length() {
+    every at, was in old @passages { @passages[at].start == was.start }
+  }
+
   // What follows narration or reference notes stays in step, unless something that plays under them
   // stops it from being pulled back.
   claim if content is not :clip(_) and old @get(id) is some(changed) {

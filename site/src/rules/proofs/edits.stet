@@ -1,19 +1,22 @@
 // The steps behind the claims in edits.stet.
 part of edits
 
-spec fn differ_only_in_narration(these: [Passage], those: [Passage]) -> Bool {
+spec fn play_the_same_figures(these: [Passage], those: [Passage]) -> Bool {
   these.size == those.size and every at, passage in these {
     passage.content == those[at].content
       or (passage.content is :narration(_) and those[at].content is :narration(_))
+      or (passage.content is :clip(this)
+        and those[at].content is :clip(that)
+        and this == Clip { ..that, octave: this.octave })
   }
 }
 
-// A scale's figures don't depend on narration, or on when anything starts.
+// A scale's figures don't depend on narration, on octaves, or on when anything starts.
 proof fn same_figures(one: Piece, other: Piece, scale: Int, count: Int) {
   spec (these, those) = (one.timeline.passages, other.timeline.passages)
 
   require identical(one.series, other.series) and 0 <= count <= these.size
-  require differ_only_in_narration(these, those)
+  require play_the_same_figures(these, those)
 
   claim one.figures_on(these[..count], scale) == other.figures_on(those[..count], scale)
 
@@ -22,7 +25,7 @@ proof fn same_figures(one: Piece, other: Piece, scale: Int, count: Int) {
 
 proof fn same_ladder(one: Piece, other: Piece, scale: Int) {
   require identical(one.series, other.series) and identical(one.scales, other.scales)
-  require differ_only_in_narration(one.timeline.passages, other.timeline.passages)
+  require play_the_same_figures(one.timeline.passages, other.timeline.passages)
   claim if one.ladder(scale) returns this and other.ladder(scale) returns that { this == that }
 
   same_figures(one, other, scale, one.timeline.passages.size)
