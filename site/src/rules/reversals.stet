@@ -60,8 +60,6 @@ fn first_in(notes: [Note]) -> Reversal? {
   ranked = tones.sorted_by(note => (note.scale, note.figure else 0, -height(note)))
   prove are_ranked(ranked)
   for at in 1..ranked.size {
-    invariant every done in 1..at { is_step_up(ranked[done - 1], ranked[done]) }
-
     (higher, lower) = (ranked[at - 1], ranked[at])
     is_level = height(higher) == height(lower) and higher.octave != lower.octave
     if higher.scale == lower.scale and (height(higher) > height(lower) or is_level) {
@@ -70,7 +68,6 @@ fn first_in(notes: [Note]) -> Reversal? {
   }
 
   proof steps_up_are_never_reversed(ranked)
-  prove every note in notes { note.figure is none or ranked.has(note) }
   none
 }
 

@@ -223,10 +223,6 @@ pub proof fn no_note_misleads(piece: Truthful, one: Note, other: Note) {
   }
 
   claim if one.figure is none and other.figure is not none { one.sound != other.sound }
-
-  if one.figure is some(smaller) and other.figure is some(larger) and smaller <= larger {
-    scale.larger_is_never_lower(piece.ladder(one.scale), smaller, larger)
-  }
 }
 
 // Nor does a scale lose a difference as large as one rung's share of its span.

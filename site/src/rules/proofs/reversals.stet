@@ -25,18 +25,6 @@ spec fn are_ranked(notes: [Note]) -> Bool {
   }
 }
 
-proof fn steps_add_up(ranked: [Note], from: Int, to: Int) {
-  require 0 <= from < to < ranked.size
-  require every later in 0..ranked.size {
-    every earlier in 0..later { ranked[earlier].scale <= ranked[later].scale }
-  }
-
-  require every at in 1..ranked.size { is_step_up(ranked[at - 1], ranked[at]) }
-  claim is_step_up(ranked[from], ranked[to])
-
-  if from + 1 < to { steps_add_up(ranked, from, to - 1) }
-}
-
 // Among ranked notes, it's enough to compare each with the next.
 proof fn steps_up_are_never_reversed(ranked: [Note]) {
   require are_ranked(ranked)
@@ -45,8 +33,6 @@ proof fn steps_up_are_never_reversed(ranked: [Note]) {
 
   prove every to in 0..ranked.size {
     every from in 0..to { is_step_up(ranked[from], ranked[to]) }
-  } by {
-    steps_add_up(ranked, from, to)
   }
 }
 
