@@ -33,9 +33,13 @@ var selected_id: Int? = none
 var gesture: Gesture? = none
 
 pub live piece: Truthful = {
-  var shown = @saved.value
-  if @gesture is some(drag) { drag.apply(edit shown) }
-  shown
+  if @gesture is some(drag) {
+    var shown = @saved.value
+    drag.apply(edit shown)
+    shown
+  } else {
+    @saved.value
+  }
 }
 
 pub live selected = @selected_id.map(id => @piece.timeline.get(id)) else none
@@ -76,7 +80,8 @@ pub fn attempt(make: fn(edit Piece)) -> Truthful? {
     return none
   }
 
-  reversal = reversals.find(changed) else return changed
+  if Truthful.of(changed) is some(truthful) { return truthful }
+  reversal = reversals.find(changed) else panic("only a reversal makes a piece untruthful")
   toasts.show(reversal.excuse(changed), kind: :warning, duration: 15s)
   none
 }
