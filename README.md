@@ -99,8 +99,8 @@ It opens on a sample, whose island and figures are made up. Press Play.
    in a grid of years. A blank is a missing month, and 0 is zero. It asks about dashes, and about
    points that could mark thousands.
 2. **Arrange the clips.** Drag one to move it, or its right edge to stretch it. Choose it to set its
-   months and scale, or to write a note on a month. Add gaps for narration, and reference notes that
-   teach the listener the scale.
+   months, octave and scale, or to write a note on a month. Add gaps for narration, and reference notes
+   that teach the listener the scale.
 3. **Add the presenter's voice.** Choose a narration, and record its take or open an audio file. Type
    how much to trim from each end.
 4. **Scrub** along the ruler, by pointer or arrow keys. Each month sounds, and its figure lights up.
@@ -121,8 +121,12 @@ names a series, a scale or a track that isn't there.
 **The notes**
 
 - **Within a shared scale, a larger figure never gets a lower pitch.** That's for any two notes on
-  the scale, whatever their clips and tracks. Two figures that are within the scale's range, and at
-  least one step's share of it apart, get different pitches.
+  the scale, whatever their clips, tracks and octaves. Two figures that are within the scale's range,
+  and at least one step's share of it apart, get different pitches. A scale that's played in one octave
+  keeps both rules by itself. One that's played in several is checked on every edit and as it's opened,
+  and that check is proved to find two notes that are out of order if, and only if, there are any.
+- **A clip's tones are exactly twelve semitones up at Higher, and twelve down at Lower,** from where its
+  scale puts them. Reference notes stay where it puts them.
 - **Unless you fix its range, a scale covers every figure that's played on it.** One that's fitted
   runs exactly from the lowest of them to the highest.
 - **A missing month has its own sound.** A month hisses if and only if it has no figure. Every
@@ -135,8 +139,11 @@ names a series, a scale or a track that isn't there.
 **Edits**
 
 - **A stretch, a split, new narration and new reference notes leave every track with the same
-  months,** each as often and in the same order. That includes stretching or shortening narration.
-  Stretching a clip changes only its pace, though it may push others along its track.
+  months,** each as often, in the same order and in the same octave. That includes stretching or
+  shortening narration. Stretching a clip changes only its pace, though it may push others along its
+  track.
+- **Changing a clip's octave changes nothing else.** Nothing moves in time and no scale is retuned, so
+  putting it back gives the piece that there was. A clip that's moved or copied keeps its octave.
 - **Moving or deleting a passage loses no other,** and the others keep their tracks and their order.
   A passage that's moved keeps all its months. Where it lands is only tested.
 - **Two passages never overlap on one track, and narration that's added or copied overlaps nothing
@@ -195,21 +202,29 @@ Everything else is only tested. That includes:
 - that the page passes these functions the piece that's on the screen, and its notes
 - that an edit leaves nothing naming a series, a scale or a track that's gone. That's also checked
   whenever a piece is opened
+- that a clip keeps its octave in a saved piece, what the page and the guide say of it, and which scale a
+  new clip is given
 - the checks for figures that are off a fixed scale, scales that aren't taught, and narration
 - the tally, the dots, the remedies, and that no remedy reorders a track's months
 - that the keys act on the passage that has the focus
 - that what's been typed in a field is saved, however it's left
 - removing a track or a series, the guide, saving, and all that the page draws
 
+The shape of the arrow on a phone's menu of voices was checked in a picture. Only its room is tested.
+
 Nobody has yet tried it by ear, with a real microphone or with a real screen reader.
 
 ## Choices that the brief left open
 
-- **Octaves on a shared scale.** A change is refused if it would give a larger figure a lower pitch than
-  a smaller one on the same scale, give one figure two pitches there, or give one pitch to figures in two octaves. Reference notes and muted
-  tracks count. That goes for any change, such as to an octave, a figure or a scale, and the page names
-  the two notes. Otherwise clips on one scale may be in different octaves. A new clip that would break
-  the rule on the first scale is laid on a scale of its own.
+- **Octaves on a shared scale.** A change is refused if, on one scale, it would give a larger figure a
+  lower pitch than a smaller one, give one figure two pitches, or bring two notes level that would
+  otherwise be an octave or two apart. Reference notes and muted tracks count. That goes for any change,
+  such as to an octave, a figure or a scale, and the page names the two notes. Otherwise clips on one
+  scale may be in different octaves. A new clip that would break the rule on the first scale is laid on
+  a scale of its own.
+- A clip is drawn with the same shape in every octave, and an arrow by its title. A scale's key names its
+  end notes in each octave that it's played in. In the very highest notes, an overtone that the sample
+  rate can't carry is left out.
 - **The checks are rules of thumb,** and not measurements of hearing. A change is audible from a
   semitone on the radio, and from 30 cents on headphones. It matters from a percentage that you
   choose, and any change from zero matters.
