@@ -47,17 +47,23 @@
   align-items: center;
   min-width: 16px;
   height: 16px;
-  margin-inline: 4px -3px;
+  margin-inline: -3px 4px;
   overflow: hidden;
+  color: var(--hue);
+  font-size: 0.7rem;
+}
+
+.octave :global(svg) {
+  width: 16px;
+  height: 16px;
+  padding: 2px;
   border-radius: 4px;
   background: var(--hue);
   color: var(--deck);
-  font-size: 0.7rem;
-  font-weight: 600;
+  stroke-width: 3;
 }
 
-.octave :global(svg) { width: 16px; height: 16px; padding: 2px; stroke-width: 3; }
-.octave span { padding-inline-end: 4px; }
+.octave span { padding-inline-start: 3px; }
 
 .block-title {
   overflow: hidden;

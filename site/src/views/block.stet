@@ -67,13 +67,13 @@ pub view Block(passage: Passage, span: Int, zoom: Int, on.grab: Grip, on.nudge: 
   >
     if passage.content.scale() is some(scale) {
       <span class="block-head">
+        <span class="block-title">{@title}</span>
         if @octave != :usual {
           <span class="octave">
             <Icon name={if @octave == :higher { icons.arrow_up } else { icons.arrow_down }}/>
             <span>{@octave.label}</span>
           </span>
         }
-        <span class="block-title">{@title}</span>
       </span>
       <Roll notes={@notes} ladder={studio.piece.ladder(scale)} label_time={span / zoom / 25}/>
     } else {
