@@ -1,0 +1,88 @@
+# Reviews
+
+## 8 January 2027, at b3ff21c
+
+I read the code, and drove the built page in Chromium by pointer and keys. I didn't listen to it, or use
+a real microphone or a screen reader. There are four bugs, and the first two lose figures.
+
+These worked: a clip's pitches at Higher, measured in the WAV file, and the same file back at Usual;
+refusing an octave that reverses two figures; takes at both limits of length and at several rates;
+trimming, and recording from a fake microphone; replacing a piece and getting it back, by Undo with a
+second tab open and from its file; the warning for full storage; CSV files with a byte-order mark, totals
+or a repeated month; and the phone's arrow. The largest table took about a second to add, and its WAV
+file 5 seconds.
+
+### Bugs, worst first
+
+Each starts from the sample. None is fixed.
+
+**1. Space, pressed on a month in Figures, erases its figure.**
+
+- Input: click April 2019 (51,700) to hear it, as the panel suggests. Press Space to play on. When nothing
+  plays, click Play or another month.
+- Right answer: the piece plays, and April keeps its figure. Help lists Space as "Play or pause", under
+  "Anywhere".
+- It did: Space opened the cell for editing, with a blank in place of the figure. Leaving it saved April as
+  missing, with no notice, and so did a reload. The guide then says "There's no figure for April 2019".
+  Undo brings it back, but not after a reload.
+
+**2. Pasting an update erases months that aren't in the table.**
+
+- Input: paste revised first quarters, and press "Add to this piece".
+
+      Stay-over visitors,Jan,Feb,Mar
+      2022,39300,48900,57700
+      2023,58000,64300,73600
+
+- Right answer: six figures change. The table has no cell for any other month, not even a blank, and
+  README.md says that a paste "updates the months that the paste covers".
+- It did: April to December 2022 became missing. Likewise, the two rows `2019-03,66400` and
+  `2023-11,43700`, under `Month,Stay-over visitors`, left 5 of the series' 58 figures. The preview counts 9
+  and 55 under "Missing", but nothing says that figures you have will go.
+
+**3. Figures jumps back to the series under the playhead, so the wrong one gets renamed or removed.**
+
+- Input: click the long Stay-over visitors clip, and choose "Cruise passengers" in Figures. Triple-click
+  its name, type "Ships" and press Tab.
+- Right answer: Cruise passengers is renamed, since that's the series that was chosen and clicked.
+- It did: the panel turned back at the first press, and **Stay-over visitors** became "Ships", with no
+  notice. One click on Cruise passengers' Source, "Add to timeline" or Remove just turns the panel back. A
+  second click on the same spot as Remove took Stay-over visitors and its clips, which it did announce.
+  Tab turns the panel back too, so the keyboard can't reach the chosen series from there.
+
+**4. Play doesn't go back to the start of a narration that has tones under it.**
+
+- Input: set the first narration to start at 13 seconds, and give it a take of 4 seconds. Press Listen,
+  Pause at 0:15.3, and then Play.
+- Right answer: it goes on from 0:13. README.md says "Play goes on from the start of the narration that it
+  was paused in, take or no take", and so it does when no tones are under it.
+- It did: it went on from about 0:15.2, in the middle of the take.
+
+### For the owner to decide
+
+I tried each of these. Most are choices or gaps that README.md names.
+
+- **Should the octave work on a scale that's shared or taught?** On the sample as it opens, Higher and Lower
+  are refused for all four clips. On a scale of its own, Cruise passengers can go Higher, but the checks
+  then offer "Put reference notes first", which is refused. With the reference notes added first, the
+  octave is refused. So a listener usually can't be taught a moved clip's figures.
+- **Should a copied clip be able to go back to Usual?** After the ticket's case 5, neither the second part
+  nor its copy can, since each is refused for the other's sake.
+- **Should an octave clear a flag for flattening?** On the ticket's scale, 1,000, 1,000, 1,200 and 1,200 are
+  all C♯4, and flagged. Split after February, with the second part at Higher, they jump to C♯5 and the
+  flag goes. The guide names the octave, but by its "One step is about 1,000", a rise of 200 sounds like
+  one of 12,000.
+- **Should a change of scale in the middle of a series be flagged?** Split 100, 200, 300 and 400 in two, and
+  give the second part its own scale. They play C4, C6, C4 and C6, so the rise from 200 to 300 falls two
+  octaves. The tally says "2 of 2". The guide does say to compare notes only on one scale.
+- **Should a shorter take be able to pull a duet apart?** Stretch the sample's long clip to 18 seconds, so
+  that it runs under the third narration, and give that a take of 2 seconds. The two 2023 clips, which
+  began together, now begin at 28.7 and 30.3 seconds, so different months sound together. The checks flag
+  tones over the narration, but not that.
+- **Should more tables be questioned?** These are accepted, and only the preview's ranges show the misreading:
+  - "Jan-68" is 2068, the month-end date "Jan 31" is January 2031, and the financial year "2010/11" is
+    November 2010.
+  - Under `Month,Air,Sea`, the row `2024-01,41,200` gives 41 and 200.
+- **Should a paste say what it left off the timeline?** Of 40 series of 50 years, 16 were laid, with no notice.
+- **Should a phone show both tracks' figures?** At 390 pixels, the second reading beside Play shows 56,900 as
+  "56" until it's scrolled sideways.
