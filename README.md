@@ -116,15 +116,17 @@ Whatever a drag does can also be done with keys or typed in a field. Press ? for
 
 The proofs are of the functions that work out the notes, edit the timeline, run the checks, and feed
 the speaker and the WAV file. They say nothing about a call that panics, as one would on a piece that
-names a series, a scale or a track that isn't there.
+names a series, a scale or a track that isn't there. Nor do they say that a key or a click makes the
+edit that you meant. REVIEWS.md lists the bugs that are known.
 
 **The notes**
 
 - **Within a shared scale, a larger figure never gets a lower pitch.** That's for any two notes on
   the scale, whatever their clips, tracks and octaves. Two figures that are within the scale's range,
   and at least one step's share of it apart, get different pitches. A scale that's played in one octave
-  keeps both rules by itself. One that's played in several is checked on every edit and as it's opened,
-  and that check is proved to find two notes that are out of order if, and only if, there are any.
+  keeps both rules by itself. One that's played in several is checked on every edit and as it's opened.
+  That check is proved to catch all that *Octaves on a shared scale* forbids below, and nothing else.
+  It keeps the notes in order, but an octave can still make a small change sound large.
 - **A clip's tones are exactly twelve semitones up at Higher, and twelve down at Lower,** from where its
   scale puts them. Reference notes stay where it puts them.
 - **Unless you fix its range, a scale covers every figure that's played on it.** One that's fitted
@@ -143,7 +145,8 @@ names a series, a scale or a track that isn't there.
   shortening narration. Stretching a clip changes only its pace, though it may push others along its
   track.
 - **Changing a clip's octave changes nothing else.** Nothing moves in time and no scale is retuned, so
-  putting it back gives the piece that there was. A clip that's moved or copied keeps its octave.
+  putting it straight back gives the piece that there was. After another edit, such as a copy, putting
+  it back may be refused. A clip that's moved or copied keeps its octave.
 - **Moving or deleting a passage loses no other,** and the others keep their tracks and their order.
   A passage that's moved keeps all its months. Where it lands is only tested.
 - **Two passages never overlap on one track, and narration that's added or copied overlaps nothing
@@ -153,11 +156,12 @@ names a series, a scale or a track that isn't there.
   is only tested.
 - **Adding, trimming or removing a take leaves every track with the same months, in the same order,**
   and every scale with the same pitches. A new or trimmed take's gap is its length, rounded up to a
-  tenth of a second. A new script or a removal leaves the gap alone.
-- **A take is never longer than its gap, or trimmed to under half a second.** That's checked whenever
-  a narration or a take is made or opened, unless it's proved there.
-- **Updating a series changes just the months that the newer table covers.** Finding the series by
-  its name is only tested.
+  tenth of a second. Removing the take, or changing its script, leaves the gap alone.
+- **A take is never longer than its gap, or trimmed to under half a second.** That's proved of
+  trimming, and otherwise checked whenever a narration or a take is made or opened.
+- **Updating a series changes just the months that the newer table covers.** What's proved is that
+  nothing changes before the table's first month or after its last. A month in between that the table
+  leaves out loses its figure (bug 2 in REVIEWS.md). Finding the series by its name is only tested.
 
 **The checks**
 
@@ -165,25 +169,24 @@ names a series, a scale or a track that isn't there.
   latest month that it's flattened against. That it's listed only once, and in order, is only tested.
 - **Two months of a clip that's heard, with only missing months between them, are always flagged**
   if their change matters and their pitches are less than the audience's smallest step apart.
-- **A change that matters is never heard the wrong way round.** On one scale, its pitch either moves
-  by less than that step, or moves the same way as the figure.
-- **Every pair of heard notes that the masking rule describes is found, and no other.** The search
-  needs its notes in order of time, and every caller is proved to give them so.
+- **On one scale, a change that matters is never heard the wrong way round.** Its pitch either moves
+  by less than that step, or moves the same way as the figure. Where a series passes from one scale to
+  another, a rise can sound like a fall, and that isn't flagged.
+- **Every pair of heard notes that mask each other is flagged, and no other.**
 
 These prove that the page applies the rules of thumb below, and not that those match anyone's ears.
 
 **The sound that leaves the page**
 
-- **The player's feed sends each heard note that starts in its stretch once, in order,** with its
-  sound, tick, length, voice, ear and time, as soon as it's asked for the notes up to there. That the
-  player asks in time, and starts a new feed after a pause or an edit, is only tested. So is scrubbing.
-- **The feed gives out each take in its stretch once,** at its time, with just the part that's in the
-  stretch. That the player hands those to the speaker is only tested.
+- **Each heard note that starts in the part you play goes to the speaker once, in order,** with its
+  sound, tick, length, voice, ear and time. That it's sent soon enough, and that playing picks up after
+  a pause or an edit, is only tested. So is scrubbing.
+- **Each take is lined up to play once,** at its time, and cut to the part you play. That it then
+  reaches the speaker is only tested.
 - **The WAV file's samples hold each heard note once,** at its time and in its ear, **and each take
   once,** for all of its trimmed length, from the start of its narration and in both ears. They hold
-  nothing else, and with no takes the notes keep their own level. Its slices follow on with no gap or
-  repeat. Joining them to the header, rounding to 16 bits, and that six tracks don't distort are only
-  tested.
+  nothing else, and with no takes no note is turned down. Putting the samples into the file, rounding
+  them to 16 bits, and that six tracks don't distort are only tested.
 - **The WAV file ends just as the last passage that isn't muted does,** so it cuts off no note or
   narration that's heard. That the guide gives the same length is only tested.
 
@@ -197,8 +200,8 @@ Everything else is only tested. That includes:
 - the refusals of a take that's too long or too quiet, recording, and the two checks on takes. The
   tests speak into a fake microphone, and the browser's own is only tested with silence
 - reading a pasted table, so that the right figure reaches each month, and its two questions
-- what a note sounds like: its frequency, its voice, the hiss and the tick. The tests measure the
-  samples. The browser's real speaker is only tested to play without an error
+- what a note sounds like: its frequency, its loudness, its voice, the hiss and the tick. The tests
+  measure the samples. The browser's real speaker is only tested to play without an error
 - that the page passes these functions the piece that's on the screen, and its notes
 - that an edit leaves nothing naming a series, a scale or a track that's gone. That's also checked
   whenever a piece is opened
