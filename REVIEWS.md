@@ -86,3 +86,88 @@ I tried each of these. Most are choices or gaps that README.md names.
 - **Should a paste say what it left off the timeline?** Of 40 series of 50 years, 16 were laid, with no notice.
 - **Should a phone show both tracks' figures?** At 390 pixels, the second reading beside Play shows 56,900 as
   "56" until it's scrolled sideways.
+
+## 9 January 2027, at cc688ec
+
+I looked where the review above didn't: at editing by keyboard, tables that aren't from a spreadsheet,
+scripts, and the guide. I read the code, and drove the built page in Chromium. I didn't listen to it, or
+use a microphone or a screen reader. There are four more bugs, numbered on from those above.
+
+These worked: figures just under a trillion, of either sign; tables with unsorted months, months along the
+top, or Year and Month columns; typing, pasting and deleting in Figures, and leaving a cell by a click or
+a reload; the lit month staying in view in a grid of 50 years; refusing a bad time; changing a voice while
+it plays; three of the sample's remedies in a row; removing a take, opening a second tab and undoing,
+which gave the same WAV file; and refusing a .piece file that was cut short. About 5,000 random clicks,
+drags and keys raised no error, and each of the three runs had the same timeline after a reload.
+
+### Bugs, worst first
+
+Each starts from the sample. None is fixed.
+
+**5. A table with spaces between its columns loses the thousands of every figure.**
+
+- Input: paste this, as it might come from an email or a PDF, and press "Start a new piece".
+
+      Month Visitors
+      2024-01 12,500
+      2024-02 14,300
+      2024-03 9,800
+
+- Right answer: 12,500, 14,300 and 9,800, or else a refusal, which it gives if February is 34,300.
+- It did: it took them as **500, 300 and 800**, with no question or warning. They play B4, C4 and C6, so
+  the largest figure that was pasted gets the lowest note. The guide says "Its highest is 800 for March
+  2024". The only signs are the preview's "No name" and "300 to 800".
+
+**6. Choosing by keyboard applies each choice on the way, and keeps what those did to the piece.**
+
+- Input: choose the Cruise passengers clip, which is January to December 2023. Tab to "To", and type
+  "Jun 2023" without opening its list.
+- Right answer: January to June 2023, with nothing else moved. README.md and Help offer the keys in place
+  of the pointer, and a blind analyst has only those.
+- It did: "From" changed too, and the clip became **January 2019** to June 2023, which is 54 months and
+  not 6. That pushed Yacht arrivals from 0:39.4 to 0:56.6. Setting "From" right again left it there, 17
+  seconds after its narration.
+- Two more ways to see it:
+  - On the long Stay-over visitors clip, press Down twice and Up twice in "Series". It's the same series
+    again, but 2019 to 2021 have gone from the clip.
+  - Add a track, and move the short Stay-over visitors clip to it by pressing Down twice, on the clip or
+    in "Track". Cruise passengers, on the track between, goes from 0:30.7 to 0:36.4, out of the duet and
+    under the narration. Yacht arrivals moves too. Dragging the clip to Track 3 moves neither.
+
+**7. A long script loses its end, with no notice.**
+
+- Input: put a script of 301 words and 1,729 characters in a narration's Script, all at once, as a paste
+  does. At the page's own 160 words a minute that's 113 seconds, so it fits in a gap or a take.
+- Right answer: it's kept whole, or the page says that it's too long. Neither the page nor README.md gives
+  a limit, and the guide quotes the script as what the narrator says.
+- It did: it kept the first 1,500 characters, ending in the middle of a word, and made the gap 98 seconds
+  to suit those.
+
+**8. S splits another track's clip, when the playhead is in the focused clip's first month.**
+
+- Input: set Cruise passengers to start at 31.7 seconds. Click its January, or put the playhead there by
+  keys and give that clip the focus. Press S.
+- Right answer: no other clip is cut. README.md says that S cuts "in that passage if it's there", and the
+  owner's rule under *Keys* is that a key acts on the focused passage.
+- It did: it cut **Stay-over visitors**, on Track 1, after February, and chose that clip's second part.
+
+### For the owner to decide
+
+I tried each of these.
+
+- **Should an empty track make the tones quieter?** Adding four empty tracks to the sample took its tones'
+  peak in the WAV file from 43% of full scale to 14%, while a take stayed at 90%. Nothing says so.
+- **Should an update be able to withdraw a figure?** With Air and Sea in the piece, the row
+  `2024-03,n/a,7100` under `Month,Air,Sea` changes Sea's March, but Air keeps its old figure. README.md does
+  say that a column with no figures is skipped.
+- **Should the timeline follow an update?** I put reference notes before 100, 200, 3,000 and 400, and then
+  pasted 300 for the mistyped 3,000, with two more months. The notes still play 3,000, which holds the scale
+  wide and flattens two changes. The new months aren't played, and nothing says so.
+- **Should cells that are pasted straight into Figures raise the two questions?** There, a dash becomes
+  missing and 41.200 becomes 41.2 without asking, as if they'd been typed.
+- **May two scales have one name?** Give Yacht arrivals its own scale, and call that "Visitors" too. The
+  guide says to compare notes only on the same scale, and then puts every clip on "Visitors".
+- **Should a held arrow key be one step of Undo?** Each repeat is a step, and 100 are kept. After "Start a
+  new piece", moving a clip just over ten seconds that way put the earlier piece out of Undo's reach.
+- **Should a CSV file that isn't UTF-8 open?** One in Windows-1252 with "Curaçao" in a heading gets "That
+  isn't a CSV file of under 1 MB", though it's three lines long. So does a table in UTF-16.
