@@ -100,3 +100,28 @@ test "each pasted column ends up in a series of its own, and a name means one se
     expect Set.of(piece.series.map(series => series.name)).size == piece.series.size
   }
 }
+
+// The sample's stay-over figures, once this table has been added to it.
+fn stay_over_after(text: Str) -> Series {
+  var piece = sample.piece()
+  add_series(edit piece, paste.read(text))
+  piece.series[0]
+}
+
+test "two corrected rows change those two months, and no other" {
+  var expected = copy sample.piece().series[0]
+  expected.set(2019 * 12 + 2, 66_400)
+  expected.set(2023 * 12 + 10, 43_700)
+  updated = stay_over_after("Month,Stay-over visitors\n2019-03,66400\n2023-11,43700")
+  expect updated.figures.size == 58 and updated == expected
+}
+
+test "a grid of first quarters leaves the rest of each year alone" {
+  before = sample.piece().series[0]
+  updated = stay_over_after(
+    "Stay-over visitors,Jan,Feb,Mar\n2022,39300,48900,57700\n2023,58000,64300,73600"
+  )
+
+  expect updated.figure(2022 * 12 + 3) == 49_100
+  expect before.figures.count((month, known) => updated.figure(month) != known) == 6
+}
