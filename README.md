@@ -56,6 +56,12 @@ length.
   table, pasted or opened from a file. A figure that's typed on the page has a decimal point, and a
   dash there is missing.
 
+**Updates.** Pasting a series whose name is already there updates it. That never changes a month that
+the table has no cell for.
+
+- A blank or "n/a" makes its month missing. But a column with no figures at all is skipped, and so are a
+  grid's empty ends. Write n/a to mark a month at either end of a grid as missing.
+
 **Takes.** A narration may have one recording, called a take, from the microphone or from any audio
 file that the browser can play. No recording is sent anywhere.
 
@@ -159,9 +165,8 @@ edit that you meant. REVIEWS.md lists the bugs that are known.
   tenth of a second. Removing the take, or changing its script, leaves the gap alone.
 - **A take is never longer than its gap, or trimmed to under half a second.** That's proved of
   trimming, and otherwise checked whenever a narration or a take is made or opened.
-- **Updating a series changes just the months that the newer table covers.** What's proved is that
-  nothing changes before the table's first month or after its last. A month in between that the table
-  leaves out loses its figure (bug 2 in REVIEWS.md). Finding the series by its name is only tested.
+- **Updating a series changes just the months that the newer table was found to have a cell for,** and
+  each takes what its cell says. Finding those cells, and the series by its name, is only tested.
 
 **The checks**
 
@@ -250,11 +255,9 @@ Nobody has yet tried it by ear, with a real microphone or with a real screen rea
 - Delete, D, S and R choose the focused passage, as the arrows do, and then act. So a second Delete
   takes nothing more. S cuts at the playhead: in that passage if it's there, or else in the top clip.
 - "Play them in turn" moves the later clip, along with whatever it would pass on its track.
-- Pasting a series whose name is already there updates the months that the paste covers, so a series
-  can't be given another's name. A column with no figures at all is skipped.
-- A grid covers the months from its first cell that isn't empty to its last. Write n/a to mark a month
-  at either end as missing. A grid of seasons, such as November to April, is refused, since either
-  year could name a row.
+- A paste finds the series to update by its name, so a series can't be given another's. A row that stops
+  short has no cells past its end, so an update leaves those months alone.
+- A grid of seasons, such as November to April, is refused, since either year could name a row.
 - In a CSV file, a figure with a comma needs quotes. One without them is refused if it makes its row
   longer than the first. Otherwise it can't be told from two figures.
 - Any change to the text in the paste dialog drops its answers, and so does closing it. A dash or a

@@ -6,7 +6,7 @@ import ./piece { Piece, max_tracks }
 import ./pitch { Octave }
 import ./reversals
 import ./scale { Scale }
-import ./series { Series }
+import ./series { Pasted, Series }
 import ./takes { Take }
 import ./track { Track, Voice }
 
@@ -17,17 +17,18 @@ const longest_new_clip = 20_000
 
 fn next_id(ids: [Int]) -> Int { (ids.max() else 0) + 1 }
 
-// A series whose name is already there updates that one, for the months that it covers. A new one
-// is also laid at the end of the timeline, if there's room.
-pub fn add_series(edit piece: Piece, pasted: [Series]) {
-  for series in pasted {
+// A series whose name is already there updates that one, for the months that it has cells for. A
+// new one is also laid at the end of the timeline, if there's room.
+pub fn add_series(edit piece: Piece, pasted: [Pasted]) {
+  for column in pasted {
+    series = column.series
     if edit piece.series.first_where(other => other.name == series.name) is some(known) {
-      known.update(series)
+      known.update(column)
       continue
     }
 
     id = next_id(piece.series.map(other => other.id))
-    taken = piece.series.map(other => other.name) + pasted.map(other => other.name)
+    taken = piece.series.map(other => other.name) + pasted.map(other => other.series.name)
     name = if series.name.is_empty() { spare_name(taken, id) } else { series.name }
     piece.series.push(Series { ..series, id, name })
     laid = append_clip(edit piece, id)

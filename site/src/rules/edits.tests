@@ -90,7 +90,7 @@ test "each pasted column ends up in a series of its own, and a name means one se
         pasted = paste.read(text)
         add_series(edit piece, pasted)
         for column in pasted {
-          expect piece.series.count(series => series.figures == column.figures) == 1
+          expect piece.series.count(series => series.figures == column.series.figures) == 1
         }
       }
       :rename(id, to) => _ = rename_series(edit piece, id, "Series {to}")
@@ -124,4 +124,14 @@ test "a grid of first quarters leaves the rest of each year alone" {
 
   expect updated.figure(2022 * 12 + 3) == 49_100
   expect before.figures.count((month, known) => updated.figure(month) != known) == 6
+}
+
+test "a row that stops short, a grid's empty ends and a column with no figures change nothing" {
+  text = each(
+    "Month,Stay-over visitors\n2023-01,57900\n2023-02",
+    "Stay-over visitors,Jan,Feb,Mar\n2023,,64200,",
+    "Month,Stay-over visitors,Yacht arrivals\n2023-01,n/a,3500\n2023-02,,3800",
+  )
+
+  expect stay_over_after(text) == sample.piece().series[0]
 }

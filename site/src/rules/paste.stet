@@ -3,7 +3,7 @@
 import csv
 import ./figure { Figure, Points }
 import ./month { Month }
-import ./series { Series }
+import ./series { Pasted, Series }
 
 pub const max_years = 50
 pub const max_series = 40
@@ -12,6 +12,10 @@ pub const max_series = 40
 pub data Unreadable { reason: Text }
 
 type Rows = List<List<Text>>
+
+// What fills out a row that stops short. It reads as a blank, but can be told from one, since the
+// cells that were written are trimmed.
+const no_cell = " "
 
 // One cell that should hold a figure.
 data Entry { month: Month, cell: Text }
@@ -31,7 +35,7 @@ pub table Dashes | label: Str {
 // What only the person who pasted a table can say of it.
 pub data Answers { dashes: Dashes? = none, points: Points? = none }
 
-pub fn read(text: Str, answers: Answers = Answers {}) -> List<Series> {
+pub fn read(text: Str, answers: Answers = Answers {}) -> List<Pasted> {
   Table.of(text).series(answers)
 }
 
@@ -74,7 +78,7 @@ fn Table.points(self, answers: Answers) -> Points {
 }
 
 // The series have no ids yet, and one that has no heading has no name.
-pub fn Table.series(self, answers: Answers) -> List<Series> {
+pub fn Table.series(self, answers: Answers) -> List<Pasted> {
   if answers.dashes is none and @has_dashes() {
     fail Unreadable { reason: "Say whether its dashes mean zero or missing." }
   }
@@ -82,10 +86,10 @@ pub fn Table.series(self, answers: Answers) -> List<Series> {
   points = @points(answers)
   if @long_rows.first_where(row => has_cut_figure(row, points)) is some(row) { fail too_long(row) }
 
-  var found = List<Series>()
+  var found = List<Pasted>()
   for column in @columns {
     if column.entries.all(entry => is_missing(entry.cell, answers.dashes)) { continue }
-    if not column.name.is_empty() and found.any(other => other.name == column.name) {
+    if not column.name.is_empty() and found.any(other => other.series.name == column.name) {
       fail Unreadable { reason: "Two series are called “{column.name}”." }
     }
 
@@ -94,7 +98,7 @@ pub fn Table.series(self, answers: Answers) -> List<Series> {
     }
 
     series = gather(column, answers.dashes, points)
-    found.push(if @is_grid { trimmed(series, column.entries) } else { series })
+    found.push(with_cells(if @is_grid { trimmed(series, column.entries) } else { series }, column))
   }
 
   if found.is_empty() { fail no_figures() }
@@ -131,7 +135,7 @@ fn read_rows(text: Str) -> (Rows, Rows) {
     if extra.any(cell => not cell.is_empty()) { fail too_long(row) }
     if separator == ',' and not extra.is_empty() { long_rows.push(row) }
     row.truncate(width)
-    row.grow_by(width - row.size, "")
+    row.grow_by(width - row.size, no_cell)
   }
 
   (rows, long_rows)
@@ -216,8 +220,13 @@ fn read_year_grid(rows: Rows) -> Column {
 
 // A grid has empty cells for the rest of its first and last years, which aren't missing months.
 fn trimmed(series: Series, entries: [Entry]) -> Series {
-  months = entries.filter(entry => not entry.cell.is_empty()).map(entry => entry.month)
+  months = entries.filter(entry => not entry.cell.is_blank()).map(entry => entry.month)
   Series { ..series, first: months.min() else series.first, last: months.max() else series.last }
+}
+
+fn with_cells(series: Series, column: Column) -> Pasted {
+  months = column.entries.filter(entry => entry.cell != no_cell).map(entry => entry.month)
+  Pasted { series, cells: Set.of(months.filter(when => series.first <= when <= series.last)) }
 }
 
 // A row of figures isn't one just because its month can't be read, as with "Jan 2024*".

@@ -1,8 +1,12 @@
 import ./figure { Figure }
 
+fn series_in(text: Str, answers: Answers) -> List<Series> {
+  read(text, answers: answers).map(pasted => pasted.series)
+}
+
 // Each series as "name, first month: figures", with a dash for a month that's missing.
 fn summary(text: Str, answers: Answers = Answers {}) -> List<Text> {
-  read(text, answers: answers).map(series => {
+  series_in(text, answers).map(series => {
     cells = List.filled_by(series.month_count(), at => {
       series.figure(series.first + at).map(known => figure.write(known)) else "-"
     })
@@ -60,7 +64,7 @@ test "every figure and every gap reads back" (head: Figure, rest: List<Figure?>)
     text.add("\n{month.name(2000 * 12 + 1 + at)}\t{cell.map(known => figure.write(known)) else ""}")
   }
 
-  [series] = read(text, answers: as_decimals) else panic("there's one column")
+  [series] = series_in(text, as_decimals) else panic("there's one column")
   expect series.month_count() == rest.size + 1
   for at, cell in rest { expect series.figure(series.first + 1 + at) == cell }
 }
@@ -267,7 +271,7 @@ test "every figure that's written the Dutch way reads back" (figures: List<Figur
     text.add("\n{month.name(2000 * 12 + 1 + at)};{dutch}")
   }
 
-  [series] = read(text, answers: as_thousands) else panic("there's one column")
+  [series] = series_in(text, as_thousands) else panic("there's one column")
   for at, known in figures { expect series.figure(series.first + 1 + at) == known }
 }
 

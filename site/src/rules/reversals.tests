@@ -3,9 +3,9 @@ import ./edits
 import ./figure { Figure, Thousandths }
 import ./helpers { content_of, empty_piece, lay, masked_piece }
 import ./passage { Reference }
+import ./paste
 import ./pitch { Octave }
 import ./scale { Scale, Tuning }
-import ./series { Series }
 
 // Air is at Usual and Sea is at Higher, on one scale where a semitone is 1.
 fn sharing(air: List<Figure?>, sea: List<Figure?>) -> Piece {
@@ -61,7 +61,7 @@ test "a new clip is at Usual, and gets its own scale only if the first would mis
 test "a pasted series that doesn't fit leaves no scale behind" {
   var made = masked_piece(air: :higher)
   _ = lay(edit made, "Late", [none], start: 599_500)
-  edits.add_series(edit made, [Series { ..made.series[1], name: "Yachts" }])
+  edits.add_series(edit made, paste.read("Yachts,Jan,Feb,Mar,Apr\n2024,1000,7000,20000,24000"))
   expect (made.series.size, made.scales.size, made.timeline.passages.size) == (4, 2, 3)
 }
 

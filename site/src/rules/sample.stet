@@ -45,7 +45,7 @@ pub fn piece() -> Piece {
   }
 
   for text in [stay_over, cruise, yachts] {
-    var series = paste.read(text)[0] catch _ { panic("the sample can be read") }
+    var series = paste.read(text)[0].series catch _ { panic("the sample can be read") }
     series.id = made.series.size + 1
     series.source = "Made-up figures for an imaginary island"
     made.series.push(series)

@@ -34,16 +34,20 @@ pub fn Series.set(edit self, month: Month, figure: Figure?) {
   }
 }
 
-// Takes the newer table's word for each month that it covers, even if that's a blank.
-pub fn Series.update(edit self, newer: Series) {
+// A series as one table gives it. `cells` are the months that the table has a cell for, even a
+// blank one, and it says nothing of any other.
+pub data Pasted { series: Series, cells: Set<Month> }
+
+// Takes the newer table's word for each month that it has a cell for.
+pub fn Series.update(edit self, newer: Pasted) {
   claim every month: Month {
     @figure(month)
-      == if newer.first <= month <= newer.last { newer.figure(month) } else { old @figure(month) }
+      == if newer.cells.has(month) { newer.series.figure(month) } else { old @figure(month) }
   }
 
-  for month in newer.first..=newer.last { @set(month, newer.figure(month)) }
-  @first = min(@first, newer.first)
-  @last = max(@last, newer.last)
+  for month in newer.cells { @set(month, newer.series.figure(month)) }
+  @first = min(@first, newer.series.first)
+  @last = max(@last, newer.series.last)
 }
 
 pub fn Series.set_note(edit self, month: Month, text: Str) {

@@ -10,7 +10,7 @@ import ../rules/figure { Points }
 import ../rules/month
 import ../rules/paste { Answers, Dashes, Table }
 import ../rules/piece { Piece }
-import ../rules/series { Series }
+import ../rules/series { Pasted, Series }
 import ../state/player
 import ../state/studio
 
@@ -20,7 +20,7 @@ const example =
 const largest_file = 1_000_000
 
 type Layout = table(Table) | problem(Text)
-type Reading = found(List<Series>) | problem(Text)
+type Reading = found(List<Pasted>) | problem(Text)
 
 fn lay_out(text: Str) -> Layout {
   laid = Table.of(text) catch e { return :problem(e.reason) }
@@ -171,8 +171,8 @@ fn summarize(place: Int, series: Series, piece: Piece) -> Summary {
   }
 }
 
-view Preview(found: List<Series>) {
-  live rows = List.filled_by(found.size, at => summarize(at, found[at], studio.piece))
+view Preview(found: List<Pasted>) {
+  live rows = List.filled_by(found.size, at => summarize(at, found[at].series, studio.piece))
   live columns = [
     ("name", "Series"), ("months", "Months"), ("range", "Figures"), ("missing", "Missing"),
     ("zeros", "Zeros"),
