@@ -61,6 +61,7 @@ the table has no cell for.
 
 - A blank or "n/a" makes its month missing. But a column with no figures at all is skipped, and so are a
   grid's empty ends. Write n/a to mark a month at either end of a grid as missing.
+- The preview says how many of your figures would become missing, if any would.
 
 **Takes.** A narration may have one recording, called a take, from the microphone or from any audio
 file that the browser can play. No recording is sent anywhere.

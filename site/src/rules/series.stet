@@ -38,6 +38,8 @@ pub fn Series.set(edit self, month: Month, figure: Figure?) {
 // blank one, and it says nothing of any other.
 pub data Pasted { series: Series, cells: Set<Month> }
 
+pub fn Pasted.blank_count(self) -> Int { @cells.size - @series.figures.size }
+
 // Takes the newer table's word for each month that it has a cell for.
 pub fn Series.update(edit self, newer: Pasted) {
   claim every month: Month {
@@ -48,6 +50,11 @@ pub fn Series.update(edit self, newer: Pasted) {
   for month in newer.cells { @set(month, newer.series.figure(month)) }
   @first = min(@first, newer.series.first)
   @last = max(@last, newer.series.last)
+}
+
+// How many of its figures that update would make missing.
+pub fn Series.count_erased_by(self, newer: Pasted) -> Int {
+  @figures.count((month, _) => newer.cells.has(month) and newer.series.figure(month) is none)
 }
 
 pub fn Series.set_note(edit self, month: Month, text: Str) {

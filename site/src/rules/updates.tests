@@ -88,4 +88,9 @@ test "an update changes the months that its table has a cell for, and no other" 
 
     expect piece.series[0].figure(when) == expected
   }
+
+  // The preview gives these two counts.
+  expect before.count_erased_by(pasted[0])
+    == before.figures.count((when, _) => piece.series[0].figure(when) is none)
+  expect pasted[0].blank_count() == cells.count(cell => figure.read(cell.text) is none)
 }

@@ -34,6 +34,10 @@ fn read(layout: Layout, answers: Answers) -> Reading {
   }
 }
 
+fn updated_by(pasted: Pasted, piece: Piece) -> read Series? {
+  piece.series.first_where(series => series.name == pasted.series.name)
+}
+
 pub view PasteDialog(edit text: Text, on.close) {
   // These are for one table, so they're dropped whenever the text changes.
   var answers = Answers {}
@@ -41,6 +45,8 @@ pub view PasteDialog(edit text: Text, on.close) {
   live layout = lay_out(@text)
   live reading = read(@layout, @answers)
   live found = if @reading is :found(series) { series } else { [] }
+  live erased =
+    @found.sum(pasted => updated_by(pasted, studio.piece)?.count_erased_by(pasted) else 0)
 
   action open(file: File) {
     restart if running
@@ -96,6 +102,10 @@ pub view PasteDialog(edit text: Text, on.close) {
       <div role="status">
         if @reading is :problem(reason) and not @text.is_blank() {
           <p class="alert warning">{reason}</p>
+        } else if @erased > 0 {
+          <p class="alert warning">
+            "{@erased.with_noun("figure", "figures")} would become missing if you add this to the piece."
+          </p>
         }
       </div>
       if not @found.is_empty() { <Preview found={@found}/> }
@@ -154,29 +164,43 @@ view Questions(laid: Table, edit answers: Answers) {
   }
 }
 
-data Summary { place: Int, name: Text, months: Text, range: Text, missing: Int, zeros: Int }
+data Summary { place: Int, name: Text, months: Text, range: Text, missing: Text, zeros: Int }
 pub Summary is fields.Fields
 
-fn summarize(place: Int, series: Series, piece: Piece) -> Summary {
+fn summarize(place: Int, pasted: Pasted, piece: Piece) -> Summary {
+  series = pasted.series
   figures = series.figures.values()
-  is_update = piece.series.any(other => other.name == series.name)
+  is_update = updated_by(pasted, piece) is not none
+  (blanks, missing) = (pasted.blank_count(), series.missing_count())
   name = if series.name.is_empty() { "No name" } else { series.name }
   Summary {
     place,
     name: if is_update { "{name} (updates the one you have)" } else { name },
     months: "{month.short_name(series.first)} to {month.short_name(series.last)}",
     range: "{figure.write(figures.min() else 0)} to {figure.write(figures.max() else 0)}",
-    missing: series.missing_count(),
+    // The months that a table leaves out are missing only from a new series.
+    missing: if is_update and blanks != missing {
+      "{blanks} ({missing} in a new piece)"
+    } else {
+      "{missing}"
+    },
     zeros: figures.count(it => it == 0),
   }
 }
 
 view Preview(found: List<Pasted>) {
-  live rows = List.filled_by(found.size, at => summarize(at, found[at].series, studio.piece))
+  live rows = List.filled_by(found.size, at => summarize(at, found[at], studio.piece))
   live columns = [
     ("name", "Series"), ("months", "Months"), ("range", "Figures"), ("missing", "Missing"),
     ("zeros", "Zeros"),
-  ].map(((field, label)) => data_table.column(field, label, sortable: false))
+  ].map(
+    ((field, label)) => data_table.column(
+      field,
+      label,
+      sortable: false,
+      numeric: field is "missing" | "zeros",
+    )
+  )
   live table =
     data_table.table(@rows, row => "{row.place}", @columns, data_table.Query { page_size: 50 })
 

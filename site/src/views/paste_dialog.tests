@@ -1,6 +1,7 @@
 import test_tabs { BrowserTab, css, open_tab, wait }
 import ../browsing { FakeSpeaker, played, saved }
 import ../rules/clip { Sound }
+import ../rules/figure { Figure }
 import ../state/speaker { Speaker }
 
 with test_tabs, Speaker = FakeSpeaker {}
@@ -73,6 +74,51 @@ fn is_held(tab: BrowserTab) -> Bool {
   tab.count(css("dialog td")) == 0
     and tab.is_disabled("Add to this piece")
     and tab.is_disabled("Start a new piece")
+}
+
+test "an update that takes no figure away doesn't say that it would" {
+  (text, missing) = each(
+    ("Month,Stay-over visitors\n2019-03,66400\n2023-11,43700", "0 (55 in a new piece)"),
+    (
+      "Stay-over visitors,Jan,Feb,Mar\n2022,39300,48900,57700\n2023,58000,64300,73600",
+      "0 (9 in a new piece)",
+    ),
+    ("Month,Stay-over visitors\n2021-08,30200\n2021-09,n/a", "1"),
+  )
+
+  tab = open_paste(text)
+  expect tab.texts(css("dialog td"))[3] == missing and tab.count(css("dialog .alert")) == 0
+  tab.click("Add to this piece")
+  expect saved(tab).series[0].figures.size == 58
+}
+
+const with_blanks = "Month,Stay-over visitors\n2023-01,58000\n2023-02,\n2023-03,n/a\n2023-06,41400"
+
+fn first_half_of_2023(tab: BrowserTab) -> List<Figure?> {
+  series = saved(tab).series[0]
+  List.filled_by(6, at => series.figure(2023 * 12 + at))
+}
+
+test "the preview says how many figures would become missing, and one Undo brings them back" {
+  tab = open_paste(with_blanks)
+  expect tab.texts(css("dialog [role=status] .alert"))
+    == ["2 figures would become missing if you add this to the piece."]
+  expect tab.texts(css("dialog td"))[3] == "2 (4 in a new piece)"
+  tab.click("Add to this piece")
+  expect first_half_of_2023(tab) == [58_000, none, none, 58_400, 42_700, 41_400]
+  tab.click("Undo")
+  expect first_half_of_2023(tab) == [57_900, 64_200, 73_500, 58_400, 42_700, 41_300]
+}
+
+test "in a new piece, the months that a table leaves out are missing" {
+  tab = open_paste(with_blanks)
+  tab.click("Start a new piece")
+  expect first_half_of_2023(tab) == [58_000, none, none, none, none, 41_400]
+}
+
+test "the figures that would become missing are counted over every series" {
+  tab = open_paste("Month,Yacht arrivals,New,Cruise passengers\n2023-01,1,,\n2023-02,,2,3")
+  expect tab.has_text(css("dialog .alert"), "2 figures would become missing")
 }
 
 const summer = "Month\tSea\n2024-05\t14,000\n2024-06\t-\n2024-07\t0\n2024-08\tn/a"
