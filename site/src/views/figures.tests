@@ -1,4 +1,4 @@
-import test_tabs { css, wait }
+import test_tabs { BrowserTab, css, open_tab, wait }
 import ../browsing { FakeSpeaker, enter, open_with, played }
 import ../rules/figure
 import ../rules/helpers { empty_piece, lay }
@@ -96,4 +96,30 @@ test "each month opens for editing with its own figure" {
     expect tab.value(css(".years input")) == "{number}"
     tab.press("escape")
   }
+}
+
+// As the page has it after a reload.
+fn april_2019(tab: BrowserTab) -> Text {
+  tab.reload()
+  tab.texts(css(".figure"))[3]
+}
+
+test "Space on a month plays and pauses, and typing and Delete still change it" {
+  set_time_limit(2m)
+  tab = open_tab("/")
+  tab.set_frame_rate(10)
+  tab.click(css(".figure", text: "51,700"))
+  tab.press("space")
+  expect tab.is_visible("Pause")
+  tab.press("space")
+  expect tab.is_visible("Play")
+  tab.click(css(".figure", text: "38,200"))
+  expect april_2019(tab) == "51,700"
+
+  tab.click(css(".figure", text: "51,700"))
+  for key in ["5", "1", "space", "8", "0", "0", "enter"] { tab.press(key) }
+  expect tab.is_visible("Play") and april_2019(tab) == "51,800"
+  tab.click(css(".figure", text: "51,800"))
+  tab.press("delete")
+  expect april_2019(tab) == "missing"
 }
