@@ -1,5 +1,5 @@
 import test_tabs { BrowserTab, css, open_tab, wait }
-import ../browsing { FakeSpeaker, enter, open_with, played }
+import ../browsing { FakeSpeaker, enter, open_with, played, saved }
 import ../rules/figure
 import ../rules/helpers { empty_piece, lay }
 import ../rules/piece { Piece }
@@ -122,4 +122,25 @@ test "Space on a month plays and pauses, and typing and Delete still change it" 
   tab.click(css(".figure", text: "51,800"))
   tab.press("delete")
   expect april_2019(tab) == "missing"
+}
+
+test "no key on a month changes the piece, unless it types a figure or a mark, or deletes" {
+  set_time_limit(4m)
+  held = each("", "shift+", "ctrl+", "alt+")
+  moves: List<Text> = ["up", "down", "left", "right", "home", "end", "pageup", "pagedown", "tab"]
+  tab = open_with(duet())
+  var harmful = List<Text>()
+  for key in (moves + ["space", "enter", "escape", "f2", "?", "s", "d"]).map(it => held + it) {
+    // Alt with these leaves the page.
+    if key is "alt+left" | "alt+right" | "alt+home" { continue }
+    tab.click(css(".figure", text: "12"))
+    tab.press(key)
+    tab.click(css(".chip-button", text: "Air"))
+    if saved(tab) != duet() {
+      harmful.push(key)
+      tab.click("Undo")
+    }
+  }
+
+  expect harmful == []
 }
