@@ -39,7 +39,8 @@ two clash, the brief is kept, as *Octaves on a shared scale* says below. That ha
   describes a clip's largest and names every flattened month, with neighbors run together.
 
 **Keys.** When a passage has the focus, every key that acts on the chosen passage acts on the focused
-one. The buttons act on the chosen one.
+one. The buttons act on the chosen one. On a month in Figures that isn't being edited, Space plays or
+pauses, and changes nothing.
 
 **Length.** The WAV file, and the length that the guide gives, end with the last passage that isn't
 on a muted track. Narration counts, and nothing that's heard is cut off. The timeline keeps its full

@@ -1,4 +1,5 @@
 // One series as a grid of years by months. Its cells light up as they sound, and can be edited.
+import browser
 import fields
 import page
 import extra/data_table
@@ -124,8 +125,19 @@ pub view YearGrid(series: Series, is_short: Bool) {
     player.seek_month(series.id, month.of(@first_year + cell.line, cell.column) else return)
   }
 
+  // The grid would take a space for the start of an edit, which leaves the month blank. So this has
+  // to hear the key first.
+  fn play_on_space(event: KeyboardEvent) {
+    if event.key != " " or @cursor.editing is not none { return }
+    event.stop_propagation()
+    if event.ctrl_key or event.meta_key or event.alt_key { return }
+    event.prevent_default()
+    if not event.repeat { player.toggle() }
+  }
+
   <div
     role="presentation"
+    on.mount={element.on_keydown(key => play_on_space(key), capture: true)}
     on.click={hear_cursor()}
     on.keyup={if event.key.starts_with("Arrow") { hear_cursor() }}
   >
