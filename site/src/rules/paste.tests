@@ -281,3 +281,28 @@ test "points between thousands are asked about in any layout" (sheet: Sheet) {
   expect (Table.of(text).doubtful_figure() is not none) == sheet.cells().any(cell => cell.has(','))
   expect summary(text, answers: as_thousands)[0].ends_with(sheet.truth())
 }
+
+test "a row whose thousands could be part of its month is refused by name" {
+  rows = "2024-01 12,500\n2024-02 14,300\n2024-03 9,800"
+  (text, row) = each(
+    ("Month Visitors\n{rows}", "2024-01 12,500"),
+    ("Month,Visitors\n{rows}", "2024-01 12,500"),
+    ("Jan 12,500\nFeb 14,300", "Jan 12,500"),
+    ("Year,Month,Visitors\n2024,1 12,500", "2024,1 12,500"),
+  )
+
+  expect reason(text)
+    == "The row “{row}” seems to have a space between its month and its figure. Paste the table "
+      + "straight from the spreadsheet, or put tabs between the columns."
+}
+
+test "digits that can't be a figure's thousands are still part of the month" {
+  expect summary("Month,Visitors\n2024-01-31,500\nFebruary 2024,300\nMar-24,800")
+    == ["Visitors, Jan 2024: 500 300 800"]
+  expect summary(each("Jan 24\t12,500", "Jan 24;12,500", "Jan 24,\"12,500\"", "Jan 24,12500"))
+    == [", Jan 2024: 12,500"]
+  expect summary(each("\"Jan 24\",500", "Jan 24, 500")) == [", Jan 2024: 500"]
+  expect summary("Jan 05,500") == [", Jan 2005: 500"]
+  expect summary(",Jan 24,Feb 24\nPier 1,500,600") == ["Pier 1, Jan 2024: 500 600"]
+  expect summary("Air,Jan,Feb\n2024, 12,500") == ["Air, Jan 2024: 12 500"]
+}

@@ -121,6 +121,11 @@ test "the figures that would become missing are counted over every series" {
   expect tab.has_text(css("dialog .alert"), "2 figures would become missing")
 }
 
+test "a table with spaces between its columns is refused, and nothing can be added" {
+  tab = open_paste("Month Visitors\n2024-01 12,500\n2024-02 14,300\n2024-03 9,800")
+  expect is_held(tab) and tab.has_text(css("dialog .alert"), "The row “2024-01 12,500”")
+}
+
 const summer = "Month\tSea\n2024-05\t14,000\n2024-06\t-\n2024-07\t0\n2024-08\tn/a"
 
 test "a dash is asked about, and sounds as the answer says" {
