@@ -306,3 +306,40 @@ test "digits that can't be a figure's thousands are still part of the month" {
   expect summary(",Jan 24,Feb 24\nPier 1,500,600") == ["Pier 1, Jan 2024: 500 600"]
   expect summary("Air,Jan,Feb\n2024, 12,500") == ["Air, Jan 2024: 12 500"]
 }
+
+type Spelling = numbers | slash | name | short_year | no_year
+type Thousands = Int where -40 <= it <= 1200 and it != 0
+type Ones = Int where 0 <= it <= 999
+type Amounts = List<(Thousands, Ones)> where 1 <= it.size <= 3
+
+fn spelled(when: Month, spelling: Spelling) -> Text {
+  (year, number) = (month.year(when), (when % 12 + 1).zero_pad(2))
+  match spelling {
+    :numbers => "{year}-{number}"
+    :slash => "{year}/{number}"
+    :name => month.name(when)
+    :short_year => "{month.names[when % 12]} {year % 100}"
+    :no_year => month.names[when % 12]
+  }
+}
+
+test "a table with spaces between its columns never loses a figure's thousands" (
+  amounts: Amounts,
+  spelling: Spelling,
+  has_second_series: Bool,
+) {
+  var text = Text(each("", "Month Visitors\n", "Month,Visitors\n"))
+  gap = each(" ", "   ", "\u{a0}")
+  cells = amounts.map(((thousands, ones)) => "{thousands.with_commas()},{ones.zero_pad(3)}")
+  for at, cell in cells {
+    more = if has_second_series { "{gap}80" } else { "" }
+    text.add("{spelled(2024 * 12 + at, spelling)}{gap}{cell}{more}\n")
+  }
+
+  found = summary(text) catch e {
+    expect e.reason.contains(cells[0]) and e.reason.ends_with("put tabs between the columns.")
+    return
+  }
+
+  expect found[0].ends_with("Jan 2024: {cells.join(" ")}")
+}
