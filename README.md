@@ -64,6 +64,12 @@ the table has no cell for.
   grid's empty ends. Write n/a to mark a month at either end of a grid as missing.
 - The preview says how many of your figures would become missing, if any would.
 
+**Spaces between columns.** A table's columns need tabs, commas or semicolons between them, and spaces
+won't do. If the digits after a space at the end of a month's cell could be the thousands of the figure
+after its comma, as in `2024-01 12,500`, the table is refused. The page names the row, and says to paste
+from the spreadsheet or put tabs between the columns. So `Jan 24,500` is refused too, even if it meant
+500 for January 2024. Write `Jan-24,500` or `Jan 2024,500`.
+
 **Takes.** A narration may have one recording, called a take, from the microphone or from any audio
 file that the browser can play. No recording is sent anywhere.
 

@@ -121,6 +121,10 @@ fn separator_of(text: Str) -> csv.Separator {
 // rows as they were written.
 fn read_rows(text: Str) -> (Rows, Rows) {
   separator = separator_of(text)
+  if separator == ',' and text.lines().first_where(has_thousands_in_its_month) is some(line) {
+    fail spaced(line.trim())
+  }
+
   cells = csv.rows(text, separator) catch e {
     fail Unreadable { reason: "A quote mark is out of place on line {e.line}." }
   }
@@ -149,6 +153,21 @@ fn has_cut_figure(row: [Text], points: Points) -> Bool {
   }
 
   false
+}
+
+// A line such as `2024-01 12,500` would be cut at its comma, and give 500 for the 12th of January.
+// It's looked at as it was written, since quotes or a space after the comma leave no doubt.
+fn has_thousands_in_its_month(line: Str) -> Bool {
+  cells = (line.strip_prefix("\u{feff}") else line).split(',').list()
+
+  // The year may have a column of its own.
+  at = if month.read_year(cells[0].trim()) is none { 0 } else { 1 }
+  rest = cells.get(at + 1) else return false
+  (start, some(digits)) = cells[at].trim_start().cut_last(' ') else return false
+  is_month = month.read(cells[..=at].join(" ")) is not none
+    or month.read(start) is not none
+    or month.read_name(start.trim()) is not none
+  is_month and figure.read("{digits},{rest.cut(' ').0}") is not none
 }
 
 // A line of words above the table, such as its title.
@@ -291,6 +310,12 @@ fn gather(column: Column, dashes: Dashes?, points: Points) -> Series {
 fn too_long(row: [Text]) -> Unreadable {
   reason = "The row for “{row[0]}” has more cells than the first row. "
     + "If its figures have commas, paste them straight from the spreadsheet."
+  Unreadable { reason }
+}
+
+fn spaced(line: Str) -> Unreadable {
+  reason = "The row “{line}” seems to have a space between its month and its figure. "
+    + "Paste the table straight from the spreadsheet, or put tabs between the columns."
   Unreadable { reason }
 }
 

@@ -328,7 +328,7 @@ test "a table with spaces between its columns never loses a figure's thousands" 
   spelling: Spelling,
   has_second_series: Bool,
 ) {
-  var text = Text(each("", "Month Visitors\n", "Month,Visitors\n"))
+  var text = Text(each("", "\u{feff}", "Month Visitors\n", "Month,Visitors\n"))
   gap = each(" ", "   ", "\u{a0}")
   cells = amounts.map(((thousands, ones)) => "{thousands.with_commas()},{ones.zero_pad(3)}")
   for at, cell in cells {
@@ -336,10 +336,5 @@ test "a table with spaces between its columns never loses a figure's thousands" 
     text.add("{spelled(2024 * 12 + at, spelling)}{gap}{cell}{more}\n")
   }
 
-  found = summary(text) catch e {
-    expect e.reason.contains(cells[0]) and e.reason.ends_with("put tabs between the columns.")
-    return
-  }
-
-  expect found[0].ends_with("Jan 2024: {cells.join(" ")}")
+  expect reason(text).contains(cells[0]) and reason(text).ends_with("put tabs between the columns.")
 }
