@@ -144,3 +144,20 @@ test "no key on a month changes the piece, unless it types a figure or a mark, o
 
   expect harmful == []
 }
+
+fn names(tab: BrowserTab) -> List<Text> { tab.texts(css(".chip-button")) }
+
+test "the series that was chosen is the one that's renamed and removed" {
+  set_time_limit(2m)
+  tab = open_tab("/")
+  tab.click(css("#passage-4"))
+  tab.click(css(".chip-button", text: "Cruise passengers"))
+  tab.click(css("input.name"))
+  tab.type(css("input.name"), "Ships")
+  tab.press("tab")
+  expect names(tab) == ["Stay-over visitors", "Ships", "Yacht arrivals"]
+  expect tab.is_focused("Source of Ships")
+  if each(true, false) { tab.click("Remove Ships") } else { tab.double_click("Remove Ships") }
+  expect names(tab) == ["Stay-over visitors", "Yacht arrivals"]
+  expect saved(tab).timeline.passages.size == 8
+}
