@@ -161,3 +161,78 @@ test "the series that was chosen is the one that's renamed and removed" {
   expect names(tab) == ["Stay-over visitors", "Yacht arrivals"]
   expect saved(tab).timeline.passages.size == 8
 }
+
+fn on_show(tab: BrowserTab) -> List<Text> { tab.texts(css(".chip-button[aria-pressed=true]")) }
+
+// The playhead is in Air, and Sea is chosen.
+fn open_on_sea() -> BrowserTab {
+  tab = open_with(duet())
+  tab.click(css(".chip-button", text: "Sea"))
+  tab
+}
+
+type Move = tab | shift_tab | name | source | month | heading | add_to_timeline | elsewhere
+type Moves = List<Move> where it.size <= 10
+
+test "while nothing plays, the chosen series stays shown wherever the focus goes" (moves: Moves) {
+  set_time_limit(2m)
+  tab = open_on_sea()
+  for move in moves + Move.all.list() {
+    match move {
+      :tab => tab.press("tab")
+      :shift_tab => tab.press("shift+tab")
+      :name => tab.click("Name of Sea")
+      :source => tab.click("Source of Sea")
+      :month => tab.click(css(".figure", text: "4"))
+      :heading => tab.click(css("h2", text: "Figures"))
+      :add_to_timeline => tab.click("Add to timeline: Sea")
+      :elsewhere => tab.click("Title of the piece")
+    }
+
+    expect on_show(tab) == ["Sea"]
+  }
+}
+
+type Sounding = play | space | key | ruler | finger | clip
+
+test "playing and scrubbing turn the panel back, even within the series that was sounding" {
+  set_time_limit(2m)
+  tab = open_on_sea()
+  match each(Sounding.all) {
+    :play => tab.click("Play")
+    :space => tab.press_in(css(".years [tabindex='0']"), "space")
+    :key => tab.press_in("Playhead", "home")
+    :ruler => {
+      tab.point_at("Playhead", 5.0, 5.0)
+      tab.pointer_down()
+    }
+    :finger => tab.finger_down("Playhead", 5.0, 5.0)
+    :clip => {
+      tab.point_at(css("#passage-1"), 10.0, 40.0)
+      tab.pointer_down()
+      tab.pointer_up()
+    }
+  }
+
+  expect on_show(tab) == ["Air"]
+}
+
+test "while it plays, the panel waits for as long as one of its fields has the focus" {
+  tab = open_with(duet())
+  tab.click("Play")
+  tab.click(css(".chip-button", text: "Sea"))
+  tab.click("Name of Sea")
+  tab.press("tab")
+  wait(1200ms)
+  expect tab.is_focused("Source of Sea") and on_show(tab) == ["Sea"]
+  tab.press("tab")
+  wait(100ms)
+  expect on_show(tab) == ["Air", "Sea"]
+}
+
+test "an edit that puts another series under the playhead turns the panel" {
+  tab = open_with(duet())
+  tab.press_in(css("#passage-1"), "enter")
+  tab.type("Series", "Sea")
+  expect on_show(tab) == ["Sea"]
+}
