@@ -42,6 +42,9 @@ two clash, the brief is kept, as *Octaves on a shared scale* says below. That ha
 one. The buttons act on the chosen one. On a month in Figures that isn't being edited, Space plays or
 pauses, and changes nothing.
 
+**Figures.** While nothing plays, the series that you chose stays shown, wherever you click or Tab in the
+panel. Playing and scrubbing turn it to the series that sound.
+
 **Length.** The WAV file, and the length that the guide gives, end with the last passage that isn't
 on a muted track. Narration counts, and nothing that's heard is cut off. The timeline keeps its full
 length.

@@ -24,6 +24,9 @@ var position = 0
 var run: Run? = none
 var clock: Timing? = none
 
+// How often the playhead has been put somewhere, other than by choosing a month in Figures.
+pub var move_count = 0
+
 pub var reads_narration = true
 pub var has_no_sound = false
 
@@ -127,9 +130,14 @@ pub fn set_reads_narration(is_on: Bool) {
   }
 }
 
+fn place(time: Int) {
+  @position = time.clamp(0, studio.length)
+  @move_count += 1
+}
+
 pub fn move_to(time: Int) {
   pause()
-  @position = time.clamp(0, studio.length)
+  place(time)
 }
 
 // Moves the playhead, and sounds what's there.
@@ -142,14 +150,15 @@ pub fn seek(time: Int) {
 pub fn seek_month(series: Int, month: Month) {
   places = studio.heard.filter(note => note.subject == :month(series, month))
   note = places.min_by(note => (note.start - @playhead).abs()) else return
-  move_to(note.start)
+  pause()
+  @position = note.start
   audition([note])
 }
 
 // A drag sounds a note once as it comes to it, and not again for each pixel.
 pub fn scrub(time: Int) {
   before = copy @sounding
-  @position = time.clamp(0, studio.length)
+  place(time)
   if not @sounding.all(note => before.has(note)) { audition(@sounding) }
 }
 

@@ -11,8 +11,6 @@ import ./legend { Legend }
 import ./year_grid { YearGrid }
 
 var chosen: List<Int> = []
-var has_focus = false
-var is_typing = false
 
 live sounding_series = player.sounding.filter_map(note => note.series())
 
@@ -22,26 +20,39 @@ live shown: List<Series> = {
   if found.is_empty() { all[..min(1, all.size)] } else { found }
 }
 
-// The grids stay put while someone is working in them. Playing moves them on, unless that would
-// take away a field that's being typed in.
-task follow_the_sound {
-  run while not @has_focus or (player.is_playing and not @is_typing)
-  restart on @sounding_series
-
+// Only the sound turns the panel. A move of the focus never does, or the next click or key would
+// land on another series.
+fn turn_to_the_sound() {
   if not @sounding_series.is_empty() { @chosen = @sounding_series }
 }
 
+fn has_focus() -> Bool { not Window.find("#figures:focus-within", "").is_empty() }
+
+task follow_scrubbing {
+  restart on player.move_count
+
+  turn_to_the_sound()
+}
+
+// This waits, if it would take away a field that's being typed in.
+task follow_playing {
+  run while player.is_playing
+  restart on @sounding_series
+
+  while has_focus() and typing.is_in_a_field() { await sleep(100ms) }
+  turn_to_the_sound()
+}
+
+// An edit can put another series under the playhead, but the grids stay put while someone is
+// working in them.
+task follow_edits {
+  restart on @sounding_series
+
+  if not has_focus() { turn_to_the_sound() }
+}
+
 pub view Figures() {
-  <section
-    class="panel"
-    aria-label="Figures"
-    tabindex="-1"
-    on.focusin={
-      @has_focus = true
-      @is_typing = typing.is_in_a_field()
-    }
-    on.focusout={@has_focus = false}
-  >
+  <section id="figures" class="panel" aria-label="Figures" tabindex="-1">
     <header class="row">
       <h2>"Figures"</h2>
       for series in studio.piece.series {

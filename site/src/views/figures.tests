@@ -172,12 +172,13 @@ fn open_on_sea() -> BrowserTab {
 }
 
 type Move = tab | shift_tab | name | source | month | heading | add_to_timeline | elsewhere
-type Moves = List<Move> where it.size <= 10
 
-test "while nothing plays, the chosen series stays shown wherever the focus goes" (moves: Moves) {
-  set_time_limit(2m)
+test "while nothing plays, the chosen series stays shown wherever the focus goes" {
+  set_time_limit(4m)
   tab = open_on_sea()
-  for move in moves + Move.all.list() {
+  walk = List.filled(10, Move.tab) + List.filled(12, Move.shift_tab)
+  pairs = Move.all.flat_map(first => Move.all.flat_map(second => [first, second]))
+  for move in walk + pairs {
     match move {
       :tab => tab.press("tab")
       :shift_tab => tab.press("shift+tab")
