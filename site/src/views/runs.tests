@@ -1,10 +1,15 @@
 // Runs of presses in a menu, or of Up and Down on a passage.
-import test_tabs { BrowserTab, css, open_tab }
+import test_tabs { BrowserTab, css, in_row }
 import ../browsing { FakeSpeaker, open_with, saved }
+import ../rules/edits
+import ../rules/helpers { content_of, empty_piece, january, lay }
 import ../rules/naming
 import ../rules/passage { Passage }
+import ../rules/piece { Piece }
 import ../rules/sample
+import ../rules/scale { Scale }
 import ../state/speaker { Speaker }
+import ../rules/clip { Clip }
 
 with test_tabs, Speaker = FakeSpeaker {}
 
@@ -49,5 +54,102 @@ test "arrowing across a track moves nothing that's on it" {
   expect (moved.track, moved.start) == (3, 30_700)
   for other in sample.piece().timeline.passages {
     expect other.id == moved.id or passage_of(tab, other.id) == other
+  }
+}
+
+// Air is passage 1, and nearly any choice for it trims it, pushes another clip or is refused. It
+// can't join the second scale, or push the clip that ends the third track.
+fn crowd() -> Piece {
+  var piece = empty_piece()
+  for _ in 0..2 { edits.add_track(edit piece) }
+  piece.scales.push(Scale { ..piece.scales[0], id: 2, name: "Taken" })
+  piece.scales.push(Scale { ..piece.scales[0], id: 3, name: "Spare" })
+  _ = lay(edit piece, "Air", [2, 5, 9, 12, 15])
+  piece.timeline.set_content(1, :clip(Clip {
+    series: 1,
+    scale: 1,
+    first: january + 1,
+    last: january + 3,
+    pace: 500,
+  }))
+
+  _ = lay(edit piece, "Sea", [3, 4], track: 2)
+  _ = lay(edit piece, "Yachts", [7], start: 1500)
+  late = lay(edit piece, "Late", List.filled(300, some(8)), track: 3)
+  piece.timeline.set_content(late, content_of(piece, late).stretched(600_000).on_scale(2))
+  edits.set_octave(edit piece, late, :higher)
+  piece
+}
+
+// What a step makes of the piece, which one Undo then has to put back.
+fn after(tab: BrowserTab, step: fn()) -> Piece {
+  step()
+  changed = saved(tab)
+  if changed != crowd() { tab.click("Undo") }
+  expect saved(tab) == crowd() and tab.is_disabled("Undo")
+  tab.focus("Playhead")
+  changed
+}
+
+// Where these keys lead in a list of options.
+fn arrival(keys: Str, options: List<Text>, start: Text) -> Text {
+  var at = options.find(start) else panic("it isn't an option")
+  for key in keys.words() {
+    at = match key {
+      "up" => max(0, at - 1)
+      "down" => min(at + 1, options.size - 1)
+      "home" => 0
+      else => options.size - 1
+    }
+  }
+
+  options[at]
+}
+
+const arrow_runs: List<Text> = [
+  "down down", "down up", "up up down", "down down down", "down down down up up up",
+  "down down down down up", "up up up down down down down",
+]
+
+const tracks: List<Text> = ["Track 1", "Track 2", "Track 3", "Track 4"]
+const months: List<Text> = ["Jan 2024", "Feb 2024", "Mar 2024", "Apr 2024", "May 2024"]
+
+test "a run of presses in a menu leaves the piece as choosing its last value directly does" {
+  set_time_limit(4m)
+  (panel, label, options, start): (Str, Str, List<Text>, Text) = each(
+    ("Passage", "Series", ["Air", "Sea", "Yachts", "Late"], "Air"),
+    ("Passage", "From", months, "Feb 2024"),
+    ("Passage", "To", months, "Apr 2024"),
+    ("Passage", "Octave", ["Lower", "Usual", "Higher"], "Usual"),
+    ("Passage", "Track", tracks, "Track 1"),
+    ("Passage", "Scale", ["Shared", "Taken", "Spare"], "Shared"),
+    (
+      "Scales",
+      "Covers",
+      ["Lowest to highest", "From zero", "Figures I choose"],
+      "Figures I choose",
+    ),
+    ("Scales", "Tuning", ["Pentatonic", "Major", "Semitones", "Smooth"], "Semitones"),
+    ("Scales", "Width", ["1 octave", "2 octaves", "3 octaves", "4 octaves"], "2 octaves"),
+    ("Scales", "Register", ["Low", "Middle", "High"], "Middle"),
+  )
+
+  tab = open_with(crowd())
+  choose(tab, 1)
+  tab.click(panel)
+  menu = if panel == "Scales" { in_row("Shared", label) } else { Text(label) }
+  for keys in arrow_runs + ["end home", "home end", "home down end up"] {
+    direct = after(tab, () => tab.type(menu, arrival(keys, options, start)))
+    expect after(tab, () => press_each(tab, menu, keys)) == direct
+  }
+}
+
+test "a run of Up and Down on a passage leaves the piece as choosing its last track does" {
+  set_time_limit(4m)
+  tab = open_with(crowd())
+  choose(tab, 1)
+  for keys in arrow_runs {
+    direct = after(tab, () => tab.type("Track", arrival(keys, tracks, "Track 1")))
+    expect after(tab, () => press_each(tab, css("#passage-1"), keys)) == direct
   }
 }
