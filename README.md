@@ -42,6 +42,10 @@ two clash, the brief is kept, as *Octaves on a shared scale* says below. That ha
 one. The buttons act on the chosen one. On a month in Figures that isn't being edited, Space plays or
 pauses, and changes nothing.
 
+**Runs of keys.** Where you arrive by keys, the piece is as if you had gone straight there. A run of presses
+in one of a passage's menus, or of Up and Down on a passage, leaves the piece as choosing its last value
+directly would. A run ends when the focus leaves, or at any other edit.
+
 **Figures.** While nothing plays, the series that you chose stays shown, wherever you click or Tab in the
 panel. Playing and scrubbing turn it to the series that sound.
 
@@ -263,6 +267,9 @@ Nobody has yet tried it by ear, with a real microphone or with a real screen rea
 - A passage that's in another's way is pushed later. Narration and reference notes open a gap across
   all the tracks, and close it when they're deleted. Shortening either pulls back what follows it,
   but never past a clip that plays under it on the same track.
+- A run of keys is one step of Undo, and a scale's menus have runs too. If a press is refused, the piece
+  and the menu go back to how they were before the run, but the next arrow goes on from the choice that was
+  refused. Each choice by pointer is an edit by itself, and so is each Left or Right on a passage.
 - Delete, D, S and R choose the focused passage, as the arrows do, and then act. So a second Delete
   takes nothing more. S cuts at the playhead: in that passage if it's there, or else in the top clip.
 - "Play them in turn" moves the later clip, along with whatever it would pass on its track.

@@ -26,6 +26,28 @@ pub data Ladder { tuning: Tuning, octaves: Octaves, register: Register, span: Sp
 // How a scale chooses the figures for its bottom and top rungs.
 pub type Range = fitted | from_zero | fixed(Span)
 
+// The kinds of range, as a menu offers them.
+pub table Coverage | label: Str {
+  fitted           | "Lowest to highest"
+  from_zero        | "From zero"
+  fixed            | "Figures I choose"
+}
+
+pub table coverage_of(range: Range) -> Coverage {
+  :fitted    => :fitted
+  :from_zero => :from_zero
+  :fixed(_)  => :fixed
+}
+
+// A range that's being fixed starts as the span that the scale has now.
+pub fn Coverage.range(self, span: Span) -> Range {
+  match self {
+    :fitted => :fitted
+    :from_zero => :from_zero
+    :fixed => :fixed(span)
+  }
+}
+
 pub data Scale {
   key id: Int,
   name: Text,

@@ -2,6 +2,7 @@
 import storage
 import extra/undo
 import widgets/toasts
+import ../rules/choice { Choice }
 import ../rules/gesture { Gesture }
 import ../rules/piece { Piece, decode, max_minutes }
 import ../rules/reversals { Truthful }
@@ -14,10 +15,27 @@ live saved = storage.slot<Truthful>(
   "piece",
   sample.piece(),
   from_text: decode,
-  on.outside_change: @history.clear(),
+  on.outside_change: end_history(),
 )
 
 var history = undo.History<Truthful>.new(max_steps: 100)
+
+// Where keys are being pressed. A passage is given by its id.
+pub type Control = menu | passage(Int)
+
+// Presses in one control, each of which makes a choice. They're all made on the piece as it was
+// `before` the first, and go into the history as one step when the run ends. `refused` is the
+// latest choice, if it wasn't allowed.
+data Run { control: Control, before: Truthful, refused: Choice? = none }
+
+var run: Run? = none
+
+live has_run_changed = @run is some(run) and run.before != @saved.value
+
+fn end_history() {
+  @run = none
+  @history.clear()
+}
 
 pub table Panel | label: Str {
   passage       | "Passage"
@@ -48,13 +66,14 @@ pub live notes = @scored.notes
 pub live heard = @scored.heard
 pub live length = @piece.timeline.length()
 pub live saved_length = @saved.value.timeline.length()
-pub live can_undo = @history.can_undo()
-pub live can_redo = @history.can_redo()
+pub live can_undo = @has_run_changed or @history.can_undo()
+pub live can_redo = not @has_run_changed and @history.can_redo()
 pub live is_unreadable = @saved.is_unreadable
 
 // Makes a change as one step of the history. It's refused if `attempt` refuses it. With
 // `unless_full`, it's also refused, in those words, if it can't be saved.
 pub fn change(make: fn(edit Piece), unless_full: Str? = none) -> ignorable Bool {
+  end_run()
   changed = attempt(make) else return false
   if changed == @saved.value { return true }
   before = copy @saved.value
@@ -72,8 +91,10 @@ pub fn change(make: fn(edit Piece), unless_full: Str? = none) -> ignorable Bool 
 
 // What a change would make of the piece. If that's too long, or would give a larger figure a lower
 // pitch, it says so and gives none.
-pub fn attempt(make: fn(edit Piece)) -> Truthful? {
-  var changed: Piece = copy @saved.value
+pub fn attempt(make: fn(edit Piece)) -> Truthful? { attempt_on(@saved.value, make) }
+
+fn attempt_on(start: Piece, make: fn(edit Piece)) -> Truthful? {
+  var changed = copy start
   make(edit changed)
   if changed.is_too_long() {
     toasts.show("That would make the piece longer than {max_minutes} minutes.", kind: :warning)
@@ -84,6 +105,26 @@ pub fn attempt(make: fn(edit Piece)) -> Truthful? {
   reversal = reversals.find(changed) else panic("only a reversal makes a piece untruthful")
   toasts.show(reversal.excuse(changed), kind: :warning, duration: 15s)
   none
+}
+
+// Leaves the piece as if this were the run's only choice, even if it's refused.
+pub fn choose_in_run(control: Control, id: Int, choice: Choice) {
+  if @run?.control != control { end_run() }
+  before = copy (@run?.before else @saved.value)
+  changed = attempt_on(before, piece => choice.apply(edit piece, id))
+  @run = Run { control, before, refused: if changed is none { choice } else { none } }
+  arrived = changed else before
+  if arrived != @saved.value { @saved.set(arrived) }
+}
+
+// The choice that the last press was refused, for the next press alone to go on from.
+pub fn take_refused(control: Control) -> Choice? {
+  if edit @run is some(run) and run.control == control { run.refused.take() } else { none }
+}
+
+pub fn end_run() {
+  ended = @run.take() else return
+  if ended.before != @saved.value { @history.record(ended.before) }
 }
 
 pub fn show(panel: Panel) { @panel = panel }
@@ -101,11 +142,13 @@ pub fn finish_gesture() {
 }
 
 pub fn undo() {
+  end_run()
   var earlier: Truthful = copy @saved.value
   if @history.undo(edit earlier) { @saved.set(earlier) }
 }
 
 pub fn redo() {
+  end_run()
   var later: Truthful = copy @saved.value
   if @history.redo(edit later) { @saved.set(later) }
 }

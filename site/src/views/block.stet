@@ -64,6 +64,7 @@ pub view Block(passage: Passage, span: Int, zoom: Int, on.grab: Grip, on.nudge: 
     on.pointerdown={on.grab(:body)}
     on.click={studio.select(passage.id)}
     on.keydown={press(event)}
+    on.blur={studio.end_run()}
   >
     if passage.content.scale() is some(scale) {
       <span class="block-head">

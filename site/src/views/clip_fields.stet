@@ -1,11 +1,12 @@
 // The settings that only a clip has.
+import ../rules/choice { Choice }
 import ../rules/clip { Clip }
-import ../rules/edits
 import ../rules/month { Month }
 import ../rules/pitch { Octave }
 import ../rules/series { Series }
 import ../state/player
 import ../state/studio
+import ./choice_menu { ChoiceMenu }
 
 pub view ClipFields(passage: Int, clip: Clip, on.set: Clip) {
   live series: Series = studio.piece.series_by_id(clip.series)
@@ -15,39 +16,35 @@ pub view ClipFields(passage: Int, clip: Clip, on.set: Clip) {
   <div class="fields">
     <label class="broad">
       "Series"
-      <select
-        value={clip.series}
-        on.change={on.set(clip.of_series(studio.piece.series_by_id(value)))}
-      >
-        for choice in studio.piece.series { <option value={choice.id}>{choice.name}</option> }
-      </select>
+      <ChoiceMenu
+        id={passage}
+        chosen={:series(clip.series)}
+        choices={studio.piece.series.map(it => Choice.series(it.id))}
+      />
     </label>
     <label>
       "From"
-      <select
-        value={clip.first}
-        on.change={on.set(Clip { ..clip, first: value, last: max(value, clip.last) })}
-      >
-        for when in @months { <option value={when}>{month.short_name(when)}</option> }
-      </select>
+      <ChoiceMenu
+        id={passage}
+        chosen={:first(clip.first)}
+        choices={@months.map(it => Choice.first(it))}
+      />
     </label>
     <label>
       "To"
-      <select
-        value={clip.last}
-        on.change={on.set(Clip { ..clip, first: min(value, clip.first), last: value })}
-      >
-        for when in @months { <option value={when}>{month.short_name(when)}</option> }
-      </select>
+      <ChoiceMenu
+        id={passage}
+        chosen={:last(clip.last)}
+        choices={@months.map(it => Choice.last(it))}
+      />
     </label>
     <label>
       "Octave"
-      <select
-        value={clip.octave}
-        on.change={studio.change(piece => edits.set_octave(edit piece, passage, value))}
-      >
-        for octave in Octave.all { <option value={octave.name}>{octave.label}</option> }
-      </select>
+      <ChoiceMenu
+        id={passage}
+        chosen={:octave(clip.octave)}
+        choices={Octave.all.map(it => Choice.octave(it))}
+      />
     </label>
   </div>
   <div class="row">

@@ -1,5 +1,6 @@
 // The settings of the chosen passage. Whatever a drag can do can also be typed here.
 import icons { Icon }
+import ../rules/choice { Choice }
 import ../rules/edits
 import ../rules/figure { Thousandths }
 import ../rules/naming
@@ -7,6 +8,7 @@ import ../rules/passage { Content, Narration, Passage, Reference, max_reference_
 import ../state/commands
 import ../state/player
 import ../state/studio
+import ./choice_menu { ChoiceMenu }
 import ./clip_fields { ClipFields }
 import ./figure_field { FigureField }
 import ./take_fields { TakeFields }
@@ -81,11 +83,11 @@ view Settings(passage: Passage) {
       if passage.content.scale() is not none {
         <label>
           "Track"
-          <select value={passage.track} on.change={place(Passage { ..passage, track: value })}>
-            for track in studio.piece.tracks {
-              <option value={track.id}>{studio.piece.track_name(track.id)}</option>
-            }
-          </select>
+          <ChoiceMenu
+            id={passage.id}
+            chosen={:track(passage.track)}
+            choices={studio.piece.tracks.map(it => Choice.track(it.id))}
+          />
         </label>
       }
     </div>
@@ -93,9 +95,11 @@ view Settings(passage: Passage) {
       <div class="fields">
         <label>
           "Scale"
-          <select value={scale} on.change={set(passage.content.on_scale(value))}>
-            for choice in studio.piece.scales { <option value={choice.id}>{choice.name}</option> }
-          </select>
+          <ChoiceMenu
+            id={passage.id}
+            chosen={:scale(scale)}
+            choices={studio.piece.scales.map(it => Choice.scale(it.id))}
+          />
         </label>
         if passage.content is :clip(_) {
           <button

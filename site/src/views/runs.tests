@@ -1,4 +1,5 @@
 // Runs of presses in a menu, or of Up and Down on a passage.
+import json
 import test_tabs { BrowserTab, css, in_row }
 import ../browsing { FakeSpeaker, open_with, saved }
 import ../rules/edits
@@ -152,4 +153,66 @@ test "a run of Up and Down on a passage leaves the piece as choosing its last tr
     direct = after(tab, () => tab.type("Track", arrival(keys, tracks, "Track 1")))
     expect after(tab, () => press_each(tab, css("#passage-1"), keys)) == direct
   }
+}
+
+fn open_crowd() -> BrowserTab {
+  tab = open_with(crowd())
+  choose(tab, 1)
+  tab
+}
+
+fn months_of_air(tab: BrowserTab) -> Text { naming.detail(passage_of(tab, 1).content) }
+
+test "a run in a menu ends when the focus leaves, and a choice by pointer is never part of one" {
+  tab = open_crowd()
+  if each(true, false) {
+    press_each(tab, "To", "home tab shift+tab end")
+  } else {
+    press_each(tab, "To", "up")
+    tab.type("To", "Jan 2024")
+    tab.type("To", "May 2024")
+  }
+
+  expect months_of_air(tab) == "January to May 2024"
+  tab.click("Undo")
+  expect months_of_air(tab) == "January 2024"
+}
+
+test "a run on a passage ends when the focus leaves, or at another edit" {
+  tab = open_crowd()
+  (keys, start) = each(("down tab shift+tab up", 0), ("down right up", 100))
+  press_each(tab, css("#passage-1"), keys)
+  expect (passage_of(tab, 1).track, passage_of(tab, 1).start) == (1, start)
+  expect passage_of(tab, 2).start == start + 1500
+}
+
+test "Undo takes back a run that's under way, and one that comes to nothing leaves Redo alone" {
+  tab = open_crowd()
+  press_each(tab, "To", "up up")
+  expect tab.is_enabled("Undo")
+  tab.press("ctrl+z")
+  expect saved(tab) == crowd()
+  tab.press("down")
+  expect months_of_air(tab) == "February to May 2024" and tab.is_disabled("Redo")
+  tab.press("up")
+  expect tab.is_disabled("Undo")
+  tab.click("Redo")
+  expect months_of_air(tab) == "February 2024"
+}
+
+test "after a refusal, a menu shows what's true" {
+  tab = open_crowd()
+  press_each(tab, "Scale", "end up")
+  expect tab.value("Scale") == "1" and saved(tab) == crowd()
+  expect tab.has_text(css(".toast"), "Nothing was changed")
+}
+
+test "a run never takes back another tab's work" {
+  tab = open_crowd()
+  press_each(tab, "To", "up")
+  tab.store(:local, "piece", json.encode(Piece { ..saved(tab), title: "Theirs" }))
+  tab.press("up")
+  expect saved(tab).title == "Theirs" and months_of_air(tab) == "February 2024"
+  tab.click("Undo")
+  expect saved(tab).title == "Theirs" and tab.is_disabled("Undo")
 }

@@ -1,25 +1,15 @@
 // The scales, and what each does to the figures that are played on it.
 import icons { Icon }
 import widgets/toasts
+import ../rules/choice { Choice }
 import ../rules/edits
 import ../rules/figure { Figure }
 import ../rules/naming
 import ../rules/pitch { Octave }
-import ../rules/scale { Ladder, Range, Register, Scale, Span, Tuning }
+import ../rules/scale { Coverage, Ladder, Register, Scale, Span, Tuning, coverage_of }
 import ../state/studio
+import ./choice_menu { ChoiceMenu }
 import ./figure_field { FigureField }
-
-table RangeChoice | label: Str {
-  fitted          | "Lowest to highest"
-  from_zero       | "From zero"
-  fixed           | "Figures I choose"
-}
-
-table choice_of(range: Range) -> RangeChoice {
-  :fitted    => :fitted
-  :from_zero => :from_zero
-  :fixed(_)  => :fixed
-}
 
 pub view Scales() {
   <div class="stack">
@@ -48,16 +38,6 @@ view ScaleCard(scale: Scale) {
 
   fn set(changed: Scale) { studio.change(piece => edits.put_scale(edit piece, changed)) }
 
-  fn choose(choice: RangeChoice) {
-    range: Range = match choice {
-      :fitted => :fitted
-      :from_zero => :from_zero
-      :fixed => :fixed(@ladder.span)
-    }
-
-    set(Scale { ..scale, range })
-  }
-
   fn fix(low: Figure, high: Figure) {
     if low >= high {
       return toasts.show("The top figure has to be above the bottom one.", kind: :warning)
@@ -78,9 +58,11 @@ view ScaleCard(scale: Scale) {
       </label>
       <label class="broad">
         "Covers"
-        <select value={choice_of(scale.range)} on.change={choose(value)}>
-          for choice in RangeChoice.all { <option value={choice.name}>{choice.label}</option> }
-        </select>
+        <ChoiceMenu
+          id={scale.id}
+          chosen={:coverage(coverage_of(scale.range))}
+          choices={Coverage.all.map(it => Choice.coverage(it))}
+        />
       </label>
     </div>
     if scale.range is :fixed(span) {
@@ -91,7 +73,7 @@ view ScaleCard(scale: Scale) {
         <label>"Top figure" <FigureField number={span.high} on.set={fix(span.low, value)}/></label>
       </div>
     }
-    <Notes scale={scale} on.set={set(value)}/>
+    <Notes scale={scale}/>
     if not @played.is_empty() {
       <p class="key">
         for octave in @octaves { <b>{ends(@ladder, octave)}</b> }
@@ -113,27 +95,31 @@ view ScaleCard(scale: Scale) {
   </div>
 }
 
-view Notes(scale: Scale, on.set: Scale) {
+view Notes(scale: Scale) {
   <div class="fields">
     <label>
       "Tuning"
-      <select value={scale.tuning} on.change={on.set(Scale { ..scale, tuning: value })}>
-        for tuning in Tuning.all { <option value={tuning.name}>{tuning.label}</option> }
-      </select>
+      <ChoiceMenu
+        id={scale.id}
+        chosen={:tuning(scale.tuning)}
+        choices={Tuning.all.map(it => Choice.tuning(it))}
+      />
     </label>
     <label>
       "Width"
-      <select value={scale.octaves} on.change={on.set(Scale { ..scale, octaves: value })}>
-        for count in 1..=4 {
-          <option value={count}>{count.with_noun("octave", "octaves")}</option>
-        }
-      </select>
+      <ChoiceMenu
+        id={scale.id}
+        chosen={:width(scale.octaves)}
+        choices={[:width(1), :width(2), :width(3), :width(4)]}
+      />
     </label>
     <label>
       "Register"
-      <select value={scale.register} on.change={on.set(Scale { ..scale, register: value })}>
-        for register in Register.all { <option value={register.name}>{register.label}</option> }
-      </select>
+      <ChoiceMenu
+        id={scale.id}
+        chosen={:register(scale.register)}
+        choices={Register.all.map(it => Choice.register(it))}
+      />
     </label>
   </div>
 }
