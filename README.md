@@ -9,20 +9,6 @@ experimental, and has been tried only in Chromium.
     stet prove          # proves the claims
     stet release        # writes the site to site/dist
 
-## An open question for the owner
-
-**May clips that share a scale play in different octaves, even if that puts a larger figure on a lower
-pitch?** The ticket for octaves asks for exactly twelve semitones, and its cases give each clip its own
-scale. The brief says that within a shared scale, a larger figure never gets a lower pitch. Where the
-two clash, the brief is kept, as *Octaves on a shared scale* says below. That has three costs:
-
-- Two clips that mask each other on one scale, as in the sample, usually need "Give it its own scale"
-  before either can move.
-- Reference notes stay at Usual, so they usually can't be added to a scale whose clip has moved, and
-  that scale stays flagged as untaught. Should they follow their scale's clips?
-- The parts of a split or copied clip share a scale, and move one at a time, so that's often refused.
-  Set the octave first. Should there be a way to move all of a scale's passages at once?
-
 ## Rules that the owner has settled
 
 **Flattened changes.** Every flattened month is flagged, and no other.
@@ -100,17 +86,22 @@ file that the browser can play. No recording is sent anywhere.
 - Takes survive a reload, and the piece's saved file holds them. A piece with no takes sounds just as
   it did before there were any.
 
-**Octaves.** A clip's octave is Lower, Usual or Higher. New clips, and those that were saved before
-there was a choice, are at Usual. Narration and reference notes have no such setting.
+**Octaves.** Clips and reference notes have an octave, which is Lower, Usual or Higher. New clips are at
+Usual, and so is whatever was saved before there was a choice. New reference notes start in the octave of
+their scale's clips if those share one, and otherwise at Usual. Narration has no such setting.
 
 - At Higher, each tone is exactly twelve semitones above where it is at Usual, and at Lower it's twelve
   below: in playing, in scrubbing, in the WAV file and wherever the page names the note. Hisses and
   ticks don't change. The checks judge the tones as they sound.
 - A change is one step of Undo. It moves nothing in time, and changes no other passage's pitches. A clip
   that's put back to Usual sounds exactly as it did.
-- The passage shows its octave and says it in its name, and the guide says it as it introduces the clip.
-- A clip keeps its octave when it's moved, stretched, split or copied, when its figures change, after a
+- The passage shows its octave and says it in its name, and the guide says it as it introduces the passage.
+- A passage keeps its octave when it's moved, stretched, split or copied, when its figures change, after a
   reload and in the piece's saved file.
+- Within a shared scale, a larger figure never gets a lower pitch, reference notes included. A change that
+  would break that is refused, and the checks don't offer reference notes that would be refused.
+- Each scale has a way to put all of its passages in one octave, which a refusal points to. That's one step
+  of Undo, moves nothing in time, and changes no other scale's pitches.
 
 ## Using it
 
