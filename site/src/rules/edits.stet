@@ -76,6 +76,13 @@ pub fn append_clip(edit piece: Piece, series_id: Int) -> Int {
   id
 }
 
+// The octave of a scale's clips if they share one, and otherwise the usual one.
+fn octave_of_clips(piece: Piece, scale: Int) -> Octave {
+  clips = piece.timeline.passages.filter(it => it.content is :clip(clip) and clip.scale == scale)
+  octave = clips.first()?.content.octave() else return :usual
+  if clips.all(it => it.content.octave() == octave) { octave } else { :usual }
+}
+
 // Makes room for three notes that give a scale's bottom, middle and top. Returns their passage's
 // id.
 pub fn insert_reference(edit piece: Piece, scale: Int, track: Int, time: Size) -> Int {
@@ -85,6 +92,7 @@ pub fn insert_reference(edit piece: Piece, scale: Int, track: Int, time: Size) -
   notes = Content.reference(Reference {
     scale,
     figures: [span.low, figure.round_middle(span.low, span.high), span.high],
+    octave: octave_of_clips(piece, scale),
   })
 
   start = piece.timeline.open_gap(time, notes.length())
@@ -122,21 +130,17 @@ pub fn set_take(edit piece: Piece, id: Int, recorded: Take?) {
   }
 }
 
-// Puts the clip that has this id in an octave.
+// Puts the clip or the reference notes that have this id in an octave.
 pub fn set_octave(edit piece: Piece, id: Int, octave: Octave) {
   spec before = (old piece).timeline
   claim identical(piece, Piece { ..old piece, timeline: piece.timeline })
 
-  // That clip gets the octave, and nothing else changes. So nothing moves in time, and putting it
-  // back gives the piece that there was.
+  // That passage gets the octave, and nothing else changes. So nothing moves in time, and putting
+  // it back gives the piece that there was.
   claim piece.timeline.passages.size == before.passages.size
   claim every at, was in before.passages {
     piece.timeline.passages[at]
-      == if was.id == id and was.content is :clip(clip) {
-        Passage { ..was, content: :clip(Clip { ..clip, octave }) }
-      } else {
-        was
-      }
+      == if was.id == id { Passage { ..was, content: was.content.in_octave(octave) } } else { was }
   }
 
   // No scale is retuned, so the other passages keep their pitches.
@@ -144,8 +148,8 @@ pub fn set_octave(edit piece: Piece, id: Int, octave: Octave) {
     if piece.ladder(scale) returns now and (old piece).ladder(scale) returns was { now == was }
   }
 
-  :clip(clip) = (piece.timeline.get(id) else return).content else return
-  piece.timeline.set_content(id, :clip(Clip { ..clip, octave }))
+  content = piece.timeline.get(id)?.content else return
+  piece.timeline.set_content(id, content.in_octave(octave))
   prove every scale: Int {
     if piece.ladder(scale) returns now and (old piece).ladder(scale) returns was { now == was }
   } by {

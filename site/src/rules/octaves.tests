@@ -1,8 +1,8 @@
-// Clips that are played an octave higher or lower.
+// Passages that are played an octave higher or lower.
 import json
 import ./edits
 import ./gesture { Gesture }
-import ./helpers { channel, findings_of, january, masked_piece, record, share_at, tune }
+import ./helpers { channel, content_of, findings_of, january, masked_piece, record, share_at, tune }
 import ./piece { Piece }
 import ./pitch { Octave }
 import ./scale { Scale }
@@ -89,4 +89,35 @@ test "a saved piece holds its octaves" {
 test "a piece that was saved before there were octaves is at Usual" {
   saved = `{"title":"Test","series":[{"id":1,"name":"Air","figures":[[24288,12.000]],"first":24288,"last":24289,"notes":[],"source":""}],"scales":[{"id":1,"name":"Shared","tuning":"semitones","octaves":2,"register":"middle","range":{"fixed":{"low":0.000,"high":24.000}}}],"tracks":[{"id":1,"voice":"pan","side":"both","is_muted":false},{"id":2,"voice":"pan","side":"both","is_muted":false}],"timeline":[{"id":1,"track":1,"start":0,"content":{"clip":{"series":1,"scale":1,"first":24288,"last":24289,"pace":500,"has_year_ticks":true}}}],"audience":"radio","matters_from":10}`
   expect tune(piece.decode(saved) else panic("it can't be opened"), 1) == "C5 hiss"
+}
+
+test "reference notes that were saved before they had an octave are at Usual" {
+  saved = `{"timeline":[{"id":1,"track":1,"start":0,"content":{"reference":{"scale":1,"figures":[0.000,5.000],"pace":800}}}]}`
+  expect tune(piece.decode(saved) else panic("it can't be opened"), 1) == "C4 C6"
+}
+
+test "new reference notes are in the octave of their scale's clips, if those share one" {
+  (air, sea, notes): (Octave, Octave, Str) = each(
+    (:higher, :higher, "C5 C6 C7"),
+    (:lower, :lower, "C3 C4 C5"),
+    (:lower, :higher, "C4 C5 C6"),
+    (:higher, :usual, "C4 C5 C6"),
+  )
+
+  // Sea is muted, and the clip on the other scale doesn't count.
+  var made = masked_piece(air: air, sea: sea)
+  made.tracks[1].is_muted = true
+  _ = made.timeline.add(2, 2000, content_of(made, 2).in_octave(:usual))
+  made.timeline.set_content(2, content_of(made, 2).on_scale(1))
+  _ = edits.insert_reference(edit made, 1, 1, 0)
+  expect tune(made, 1).starts_with(notes)
+}
+
+test "reference notes keep their octave when they're stretched, copied and saved" {
+  var made = masked_piece(air: :lower)
+  id = edits.insert_reference(edit made, 1, 1, 0)
+  Gesture { passage: id, grip: :end, by_ms: 600 }.apply(edit made)
+  _ = made.timeline.duplicate(id)
+  expect tune(made, 1) == "C3 C4 C5 C3 C4 C5 C3 F♯3 hiss C4"
+  expect piece.decode(json.encode(made)) == made
 }

@@ -12,7 +12,12 @@ pub const max_reference_notes = 8
 pub type ReferenceFigures = List<Figure> where 1 <= it.size <= max_reference_notes
 
 // Notes that teach the listener a scale, by playing figures that the narrator has named.
-pub data Reference { scale: Int, figures: ReferenceFigures, pace: Pace = 800 }
+pub data Reference {
+  scale: Int,
+  figures: ReferenceFigures,
+  pace: Pace = 800,
+  octave: Octave = :usual,
+}
 
 pub const shortest_gap = 500
 pub const longest_gap = 120_000
@@ -49,9 +54,28 @@ pub fn Content.scale(self) -> Int? {
   }
 }
 
-// Only a clip can be played in another octave.
 pub fn Content.octave(self) -> Octave {
-  if self is :clip(clip) { clip.octave } else { :usual }
+  match self {
+    :clip(clip) => clip.octave
+    :reference(reference) => reference.octave
+    :narration(_) => :usual
+  }
+}
+
+pub fn Content.in_octave(self, octave: Octave) -> Content {
+  // It gets the octave, and putting that back gives what there was.
+  claim self is :narration(_) or result.octave() == octave
+  claim match (self, result) {
+    (:clip(was), :clip(now)) => was == Clip { ..now, octave: was.octave }
+    (:reference(was), :reference(now)) => was == Reference { ..now, octave: was.octave }
+    else => result == self
+  }
+
+  match self {
+    :clip(clip) => :clip(Clip { ..clip, octave })
+    :reference(reference) => :reference(Reference { ..reference, octave })
+    :narration(_) => self
+  }
 }
 
 pub fn Content.recorded(self) -> Take? {

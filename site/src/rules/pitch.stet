@@ -2,7 +2,7 @@
 
 pub type Cents = Int where 0 <= it <= 12_000
 
-// Where a clip is played, and how many cents that is above where its scale puts it.
+// Where a passage is played, and how many cents that is above where its scale puts it.
 pub table Octave | label: Str | shift: Int {
   lower          | "Lower"    | -1200
   usual          | "Usual"    | 0

@@ -94,12 +94,6 @@ pub fn Reversal.excuse(self, piece: Piece) -> Text {
   higher = "{naming.amount(@higher)} ({naming.subject(piece, @higher)})"
   lower = "{naming.amount(@lower)} ({naming.subject(piece, @lower)})"
   how = if @higher.sound == @lower.sound { "the same as" } else { "higher than" }
-  advice = if @higher.subject is :reference or @lower.subject is :reference {
-    "Reference notes stay at Usual, so a clip in another octave needs a scale without them."
-  } else {
-    "To play a clip in another octave, give it its own scale."
-  }
-
   "Nothing was changed, since {higher} would sound {how} {lower} on the scale "
-    + "“{piece.scale(@higher.scale).name}”. {advice}"
+    + "“{piece.scale(@higher.scale).name}”. To play a clip in another octave, give it its own scale."
 }

@@ -67,7 +67,7 @@ test "a pasted series that doesn't fit leaves no scale behind" {
 
 type Level = Int where 0 <= it <= 30
 type Levels = List<Level?> where 1 <= it.size <= 2
-data Laid { levels: Levels, octave: Octave, is_on_second_scale: Bool }
+data Laid { levels: Levels, octave: Octave, is_on_second_scale: Bool, is_reference: Bool }
 type Layout = List<Laid> where it.size <= 4
 
 test "a reversal is found just when some two notes have one" (
@@ -82,6 +82,11 @@ test "a reversal is found just when some two notes have one" (
   for laid in layout {
     figures = laid.levels.map(level => Figure.of(Thousandths.units((try level) * 1000)))
     id = lay(edit made, "Air", figures, start: made.timeline.length())
+    if laid.is_reference {
+      notes = Reference { scale: 1, figures: figures.map(it => it else 0) }
+      made.timeline.set_content(id, :reference(notes))
+    }
+
     edits.set_octave(edit made, id, laid.octave)
     if laid.is_on_second_scale {
       made.timeline.set_content(id, content_of(made, id).on_scale(2))

@@ -199,10 +199,10 @@ fn reference_notes(piece: Piece, passage: Passage, reference: Reference) -> List
     passage: passage.id,
     track: passage.track,
     scale: reference.scale,
-    octave: :usual,
+    octave: reference.octave,
     subject: :reference,
     figure: reference.figures[at],
-    sound: :tone(ladder.pitch(reference.figures[at])),
+    sound: :tone(ladder.pitch_in(reference.octave, reference.figures[at])),
     has_year_tick: false,
     start: passage.start + at * reference.pace,
     end: passage.start + (at + 1) * reference.pace,

@@ -50,16 +50,22 @@ test "a paste that would give a larger figure a lower pitch is refused, and its 
   expect saved(tab) == before and tab.value("Your table") == "Month,Air\n2024-01,1\n2024-02,7"
 }
 
-test "a clip in another octave can't join a scale that it would mislead on, or be mistaught" {
+test "a clip in another octave can't join a scale that it would mislead on" {
   made = masked_piece(sea: :higher)
   tab = open_with(made)
   tab.press_in(css("#passage-2"), "enter")
   expect answer_to(tab, () => tab.type("Scale", "Planes")).starts_with("Nothing was changed")
   expect tab.value("Scale") == "2"
-  expect answer_to(tab, () => tab.click("Add reference notes")).ends_with(
-    "Reference notes stay at Usual, so a clip in another octave needs a scale without them."
-  )
   expect saved(tab) == made and tab.is_disabled("Undo")
+}
+
+test "reference notes that would misteach clips in two octaves are refused" {
+  tab = open_in_two_octaves()
+  before = saved(tab)
+  expect answer_to(tab, () => tab.click("Add reference notes")).starts_with(
+    "Nothing was changed, since 9 (Sea, February 2024) would sound higher than 12 (Reference note)"
+  )
+  expect saved(tab) == before and tab.is_disabled("Undo")
 }
 
 test "a removal that would retune a scale into misleading is refused, and isn't called done" {

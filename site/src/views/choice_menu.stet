@@ -1,6 +1,7 @@
 // A menu of the passage or the scale that has this id. While it's closed, each key that's pressed
 // in it makes a choice, so those go together as a run.
 import ../rules/choice { Choice }
+import ../rules/pitch { Octave }
 import ../state/studio
 
 pub view ChoiceMenu(id: Int, chosen: Choice, choices: List<Choice>) {
@@ -53,4 +54,15 @@ pub view ChoiceMenu(id: Int, chosen: Choice, choices: List<Choice>) {
       <option value={choice.value()}>{choice.label(studio.piece)}</option>
     }
   </select>
+}
+
+pub view OctaveField(passage: Int, octave: Octave) {
+  <label>
+    "Octave"
+    <ChoiceMenu
+      id={passage}
+      chosen={:octave(octave)}
+      choices={Octave.all.map(it => Choice.octave(it))}
+    />
+  </label>
 }

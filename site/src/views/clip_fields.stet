@@ -2,11 +2,10 @@
 import ../rules/choice { Choice }
 import ../rules/clip { Clip }
 import ../rules/month { Month }
-import ../rules/pitch { Octave }
 import ../rules/series { Series }
 import ../state/player
 import ../state/studio
-import ./choice_menu { ChoiceMenu }
+import ./choice_menu { ChoiceMenu, OctaveField }
 
 pub view ClipFields(passage: Int, clip: Clip, on.set: Clip) {
   live series: Series = studio.piece.series_by_id(clip.series)
@@ -38,14 +37,7 @@ pub view ClipFields(passage: Int, clip: Clip, on.set: Clip) {
         choices={@months.map(it => Choice.last(it))}
       />
     </label>
-    <label>
-      "Octave"
-      <ChoiceMenu
-        id={passage}
-        chosen={:octave(clip.octave)}
-        choices={Octave.all.map(it => Choice.octave(it))}
-      />
-    </label>
+    <OctaveField passage={passage} octave={clip.octave}/>
   </div>
   <div class="row">
     <label>

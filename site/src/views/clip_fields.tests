@@ -91,9 +91,32 @@ test "an octave that would mislead on a shared scale is refused, until the clip 
   expect tune(saved(tab), 2) == "C5 F♯5 G♯6 C7"
 }
 
-test "narration and reference notes have no octave to set" {
+test "narration has no octave to set" {
   tab = open_on_sea()
   expect tab.is_visible("Octave")
-  tab.click(each("Add narration", "Add reference notes"))
+  tab.click("Add narration")
   expect tab.is_visible("Starts at (seconds)") and not tab.is_visible("Octave")
+}
+
+test "reference notes start in their clips' octave, which the page and the guide say" {
+  tab = open_on_sea(masked_piece(sea: :higher))
+  tab.click("Add reference notes")
+  expect tab.value("Octave") == "higher" and tune(saved(tab), 2).starts_with("C5 C6 C7 C♯5")
+  expect tab.name_of(css(".reference"))
+    == "Reference notes, an octave higher: 0, then 12,000, then 24,000, at 0:00.0"
+  expect tab.texts(css(".reference .octave")) == ["Higher"]
+  tab.click("Listening guide")
+  expect tab.has_text(
+    css("article"),
+    "then 24,000, on a ringing steel pan, played an octave higher,",
+  )
+}
+
+test "reference notes can be put in another octave, unless they would mislead" {
+  tab = open_on_sea()
+  tab.click("Add reference notes")
+  expect answer_to(tab, () => tab.type("Octave", "Lower")).starts_with("Nothing was changed")
+  for _ in 0..2 { tab.click("Drop the last note") }
+  tab.press_in("Octave", "up")
+  expect tune(saved(tab), 2) == "C3 C♯4 G4 G♯5 C6"
 }

@@ -8,7 +8,7 @@ import ../rules/passage { Content, Narration, Passage, Reference, max_reference_
 import ../state/commands
 import ../state/player
 import ../state/studio
-import ./choice_menu { ChoiceMenu }
+import ./choice_menu { ChoiceMenu, OctaveField }
 import ./clip_fields { ClipFields }
 import ./figure_field { FigureField }
 import ./take_fields { TakeFields }
@@ -56,6 +56,7 @@ view Settings(passage: Passage) {
     match passage.content {
       :clip(clip) => <ClipFields passage={passage.id} clip={clip} on.set={set(:clip(value))}/>
       :reference(reference) => <ReferenceFields
+        passage={passage.id}
         reference={reference}
         on.set={set(:reference(value))}
       />
@@ -113,7 +114,7 @@ view Settings(passage: Passage) {
   </div>
 }
 
-view ReferenceFields(reference: Reference, on.set: Reference) {
+view ReferenceFields(passage: Int, reference: Reference, on.set: Reference) {
   live figures = reference.figures
 
   fn set(at: Int, number: figure.Figure) {
@@ -130,6 +131,7 @@ view ReferenceFields(reference: Reference, on.set: Reference) {
     for at, number in @figures key at {
       <FigureField aria-label="Figure for note {at + 1}" number={number} on.set={set(at, value)}/>
     }
+    <OctaveField passage={passage} octave={reference.octave}/>
   </div>
   <div class="row">
     <button

@@ -5,9 +5,7 @@ spec fn play_the_same_figures(these: [Passage], those: [Passage]) -> Bool {
   these.size == those.size and every at, passage in these {
     passage.content == those[at].content
       or (passage.content is :narration(_) and those[at].content is :narration(_))
-      or (passage.content is :clip(this)
-        and those[at].content is :clip(that)
-        and this == Clip { ..that, octave: this.octave })
+      or passage.content == those[at].content.in_octave(passage.content.octave())
   }
 }
 
