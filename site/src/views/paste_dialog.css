@@ -1,4 +1,4 @@
-.paste { width: min(50rem, 100% - 1.5rem); max-width: none; }
+.paste { width: min(54rem, 100% - 1.5rem); max-width: none; }
 
 textarea {
   width: 100%;
