@@ -157,6 +157,35 @@ pub fn set_octave(edit piece: Piece, id: Int, octave: Octave) {
   }
 }
 
+// Puts all of a scale's clips and reference notes in one octave.
+pub fn set_scale_octave(edit piece: Piece, scale: Int, octave: Octave) {
+  spec before = (old piece).timeline
+  claim identical(piece, Piece { ..old piece, timeline: piece.timeline })
+
+  // They all get the octave, and nothing else changes. So nothing moves in time.
+  claim piece.timeline.passages.size == before.passages.size
+  claim every at, was in before.passages {
+    piece.timeline.passages[at]
+      == if was.content.scale() == scale {
+        Passage { ..was, content: was.content.in_octave(octave) }
+      } else {
+        was
+      }
+  }
+
+  // No scale is retuned, so the other scales' passages keep their pitches.
+  claim every id: Int {
+    if piece.ladder(id) returns now and (old piece).ladder(id) returns was { now == was }
+  }
+
+  piece.timeline.set_scale_octave(scale, octave)
+  prove every id: Int {
+    if piece.ladder(id) returns now and (old piece).ladder(id) returns was { now == was }
+  } by {
+    same_ladder(piece, old piece, id)
+  }
+}
+
 pub fn remove_passage(edit piece: Piece, id: Int) {
   piece.timeline.retain(passage => passage.id != id)
 }

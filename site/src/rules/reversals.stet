@@ -95,5 +95,6 @@ pub fn Reversal.excuse(self, piece: Piece) -> Text {
   lower = "{naming.amount(@lower)} ({naming.subject(piece, @lower)})"
   how = if @higher.sound == @lower.sound { "the same as" } else { "higher than" }
   "Nothing was changed, since {higher} would sound {how} {lower} on the scale "
-    + "“{piece.scale(@higher.scale).name}”. To play a clip in another octave, give it its own scale."
+    + "“{piece.scale(@higher.scale).name}”. To move the whole scale, open Scales and put all of "
+    + "its passages in one octave. To move one clip alone, give it its own scale."
 }

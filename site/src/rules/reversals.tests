@@ -70,11 +70,7 @@ type Levels = List<Level?> where 1 <= it.size <= 2
 data Laid { levels: Levels, octave: Octave, is_on_second_scale: Bool, is_reference: Bool }
 type Layout = List<Laid> where it.size <= 4
 
-test "a reversal is found just when some two notes have one" (
-  layout: Layout,
-  tuning: Tuning,
-  is_fitted: Bool,
-) {
+fn laid_out(layout: Layout, tuning: Tuning, is_fitted: Bool) -> Piece {
   var made = empty_piece()
   made.scales[0].tuning = tuning
   if is_fitted { made.scales[0].range = :fitted }
@@ -93,6 +89,15 @@ test "a reversal is found just when some two notes have one" (
     }
   }
 
+  made
+}
+
+test "a reversal is found just when some two notes have one" (
+  layout: Layout,
+  tuning: Tuning,
+  is_fitted: Bool,
+) {
+  made = laid_out(layout, tuning, is_fitted)
   notes = score.notes(made)
   misleads = notes.any(one => notes.any(other => {
     (some(small), some(large)) = (one.figure, other.figure) else return false
@@ -103,4 +108,21 @@ test "a reversal is found just when some two notes have one" (
   }))
 
   expect (find(made) is not none) == misleads
+}
+
+test "a whole scale can always go to one octave, which changes only its own notes' pitches" (
+  layout: Layout,
+  tuning: Tuning,
+  is_fitted: Bool,
+  octave: Octave,
+) {
+  before = laid_out(layout, tuning, is_fitted)
+  var made = copy before
+  edits.set_scale_octave(edit made, 1, octave)
+  if find(before) is none { expect find(made) is none }
+  expect score.notes(made) == score.notes(before).map(note => {
+    if note.scale != 1 { return note }
+    pitch = note.pitch() else return Note { ..note, octave }
+    Note { ..note, octave, sound: :tone(pitch - note.octave.shift + octave.shift) }
+  })
 }

@@ -1,6 +1,7 @@
 // Where the passages lie. A passage that's in another's way is pushed later, and is never covered.
 import ./clip { Played }
 import ./passage { Content, Narration, Passage }
+import ./pitch { Octave }
 
 part proofs/timeline
 
@@ -341,6 +342,14 @@ pub fn Timeline.set_content(edit self, id: Int, content: Content) {
   proof if content.months() == passage.content.months() {
     same_months(@passages, (old self).passages)
   }
+}
+
+pub fn Timeline.set_scale_octave(edit self, scale: Int, octave: Octave) {
+  @passages = @passages.map(it => if it.content.scale() == scale {
+    Passage { ..it, content: it.content.in_octave(octave) }
+  } else {
+    it
+  })
 }
 
 fn moved(passage: Passage, by_ms: Int) -> Passage {

@@ -46,7 +46,8 @@ test "a paste that would give a larger figure a lower pitch is refused, and its 
   tab.type("Your table", "Month,Air\n2024-01,1\n2024-02,7")
   expect answer_to(tab, () => tab.click("Add to this piece"))
     == "Nothing was changed, since 6 (Sea, January 2024) would sound higher than 7 (Air, February "
-      + "2024) on the scale “Shared”. To play a clip in another octave, give it its own scale."
+      + "2024) on the scale “Shared”. To move the whole scale, open Scales and put all of its "
+      + "passages in one octave. To move one clip alone, give it its own scale."
   expect saved(tab) == before and tab.value("Your table") == "Month,Air\n2024-01,1\n2024-02,7"
 }
 

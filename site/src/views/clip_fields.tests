@@ -84,7 +84,8 @@ test "an octave that would mislead on a shared scale is refused, until the clip 
   tab = open_on_sea(shared)
   expect answer_to(tab, () => tab.type("Octave", "Higher"))
     == "Nothing was changed, since 1,000 (Sea, January 2024) would sound higher than 6,000 (Air, "
-      + "February 2024) on the scale “Planes”. To play a clip in another octave, give it its own scale."
+      + "February 2024) on the scale “Planes”. To move the whole scale, open Scales and put all of "
+      + "its passages in one octave. To move one clip alone, give it its own scale."
   expect tab.value("Octave") == "usual" and saved(tab) == shared and tab.is_disabled("Undo")
   tab.click("Give it its own scale")
   tab.type("Octave", "Higher")

@@ -131,7 +131,6 @@ view ReferenceFields(passage: Int, reference: Reference, on.set: Reference) {
     for at, number in @figures key at {
       <FigureField aria-label="Figure for note {at + 1}" number={number} on.set={set(at, value)}/>
     }
-    <OctaveField passage={passage} octave={reference.octave}/>
   </div>
   <div class="row">
     <button
@@ -152,6 +151,7 @@ view ReferenceFields(passage: Int, reference: Reference, on.set: Reference) {
       "Drop the last note"
     </button>
   </div>
+  <div class="fields"><OctaveField passage={passage} octave={reference.octave}/></div>
 }
 
 view NarrationFields(passage: Int, narration: Narration, on.set: Narration) {

@@ -74,6 +74,7 @@ view ScaleCard(scale: Scale) {
       </div>
     }
     <Notes scale={scale}/>
+    if not @octaves.is_empty() { <WholeOctave scale={scale} octaves={@octaves}/> }
     if not @played.is_empty() {
       <p class="key">
         for octave in @octaves { <b>{ends(@ladder, octave)}</b> }
@@ -121,5 +122,23 @@ view Notes(scale: Scale) {
         choices={Register.all.map(it => Choice.register(it))}
       />
     </label>
+  </div>
+}
+
+// `octaves` are those that its passages are in now.
+view WholeOctave(scale: Scale, octaves: List<Octave>) {
+  <div class="row whole-octave">
+    <span>"Octave of all its passages"</span>
+    for octave in Octave.all {
+      <button
+        class="small"
+        class.primary={octaves == [octave]}
+        aria-label="Put all of {scale.name} at {octave.label}"
+        aria-pressed={octaves == [octave]}
+        on.click={studio.change(piece => edits.set_scale_octave(edit piece, scale.id, octave))}
+      >
+        {octave.label}
+      </button>
+    }
   </div>
 }

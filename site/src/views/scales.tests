@@ -1,6 +1,9 @@
 import test_tabs { BrowserTab, css }
-import ../browsing { FakeSpeaker, enter, open_with }
-import ../rules/helpers { empty_piece, lay }
+import ../browsing { FakeSpeaker, answer_to, download_audio, enter, layout, open_with, saved }
+import ../rules/helpers { channel, empty_piece, lay, share_at }
+import ../rules/pitch
+import ../rules/sample
+import ../rules/score { Note }
 import ../state/speaker { Speaker }
 
 with test_tabs, Speaker = FakeSpeaker {}
@@ -59,4 +62,73 @@ test "a scale's key names its notes in each octave that it's played in" {
   tab.type("Octave", "Higher")
   tab.click("Scales")
   expect tab.texts(css(".key")) == ["{higher} {rest}"]
+}
+
+fn notes_on(tab: BrowserTab, scale: Int) -> List<Note> {
+  score.notes(saved(tab)).filter(note => note.scale == scale)
+}
+
+// The reference notes and the Septembers of the second scale, as in "7,100 C5".
+fn landmarks(tab: BrowserTab) -> List<Text> {
+  notes_on(tab, 2)
+    .filter(note => note.subject == :reference or note.month() == 2023 * 12 + 8)
+    .map(note => "{naming.amount(note)} {pitch.name(note.pitch() else 0)}")
+}
+
+test "a clip that has moved is taught in its octave, and goes back with its copy and its notes" {
+  set_time_limit(4m)
+  tab = open_with(sample.piece())
+  tab.press_in(css("#passage-7"), "enter")
+  tab.click("Give it its own scale")
+  tab.type("Octave", "Higher")
+  tab.click(css("[role=tab]", showing: "Checks"))
+  expect tab.has_text(css("#checks"), "no reference notes come first")
+  tab.click("Put reference notes first")
+  expect not tab.has_text(css("#checks"), "no reference notes come first")
+  expect landmarks(tab) == ["7,100 C5", "52,500 C6", "97,900 C7", "7,100 C5"]
+
+  audio = download_audio(tab)
+  tab.press_in("Playhead", "home")
+  for _ in 0..5 { tab.press("pagedown") }
+  for at, (name, hertz) in [("C5", 523.25), ("C6", 1046.5), ("C7", 2093.0)] {
+    start = 30_700 + at * 800
+    expect tab.texts(css(".pitch")) == [name]
+    expect share_at(channel(audio, 0, start + 100, start + 300), hertz) > 0.5
+    tab.press("right")
+  }
+
+  tab.press_in(css("#passage-7"), "d")
+  tab.click("Scales")
+  tab.press_in("Put all of Cruise passengers close-up at Usual", "enter")
+  expect landmarks(tab) == ["7,100 C4", "52,500 C5", "97,900 C6", "7,100 C4", "7,100 C4"]
+  tab.click("Undo")
+  tab.reload()
+  expect landmarks(tab) == ["7,100 C5", "52,500 C6", "97,900 C7", "7,100 C5", "7,100 C5"]
+  expect tab.texts(css(".octave")) == ["Higher", "Higher", "Higher"]
+}
+
+test "a clip can't leave its shared scale's octave, but the whole scale can, and can come back" {
+  set_time_limit(4m)
+  tab = open_with(sample.piece())
+  (audio, places, notes) = (download_audio(tab), layout(tab), notes_on(tab, 1))
+  tab.press_in(css("#passage-7"), "enter")
+  expect answer_to(tab, () => tab.type("Octave", "Lower"))
+    .contains("To move the whole scale, open Scales")
+  tab.click("Scales")
+  expect tab.texts(css(".scale [aria-pressed=true]")) == ["Usual"]
+  tab.click("Put all of Visitors at Lower")
+  expect tab.texts(css(".scale [aria-pressed=true]")) == ["Lower"] and layout(tab) == places
+  lowered = notes_on(tab, 1).map(note => note.pitch())
+  expect lowered[..3].map(cents => pitch.name(cents else 0)) == ["C3", "C4", "C5"]
+  expect lowered == notes.map(note => pitch.Cents.of((try note.pitch()) - 1200))
+  tab.click("Put all of Visitors at Usual")
+  expect download_audio(tab) == audio
+}
+
+test "a scale that's in two octaves shows neither as its own" {
+  tab = open_scales()
+  tab.press_in(css("#passage-1"), "enter")
+  tab.type("Octave", "Higher")
+  tab.click("Scales")
+  expect tab.texts(css(".scale [aria-pressed=false]")) == ["Lower", "Usual", "Higher"]
 }
