@@ -1,6 +1,8 @@
 import test_tabs { BrowserTab, css, open_tab, wait }
 import ../browsing { FakeSpeaker, open_with, played }
+import ../rules/edits
 import ../rules/helpers { empty_piece, lay }
+import ../rules/pitch { Octave }
 import ../rules/scale { Span }
 import ../state/speaker { Speaker }
 
@@ -72,4 +74,15 @@ test "the keyboard opens a list of every flattened change, and the guide names t
     "The largest goes from 2,000 in August 2024 to 2,400 in September 2024, on the same note. "
       + "The flattened months are February 2024, June 2024 and September 2024.",
   )
+}
+
+test "reference notes aren't offered if they would mislead, or make the piece too long" {
+  var piece = empty_piece()
+  _ = lay(edit piece, "Air", [1, 5])
+  (octave, start, is_offered): (Octave, Size, Bool) =
+    each((:usual, 596_600, true), (:higher, 1000, false), (:usual, 596_601, false))
+  edits.set_octave(edit piece, lay(edit piece, "Sea", [6, 9], start: start), octave)
+  tab = open_with(piece)
+  expect tab.texts(css("#checks h4")) == ["Air: no reference notes come first"]
+  expect tab.is_visible("Put reference notes first") == is_offered
 }
