@@ -1,7 +1,9 @@
 import json
+import ./figure { Thousandths }
 import ./gesture { Gesture, Grip }
 import ./helpers { empty_piece, findings_of, lay }
 import ./passage { Narration, narration_track }
+import ./pitch { Octave }
 import ./sample
 import ./score
 
@@ -165,4 +167,29 @@ test "the findings name just the notes that are off their scale, or under narrat
     expect talked_over.has(note)
       == spoken.any(it => max(it.start, note.start) < min(it.end(), note.end))
   }
+}
+
+type Level = Int where 0 <= it <= 24
+type Start = Int where 594_000 <= it <= 599_000
+type Clips = List<(Level, Octave)> where 1 <= it.size <= 3
+
+test "reference notes are offered just when the page would take them" (
+  clips: Clips,
+  last_start: Start?,
+  is_fitted: Bool,
+) {
+  var made = empty_piece()
+  if is_fitted { made.scales[0].range = :fitted }
+  for (level, octave) in clips {
+    id = lay(edit made, "Air", [Thousandths.units(level * 1000)], start: made.timeline.length())
+    edits.set_octave(edit made, id, octave)
+  }
+
+  if last_start is some(start) { _ = lay(edit made, "Sea", [none], track: 2, start: start) }
+  finding = findings_of(made).first_where(it => it.problem is :untaught) else panic("it's untaught")
+  var taught = copy made
+  Remedy.teach.apply(edit taught, finding.passage)
+
+  // The page opens just the pieces that it would keep.
+  expect offered(made, finding).has(:teach) == (piece.decode(json.encode(taught)) is not none)
 }
