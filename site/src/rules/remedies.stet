@@ -4,6 +4,7 @@ import ./findings { Finding }
 import ./flattening
 import ./passage { Passage }
 import ./piece { Piece }
+import ./reversals
 import ./scale { Ladder, Octaves, Scale, Tuning }
 import ./score { Note }
 import ./timeline
@@ -27,7 +28,7 @@ pub fn for_finding(piece: Piece, finding: Finding, heard: [Note]) -> List<Remedy
     }
     :off_scale(notes) => [:refit(Scale { ..piece.scale(notes[0].scale), range: :fitted })]
     :masked(other, _) => [:take_turns(other)]
-    :untaught => [:teach]
+    :untaught => if can_teach(piece, finding.passage) { [:teach] } else { [] }
     :talked_over(_) => [:clear_the_way]
     :rushed(narration) => if narration.time_needed() <= passage.longest_gap {
       [:lengthen]
@@ -37,6 +38,13 @@ pub fn for_finding(piece: Piece, finding: Finding, heard: [Note]) -> List<Remedy
     :unrecorded => []
     :misquoted => [:keep_take]
   }
+}
+
+// The notes may not fit in the time that's left, or among clips that are in several octaves.
+fn can_teach(piece: Piece, clip: Passage) -> Bool {
+  var taught = copy piece
+  Remedy.teach.apply(edit taught, clip)
+  not taught.is_too_long() and reversals.find(taught) is none
 }
 
 // Each candidate is tried on the clip's run, and offered only if it flattens fewer of its months.
