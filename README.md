@@ -9,6 +9,12 @@ experimental, and has been tried only in Chromium.
     stet prove          # proves the claims
     stet release        # writes the site to site/dist
 
+## An open question for the owner
+
+**Should Left and Right on a passage be a run too?** Only its menus, and Up and Down, were named. So each
+Left or Right is still an edit by itself, and a neighbor that it has pushed stays pushed when the passage
+comes back. A run would mend that, but would make many nudges one step of Undo.
+
 ## Rules that the owner has settled
 
 **Flattened changes.** Every flattened month is flagged, and no other.
@@ -93,7 +99,7 @@ their scale's clips if those share one, and otherwise at Usual. Narration has no
 - At Higher, each tone is exactly twelve semitones above where it is at Usual, and at Lower it's twelve
   below: in playing, in scrubbing, in the WAV file and wherever the page names the note. Hisses and
   ticks don't change. The checks judge the tones as they sound.
-- A change is one step of Undo. It moves nothing in time, and changes no other passage's pitches. A clip
+- A change is one step of Undo. It moves nothing in time, and changes no other passage's pitches. One
   that's put back to Usual sounds exactly as it did.
 - The passage shows its octave and says it in its name, and the guide says it as it introduces the passage.
 - A passage keeps its octave when it's moved, stretched, split or copied, when its figures change, after a
@@ -112,7 +118,7 @@ It opens on a sample, whose island and figures are made up. Press Play.
    points that could mark thousands.
 2. **Arrange the clips.** Drag one to move it, or its right edge to stretch it. Choose it to set its
    months, octave and scale, or to write a note on a month. Add gaps for narration, and reference notes
-   that teach the listener the scale.
+   that teach the listener the scale. Under Scales, you can put all of a scale's passages in one octave.
 3. **Add the presenter's voice.** Choose a narration, and record its take or open an audio file. Type
    how much to trim from each end.
 4. **Scrub** along the ruler, by pointer or arrow keys. Each month sounds, and its figure lights up.
@@ -139,8 +145,8 @@ edit that you meant. REVIEWS.md lists the bugs that are known.
   keeps both rules by itself. One that's played in several is checked on every edit and as it's opened.
   That check is proved to catch all that *Octaves on a shared scale* forbids below, and nothing else.
   It keeps the notes in order, but an octave can still make a small change sound large.
-- **A clip's tones are exactly twelve semitones up at Higher, and twelve down at Lower,** from where its
-  scale puts them. Reference notes stay where it puts them.
+- **A passage's tones are exactly twelve semitones up at Higher, and twelve down at Lower,** from where its
+  scale puts them. That goes for clips and reference notes alike.
 - **Unless you fix its range, a scale covers every figure that's played on it.** One that's fitted
   runs exactly from the lowest of them to the highest.
 - **A missing month has its own sound.** A month hisses if and only if it has no figure. Every
@@ -156,9 +162,11 @@ edit that you meant. REVIEWS.md lists the bugs that are known.
   months,** each as often, in the same order and in the same octave. That includes stretching or
   shortening narration. Stretching a clip changes only its pace, though it may push others along its
   track.
-- **Changing a clip's octave changes nothing else.** Nothing moves in time and no scale is retuned, so
+- **Changing a passage's octave changes nothing else.** Nothing moves in time and no scale is retuned, so
   putting it straight back gives the piece that there was. After another edit, such as a copy, putting
-  it back may be refused. A clip that's moved or copied keeps its octave.
+  it back may be refused. A passage that's moved or copied keeps its octave.
+- **Putting a whole scale in one octave gives that octave to each of its passages, and changes nothing
+  else.** Nothing moves in time, and no scale is retuned. That it's never refused is only tested.
 - **Moving or deleting a passage loses no other,** and the others keep their tracks and their order.
   A passage that's moved keeps all its months. Where it lands is only tested.
 - **Two passages never overlap on one track, and narration that's added or copied overlaps nothing
@@ -210,17 +218,20 @@ Everything else is only tested. That includes:
 - that tones under a take are turned down, and that the two together don't distort
 - the refusals of a take that's too long or too quiet, recording, and the two checks on takes. The
   tests speak into a fake microphone, and the browser's own is only tested with silence
-- reading a pasted table, so that the right figure reaches each month, and its two questions
+- reading a pasted table, so that the right figure reaches each month, its two questions, its refusals, and
+  the preview's count of the figures that would become missing
 - what a note sounds like: its frequency, its loudness, its voice, the hiss and the tick. The tests
   measure the samples. The browser's real speaker is only tested to play without an error
 - that the page passes these functions the piece that's on the screen, and its notes
 - that an edit leaves nothing naming a series, a scale or a track that's gone. That's also checked
   whenever a piece is opened
-- that a clip keeps its octave in a saved piece, what the page and the guide say of it, and which scale a
-  new clip is given
+- that a passage keeps its octave in a saved piece, what the page and the guide say of it, which scale a
+  new clip is given, and which octave new reference notes are
 - the checks for figures that are off a fixed scale, scales that aren't taught, and narration
-- the tally, the dots, the remedies, and that no remedy reorders a track's months
-- that the keys act on the passage that has the focus
+- the tally, the dots, the remedies, that no remedy reorders a track's months, and that reference notes
+  are offered just when they would be accepted
+- that the keys act on the passage that has the focus, and that a run of them gives what a direct choice does
+- Space in Figures, and which series that panel shows
 - that what's been typed in a field is saved, however it's left
 - removing a track or a series, the guide, saving, and all that the page draws
 
@@ -235,8 +246,8 @@ Nobody has yet tried it by ear, with a real microphone or with a real screen rea
   otherwise be an octave or two apart. Reference notes and muted tracks count. That goes for any change,
   such as to an octave, a figure or a scale, and the page names the two notes. Otherwise clips on one
   scale may be in different octaves. A new clip that would break the rule on the first scale is laid on
-  a scale of its own.
-- A clip is drawn with the same shape in every octave, and an arrow by its title. A scale's key names its
+  a scale of its own. Muted clips count too in choosing the octave of new reference notes.
+- A passage is drawn with the same shape in every octave, and an arrow by its title. A scale's key names its
   end notes in each octave that it's played in. In the very highest notes, an overtone that the sample
   rate can't carry is left out.
 - **The checks are rules of thumb,** and not measurements of hearing. A change is audible from a
@@ -265,7 +276,8 @@ Nobody has yet tried it by ear, with a real microphone or with a real screen rea
   takes nothing more. S cuts at the playhead: in that passage if it's there, or else in the top clip.
 - "Play them in turn" moves the later clip, along with whatever it would pass on its track.
 - A paste finds the series to update by its name, so a series can't be given another's. A row that stops
-  short has no cells past its end, so an update leaves those months alone.
+  short has no cells past its end, so an update leaves those months alone. For an update, the preview's
+  "Missing" counts the table's blanks, and adds how many months a new piece would lack if that's more.
 - A grid of seasons, such as November to April, is refused, since either year could name a row.
 - In a CSV file, a figure with a comma needs quotes. One without them is refused if it makes its row
   longer than the first. Otherwise it can't be told from two figures.

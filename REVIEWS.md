@@ -1,5 +1,8 @@
 # Reviews
 
+Bugs 4, 7 and 8 are open. Bugs 1, 2, 3, 5 and 6 have been fixed, and the owner has settled the first two
+questions, about octaves. The reviews below are as they were written.
+
 ## 8 January 2027, at b3ff21c
 
 I read the code, and drove the built page in Chromium by pointer and keys. I didn't listen to it, or use
