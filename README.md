@@ -9,12 +9,6 @@ experimental, and has been tried only in Chromium.
     stet prove          # proves the claims
     stet release        # writes the site to site/dist
 
-## An open question for the owner
-
-**Should Left and Right on a passage be a run too?** Only its menus, and Up and Down, were named. So each
-Left or Right is still an edit by itself, and a neighbor that it has pushed stays pushed when the passage
-comes back. A run would mend that, but would make many nudges one step of Undo.
-
 ## Rules that the owner has settled
 
 **Flattened changes.** Every flattened month is flagged, and no other.
@@ -36,7 +30,8 @@ pauses, and changes nothing.
 
 **Runs of keys.** Where you arrive by keys, the piece is as if you had gone straight there. A run of presses
 in one of a passage's menus, or of Up and Down on a passage, leaves the piece as choosing its last value
-directly would. A run ends when the focus leaves, or at any other edit.
+directly would. A run ends when the focus leaves, or at any other edit. Each Left or Right on a passage is
+an edit by itself, so a neighbor that it has pushed stays pushed.
 
 **Figures.** While nothing plays, the series that you chose stays shown, wherever you click or Tab in the
 panel. Playing and scrubbing turn it to the series that sound.
@@ -271,7 +266,7 @@ Nobody has yet tried it by ear, with a real microphone or with a real screen rea
   but never past a clip that plays under it on the same track.
 - A run of keys is one step of Undo, and a scale's menus have runs too. If a press is refused, the piece
   and the menu go back to how they were before the run, but the next arrow goes on from the choice that was
-  refused. Each choice by pointer is an edit by itself, and so is each Left or Right on a passage.
+  refused. Each choice by pointer is an edit by itself.
 - Delete, D, S and R choose the focused passage, as the arrows do, and then act. So a second Delete
   takes nothing more. S cuts at the playhead: in that passage if it's there, or else in the top clip.
 - "Play them in turn" moves the later clip, along with whatever it would pass on its track.
