@@ -130,7 +130,7 @@ Whatever a drag does can also be done with keys or typed in a field. Press ? for
 The proofs are of the functions that work out the notes, edit the timeline, run the checks, and feed
 the speaker and the WAV file. They say nothing about a call that panics, as one would on a piece that
 names a series, a scale or a track that isn't there. Nor do they say that a key or a click makes the
-edit that you meant. REVIEWS.md lists the bugs that are known.
+edit that you meant.
 
 **The notes**
 
@@ -167,7 +167,7 @@ edit that you meant. REVIEWS.md lists the bugs that are known.
 - **Two passages never overlap on one track, and narration that's added or copied overlaps nothing
   on any.** Nor does a copy of reference notes.
 - **When narration or reference notes grow, all that follows moves together.** So it does when they
-  shrink, unless something plays under them. That opening and closing a gap keep the tracks in step
+  shrink, unless something plays under them. How far the tracks move as a gap opens or closes
   is only tested.
 - **Adding, trimming or removing a take leaves every track with the same months, in the same order,**
   and every scale with the same pitches. A new or trimmed take's gap is its length, rounded up to a
@@ -262,13 +262,14 @@ Nobody has yet tried it by ear, with a real microphone or with a real screen rea
   trimming a clip can retune the others. Muting one doesn't.
 - A muted track is left out of the audio, the checks and the guide.
 - A passage that's in another's way is pushed later. Narration and reference notes open a gap across
-  all the tracks, and close it when they're deleted. Shortening either pulls back what follows it,
+  all the tracks, and deleting them pulls what follows back by their length. Shortening either pulls back what follows it,
   but never past a clip that plays under it on the same track.
 - A run of keys is one step of Undo, and a scale's menus have runs too. If a press is refused, the piece
   and the menu go back to how they were before the run, but the next arrow goes on from the choice that was
   refused. Each choice by pointer is an edit by itself.
 - Delete, D, S and R choose the focused passage, as the arrows do, and then act. So a second Delete
-  takes nothing more. S cuts at the playhead: in that passage if it's there, or else in the top clip.
+  takes nothing more. S cuts before the month that the playhead is in: in that passage if it's there
+  and past its first month, or else in the top clip that can be cut.
 - "Play them in turn" moves the later clip, along with whatever it would pass on its track.
 - A paste finds the series to update by its name, so a series can't be given another's. A row that stops
   short has no cells past its end, so an update leaves those months alone. For an update, the preview's
@@ -283,8 +284,8 @@ Nobody has yet tried it by ear, with a real microphone or with a real screen rea
 - A file's channels are mixed into one, which peaks as high as the loudest did. One that would cancel
   the others is turned over. The microphone's own gain control and noise filters are turned off.
 - A trim is typed in seconds, and rounded to a hundredth. A new take starts with none.
-- Play goes on from the start of the narration that it was paused in, take or no take. Scrubbing
-  doesn't sound a take.
+- Play goes on from the start of the note that it was paused in, or if none was sounding, from the start
+  of the narration. Scrubbing doesn't sound a take.
 - Recording is in a dialog, where Escape cancels. If the microphone is unplugged, what was said is kept.
 - A piece with takes is saved as a .piece file, which is its JSON followed by each take's untrimmed
   sound, at about 8 MB a minute. One with none is still a .json file.
@@ -294,6 +295,41 @@ Nobody has yet tried it by ear, with a real microphone or with a real screen rea
 - Figures keep three places and are under a trillion. A month lasts from 0.06 to 2 seconds. A piece
   has up to six tracks and ten minutes, and a paste up to 40 series of 50 years. A pasted series that
   wouldn't fit in the ten minutes is kept, but isn't laid on the timeline.
+
+## Known limits
+
+**Editing and playing**
+
+- If you pause in a narration while a tone sounds under it, Play goes on from the middle of its take.
+- A script holds 1,500 characters. A longer one that's pasted in loses its end, with no notice.
+- With the playhead in the focused clip's first month, S can split a clip on another track.
+- Where tracks have different paces, adding narration and then deleting it can leave a hole in one.
+- A shorter take can pull two clips out of step, if a third plays under the narration before one of them.
+- Each repeat of a held Left or Right is a step of Undo, so ten seconds' move uses up all 100.
+- Every track past the second makes all the tones quieter, even if it's empty. Takes keep their level.
+
+**Tables**
+
+- Some tables are misread with no question, and only the preview shows it. "Jan-68" is taken for 2068,
+  "Jan 31" for January 2031, and "2010/11" for November 2010. Under `Month,Air,Sea`, the row
+  `2024-01,41,200` gives 41 and 200.
+- A CSV file that isn't UTF-8 is refused, in words that blame its kind or its size.
+- A paste doesn't say which series it left off the timeline for lack of room.
+- An update can't withdraw a figure by a column that holds nothing but n/a.
+- The timeline doesn't follow an update. Clips don't grow to play new months, and reference notes keep
+  their old figures, which can hold a scale wide.
+- Cells that are pasted straight into Figures raise neither question, and are read as if they were typed.
+
+**What a listener may be misled by**
+
+- A change of octave between two clips of a series can make a small change sound large, and clear its flag.
+- Where a series passes from one scale to another, a rise can sound like a fall, and that isn't flagged.
+- Two scales may have one name, and then the guide can't tell them apart.
+
+**The screen**
+
+- A notice can cover a scale's octave buttons, as it does in a window of 1366 by 900.
+- On a phone, the second track's figure beside Play is cut off until it's scrolled sideways.
 
 ## The code
 
