@@ -1,5 +1,5 @@
 import test_tabs { becomes_true, css, open_tab }
-import ./browsing
+import ./browsing { choose }
 import ./rules/piece
 
 with test_tabs
@@ -31,7 +31,7 @@ test "the real speaker plays a take" {
 test "the page fits a phone" {
   tab = open_tab("/")
   tab.resize(360, 740)
-  tab.press_in(css("#passage-4"), "enter")
+  choose(tab, 4)
   for panel in ["Passage", "Scales", "Checks"] {
     tab.click(css("[role=tab]", showing: panel))
     expect not tab.overflows_horizontally(css("html"))

@@ -14,6 +14,16 @@ pub fn open_with(piece: Piece) -> BrowserTab {
   tab
 }
 
+// This goes by the keyboard, since a click would also move the playhead.
+pub fn choose(tab: BrowserTab, id: Int) { tab.press_in(css("#passage-{id}"), "enter") }
+
+// Opens a piece, and chooses the passage that has this id.
+pub fn open_on(piece: Piece, id: Int) -> BrowserTab {
+  tab = open_with(piece)
+  choose(tab, id)
+  tab
+}
+
 pub data FakeSpeaker {}
 
 pub FakeSpeaker is Speaker {
@@ -88,8 +98,7 @@ pub fn open_take(tab: BrowserTab, file: [u8]) -> Text {
 
 // The introduced piece, with its narration chosen and given 4.23 seconds of 440 Hz.
 pub fn open_with_take() -> BrowserTab {
-  tab = open_with(helpers.introduced_piece())
-  tab.press_in(css("#passage-1"), "enter")
+  tab = open_on(helpers.introduced_piece(), 1)
   expect open_take(tab, tone_file(4230)) == "The take was added. It lasts 4.23 seconds."
   tab
 }

@@ -1,6 +1,6 @@
 import json
 import test_tabs { BrowserTab, becomes_true, css, role, wait }
-import ../browsing { FakeSpeaker, answer_to, open_with, played, saved, tone_file }
+import ../browsing { FakeSpeaker, answer_to, open_on, played, saved, tone_file }
 import ../rules/helpers { introduced_piece }
 import ./speaker { Speaker }
 
@@ -21,18 +21,12 @@ FakeMicrophone is Microphone {
 
 with test_tabs, Speaker = FakeSpeaker {}
 
-fn open_on_narration() -> BrowserTab {
-  tab = open_with(introduced_piece())
-  tab.press_in(css("#passage-1"), "enter")
-  tab
-}
-
 fn length_of_take(tab: BrowserTab) -> Int? { saved(tab).takes().first()?.length() }
 
 test "recording by keyboard stops the playing, and Cancel keeps the take that was there"
     with Microphone = FakeMicrophone {} {
   set_time_limit(2m)
-  tab = open_on_narration()
+  tab = open_on(introduced_piece(), 1)
   tab.press("space")
   expect tab.is_visible("Pause")
   tab.press_in("Record", "enter")
@@ -55,7 +49,7 @@ test "recording by keyboard stops the playing, and Cancel keeps the take that wa
 test "it stops itself at two minutes, and a recording that runs a moment over is kept"
     with Microphone = FakeMicrophone { speaks_for: 120_060 } {
   set_time_limit(4m)
-  tab = open_on_narration()
+  tab = open_on(introduced_piece(), 1)
   tab.set_frame_rate(1)
   tab.click("Record")
   wait(119s)
@@ -66,7 +60,7 @@ test "it stops itself at two minutes, and a recording that runs a moment over is
 
 test "what was said is kept if the microphone is unplugged" with Microphone = FakeMicrophone {} {
   set_time_limit(2m)
-  tab = open_on_narration()
+  tab = open_on(introduced_piece(), 1)
   tab.click("Record")
   wait(2s)
   Microphone.is_live = false
@@ -76,7 +70,7 @@ test "what was said is kept if the microphone is unplugged" with Microphone = Fa
 test "a take whose narration another tab has deleted meanwhile goes nowhere, and says so"
     with Microphone = FakeMicrophone {} {
   set_time_limit(2m)
-  tab = open_on_narration()
+  tab = open_on(introduced_piece(), 1)
   tab.click("Record")
   wait(2s)
   var without = introduced_piece()

@@ -1,5 +1,7 @@
 import test_tabs { BrowserTab, becomes_true, css, open_tab }
-import ../browsing { FakeSpeaker, answer_to, enter, open_take, open_with, open_with_take, saved }
+import ../browsing {
+  FakeSpeaker, answer_to, choose, enter, open_take, open_with, open_with_take, saved,
+}
 import ../rules/helpers { empty_piece, lay }
 import ../rules/passage { Narration, narration_track }
 import ./speaker { Speaker }
@@ -98,14 +100,14 @@ test "a saved piece opens whole in another browser, where its trim can still be 
   tab.click("Duplicate passage")
   tab.click("Duplicate passage")
   _ = open_take(tab, browsing.tone_file(777))
-  tab.press_in(css("#passage-4"), "enter")
+  choose(tab, 4)
   untrimmed = browsing.download_audio(tab)
   enter(tab, "Trim from start (seconds)", "1")
   other = open_tab("/", browser: "other")
   expect open_file(other, save_to_file(tab)).starts_with("Opened")
   other.reload()
   expect browsing.download_audio(other) == browsing.download_audio(tab)
-  other.press_in(css("#passage-4"), "enter")
+  choose(other, 4)
   enter(other, "Trim from start (seconds)", "0")
   expect browsing.download_audio(other) == untrimmed
 }

@@ -1,5 +1,5 @@
 import test_tabs { BrowserTab, css }
-import ../browsing { FakeSpeaker, layout, open_with, saved }
+import ../browsing { FakeSpeaker, choose, layout, open_with, saved }
 import ../rules/edits
 import ../rules/helpers { empty_piece, lay }
 import ../rules/passage { Narration }
@@ -39,7 +39,7 @@ test "a clip is split, deleted and brought back by keys alone" {
 
 test "Delete in the figures clears a month, and leaves the chosen clip alone" {
   tab = open_air()
-  tab.press_in(air, "enter")
+  choose(tab, 1)
   tab.click(css(".figure", text: "24"))
   tab.press("delete")
   expect tab.texts(css(".figure"))[2] == "missing" and tab.is_visible(air)
@@ -99,7 +99,7 @@ fn crowd() -> Piece {
 fn after_key(tab: BrowserTab, key: Str, chosen: Int, focused: Int) -> Piece {
   tab.press_in("Playhead", "home")
   tab.press("right")
-  tab.press_in(css("#passage-{chosen}"), "enter")
+  choose(tab, chosen)
   tab.press_in(css("#passage-{focused}"), key)
   changed = saved(tab)
   tab.click("Undo")

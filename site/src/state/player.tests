@@ -1,5 +1,5 @@
 import test_tabs { css, wait }
-import ../browsing { FakeSpeaker, enter, open_with, open_with_take, played, takes_played }
+import ../browsing { FakeSpeaker, choose, enter, open_with, open_with_take, played, takes_played }
 import ../rules/clock
 import ../rules/helpers { empty_piece, lay }
 import ../rules/passage { Narration }
@@ -187,7 +187,7 @@ test "the switch leaves a take alone, an edit keeps it in step, and a pause cuts
 test "listening to a clip under a take plays just that much of it, and both make room" {
   set_time_limit(2m)
   tab = open_with_take()
-  tab.press_in(css("#passage-2"), "enter")
+  choose(tab, 2)
   enter(tab, "Starts at (seconds)", "1")
   tab.click("Listen")
   wait(5s)

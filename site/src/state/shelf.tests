@@ -1,6 +1,7 @@
 import test_tabs { BrowserTab, becomes_true, css, open_tab }
 import ../browsing {
-  FakeSpeaker, answer_to, download_audio, enter, open_take, open_with_take, saved, tone_file,
+  FakeSpeaker, answer_to, choose, download_audio, enter, open_take, open_with_take, saved,
+  tone_file,
 }
 import ../rules/helpers { channel, peak_of }
 import ./speaker { Speaker }
@@ -56,7 +57,7 @@ test "a sound that the browser has lost is reported, and never downloaded as sil
   tab = open_with_take()
   tab.store_file(key_of(tab), [1, 2, 3])
   tab.reload()
-  tab.press_in(css("#passage-1"), "enter")
+  choose(tab, 1)
   expect answer_to(tab, () => tab.click("Download audio")).contains("sound of a take is missing")
   expect tab.downloads().is_empty() and tab.has_text(css("#take"), "lost the take's sound")
   _ = open_take(tab, tone_file(4230))

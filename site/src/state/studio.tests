@@ -1,5 +1,5 @@
 import test_tabs { BrowserTab, css, open_tab, role }
-import ../browsing { answer_to, open_with, saved }
+import ../browsing { answer_to, open_on, open_with, saved }
 import ../rules/edits
 import ../rules/helpers { empty_piece, lay, masked_piece }
 
@@ -53,8 +53,7 @@ test "a paste that would give a larger figure a lower pitch is refused, and its 
 
 test "a clip in another octave can't join a scale that it would mislead on" {
   made = masked_piece(sea: :higher)
-  tab = open_with(made)
-  tab.press_in(css("#passage-2"), "enter")
+  tab = open_on(made, 2)
   expect answer_to(tab, () => tab.type("Scale", "Planes")).starts_with("Nothing was changed")
   expect tab.value("Scale") == "2"
   expect saved(tab) == made and tab.is_disabled("Undo")

@@ -1,7 +1,7 @@
 import test_tabs { BrowserTab, css }
 import ../browsing {
-  FakeSpeaker, answer_to, download_audio, enter, layout, open_take, open_with, open_with_take,
-  saved, tone_file, wav_file,
+  FakeSpeaker, answer_to, download_audio, enter, layout, open_on, open_take, open_with_take, saved,
+  tone_file, wav_file,
 }
 import ../rules/helpers { channel, introduced_piece, lay, peak_of, record, share_at, tone }
 import ../rules/synth { samples_in }
@@ -103,8 +103,7 @@ test "a take can't carry the piece past ten minutes" {
   set_time_limit(2m)
   var long = introduced_piece()
   _ = lay(edit long, "Yachts", [1, 2], start: 598_000)
-  tab = open_with(long)
-  tab.press_in(css("#passage-1"), "enter")
+  tab = open_on(long, 1)
   expect open_take(tab, tone_file(4230)) == "That would make the piece longer than 10 minutes."
   expect saved(tab) == long and tab.is_disabled("Undo")
 }

@@ -1,6 +1,6 @@
 import json
 import test_tabs { BrowserTab, css, wait }
-import ../browsing { FakeSpeaker, open_with, saved }
+import ../browsing { FakeSpeaker, choose, open_with, saved }
 import ../rules/helpers { empty_piece, lay }
 import ../rules/passage { Narration, narration_track }
 import ./speaker { Speaker }
@@ -25,15 +25,15 @@ fn type_in(tab: BrowserTab, field: Field) {
   match field {
     :title => tab.type("Title of the piece", typed)
     :script => {
-      tab.press_in(css("#passage-3"), "enter")
+      choose(tab, 3)
       tab.type("Script", typed)
     }
     :note => {
-      tab.press_in(css("#passage-1"), "enter")
+      choose(tab, 1)
       tab.type("Note on January 2024", typed)
     }
     :start => {
-      tab.press_in(css("#passage-3"), "enter")
+      choose(tab, 3)
       tab.type("Starts at (seconds)", "7.7")
     }
     :scale_name => {

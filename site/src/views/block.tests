@@ -1,5 +1,5 @@
 import test_tabs { css }
-import ../browsing { open_with }
+import ../browsing { choose, open_with }
 import ../rules/helpers { empty_piece, lay }
 
 with test_tabs
@@ -20,7 +20,7 @@ test "a clip shows its octave and says it in its name, and keeps its shape" {
   tab = open_with(helpers.masked_piece())
   expect tab.count(css(".octave")) == 0
   shape = tab.attribute(css("#passage-2 .tones"), "d")
-  tab.press_in(css("#passage-2"), "enter")
+  choose(tab, 2)
   (choice, words) = each(("Higher", "an octave higher"), ("Lower", "an octave lower"))
   tab.type("Octave", choice)
   expect tab.name_of(css("#passage-2")) == "Sea, {words}: January to April 2024, at 0:00.0"

@@ -1,18 +1,11 @@
 import test_tabs { BrowserTab, css, open_tab, wait }
 import ../browsing {
-  FakeSpeaker, answer_to, download_audio, enter, layout, open_with, played, saved,
+  FakeSpeaker, answer_to, choose, download_audio, enter, layout, open_on, played, saved,
 }
 import ../rules/helpers { channel, content_of, masked_piece, share_at, tune }
-import ../rules/piece { Piece }
 import ../state/speaker { Speaker }
 
 with test_tabs, Speaker = FakeSpeaker {}
-
-fn open_on_sea(piece: Piece = masked_piece()) -> BrowserTab {
-  tab = open_with(piece)
-  tab.press_in(css("#passage-2"), "enter")
-  tab
-}
 
 fn is_masked(tab: BrowserTab) -> Bool {
   tab.click(css("[role=tab]", showing: "Checks"))
@@ -21,7 +14,7 @@ fn is_masked(tab: BrowserTab) -> Bool {
 
 test "a clip that's put higher by keyboard is played, scrubbed, named and downloaded so" {
   set_time_limit(2m)
-  tab = open_on_sea()
+  tab = open_on(masked_piece(), 2)
   expect tab.value("Octave") == "usual"
   tab.press_in("Octave", "down")
   expect tab.value("Octave") == "higher" and tab.is_focused("Octave")
@@ -45,7 +38,7 @@ test "a clip that's put higher by keyboard is played, scrubbed, named and downlo
 
 test "an octave is one step of Undo, is kept and saved, and can be put back" {
   set_time_limit(2m)
-  tab = open_on_sea()
+  tab = open_on(masked_piece(), 2)
   at_first = download_audio(tab)
   tab.type("Octave", "Higher")
   expect not is_masked(tab)
@@ -62,7 +55,7 @@ test "an octave is one step of Undo, is kept and saved, and can be put back" {
   other.click("File")
   _ = answer_to(other, () => other.type("Open a saved piece", "Test.json"))
   for either in [tab, other] {
-    either.press_in(css("#passage-2"), "enter")
+    choose(either, 2)
     expect either.value("Octave") == "higher" and download_audio(either) != at_first
     either.type("Octave", "Usual")
     expect download_audio(either) == at_first
@@ -70,7 +63,7 @@ test "an octave is one step of Undo, is kept and saved, and can be put back" {
 }
 
 test "the parts of a clip that's split, stretched and copied on the page keep its octave" {
-  tab = open_on_sea(masked_piece(sea: :higher))
+  tab = open_on(masked_piece(sea: :higher), 2)
   for key in ["home", "right", "right"] { tab.press_in("Playhead", key) }
   tab.click("Split clip")
   enter(tab, "Lasts (seconds)", "2")
@@ -81,7 +74,7 @@ test "the parts of a clip that's split, stretched and copied on the page keep it
 test "an octave that would mislead on a shared scale is refused, until the clip has its own" {
   var shared = masked_piece()
   shared.timeline.set_content(2, content_of(shared, 2).on_scale(1))
-  tab = open_on_sea(shared)
+  tab = open_on(shared, 2)
   expect answer_to(tab, () => tab.type("Octave", "Higher"))
     == "Nothing was changed, since 1,000 (Sea, January 2024) would sound higher than 6,000 (Air, "
       + "February 2024) on the scale “Planes”. To move the whole scale, open Scales and put all of "
@@ -93,14 +86,14 @@ test "an octave that would mislead on a shared scale is refused, until the clip 
 }
 
 test "narration has no octave to set" {
-  tab = open_on_sea()
+  tab = open_on(masked_piece(), 2)
   expect tab.is_visible("Octave")
   tab.click("Add narration")
   expect tab.is_visible("Starts at (seconds)") and not tab.is_visible("Octave")
 }
 
 test "reference notes start in their clips' octave, which the page and the guide say" {
-  tab = open_on_sea(masked_piece(sea: :higher))
+  tab = open_on(masked_piece(sea: :higher), 2)
   tab.click("Add reference notes")
   expect tab.value("Octave") == "higher" and tune(saved(tab), 2).starts_with("C5 C6 C7 C♯5")
   expect tab.name_of(css(".reference"))
@@ -114,7 +107,7 @@ test "reference notes start in their clips' octave, which the page and the guide
 }
 
 test "reference notes can be put in another octave, unless they would mislead" {
-  tab = open_on_sea()
+  tab = open_on(masked_piece(), 2)
   tab.click("Add reference notes")
   expect answer_to(tab, () => tab.type("Octave", "Lower")).starts_with("Nothing was changed")
   for _ in 0..2 { tab.click("Drop the last note") }

@@ -1,5 +1,5 @@
 import test_tabs { BrowserTab, css, open_tab, wait }
-import ../browsing { FakeSpeaker, enter, open_with, played, saved }
+import ../browsing { FakeSpeaker, enter, open_on, open_with, played, saved }
 import ../rules/figure
 import ../rules/helpers { empty_piece, lay }
 import ../rules/piece { Piece }
@@ -232,8 +232,7 @@ test "while it plays, the panel waits for as long as one of its fields has the f
 }
 
 test "an edit that puts another series under the playhead turns the panel" {
-  tab = open_with(duet())
-  tab.press_in(css("#passage-1"), "enter")
+  tab = open_on(duet(), 1)
   tab.type("Series", "Sea")
   expect on_show(tab) == ["Sea"]
 }

@@ -1,5 +1,5 @@
 import test_tabs { BrowserTab, css, wait }
-import ../browsing { FakeSpeaker, enter, layout, open_with, played }
+import ../browsing { FakeSpeaker, enter, layout, open_on, played }
 import ../rules/helpers { empty_piece, lay }
 import ../state/speaker { Speaker }
 
@@ -9,9 +9,7 @@ fn open_on_air() -> BrowserTab {
   var piece = empty_piece()
   _ = lay(edit piece, "Air", [12, 0, none, 24])
   _ = lay(edit piece, "Sea", [3, 4], start: 4000)
-  tab = open_with(piece)
-  tab.press_in("Air: January to April 2024, at 0:00.0", "enter")
-  tab
+  open_on(piece, 1)
 }
 
 test "a clip is trimmed, stretched and placed by typing, and heard by itself" {

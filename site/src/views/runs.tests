@@ -1,7 +1,7 @@
 // Runs of presses in a menu, or of Up and Down on a passage.
 import json
 import test_tabs { BrowserTab, css, in_row }
-import ../browsing { FakeSpeaker, open_with, saved }
+import ../browsing { FakeSpeaker, choose, open_on, open_with, saved }
 import ../rules/edits
 import ../rules/helpers { content_of, empty_piece, january, lay }
 import ../rules/naming
@@ -20,8 +20,6 @@ const short_stay_over = 6
 const cruise = 7
 const yachts = 9
 
-fn choose(tab: BrowserTab, id: Int) { tab.press_in(css("#passage-{id}"), "enter") }
-
 fn press_each(tab: BrowserTab, target: Str, keys: Str) {
   tab.focus(target)
   for key in keys.words() { tab.press(key) }
@@ -32,16 +30,14 @@ fn passage_of(tab: BrowserTab, id: Int) -> Passage {
 }
 
 test "typing a month in a closed menu keeps nothing of the months on the way" {
-  tab = open_with(sample.piece())
-  choose(tab, cruise)
+  tab = open_on(sample.piece(), cruise)
   press_each(tab, "To", "shift+j u n space 2 0 2 3")
   expect naming.detail(passage_of(tab, cruise).content) == "January to June 2023"
   expect passage_of(tab, yachts).start == 39_460
 }
 
 test "arrowing through the series and back leaves a clip whole" {
-  tab = open_with(sample.piece())
-  choose(tab, long_stay_over)
+  tab = open_on(sample.piece(), long_stay_over)
   press_each(tab, "Series", "down down up up")
   expect naming.detail(passage_of(tab, long_stay_over).content) == "January 2019 to December 2023"
 }
@@ -135,8 +131,7 @@ test "a run of presses in a menu leaves the piece as choosing its last value dir
     ("Scales", "Register", ["Low", "Middle", "High"], "Middle"),
   )
 
-  tab = open_with(crowd())
-  choose(tab, 1)
+  tab = open_on(crowd(), 1)
   tab.click(panel)
   menu = if panel == "Scales" { in_row("Shared", label) } else { Text(label) }
   for keys in arrow_runs + ["end home", "home end", "home down end up"] {
@@ -147,24 +142,17 @@ test "a run of presses in a menu leaves the piece as choosing its last value dir
 
 test "a run of Up and Down on a passage leaves the piece as choosing its last track does" {
   set_time_limit(4m)
-  tab = open_with(crowd())
-  choose(tab, 1)
+  tab = open_on(crowd(), 1)
   for keys in arrow_runs {
     direct = after(tab, () => tab.type("Track", arrival(keys, tracks, "Track 1")))
     expect after(tab, () => press_each(tab, css("#passage-1"), keys)) == direct
   }
 }
 
-fn open_crowd() -> BrowserTab {
-  tab = open_with(crowd())
-  choose(tab, 1)
-  tab
-}
-
 fn months_of_air(tab: BrowserTab) -> Text { naming.detail(passage_of(tab, 1).content) }
 
 test "a run in a menu ends when the focus leaves, and a choice by pointer is never part of one" {
-  tab = open_crowd()
+  tab = open_on(crowd(), 1)
   if each(true, false) {
     press_each(tab, "To", "home tab shift+tab end")
   } else {
@@ -179,7 +167,7 @@ test "a run in a menu ends when the focus leaves, and a choice by pointer is nev
 }
 
 test "a run on a passage ends when the focus leaves, or at another edit" {
-  tab = open_crowd()
+  tab = open_on(crowd(), 1)
   (keys, start) = each(("down tab shift+tab up", 0), ("down right up", 100))
   press_each(tab, css("#passage-1"), keys)
   expect (passage_of(tab, 1).track, passage_of(tab, 1).start) == (1, start)
@@ -187,7 +175,7 @@ test "a run on a passage ends when the focus leaves, or at another edit" {
 }
 
 test "Undo takes back a run that's under way, and one that comes to nothing leaves Redo alone" {
-  tab = open_crowd()
+  tab = open_on(crowd(), 1)
   press_each(tab, "To", "up up")
   expect tab.is_enabled("Undo")
   tab.press("ctrl+z")
@@ -201,14 +189,14 @@ test "Undo takes back a run that's under way, and one that comes to nothing leav
 }
 
 test "after a refusal, a menu shows what's true" {
-  tab = open_crowd()
+  tab = open_on(crowd(), 1)
   press_each(tab, "Scale", "end up")
   expect tab.value("Scale") == "1" and saved(tab) == crowd()
   expect tab.has_text(css(".toast"), "Nothing was changed")
 }
 
 test "a run never takes back another tab's work" {
-  tab = open_crowd()
+  tab = open_on(crowd(), 1)
   press_each(tab, "To", "up")
   tab.store(:local, "piece", json.encode(Piece { ..saved(tab), title: "Theirs" }))
   tab.press("up")

@@ -1,5 +1,7 @@
 import test_tabs { BrowserTab, css }
-import ../browsing { FakeSpeaker, answer_to, download_audio, enter, layout, open_with, saved }
+import ../browsing {
+  FakeSpeaker, answer_to, choose, download_audio, enter, layout, open_on, open_with, saved,
+}
 import ../rules/helpers { channel, empty_piece, lay, share_at }
 import ../rules/pitch
 import ../rules/sample
@@ -39,7 +41,7 @@ test "a scale can't be turned upside down" {
 
 test "a clip gets a scale of its own, which can go once it's unused" {
   tab = open_scales()
-  tab.press_in("Sea: January to February 2024, at 0:04.0", "enter")
+  choose(tab, 2)
   tab.click("Give it its own scale")
   tab.click("Scales")
   expect tab.texts(css(".key"))[1] == "6 is C4, and 8 is C6. One step is about 0.084. It plays Sea."
@@ -52,13 +54,13 @@ test "a clip gets a scale of its own, which can go once it's unused" {
 
 test "a scale's key names its notes in each octave that it's played in" {
   tab = open_scales()
-  tab.press_in(css("#passage-1"), "enter")
+  choose(tab, 1)
   tab.type("Octave", "Higher")
   tab.click("Scales")
   higher = "0 is C5, and 24 is C7, when played an octave higher."
   rest = "One step is about 1. It plays Air and Sea."
   expect tab.texts(css(".key")) == ["0 is C4, and 24 is C6. {higher} {rest}"]
-  tab.press_in(css("#passage-2"), "enter")
+  choose(tab, 2)
   tab.type("Octave", "Higher")
   tab.click("Scales")
   expect tab.texts(css(".key")) == ["{higher} {rest}"]
@@ -77,8 +79,7 @@ fn landmarks(tab: BrowserTab) -> List<Text> {
 
 test "a clip that has moved is taught in its octave, and goes back with its copy and its notes" {
   set_time_limit(4m)
-  tab = open_with(sample.piece())
-  tab.press_in(css("#passage-7"), "enter")
+  tab = open_on(sample.piece(), 7)
   tab.click("Give it its own scale")
   tab.type("Octave", "Higher")
   tab.click(css("[role=tab]", showing: "Checks"))
@@ -111,7 +112,7 @@ test "a clip can't leave its shared scale's octave, but the whole scale can, and
   set_time_limit(4m)
   tab = open_with(sample.piece())
   (audio, places, notes) = (download_audio(tab), layout(tab), notes_on(tab, 1))
-  tab.press_in(css("#passage-7"), "enter")
+  choose(tab, 7)
   expect answer_to(tab, () => tab.type("Octave", "Lower"))
     .contains("To move the whole scale, open Scales")
   tab.click("Scales")
@@ -127,7 +128,7 @@ test "a clip can't leave its shared scale's octave, but the whole scale can, and
 
 test "a scale that's in two octaves shows neither as its own" {
   tab = open_scales()
-  tab.press_in(css("#passage-1"), "enter")
+  choose(tab, 1)
   tab.type("Octave", "Higher")
   tab.click("Scales")
   expect tab.texts(css(".scale [aria-pressed=false]")) == ["Lower", "Usual", "Higher"]
