@@ -12,10 +12,13 @@ import ./score { Score }
 import ./scale { Scale, Span }
 import ./series { Series }
 import ./synth { samples_in }
+import ./takes { Take }
 import ./track { Track }
 import ./wav { Recording }
 
 pub const january = 2024 * 12
+
+const opening_script = "Here are the visitors."
 
 // On its scale, each whole figure from 0 to 24 is that many semitones above middle C.
 pub fn empty_piece() -> Piece {
@@ -46,13 +49,50 @@ pub fn lay(
   piece.timeline.add(track, start, :clip(clip))
 }
 
+// Air is passage 1, at the start of the first track.
+pub fn air_alone(figures: List<Figure?>) -> Piece {
+  var piece = empty_piece()
+  _ = lay(edit piece, "Air", figures)
+  piece
+}
+
+// Sea is passage 2, and `track` and `start` are where it goes.
+pub fn air_and_sea(
+  air: List<Figure?> = [12, 0, none, 24],
+  sea: List<Figure?> = [3, 4, 5, 6],
+  track: Int = 1,
+  start: Size = 0,
+) -> Piece {
+  var piece = air_alone(air)
+  _ = lay(edit piece, "Sea", sea, track: track, start: start)
+  piece
+}
+
+// On one track, Air plays for two seconds, and after two more Sea plays for one.
+pub fn air_then_sea() -> Piece { air_and_sea(sea: [3, 4], start: 4000) }
+
+// The two play together on one scale, with Sea at Higher.
+pub fn sea_higher(air: List<Figure?>, sea: List<Figure?>) -> Piece {
+  var piece = air_and_sea(air: air, sea: sea, track: 2)
+  edits.set_octave(edit piece, 2, :higher)
+  piece
+}
+
 // Three seconds of narration, which is passage 1, and then Air and Sea together for two.
 pub fn introduced_piece() -> Piece {
   var piece = empty_piece()
-  opening = Narration { script: "Here are the visitors.", length: 3000 }
+  opening = Narration { script: opening_script, length: 3000 }
   _ = piece.timeline.add(narration_track, 0, :narration(opening))
   _ = lay(edit piece, "Air", [1, 5, 9, 3], start: 3000)
   _ = lay(edit piece, "Sea", [24, 14, 19, 16], track: 2, start: 3000)
+  piece
+}
+
+// The introduced piece, whose narration has a take of the sound "a".
+pub fn with_take(untrimmed: Int = 4230, start_trim: Int = 0, end_trim: Int = 0) -> Piece {
+  var piece = introduced_piece()
+  made = Take { audio: "a", script: opening_script, untrimmed, start_trim, end_trim }
+  edits.set_take(edit piece, 1, made)
   piece
 }
 

@@ -1,12 +1,15 @@
 import ./clip { Clip, Pace }
 import ./figure { Figure, Thousandths }
-import ./helpers { empty_piece, lay }
+import ./helpers { air_and_sea, empty_piece, lay }
 
-fn duet(start: Size = 0) -> Piece {
-  var piece = empty_piece()
-  _ = lay(edit piece, "Air", [10, 10, 10, 10, none, none])
-  _ = lay(edit piece, "Sea", [10, 11, 12, 13, 0, none], track: 2, start: start)
-  piece
+// Sea starts in unison with Air, and climbs away by a semitone each month.
+fn drawing_apart(start: Size = 0) -> Piece {
+  air_and_sea(
+    air: [10, 10, 10, 10, none, none],
+    sea: [10, 11, 12, 13, 0, none],
+    track: 2,
+    start: start,
+  )
 }
 
 fn masked(piece: Piece) -> List<Figure?> {
@@ -15,14 +18,14 @@ fn masked(piece: Piece) -> List<Figure?> {
 }
 
 test "one voice masks itself within three semitones, and another within two" {
-  var piece = duet()
+  var piece = drawing_apart()
   expect masked(piece) == [10, 11, 12, none]
   piece.tracks[1].voice = :flute
   expect masked(piece) == [10, 11, none]
 }
 
 test "opposite ears help on headphones, and not on the radio" {
-  var piece = duet()
+  var piece = drawing_apart()
   piece.tracks[0].side = :left
   piece.tracks[1].side = :right
   expect masked(piece).size == 4
@@ -33,7 +36,8 @@ test "opposite ears help on headphones, and not on the radio" {
 }
 
 test "notes that barely touch don't clash" {
-  expect masked(duet(start: 1875)) == [10] and masked(duet(start: 1876)).is_empty()
+  expect masked(drawing_apart(start: 1875)) == [10]
+    and masked(drawing_apart(start: 1876)).is_empty()
 }
 
 type Semitone = Int where 0 <= it <= 6

@@ -1,40 +1,32 @@
 import json
 import ./edits
 import ./figure { Figure, Thousandths }
-import ./helpers { content_of, empty_piece, lay, masked_piece }
+import ./helpers { content_of, empty_piece, lay, masked_piece, sea_higher }
 import ./passage { Reference }
 import ./paste
 import ./pitch { Octave }
 import ./scale { Scale, Tuning }
-
-// Air is at Usual and Sea is at Higher, on one scale where a semitone is 1.
-fn sharing(air: List<Figure?>, sea: List<Figure?>) -> Piece {
-  var made = empty_piece()
-  _ = lay(edit made, "Air", air)
-  edits.set_octave(edit made, lay(edit made, "Sea", sea, track: 2), :higher)
-  made
-}
 
 fn reversed_figures(made: Piece) -> (Figure?, Figure?)? {
   find(made).map(found => (found.higher.figure, found.lower.figure))
 }
 
 test "clips on one scale may be in different octaves, until a larger figure would be lower" {
-  expect find(sharing([1, 5], [6, none, 9])) is none
-  expect find(sharing([14, 20], [0, 1])) is none
-  expect reversed_figures(sharing([12, 20], [0, 1])) == (some(1), some(12))
-  expect reversed_figures(sharing([1, 5], [5, 9])) == (some(5), some(5))
-  expect find(sharing([none], [5])) is none
+  expect find(sea_higher([1, 5], [6, none, 9])) is none
+  expect find(sea_higher([14, 20], [0, 1])) is none
+  expect reversed_figures(sea_higher([12, 20], [0, 1])) == (some(1), some(12))
+  expect reversed_figures(sea_higher([1, 5], [5, 9])) == (some(5), some(5))
+  expect find(sea_higher([none], [5])) is none
 }
 
 test "an octave can't give one pitch to two figures that are far apart" {
-  made = sharing([13, 20], [0, 1])
+  made = sea_higher([13, 20], [0, 1])
   expect find(made)?.excuse(made).contains("1 (Sea, February 2024) would sound the same as 13 (Air")
     == true
 }
 
 test "muted tracks and reference notes count, and other scales don't" {
-  var muted = sharing([7], [5])
+  var muted = sea_higher([7], [5])
   muted.tracks[0].is_muted = true
   expect find(muted) is not none
 
@@ -46,8 +38,8 @@ test "muted tracks and reference notes count, and other scales don't" {
 }
 
 test "a saved piece that gives a larger figure a lower pitch isn't opened" {
-  expect piece.decode(json.encode(sharing([7], [5]))) is none
-  expect piece.decode(json.encode(sharing([5], [7]))) is not none
+  expect piece.decode(json.encode(sea_higher([7], [5]))) is none
+  expect piece.decode(json.encode(sea_higher([5], [7]))) is not none
 }
 
 test "a new clip is at Usual, and gets its own scale only if the first would mislead" {

@@ -2,7 +2,7 @@ import ./edits
 import ./figure { Figure, Thousandths }
 import ./pitch
 import ./gesture { Gesture }
-import ./helpers { channel, introduced_piece, lay, peak_of, record, share_at, tone }
+import ./helpers { channel, introduced_piece, lay, peak_of, record, share_at, tone, with_take }
 import ./track { Track }
 
 fn shelf_with(samples: List<F32>) -> Shelf {
@@ -11,14 +11,8 @@ fn shelf_with(samples: List<F32>) -> Shelf {
   shelf
 }
 
-fn with_take(untrimmed: Int, start_trim: Int = 0, end_trim: Int = 0) -> Piece {
-  var piece = introduced_piece()
-  edits.set_take(edit piece, 1, Take { audio: "a", script: "", untrimmed, start_trim, end_trim })
-  piece
-}
-
 test "a take opens its gap in both ears at 90%, and the tones that follow are as they were" {
-  bytes = record(with_take(4230), shelf_with(tone(440.0, 0.1, 4230)))
+  bytes = record(with_take(), shelf_with(tone(440.0, 0.1, 4230)))
   spoken = channel(bytes, 0, 0, 4230)
   expect spoken == channel(bytes, 1, 0, 4230)
   expect peak_of(spoken) == 90 and share_at(spoken, 440.0) > 0.999
@@ -29,15 +23,15 @@ test "a take opens its gap in both ears at 90%, and the tones that follow are as
 test "a click sets the level until it's trimmed off" {
   var samples = tone(440.0, 0.1, 3000)
   samples[2000] = 0.8
-  whole = record(with_take(3000), shelf_with(samples))
+  whole = record(with_take(untrimmed: 3000), shelf_with(samples))
   expect peak_of(channel(whole, 0, 0, 100)) == 90 and peak_of(channel(whole, 0, 100, 3000)) == 11
-  trimmed = record(with_take(3000, start_trim: 200), shelf_with(samples))
+  trimmed = record(with_take(untrimmed: 3000, start_trim: 200), shelf_with(samples))
   expect peak_of(channel(trimmed, 0, 0, 2800)) == 90 and trimmed.size == samples_in(4800) * 4
 }
 
 test "what's heard is just what the trim leaves" {
   samples = tone(300.0, 0.9, 1000) + tone(440.0, 0.001, 730) + tone(700.0, 0.9, 500)
-  bytes = record(with_take(2230, start_trim: 1000, end_trim: 500), shelf_with(samples))
+  bytes = record(with_take(untrimmed: 2230, start_trim: 1000, end_trim: 500), shelf_with(samples))
   (spoken, ideal) = (channel(bytes, 0, 0, 730), tone(440.0, 0.9, 730))
   expect every at, sample in spoken { (sample - ideal[at]).abs() < 0.0002 }
   expect channel(bytes, 0, 730, 800).all(sample => sample == 0.0)
@@ -45,7 +39,7 @@ test "what's heard is just what the trim leaves" {
 
 // Each track plays the same month twice, from 1 to 2 seconds.
 fn under_six_tracks(figures: List<Int>) -> Piece {
-  var piece = with_take(4230)
+  var piece = with_take()
   piece.tracks = List.filled_by(6, at => Track { id: at + 1, voice: :marimba })
   for at, figure in figures {
     _ = lay(
@@ -88,7 +82,7 @@ test "tones under a take are flagged, as they are under any narration" {
 }
 
 test "tones in the part of a gap that's past its take aren't turned down" {
-  var piece = with_take(500)
+  var piece = with_take(untrimmed: 500)
   Gesture { passage: 1, grip: :end, by_ms: 1500 }.apply(edit piece)
   _ = lay(edit piece, "Yachts", [7], start: 500)
   (with_sound, without) = (record(piece, shelf_with(tone(440.0, 0.1, 500))), record(piece))
@@ -101,7 +95,7 @@ type Edit = move | stretch | duplicate | remove | narrate | trim
 test "whatever is edited, each take is heard once and whole, in its own narration" (
   steps: List<(Edit, u8, i8)>,
 ) {
-  var piece = with_take(1230)
+  var piece = with_take(untrimmed: 1230)
   for (step, which, amount) in steps {
     chosen =
       piece.timeline.passages.get(Int(which) % max(1, piece.timeline.passages.size)) else break

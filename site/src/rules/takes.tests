@@ -1,32 +1,23 @@
 import json
 import ./edits
 import ./gesture { Gesture }
-import ./helpers { introduced_piece }
+import ./helpers { introduced_piece, with_take }
 import ./piece { Piece, decode }
 import ./score
-
-const usual = Take { audio: "a", script: "Here are the visitors.", untrimmed: 4230 }
-
-fn with_take(made: Take) -> Piece {
-  var piece = introduced_piece()
-  edits.set_take(edit piece, 1, made)
-  piece
-}
 
 fn times(piece: Piece) -> List<(Int, Int)> {
   piece.timeline.in_order().map(passage => (Int(passage.start), passage.end()))
 }
 
 test "the gap is the trimmed take rounded up to a tenth, and what follows moves with it" {
-  (made, gap) = each(
-    (usual, 4300),
-    (Take { ..usual, start_trim: 1000, end_trim: 500 }, 2800),
-    (Take { ..usual, end_trim: 30 }, 4200),
-    (Take { ..usual, untrimmed: 501 }, 600),
-    (Take { ..usual, untrimmed: 120_000 }, 120_000),
+  (piece, gap) = each(
+    (with_take(), 4300),
+    (with_take(start_trim: 1000, end_trim: 500), 2800),
+    (with_take(end_trim: 30), 4200),
+    (with_take(untrimmed: 501), 600),
+    (with_take(untrimmed: 120_000), 120_000),
   )
 
-  piece = with_take(made)
   expect times(piece) == [(0, gap), (gap, gap + 2000), (gap, gap + 2000)]
   expect score.notes(piece).map(note => (note.track, note.subject, note.sound))
     == score.notes(introduced_piece()).map(note => (note.track, note.subject, note.sound))
@@ -34,25 +25,25 @@ test "the gap is the trimmed take rounded up to a tenth, and what follows moves 
 
 test "a gap can be stretched past its take, but not below it" {
   (by_ms, gap) = each((-3300, 4300), (-50, 4300), (700, 5000))
-  var piece = with_take(usual)
+  var piece = with_take()
   Gesture { passage: 1, grip: :end, by_ms }.apply(edit piece)
   expect times(piece)[0] == (0, gap)
 }
 
 test "with a take, a long script leaves the gap alone" {
-  narration = with_take(usual).narration(1) else panic("it has narration")
+  narration = with_take().narration(1) else panic("it has narration")
   expect narration.with_script("word ".repeat(40)).length == 4300
 }
 
 test "removing a take leaves the gap as it is" {
-  var piece = with_take(usual)
+  var piece = with_take()
   edits.set_take(edit piece, 1, none)
-  expect piece.narration(1)?.recorded is none and times(piece) == times(with_take(usual))
+  expect piece.narration(1)?.recorded is none and times(piece) == times(with_take())
 }
 
 test "a saved take reads back, unless it's damaged or overhangs its gap" {
-  saved = json.encode(with_take(usual))
-  expect decode(saved) == with_take(usual)
+  saved = json.encode(with_take())
+  expect decode(saved) == with_take()
   (good, bad) = each(
     (`"length":4300`, `"length":4200`),
     (`"start_trim":0`, `"start_trim":4000`),

@@ -1,30 +1,27 @@
 import test_tabs { BrowserTab, css, wait }
 import ../browsing { FakeSpeaker, layout, open_with, played }
-import ../rules/helpers { empty_piece, lay }
+import ../rules/helpers { air_and_sea }
 import ./speaker { Speaker }
 
 with test_tabs, Speaker = FakeSpeaker {}
 
 // Two clips play together, and the playhead is on their third month.
-fn open_duet() -> BrowserTab {
-  var piece = empty_piece()
-  _ = lay(edit piece, "Air", [12, 0, none, 24])
-  _ = lay(edit piece, "Sea", [3, 4, 5, 6], track: 2)
-  tab = open_with(piece)
+fn open_in_march() -> BrowserTab {
+  tab = open_with(air_and_sea(track: 2))
   tab.press_in("Playhead", "right")
   tab.press("right")
   tab
 }
 
 test "narration opens a gap in both tracks, before the month that's lit" {
-  tab = open_duet()
+  tab = open_in_march()
   tab.click("Add narration")
   expect layout(tab)
     == [(1, 0, 1000), (2, 0, 1000), (0, 1000, 4000), (1, 4000, 5000), (2, 4000, 5000)]
 }
 
 test "a split cuts the top clip first, and never cuts twice in one place" {
-  tab = open_duet()
+  tab = open_in_march()
   tab.click("Split clip")
   expect layout(tab) == [(1, 0, 1000), (2, 0, 2000), (1, 1000, 2000)]
   tab.click("Split clip")
@@ -32,7 +29,7 @@ test "a split cuts the top clip first, and never cuts twice in one place" {
 }
 
 test "reference notes give the bottom, middle and top of the scale" {
-  tab = open_duet()
+  tab = open_in_march()
   tab.click("Add reference notes")
   expect tab.is_visible("Reference notes: 0, then 12, then 24, at 0:01.0")
   before = played().size
@@ -42,21 +39,21 @@ test "reference notes give the bottom, middle and top of the scale" {
 }
 
 test "another reference note leaves the tracks in step" {
-  tab = open_duet()
+  tab = open_in_march()
   tab.click("Add reference notes")
   tab.click("Add a note")
   expect layout(tab)[2..] == [(1, 1000, 4200), (1, 4200, 5200), (2, 4200, 5200)]
 }
 
 test "a copy of narration gets a gap of its own" {
-  tab = open_duet()
+  tab = open_in_march()
   tab.click("Add narration")
   tab.click("Duplicate passage")
   expect layout(tab)[2..] == [(0, 1000, 4000), (0, 4000, 7000), (1, 7000, 8000), (2, 7000, 8000)]
 }
 
 test "a track plays in its own voice and ear, and not at all when it's muted" {
-  tab = open_duet()
+  tab = open_in_march()
   tab.click("Mute Track 1")
   tab.type("Voice of Track 2", "Reed")
   tab.click("More for Track 2")
@@ -70,7 +67,7 @@ test "a track plays in its own voice and ear, and not at all when it's muted" {
 }
 
 test "tracks are added and removed, and are numbered from the top" {
-  tab = open_duet()
+  tab = open_in_march()
   tab.click("Add track")
   tab.click("More for Track 1")
   tab.click("Remove track")
@@ -79,7 +76,7 @@ test "tracks are added and removed, and are numbered from the top" {
 }
 
 test "a zoomed timeline keeps the playhead in view" {
-  tab = open_duet()
+  tab = open_in_march()
   for _ in 0..5 { tab.click("Zoom in") }
   wait(100ms)
   expect tab.bounding_box(css(".playhead")).overlaps(tab.bounding_box(css("#scroller")))

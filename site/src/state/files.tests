@@ -8,7 +8,7 @@ import ./speaker { Speaker }
 
 with test_tabs, Speaker = FakeSpeaker {}
 
-fn duet() -> Piece {
+fn sea_before_air() -> Piece {
   var made = empty_piece()
   _ = lay(edit made, "Air", [12, 0], start: 3500)
   _ = lay(edit made, "Sea", [3], track: 2)
@@ -16,7 +16,7 @@ fn duet() -> Piece {
 }
 
 test "the audio runs the length of the piece, and leaves out a muted track" {
-  tab = open_with(duet())
+  tab = open_with(sea_before_air())
   tab.click("Mute Track 2")
   tab.click("Download audio")
   expect becomes_true(5s, () => tab.downloads().size == 1)
@@ -27,7 +27,7 @@ test "the audio runs the length of the piece, and leaves out a muted track" {
 }
 
 test "the audio is of the piece as it was, whatever is changed while it's being mixed" {
-  var long = duet()
+  var long = sea_before_air()
   _ = lay(edit long, "Yachts", [7], start: 20_000)
   tab = open_with(long)
   tab.click("Download audio")
@@ -40,7 +40,7 @@ test "the audio is of the piece as it was, whatever is changed while it's being 
 }
 
 test "a piece that's saved to a file opens again, and another file is refused" {
-  tab = open_with(duet())
+  tab = open_with(sea_before_air())
   tab.click("File")
   tab.click("Save the piece to a file")
   tab.add_file("mine.json", "application/json", tab.downloads()[0].body)

@@ -1,7 +1,7 @@
 import test_tabs { BrowserTab, css }
 import ../browsing { FakeSpeaker, choose, layout, open_with, saved }
 import ../rules/edits
-import ../rules/helpers { empty_piece, lay }
+import ../rules/helpers { air_alone, air_and_sea }
 import ../rules/passage { Narration }
 import ../rules/piece { Piece }
 import ./speaker { Speaker }
@@ -10,14 +10,8 @@ with test_tabs, Speaker = FakeSpeaker {}
 
 const air = "Air: January to March 2024, at 0:00.0"
 
-fn open_air() -> BrowserTab {
-  var piece = empty_piece()
-  _ = lay(edit piece, "Air", [12, 0, 24])
-  open_with(piece)
-}
-
 test "Space plays and pauses, but still presses a button and types in a field" {
-  tab = open_air()
+  tab = open_with(air_alone([12, 0, 24]))
   tab.press("space")
   expect tab.is_visible("Pause")
   tab.press_in(air, "space")
@@ -28,7 +22,7 @@ test "Space plays and pauses, but still presses a button and types in a field" {
 }
 
 test "a clip is split, deleted and brought back by keys alone" {
-  tab = open_air()
+  tab = open_with(air_alone([12, 0, 24]))
   tab.press_in("Playhead", "right")
   tab.press("s")
   tab.press("delete")
@@ -38,7 +32,7 @@ test "a clip is split, deleted and brought back by keys alone" {
 }
 
 test "Delete in the figures clears a month, and leaves the chosen clip alone" {
-  tab = open_air()
+  tab = open_with(air_alone([12, 0, 24]))
   choose(tab, 1)
   tab.click(css(".figure", text: "24"))
   tab.press("delete")
@@ -46,7 +40,7 @@ test "Delete in the figures clears a month, and leaves the chosen clip alone" {
 }
 
 test "the help lists the keys" {
-  tab = open_air()
+  tab = open_with(air_alone([12, 0, 24]))
   tab.press("?")
   expect tab.has_text(css("dialog"), "Split the clip")
 }
@@ -55,10 +49,7 @@ const sea = "Sea: January to March 2024, at 0:00.0"
 
 // Air is chosen, and Sea has the focus.
 fn tab_from_air_to_sea() -> BrowserTab {
-  var piece = empty_piece()
-  _ = lay(edit piece, "Air", [12, 0, 24])
-  _ = lay(edit piece, "Sea", [3, 4, 5], track: 2)
-  tab = open_with(piece)
+  tab = open_with(air_and_sea(air: [12, 0, 24], sea: [3, 4, 5], track: 2))
   tab.click(air)
   tab.press("tab")
   expect tab.is_focused(sea)
@@ -87,10 +78,9 @@ test "the buttons act on the chosen passage, wherever Tab has been" {
 }
 
 // Sea differs from Air in its track and its scale, and the playhead can split either.
-fn crowd() -> Piece {
-  var piece = empty_piece()
-  _ = lay(edit piece, "Air", [12, 0, 24])
-  _ = edits.give_own_scale(edit piece, lay(edit piece, "Sea", [3, 4, 5], track: 2))
+fn unlike_passages() -> Piece {
+  var piece = air_and_sea(air: [12, 0, 24], sea: [3, 4, 5], track: 2)
+  _ = edits.give_own_scale(edit piece, 2)
   _ = piece.timeline.insert_narration(1500, Narration { script: "", length: 500 })
   piece
 }
@@ -109,9 +99,9 @@ fn after_key(tab: BrowserTab, key: Str, chosen: Int, focused: Int) -> Piece {
 test "what a key does on a passage doesn't depend on which was chosen before" {
   set_time_limit(3m)
   key = each((in_timeline + [mac_delete]).map(command => command.keys) + ["right", "shift+right"])
-  tab = open_with(crowd())
+  tab = open_with(unlike_passages())
   for (chosen, focused) in [(1, 2), (2, 1), (2, 3)] {
     expected = after_key(tab, key, focused, focused)
-    expect expected != crowd() and after_key(tab, key, chosen, focused) == expected
+    expect expected != unlike_passages() and after_key(tab, key, chosen, focused) == expected
   }
 }

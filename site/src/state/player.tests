@@ -1,17 +1,13 @@
 import test_tabs { css, wait }
 import ../browsing { FakeSpeaker, choose, enter, open_with, open_with_take, played, takes_played }
 import ../rules/clock
-import ../rules/helpers { empty_piece, lay }
+import ../rules/helpers { air_alone, empty_piece, lay }
 import ../rules/passage { Narration }
 import ../rules/piece { Piece }
 
 with test_tabs, Speaker = FakeSpeaker {}
 
-fn spring() -> Piece {
-  var piece = empty_piece()
-  _ = lay(edit piece, "Air", [12, 0, none, 24, 7, 1])
-  piece
-}
+fn spring() -> Piece { air_alone([12, 0, none, 24, 7, 1]) }
 
 test "playing sounds each month once and on time, while its figure shows" {
   tab = open_with(spring())

@@ -1,7 +1,7 @@
-import test_tabs { BrowserTab, css, open_tab, role }
+import test_tabs { css, open_tab, role }
 import ../browsing { answer_to, open_on, open_with, saved }
 import ../rules/edits
-import ../rules/helpers { empty_piece, lay, masked_piece }
+import ../rules/helpers { empty_piece, lay, masked_piece, sea_higher }
 
 with test_tabs
 
@@ -31,16 +31,8 @@ test "work goes on when the browser has no room to save it" {
   expect tab.value("Title of the piece") == "Mine"
 }
 
-// Air is at Usual and Sea is at Higher, on one scale, where all of Sea's figures are the larger.
-fn open_in_two_octaves() -> BrowserTab {
-  var made = empty_piece()
-  _ = lay(edit made, "Air", [1, 5])
-  edits.set_octave(edit made, lay(edit made, "Sea", [6, 9], track: 2), :higher)
-  open_with(made)
-}
-
 test "a paste that would give a larger figure a lower pitch is refused, and its text is kept" {
-  tab = open_in_two_octaves()
+  tab = open_with(sea_higher([1, 5], [6, 9]))
   before = saved(tab)
   tab.click("Paste figures")
   tab.type("Your table", "Month,Air\n2024-01,1\n2024-02,7")
@@ -60,7 +52,7 @@ test "a clip in another octave can't join a scale that it would mislead on" {
 }
 
 test "reference notes that would misteach clips in two octaves are refused" {
-  tab = open_in_two_octaves()
+  tab = open_with(sea_higher([1, 5], [6, 9]))
   before = saved(tab)
   expect answer_to(tab, () => tab.click("Add reference notes")).starts_with(
     "Nothing was changed, since 9 (Sea, February 2024) would sound higher than 12 (Reference note)"

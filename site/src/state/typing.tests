@@ -1,19 +1,18 @@
 import json
 import test_tabs { BrowserTab, css, wait }
 import ../browsing { FakeSpeaker, choose, open_with, saved }
-import ../rules/helpers { empty_piece, lay }
+import ../rules/helpers { air_and_sea }
 import ../rules/passage { Narration, narration_track }
 import ./speaker { Speaker }
+import ../rules/piece { Piece }
 
 with test_tabs, Speaker = FakeSpeaker {}
 
 // Air plays for two seconds, and then Sea, which is passage 2, and then the narration.
-fn open_piece() -> BrowserTab {
-  var piece = empty_piece()
-  _ = lay(edit piece, "Air", [12, 0, none, 24])
-  _ = lay(edit piece, "Sea", [3, 4, 5, 6], start: 2000)
+fn with_closing_narration() -> Piece {
+  var piece = air_and_sea(start: 2000)
   _ = piece.timeline.add(narration_track, 4000, :narration(Narration { script: "", length: 3000 }))
-  open_with(piece)
+  piece
 }
 
 type Field = title | script | note | start | scale_name | source | figure
@@ -60,7 +59,7 @@ test "what's been typed is saved, however its field is left" {
   exit = each(Exit.all)
   var lost = List<Field>()
   for field in Field.all {
-    tab = open_piece()
+    tab = open_with(with_closing_narration())
     type_in(tab, field)
     expect not is_saved(tab)
     match exit {
@@ -80,7 +79,7 @@ test "what's been typed is saved, however its field is left" {
 
 test "typing in the figures outlasts the sound moving on to another series" {
   set_time_limit(2m)
-  tab = open_piece()
+  tab = open_with(with_closing_narration())
   tab.click("Play")
   type_in(tab, each(Field.source, Field.figure))
   wait(3s)

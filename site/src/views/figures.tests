@@ -1,22 +1,16 @@
 import test_tabs { BrowserTab, css, open_tab, wait }
 import ../browsing { FakeSpeaker, enter, open_on, open_with, played, saved }
 import ../rules/figure
-import ../rules/helpers { empty_piece, lay }
+import ../rules/helpers { air_and_sea, empty_piece, lay }
 import ../rules/piece { Piece }
 import ../state/speaker { Speaker }
 
 with test_tabs, Speaker = FakeSpeaker {}
 
-// Sea comes in with Air's third month.
-fn duet() -> Piece {
-  var piece = empty_piece()
-  _ = lay(edit piece, "Air", [12, 0, none, 24])
-  _ = lay(edit piece, "Sea", [3, 4, 5], track: 2, start: 1000)
-  piece
-}
+fn sea_joins_in_march() -> Piece { air_and_sea(sea: [3, 4, 5], track: 2, start: 1000) }
 
 test "the figures of every series that's sounding light up" {
-  tab = open_with(duet())
+  tab = open_with(sea_joins_in_march())
   expect tab.texts(css(".figure"))[..5] == ["12", "0", "missing", "24", ""]
   tab.click("Play")
   wait(700ms)
@@ -28,7 +22,7 @@ test "the figures of every series that's sounding light up" {
 }
 
 test "choosing a month sounds it, and moves the playhead there" {
-  tab = open_with(duet())
+  tab = open_with(sea_joins_in_march())
   tab.click(css(".figure", text: "24"))
   tab.press("left")
   expect played() == [(:tone(8400), 0), (:hiss, 0)]
@@ -36,7 +30,7 @@ test "choosing a month sounds it, and moves the playhead there" {
 }
 
 test "a figure can be corrected or marked missing, and a slip changes nothing" {
-  tab = open_with(duet())
+  tab = open_with(sea_joins_in_march())
   tab.double_click(css(".figure", text: "12"))
   tab.type(css(".years input"), "6")
   tab.press("enter")
@@ -50,7 +44,7 @@ test "a figure can be corrected or marked missing, and a slip changes nothing" {
 }
 
 test "a series can't take another's name, and so its updates" {
-  tab = open_with(duet())
+  tab = open_with(sea_joins_in_march())
   enter(tab, "Name of Air", "Sea")
   expect tab.texts(css(".chip-button")) == ["Air", "Sea"]
   expect tab.is_visible("Another series is called “Sea”.")
@@ -59,7 +53,7 @@ test "a series can't take another's name, and so its updates" {
 }
 
 test "removing a series takes its clips, down to an empty piece" {
-  tab = open_with(duet())
+  tab = open_with(sea_joins_in_march())
   tab.click("Add to timeline: Air")
   expect tab.texts(css(".block-title")) == ["Air", "Air", "Sea"]
   tab.click("Remove Air")
@@ -80,7 +74,7 @@ test "a long series scrolls to the year that's sounding" {
 }
 
 test "the legend plays each kind of sound" {
-  tab = open_with(duet())
+  tab = open_with(sea_joins_in_march())
   tab.click("A missing month is a hiss")
   tab.click("January starts with a tick")
   expect Speaker.play.calls.map(call => (call.args.cue.sound, call.args.cue.has_year_tick))
@@ -128,7 +122,7 @@ test "no key on a month changes the piece, unless it types a figure or a mark, o
   set_time_limit(4m)
   held = each("", "shift+", "ctrl+", "alt+")
   moves: List<Text> = ["up", "down", "left", "right", "home", "end", "pageup", "pagedown", "tab"]
-  tab = open_with(duet())
+  tab = open_with(sea_joins_in_march())
   var harmful = List<Text>()
   for key in (moves + ["space", "enter", "escape", "f2", "?", "s", "d"]).map(it => held + it) {
     // Alt with these leaves the page.
@@ -136,7 +130,7 @@ test "no key on a month changes the piece, unless it types a figure or a mark, o
     tab.click(css(".figure", text: "12"))
     tab.press(key)
     tab.click(css(".chip-button", text: "Air"))
-    if saved(tab) != duet() {
+    if saved(tab) != sea_joins_in_march() {
       harmful.push(key)
       tab.click("Undo")
     }
@@ -164,9 +158,9 @@ test "the series that was chosen is the one that's renamed and removed" {
 
 fn on_show(tab: BrowserTab) -> List<Text> { tab.texts(css(".chip-button[aria-pressed=true]")) }
 
-// The playhead is in Air, and Sea is chosen.
-fn open_on_sea() -> BrowserTab {
-  tab = open_with(duet())
+// The playhead is in Air, and Sea is chosen in Figures.
+fn open_showing_sea() -> BrowserTab {
+  tab = open_with(sea_joins_in_march())
   tab.click(css(".chip-button", text: "Sea"))
   tab
 }
@@ -175,7 +169,7 @@ type Move = tab | shift_tab | name | source | month | heading | add_to_timeline 
 
 test "while nothing plays, the chosen series stays shown wherever the focus goes" {
   set_time_limit(4m)
-  tab = open_on_sea()
+  tab = open_showing_sea()
   walk = List.filled(10, Move.tab) + List.filled(12, Move.shift_tab)
   pairs = Move.all.flat_map(first => Move.all.flat_map(second => [first, second]))
   for move in walk + pairs {
@@ -198,7 +192,7 @@ type Sounding = play | space | key | ruler | finger | clip
 
 test "playing and scrubbing turn the panel back, even within the series that was sounding" {
   set_time_limit(2m)
-  tab = open_on_sea()
+  tab = open_showing_sea()
   match each(Sounding.all) {
     :play => tab.click("Play")
     :space => tab.press_in(css(".years [tabindex='0']"), "space")
@@ -219,7 +213,7 @@ test "playing and scrubbing turn the panel back, even within the series that was
 }
 
 test "while it plays, the panel waits for as long as one of its fields has the focus" {
-  tab = open_with(duet())
+  tab = open_with(sea_joins_in_march())
   tab.click("Play")
   tab.click(css(".chip-button", text: "Sea"))
   tab.click("Name of Sea")
@@ -232,7 +226,7 @@ test "while it plays, the panel waits for as long as one of its fields has the f
 }
 
 test "an edit that puts another series under the playhead turns the panel" {
-  tab = open_on(duet(), 1)
+  tab = open_on(sea_joins_in_march(), 1)
   tab.type("Series", "Sea")
   expect on_show(tab) == ["Sea"]
 }

@@ -1,19 +1,12 @@
-import test_tabs { BrowserTab, css, wait }
+import test_tabs { css, wait }
 import ../browsing { FakeSpeaker, enter, layout, open_on, played }
-import ../rules/helpers { empty_piece, lay }
+import ../rules/helpers { air_then_sea }
 import ../state/speaker { Speaker }
 
 with test_tabs, Speaker = FakeSpeaker {}
 
-fn open_on_air() -> BrowserTab {
-  var piece = empty_piece()
-  _ = lay(edit piece, "Air", [12, 0, none, 24])
-  _ = lay(edit piece, "Sea", [3, 4], start: 4000)
-  open_on(piece, 1)
-}
-
 test "a clip is trimmed, stretched and placed by typing, and heard by itself" {
-  tab = open_on_air()
+  tab = open_on(air_then_sea(), 1)
   tab.type("From", "Feb 2024")
   enter(tab, "Lasts (seconds)", "0.9")
   enter(tab, "Starts at (seconds)", "3.1")
@@ -24,7 +17,7 @@ test "a clip is trimmed, stretched and placed by typing, and heard by itself" {
 }
 
 test "a range that's turned inside out becomes one month" {
-  tab = open_on_air()
+  tab = open_on(air_then_sea(), 1)
   tab.type("To", "Feb 2024")
   tab.type("From", "Apr 2024")
   expect tab.is_visible("Air: April 2024, at 0:00.0")
@@ -33,7 +26,7 @@ test "a range that's turned inside out becomes one month" {
 }
 
 test "a time that's no number or out of reach is turned down" {
-  tab = open_on_air()
+  tab = open_on(air_then_sea(), 1)
   enter(tab, "Lasts (seconds)", "soon")
   expect tab.is_visible("“soon” isn't a number.") and tab.value("Lasts (seconds)") == "2"
   enter(tab, "Starts at (seconds)", "599")
@@ -44,7 +37,7 @@ test "a time that's no number or out of reach is turned down" {
 }
 
 test "a note that's half typed stays with its own month" {
-  tab = open_on_air()
+  tab = open_on(air_then_sea(), 1)
   tab.type("Note on January 2024", "Carnival")
   tab.click("Playhead")
   tab.press_in("Playhead", "home")
@@ -52,7 +45,7 @@ test "a note that's half typed stays with its own month" {
 }
 
 test "a new narration takes the focus, and its gap grows to fit the script" {
-  tab = open_on_air()
+  tab = open_on(air_then_sea(), 1)
   tab.click("Add narration")
   expect tab.is_focused("Script")
   enter(tab, "Script", "word ".repeat(16))
@@ -60,7 +53,7 @@ test "a new narration takes the focus, and its gap grows to fit the script" {
 }
 
 test "reference notes are edited one figure at a time" {
-  tab = open_on_air()
+  tab = open_on(air_then_sea(), 1)
   tab.click("Add reference notes")
   tab.click("Drop the last note")
   enter(tab, "Figure for note 1", "5")
@@ -69,7 +62,7 @@ test "reference notes are edited one figure at a time" {
 }
 
 test "a passage is duplicated and deleted" {
-  tab = open_on_air()
+  tab = open_on(air_then_sea(), 1)
   tab.click("Duplicate passage")
   expect layout(tab) == [(1, 0, 2000), (1, 2000, 4000), (1, 4000, 5000)]
   tab.click("Delete passage")
@@ -77,7 +70,7 @@ test "a passage is duplicated and deleted" {
 }
 
 test "a clip's year ticks can be turned off" {
-  tab = open_on_air()
+  tab = open_on(air_then_sea(), 1)
   tab.press_in("Playhead", "home")
   tab.click("Tick each January")
   tab.press_in("Playhead", "home")
@@ -85,7 +78,7 @@ test "a clip's year ticks can be turned off" {
 }
 
 test "a script is kept when the next click is on another passage" {
-  tab = open_on_air()
+  tab = open_on(air_then_sea(), 1)
   tab.click("Add narration")
   tab.type("Script", "Here is spring.")
   tab.click(css("#passage-2"))

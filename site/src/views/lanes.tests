@@ -1,17 +1,10 @@
 import json
 import test_tabs { BrowserTab, css, open_blank_tab, wait }
 import ../browsing { FakeSpeaker, layout, open_with, played, saved }
-import ../rules/helpers { empty_piece, lay }
+import ../rules/helpers { air_then_sea }
 import ../state/speaker { Speaker }
 
 with test_tabs, Speaker = FakeSpeaker {}
-
-fn open_two_clips() -> BrowserTab {
-  var piece = empty_piece()
-  _ = lay(edit piece, "Air", [12, 0, none, 24])
-  _ = lay(edit piece, "Sea", [3, 4], start: 4000)
-  open_with(piece)
-}
 
 // Points at a time on the first or the second track. The timeline shows 20 seconds.
 fn point(tab: BrowserTab, seconds: F64, track: Int = 1) {
@@ -20,7 +13,7 @@ fn point(tab: BrowserTab, seconds: F64, track: Int = 1) {
 }
 
 test "a clip is dragged to another track, snaps to an edge, and is one step to undo" {
-  tab = open_two_clips()
+  tab = open_with(air_then_sea())
   point(tab, 1.0)
   tab.pointer_down()
   point(tab, 4.5)
@@ -32,7 +25,7 @@ test "a clip is dragged to another track, snaps to an edge, and is one step to u
 }
 
 test "a stretched clip still plays each month once, in order" {
-  tab = open_two_clips()
+  tab = open_with(air_then_sea())
   point(tab, 1.9)
   tab.pointer_down()
   point(tab, 4.85)
@@ -46,7 +39,7 @@ test "a stretched clip still plays each month once, in order" {
 }
 
 test "Escape calls off a drag, even one that has changed track" {
-  tab = open_two_clips()
+  tab = open_with(air_then_sea())
   point(tab, 1.0)
   tab.pointer_down()
   point(tab, 9.0, track: 2)
@@ -58,7 +51,7 @@ test "Escape calls off a drag, even one that has changed track" {
 }
 
 test "a click on a clip chooses it and sounds that month, without moving it" {
-  tab = open_two_clips()
+  tab = open_with(air_then_sea())
   point(tab, 1.6)
   tab.pointer_down()
   tab.pointer_up()
@@ -67,7 +60,7 @@ test "a click on a clip chooses it and sounds that month, without moving it" {
 }
 
 test "the arrow keys move and stretch a clip, which keeps the focus" {
-  tab = open_two_clips()
+  tab = open_with(air_then_sea())
   tab.press_in("Air: January to April 2024, at 0:00.0", "down")
   tab.press("right")
   tab.press("shift+right")
@@ -75,7 +68,7 @@ test "the arrow keys move and stretch a clip, which keeps the focus" {
 }
 
 test "a drag that the browser takes over changes nothing" {
-  _ = open_two_clips()
+  _ = open_with(air_then_sea())
   tab = open_blank_tab()
   tab.add_touch_screen()
   tab.visit("/")
@@ -88,7 +81,7 @@ test "a drag that the browser takes over changes nothing" {
 }
 
 test "a clip that another tab deletes in the middle of a drag stays deleted" {
-  tab = open_two_clips()
+  tab = open_with(air_then_sea())
   point(tab, 1.0)
   tab.pointer_down()
   point(tab, 9.0)

@@ -56,7 +56,7 @@ test "arrowing across a track moves nothing that's on it" {
 
 // Air is passage 1, and nearly any choice for it trims it, pushes another clip or is refused. It
 // can't join the second scale, or push the clip that ends the third track.
-fn crowd() -> Piece {
+fn hemmed_in() -> Piece {
   var piece = empty_piece()
   for _ in 0..2 { edits.add_track(edit piece) }
   piece.scales.push(Scale { ..piece.scales[0], id: 2, name: "Taken" })
@@ -82,8 +82,8 @@ fn crowd() -> Piece {
 fn after(tab: BrowserTab, step: fn()) -> Piece {
   step()
   changed = saved(tab)
-  if changed != crowd() { tab.click("Undo") }
-  expect saved(tab) == crowd() and tab.is_disabled("Undo")
+  if changed != hemmed_in() { tab.click("Undo") }
+  expect saved(tab) == hemmed_in() and tab.is_disabled("Undo")
   tab.focus("Playhead")
   changed
 }
@@ -131,7 +131,7 @@ test "a run of presses in a menu leaves the piece as choosing its last value dir
     ("Scales", "Register", ["Low", "Middle", "High"], "Middle"),
   )
 
-  tab = open_on(crowd(), 1)
+  tab = open_on(hemmed_in(), 1)
   tab.click(panel)
   menu = if panel == "Scales" { in_row("Shared", label) } else { Text(label) }
   for keys in arrow_runs + ["end home", "home end", "home down end up"] {
@@ -142,7 +142,7 @@ test "a run of presses in a menu leaves the piece as choosing its last value dir
 
 test "a run of Up and Down on a passage leaves the piece as choosing its last track does" {
   set_time_limit(4m)
-  tab = open_on(crowd(), 1)
+  tab = open_on(hemmed_in(), 1)
   for keys in arrow_runs {
     direct = after(tab, () => tab.type("Track", arrival(keys, tracks, "Track 1")))
     expect after(tab, () => press_each(tab, css("#passage-1"), keys)) == direct
@@ -152,7 +152,7 @@ test "a run of Up and Down on a passage leaves the piece as choosing its last tr
 fn months_of_air(tab: BrowserTab) -> Text { naming.detail(passage_of(tab, 1).content) }
 
 test "a run in a menu ends when the focus leaves, and a choice by pointer is never part of one" {
-  tab = open_on(crowd(), 1)
+  tab = open_on(hemmed_in(), 1)
   if each(true, false) {
     press_each(tab, "To", "home tab shift+tab end")
   } else {
@@ -167,7 +167,7 @@ test "a run in a menu ends when the focus leaves, and a choice by pointer is nev
 }
 
 test "a run on a passage ends when the focus leaves, or at another edit" {
-  tab = open_on(crowd(), 1)
+  tab = open_on(hemmed_in(), 1)
   (keys, start) = each(("down tab shift+tab up", 0), ("down right up", 100))
   press_each(tab, css("#passage-1"), keys)
   expect (passage_of(tab, 1).track, passage_of(tab, 1).start) == (1, start)
@@ -175,11 +175,11 @@ test "a run on a passage ends when the focus leaves, or at another edit" {
 }
 
 test "Undo takes back a run that's under way, and one that comes to nothing leaves Redo alone" {
-  tab = open_on(crowd(), 1)
+  tab = open_on(hemmed_in(), 1)
   press_each(tab, "To", "up up")
   expect tab.is_enabled("Undo")
   tab.press("ctrl+z")
-  expect saved(tab) == crowd()
+  expect saved(tab) == hemmed_in()
   tab.press("down")
   expect months_of_air(tab) == "February to May 2024" and tab.is_disabled("Redo")
   tab.press("up")
@@ -189,14 +189,14 @@ test "Undo takes back a run that's under way, and one that comes to nothing leav
 }
 
 test "after a refusal, a menu shows what's true" {
-  tab = open_on(crowd(), 1)
+  tab = open_on(hemmed_in(), 1)
   press_each(tab, "Scale", "end up")
-  expect tab.value("Scale") == "1" and saved(tab) == crowd()
+  expect tab.value("Scale") == "1" and saved(tab) == hemmed_in()
   expect tab.has_text(css(".toast"), "Nothing was changed")
 }
 
 test "a run never takes back another tab's work" {
-  tab = open_on(crowd(), 1)
+  tab = open_on(hemmed_in(), 1)
   press_each(tab, "To", "up")
   tab.store(:local, "piece", json.encode(Piece { ..saved(tab), title: "Theirs" }))
   tab.press("up")

@@ -2,7 +2,7 @@ import test_tabs { BrowserTab, css }
 import ../browsing {
   FakeSpeaker, answer_to, choose, download_audio, enter, layout, open_on, open_with, saved,
 }
-import ../rules/helpers { channel, empty_piece, lay, share_at }
+import ../rules/helpers { air_and_sea, channel, share_at }
 import ../rules/pitch
 import ../rules/sample
 import ../rules/score { Note }
@@ -11,10 +11,7 @@ import ../state/speaker { Speaker }
 with test_tabs, Speaker = FakeSpeaker {}
 
 fn open_scales() -> BrowserTab {
-  var piece = empty_piece()
-  _ = lay(edit piece, "Air", [12, 18])
-  _ = lay(edit piece, "Sea", [6, 8], start: 4000)
-  tab = open_with(piece)
+  tab = open_with(air_and_sea(air: [12, 18], sea: [6, 8], start: 4000))
   tab.click("Scales")
   tab
 }
