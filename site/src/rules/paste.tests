@@ -1,4 +1,5 @@
 import ./figure { Figure }
+import ./paste/sheets { Layout, Place, Sheet }
 
 fn series_in(text: Str, answers: Answers) -> List<Series> {
   read(text, answers: answers).map(pasted => pasted.series)
@@ -102,13 +103,11 @@ test "a table from a web page may have no-break spaces" {
   expect summary("Jan\u{a0}2024\t4\nFeb\u{a0}2024\t\u{a0}") == [", Jan 2024: 4 -"]
 }
 
-type Layout = down | across | years_down | years_across
 type Small = Int where 0 <= it <= 5000
 type Figures = List<Small?> where it.size <= 14
-type Place = Int where 0 <= it <= 11
 
 // A series of visitors, and a way to write it down.
-data Sheet {
+data Visitors {
   first_month: Place,
   before: Figures,
   known: Small,
@@ -119,36 +118,34 @@ data Sheet {
   has_no_break_spaces: Bool,
 }
 
-fn Sheet.first(self) -> Int { 2020 * 12 + @first_month }
+fn Visitors.first(self) -> Int { 2020 * 12 + @first_month }
 
-fn Sheet.cells(self) -> List<Text> {
+fn Visitors.cells(self) -> List<Text> {
   (@before + [some(@known)] + @after).map(it => it.map(count => count.with_commas()) else "n/a")
 }
 
 // What `summary` should say, after the series' name.
-fn Sheet.truth(self) -> Text {
+fn Visitors.truth(self) -> Text {
   ", {month.short_name(@first())}: {@cells().join(" ").replace("n/a", "-")}"
 }
 
 // Each row of a grid has twelve months, from `opening`, where 0 is January.
-fn Sheet.rows(self, opening: Place = 0) -> Rows {
-  cells = @cells()
-  var rows = Rows()
-  if @layout is :down | :across {
-    if @has_headings { rows.push(["Month", "Air; all ports"]) }
-    for at, cell in cells { rows.push([month.name(@first() + at), cell]) }
-  } else {
-    rows.push(["Year"] + List.filled_by(12, at => month.names[(opening + at) % 12]))
-    for year in 2019..=2023 {
-      start = year * 12 + opening - @first()
-      rows.push(["{year}"] + List.filled_by(12, at => cells.get(start + at) else ""))
-    }
+fn Visitors.rows(self, opening: Place = 0) -> Rows {
+  var written = Map<Month, Text>()
+  for at, cell in @cells() { written[@first() + at] = cell }
+  laid = Sheet {
+    layout: @layout,
+    name: if @layout.is_grid() { "Year" } else { "Air; all ports" },
+    years: [2019, 2020, 2021, 2022, 2023],
+    places: List.filled_by(12, at => opening + at),
+    written,
+    has_headings: @has_headings,
   }
 
-  if @layout is :across | :years_across { transposed(rows) } else { rows }
+  laid.rows()
 }
 
-fn Sheet.text(self, rows: Rows, separator: Str) -> Text {
+fn Visitors.text(self, rows: Rows, separator: Str) -> Text {
   // One column shows no separator, so it's CSV.
   mark = if rows[0].size == 1 { "," } else { separator }
   lines = rows.map(
@@ -159,34 +156,35 @@ fn Sheet.text(self, rows: Rows, separator: Str) -> Text {
   (title + lines.join("\n")).replace(" ", if @has_no_break_spaces { "\u{a0}" } else { " " })
 }
 
-test "a series reads back in any layout, with any separator" (sheet: Sheet) {
-  [series] = summary(sheet.text(sheet.rows(), each("\t", ";", ","))) else panic("there's one")
-  expect series.ends_with(sheet.truth())
+test "a series reads back in any layout, with any separator" (visitors: Visitors) {
+  [series] = summary(visitors.text(visitors.rows(), each("\t", ";", ","))) else panic("there's one")
+  expect series.ends_with(visitors.truth())
 }
 
 type Slip = footnote_on_a_label | no_corner | seasons | no_quotes
 
 test "a table that's been written carelessly is read right, or else refused" (
-  sheet: Sheet,
+  visitors: Visitors,
   place: Place,
 ) {
   slip = each(Slip.all)
 
   // With no headings, "January 2020,1,200" is a good table of two series.
-  var rows = Sheet { ..sheet, has_headings: sheet.has_headings or slip is :no_quotes }.rows()
+  var rows =
+    Visitors { ..visitors, has_headings: visitors.has_headings or slip is :no_quotes }.rows()
   match slip {
     :footnote_on_a_label => rows[place % rows.size][0].add("*")
-    :no_corner => if sheet.layout is :years_down {
+    :no_corner => if visitors.layout is :years_down {
       _ = rows[0].remove(0)
       for edit row in rows[1..] { _ = row.pop() }
     }
-    :seasons => rows = sheet.rows(opening: place)
+    :seasons => rows = visitors.rows(opening: place)
     :no_quotes => for edit row in rows { row.push("") }
   }
 
-  text = sheet.text(rows, ",")
+  text = visitors.text(rows, ",")
   found = summary(if slip is :no_quotes { text.replace("\"", "") } else { text }) catch _ { return }
-  expect found.size == 1 and found[0].ends_with(sheet.truth())
+  expect found.size == 1 and found[0].ends_with(visitors.truth())
 }
 
 test "a lone month may have its figure under it" {
@@ -223,11 +221,11 @@ test "a first month that can't be read isn't taken for a heading because it has 
   expect reason("Jan 2024*\t$ -\nFeb 2024\t5").starts_with("“Jan 2024*” isn't a month")
 }
 
-test "dashes follow the answer in any layout" (sheet: Sheet) {
-  text = sheet.text(sheet.rows(), each("\t", ";", ",")).replace("n/a", "$ –")
-  expect Table.of(text).has_dashes() == sheet.cells().has("n/a")
-  expect summary(text, answers: as_missing)[0].ends_with(sheet.truth())
-  expect summary(text, answers: as_zero)[0].ends_with(sheet.truth().replace("-", "0"))
+test "dashes follow the answer in any layout" (visitors: Visitors) {
+  text = visitors.text(visitors.rows(), each("\t", ";", ",")).replace("n/a", "$ –")
+  expect Table.of(text).has_dashes() == visitors.cells().has("n/a")
+  expect summary(text, answers: as_missing)[0].ends_with(visitors.truth())
+  expect summary(text, answers: as_zero)[0].ends_with(visitors.truth().replace("-", "0"))
 }
 
 const as_thousands = Answers { points: :thousands }
@@ -275,11 +273,12 @@ test "every figure that's written the Dutch way reads back" (figures: List<Figur
   for at, known in figures { expect series.figure(series.first + 1 + at) == known }
 }
 
-test "points between thousands are asked about in any layout" (sheet: Sheet) {
-  rows = sheet.rows().map(row => row.map(cell => cell.replace(",", ".")))
-  text = sheet.text(rows, each("\t", ";", ","))
-  expect (Table.of(text).doubtful_figure() is not none) == sheet.cells().any(cell => cell.has(','))
-  expect summary(text, answers: as_thousands)[0].ends_with(sheet.truth())
+test "points between thousands are asked about in any layout" (visitors: Visitors) {
+  rows = visitors.rows().map(row => row.map(cell => cell.replace(",", ".")))
+  text = visitors.text(rows, each("\t", ";", ","))
+  expect (Table.of(text).doubtful_figure() is not none)
+    == visitors.cells().any(cell => cell.has(','))
+  expect summary(text, answers: as_thousands)[0].ends_with(visitors.truth())
 }
 
 test "a row whose thousands could be part of its month is refused by name" {
