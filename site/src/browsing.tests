@@ -24,6 +24,14 @@ pub fn open_on(piece: Piece, id: Int) -> BrowserTab {
   tab
 }
 
+// Two clips play together, and the playhead is on their third month.
+pub fn open_in_march() -> BrowserTab {
+  tab = open_with(helpers.air_and_sea(track: 2))
+  tab.press_in("Playhead", "right")
+  tab.press("right")
+  tab
+}
+
 pub data FakeSpeaker {}
 
 pub FakeSpeaker is Speaker {

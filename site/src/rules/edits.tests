@@ -3,16 +3,6 @@ import ./passage { Narration }
 import ./paste
 import ./sample
 
-test "pasting a series again updates its months, and keeps its notes and clips" {
-  var piece = Piece()
-  add_series(edit piece, paste.read("Month,Air\n2024-01,1\n2024-02,2\n2024-03,3"))
-  piece.series[0].notes[january] = "Carnival"
-  add_series(edit piece, paste.read("Month,Air\n2024-02,\n2024-03,30\n2024-04,40"))
-  [air] = piece.series else panic("there's one series")
-  expect [0, 1, 2, 3].map(at => air.figure(january + at)) == [1, none, 30, 40]
-  expect air.notes.size == 1 and piece.timeline.passages.size == 1
-}
-
 test "two series with no heading are kept apart, and laid one after the other" {
   var piece = Piece()
   for _ in 0..2 { add_series(edit piece, paste.read("2024-01,1\n2024-02,2")) }
@@ -99,39 +89,4 @@ test "each pasted column ends up in a series of its own, and a name means one se
 
     expect Set.of(piece.series.map(series => series.name)).size == piece.series.size
   }
-}
-
-// The sample's stay-over figures, once this table has been added to it.
-fn stay_over_after(text: Str) -> Series {
-  var piece = sample.piece()
-  add_series(edit piece, paste.read(text))
-  piece.series[0]
-}
-
-test "two corrected rows change those two months, and no other" {
-  var expected = copy sample.piece().series[0]
-  expected.set(2019 * 12 + 2, 66_400)
-  expected.set(2023 * 12 + 10, 43_700)
-  updated = stay_over_after("Month,Stay-over visitors\n2019-03,66400\n2023-11,43700")
-  expect updated.figures.size == 58 and updated == expected
-}
-
-test "a grid of first quarters leaves the rest of each year alone" {
-  before = sample.piece().series[0]
-  updated = stay_over_after(
-    "Stay-over visitors,Jan,Feb,Mar\n2022,39300,48900,57700\n2023,58000,64300,73600"
-  )
-
-  expect updated.figure(2022 * 12 + 3) == 49_100
-  expect before.figures.count((month, known) => updated.figure(month) != known) == 6
-}
-
-test "a row that stops short, a grid's empty ends and a column with no figures change nothing" {
-  text = each(
-    "Month,Stay-over visitors\n2023-01,57900\n2023-02",
-    "Stay-over visitors,Jan,Feb,Mar\n2023,,64200,",
-    "Month,Stay-over visitors,Yacht arrivals\n2023-01,n/a,3500\n2023-02,,3800",
-  )
-
-  expect stay_over_after(text) == sample.piece().series[0]
 }

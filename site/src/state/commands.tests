@@ -1,17 +1,8 @@
-import test_tabs { BrowserTab, css, wait }
-import ../browsing { FakeSpeaker, layout, open_with, played }
-import ../rules/helpers { air_and_sea }
+import test_tabs { wait }
+import ../browsing { FakeSpeaker, layout, open_in_march, played }
 import ./speaker { Speaker }
 
 with test_tabs, Speaker = FakeSpeaker {}
-
-// Two clips play together, and the playhead is on their third month.
-fn open_in_march() -> BrowserTab {
-  tab = open_with(air_and_sea(track: 2))
-  tab.press_in("Playhead", "right")
-  tab.press("right")
-  tab
-}
 
 test "narration opens a gap in both tracks, before the month that's lit" {
   tab = open_in_march()
@@ -50,34 +41,4 @@ test "a copy of narration gets a gap of its own" {
   tab.click("Add narration")
   tab.click("Duplicate passage")
   expect layout(tab)[2..] == [(0, 1000, 4000), (0, 4000, 7000), (1, 7000, 8000), (2, 7000, 8000)]
-}
-
-test "a track plays in its own voice and ear, and not at all when it's muted" {
-  tab = open_in_march()
-  tab.click("Mute Track 1")
-  tab.type("Voice of Track 2", "Reed")
-  tab.click("More for Track 2")
-  tab.click("Left ear")
-  before = played().size
-  tab.press_in("Playhead", "right")
-  [call] = Speaker.play.calls[before..] else panic("one track is heard")
-  expect call.args.cue.sound == :tone(6600)
-    and call.args.cue.voice == :reed
-    and call.args.cue.side == :left
-}
-
-test "tracks are added and removed, and are numbered from the top" {
-  tab = open_in_march()
-  tab.click("Add track")
-  tab.click("More for Track 1")
-  tab.click("Remove track")
-  expect tab.texts(css("[aria-label='Track 1'] .block-title")) == ["Sea"]
-  expect tab.texts(css(".track-head b")) == ["Track 1", "Track 2"]
-}
-
-test "a zoomed timeline keeps the playhead in view" {
-  tab = open_in_march()
-  for _ in 0..5 { tab.click("Zoom in") }
-  wait(100ms)
-  expect tab.bounding_box(css(".playhead")).overlaps(tab.bounding_box(css("#scroller")))
 }

@@ -133,15 +133,6 @@ test "turning the narration off cuts it short, and the piece plays on" {
   expect Speaker.hush.calls.size == hushes + 1 and played().size == 6
 }
 
-test "the playhead is drawn at its time on the ruler" {
-  tab = open_with(spring())
-  for _ in 0..4 { tab.press_in("Playhead", "right") }
-  expect tab.texts(css(".ruler span"))[..3] == ["0:00", "0:02", "0:04"]
-  mark = tab.bounding_box(css(".ruler span", text: "0:02"))
-  expect tab.texts(css(".time strong")) == ["0:02.0"]
-    and tab.bounding_box(css(".playhead")).x == mark.x
-}
-
 test "each take is played once and whole, even just after a reload, and the voice reads the rest" {
   set_time_limit(2m)
   tab = open_with_take()

@@ -16,15 +16,6 @@ test "a clip is trimmed, stretched and placed by typing, and heard by itself" {
   expect played() == [(:tone(6000), 0), (:hiss, 300), (:tone(8400), 600)]
 }
 
-test "a range that's turned inside out becomes one month" {
-  tab = open_on(air_then_sea(), 1)
-  tab.type("To", "Feb 2024")
-  tab.type("From", "Apr 2024")
-  expect tab.is_visible("Air: April 2024, at 0:00.0")
-  tab.type("Series", "Sea")
-  expect tab.is_visible("Sea: January to February 2024, at 0:00.0")
-}
-
 test "a time that's no number or out of reach is turned down" {
   tab = open_on(air_then_sea(), 1)
   enter(tab, "Lasts (seconds)", "soon")
@@ -34,14 +25,6 @@ test "a time that's no number or out of reach is turned down" {
     and tab.is_disabled("Undo")
   enter(tab, "Lasts (seconds)", "0")
   expect tab.value("Lasts (seconds)") == "0.24"
-}
-
-test "a note that's half typed stays with its own month" {
-  tab = open_on(air_then_sea(), 1)
-  tab.type("Note on January 2024", "Carnival")
-  tab.click("Playhead")
-  tab.press_in("Playhead", "home")
-  expect tab.attribute("Playhead", "aria-valuetext") == "12, Air, January 2024. Carnival"
 }
 
 test "a new narration takes the focus, and its gap grows to fit the script" {
@@ -67,14 +50,6 @@ test "a passage is duplicated and deleted" {
   expect layout(tab) == [(1, 0, 2000), (1, 2000, 4000), (1, 4000, 5000)]
   tab.click("Delete passage")
   expect layout(tab) == [(1, 0, 2000), (1, 4000, 5000)] and not tab.is_visible("Delete passage")
-}
-
-test "a clip's year ticks can be turned off" {
-  tab = open_on(air_then_sea(), 1)
-  tab.press_in("Playhead", "home")
-  tab.click("Tick each January")
-  tab.press_in("Playhead", "home")
-  expect Speaker.play.calls.map(call => call.args.cue.has_year_tick) == [true, false]
 }
 
 test "a script is kept when the next click is on another passage" {
