@@ -18,6 +18,12 @@ import ./wav { Recording }
 
 pub const january = 2024 * 12
 
+// The ids of the sample's clips.
+pub const long_stay_over = 4
+pub const short_stay_over = 6
+pub const cruise = 7
+pub const yachts = 9
+
 const opening_script = "Here are the visitors."
 
 // On its scale, each whole figure from 0 to 24 is that many semitones above middle C.

@@ -1,5 +1,4 @@
 import test_tabs { css, open_tab, role }
-import ../browsing { saved }
 
 with test_tabs
 

@@ -4,6 +4,7 @@ import ../browsing {
   tone_file, wav_file,
 }
 import ../rules/helpers { channel, introduced_piece, lay, peak_of, record, share_at, tone }
+import ../rules/sample
 import ../rules/synth { samples_in }
 import ./speaker { Speaker }
 
@@ -60,6 +61,18 @@ test "trims set the gap, which can then be lengthened but not shortened" {
   expect has_gap(tab, 4300) and saved(tab).takes().is_empty() and tab.is_focused(css("#take"))
   tab.click("Undo")
   expect tab.is_visible("The take lasts 4.23 seconds.")
+}
+
+test "a take's length is given to a hundredth of a second, and other lengths to a tenth" {
+  set_time_limit(2m)
+  tab = open_on(sample.piece(), 1)
+  expect open_take(tab, tone_file(1040)) == "The take was added. It lasts 1.04 seconds."
+  expect tab.is_visible("The take lasts 1.04 seconds.") and tab.value("Lasts (seconds)") == "1.1"
+  tab.click(css("[role=tab]", showing: "Checks"))
+  expect tab.texts(css("#checks .detail"))[0]
+    == "Other narration is recorded, so this would be 3.5 seconds of dead air."
+  tab.click("Listening guide")
+  expect tab.has_text(css("article"), "together with Stay-over visitors. It takes 5.8 seconds.")
 }
 
 test "a new take replaces the old one and its trim, and a click sets its level until it's trimmed" {

@@ -1,8 +1,9 @@
 import test_tabs { BrowserTab, css, open_tab, wait }
 import ../browsing { FakeSpeaker, enter, open_on, open_with, played, saved }
 import ../rules/figure
-import ../rules/helpers { air_and_sea, empty_piece, lay }
+import ../rules/helpers { air_and_sea, empty_piece, lay, long_stay_over }
 import ../rules/piece { Piece }
+import ../rules/sample
 import ../state/speaker { Speaker }
 
 with test_tabs, Speaker = FakeSpeaker {}
@@ -118,6 +119,17 @@ test "Space on a month plays and pauses, and typing and Delete still change it" 
   expect april_2019(tab) == "missing"
 }
 
+test "Space still pauses once the panel has turned away from the month that it was pressed on" {
+  set_time_limit(2m)
+  tab = open_with(sample.piece())
+  tab.click(css(".figure", text: "51,700"))
+  tab.press("space")
+  wait(28s)
+  expect on_show(tab) == ["Yacht arrivals"] and tab.is_visible("Pause")
+  tab.press("space")
+  expect tab.is_visible("Play") and saved(tab) == sample.piece()
+}
+
 test "no key on a month changes the piece, unless it types a figure or a mark, or deletes" {
   set_time_limit(4m)
   held = each("", "shift+", "ctrl+", "alt+")
@@ -144,7 +156,7 @@ fn names(tab: BrowserTab) -> List<Text> { tab.texts(css(".chip-button")) }
 test "the series that was chosen is the one that's renamed and removed" {
   set_time_limit(2m)
   tab = open_tab("/")
-  tab.click(css("#passage-4"))
+  tab.click(css("#passage-{long_stay_over}"))
   tab.click(css(".chip-button", text: "Cruise passengers"))
   tab.click(css("input.name"))
   tab.type(css("input.name"), "Ships")

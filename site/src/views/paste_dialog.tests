@@ -121,6 +121,20 @@ test "the figures that would become missing are counted over every series" {
   expect tab.has_text(css("dialog .alert"), "2 figures would become missing")
 }
 
+test "an update tells a dash, a row that stops short and a blank apart" {
+  (meaning, warning, august): (Str, Str, Figure?) =
+    each(("Zero", "1 figure", some(0)), ("Missing", "2 figures", none))
+  tab = open_paste("Year,Month,Yacht arrivals\n2023,Aug,-\n2023,Sep\n2023,Oct, \n2024,Feb,4100")
+  tab.click(meaning)
+  expect tab.texts(css("dialog [role=status] .alert"))
+    == ["{warning} would become missing if you add this to the piece."]
+  tab.click("Add to this piece")
+  yachts = saved(tab).series[2]
+  expect List.filled_by(7, at => yachts.figure(2023 * 12 + 7 + at))
+    == [august, 240, none, 2100, 3900, none, 4100]
+  expect tab.is_visible("Yacht arrivals: January 2022 to December 2023, at 0:39.4")
+}
+
 test "a table with spaces between its columns is refused, and nothing can be added" {
   tab = open_paste("Month Visitors\n2024-01 12,500\n2024-02 14,300\n2024-03 9,800")
   expect is_held(tab) and tab.has_text(css("dialog .alert"), "The row “2024-01 12,500”")

@@ -3,7 +3,9 @@ import json
 import test_tabs { BrowserTab, css, in_row }
 import ../browsing { FakeSpeaker, choose, open_on, open_with, saved }
 import ../rules/edits
-import ../rules/helpers { content_of, empty_piece, january, lay }
+import ../rules/helpers {
+  content_of, cruise, empty_piece, january, lay, long_stay_over, short_stay_over, yachts,
+}
 import ../rules/naming
 import ../rules/passage { Passage }
 import ../rules/piece { Piece }
@@ -14,12 +16,6 @@ import ../rules/clip { Clip }
 
 with test_tabs, Speaker = FakeSpeaker {}
 
-// The sample's passages.
-const long_stay_over = 4
-const short_stay_over = 6
-const cruise = 7
-const yachts = 9
-
 fn press_each(tab: BrowserTab, target: Str, keys: Str) {
   tab.focus(target)
   for key in keys.words() { tab.press(key) }
@@ -27,6 +23,11 @@ fn press_each(tab: BrowserTab, target: Str, keys: Str) {
 
 fn passage_of(tab: BrowserTab, id: Int) -> Passage {
   saved(tab).timeline.get(id) else panic("there's no passage {id}")
+}
+
+// Each passage's id, track and start.
+fn starts(tab: BrowserTab) -> List<(Int, Int, Int)> {
+  saved(tab).timeline.in_order().map(passage => (passage.id, passage.track, Int(passage.start)))
 }
 
 test "typing a month in a closed menu keeps nothing of the months on the way" {
@@ -52,6 +53,26 @@ test "arrowing across a track moves nothing that's on it" {
   for other in sample.piece().timeline.passages {
     expect other.id == moved.id or passage_of(tab, other.id) == other
   }
+}
+
+test "a run that's under way is saved, and outlasts a reload" {
+  tab = open_on(sample.piece(), cruise)
+  places = starts(tab)
+  press_each(tab, "From", "up up up")
+  tab.reload()
+  expect tab.name_of(css("#passage-{cruise}"))
+    == "Cruise passengers: October 2022 to December 2023, at 0:30.7"
+  expect starts(tab) == places
+}
+
+test "each Left or Right is an edit by itself, so a neighbor that it has pushed stays pushed" {
+  set_time_limit(2m)
+  tab = open_with(sample.piece())
+  press_each(tab, css("#passage-{long_stay_over}"), "right ".repeat(45) + "left ".repeat(45))
+  expect passage_of(tab, long_stay_over).start == 12_300
+  expect passage_of(tab, short_stay_over).start == 31_200
+  tab.click("Undo")
+  expect passage_of(tab, long_stay_over).start == 12_400
 }
 
 // Air is passage 1, and nearly any choice for it trims it, pushes another clip or is refused. It

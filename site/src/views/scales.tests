@@ -1,8 +1,8 @@
-import test_tabs { BrowserTab, css }
+import test_tabs { BrowserTab, css, in_row }
 import ../browsing {
   FakeSpeaker, answer_to, choose, download_audio, enter, layout, open_on, open_with, saved,
 }
-import ../rules/helpers { air_and_sea, channel, share_at }
+import ../rules/helpers { air_and_sea, channel, cruise, share_at, yachts }
 import ../rules/pitch
 import ../rules/sample
 import ../rules/score { Note }
@@ -49,6 +49,19 @@ test "a clip gets a scale of its own, which can go once it's unused" {
   expect tab.count(css(".scale")) == 1
 }
 
+test "a scale's menu changes only that scale, and a second close-up gets a name of its own" {
+  tab = open_on(sample.piece(), yachts)
+  tab.click("Give it its own scale")
+  tab.click("Scales")
+  tab.press_in(in_row("Yacht arrivals close-up", "Width"), "down")
+  expect tab.texts(css(".key b"))
+    == ["0 is C4, and 100,000 is C6.", "200 is F♯3, and 5,200 is F♯6."]
+  tab.click("Passage")
+  tab.click("Give it its own scale")
+  expect saved(tab).scales.map(scale => scale.name)
+    == ["Visitors", "Yacht arrivals close-up", "Yacht arrivals close-up 3"]
+}
+
 test "a scale's key names its notes in each octave that it's played in" {
   tab = open_scales()
   choose(tab, 1)
@@ -76,7 +89,7 @@ fn landmarks(tab: BrowserTab) -> List<Text> {
 
 test "a clip that has moved is taught in its octave, and goes back with its copy and its notes" {
   set_time_limit(4m)
-  tab = open_on(sample.piece(), 7)
+  tab = open_on(sample.piece(), cruise)
   tab.click("Give it its own scale")
   tab.type("Octave", "Higher")
   tab.click(css("[role=tab]", showing: "Checks"))
@@ -95,7 +108,7 @@ test "a clip that has moved is taught in its octave, and goes back with its copy
     tab.press("right")
   }
 
-  tab.press_in(css("#passage-7"), "d")
+  tab.press_in(css("#passage-{cruise}"), "d")
   tab.click("Scales")
   tab.press_in("Put all of Cruise passengers close-up at Usual", "enter")
   expect landmarks(tab) == ["7,100 C4", "52,500 C5", "97,900 C6", "7,100 C4", "7,100 C4"]
@@ -109,7 +122,7 @@ test "a clip can't leave its shared scale's octave, but the whole scale can, and
   set_time_limit(4m)
   tab = open_with(sample.piece())
   (audio, places, notes) = (download_audio(tab), layout(tab), notes_on(tab, 1))
-  choose(tab, 7)
+  choose(tab, cruise)
   expect answer_to(tab, () => tab.type("Octave", "Lower"))
     .contains("To move the whole scale, open Scales")
   tab.click("Scales")

@@ -1,5 +1,6 @@
 import test_tabs { css }
-import ../browsing { FakeSpeaker, open_in_march, played }
+import ../browsing { FakeSpeaker, open_in_march, open_with, played }
+import ../rules/sample
 import ../state/speaker { Speaker }
 
 with test_tabs, Speaker = FakeSpeaker {}
@@ -25,4 +26,12 @@ test "tracks are added and removed, and are numbered from the top" {
   tab.click("Remove track")
   expect tab.texts(css("[aria-label='Track 1'] .block-title")) == ["Sea"]
   expect tab.texts(css(".track-head b")) == ["Track 1", "Track 2"]
+}
+
+test "a new track gets a spare voice while there is one, and six tracks are the most" {
+  tab = open_with(sample.piece())
+  for _ in 0..4 { tab.click("Add track") }
+  expect List.filled_by(6, at => tab.value("Voice of Track {at + 1}"))
+    == ["pan", "flute", "marimba", "reed", "pan", "pan"]
+  expect tab.is_disabled("Add track")
 }

@@ -42,9 +42,11 @@ pub fn Sheet.rows(self) -> List<List<Text>> { @cells().map(row => row.map(cell =
 
 fn Sheet.grid(self) -> List<List<Cell>> {
   top = [Cell { text: @name }] + @places.map(place => Cell { text: month.names[place % 12] })
-  [top] + @years.map(year => [Cell { text: "{year}" }] + @places.map(place => {
-    Cell { text: @written.get(year * 12 + place) else "", month: year * 12 + place }
-  }))
+  [top] + @years.map(
+    year => [Cell { text: "{year}" }] + @places.map(place => {
+      Cell { text: @written.get(year * 12 + place) else "", month: year * 12 + place }
+    })
+  )
 }
 
 fn Sheet.list(self) -> List<List<Cell>> {
