@@ -21,16 +21,15 @@ fn next_id(ids: [Int]) -> Int { (ids.max() else 0) + 1 }
 // new one is also laid at the end of the timeline, if there's room.
 pub fn add_series(edit piece: Piece, pasted: [Pasted]) {
   for column in pasted {
-    series = column.series
-    if edit piece.series.first_where(other => other.name == series.name) is some(known) {
+    if edit piece.series_updated_by(column) is some(known) {
       known.update(column)
       continue
     }
 
     id = next_id(piece.series.map(other => other.id))
-    taken = piece.series.map(other => other.name) + pasted.map(other => other.series.name)
-    name = if series.name.is_empty() { spare_name(taken, id) } else { series.name }
-    piece.series.push(Series { ..series, id, name })
+    taken = piece.series.map(other => other.name) + pasted.map(other => other.name)
+    name = if column.name.is_empty() { spare_name(taken, id) } else { column.name }
+    piece.series.push(Series { ..column.series(id), name })
     laid = append_clip(edit piece, id)
     if piece.is_too_long() { remove_passage(edit piece, laid) }
   }

@@ -80,7 +80,7 @@ test "each pasted column ends up in a series of its own, and a name means one se
         pasted = paste.read(text)
         add_series(edit piece, pasted)
         for column in pasted {
-          expect piece.series.count(series => series.figures == column.series.figures) == 1
+          expect piece.series.count(series => series.figures == column.series(1).figures) == 1
         }
       }
       :rename(id, to) => _ = rename_series(edit piece, id, "Series {to}")

@@ -3,7 +3,7 @@
 import csv
 import ./figure { Figure, Points }
 import ./month { Month }
-import ./series { Pasted, Series }
+import ./series { Pasted }
 
 pub const max_years = 50
 pub const max_series = 40
@@ -17,15 +17,20 @@ type Rows = List<List<Text>>
 // cells that were written are trimmed.
 const no_cell = " "
 
-// One cell that should hold a figure.
-data Entry { month: Month, cell: Text }
+// One month that a table lists. It has no cell if the table says nothing of its figure.
+data Entry { month: Month, cell: Text? }
 
-// One series' cells, whichever way they ran in the table.
-data Column { name: Text, entries: List<Entry> }
+// One series, whichever way it ran in the table. Its entries may go past its first and last months,
+// but have no cells there.
+data Column { name: Text, entries: List<Entry>, first: Month, last: Month } where first <= last
+
+fn written(cell: Str) -> Text? {
+  if cell == no_cell { none } else { Text(cell) }
+}
 
 // A table whose months and names have been found, but whose figures haven't been read yet.
 // `long_rows` are those of a CSV file that run past the first row, with only blanks.
-pub type Table { columns: List<Column>, is_grid: Bool, long_rows: Rows }
+pub type Table { columns: List<Column>, long_rows: Rows }
 
 pub table Dashes | label: Str {
   zero           | "Zero"
@@ -46,18 +51,18 @@ pub fn Table.of(text: Str) -> Table {
   columns = transposed(rows)
   if is_year_grid(rows) or is_year_grid(columns) {
     grid = read_year_grid(if is_year_grid(rows) { rows } else { columns })
-    return Table { columns: [grid], is_grid: true, long_rows }
+    return Table { columns: if grid is some(only) { [only] } else { [] }, long_rows }
   }
 
   (along, down) = (month_count(rows[0]), month_count(columns[0]))
   is_across = along > down or (along == down and columns.size == 1)
-  Table { columns: read_columns(if is_across { columns } else { rows }), is_grid: false, long_rows }
+  Table { columns: read_columns(if is_across { columns } else { rows }), long_rows }
 }
 
 fn Table.first_cell(self, matches: fn(Str) -> Bool) -> Text? {
   for column in @columns {
     for entry in column.entries {
-      if matches(entry.cell) { return entry.cell }
+      if entry.cell is some(cell) and matches(cell) { return cell }
     }
   }
 
@@ -77,7 +82,6 @@ fn Table.points(self, answers: Answers) -> Points {
     else fail Unreadable { reason: "Say whether its points mark thousands or decimals." }
 }
 
-// The series have no ids yet, and one that has no heading has no name.
 pub fn Table.series(self, answers: Answers) -> List<Pasted> {
   if answers.dashes is none and @has_dashes() {
     fail Unreadable { reason: "Say whether its dashes mean zero or missing." }
@@ -88,8 +92,13 @@ pub fn Table.series(self, answers: Answers) -> List<Pasted> {
 
   var found = List<Pasted>()
   for column in @columns {
-    if column.entries.all(entry => is_missing(entry.cell, answers.dashes)) { continue }
-    if not column.name.is_empty() and found.any(other => other.series.name == column.name) {
+    if not column.entries.any(
+      entry => entry.cell is some(cell) and not is_missing(cell, answers.dashes)
+    ) {
+      continue
+    }
+
+    if not column.name.is_empty() and found.any(other => other.name == column.name) {
       fail Unreadable { reason: "Two series are called “{column.name}”." }
     }
 
@@ -97,8 +106,7 @@ pub fn Table.series(self, answers: Answers) -> List<Pasted> {
       fail Unreadable { reason: "Paste at most {max_series} series at a time." }
     }
 
-    series = gather(column, answers.dashes, points)
-    found.push(with_cells(if @is_grid { trimmed(series, column.entries) } else { series }, column))
+    found.push(read_figures(column, answers.dashes, points))
   }
 
   if found.is_empty() { fail no_figures() }
@@ -216,7 +224,7 @@ fn check_months(top_row: [Text]) {
   }
 }
 
-fn read_year_grid(rows: Rows) -> Column {
+fn read_year_grid(rows: Rows) -> Column? {
   check_months(rows[0])
   var entries = List<Entry>()
   for row in rows[1..] {
@@ -226,26 +234,24 @@ fn read_year_grid(rows: Rows) -> Column {
       found = month.of(month.read_year(row[0]) else 0, month.read_name(heading) else 0)
       entries.push(Entry {
         month: found else fail not_a_month("{heading} {row[0]}"),
-        cell: row[column],
+        cell: written(row[column]),
       })
     }
+  }
+
+  // A grid has empty cells for the rest of its first and last years, which aren't missing months.
+  filled = entries
+    .filter(entry => entry.cell is some(cell) and not cell.is_empty())
+    .map(entry => entry.month)
+  (first, last) = (try filled.min(), try filled.max())
+  for edit entry in entries {
+    if not (first <= entry.month <= last) { entry.cell = none }
   }
 
   corner = rows[0][0]
   is_label =
     corner.is_empty() or corner.equals_no_case_ascii("year") or corner.equals_no_case_ascii("month")
-  Column { name: if is_label { "" } else { corner }, entries }
-}
-
-// A grid has empty cells for the rest of its first and last years, which aren't missing months.
-fn trimmed(series: Series, entries: [Entry]) -> Series {
-  months = entries.filter(entry => not entry.cell.is_blank()).map(entry => entry.month)
-  Series { ..series, first: months.min() else series.first, last: months.max() else series.last }
-}
-
-fn with_cells(series: Series, column: Column) -> Pasted {
-  months = column.entries.filter(entry => entry.cell != no_cell).map(entry => entry.month)
-  Pasted { series, cells: Set.of(months.filter(when => series.first <= when <= series.last)) }
+  Column { name: if is_label { "" } else { corner }, entries, first, last }
 }
 
 // A row of figures isn't one just because its month can't be read, as with "Jan 2024*".
@@ -265,12 +271,15 @@ fn read_columns(rows: Rows) -> List<Column> {
   has_headings = is_heading_row(rows[0])
   body = rows[if has_headings { 1 } else { 0 }..].filter(row => not is_total(row[0]))
   months = body.map(row => month.read(row[0]) else fail not_a_month(row[0]))
+  (some(first), some(last)) = (months.min(), months.max()) else return []
 
   List.filled_by(rows[0].size - 1, column => Column {
+    first,
+    last,
     name: if has_headings { rows[0][column + 1] } else { "" },
     entries: List.filled_by(body.size, at => Entry {
       month: months[at],
-      cell: body[at][column + 1],
+      cell: written(body[at][column + 1]),
     }),
   })
 }
@@ -279,32 +288,35 @@ fn is_missing(cell: Str, dashes: Dashes?) -> Bool {
   if figure.is_dash(cell) { dashes == :missing } else { figure.means_missing(cell) }
 }
 
-fn figure_in(entry: Entry, points: Points) -> Figure {
-  if figure.is_dash(entry.cell) { return 0 }
-  figure.read(entry.cell, points: points) else fail Unreadable {
-    reason: "“{entry.cell}” isn't a figure ({month.name(entry.month)}). Write one like {points.example}.",
+fn figure_in(cell: Str, when: Month, dashes: Dashes?, points: Points) -> Figure? {
+  if is_missing(cell, dashes) { return none }
+  if figure.is_dash(cell) { return 0 }
+  found = figure.read(cell, points: points) else fail Unreadable {
+    reason: "“{cell}” isn't a figure ({month.name(when)}). Write one like {points.example}.",
   }
+
+  found
 }
 
-fn gather(column: Column, dashes: Dashes?, points: Points) -> Series {
-  first = column.entries.min_by(entry => entry.month)?.month else fail no_figures()
-  var series = Series { id: 0, name: column.name, figures: Map(), first, last: first }
-  var seen = Set<Month>()
+fn read_figures(column: Column, dashes: Dashes?, points: Points) -> Pasted {
+  var cells = Map<Month, Figure?>(), listed = Set<Month>()
+  var earliest = column.first, latest = column.last
   for entry in column.entries {
-    if seen.has(entry.month) {
-      fail Unreadable { reason: "{month.name(entry.month)} is there twice." }
+    when = entry.month
+    if not listed.add(when) {
+      fail Unreadable { reason: "{month.name(when)} is there twice." }
     }
 
-    seen.add(entry.month)
-    series.last = max(series.last, entry.month)
-    if not is_missing(entry.cell, dashes) { series.figures[entry.month] = figure_in(entry, points) }
+    earliest = min(earliest, when)
+    latest = max(latest, when)
+    if entry.cell is some(cell) { cells[when] = figure_in(cell, when, dashes, points) }
   }
 
-  if series.month_count() > max_years * 12 {
-    fail Unreadable { reason: "{month.range_name(first, series.last)} is over {max_years} years." }
+  if latest - earliest >= max_years * 12 {
+    fail Unreadable { reason: "{month.range_name(earliest, latest)} is over {max_years} years." }
   }
 
-  series
+  Pasted { name: column.name, first: column.first, last: column.last, cells }
 }
 
 fn too_long(row: [Text]) -> Unreadable {

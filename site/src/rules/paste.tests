@@ -1,8 +1,9 @@
 import ./figure { Figure }
 import ./paste/sheets { Layout, Place, Sheet }
+import ./series { Series }
 
 fn series_in(text: Str, answers: Answers) -> List<Series> {
-  read(text, answers: answers).map(pasted => pasted.series)
+  read(text, answers: answers).map(pasted => pasted.series(1))
 }
 
 // Each series as "name, first month: figures", with a dash for a month that's missing.

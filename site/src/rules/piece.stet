@@ -4,7 +4,7 @@ import ./figure { Figure }
 import ./passage { Content, Narration, Passage, narration_track }
 import ./reversals { Truthful }
 import ./scale { Ladder, Scale }
-import ./series { Series }
+import ./series { Pasted, Series }
 import ./takes { Take }
 import ./timeline { Timeline }
 import ./track { Track }
@@ -46,6 +46,11 @@ pub fn Piece.series_by_id(self, id: Int) -> read Series {
   claim result.id == id and any series in @series { identical(series, result) }
 
   @series.first_where(series => series.id == id) else panic("a whole piece has each series")
+}
+
+// A paste finds the series to update by its name.
+pub fn Piece.series_updated_by(self, pasted: Pasted) -> edit Series? {
+  @series.first_where(series => series.name == pasted.name)
 }
 
 pub fn Piece.scale(self, id: Int) -> read Scale {

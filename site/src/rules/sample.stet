@@ -45,8 +45,8 @@ pub fn piece() -> Piece {
   }
 
   for text in [stay_over, cruise, yachts] {
-    var series = paste.read(text)[0].series catch _ { panic("the sample can be read") }
-    series.id = made.series.size + 1
+    pasted = paste.read(text) catch _ { panic("the sample can be read") }
+    var series = pasted[0].series(made.series.size + 1)
     series.source = "Made-up figures for an imaginary island"
     made.series.push(series)
   }

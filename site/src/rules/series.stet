@@ -18,8 +18,6 @@ pub fn Series.figure(self, month: Month) -> Figure? { @figures.get(month) }
 
 pub fn Series.month_count(self) -> Int { @last - @first + 1 }
 
-pub fn Series.missing_count(self) -> Int { @month_count() - @figures.size }
-
 // Sets a month's figure, or marks it as missing.
 pub fn Series.set(edit self, month: Month, figure: Figure?) {
   claim @figure(month) == figure
@@ -34,27 +32,41 @@ pub fn Series.set(edit self, month: Month, figure: Figure?) {
   }
 }
 
-// A series as one table gives it. `cells` are the months that the table has a cell for, even a
-// blank one, and it says nothing of any other.
-pub data Pasted { series: Series, cells: Set<Month> }
+// A series as one table gives it, whose name is empty if it has no heading. `cells` has each month
+// that the table has a cell for, even one with no figure, and the table says nothing of any other.
+pub data Pasted { name: Text, first: Month, last: Month, cells: Map<Month, Figure?> }
+  where first <= last
 
-pub fn Pasted.blank_count(self) -> Int { @cells.size - @series.figures.size }
+pub fn Pasted.figures(self) -> List<Figure> { @cells.values().filter_map(cell => cell) }
+
+pub fn Pasted.blank_count(self) -> Int { @cells.count((_, cell) => cell is none) }
+
+// How many months it would lack as a new series, whether they're blank or left out.
+pub fn Pasted.missing_count(self) -> Int { @last - @first + 1 - @cells.size + @blank_count() }
+
+pub fn Pasted.series(self, id: Int) -> Series {
+  var figures = Map<Month, Figure>()
+  for month, cell in @cells {
+    if cell is some(known) { figures[month] = known }
+  }
+
+  Series { id, name: @name, figures, first: @first, last: @last }
+}
 
 // Takes the newer table's word for each month that it has a cell for.
 pub fn Series.update(edit self, newer: Pasted) {
   claim every month: Month {
-    @figure(month)
-      == if newer.cells.has(month) { newer.series.figure(month) } else { old @figure(month) }
+    @figure(month) == if newer.cells.get(month) is some(cell) { cell } else { old @figure(month) }
   }
 
-  for month in newer.cells { @set(month, newer.series.figure(month)) }
-  @first = min(@first, newer.series.first)
-  @last = max(@last, newer.series.last)
+  for month, cell in newer.cells { @set(month, cell) }
+  @first = min(@first, newer.first)
+  @last = max(@last, newer.last)
 }
 
 // How many of its figures that update would make missing.
 pub fn Series.count_erased_by(self, newer: Pasted) -> Int {
-  @figures.count((month, _) => newer.cells.has(month) and newer.series.figure(month) is none)
+  newer.cells.count((month, cell) => cell is none and @figures.has(month))
 }
 
 pub fn Series.set_note(edit self, month: Month, text: Str) {

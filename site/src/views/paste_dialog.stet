@@ -10,7 +10,7 @@ import ../rules/figure { Points }
 import ../rules/month
 import ../rules/paste { Answers, Dashes, Table }
 import ../rules/piece { Piece }
-import ../rules/series { Pasted, Series }
+import ../rules/series { Pasted }
 import ../state/player
 import ../state/studio
 
@@ -34,10 +34,6 @@ fn read(layout: Layout, answers: Answers) -> Reading {
   }
 }
 
-fn updated_by(pasted: Pasted, piece: Piece) -> read Series? {
-  piece.series.first_where(series => series.name == pasted.series.name)
-}
-
 pub view PasteDialog(edit text: Text, on.close) {
   // These are for one table, so they're dropped whenever the text changes.
   var answers = Answers {}
@@ -46,7 +42,7 @@ pub view PasteDialog(edit text: Text, on.close) {
   live reading = read(@layout, @answers)
   live found = if @reading is :found(series) { series } else { [] }
   live erased =
-    @found.sum(pasted => updated_by(pasted, studio.piece)?.count_erased_by(pasted) else 0)
+    @found.sum(pasted => studio.piece.series_updated_by(pasted)?.count_erased_by(pasted) else 0)
 
   action open(file: File) {
     restart if running
@@ -168,15 +164,14 @@ data Summary { place: Int, name: Text, months: Text, range: Text, missing: Text,
 pub Summary is fields.Fields
 
 fn summarize(place: Int, pasted: Pasted, piece: Piece) -> Summary {
-  series = pasted.series
-  figures = series.figures.values()
-  is_update = updated_by(pasted, piece) is not none
-  (blanks, missing) = (pasted.blank_count(), series.missing_count())
-  name = if series.name.is_empty() { "No name" } else { series.name }
+  figures = pasted.figures()
+  is_update = piece.series_updated_by(pasted) is not none
+  (blanks, missing) = (pasted.blank_count(), pasted.missing_count())
+  name = if pasted.name.is_empty() { "No name" } else { pasted.name }
   Summary {
     place,
     name: if is_update { "{name} (updates the one you have)" } else { name },
-    months: "{month.short_name(series.first)} to {month.short_name(series.last)}",
+    months: "{month.short_name(pasted.first)} to {month.short_name(pasted.last)}",
     range: "{figure.write(figures.min() else 0)} to {figure.write(figures.max() else 0)}",
     // The months that a table leaves out are missing only from a new series.
     missing: if is_update and blanks != missing {
