@@ -131,7 +131,7 @@ fn Visitors.truth(self) -> Text {
 }
 
 // Each row of a grid has twelve months, from `opening`, where 0 is January.
-fn Visitors.rows(self, opening: Place = 0) -> Rows {
+fn Visitors.rows(self, opening: Place = 0) -> List<List<Text>> {
   var written = Map<Month, Text>()
   for at, cell in @cells() { written[@first() + at] = cell }
   laid = Sheet {
@@ -146,7 +146,7 @@ fn Visitors.rows(self, opening: Place = 0) -> Rows {
   laid.rows()
 }
 
-fn Visitors.text(self, rows: Rows, separator: Str) -> Text {
+fn Visitors.text(self, rows: List<List<Text>>, separator: Str) -> Text {
   // One column shows no separator, so it's CSV.
   mark = if rows[0].size == 1 { "," } else { separator }
   lines = rows.map(
@@ -224,7 +224,7 @@ test "a first month that can't be read isn't taken for a heading because it has 
 
 test "dashes follow the answer in any layout" (visitors: Visitors) {
   text = visitors.text(visitors.rows(), each("\t", ";", ",")).replace("n/a", "$ –")
-  expect Table.of(text).has_dashes() == visitors.cells().has("n/a")
+  expect Table.of(text).questions.has_dashes == visitors.cells().has("n/a")
   expect summary(text, answers: as_missing)[0].ends_with(visitors.truth())
   expect summary(text, answers: as_zero)[0].ends_with(visitors.truth().replace("-", "0"))
 }
@@ -277,7 +277,7 @@ test "every figure that's written the Dutch way reads back" (figures: List<Figur
 test "points between thousands are asked about in any layout" (visitors: Visitors) {
   rows = visitors.rows().map(row => row.map(cell => cell.replace(",", ".")))
   text = visitors.text(rows, each("\t", ";", ","))
-  expect (Table.of(text).doubtful_figure() is not none)
+  expect (Table.of(text).questions.doubtful_figure is not none)
     == visitors.cells().any(cell => cell.has(','))
   expect summary(text, answers: as_thousands)[0].ends_with(visitors.truth())
 }

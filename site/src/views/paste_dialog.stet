@@ -8,7 +8,8 @@ import widgets/toasts
 import ../rules/edits
 import ../rules/figure { Points }
 import ../rules/month
-import ../rules/paste { Answers, Dashes, Table }
+import ../rules/paste { Table }
+import ../rules/paste/questions { Answers, Dashes, Questions }
 import ../rules/piece { Piece }
 import ../rules/series { Pasted }
 import ../state/player
@@ -94,7 +95,9 @@ pub view PasteDialog(edit text: Text, on.close) {
           on.input={@answers = Answers {}}
         ></textarea>
       </uploads.DropZone>
-      if @layout is :table(laid) { <Questions laid={laid} answers={edit @answers}/> }
+      if @layout is :table(laid) {
+        <QuestionFields asked={laid.questions} answers={edit @answers}/>
+      }
       <div role="status">
         if @reading is :problem(reason) and not @text.is_blank() {
           <p class="alert warning">{reason}</p>
@@ -125,8 +128,8 @@ pub view PasteDialog(edit text: Text, on.close) {
   </dialog.Dialog>
 }
 
-view Questions(laid: Table, edit answers: Answers) {
-  if laid.has_dashes() {
+view QuestionFields(asked: Questions, edit answers: Answers) {
+  if asked.has_dashes {
     <fieldset>
       <legend>"What does a dash mean in this table?"</legend>
       for choice in Dashes.all {
@@ -142,7 +145,7 @@ view Questions(laid: Table, edit answers: Answers) {
       }
     </fieldset>
   }
-  if laid.doubtful_figure() is some(cell) {
+  if asked.doubtful_figure is some(cell) {
     <fieldset>
       <legend>"What do the points mark in figures like {cell}?"</legend>
       for choice in Points.all {
