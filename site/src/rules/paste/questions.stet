@@ -1,5 +1,5 @@
-// What only the person who pasted a table can say of it. Each question is asked only of a table that
-// raises it.
+// What only the person who pasted a table can say of it. Each question is asked only of a table
+// that raises it.
 import ../figure { Points }
 import ./layout { Column }
 import ./unreadable { Unreadable }

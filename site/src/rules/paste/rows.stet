@@ -4,8 +4,8 @@ import ../figure { Points }
 import ../month
 import ./unreadable { Unreadable }
 
-// `lines` has the table's rows from its top one, with no blank rows, and each cell is trimmed. A row
-// has at least one cell, but may be shorter or longer than the top one.
+// `lines` has the table's rows from its top one, with no blank rows, and each cell is trimmed. A
+// row has at least one cell, but may be shorter or longer than the top one.
 pub type Rows { pub readonly lines: List<List<Text>>, is_csv: Bool }
 
 pub fn Rows.of(pasted: Str) -> Rows {
