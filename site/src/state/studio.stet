@@ -108,10 +108,10 @@ fn attempt_on(start: Piece, make: fn(edit Piece)) -> Truthful? {
 }
 
 // Leaves the piece as if this were the run's only choice, even if it's refused.
-pub fn choose_in_run(control: Control, id: Int, choice: Choice) {
+pub fn choose_in_run(control: Control, choice: Choice) {
   if @run?.control != control { end_run() }
   before = copy (@run?.before else @saved.value)
-  changed = attempt_on(before, piece => choice.apply(edit piece, id))
+  changed = attempt_on(before, piece => choice.apply(edit piece))
   @run = Run { control, before, refused: if changed is none { choice } else { none } }
   arrived = changed else before
   if arrived != @saved.value { @saved.set(arrived) }

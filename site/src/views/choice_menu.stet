@@ -1,10 +1,24 @@
-// A menu of the passage or the scale that has this id. While it's closed, each key that's pressed
-// in it makes a choice, so those go together as a run.
-import ../rules/choice { Choice }
+// The menus of passages and scales. While one is closed, each key that's pressed in it makes a
+// choice, so those go together as a run.
+import ../rules/choice { Choice, PassageChoice, ScaleChoice }
 import ../rules/pitch { Octave }
 import ../state/studio
 
-pub view ChoiceMenu(id: Int, chosen: Choice, choices: List<Choice>) {
+pub view PassageMenu(passage: Int, chosen: PassageChoice, choices: List<PassageChoice>) {
+  <ChoiceMenu
+    chosen={:for_passage(passage, chosen)}
+    choices={choices.map(it => Choice.for_passage(passage, it))}
+  />
+}
+
+pub view ScaleMenu(scale: Int, chosen: ScaleChoice, choices: List<ScaleChoice>) {
+  <ChoiceMenu
+    chosen={:for_scale(scale, chosen)}
+    choices={choices.map(it => Choice.for_scale(scale, it))}
+  />
+}
+
+view ChoiceMenu(chosen: Choice, choices: List<Choice>) {
   var is_by_key = false
 
   fn press(event: KeyEvent) {
@@ -22,15 +36,15 @@ pub view ChoiceMenu(id: Int, chosen: Choice, choices: List<Choice>) {
 
     event.prevent_default()
     at = choices.find(refused) else panic("a run doesn't change its own menu")
-    studio.choose_in_run(:menu, id, choices.get(at + step) else refused)
+    studio.choose_in_run(:menu, choices.get(at + step) else refused)
   }
 
   fn choose(value: Str) {
     choice = choices.first_where(it => it.value() == value) else panic("it's one of the options")
     if @is_by_key {
-      studio.choose_in_run(:menu, id, choice)
+      studio.choose_in_run(:menu, choice)
     } else {
-      studio.change(piece => choice.apply(edit piece, id))
+      studio.change(piece => choice.apply(edit piece))
     }
 
     @is_by_key = false
@@ -59,10 +73,10 @@ pub view ChoiceMenu(id: Int, chosen: Choice, choices: List<Choice>) {
 pub view OctaveField(passage: Int, octave: Octave) {
   <label>
     "Octave"
-    <ChoiceMenu
-      id={passage}
+    <PassageMenu
+      passage={passage}
       chosen={:octave(octave)}
-      choices={Octave.all.map(it => Choice.octave(it))}
+      choices={Octave.all.map(it => PassageChoice.octave(it))}
     />
   </label>
 }

@@ -1,11 +1,11 @@
 // The settings that only a clip has.
-import ../rules/choice { Choice }
+import ../rules/choice { PassageChoice }
 import ../rules/clip { Clip }
 import ../rules/month { Month }
 import ../rules/series { Series }
 import ../state/player
 import ../state/studio
-import ./choice_menu { ChoiceMenu, OctaveField }
+import ./choice_menu { OctaveField, PassageMenu }
 
 pub view ClipFields(passage: Int, clip: Clip, on.set: Clip) {
   live series: Series = studio.piece.series_by_id(clip.series)
@@ -15,26 +15,26 @@ pub view ClipFields(passage: Int, clip: Clip, on.set: Clip) {
   <div class="fields">
     <label class="broad">
       "Series"
-      <ChoiceMenu
-        id={passage}
+      <PassageMenu
+        passage={passage}
         chosen={:series(clip.series)}
-        choices={studio.piece.series.map(it => Choice.series(it.id))}
+        choices={studio.piece.series.map(it => PassageChoice.series(it.id))}
       />
     </label>
     <label>
       "From"
-      <ChoiceMenu
-        id={passage}
+      <PassageMenu
+        passage={passage}
         chosen={:first(clip.first)}
-        choices={@months.map(it => Choice.first(it))}
+        choices={@months.map(it => PassageChoice.first(it))}
       />
     </label>
     <label>
       "To"
-      <ChoiceMenu
-        id={passage}
+      <PassageMenu
+        passage={passage}
         chosen={:last(clip.last)}
-        choices={@months.map(it => Choice.last(it))}
+        choices={@months.map(it => PassageChoice.last(it))}
       />
     </label>
     <OctaveField passage={passage} octave={clip.octave}/>

@@ -1,6 +1,6 @@
 // The settings of the chosen passage. Whatever a drag can do can also be typed here.
 import icons { Icon }
-import ../rules/choice { Choice }
+import ../rules/choice { PassageChoice }
 import ../rules/edits
 import ../rules/figure { Thousandths }
 import ../rules/naming
@@ -8,7 +8,7 @@ import ../rules/passage { Content, Narration, Passage, Reference, max_reference_
 import ../state/commands
 import ../state/player
 import ../state/studio
-import ./choice_menu { ChoiceMenu, OctaveField }
+import ./choice_menu { OctaveField, PassageMenu }
 import ./clip_fields { ClipFields }
 import ./figure_field { FigureField }
 import ./take_fields { TakeFields }
@@ -84,10 +84,10 @@ view Settings(passage: Passage) {
       if passage.content.scale() is not none {
         <label>
           "Track"
-          <ChoiceMenu
-            id={passage.id}
+          <PassageMenu
+            passage={passage.id}
             chosen={:track(passage.track)}
-            choices={studio.piece.tracks.map(it => Choice.track(it.id))}
+            choices={studio.piece.tracks.map(it => PassageChoice.track(it.id))}
           />
         </label>
       }
@@ -96,10 +96,10 @@ view Settings(passage: Passage) {
       <div class="fields">
         <label>
           "Scale"
-          <ChoiceMenu
-            id={passage.id}
+          <PassageMenu
+            passage={passage.id}
             chosen={:scale(scale)}
-            choices={studio.piece.scales.map(it => Choice.scale(it.id))}
+            choices={studio.piece.scales.map(it => PassageChoice.scale(it.id))}
           />
         </label>
         if passage.content is :clip(_) {

@@ -18,8 +18,16 @@ data Press { pointer: Int, x: F64, y: F64, grab: Grab?, is_drag: Bool = false }
 // Up and Down are a run, which goes on past a track that has no room.
 fn cross_tracks(id: Int, count: Int) {
   held = studio.piece.timeline.get(id) else return
-  from = if studio.take_refused(:passage(id)) is some(:track(full)) { full } else { held.track }
-  studio.choose_in_run(:passage(id), id, :track(track_below(studio.piece, from, count)))
+  from = if studio.take_refused(:passage(id)) is some(:for_passage(_, :track(full))) {
+    full
+  } else {
+    held.track
+  }
+
+  studio.choose_in_run(
+    :passage(id),
+    :for_passage(id, :track(track_below(studio.piece, from, count))),
+  )
 }
 
 pub view Lanes(span: Int, zoom: Int) {

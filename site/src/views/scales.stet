@@ -1,14 +1,14 @@
 // The scales, and what each does to the figures that are played on it.
 import icons { Icon }
 import widgets/toasts
-import ../rules/choice { Choice }
+import ../rules/choice { ScaleChoice }
 import ../rules/edits
 import ../rules/figure { Figure }
 import ../rules/naming
 import ../rules/pitch { Octave }
 import ../rules/scale { Coverage, Ladder, Register, Scale, Span, Tuning, coverage_of }
 import ../state/studio
-import ./choice_menu { ChoiceMenu }
+import ./choice_menu { ScaleMenu }
 import ./figure_field { FigureField }
 
 pub view Scales() {
@@ -58,10 +58,10 @@ view ScaleCard(scale: Scale) {
       </label>
       <label class="broad">
         "Covers"
-        <ChoiceMenu
-          id={scale.id}
+        <ScaleMenu
+          scale={scale.id}
           chosen={:coverage(coverage_of(scale.range))}
-          choices={Coverage.all.map(it => Choice.coverage(it))}
+          choices={Coverage.all.map(it => ScaleChoice.coverage(it))}
         />
       </label>
     </div>
@@ -100,26 +100,26 @@ view Notes(scale: Scale) {
   <div class="fields">
     <label>
       "Tuning"
-      <ChoiceMenu
-        id={scale.id}
+      <ScaleMenu
+        scale={scale.id}
         chosen={:tuning(scale.tuning)}
-        choices={Tuning.all.map(it => Choice.tuning(it))}
+        choices={Tuning.all.map(it => ScaleChoice.tuning(it))}
       />
     </label>
     <label>
       "Width"
-      <ChoiceMenu
-        id={scale.id}
+      <ScaleMenu
+        scale={scale.id}
         chosen={:width(scale.octaves)}
         choices={[:width(1), :width(2), :width(3), :width(4)]}
       />
     </label>
     <label>
       "Register"
-      <ChoiceMenu
-        id={scale.id}
+      <ScaleMenu
+        scale={scale.id}
         chosen={:register(scale.register)}
-        choices={Register.all.map(it => Choice.register(it))}
+        choices={Register.all.map(it => ScaleChoice.register(it))}
       />
     </label>
   </div>
