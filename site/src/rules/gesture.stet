@@ -77,7 +77,7 @@ fn pull(edges: [Int], times: [Int], reach: Int) -> Int? {
   moves.filter(move => move.abs() <= reach).min_by(move => move.abs())
 }
 
-pub fn track_below(piece: Piece, track: Int, count: Int) -> Int {
+fn track_below(piece: Piece, track: Int, count: Int) -> Int {
   at = piece.tracks.find_where(other => other.id == track) else return narration_track
   piece.tracks[(at + count).clamp(0, piece.tracks.size - 1)].id
 }

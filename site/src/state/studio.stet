@@ -2,7 +2,6 @@
 import storage
 import extra/undo
 import widgets/toasts
-import ../rules/choice { Choice }
 import ../rules/gesture { Gesture }
 import ../rules/piece { Piece, decode, max_minutes }
 import ../rules/reversals { Truthful }
@@ -20,20 +19,16 @@ live saved = storage.slot<Truthful>(
 
 var history = undo.History<Truthful>.new(max_steps: 100)
 
-// Where keys are being pressed. A passage is given by its id.
-pub type Control = menu | passage(Int)
+// The piece as it was before the latest step, while that's still open to being revised. What the
+// step makes is saved at once, but it only goes into the history when it's closed.
+var before_open_step: Truthful? = none
 
-// Presses in one control, each of which makes a choice. They're all made on the piece as it was
-// `before` the first, and go into the history as one step when the run ends. `refused` is the
-// latest choice, if it wasn't allowed.
-data Run { control: Control, before: Truthful, refused: Choice? = none }
+pub live has_open_step = @before_open_step is not none
 
-var run: Run? = none
-
-live has_run_changed = @run is some(run) and run.before != @saved.value
+live has_unrecorded_change = @before_open_step is some(before) and before != @saved.value
 
 fn end_history() {
-  @run = none
+  @before_open_step = none
   @history.clear()
 }
 
@@ -66,14 +61,14 @@ pub live notes = @scored.notes
 pub live heard = @scored.heard
 pub live length = @piece.timeline.length()
 pub live saved_length = @saved.value.timeline.length()
-pub live can_undo = @has_run_changed or @history.can_undo()
-pub live can_redo = not @has_run_changed and @history.can_redo()
+pub live can_undo = @has_unrecorded_change or @history.can_undo()
+pub live can_redo = not @has_unrecorded_change and @history.can_redo()
 pub live is_unreadable = @saved.is_unreadable
 
 // Makes a change as one step of the history. It's refused if `attempt` refuses it. With
 // `unless_full`, it's also refused, in those words, if it can't be saved.
 pub fn change(make: fn(edit Piece), unless_full: Str? = none) -> ignorable Bool {
-  end_run()
+  close_step()
   changed = attempt(make) else return false
   if changed == @saved.value { return true }
   before = copy @saved.value
@@ -107,24 +102,21 @@ fn attempt_on(start: Piece, make: fn(edit Piece)) -> Truthful? {
   none
 }
 
-// Leaves the piece as if this were the run's only choice, even if it's refused.
-pub fn choose_in_run(control: Control, choice: Choice) {
-  if @run?.control != control { end_run() }
-  before = copy (@run?.before else @saved.value)
-  changed = attempt_on(before, piece => choice.apply(edit piece))
-  @run = Run { control, before, refused: if changed is none { choice } else { none } }
+// Makes a change in place of whatever the open step had made, and opens one if need be. If it's
+// refused, the piece goes back to how it was before the step.
+pub fn revise_step(make: fn(edit Piece)) -> Bool {
+  before = copy (@before_open_step else @saved.value)
+  changed = attempt_on(before, make)
+  is_allowed = changed is not none
+  @before_open_step = before
   arrived = changed else before
   if arrived != @saved.value { @saved.set(arrived) }
+  is_allowed
 }
 
-// The choice that the last press was refused, for the next press alone to go on from.
-pub fn take_refused(control: Control) -> Choice? {
-  if edit @run is some(run) and run.control == control { run.refused.take() } else { none }
-}
-
-pub fn end_run() {
-  ended = @run.take() else return
-  if ended.before != @saved.value { @history.record(ended.before) }
+pub fn close_step() {
+  before = @before_open_step.take() else return
+  if before != @saved.value { @history.record(before) }
 }
 
 pub fn show(panel: Panel) { @panel = panel }
@@ -142,13 +134,13 @@ pub fn finish_gesture() {
 }
 
 pub fn undo() {
-  end_run()
+  close_step()
   var earlier: Truthful = copy @saved.value
   if @history.undo(edit earlier) { @saved.set(earlier) }
 }
 
 pub fn redo() {
-  end_run()
+  close_step()
   var later: Truthful = copy @saved.value
   if @history.redo(edit later) { @saved.set(later) }
 }

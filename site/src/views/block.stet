@@ -8,6 +8,7 @@ import ../rules/scale { Ladder }
 import ../rules/score { Note }
 import ../state/checks
 import ../state/player
+import ../state/runs
 import ../state/studio
 import ./colors
 import ./roll { Roll }
@@ -15,24 +16,27 @@ import ./waveform { Waveform }
 
 pub fn percent(time: Int, span: Int) -> F64 { F64(time) * 100.0 / F64(span) }
 
-const nudge = 100
+const nudge_ms = 100
 
-// What an arrow key does to a passage. With Shift, it stretches each beat by a hundredth of a
-// second.
-fn gesture_for(key: KeyEvent, passage: Passage, beats: Int) -> Gesture? {
+// What an arrow key does to a passage.
+type Arrow = nudge(Gesture) | cross_tracks(step: Int)
+
+// With Shift, Left and Right stretch each beat by a hundredth of a second.
+fn arrow_for(key: KeyEvent, passage: Passage, beats: Int) -> Arrow? {
   if key.ctrl or key.meta or key.alt { return none }
   grip: Grip = if key.shift { :end } else { :body }
-  step = if key.shift and beats > 0 { beats * 10 } else { nudge }
+  step = if key.shift and beats > 0 { beats * 10 } else { nudge_ms }
   match key.key {
-    "ArrowLeft" => Gesture { passage: passage.id, grip, by_ms: -step }
-    "ArrowRight" => Gesture { passage: passage.id, grip, by_ms: step }
-    "ArrowUp" => Gesture { passage: passage.id, grip: :body, by_ms: 0, tracks: -1 }
-    "ArrowDown" => Gesture { passage: passage.id, grip: :body, by_ms: 0, tracks: 1 }
+    "ArrowLeft" => :nudge(Gesture { passage: passage.id, grip, by_ms: -step })
+    "ArrowRight" => :nudge(Gesture { passage: passage.id, grip, by_ms: step })
+    "ArrowUp" => :cross_tracks(-1)
+    "ArrowDown" => :cross_tracks(1)
     else => none
   }
 }
 
-pub view Block(passage: Passage, span: Int, zoom: Int, on.grab: Grip, on.nudge: Gesture) {
+// `on.arrow` comes just before an arrow key moves the passage, so that a drag can be called off.
+pub view Block(passage: Passage, span: Int, zoom: Int, on.grab: Grip, on.arrow) {
   live title = naming.title(studio.piece, passage.content)
   live detail = naming.detail(passage.content)
   live octave = passage.content.octave()
@@ -45,9 +49,17 @@ pub view Block(passage: Passage, span: Int, zoom: Int, on.grab: Grip, on.nudge: 
   live notes = studio.notes.filter(note => note.passage == passage.id)
 
   fn press(event: KeyEvent) {
-    gesture = gesture_for(event, passage, @notes.size) else return
+    arrow = arrow_for(event, passage, @notes.size) else return
     event.prevent_default()
-    on.nudge(gesture)
+    on.arrow()
+    studio.select(passage.id)
+    match arrow {
+      :nudge(gesture) => studio.change(piece => gesture.apply(edit piece))
+      :cross_tracks(step) => runs.cross_tracks(passage.id, step)
+    }
+
+    // A passage that changes track is drawn afresh, so it needs the focus back.
+    Window.focus("passage-{passage.id}")
   }
 
   <button
@@ -64,7 +76,7 @@ pub view Block(passage: Passage, span: Int, zoom: Int, on.grab: Grip, on.nudge: 
     on.pointerdown={on.grab(:body)}
     on.click={studio.select(passage.id)}
     on.keydown={press(event)}
-    on.blur={studio.end_run()}
+    on.blur={runs.end()}
   >
     if passage.content.scale() is some(scale) {
       <span class="block-head">

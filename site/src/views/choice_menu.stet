@@ -1,7 +1,8 @@
-// The menus of passages and scales. While one is closed, each key that's pressed in it makes a
-// choice, so those go together as a run.
+// The menus of passages and scales. A choice by key is part of a run, and one by pointer is an edit
+// by itself.
 import ../rules/choice { Choice, PassageChoice, ScaleChoice }
 import ../rules/pitch { Octave }
+import ../state/runs
 import ../state/studio
 
 pub view PassageMenu(passage: Int, chosen: PassageChoice, choices: List<PassageChoice>) {
@@ -23,26 +24,13 @@ view ChoiceMenu(chosen: Choice, choices: List<Choice>) {
 
   fn press(event: KeyEvent) {
     @is_by_key = true
-
-    // The menu goes back to what's true after a refusal, from where its own arrows could never get
-    // past the choice that was refused.
-    refused = studio.take_refused(:menu) else return
-    if event.ctrl or event.meta or event.alt { return }
-    step = match event.key {
-      "ArrowUp" | "ArrowLeft" => -1
-      "ArrowDown" | "ArrowRight" => 1
-      else => return
-    }
-
-    event.prevent_default()
-    at = choices.find(refused) else panic("a run doesn't change its own menu")
-    studio.choose_in_run(:menu, choices.get(at + step) else refused)
+    runs.press_in_menu(event, choices, chosen)
   }
 
   fn choose(value: Str) {
     choice = choices.first_where(it => it.value() == value) else panic("it's one of the options")
     if @is_by_key {
-      studio.choose_in_run(:menu, choice)
+      runs.choose_in_menu(choice)
     } else {
       studio.change(piece => choice.apply(edit piece))
     }
@@ -53,7 +41,7 @@ view ChoiceMenu(chosen: Choice, choices: List<Choice>) {
   // A menu that's taken away isn't left, so coming to one ends a run too.
   fn end_run() {
     @is_by_key = false
-    studio.end_run()
+    runs.end()
   }
 
   <select

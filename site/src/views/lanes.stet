@@ -1,5 +1,5 @@
 // The lanes, and the drags that move and stretch the passages in them.
-import ../rules/gesture { Gesture, Grip, track_below }
+import ../rules/gesture { Gesture, Grip }
 import ../rules/passage { narration_track }
 import ../state/player
 import ../state/studio
@@ -14,21 +14,6 @@ const slop_pixels = 4.0
 
 data Grab { passage: Int, grip: Grip }
 data Press { pointer: Int, x: F64, y: F64, grab: Grab?, is_drag: Bool = false }
-
-// Up and Down are a run, which goes on past a track that has no room.
-fn cross_tracks(id: Int, count: Int) {
-  held = studio.piece.timeline.get(id) else return
-  from = if studio.take_refused(:passage(id)) is some(:for_passage(_, :track(full))) {
-    full
-  } else {
-    held.track
-  }
-
-  studio.choose_in_run(
-    :passage(id),
-    :for_passage(id, :track(track_below(studio.piece, from, count))),
-  )
-}
 
 pub view Lanes(span: Int, zoom: Int) {
   // A press bubbles up from a handle to its block and then to the lanes, and the first one wins.
@@ -78,19 +63,6 @@ pub view Lanes(span: Int, zoom: Int) {
     studio.preview(none)
   }
 
-  // A passage that changes track is drawn afresh, so it needs the focus back.
-  fn nudge(gesture: Gesture) {
-    cancel()
-    studio.select(gesture.passage)
-    if gesture.tracks == 0 {
-      studio.change(piece => gesture.apply(edit piece))
-    } else {
-      cross_tracks(gesture.passage, gesture.tracks)
-    }
-
-    Window.focus("passage-{gesture.passage}")
-  }
-
   <div
     class="lanes"
     on.pointerdown={begin(event)}
@@ -113,7 +85,7 @@ pub view Lanes(span: Int, zoom: Int) {
             span={span}
             zoom={zoom}
             on.grab={if @grabbed is none { @grabbed = Grab { passage: passage.id, grip: value } }}
-            on.nudge={nudge(value)}
+            on.arrow={cancel()}
           />
         }
       </div>

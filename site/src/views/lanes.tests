@@ -92,3 +92,15 @@ test "a clip that another tab deletes in the middle of a drag stays deleted" {
   tab.pointer_up()
   expect layout(tab) == [(1, 4000, 5000)]
 }
+
+test "an arrow key calls off a drag, and moves the clip from where it was" {
+  (key, moved) = each(("right", (1, 100, 2100)), ("down", (2, 0, 2000)))
+  tab = open_with(air_then_sea())
+  point(tab, 1.0)
+  tab.pointer_down()
+  point(tab, 9.0)
+  tab.press_in(css("#passage-1"), key)
+  point(tab, 10.0)
+  tab.pointer_up()
+  expect layout(tab) == [moved, (1, 4000, 5000)]
+}

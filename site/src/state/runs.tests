@@ -1,7 +1,7 @@
-// Runs of presses in a menu, or of Up and Down on a passage.
 import json
 import test_tabs { BrowserTab, css, in_row }
 import ../browsing { FakeSpeaker, choose, open_on, open_with, saved }
+import ../rules/clip { Clip }
 import ../rules/edits
 import ../rules/helpers {
   content_of, cruise, empty_piece, january, lay, long_stay_over, short_stay_over, yachts,
@@ -11,8 +11,7 @@ import ../rules/passage { Passage }
 import ../rules/piece { Piece }
 import ../rules/sample
 import ../rules/scale { Scale }
-import ../state/speaker { Speaker }
-import ../rules/clip { Clip }
+import ./speaker { Speaker }
 
 with test_tabs, Speaker = FakeSpeaker {}
 
@@ -224,4 +223,17 @@ test "a run never takes back another tab's work" {
   expect saved(tab).title == "Theirs" and months_of_air(tab) == "February 2024"
   tab.click("Undo")
   expect saved(tab).title == "Theirs" and tab.is_disabled("Undo")
+}
+
+test "only the very next press goes on from a choice that was refused" {
+  (keys, scale) = each(("down down", "3"), ("down x down", "1"))
+  tab = open_on(hemmed_in(), 1)
+  press_each(tab, "Scale", keys)
+  expect tab.value("Scale") == scale
+}
+
+test "Up and Down choose narration, and leave it on its own track" {
+  tab = open_with(sample.piece())
+  press_each(tab, css("#passage-1"), each("up", "down"))
+  expect tab.is_visible("Script") and saved(tab) == sample.piece() and tab.is_disabled("Undo")
 }
