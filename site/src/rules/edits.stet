@@ -98,6 +98,13 @@ pub fn insert_reference(edit piece: Piece, scale: Int, track: Int, time: Size) -
   piece.timeline.add(track, start, notes)
 }
 
+// Whether every scale gives each figure the pitch that it did.
+spec fn retunes_no_scale(before: Piece, after: Piece) -> Bool {
+  every scale: Int {
+    if after.ladder(scale) returns now and before.ladder(scale) returns was { now == was }
+  }
+}
+
 // Adds, trims or removes the take of the narration that has this id.
 pub fn set_take(edit piece: Piece, id: Int, recorded: Take?) {
   spec before = (old piece).timeline
@@ -105,9 +112,7 @@ pub fn set_take(edit piece: Piece, id: Int, recorded: Take?) {
 
   // Every track has the same months in the same order, and every scale gives them the same pitches.
   claim piece.timeline.has_months_of(before)
-  claim every scale: Int {
-    if piece.ladder(scale) returns now and (old piece).ladder(scale) returns was { now == was }
-  }
+  claim retunes_no_scale(old piece, piece)
 
   // That narration gets the take, and the other passages can only move.
   claim piece.timeline.passages.size == before.passages.size
@@ -122,11 +127,7 @@ pub fn set_take(edit piece: Piece, id: Int, recorded: Take?) {
 
   narration = piece.narration(id) else return
   piece.timeline.set_content(id, :narration(narration.with_take(recorded)))
-  prove every scale: Int {
-    if piece.ladder(scale) returns now and (old piece).ladder(scale) returns was { now == was }
-  } by {
-    same_ladder(piece, old piece, scale)
-  }
+  proof same_ladders(old piece, piece)
 }
 
 // Puts the clip or the reference notes that have this id in an octave.
@@ -142,18 +143,12 @@ pub fn set_octave(edit piece: Piece, id: Int, octave: Octave) {
       == if was.id == id { Passage { ..was, content: was.content.in_octave(octave) } } else { was }
   }
 
-  // No scale is retuned, so the other passages keep their pitches.
-  claim every scale: Int {
-    if piece.ladder(scale) returns now and (old piece).ladder(scale) returns was { now == was }
-  }
+  // The other passages keep their pitches.
+  claim retunes_no_scale(old piece, piece)
 
   content = piece.timeline.get(id)?.content else return
   piece.timeline.set_content(id, content.in_octave(octave))
-  prove every scale: Int {
-    if piece.ladder(scale) returns now and (old piece).ladder(scale) returns was { now == was }
-  } by {
-    same_ladder(piece, old piece, scale)
-  }
+  proof same_ladders(old piece, piece)
 }
 
 // Puts all of a scale's clips and reference notes in one octave.
@@ -172,17 +167,11 @@ pub fn set_scale_octave(edit piece: Piece, scale: Int, octave: Octave) {
       }
   }
 
-  // No scale is retuned, so the other scales' passages keep their pitches.
-  claim every id: Int {
-    if piece.ladder(id) returns now and (old piece).ladder(id) returns was { now == was }
-  }
+  // The other scales' passages keep their pitches.
+  claim retunes_no_scale(old piece, piece)
 
   piece.timeline.set_scale_octave(scale, octave)
-  prove every id: Int {
-    if piece.ladder(id) returns now and (old piece).ladder(id) returns was { now == was }
-  } by {
-    same_ladder(piece, old piece, id)
-  }
+  proof same_ladders(old piece, piece)
 }
 
 pub fn remove_passage(edit piece: Piece, id: Int) {

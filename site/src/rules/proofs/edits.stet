@@ -21,10 +21,14 @@ proof fn same_figures(one: Piece, other: Piece, scale: Int, count: Int) {
   if count > 0 { same_figures(one, other, scale, count - 1) }
 }
 
-proof fn same_ladder(one: Piece, other: Piece, scale: Int) {
-  require identical(one.series, other.series) and identical(one.scales, other.scales)
-  require play_the_same_figures(one.timeline.passages, other.timeline.passages)
-  claim if one.ladder(scale) returns this and other.ladder(scale) returns that { this == that }
+proof fn same_ladders(before: Piece, after: Piece) {
+  require identical(after.series, before.series) and identical(after.scales, before.scales)
+  require play_the_same_figures(after.timeline.passages, before.timeline.passages)
+  claim retunes_no_scale(before, after)
 
-  same_figures(one, other, scale, one.timeline.passages.size)
+  prove every scale: Int {
+    if after.ladder(scale) returns now and before.ladder(scale) returns was { now == was }
+  } by {
+    same_figures(after, before, scale, after.timeline.passages.size)
+  }
 }
