@@ -1,4 +1,5 @@
-// Changes to a piece that touch more than one of its lists. Each leaves the piece whole.
+// Edits that take a whole piece, to change its series, passages, tracks or scales. Those that need
+// only its timeline are in timeline.stet.
 import ./clip { Clip }
 import ./figure
 import ./passage { Content, Passage, Reference }
@@ -31,7 +32,7 @@ pub fn add_series(edit piece: Piece, pasted: [Pasted]) {
     name = if column.name.is_empty() { spare_name(taken, id) } else { column.name }
     piece.series.push(Series { ..column.series(id), name })
     laid = append_clip(edit piece, id)
-    if piece.is_too_long() { remove_passage(edit piece, laid) }
+    if piece.is_too_long() { piece.timeline.remove(laid) }
   }
 }
 
@@ -174,15 +175,16 @@ pub fn set_scale_octave(edit piece: Piece, scale: Int, octave: Octave) {
   proof same_ladders(old piece, piece)
 }
 
-pub fn remove_passage(edit piece: Piece, id: Int) {
-  piece.timeline.retain(passage => passage.id != id)
-}
-
 // A new track gets a voice that no other has, while there is one.
 pub fn add_track(edit piece: Piece) {
   if piece.tracks.size >= max_tracks { return }
   voice = Voice.all.first_where(voice => piece.tracks.all(track => track.voice != voice)) else :pan
   piece.tracks.push(Track { id: next_id(piece.tracks.map(track => track.id)), voice })
+}
+
+// Replaces the track that has the same id.
+pub fn put_track(edit piece: Piece, changed: Track) {
+  piece.tracks = piece.tracks.map(track => if track.id == changed.id { changed } else { track })
 }
 
 pub fn remove_track(edit piece: Piece, id: Int) {

@@ -46,7 +46,7 @@ test "whatever is done to a piece, it stays whole" (steps: List<Edit>) {
       :add_track => add_track(edit piece)
       :remove_track(id) => remove_track(edit piece, id)
       :remove_series(id) => remove_series(edit piece, id)
-      :remove_passage(id) => remove_passage(edit piece, id)
+      :remove_passage(id) => piece.timeline.remove(id)
       :remove_scale(id) => remove_scale(edit piece, id)
       :own_scale(id) => _ = give_own_scale(edit piece, id)
       :split(id, months) => _ = piece.timeline.split(id, months)

@@ -8,10 +8,7 @@ import ../state/studio
 pub view TrackHead(track: Track) {
   live name = studio.piece.track_name(track.id)
 
-  fn set(changed: Track) {
-    studio.change(piece => piece.tracks =
-      piece.tracks.map(it => if it.id == changed.id { changed } else { it }))
-  }
+  fn set(changed: Track) { studio.change(piece => edits.put_track(edit piece, changed)) }
 
   fn remove() {
     notice = "{@name} and its passages were removed. Undo brings them back."
