@@ -23,3 +23,15 @@ test "a saved piece in which two passages share an id is refused" {
   saved = json.encode(sample.piece())
   expect saved.contains(`"id":9`) and decode(saved.replace(`"id":9`, `"id":8`)) is none
 }
+
+test "a saved piece calls a scale's width “octaves”, and a series' remarks “notes”" {
+  saved = `{"title":"Test","series":[{"id":1,"name":"Air","figures":[[24288,1.000]],"first":24288,`
+    + `"last":24288,"notes":[[24288,"Carnival"]],"source":""}],"scales":[{"id":1,"name":"Shared",`
+    + `"tuning":"major","octaves":3,"register":"middle","range":"fitted"}],"tracks":[{"id":1,`
+    + `"voice":"pan","side":"both","is_muted":false}],"timeline":[],"audience":"radio",`
+    + `"matters_from":10}`
+
+  opened = decode(saved) else panic("it opens")
+  expect opened.scales[0].octaves == 3 and opened.series[0].notes.values() == ["Carnival"]
+  expect json.encode(opened) == saved
+}
