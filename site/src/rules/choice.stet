@@ -6,7 +6,7 @@ import ./month { Month }
 import ./passage { Passage }
 import ./piece { Piece }
 import ./pitch { Octave }
-import ./scale { Coverage, Octaves, Register, Tuning }
+import ./scale { Coverage, Register, Tuning, Width }
 
 // Each has the id of the passage or the scale whose menu it's in.
 pub type Choice = for_passage(Int, PassageChoice) | for_scale(Int, ScaleChoice)
@@ -86,13 +86,13 @@ fn change_clip(edit piece: Piece, id: Int, make: fn(Clip) -> Clip) {
   piece.timeline.set_content(id, :clip(make(clip)))
 }
 
-pub type ScaleChoice = coverage(Coverage) | tuning(Tuning) | width(Octaves) | register(Register)
+pub type ScaleChoice = coverage(Coverage) | tuning(Tuning) | width(Width) | register(Register)
 
 fn ScaleChoice.value(self) -> Text {
   match self {
     :coverage(coverage) => coverage.name
     :tuning(tuning) => tuning.name
-    :width(octaves) => "{octaves}"
+    :width(width) => "{width}"
     :register(register) => register.name
   }
 }
@@ -101,7 +101,7 @@ fn ScaleChoice.label(self) -> Text {
   match self {
     :coverage(coverage) => coverage.label
     :tuning(tuning) => tuning.label
-    :width(octaves) => octaves.with_noun("octave", "octaves")
+    :width(width) => width.with_noun("octave", "octaves")
     :register(register) => register.label
   }
 }
@@ -111,7 +111,7 @@ fn ScaleChoice.apply(self, edit piece: Piece, scale: Int) {
   match self {
     :coverage(coverage) => changed.range = coverage.range(piece.ladder(scale).span)
     :tuning(tuning) => changed.tuning = tuning
-    :width(octaves) => changed.octaves = octaves
+    :width(width) => changed.width = width
     :register(register) => changed.register = register
   }
 

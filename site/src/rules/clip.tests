@@ -4,7 +4,7 @@ const january = 2024 * 12
 
 const ladder = Ladder {
   tuning: :semitones,
-  octaves: 2,
+  width: 2,
   register: :middle,
   span: Span { low: 0, high: 24 },
 }

@@ -79,7 +79,7 @@ fn describe_scale(piece: Piece, id: Int) -> Text {
   name = "The scale “{piece.scale(id).name}”"
   (low, high) = (figure.write(ladder.span.low), figure.write(ladder.span.high))
   if ladder.span.low == ladder.span.high { return "{name} has just one note, for {low}." }
-  "{name} climbs {ladder.octaves.with_noun("octave", "octaves")}, from {low} at the bottom to {high} at the top. "
+  "{name} climbs {ladder.width.with_noun("octave", "octaves")}, from {low} at the bottom to {high} at the top. "
     + "One step is about {figure.write(ladder.step())}."
 }
 

@@ -10,7 +10,7 @@ test "the guide to a small piece, word for word" {
   _ = lay(edit piece, "Air", [12, 0, 0, none, 24, 7])
   _ = lay(edit piece, "Sea", [2, 2.4], track: 2, start: 2000)
   _ = piece.timeline.insert_narration(0, Narration { script: "Here is spring.", length: 2000 })
-  piece.series[0].notes[january + 3] = "A storm"
+  piece.series[0].remarks[january + 3] = "A storm"
   piece.series[0].source = "The airport"
   expect write(piece).plain_text().lines().filter(line => not line.is_empty()) == [
     "Test",

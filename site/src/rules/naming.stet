@@ -66,7 +66,7 @@ pub fn amount(note: Note) -> Text {
 // What the analyst has written about a note's month.
 pub fn remark(piece: Piece, note: Note) -> Text? {
   :month(series, when) = note.subject else return none
-  piece.series_by_id(series).notes.get(when)
+  piece.series_by_id(series).remarks.get(when)
 }
 
 // As in "41,200 in March 2024".

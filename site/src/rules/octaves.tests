@@ -75,7 +75,7 @@ test "the widest scale can go an octave past either end" {
   (register, octave, start, name, hertz): (scale.Register, Octave, Int, Str, F64) =
     each((:high, :higher, 1500, "F♯8", 5919.91), (:low, :lower, 0, "G♯1", 51.91))
   var made = masked_piece(sea: octave)
-  made.scales[1] = Scale { ..made.scales[1], octaves: 4, register }
+  made.scales[1] = Scale { ..made.scales[1], width: 4, register }
   made.tracks[0].is_muted = true
   expect tune(made, 2).words().list()[start / 500] == name
   expect share_at(channel(record(made), 0, start, start + 400), hertz) > 0.5

@@ -32,6 +32,6 @@ test "a saved piece calls a scale's width “octaves”, and a series' remarks �
     + `"matters_from":10}`
 
   opened = decode(saved) else panic("it opens")
-  expect opened.scales[0].octaves == 3 and opened.series[0].notes.values() == ["Carnival"]
+  expect opened.scales[0].width == 3 and opened.series[0].remarks.values() == ["Carnival"]
   expect json.encode(opened) == saved
 }

@@ -5,7 +5,7 @@ import ./flattening
 import ./passage { Passage }
 import ./piece { Piece }
 import ./reversals
-import ./scale { Ladder, Octaves, Scale, Tuning }
+import ./scale { Ladder, Scale, Tuning }
 import ./score { Note }
 import ./timeline
 
@@ -54,10 +54,9 @@ fn for_flattening(piece: Piece, clip: Passage, scale: Scale, run: [Note]) -> Lis
   var remedies = List<Remedy>()
 
   tries = finer_ladders(ladder).map(finer => (finer, flattening.count_on(piece, run, clip, finer)))
-  if tries.min_by(((finer, lost)) => (lost, finer.octaves, finer.tuning.notes))
-        is some((best, lost))
+  if tries.min_by(((finer, lost)) => (lost, finer.width, finer.tuning.notes)) is some((best, lost))
       and lost < lost_now {
-    remedies.push(:retune(Scale { ..scale, tuning: best.tuning, octaves: best.octaves }))
+    remedies.push(:retune(Scale { ..scale, tuning: best.tuning, width: best.width }))
   }
 
   close_up = Scale { ..scale, range: :fitted }.ladder(piece.figures_in(clip.content))
@@ -68,9 +67,9 @@ fn for_flattening(piece: Piece, clip: Passage, scale: Scale, run: [Note]) -> Lis
 // A fourth octave reaches notes that small radios play badly, so it's never suggested.
 fn finer_ladders(ladder: Ladder) -> List<Ladder> {
   var found = List<Ladder>()
-  for octaves in ladder.octaves..=max(3, ladder.octaves) {
+  for width in ladder.width..=max(3, ladder.width) {
     for tuning in Tuning.all.filter(tuning => tuning.notes >= ladder.tuning.notes) {
-      found.push(Ladder { ..ladder, tuning, octaves })
+      found.push(Ladder { ..ladder, tuning, width })
     }
   }
 
@@ -79,7 +78,7 @@ fn finer_ladders(ladder: Ladder) -> List<Ladder> {
 
 pub fn Remedy.label(self) -> Text {
   match self {
-    :retune(scale) => "Try {scale.tuning.name}, over {scale.octaves.with_noun("octave", "octaves")}"
+    :retune(scale) => "Try {scale.tuning.name}, over {scale.width.with_noun("octave", "octaves")}"
     :own_scale => "Give it its own scale"
     :refit(_) => "Fit the scale to its figures"
     :take_turns(_) => "Play them in turn"

@@ -51,10 +51,10 @@ pub fn piece() -> Piece {
     made.series.push(series)
   }
 
-  made.series[0].notes[2020 * 12 + 3] = "The borders close"
-  made.series[0].notes[2021 * 12 + 8] = "A hurricane stops the count"
-  made.series[0].notes[2023 * 12 + 2] = "A record month"
-  made.series[1].notes[2020 * 12 + 3] = "The port closes to ships"
+  made.series[0].remarks[2020 * 12 + 3] = "The borders close"
+  made.series[0].remarks[2021 * 12 + 8] = "A hurricane stops the count"
+  made.series[0].remarks[2023 * 12 + 2] = "A record month"
+  made.series[1].remarks[2020 * 12 + 3] = "The port closes to ships"
   lay_out(edit made)
   made
 }

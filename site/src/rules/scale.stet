@@ -1,5 +1,6 @@
 // How a figure becomes a pitch. A scale is a ladder of notes, whose bottom and top rungs stand for
 // two figures. Every other figure takes the nearest rung.
+import json { Json }
 import ./figure { Figure, Thousandths }
 import ./pitch { Cents, Octave }
 
@@ -10,7 +11,8 @@ pub table Tuning | label: Str   | notes: Int {
   smooth         | "Smooth"     | 120
 }
 
-pub type Octaves = Int where 1 <= it <= 4
+// How many octaves there are from the bottom of a ladder to its top.
+pub type Width = Int where 1 <= it <= 4
 
 // Where the middle of a ladder lies.
 pub table Register | label: Str | center: Cents {
@@ -21,7 +23,7 @@ pub table Register | label: Str | center: Cents {
 
 pub data Span { low: Figure, high: Figure } where low <= high, "must go from low to high"
 
-pub data Ladder { tuning: Tuning, octaves: Octaves, register: Register, span: Span }
+pub data Ladder { tuning: Tuning, width: Width, register: Register, span: Span }
 
 // How a scale chooses the figures for its bottom and top rungs.
 pub type Range = fitted | from_zero | fixed(Span)
@@ -52,14 +54,17 @@ pub data Scale {
   key id: Int,
   name: Text,
   tuning: Tuning = :major,
-  octaves: Octaves = 2,
+  width: Width = 2,
   register: Register = :middle,
   range: Range = :fitted,
 }
 
+// Saved pieces keep an older name for its width.
+pub Scale is Json { width as "octaves" }
+
 // `figures` are all those that are played on the scale.
 pub fn Scale.ladder(self, figures: [Figure]) -> Ladder {
-  claim (result.tuning, result.octaves, result.register) == (@tuning, @octaves, @register)
+  claim (result.tuning, result.width, result.register) == (@tuning, @width, @register)
   claim @range is :fixed(_) or figures.all(figure => result.span.low <= figure <= result.span.high)
 
   // A span that was wider than it had to be would flatten changes for nothing.
@@ -79,7 +84,7 @@ pub fn Scale.ladder(self, figures: [Figure]) -> Ladder {
     :fixed(chosen) => chosen
   }
 
-  Ladder { tuning: @tuning, octaves: @octaves, register: @register, span }
+  Ladder { tuning: @tuning, width: @width, register: @register, span }
 }
 
 // How far above the bottom note a rung is.
@@ -94,16 +99,16 @@ fn Tuning.height(self, rung: Size) -> Int {
   }
 }
 
-pub fn Ladder.top_rung(self) -> Int { @tuning.notes * @octaves }
+pub fn Ladder.top_rung(self) -> Int { @tuning.notes * @width }
 
 // Roughly how much a figure has to grow to climb one rung.
 pub fn Ladder.step(self) -> Figure {
   figure.about(Thousandths.units((@span.high.units - @span.low.units).ceil_div(@top_rung())), 2)
 }
 
-pub fn Ladder.bottom(self) -> Cents { @register.center - @octaves * 600 }
+pub fn Ladder.bottom(self) -> Cents { @register.center - @width * 600 }
 
-pub fn Ladder.top(self) -> Cents { @register.center + @octaves * 600 }
+pub fn Ladder.top(self) -> Cents { @register.center + @width * 600 }
 
 fn Ladder.rung(self, figure: Figure) -> Size {
   claim result <= @top_rung()

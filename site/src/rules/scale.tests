@@ -1,5 +1,5 @@
 fn ladder(tuning: Tuning, low: Figure, high: Figure) -> Ladder {
-  Ladder { tuning, octaves: 2, register: :middle, span: Span { low, high } }
+  Ladder { tuning, width: 2, register: :middle, span: Span { low, high } }
 }
 
 test "the tunings have the notes that a musician would expect" {

@@ -1,3 +1,4 @@
+import json { Json }
 import ./figure { Figure }
 import ./month { Month }
 
@@ -9,10 +10,13 @@ pub data Series {
   // The first and the last month of the table that it came from, whether or not they have figures.
   first: Month,
   last: Month,
-  // What a listener should know about a month, such as a hurricane.
-  notes: Map<Month, Text> = Map(),
+  // What a listener should know about a month, such as a hurricane. The page calls one a note.
+  remarks: Map<Month, Text> = Map(),
   source: Text = "",
 } where first <= last
+
+// Saved pieces keep an older name for its remarks.
+pub Series is Json { remarks as "notes" }
 
 pub fn Series.figure(self, month: Month) -> Figure? { @figures.get(month) }
 
@@ -69,6 +73,6 @@ pub fn Series.count_erased_by(self, newer: Pasted) -> Int {
   newer.cells.count((month, cell) => cell is none and @figures.has(month))
 }
 
-pub fn Series.set_note(edit self, month: Month, text: Str) {
-  if text.is_blank() { _ = @notes.swap_remove(month) } else { @notes[month] = text.trim() }
+pub fn Series.set_remark(edit self, month: Month, text: Str) {
+  if text.is_blank() { _ = @remarks.swap_remove(month) } else { @remarks[month] = text.trim() }
 }

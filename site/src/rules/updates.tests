@@ -9,14 +9,14 @@ import ./piece { Piece }
 import ./sample
 import ./series { Series }
 
-test "pasting a series again updates its months, and keeps its notes and clips" {
+test "pasting a series again updates its months, and keeps its remarks and clips" {
   var piece = Piece()
   edits.add_series(edit piece, paste.read("Month,Air\n2024-01,1\n2024-02,2\n2024-03,3"))
-  piece.series[0].notes[january] = "Carnival"
+  piece.series[0].remarks[january] = "Carnival"
   edits.add_series(edit piece, paste.read("Month,Air\n2024-02,\n2024-03,30\n2024-04,40"))
   [air] = piece.series else panic("there's one series")
   expect [0, 1, 2, 3].map(at => air.figure(january + at)) == [1, none, 30, 40]
-  expect air.notes.size == 1 and piece.timeline.passages.size == 1
+  expect air.remarks.size == 1 and piece.timeline.passages.size == 1
 }
 
 // The sample's stay-over figures, once this table has been added to it.

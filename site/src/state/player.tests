@@ -88,7 +88,7 @@ test "narration is read aloud once, unless that's turned off" {
 
 test "the arrow keys step a month at a time, and a screen reader gets its figure" {
   var piece = spring()
-  piece.series[0].notes[helpers.january + 2] = "A storm"
+  piece.series[0].remarks[helpers.january + 2] = "A storm"
   tab = open_with(piece)
   tab.press_in("Playhead", "right")
   expect tab.attribute("Playhead", "aria-valuetext") == "0, Air, February 2024"

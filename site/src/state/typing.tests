@@ -15,7 +15,7 @@ fn with_closing_narration() -> Piece {
   piece
 }
 
-type Field = title | script | note | start | scale_name | source | figure
+type Field = title | script | remark | start | scale_name | source | figure
 
 // No other part of the saved piece has these digits.
 const typed = "77"
@@ -27,7 +27,7 @@ fn type_in(tab: BrowserTab, field: Field) {
       choose(tab, 3)
       tab.type("Script", typed)
     }
-    :note => {
+    :remark => {
       choose(tab, 1)
       tab.type("Note on January 2024", typed)
     }

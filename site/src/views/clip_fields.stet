@@ -61,8 +61,8 @@ pub view ClipFields(passage: Int, clip: Clip, on.set: Clip) {
       <input
         maxlength="120"
         placeholder="Such as Carnival, or a storm. It goes in the guide."
-        value={@series.notes.get(when) else ""}
-        on.change={studio.change_series(clip.series, it => it.set_note(when, value))}
+        value={@series.remarks.get(when) else ""}
+        on.change={studio.change_series(clip.series, it => it.set_remark(when, value))}
       />
     </label>
   }

@@ -14,7 +14,7 @@ test "a range that's turned inside out becomes one month" {
   expect tab.is_visible("Sea: January to February 2024, at 0:00.0")
 }
 
-test "a note that's half typed stays with its own month" {
+test "a remark that's half typed stays with its own month" {
   tab = open_on(air_then_sea(), 1)
   tab.type("Note on January 2024", "Carnival")
   tab.click("Playhead")

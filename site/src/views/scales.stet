@@ -73,7 +73,7 @@ view ScaleCard(scale: Scale) {
         <label>"Top figure" <FigureField number={span.high} on.set={fix(span.low, value)}/></label>
       </div>
     }
-    <Notes scale={scale}/>
+    <PitchMenus scale={scale}/>
     if not @octaves.is_empty() { <WholeOctave scale={scale} octaves={@octaves}/> }
     if not @played.is_empty() {
       <p class="key">
@@ -96,7 +96,7 @@ view ScaleCard(scale: Scale) {
   </div>
 }
 
-view Notes(scale: Scale) {
+view PitchMenus(scale: Scale) {
   <div class="fields">
     <label>
       "Tuning"
@@ -110,7 +110,7 @@ view Notes(scale: Scale) {
       "Width"
       <ScaleMenu
         scale={scale.id}
-        chosen={:width(scale.octaves)}
+        chosen={:width(scale.width)}
         choices={[:width(1), :width(2), :width(3), :width(4)]}
       />
     </label>

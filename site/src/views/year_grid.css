@@ -6,7 +6,7 @@ b { padding-inline: 5px; }
 i { color: var(--muted-foreground); }
 
 .figure { display: block; padding: 3px 5px; border-radius: 5px; transition: background-color 0.6s; }
-.noted { text-decoration: underline dotted; text-underline-offset: 3px; }
+.remarked { text-decoration: underline dotted; text-underline-offset: 3px; }
 .lit { background: var(--hue); color: var(--deck); transition: none; }
 .lit i { color: inherit; }
 

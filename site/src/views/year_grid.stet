@@ -164,8 +164,8 @@ view Cell(series: Series, when: Month, is_lit: Bool) {
   <span
     class="figure"
     class.lit={is_lit}
-    class.noted={series.notes.has(when)}
-    data-tip={series.notes.get(when)}
+    class.remarked={series.remarks.has(when)}
+    data-tip={series.remarks.get(when)}
   >
     if series.figure(when) is some(known) {
       {figure.write(known)}
