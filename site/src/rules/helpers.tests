@@ -14,7 +14,7 @@ import ./series { Series }
 import ./synth { samples_in }
 import ./takes { Take }
 import ./track { Track }
-import ./wav { Recording }
+import ./wav { Mix }
 
 pub const january = 2024 * 12
 
@@ -153,9 +153,9 @@ pub fn tone(hertz: F64, peak: F64, length: Int, rate: Int = 44_100) -> List<F32>
 }
 
 // The samples of the piece's WAV file.
-pub fn record(piece: Piece, shelf: Shelf = Map()) -> List<u8> {
-  var recording = Recording(piece, Score.of(piece), shelf), bytes = List<u8>()
-  while recording.next_slice() is some(slice) { bytes.extend(slice) }
+pub fn audio_of(piece: Piece, shelf: Shelf = Map()) -> List<u8> {
+  var mix = Mix(piece, Score.of(piece), shelf), bytes = List<u8>()
+  while mix.next_slice() is some(slice) { bytes.extend(slice) }
 
   bytes
 }

@@ -2,7 +2,9 @@
 import json
 import ./edits
 import ./gesture { Gesture }
-import ./helpers { channel, content_of, findings_of, january, masked_piece, record, share_at, tune }
+import ./helpers {
+  audio_of, channel, content_of, findings_of, january, masked_piece, share_at, tune,
+}
 import ./piece { Piece }
 import ./pitch { Octave }
 import ./scale { Scale }
@@ -40,7 +42,7 @@ test "in the audio, a clip that's lower keeps its hiss and its tick" {
   var usual = masked_piece(), lower = masked_piece(air: :lower)
   usual.tracks[1].is_muted = true
   lower.tracks[1].is_muted = true
-  (before, after) = (record(usual), record(lower))
+  (before, after) = (audio_of(usual), audio_of(lower))
   for (start, hertz) in [(0, 130.81), (500, 185.0), (1500, 261.63)] {
     expect share_at(channel(after, 0, start, start + 400), hertz) > 0.5
   }
@@ -78,7 +80,7 @@ test "the widest scale can go an octave past either end" {
   made.scales[1] = Scale { ..made.scales[1], width: 4, register }
   made.tracks[0].is_muted = true
   expect tune(made, 2).words().list()[start / 500] == name
-  expect share_at(channel(record(made), 0, start, start + 400), hertz) > 0.5
+  expect share_at(channel(audio_of(made), 0, start, start + 400), hertz) > 0.5
 }
 
 test "a saved piece holds its octaves" {

@@ -2,14 +2,14 @@
 import ./audio { Shelf }
 import ./passage { Passage }
 import ./piece { Piece }
+import ./placed_takes { PlacedTake }
 import ./score { Score }
-import ./speech { Speech }
 import ./synth { Cue, sample_rate, samples_in }
 
 const bytes_per_frame = 4
 const slice_length = 4000
 
-// What comes before the samples of a recording that's this long.
+// What comes before the samples of a mix that's this long.
 pub fn header(length: Int) -> List<u8> {
   claim result.size == 44 and result.le32(40) == samples_in(length) * 4
 
@@ -30,7 +30,7 @@ pub fn header(length: Int) -> List<u8> {
   bytes
 }
 
-// What a recording holds in one ear at one frame. It's the sum of the cues that sound there, each
+// What a mix holds in one ear at one frame. It's the sum of the cues that sound there, each
 // taken once, at the sample that it has got to.
 pub spec fn mixed(cues: [Cue], frame: Int, is_right: Bool) -> F32 {
   cue = cues.last() else return 0.0
@@ -48,31 +48,31 @@ spec fn sounds_at(cue: Cue, frame: Int, is_right: Bool) -> Bool {
 }
 
 // What it holds once the takes are added to those tones. Each is taken once, in either ear.
-pub spec fn voiced(tones: F32, speeches: [Speech], frame: Int) -> F32 {
-  speech = speeches.last() else return tones
-  others = voiced(tones, speeches[..speeches.size - 1], frame)
-  if speaks_at(speech, frame) {
-    others + speech.sample(frame - speech.start * 441 / 10)
+pub spec fn with_takes(tones: F32, takes: [PlacedTake], frame: Int) -> F32 {
+  placed = takes.last() else return tones
+  others = with_takes(tones, takes[..takes.size - 1], frame)
+  if take_sounds_at(placed, frame) {
+    others + placed.sample(frame - placed.start * 441 / 10)
   } else {
     others
   }
 }
 
-spec fn speaks_at(speech: Speech, frame: Int) -> Bool {
-  0 <= frame - speech.start * 441 / 10 < speech.made.length() * 441 / 10
+spec fn take_sounds_at(placed: PlacedTake, frame: Int) -> Bool {
+  0 <= frame - placed.start * 441 / 10 < placed.made.length() * 441 / 10
 }
 
-// Whether the bytes are the recording's 16-bit samples from one frame until another.
+// Whether the bytes are the mix's 16-bit samples from one frame until another.
 pub spec fn are_frames(
   bytes: [u8],
   cues: [Cue],
-  speeches: [Speech],
+  takes: [PlacedTake],
   from: Int,
   until: Int,
 ) -> Bool {
   bytes.size == (until - from) * 4 and every at in 0..(until - from) * 2 {
     bytes.le16(at * 2)
-      == word(voiced(mixed(cues, from + at / 2, at % 2 == 1), speeches, from + at / 2))
+      == word(with_takes(mixed(cues, from + at / 2, at % 2 == 1), takes, from + at / 2))
   }
 }
 
@@ -81,24 +81,19 @@ spec fn is_on_air(piece: Piece, passage: Passage) -> Bool {
 }
 
 // A piece's audio, which is mixed a slice at a time so that the page can answer meanwhile.
-pub type Recording {
-  cues: List<Cue>,
-  speeches: List<Speech>,
-  pub readonly length: Size,
-  done: Size,
-}
+pub type Mix { cues: List<Cue>, takes: List<PlacedTake>, pub readonly length: Size, done: Size }
   claim @done <= @length
 
-pub fn Recording.new(piece: Piece, scored: Score, shelf: Shelf) -> Recording {
+pub fn Mix.new(piece: Piece, scored: Score, shelf: Shelf) -> Mix {
   claim result.done == 0 and synth.are_cues_for(result.cues, piece, scored.heard)
 
   // It has each take once, and all of it.
-  claim speech.are_speeches_for(result.speeches, piece, shelf)
-  claim every spoken in result.speeches { spoken.end() <= result.length }
+  claim placed_takes.are_takes_of(result.takes, piece, shelf)
+  claim every placed in result.takes { placed.end() <= result.length }
 
   // With no takes, it has just the tones, at their own level.
   claim if every passage in piece.timeline.passages { passage.content.recorded() is none } {
-    result.speeches.is_empty()
+    result.takes.is_empty()
       and every at, note in scored.heard { identical(result.cues[at], synth.cue(piece, note)) }
   }
 
@@ -117,36 +112,36 @@ pub fn Recording.new(piece: Piece, scored: Score, shelf: Shelf) -> Recording {
     is_on_air(piece, passage) and passage.end() == result.length
   }
 
-  speeches = speech.all(piece, scored.heard, shelf)
-  Recording {
-    cues: scored.heard.map(note => speech.make_room(synth.cue(piece, note), speeches)),
-    speeches,
+  takes = placed_takes.all(piece, scored.heard, shelf)
+  Mix {
+    cues: scored.heard.map(note => placed_takes.make_room(synth.cue(piece, note), takes)),
+    takes,
     length: piece.heard_length(),
     done: 0,
   }
 }
 
 // Each slice begins where the last one ended, until there's none left.
-pub fn Recording.next_slice(edit self) -> List<u8>? {
-  claim identical(self, Recording { ..old self, done: @done })
+pub fn Mix.next_slice(edit self) -> List<u8>? {
+  claim identical(self, Mix { ..old self, done: @done })
   claim match result {
     some(bytes) => @done > old @done
-      and are_frames(bytes, @cues, @speeches, samples_in(old @done), samples_in(@done))
+      and are_frames(bytes, @cues, @takes, samples_in(old @done), samples_in(@done))
     none => old @done == @length and @done == @length
   }
 
   if @done == @length { return none }
   from = @done
   @done = min(from + slice_length, @length)
-  slice(@cues, @speeches, from, @done)
+  slice(@cues, @takes, from, @done)
 }
 
 // The samples from one time until another.
-fn slice(cues: [Cue], speeches: [Speech], from: Size, until: Size) -> List<u8> {
-  claim are_frames(result, cues, speeches, samples_in(from), samples_in(until))
+fn slice(cues: [Cue], takes: [PlacedTake], from: Size, until: Size) -> List<u8> {
+  claim are_frames(result, cues, takes, samples_in(from), samples_in(until))
 
   var sums = mix(cues, from, until), bytes = List<u8>()
-  add_takes(edit sums, speeches, samples_in(from))
+  add_takes(edit sums, takes, samples_in(from))
   for sample in sums { bytes.put_le16(word(sample)) }
 
   bytes
@@ -211,44 +206,44 @@ fn add(edit sums: List<F32>, cue: Cue, first: Size) {
   }
 }
 
-fn add_takes(edit sums: List<F32>, speeches: [Speech], first: Size) {
+fn add_takes(edit sums: List<F32>, takes: [PlacedTake], first: Size) {
   require sums.size % 2 == 0
   claim sums.size == old sums.size
   claim every at in 0..sums.size {
-    identical(sums[at], voiced((old sums)[at], speeches, first + at / 2))
+    identical(sums[at], with_takes((old sums)[at], takes, first + at / 2))
   }
 
-  for spoken in speeches { add_take(edit sums, spoken, first) }
+  for placed in takes { add_take(edit sums, placed, first) }
 }
 
-fn add_take(edit sums: List<F32>, spoken: Speech, first: Size) {
+fn add_take(edit sums: List<F32>, placed: PlacedTake, first: Size) {
   require sums.size % 2 == 0
   claim sums.size == old sums.size
   claim every at in 0..sums.size {
     identical(
       sums[at],
-      if speaks_at(spoken, first + at / 2) {
-        (old sums)[at] + spoken.sample(first + at / 2 - samples_in(spoken.start))
+      if take_sounds_at(placed, first + at / 2) {
+        (old sums)[at] + placed.sample(first + at / 2 - samples_in(placed.start))
       } else {
         (old sums)[at]
       },
     )
   }
 
-  offset = samples_in(spoken.start) - first
-  for at in max(0, -offset)..min(samples_in(spoken.made.length()), sums.size / 2 - offset) {
+  offset = samples_in(placed.start) - first
+  for at in max(0, -offset)..min(samples_in(placed.made.length()), sums.size / 2 - offset) {
     invariant every place in 0..sums.size {
       identical(
         sums[place],
-        if place / 2 < offset + at and speaks_at(spoken, first + place / 2) {
-          (old sums)[place] + spoken.sample(place / 2 - offset)
+        if place / 2 < offset + at and take_sounds_at(placed, first + place / 2) {
+          (old sums)[place] + placed.sample(place / 2 - offset)
         } else {
           (old sums)[place]
         },
       )
     }
 
-    sample = spoken.sample(at)
+    sample = placed.sample(at)
     sums[(offset + at) * 2] += sample
     sums[(offset + at) * 2 + 1] += sample
   }

@@ -1,4 +1,4 @@
-import ./helpers { channel, empty_piece, lay, record }
+import ./helpers { audio_of, channel, empty_piece, lay }
 import ./track { Track }
 
 fn cues() -> List<Cue> {
@@ -24,10 +24,10 @@ test "slices join without a seam, wherever they're cut" {
   expect slice(cues(), [], 0, cut) + slice(cues(), [], cut, 1503) == slice(cues(), [], 0, 1503)
 }
 
-test "a recording has each month at its own pitch, and a hiss for the one that's missing" {
+test "the mix has each month at its own pitch, and a hiss for the one that's missing" {
   var piece = empty_piece()
   _ = lay(edit piece, "Air", [9, none, 21, 0], start: 2750)
-  bytes = record(piece)
+  bytes = audio_of(piece)
   expect bytes.size == 209_475 * 4
   expect channel(bytes, 0, 0, 2750).all(sample => sample == 0.0)
   for (start, hertz) in [(2750, 440.0), (3750, 880.0), (4250, 261.63)] {
@@ -38,7 +38,7 @@ test "a recording has each month at its own pitch, and a hiss for the one that's
   expect gap.any(sample => sample > 0.1) and helpers.share_at(gap, 261.63) < 0.01
 }
 
-test "an empty piece has no samples" { expect record(empty_piece()).is_empty() }
+test "an empty piece has no samples" { expect audio_of(empty_piece()).is_empty() }
 
 test "tracks in unison don't distort, however many there are" {
   count = each(1, 2, 3, 6)
@@ -48,7 +48,7 @@ test "tracks in unison don't distort, however many there are" {
     _ = lay(edit piece, "Air", [12], track: id)
   }
 
-  samples = channel(record(piece), 0, 0, 500)
+  samples = channel(audio_of(piece), 0, 0, 500)
   expect samples.all(sample => sample.abs() < 0.96) and samples.any(sample => sample > 0.25)
 }
 

@@ -5,7 +5,7 @@ import widgets/toasts
 import ../rules/audio { Shelf }
 import ../rules/guide
 import ../rules/piece { Piece }
-import ../rules/wav { Recording }
+import ../rules/wav { Mix }
 import ./player
 import ./shelf
 import ./studio
@@ -27,12 +27,12 @@ pub action download_audio() {
   (asked, scored) = (copy studio.piece, copy studio.scored)
   if not await shelf.has_all(asked) { return }
   title = asked.title
-  var recording = Recording(asked, scored, shelf.sounds)
-  var file = Files.from_bytes("{title}.wav", "audio/wav", wav.header(recording.length))
+  var mix = Mix(asked, scored, shelf.sounds)
+  var file = Files.from_bytes("{title}.wav", "audio/wav", wav.header(mix.length))
   loop {
     // This lets the page draw, and answer clicks, between slices.
     await sleep(1ms)
-    samples = recording.next_slice() else break
+    samples = mix.next_slice() else break
     file = File([file, Files.from_bytes("", "", samples)], "{title}.wav", type: "audio/wav")
   }
 

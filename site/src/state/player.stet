@@ -1,8 +1,8 @@
 // The playhead, which moves as the piece plays or as someone scrubs through it.
 import ../rules/clip { Sound }
 import ../rules/month { Month }
+import ../rules/placed_takes
 import ../rules/score { Note }
-import ../rules/speech
 import ../rules/synth { Cue }
 import ./feed { Feed, Part }
 import ./shelf
@@ -14,14 +14,14 @@ const lookahead = 1500
 const longest_scrub_note = 400
 
 // A stretch that's being played. With no `until`, it runs to the end of the piece.
-data Run { number: Int, until: Int? }
+data Playback { number: Int, until: Int? }
 
 data Timing { from: Int, until: Int, began: MonotonicTime }
 
 fn Timing.now(self) -> Int { min(@from + (Clock.monotonic() - @began).ms(), @until) }
 
 var position = 0
-var run: Run? = none
+var playback: Playback? = none
 var clock: Timing? = none
 
 // How often the playhead has been put somewhere, other than by choosing a month in Figures.
@@ -31,7 +31,7 @@ pub var reads_narration = true
 pub var has_no_sound = false
 
 pub live playhead = min(@position, studio.length)
-pub live is_playing = @run is not none
+pub live is_playing = @playback is not none
 
 pub live sounding = score.sounding_at(studio.heard, @playhead)
 
@@ -50,11 +50,11 @@ live stops = (studio.heard.map(note => note.start) + @passage_starts).sorted()
 pub fn play(from: Int, until: Int? = none) {
   @position = from
   @clock = none
-  @run = Run { number: (@run?.number else 0) + 1, until }
+  @playback = Playback { number: (@playback?.number else 0) + 1, until }
 }
 
 pub fn pause() {
-  @run = none
+  @playback = none
   Speaker.hush()
 }
 
@@ -67,14 +67,14 @@ pub fn toggle() {
 
 task perform {
   run while @is_playing
-  restart on @run, studio.piece
+  restart on @playback, studio.piece
 
   @clock = none
   @has_no_sound = await Speaker.wake() is :silent
   _ = await shelf.has_all(copy studio.piece)
-  (from, until) = (copy @playhead, min(@run?.until else studio.length, studio.length))
-  speeches = speech.all(studio.piece, studio.heard, shelf.sounds)
-  var feed = Feed(studio.piece, studio.scored, speeches, from, until), spoken = from
+  (from, until) = (copy @playhead, min(@playback?.until else studio.length, studio.length))
+  takes = placed_takes.all(studio.piece, studio.heard, shelf.sounds)
+  var feed = Feed(studio.piece, studio.scored, takes, from, until), spoken = from
   opening = feed.takes_due(from + lookahead)
   Speaker.hush()
   timing = Timing { from, until, began: Clock.monotonic() }
@@ -95,7 +95,7 @@ task perform {
     await sleep(Duration.from_ms(min(min(next, timing.until) - @position, 500)))
   }
 
-  @run = none
+  @playback = none
 }
 
 fn play_takes(parts: [Part]) {
@@ -125,7 +125,7 @@ pub fn set_reads_narration(is_on: Bool) {
   @reads_narration = is_on
 
   // Starting again cuts off the voice, which is silent already during a take.
-  if not is_on and not @is_in_a_take and @run is some(current) {
+  if not is_on and not @is_in_a_take and @playback is some(current) {
     play(@playhead, until: current.until)
   }
 }

@@ -3,7 +3,7 @@ import ../browsing {
   FakeSpeaker, answer_to, download_audio, enter, layout, open_on, open_take, open_with_take, saved,
   tone_file, wav_file,
 }
-import ../rules/helpers { channel, introduced_piece, lay, peak_of, record, share_at, tone }
+import ../rules/helpers { audio_of, channel, introduced_piece, lay, peak_of, share_at, tone }
 import ../rules/sample
 import ../rules/synth { samples_in }
 import ./speaker { Speaker }
@@ -25,7 +25,7 @@ test "a file becomes the take, in one step that Undo and Redo go back and forth 
   spoken = channel(bytes, 1, 0, 4230)
   expect spoken == channel(bytes, 0, 0, 4230)
   expect peak_of(spoken) == 90 and share_at(spoken, 440.0) > 0.999
-  expect bytes[samples_in(4300) * 4..] == record(introduced_piece())[samples_in(3000) * 4..]
+  expect bytes[samples_in(4300) * 4..] == audio_of(introduced_piece())[samples_in(3000) * 4..]
   tab.click("Undo")
   expect saved(tab) == introduced_piece() and tab.is_disabled("Undo")
   tab.click("Redo")

@@ -2,7 +2,7 @@ import ./edits
 import ./figure { Figure, Thousandths }
 import ./pitch
 import ./gesture { Gesture }
-import ./helpers { channel, introduced_piece, lay, peak_of, record, share_at, tone, with_take }
+import ./helpers { audio_of, channel, introduced_piece, lay, peak_of, share_at, tone, with_take }
 import ./track { Track }
 
 fn shelf_with(samples: List<F32>) -> Shelf {
@@ -12,26 +12,26 @@ fn shelf_with(samples: List<F32>) -> Shelf {
 }
 
 test "a take opens its gap in both ears at 90%, and the tones that follow are as they were" {
-  bytes = record(with_take(), shelf_with(tone(440.0, 0.1, 4230)))
+  bytes = audio_of(with_take(), shelf_with(tone(440.0, 0.1, 4230)))
   spoken = channel(bytes, 0, 0, 4230)
   expect spoken == channel(bytes, 1, 0, 4230)
   expect peak_of(spoken) == 90 and share_at(spoken, 440.0) > 0.999
   expect channel(bytes, 0, 4230, 4300).all(sample => sample == 0.0)
-  expect bytes[samples_in(4300) * 4..] == record(introduced_piece())[samples_in(3000) * 4..]
+  expect bytes[samples_in(4300) * 4..] == audio_of(introduced_piece())[samples_in(3000) * 4..]
 }
 
 test "a click sets the level until it's trimmed off" {
   var samples = tone(440.0, 0.1, 3000)
   samples[2000] = 0.8
-  whole = record(with_take(untrimmed: 3000), shelf_with(samples))
+  whole = audio_of(with_take(untrimmed: 3000), shelf_with(samples))
   expect peak_of(channel(whole, 0, 0, 100)) == 90 and peak_of(channel(whole, 0, 100, 3000)) == 11
-  trimmed = record(with_take(untrimmed: 3000, start_trim: 200), shelf_with(samples))
+  trimmed = audio_of(with_take(untrimmed: 3000, start_trim: 200), shelf_with(samples))
   expect peak_of(channel(trimmed, 0, 0, 2800)) == 90 and trimmed.size == samples_in(4800) * 4
 }
 
 test "what's heard is just what the trim leaves" {
   samples = tone(300.0, 0.9, 1000) + tone(440.0, 0.001, 730) + tone(700.0, 0.9, 500)
-  bytes = record(with_take(untrimmed: 2230, start_trim: 1000, end_trim: 500), shelf_with(samples))
+  bytes = audio_of(with_take(untrimmed: 2230, start_trim: 1000, end_trim: 500), shelf_with(samples))
   (spoken, ideal) = (channel(bytes, 0, 0, 730), tone(440.0, 0.9, 730))
   expect every at, sample in spoken { (sample - ideal[at]).abs() < 0.0002 }
   expect channel(bytes, 0, 730, 800).all(sample => sample == 0.0)
@@ -55,7 +55,7 @@ fn under_six_tracks(figures: List<Int>) -> Piece {
 }
 
 test "six tracks in unison under a take that's all peak don't distort" {
-  bytes = record(under_six_tracks(List.filled(6, 12)), shelf_with(List.filled(186_543, F32(0.1))))
+  bytes = audio_of(under_six_tracks(List.filled(6, 12)), shelf_with(List.filled(186_543, F32(0.1))))
   both = channel(bytes, 0, 0, 4230)
   expect 90 <= peak_of(both) <= 98
 
@@ -66,7 +66,7 @@ test "six tracks in unison under a take that's all peak don't distort" {
 
 test "the take and each of six notes under it are heard" {
   figures: List<Int> = [0, 4, 14, 17, 21, 24]
-  bytes = record(under_six_tracks(figures), shelf_with(tone(440.0, 0.1, 4230)))
+  bytes = audio_of(under_six_tracks(figures), shelf_with(tone(440.0, 0.1, 4230)))
   for start in [1000, 1500] {
     both = channel(bytes, 1, start, start + 150)
     expect share_at(both, 440.0) > 0.9
@@ -85,7 +85,7 @@ test "tones in the part of a gap that's past its take aren't turned down" {
   var piece = with_take(untrimmed: 500)
   Gesture { passage: 1, grip: :end, by_ms: 1500 }.apply(edit piece)
   _ = lay(edit piece, "Yachts", [7], start: 500)
-  (with_sound, without) = (record(piece, shelf_with(tone(440.0, 0.1, 500))), record(piece))
+  (with_sound, without) = (audio_of(piece, shelf_with(tone(440.0, 0.1, 500))), audio_of(piece))
   expect with_sound[samples_in(500) * 4..] == without[samples_in(500) * 4..]
   expect peak_of(channel(with_sound, 0, 480, 500)) == 90
 }
@@ -115,11 +115,11 @@ test "whatever is edited, each take is heard once and whole, in its own narratio
     }
   }
 
-  speeches = all(piece, [], shelf_with(List.filled(54_243, F32(0.1))))
+  takes = all(piece, [], shelf_with(List.filled(54_243, F32(0.1))))
   spoken = piece.timeline.in_order().filter(it => it.content.recorded() is not none)
-  expect speeches.map(it => (it.start, some(it.made)))
+  expect takes.map(it => (it.start, some(it.made)))
     == spoken.map(it => (it.start, it.content.recorded()))
-  for at, speech in speeches {
-    expect speech.end() <= spoken[at].end() and (at == 0 or speeches[at - 1].end() <= speech.start)
+  for at, placed in takes {
+    expect placed.end() <= spoken[at].end() and (at == 0 or takes[at - 1].end() <= placed.start)
   }
 }

@@ -18,7 +18,7 @@ const share_for_tones = 0.5
 
 // `peak` is the loudest sample that the trim leaves, and `levels` is what that's brought to in each
 // millisecond.
-pub type Speech {
+pub type PlacedTake {
   pub readonly start: Size,
   pub readonly made: Take,
   audio: Frozen<Audio>,
@@ -28,51 +28,51 @@ pub type Speech {
   claim @audio.length == @made.untrimmed and @levels.size == @made.length()
   claim every level in @levels { shared_level <= level <= full_level }
 
-pub fn Speech.end(self) -> Int { @start + @made.length() }
+pub fn PlacedTake.end(self) -> Int { @start + @made.length() }
 
 // Whether the passage has a take, whose sound is on the shelf.
-pub fn can_speak(passage: Passage, shelf: Shelf) -> Bool {
+pub fn has_sound(passage: Passage, shelf: Shelf) -> Bool {
   passage.content.recorded() is some(made) and audio.find(shelf, made) is not none
 }
 
 // Whether it's the passage's take, as that's trimmed, from the start of the gap and inside it.
-pub spec fn is_speech_for(speech: Speech, passage: Passage, shelf: Shelf) -> Bool {
-  passage.content.recorded() == speech.made
-    and shelf.get(speech.made.audio) is some(sound)
-    and identical(speech.audio, sound)
-    and speech.start == passage.start
-    and speech.end() <= passage.end()
-    and speech.peak > 0
+pub spec fn is_take_of(placed: PlacedTake, passage: Passage, shelf: Shelf) -> Bool {
+  passage.content.recorded() == placed.made
+    and shelf.get(placed.made.audio) is some(sound)
+    and identical(placed.audio, sound)
+    and placed.start == passage.start
+    and placed.end() <= passage.end()
+    and placed.peak > 0
     and is_peak(
-      speech.peak,
+      placed.peak,
       sound.bytes,
-      samples_in(speech.made.start_trim),
-      samples_in(speech.made.untrimmed - speech.made.end_trim),
+      samples_in(placed.made.start_trim),
+      samples_in(placed.made.untrimmed - placed.made.end_trim),
     )
 }
 
 // Whether there's one for each take, and no other.
-pub spec fn are_speeches_for(speeches: [Speech], piece: Piece, shelf: Shelf) -> Bool {
-  spec spoken = piece.timeline.passages.filter(passage => can_speak(passage, shelf))
-  speeches.size == spoken.size
-    and every at, passage in spoken { is_speech_for(speeches[at], passage, shelf) }
+pub spec fn are_takes_of(takes: [PlacedTake], piece: Piece, shelf: Shelf) -> Bool {
+  spec narrations = piece.timeline.passages.filter(passage => has_sound(passage, shelf))
+  takes.size == narrations.size
+    and every at, passage in narrations { is_take_of(takes[at], passage, shelf) }
 }
 
 // The piece's takes, in order. `heard` are the notes that they may have to make room for.
-pub fn all(piece: Piece, heard: [Note], shelf: Shelf) -> List<Speech> {
-  claim are_speeches_for(result, piece, shelf)
+pub fn all(piece: Piece, heard: [Note], shelf: Shelf) -> List<PlacedTake> {
+  claim are_takes_of(result, piece, shelf)
 
-  spoken = piece.timeline.passages.filter(passage => can_speak(passage, shelf))
-  spoken.map(passage => speech_for(passage, heard, shelf))
+  narrations = piece.timeline.passages.filter(passage => has_sound(passage, shelf))
+  narrations.map(passage => place(passage, heard, shelf))
 }
 
-fn speech_for(passage: Passage, heard: [Note], shelf: Shelf) -> Speech {
-  require can_speak(passage, shelf)
-  claim is_speech_for(result, passage, shelf)
+fn place(passage: Passage, heard: [Note], shelf: Shelf) -> PlacedTake {
+  require has_sound(passage, shelf)
+  claim is_take_of(result, passage, shelf)
 
   made = passage.content.recorded() else panic("it has a take")
   sound = audio.find(shelf, made) else panic("its sound is on the shelf")
-  Speech {
+  PlacedTake {
     start: passage.start,
     made,
     audio: sound,
@@ -107,7 +107,7 @@ fn levels(start: Size, length: Size, heard: [Note]) -> List<Int> {
 }
 
 // `at` counts samples from the start of the gap.
-pub fn Speech.sample(self, at: Int) -> F32 {
+pub fn PlacedTake.sample(self, at: Int) -> F32 {
   require 0 <= at < samples_in(@made.length())
   claim never panics
 
@@ -116,14 +116,14 @@ pub fn Speech.sample(self, at: Int) -> F32 {
 }
 
 // A note that plays under a take is turned down.
-pub fn make_room(cue: Cue, speeches: [Speech]) -> Cue {
+pub fn make_room(cue: Cue, takes: [PlacedTake]) -> Cue {
   claim identical(result, Cue { ..cue, level: result.level })
-  claim if every speech in speeches {
-    speech.end() <= cue.start or cue.start + cue.length <= speech.start
+  claim if every placed in takes {
+    placed.end() <= cue.start or cue.start + cue.length <= placed.start
   } {
     identical(result, cue)
   }
 
-  is_under = speeches.any(it => it.start < cue.start + cue.length and cue.start < it.end())
+  is_under = takes.any(it => it.start < cue.start + cue.length and cue.start < it.end())
   if is_under { Cue { ..cue, level: cue.level * share_for_tones } } else { cue }
 }
