@@ -5,7 +5,8 @@ import ./player
 import ./studio
 
 // Where a split would fall, as a clip's id and the number of months before the cut. It's before the
-// month that the playhead is in, in the chosen clip if that's there, or else the top one that is.
+// month that the playhead is in, in the chosen clip if that can be cut there, or else the top one
+// that can.
 pub live split_point: (Int, Int)? = {
   under = studio.piece.timeline.passages.filter(it => it.start <= player.playhead < it.end())
   under
@@ -19,7 +20,7 @@ pub live split_point: (Int, Int)? = {
 }
 
 // An insertion goes before the month that's lit, as a split does.
-live insertion_time = player.sounding.map(note => note.start).max() else player.playhead
+live insertion_time = player.lit_start else player.playhead
 
 pub fn split() {
   (id, months) = @split_point else return

@@ -2,6 +2,7 @@
 import widgets/shortcuts { Command }
 import ./booth
 import ./commands
+import ./focus
 import ./player
 import ./studio
 
@@ -31,11 +32,9 @@ pub var shows_help = false
 
 pub fn set_shows_help(is_shown: Bool) { @shows_help = is_shown }
 
-fn has_focus(selector: Str) -> Bool { not Window.find(selector, "").is_empty() }
-
 // Tab moves the focus without choosing, so a key that acts on the chosen passage does this first.
 fn choose_focused() {
-  id = studio.piece.timeline.passages.first_where(it => has_focus("#passage-{it.id}:focus"))?.id
+  id = studio.piece.timeline.passages.first_where(it => focus.is_on("#passage-{it.id}"))?.id
   if id is not none and id != studio.selected?.id { studio.select(id) }
 }
 
@@ -43,8 +42,8 @@ pub fn press(event: KeyEvent) {
   if booth.session is not none { return }
 
   // Space is how the keyboard presses a control, so it's left to any that has the focus.
-  if event.key == " " and has_focus(":is(button, input, summary):focus:not(.block)") { return }
-  is_in_timeline = has_focus(":is(.lanes, .ruler):focus-within")
+  if event.key == " " and focus.is_on(":is(button, input, summary):not(.block)") { return }
+  is_in_timeline = focus.is_within(".lanes, .ruler")
   available = if is_in_timeline { anywhere + in_timeline + [mac_delete] } else { anywhere }
   action = @listener.press(event, available) else return
   if event.repeat and action is not (:undo | :redo) { return }

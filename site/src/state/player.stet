@@ -35,6 +35,9 @@ pub live is_playing = @playback is not none
 
 pub live sounding = score.sounding_at(studio.heard, @playhead)
 
+// When the month that's lit began, or the latest of them if there are several.
+pub live lit_start = @sounding.map(note => note.start).max()
+
 // The narration that the playhead is in.
 pub live speaking = studio.piece.timeline.passages.first_where(passage => {
   passage.content is :narration(_) and passage.start <= @playhead < passage.end()
@@ -58,11 +61,11 @@ pub fn pause() {
   Speaker.hush()
 }
 
-// Playing goes on from the start of the note or the narration that it had stopped in.
+// Playing goes on from the start of the note that it had stopped in, or else of the narration.
 pub fn toggle() {
   if @is_playing { return pause() }
   if @playhead >= studio.length { return play(0) }
-  play(@sounding.map(note => note.start).max() else @speaking?.start else @playhead)
+  play(@lit_start else @speaking?.start else @playhead)
 }
 
 task perform {
@@ -194,7 +197,7 @@ action sound_now(cues: List<Cue>) {
 pub type Step = next | previous | next_passage | previous_passage | start | end
 
 pub fn step(to: Step) {
-  current = @sounding.map(note => note.start).max() else @playhead
+  current = @lit_start else @playhead
   seek(match to {
     :next => @stops.first_where(time => time > @playhead) else studio.length
     :previous => @stops.last_where(time => time < current) else 0

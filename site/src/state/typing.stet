@@ -1,10 +1,9 @@
 // A field is saved as it's left, but one that's taken away while it has the focus is never left.
 import browser
-
-pub fn is_in_a_field() -> Bool { not Window.find(":is(input, textarea):focus", "").is_empty() }
+import ./focus
 
 fn leave_field() {
-  if is_in_a_field() and document.active_element is some(focused) { focused.blur() }
+  if focus.is_in_a_field() and document.active_element is some(focused) { focused.blur() }
 }
 
 // A press in `area` leaves the field before a handler there can choose another passage or month.

@@ -3,9 +3,9 @@ import icons { Icon }
 import widgets/toasts
 import ../rules/edits
 import ../rules/series { Series }
+import ../state/focus
 import ../state/player
 import ../state/studio
-import ../state/typing
 import ./colors
 import ./legend { Legend }
 import ./year_grid { YearGrid }
@@ -26,8 +26,6 @@ fn turn_to_the_sound() {
   if not @sounding_series.is_empty() { @chosen = @sounding_series }
 }
 
-fn has_focus() -> Bool { not Window.find("#figures:focus-within", "").is_empty() }
-
 task follow_scrubbing {
   restart on player.move_count
 
@@ -39,7 +37,7 @@ task follow_playing {
   run while player.is_playing
   restart on @sounding_series
 
-  while has_focus() and typing.is_in_a_field() { await sleep(100ms) }
+  while focus.is_within("#figures") and focus.is_in_a_field() { await sleep(100ms) }
   turn_to_the_sound()
 }
 
@@ -48,7 +46,7 @@ task follow_playing {
 task follow_edits {
   restart on @sounding_series
 
-  if not has_focus() { turn_to_the_sound() }
+  if not focus.is_within("#figures") { turn_to_the_sound() }
 }
 
 pub view Figures() {

@@ -8,6 +8,7 @@ import widgets/toasts
 import ../rules/figure { Figure }
 import ../rules/month { Month }
 import ../rules/series { Series }
+import ../state/focus
 import ../state/player
 import ../state/studio
 
@@ -112,7 +113,7 @@ pub view YearGrid(series: Series, is_short: Bool) {
     when = @lit.first() else return
     await next_draw()
     box = page.rect("#years-{series.id}") else return
-    if page.rect("#years-{series.id}:focus-within") is not none and not player.is_playing { return }
+    if focus.is_within("#years-{series.id}") and not player.is_playing { return }
     row = page.rect("#years-{series.id} tbody tr:has(.figure)") else return
     left = F64(year_width + when % 12 * @width) - box.width / 2.0
     top = F64(month.year(when) - @first_year + 1) * row.height - box.height / 2.0
