@@ -2,8 +2,8 @@
 import browser
 import widgets/toasts
 import ../rules/audio { Audio }
+import ../rules/clock { hundredth }
 import ../rules/edits
-import ../rules/figure { Thousandths }
 import ../rules/synth
 import ../rules/takes { Refusal, Take, longest_take }
 import ./shelf
@@ -37,7 +37,9 @@ pub action add(id: Int, script: Text, file: File, is_live: Bool = false) {
   if studio.attempt(piece => edits.set_take(edit piece, id, made)) is none { return }
   if not await shelf.put(made.audio, sound) { return toasts.show(shelf.no_room, kind: :warning) }
   if set(id, made) {
-    toasts.show("The take was added. It lasts {in_seconds(made)}.")
+    toasts.show(
+      "The take was added. It lasts {clock.in_seconds(made.length(), nearest: hundredth)}."
+    )
   }
 }
 
@@ -66,15 +68,16 @@ fn decode(file: File, is_live: Bool) -> Audio fails Refusal {
 pub fn trim(id: Int, start: Int, end: Int) {
   made = studio.piece.narration(id)?.recorded else return
   sound = audio.find(shelf.sounds, made) else return
-  trimmed = made.trimmed(hundredths(start), hundredths(end)) catch refusal {
+  trimmed = made.trimmed(
+    clock.rounded(start, hundredth),
+    clock.rounded(end, hundredth),
+  ) catch refusal {
     return refuse(refusal)
   }
 
   if not sound.suits(trimmed) { return refuse(:too_quiet) }
   if trimmed != made { _ = set(id, trimmed) }
 }
-
-fn hundredths(time: Int) -> Int { (time + 5).floor_div(10) * 10 }
 
 pub fn remove(id: Int) { studio.change(piece => edits.set_take(edit piece, id, none)) }
 
@@ -83,8 +86,3 @@ fn set(id: Int, made: Take) -> Bool {
 }
 
 fn refuse(refusal: Refusal) { toasts.show(refusal.reason, kind: :warning) }
-
-pub fn in_seconds(made: Take) -> Text {
-  time = figure.write(Thousandths.units(hundredths(made.length())))
-  if time == "1" { "1 second" } else { "{time} seconds" }
-}

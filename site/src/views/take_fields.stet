@@ -2,6 +2,7 @@
 import icons { Icon }
 import uploads
 import ../rules/audio
+import ../rules/clock { hundredth }
 import ../rules/figure { Thousandths }
 import ../rules/passage { Narration }
 import ../rules/takes { Take }
@@ -80,7 +81,7 @@ view Trims(passage: Int, made: Take) {
     </label>
   </div>
   <div class="row">
-    <p class="muted take-length" role="status">"The take lasts {taking.in_seconds(made)}."</p>
+    <p class="muted take-length" role="status">"The take lasts {clock.in_seconds(made.length(), nearest: hundredth)}."</p>
     if made.length() < made.untrimmed {
       <button class="ghost small end" on.click={take_off()}>"Take the trim off"</button>
     }
