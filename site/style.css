@@ -64,6 +64,3 @@
 .fields > .broad { flex: 1.6 1 10rem; }
 .fields > input { flex-basis: 5.5rem; }
 .fields label { font-size: 0.87rem; }
-
-/* A refusal points to a scale's octave buttons, so it mustn't lie over them. */
-:root:has(.whole-octave) { --toasts-inset: auto auto 1rem 1rem; }

@@ -147,7 +147,7 @@ fn Arrangement.piece(self) -> Piece {
   piece
 }
 
-// The ticket's rule, worked out from the clips by trying every pair of months.
+// The README's rule for flattened months, worked out from the clips by trying every pair of months.
 fn flattened_by_the_rule(piece: Piece) -> List<Change> {
   var found = List<Change>()
   for track in piece.tracks {

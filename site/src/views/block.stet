@@ -11,10 +11,9 @@ import ../state/player
 import ../state/runs
 import ../state/studio
 import ./colors
+import ./measure { percent }
 import ./roll { Roll }
 import ./waveform { Waveform }
-
-pub fn percent(time: Int, span: Int) -> F64 { F64(time) * 100.0 / F64(span) }
 
 const nudge_ms = 100
 

@@ -5,7 +5,7 @@ import ../rules/scale { Ladder }
 import ../rules/score { Note }
 import ../state/checks
 import ../state/player
-import ./block { percent }
+import ./measure { percent }
 
 // `label_time` is how much of the timeline a year's label takes up.
 pub view Roll(notes: List<Note>, ladder: Ladder, label_time: Int) {

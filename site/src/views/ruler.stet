@@ -3,7 +3,7 @@ import ../rules/clock
 import ../rules/naming
 import ../state/player
 import ../state/studio
-import ./block { percent }
+import ./measure { percent }
 
 // While the piece plays the slider holds still, or a screen reader would talk over the tones.
 live spoken_time = if player.is_playing { 0 } else { player.playhead }

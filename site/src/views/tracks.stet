@@ -2,8 +2,8 @@
 import page
 import ../state/player
 import ../state/studio
-import ./block { percent }
 import ./lanes { Lanes }
+import ./measure { percent }
 import ./ruler { Ruler }
 import ./toolbar { Toolbar }
 import ./track_head { TrackHead }

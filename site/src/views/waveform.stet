@@ -2,7 +2,7 @@
 import ../rules/audio
 import ../rules/takes { Take }
 import ../state/shelf
-import ./block { percent }
+import ./measure { percent }
 
 const most_bars = 600
 
