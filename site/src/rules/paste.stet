@@ -19,7 +19,7 @@ pub fn read(text: Str, answers: Answers = Answers {}) -> List<Pasted> {
   Table.of(text).series(answers)
 }
 
-// Fails for whatever no answer could mend in the table's shape, so that nothing is asked in vain.
+// A table whose shape is wrong whatever the answers is refused here, before any question is asked.
 pub fn Table.of(text: Str) -> Table {
   rows = Rows.of(text)
   rows.refuse_long(none)
@@ -72,6 +72,7 @@ fn read_figures(column: Column, meanings: Meanings) -> Pasted {
     if entry.cell is some(cell) { cells[when] = figure_in(cell, when, meanings) }
   }
 
+  // A grid's empty ends count toward the limit.
   if latest - earliest >= max_years * 12 {
     fail Unreadable { reason: "{month.range_name(earliest, latest)} is over {max_years} years." }
   }

@@ -68,13 +68,8 @@ fn decode(file: File, is_live: Bool) -> Audio fails Refusal {
 pub fn trim(id: Int, start: Int, end: Int) {
   made = studio.piece.narration(id)?.recorded else return
   sound = audio.find(shelf.sounds, made) else return
-  trimmed = made.trimmed(
-    clock.rounded(start, hundredth),
-    clock.rounded(end, hundredth),
-  ) catch refusal {
-    return refuse(refusal)
-  }
-
+  (start_trim, end_trim) = (clock.rounded(start, hundredth), clock.rounded(end, hundredth))
+  trimmed = made.trimmed(start_trim, end_trim) catch refusal { return refuse(refusal) }
   if not sound.suits(trimmed) { return refuse(:too_quiet) }
   if trimmed != made { _ = set(id, trimmed) }
 }

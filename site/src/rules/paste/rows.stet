@@ -65,7 +65,7 @@ fn spaced(line: Str) -> Unreadable {
 }
 
 // A row may run past the top one only with blanks, and then only if no comma could have cut one of
-// its figures in two. That depends on what the points mark, so it's passed over while they're none.
+// its figures in two. That depends on what the points mark, so it isn't tested until that's known.
 pub fn Rows.refuse_long(self, points: Points?) {
   width = @lines[0].size
   for row in @lines {
