@@ -81,7 +81,9 @@ view Trims(passage: Int, made: Take) {
     </label>
   </div>
   <div class="row">
-    <p class="muted take-length" role="status">"The take lasts {clock.in_seconds(made.length(), nearest: hundredth)}."</p>
+    <p class="muted take-length" role="status">
+      "The take lasts {clock.in_seconds(made.length(), nearest: hundredth)}."
+    </p>
     if made.length() < made.untrimmed {
       <button class="ghost small end" on.click={take_off()}>"Take the trim off"</button>
     }
